@@ -1,0 +1,3 @@
+// A lossless coder for tablet strokes.
+
+pub module
