@@ -1,3 +1,7 @@
 // A lossless coder for tablet strokes.
 
 pub module
+
+import ./codec/sample
+
+pub type Sample = sample.Sample
