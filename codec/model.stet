@@ -9,6 +9,9 @@ import ./series { Series }
 // What's expected of a stroke before any of it has been read.
 pub data Forecast { size: Size = 0, start: Sample = origin, interval: Int = 0 }
 
+// A stroke has more samples than its reader allows.
+pub data TooLong {}
+
 pub type Model {
   sizes: Series = Series.new(),
   starts: [Series; channel_count] = [Series.new(); channel_count],
@@ -31,9 +34,14 @@ pub simd fn Model.put(edit self, edit encoder: Encoder, stroke: [Sample], foreca
   }
 }
 
-pub simd fn Model.get(edit self, edit decoder: Decoder, forecast: Forecast) -> List<Sample>
-    fails Invalid {
+pub simd fn Model.get(
+  edit self,
+  edit decoder: Decoder,
+  forecast: Forecast,
+  max_size: Size,
+) -> List<Sample> fails Invalid | TooLong {
   size = Size.of(forecast.size +% @sizes.get(edit decoder)) else fail Invalid {}
+  if size > max_size { fail TooLong {} }
   if size == 0 { return [] }
 
   var jump: Step = [0; channel_count]

@@ -7,7 +7,7 @@ fn cost(stroke: [Sample], forecast: Forecast = Forecast {}) -> Int {
   output = encoder.finish()
 
   var reading = Model.new(), decoder = Decoder.new(output)
-  expect reading.get(edit decoder, forecast) == stroke
+  expect reading.get(edit decoder, forecast, stroke.size) == stroke
   decoder.finish()
   expect reading == writing
   8 * output.size

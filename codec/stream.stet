@@ -1,0 +1,85 @@
+// A stream is a header, and then a record for each stroke:
+//
+//   header   the bytes "PEN", and the format's version, which is 1
+//   record   the payload's size plus one, as a LEB128 number, and then the payload
+//
+// No record starts with 0, so the zeros that a crash can leave at a file's end aren't read as
+// strokes.
+
+import leb128
+import system
+import ./model { TooLong }
+import ./range_coder { Invalid }
+import ./sample { Sample }
+import ./section { Section }
+
+pub const header: [u8; 4] = ['P', 'E', 'N', 1]
+
+// An offset is where the stroke that couldn't be read starts. The bytes before it are a whole
+// stream.
+pub type ReadError = unknown_format | truncated(Size) | damaged(Size) | too_many_samples(Size)
+
+pub ReadError is Shown {
+  fn text(self) -> Text {
+    match self {
+      :unknown_format => "this isn't a version 1 stream of pen strokes"
+      :truncated(offset) => "the stroke at byte {offset} is cut short"
+      :damaged(offset) => "the stream is damaged, in or before the stroke at byte {offset}"
+      :too_many_samples(offset) => "the stroke at byte {offset} goes over max_samples"
+    }
+  }
+}
+
+pub fn put_record(edit stream: List<u8>, payload: [u8]) {
+  leb128.put(edit stream, u64(payload.size + 1))
+  stream.extend(payload)
+}
+
+// Reads a stream a stroke at a time, so that a drawing can be replayed without holding all of it.
+pub type Reader {
+  stream: [u8],
+  pub readonly offset: Size,  // Where the next stroke starts.
+  section: Section = Section.new(),
+  samples_left: Size,
+  failure: ReadError? = none,
+}
+
+// A byte can hold hundreds of samples, so limit their total if the stream isn't trusted.
+pub fn Reader.new(stream: [u8], max_samples: Size = system.default_decode_limit) -> Reader
+    fails ReadError {
+  if not stream.starts_with(header) { fail :unknown_format }
+  Reader { stream, offset: header.size, samples_left: max_samples }
+}
+
+pub Reader is Iterator {
+  // Once this has failed, it keeps failing in the same way.
+  fn next(edit self) -> List<Sample>? fails ReadError {
+    if @failure is some(failure) { fail failure }
+    if @offset == @stream.size { return none }
+    @read_record() catch failure {
+      @failure = failure
+      fail failure
+    }
+  }
+}
+
+fn Reader.read_record(edit self) -> List<Sample> fails ReadError {
+  var at = Int(@offset)
+  prefix = leb128.read(@stream, edit at) else {
+    fail if @stream.size - at < leb128.max_size { :truncated(@offset) } else { :damaged(@offset) }
+  }
+
+  if prefix == 0 { fail :damaged(@offset) }
+  if prefix - 1 > @stream.size - at { fail :truncated(@offset) }
+  end = at + Int(prefix - 1)
+  stroke = @section.unpack(@stream[at..end], @samples_left) catch failure {
+    match failure {
+      Invalid(_) => fail :damaged(@offset)
+      TooLong(_) => fail :too_many_samples(@offset)
+    }
+  }
+
+  @samples_left -= stroke.size
+  @offset = end
+  stroke
+}

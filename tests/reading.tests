@@ -1,0 +1,70 @@
+import penstroke { Reader, Sample, decode }
+import ../demo/artist { Artist }
+import ./helpers { arc, history_of }
+
+test "every sample comes back exactly" (strokes: List<List<Sample>>) {
+  expect decode(history_of(strokes).bytes) == strokes
+}
+
+test "a drawing comes back exactly, from under two and a half bytes a sample" {
+  var artist = Artist.new(1)
+  strokes = artist.drawing(12)
+  history = history_of(strokes)
+  expect decode(history.bytes) == strokes
+  expect 2 * history.bytes.size < 5 * strokes.sum(stroke => stroke.size)
+}
+
+test "dots and empty strokes keep their places" {
+  strokes: List<List<Sample>> = [[], arc(1), arc(1), [], [], arc(2)]
+  expect decode(history_of(strokes).bytes) == strokes
+}
+
+test "a stream that's cut anywhere keeps the strokes before the cut" {
+  strokes = [arc(9), arc(1, 70), arc(14, 500)]
+  ends = List.filled_by(4, count => history_of(strokes[..count]).bytes.size)
+  bytes = history_of(strokes).bytes
+  for cut in 0..ends[0] { expect decode(bytes[..cut]) fails :unknown_format }
+  for count in 0..3 {
+    expect decode(bytes[..ends[count]]) == strokes[..count]
+    for cut in ends[count] + 1..ends[count + 1] {
+      expect failure_of(bytes[..cut]) == :truncated(ends[count])
+    }
+  }
+}
+
+fn failure_of(bytes: [u8]) -> penstroke.ReadError? {
+  _ = decode(bytes) catch failure { return failure }
+  none
+}
+
+test "zeros at the end of a file aren't read as strokes" {
+  bytes = history_of([arc(5)]).bytes
+  expect failure_of(bytes + [0, 0, 0]) == :damaged(bytes.size)
+}
+
+test "another version, or an impossible record size, is refused" {
+  header = history_of([]).bytes
+  expect decode(['P', 'E', 'N', 2]) fails :unknown_format
+  expect decode(header + List.filled(12, u8(0xff))) fails :damaged(4)
+}
+
+test "max_samples limits the total" {
+  bytes = history_of([arc(5), arc(6)]).bytes
+  expect decode(bytes, max_samples: 11).size == 2
+  expect decode(bytes, max_samples: 10) fails :too_many_samples(_)
+}
+
+test "a reader that has failed keeps failing, whatever the record holds" (payload: List<u8>) {
+  size = min(payload.size, 100)
+  bytes = history_of([arc(5)]).bytes + [u8(size + 1)] + copy payload[..size]
+  var reader = Reader.new(bytes, max_samples: 300)
+  expect reader.next() == arc(5)
+  _ = reader.next() catch first {
+    _ = reader.next() catch second {
+      expect second == first
+      return
+    }
+
+    panic("the reader went on after it failed")
+  }
+}
