@@ -6,22 +6,62 @@ pub module
 import system
 import ./codec/sample
 import ./codec/section { Section }
-import ./codec/stream
+import ./codec/stream { Place }
 
 pub type Sample = sample.Sample
 pub type Reader = stream.Reader
 pub type ReadError = stream.ReadError
 
 // A drawing's strokes, packed in the order that they were drawn.
-pub type History { pub readonly bytes: List<u8>, section: Section }
+pub type History { pub readonly bytes: List<u8>, places: List<Place>, section: Section }
 
 pub fn History.new() -> History {
-  History { bytes: copy stream.header[..], section: Section.new() }
+  History { bytes: copy stream.header[..], places: [], section: Section.new() }
 }
+
+// Carries on from a saved stream. Its strokes can be undone like any others.
+pub fn History.open(bytes: [u8], max_samples: Size = system.default_decode_limit) -> History
+    fails ReadError {
+  claim if succeeds { result.bytes == bytes }
+
+  (places, section) = stream.scan(bytes, max_samples)
+  History { bytes, places, section }
+}
+
+pub fn History.stroke_count(self) -> Size { @places.size }
 
 // Packs a stroke onto the end of the stream. It may have any number of samples, even none.
 pub fn History.add(edit self, stroke: [Sample]) {
+  claim @bytes.starts_with(old @bytes)
+  claim @places.size == old @places.size + 1 and @places[..old @places.size] == old @places
+  claim @places[old @places.size].start == old @bytes.size
+
+  @places.push(stream.next_place(@places, @section, @bytes.size))
   stream.put_record(edit @bytes, @section.pack(stroke))
+}
+
+// Removes the latest stroke and returns it, or returns none if there are no strokes. To redo it,
+// add it again.
+pub fn History.undo(edit self) -> ignorable List<Sample>? {
+  claim (result is none) == (old @places).is_empty()
+  claim if (old @places).last() is some(last) {
+    @bytes == (old @bytes).first_items(last.start) and @places + [last] == old @places
+  } else {
+    @bytes == old @bytes and @places.is_empty()
+  }
+
+  place = try @places.pop()
+  (stroke, section) = @revisit(place)
+  @section = section
+  @bytes.truncate(place.start)
+  stroke
+}
+
+// Unpacks one stroke, counting from 0. For many in order, a Reader is much faster.
+pub fn History.get(self, index: Int) -> List<Sample>? { @revisit(try @places.get(index)).0 }
+
+fn History.revisit(self, place: Place) -> (List<Sample>, Section) {
+  stream.revisit(@bytes, place) catch _ { panic("a History only holds strokes that it can read") }
 }
 
 // Returns all of a stream's strokes. A byte can hold hundreds of samples, so limit their total if

@@ -30,7 +30,12 @@ pub ReadError is Shown {
   }
 }
 
+// Where a stroke's record starts, and where the first record of its section does.
+pub data Place { start: Size, section_start: Size }
+
 pub fn put_record(edit stream: List<u8>, payload: [u8]) {
+  claim stream.starts_with(old stream)
+
   leb128.put(edit stream, u64(payload.size + 1))
   stream.extend(payload)
 }
@@ -82,4 +87,32 @@ fn Reader.read_record(edit self) -> List<Sample> fails ReadError {
   @samples_left -= stroke.size
   @offset = end
   stroke
+}
+
+// Returns the place of a record that starts at this offset, after the records at `places`.
+pub fn next_place(places: [Place], section: Section, start: Size) -> Place {
+  if places.last() is some(last) and not section.is_empty() {
+    Place { start, section_start: last.section_start }
+  } else {
+    Place { start, section_start: start }
+  }
+}
+
+// Reads a whole stream. Returns each stroke's place, and the section as the last one left it.
+pub fn scan(stream: [u8], max_samples: Size) -> (List<Place>, Section) fails ReadError {
+  var reader = Reader.new(stream, max_samples), places = List<Place>()
+  while reader.offset < stream.size {
+    places.push(next_place(places, reader.section, reader.offset))
+    _ = reader.read_record()
+  }
+
+  (places, take reader.section)
+}
+
+// Returns the stroke at a place, and the section as it was before that stroke.
+pub fn revisit(stream: [u8], place: Place) -> (List<Sample>, Section) fails ReadError {
+  var reader = Reader { stream, offset: place.section_start, samples_left: system.no_limit }
+  while reader.offset < place.start { _ = reader.read_record() }
+  section = copy reader.section
+  (reader.read_record(), section)
 }

@@ -1,0 +1,17 @@
+import ./tests/helpers { arc, history_of }
+
+test "undo and get reach across the end of a section" {
+  set_time_limit(120s)
+
+  // Dots fill a section soonest.
+  strokes = List.filled_by(1930, index => arc(1, index * index))
+  var history = history_of(strokes)
+  expect history.places[1927].section_start == 4
+  expect history.places[1928].section_start == history.places[1928].start
+  expect history.get(1929) == strokes[1929]
+
+  before = copy history
+  for index in reverse 1927..1930 { expect history.undo() == strokes[index] }
+  for stroke in strokes[1927..] { history.add(stroke) }
+  expect history == before
+}

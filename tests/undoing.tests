@@ -1,0 +1,44 @@
+import penstroke { History, Sample, decode }
+import ./helpers { arc, history_of }
+
+type ArcSize = Int where 0 <= it <= 12
+type Action = draw(List<Sample>) | draw_arc(ArcSize) | undo | reopen
+
+test "a history is always what drawing just its strokes would give" (actions: List<Action>) {
+  var history = History.new(), strokes = List<List<Sample>>()
+  for action in actions {
+    match action {
+      :draw(stroke) => {
+        history.add(stroke)
+        strokes.push(stroke)
+      }
+      :draw_arc(size) => {
+        history.add(arc(size, 50 * strokes.size))
+        strokes.push(arc(size, 50 * strokes.size))
+      }
+      :undo => expect history.undo() == strokes.pop()
+      :reopen => history = History.open(history.bytes)
+    }
+
+    expect history.stroke_count() == strokes.size
+  }
+
+  expect history.bytes == history_of(strokes).bytes
+  expect decode(history.bytes) == strokes
+}
+
+test "there's nothing to undo or get in an empty history" {
+  var history = History.new()
+  expect history.undo() is none
+  expect history.get(0) is none and history.get(-1) is none
+  expect history.bytes == History.new().bytes
+}
+
+test "a drawing can carry on after a save that was cut short" {
+  whole = history_of([arc(8), arc(20, 300)]).bytes
+  torn = whole[..whole.size - 1]
+  var history = History.open(torn) catch :truncated(offset) { History.open(torn[..offset]) }
+  expect history.stroke_count() == 1 and history.get(0) == arc(8)
+  history.add(arc(20, 300))
+  expect history.bytes == whole
+}
