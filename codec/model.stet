@@ -1,7 +1,8 @@
 // Packs and unpacks one stroke, and learns from it. Both directions have to learn exactly the same.
 
 import ./errors { ErrorCoder }
-import ./predictor { Habits, Predictor }
+import ./guide { Guide }
+import ./predictor { Habits, Prediction, Predictor }
 import ./range_coder { Decoder, Encoder, Invalid }
 import ./sample { Sample, Step, channel_count, lanes_of, origin, time_channel }
 import ./series { Series }
@@ -21,62 +22,78 @@ pub type Model {
 
 pub fn Model.new() -> Model { Model {} }
 
-pub simd fn Model.put(edit self, edit encoder: Encoder, stroke: [Sample], forecast: Forecast) {
-  @sizes.put(edit encoder, stroke.size - forecast.size)
+// A stroke's size is coded apart from its samples, since its guide depends on it.
+pub fn Model.put_size(edit self, edit encoder: Encoder, size: Size, forecast: Forecast) {
+  @sizes.put(edit encoder, size - forecast.size)
+}
+
+pub fn Model.get_size(edit self, edit decoder: Decoder, forecast: Forecast, max_size: Size) -> Size
+    fails Invalid | TooLong {
+  size = Size.of(forecast.size +% @sizes.get(edit decoder)) else fail Invalid {}
+  if size > max_size { fail TooLong {} }
+  size
+}
+
+pub simd fn Model.put_samples(
+  edit self,
+  edit encoder: Encoder,
+  stroke: [Sample],
+  forecast: Forecast,
+  guide: Guide,
+) {
   first = stroke.first() else return
   for channel, change in forecast.start.step_to(first) {
     @starts[channel].put(edit encoder, change)
   }
 
   var predictor = Predictor.new(forecast.interval)
-  for at in 1..stroke.size {
-    @put_step(edit encoder, edit predictor, stroke[at - 1].step_to(stroke[at]))
+  for at in 0..stroke.size - 1 {
+    step = stroke[at].step_to(stroke[at + 1])
+    prediction = predictor.predict(@habits, guide.step(at))
+    @put_step(edit encoder, step, prediction)
+    predictor.advance(edit @habits, prediction, lanes_of(step))
   }
 }
 
-pub simd fn Model.get(
+pub simd fn Model.get_samples(
   edit self,
   edit decoder: Decoder,
+  size: Size,
   forecast: Forecast,
-  max_size: Size,
-) -> List<Sample> fails Invalid | TooLong {
-  size = Size.of(forecast.size +% @sizes.get(edit decoder)) else fail Invalid {}
-  if size > max_size { fail TooLong {} }
+  guide: Guide,
+) -> List<Sample> fails Invalid {
   if size == 0 { return [] }
-
   var jump: Step = [0; channel_count]
   for channel in 0..channel_count { jump[channel] = @starts[channel].get(edit decoder) }
   var latest = forecast.start.after(jump) else fail Invalid {}
 
   // The size may be a lie, so memory is only taken as samples arrive.
   var stroke: List<Sample> = [latest], predictor = Predictor.new(forecast.interval)
-  for _ in 1..size {
-    latest = latest.after(@get_step(edit decoder, edit predictor)) else fail Invalid {}
+  for at in 0..size - 1 {
+    prediction = predictor.predict(@habits, guide.step(at))
+    step = @get_step(edit decoder, prediction)
+    predictor.advance(edit @habits, prediction, lanes_of(step))
+    latest = latest.after(step) else fail Invalid {}
     stroke.push(latest)
   }
 
   stroke
 }
 
-inline fn Model.put_step(edit self, edit encoder: Encoder, edit predictor: Predictor, step: Step) {
-  prediction = predictor.predict(@habits)
+inline fn Model.put_step(edit self, edit encoder: Encoder, step: Step, prediction: Prediction) {
   for channel in 0..channel_count {
     error = step[channel] -% prediction.rounded(channel)
     @coders[channel].put(edit encoder, error, prediction.expected_error[channel])
   }
-
-  predictor.advance(edit @habits, prediction, lanes_of(step))
 }
 
-inline fn Model.get_step(edit self, edit decoder: Decoder, edit predictor: Predictor) -> Step
+inline fn Model.get_step(edit self, edit decoder: Decoder, prediction: Prediction) -> Step
     fails Invalid {
-  prediction = predictor.predict(@habits)
   var step: Step = [0; channel_count]
   for channel in 0..channel_count {
     error = @coders[channel].get(edit decoder, prediction.expected_error[channel])
     step[channel] = prediction.rounded(channel) +% error
   }
 
-  predictor.advance(edit @habits, prediction, lanes_of(step))
   step
 }

@@ -1,13 +1,15 @@
 import random
 
 // Checks that the stroke reads back and teaches both sides the same, and returns its cost in bits.
-fn cost(stroke: [Sample], forecast: Forecast = Forecast {}) -> Int {
+fn cost(stroke: [Sample], forecast: Forecast = Forecast {}, guide: Guide = Guide.still()) -> Int {
   var writing = Model.new(), encoder = Encoder.new()
-  writing.put(edit encoder, stroke, forecast)
+  writing.put_size(edit encoder, stroke.size, forecast)
+  writing.put_samples(edit encoder, stroke, forecast, guide)
   output = encoder.finish()
 
   var reading = Model.new(), decoder = Decoder.new(output)
-  expect reading.get(edit decoder, forecast, stroke.size) == stroke
+  size = reading.get_size(edit decoder, forecast, stroke.size)
+  expect reading.get_samples(edit decoder, size, forecast, guide) == stroke
   decoder.finish()
   expect reading == writing
   8 * output.size
@@ -59,10 +61,25 @@ test "noise at high speed doesn't make the slow parts dearer" {
   for _ in 0..12 {
     for stroke in [path(40, t => (400.0 * t + min(t, 5.0).powi(2) * rng.normal(), 0.0)), slow] {
       var encoder = Encoder.new()
-      model.put(edit encoder, stroke, Forecast { size: stroke.size, start: stroke[0], interval: 5 })
+      forecast = Forecast { start: stroke[0], interval: 5 }
+      model.put_samples(edit encoder, stroke, forecast, Guide.still())
       sizes.push(encoder.finish().size)
     }
   }
 
   expect sizes[22] > 30 and sizes[23] < 8
+}
+
+test "any stroke reads back, whatever guides it" (
+  source: [Sample; 6],
+  stroke: [Sample; 9],
+  is_smoothed: Bool,
+) {
+  _ = cost(stroke, guide: Guide.new(source, stroke.size, is_smoothed))
+}
+
+test "a zigzag costs far less when another one guides it" {
+  source = path(60, t => (40.0 * t, 500.0 * (t % 7.0)))
+  stroke = path(60, t => (900.0 + 42.0 * t, 500.0 * (t % 7.0)))
+  expect 3 * cost(stroke, guide: Guide.new(source, 60, false)) < cost(stroke)
 }

@@ -50,7 +50,7 @@ pub fn Habits.new() -> Habits {
   Habits { bands: [band; band_count] }
 }
 
-// Follows one stroke.
+// Follows one stroke. Its velocity and accelerations are relative to the stroke's guide.
 pub type Predictor {
   steps_seen: Size = 0,
   velocity: Lanes,
@@ -58,7 +58,12 @@ pub type Predictor {
   surprise: Lanes = [1.0; lane_count],  // How this stroke's latest errors compare with the usual.
 }
 
-pub type Prediction { step: Lanes, pub readonly expected_error: Lanes, band: BandIndex }
+pub type Prediction {
+  step: Lanes,
+  guide_step: Lanes,
+  pub readonly expected_error: Lanes,
+  band: BandIndex,
+}
 
 // A prediction beyond an Int's range is just a poor one, so the nearest Int will do.
 pub inline fn Prediction.rounded(self, channel: Int) -> Int {
@@ -72,8 +77,10 @@ pub fn Predictor.new(interval: Int) -> Predictor {
   Predictor { velocity }
 }
 
-pub inline fn Predictor.predict(self, habits: Habits) -> Prediction {
-  index = if @steps_seen < opening_bands { @steps_seen } else { speed_band(@velocity) }
+pub inline fn Predictor.predict(self, habits: Habits, guide_step: Lanes) -> Prediction {
+  var coasting = zeros
+  for k in 0..lane_count { coasting[k] = @velocity[k] + guide_step[k] }
+  index = if @steps_seen < opening_bands { @steps_seen } else { speed_band(coasting) }
   band = habits.bands[index]
 
   // The newest inputs are added last, so that the rest needn't wait for the step before.
@@ -82,13 +89,13 @@ pub inline fn Predictor.predict(self, habits: Habits) -> Prediction {
     for k in 0..lane_count { step[k] += band.weights[input][k] * @inputs[input][k] }
   }
 
-  for k in 0..lane_count { step[k] += @velocity[k] }
+  for k in 0..lane_count { step[k] += coasting[k] }
   for k in 0..lane_count {
     size = band.usual_error[k] * (0.25 + 0.75 * @surprise[k])
     expected_error[k] = lesser(size + min_expected, max_expected)
   }
 
-  Prediction { step, expected_error, band: index }
+  Prediction { step, guide_step, expected_error, band: index }
 }
 
 // Learns from the step that the pen really took, and moves on to the next.
@@ -114,7 +121,9 @@ pub inline fn Predictor.advance(
     band.usual_error[k] += (usual_error_rate + boost) * (size - band.usual_error[k])
   }
 
-  @remember(step)
+  var departure = zeros
+  for k in 0..lane_count { departure[k] = step[k] - prediction.guide_step[k] }
+  @remember(departure)
 }
 
 inline fn Band.correct_weights(edit self, inputs: [Lanes; input_count], error: Lanes, rate: F32) {

@@ -1,6 +1,7 @@
 // A section is a run of strokes that are packed with what was learned from those before them in it.
 // Each section starts from nothing, so reading or undoing a stroke never decodes more than one.
 
+import ./guide { Guide }
 import ./model { Forecast, Model, TooLong }
 import ./range_coder { Decoder, Encoder, Invalid }
 import ./sample { Sample }
@@ -18,7 +19,8 @@ pub fn Section.is_empty(self) -> Bool { @work == 0 }
 
 pub fn Section.pack(edit self, stroke: [Sample]) -> List<u8> {
   var encoder = Encoder.new()
-  @model.put(edit encoder, stroke, @forecast)
+  @model.put_size(edit encoder, stroke.size, @forecast)
+  @model.put_samples(edit encoder, stroke, @forecast, Guide.still())
   @move_past(stroke)
   encoder.finish()
 }
@@ -27,7 +29,8 @@ pub fn Section.pack(edit self, stroke: [Sample]) -> List<u8> {
 pub fn Section.unpack(edit self, payload: [u8], max_size: Size) -> List<Sample>
     fails Invalid | TooLong {
   var decoder = Decoder.new(payload)
-  stroke = @model.get(edit decoder, @forecast, max_size)
+  size = @model.get_size(edit decoder, @forecast, max_size)
+  stroke = @model.get_samples(edit decoder, size, @forecast, Guide.still())
   decoder.finish()
   @move_past(stroke)
   stroke
