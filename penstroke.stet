@@ -12,6 +12,10 @@ pub type Sample = sample.Sample
 pub type Reader = stream.Reader
 pub type ReadError = stream.ReadError
 
+// How many bytes a stroke added to the stream, how many it would have added without borrowing, and
+// the index of the stroke whose motion it borrowed.
+pub data Cost { size: Int, size_alone: Int, borrowed_from: Int? }
+
 // A drawing's strokes, packed in the order that they were drawn.
 pub type History { pub readonly bytes: List<u8>, places: List<Place>, section: Section }
 
@@ -31,13 +35,27 @@ pub fn History.open(bytes: [u8], max_samples: Size = system.default_decode_limit
 pub fn History.stroke_count(self) -> Size { @places.size }
 
 // Packs a stroke onto the end of the stream. It may have any number of samples, even none.
-pub fn History.add(edit self, stroke: [Sample]) {
+pub fn History.add(edit self, stroke: [Sample]) -> ignorable Cost {
+  claim if result.borrowed_from is none {
+    result.size == result.size_alone
+  } else {
+    result.size < result.size_alone
+  }
+
+  claim @bytes.size == old @bytes.size + result.size
   claim @bytes.starts_with(old @bytes)
   claim @places.size == old @places.size + 1 and @places[..old @places.size] == old @places
   claim @places[old @places.size].start == old @bytes.size
 
+  latest = @places.size - 1
   @places.push(stream.next_place(@places, @section, @bytes.size))
-  stream.put_record(edit @bytes, @section.pack(stroke))
+  packed = @section.pack(stroke)
+  stream.put_record(edit @bytes, packed.payload)
+  Cost {
+    size: stream.record_size(packed.payload.size),
+    size_alone: stream.record_size(packed.size_alone),
+    borrowed_from: packed.loan.map(loan => latest - loan.age),
+  }
 }
 
 // Removes the latest stroke and returns it, or returns none if there are no strokes. To redo it,

@@ -1,7 +1,14 @@
 // A section is a run of strokes that are packed with what was learned from those before them in it.
 // Each section starts from nothing, so reading or undoing a stroke never decodes more than one.
+//
+// A stroke's payload is range coded, and has:
+//
+//   1 bit    whether it borrows
+//   5 bits   if so, its source's age, and whether the source is smoothed
+//   then     its number of samples, its first sample, and the errors of each step after that
 
-import ./guide { Guide }
+import ./guide { Guide, can_guide }
+import ./hatching { Loan, RecentStrokes, age_bits }
 import ./model { Forecast, Model, TooLong }
 import ./range_coder { Decoder, Encoder, Invalid }
 import ./sample { Sample }
@@ -10,44 +17,156 @@ import ./sample { Sample }
 const section_work = 1 << 15
 const work_per_stroke = 16
 
-pub type Section { model: Model = Model.new(), forecast: Forecast = Forecast {}, work: Int = 0 }
+// After this many strokes without borrowing, what was learned from borrowing is dropped. It only
+// learns when it wins, so it could otherwise be stuck with bad habits that keep it from winning.
+const patience = 16
+
+pub type Section {
+  alone: Model = Model.new(),
+  borrowing: Model? = none,  // This starts as a copy of `alone`.
+  strokes_since_loan: Int = 0,
+  recent: RecentStrokes = RecentStrokes.new(),
+  forecast: Forecast = Forecast {},
+  work: Int = 0,
+}
+
+// One way to pack a stroke, and the model as that would leave it.
+type Trial { payload: List<u8>, model: Model }
+
+pub data Packed { payload: List<u8>, size_alone: Size, loan: Loan? }
 
 pub fn Section.new() -> Section { Section {} }
 
 // Whether the next stroke is the first of a section.
 pub fn Section.is_empty(self) -> Bool { @work == 0 }
 
-pub fn Section.pack(edit self, stroke: [Sample]) -> List<u8> {
-  var encoder = Encoder.new()
-  @model.put_size(edit encoder, stroke.size, @forecast)
-  @model.put_samples(edit encoder, stroke, @forecast, Guide.still())
-  @move_past(stroke)
-  encoder.finish()
+// Packs the stroke both ways, and keeps the smaller.
+pub fn Section.pack(edit self, stroke: [Sample]) -> Packed {
+  claim result.size_alone == (old self).try_alone(stroke).payload.size
+  claim if result.loan is none {
+    result.payload.size == result.size_alone
+  } else {
+    result.payload.size < result.size_alone
+  }
+
+  alone = @try_alone(stroke)
+  size_alone = alone.payload.size
+  if @recent.suggest(stroke) is some(loan) {
+    borrowing = @try_borrowing(stroke, loan)
+    if borrowing.payload.size < size_alone {
+      @move_past(stroke, borrowing.model, loan)
+      return Packed { payload: borrowing.payload, size_alone, loan }
+    }
+  }
+
+  @move_past(stroke, alone.model, none)
+  Packed { payload: alone.payload, size_alone, loan: none }
 }
 
-// After a failure, the section is of no further use.
+// A failure leaves the section as it was.
 pub fn Section.unpack(edit self, payload: [u8], max_size: Size) -> List<Sample>
     fails Invalid | TooLong {
   var decoder = Decoder.new(payload)
-  size = @model.get_size(edit decoder, @forecast, max_size)
-  stroke = @model.get_samples(edit decoder, size, @forecast, Guide.still())
+  loan = get_loan(edit decoder)
+  (stroke, model) = match loan {
+    none => @unpack_alone(edit decoder, max_size)
+    some(terms) => @unpack_borrowing(edit decoder, terms, max_size)
+  }
+
   decoder.finish()
-  @move_past(stroke)
+  @move_past(stroke, model, loan)
   stroke
 }
 
-fn Section.move_past(edit self, stroke: [Sample]) {
+fn Section.try_alone(self, stroke: [Sample]) -> Trial {
+  var encoder = Encoder.new(), model = @alone
+  put_loan(edit encoder, none)
+  model.put_size(edit encoder, stroke.size, @forecast)
+  model.put_samples(edit encoder, stroke, @forecast, Guide.still())
+  Trial { payload: encoder.finish(), model }
+}
+
+fn Section.unpack_alone(self, edit decoder: Decoder, max_size: Size) -> (List<Sample>, Model) {
+  var model = @alone
+  size = model.get_size(edit decoder, @forecast, max_size)
+  stroke = model.get_samples(edit decoder, size, @forecast, Guide.still())
+  (stroke, model)
+}
+
+fn Section.try_borrowing(self, stroke: [Sample], loan: Loan) -> Trial {
+  source = @recent.get(loan.age) else panic("only remembered strokes are suggested")
+  forecast = @forecast_from(source)
+  var encoder = Encoder.new(), model = @borrowing else @alone
+  put_loan(edit encoder, loan)
+  model.put_size(edit encoder, stroke.size, forecast)
+  guide = Guide.new(source, stroke.size, loan.is_smoothed)
+  model.put_samples(edit encoder, stroke, forecast, guide)
+  Trial { payload: encoder.finish(), model }
+}
+
+fn Section.unpack_borrowing(
+  self,
+  edit decoder: Decoder,
+  loan: Loan,
+  max_size: Size,
+) -> (List<Sample>, Model) {
+  source = @recent.get(loan.age) else fail Invalid {}
+  if source.is_empty() { fail Invalid {} }
+  forecast = @forecast_from(source)
+  var model = @borrowing else @alone
+  size = model.get_size(edit decoder, forecast, max_size)
+  if not can_guide(source.size, size) { fail Invalid {} }
+  guide = Guide.new(source, size, loan.is_smoothed)
+  stroke = model.get_samples(edit decoder, size, forecast, guide)
+  (stroke, model)
+}
+
+// A stroke is expected to be as long as the one that it's like, and to start where that did. It's
+// expected to start when the latest stroke ended.
+fn Section.forecast_from(self, source: [Sample]) -> Forecast {
+  require not source.is_empty()
+
+  Forecast {
+    ..@forecast,
+    size: source.size,
+    start: Sample { ..source[0], time: @forecast.start.time },
+  }
+}
+
+fn Section.move_past(edit self, stroke: [Sample], model: Model, loan: Loan?) {
   @work += work_per_stroke + stroke.size
   if @work >= section_work {
     self = Section.new()
     return
   }
 
-  // The next stroke is expected to start where this one started, and when this one ended.
+  if loan is none {
+    @alone = model
+    @strokes_since_loan += 1
+    if @strokes_since_loan == patience { @borrowing = none }
+  } else {
+    @borrowing = model
+    @strokes_since_loan = 0
+  }
+
+  @recent.push(stroke)
   last = stroke.last() else return
-  @forecast.size = stroke.size
-  @forecast.start = Sample { ..stroke[0], time: last.time }
+  @forecast = @forecast_from(stroke)
+  @forecast.start.time = last.time
   if stroke.size >= 2 {
     @forecast.interval = last.time -% stroke[stroke.size - 2].time
   }
+}
+
+fn put_loan(edit encoder: Encoder, loan: Loan?) {
+  encoder.put_bits(u64(Int(loan is not none)), 1)
+  terms = loan else return
+  encoder.put_bits(u64(terms.age), age_bits)
+  encoder.put_bits(u64(Int(terms.is_smoothed)), 1)
+}
+
+fn get_loan(edit decoder: Decoder) -> Loan? fails Invalid {
+  if decoder.get_bits(1) == 0 { return none }
+  age = Int(decoder.get_bits(age_bits))
+  Loan { age, is_smoothed: decoder.get_bits(1) == 1 }
 }

@@ -33,8 +33,13 @@ pub ReadError is Shown {
 // Where a stroke's record starts, and where the first record of its section does.
 pub data Place { start: Size, section_start: Size }
 
+pub fn record_size(payload_size: Size) -> Int {
+  (payload_size + 1).bit_width().ceil_div(7) + payload_size
+}
+
 pub fn put_record(edit stream: List<u8>, payload: [u8]) {
   claim stream.starts_with(old stream)
+  claim stream.size == old stream.size + record_size(payload.size)
 
   leb128.put(edit stream, u64(payload.size + 1))
   stream.extend(payload)
@@ -46,7 +51,6 @@ pub type Reader {
   pub readonly offset: Size,  // Where the next stroke starts.
   section: Section = Section.new(),
   samples_left: Size,
-  failure: ReadError? = none,
 }
 
 // A byte can hold hundreds of samples, so limit their total if the stream isn't trusted.
@@ -57,14 +61,10 @@ pub fn Reader.new(stream: [u8], max_samples: Size = system.default_decode_limit)
 }
 
 pub Reader is Iterator {
-  // Once this has failed, it keeps failing in the same way.
+  // A failure doesn't move the reader on, so it keeps failing in the same way.
   fn next(edit self) -> List<Sample>? fails ReadError {
-    if @failure is some(failure) { fail failure }
     if @offset == @stream.size { return none }
-    @read_record() catch failure {
-      @failure = failure
-      fail failure
-    }
+    @read_record()
   }
 }
 

@@ -1,0 +1,68 @@
+// Remembers the latest strokes, and finds the one that a new stroke is most like. The search only
+// makes a suggestion, so it can be changed without changing the format.
+
+import ./guide { can_guide }
+import ./sample { Sample }
+
+pub const age_bits = 4
+const remembered_strokes = 1 << age_bits
+
+// The latest stroke has the age 0.
+pub type Age = Int where 0 <= it < remembered_strokes
+
+// Which stroke's motion is borrowed, and how.
+pub data Loan { age: Age, is_smoothed: Bool }
+
+// How far the pen has come in x and y, after each eighth of a stroke's samples.
+const outline_points = 8
+type Outline = [Int; 2 * outline_points]
+
+type Remembered { samples: List<Sample>, outline: Outline }
+
+pub type RecentStrokes { newest_first: Deque<Remembered> }
+
+pub fn RecentStrokes.new() -> RecentStrokes { RecentStrokes { newest_first: Deque() } }
+
+pub fn RecentStrokes.push(edit self, stroke: [Sample]) {
+  if @newest_first.size == remembered_strokes { @newest_first.pop_back() }
+  @newest_first.push_front(Remembered { samples: stroke, outline: outline_of(stroke) })
+}
+
+pub fn RecentStrokes.get(self, age: Age) -> [Sample]? { (try @newest_first.get(age)).samples[..] }
+
+// Suggests the stroke with the nearest outline, or the latest of those that tie.
+pub fn RecentStrokes.suggest(self, stroke: [Sample]) -> Loan? {
+  outline = outline_of(stroke)
+
+  // A stroke that differs by half of this one's whole extent isn't worth the time of a trial.
+  var best: Age? = none, best_distance = distance(outline, [0; 2 * outline_points]) / 2
+  for age, earlier in @newest_first {
+    if not can_guide(earlier.samples.size, stroke.size) { continue }
+    apart = distance(outline, earlier.outline)
+    if apart < best_distance {
+      best = age
+      best_distance = apart
+    }
+  }
+
+  // A hand doesn't repeat an outline exactly, so that's a copy, and shares its source's noise.
+  Loan { age: try best, is_smoothed: best_distance > 0 }
+}
+
+fn outline_of(stroke: [Sample]) -> Outline {
+  var outline: Outline = [0; 2 * outline_points]
+  first = stroke.first() else return outline
+  for point in 0..outline_points {
+    reached = stroke[(stroke.size - 1) * (point + 1) / outline_points]
+    outline[2 * point] = Int(reached.x) - first.x
+    outline[2 * point + 1] = Int(reached.y) - first.y
+  }
+
+  outline
+}
+
+fn distance(a: Outline, b: Outline) -> Int {
+  var total = 0
+  for k in 0..a.size { total += (a[k] - b[k]).abs() }
+  total
+}

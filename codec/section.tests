@@ -1,0 +1,28 @@
+fn line(size: Size) -> List<Sample> {
+  List.filled_by(size, at => Sample { x: i32(at), y: 0, pressure: 0, time: at })
+}
+
+test "a loan from a stroke that's missing, empty, short or too long is refused" {
+  var section = Section.new()
+  for size in [0, 3, 13] { _ = section.pack(line(size)) }
+  age = each(0..4)
+
+  var encoder = Encoder.new(), model = copy section.alone
+  put_loan(edit encoder, Loan { age, is_smoothed: true })
+  model.put_size(edit encoder, 6, Forecast { size: section.recent.get(age)?.size else 0 })
+  before = copy section
+  expect section.unpack(encoder.finish(), 100) fails Invalid {}
+  expect section == before
+}
+
+test "what was learned from borrowing is dropped when it goes unused" {
+  var section = Section.new()
+  zigzag = line(30).map(sample => Sample { ..sample, y: sample.x % 3 * 900 })
+  for _ in 0..2 { _ = section.pack(zigzag) }
+  for _ in 0..patience {
+    expect section.borrowing is not none
+    _ = section.pack(line(1))
+  }
+
+  expect section.borrowing is none
+}
