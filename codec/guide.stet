@@ -4,7 +4,7 @@
 //
 // As in the predictor, the arithmetic here is part of the format.
 
-import ./sample { Lanes, Sample, lane_count, lanes_of, zeros }
+import ./sample { Lanes, Sample, is_repeat, lane_count, lanes_of, zeros }
 
 // A shorter stroke has no shape to speak of.
 pub const min_guided_size = 4
@@ -27,7 +27,7 @@ pub fn Guide.still() -> Guide { Guide {} }
 pub fn Guide.new(source: [Sample], size: Size, is_smoothed: Bool) -> Guide {
   require can_guide(source.size, size)
 
-  steps = List.filled_by(source.size - 1, at => lanes_of(source[at].step_to(source[at + 1])))
+  steps = motion_of(source)
 
   // A slower stroke covers the same ground in more steps, so each of them is shorter.
   gain = F32(source.size - 1) / F32(size - 1)
@@ -53,6 +53,16 @@ pub inline fn Guide.step(self, index: Size) -> Lanes {
   }
 
   step
+}
+
+// A repeated sample would be a hole in the motion, so the step before it stands in for it.
+fn motion_of(source: [Sample]) -> List<Lanes> {
+  var latest = zeros
+  List.filled_by(source.size - 1, at => {
+    step = source[at].step_to(source[at + 1])
+    if not is_repeat(step) { latest = lanes_of(step) }
+    latest
+  })
 }
 
 // A five-point Savitzky-Golay filter, which unlike an average doesn't flatten a flick's peak.

@@ -21,8 +21,12 @@ test "a slower stroke is guided over the same ground" {
 }
 
 test "smoothing damps a spike, and leaves a parabola alone" {
-  expect x_steps(Guide.new(through([0, 0, 0, 35, 35, 35]), 6, true), 5)
-    == [0.0, 0.0, 17.0, 0.0, 0.0]
+  expect x_steps(Guide.new(through([0, 1, 2, 38, 39, 40]), 6, true), 5)
+    == [1.0, 1.0, 18.0, 1.0, 1.0]
   expect x_steps(Guide.new(through([0, 5, 13, 22, 30, 35]), 6, true), 5)
     == [5.0, 8.0, 9.0, 8.0, 5.0]
+}
+
+test "a repeated sample leaves no hole in the motion" {
+  expect x_steps(Guide.new(through([0, 5, 5, 12]), 4, false), 3) == [5.0, 5.0, 7.0]
 }

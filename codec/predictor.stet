@@ -56,6 +56,7 @@ pub type Predictor {
   velocity: Lanes,
   inputs: [Lanes; input_count] = [zeros; input_count],
   surprise: Lanes = [1.0; lane_count],  // How this stroke's latest errors compare with the usual.
+  was_late: Bool = false,
 }
 
 pub type Prediction {
@@ -123,6 +124,12 @@ pub inline fn Predictor.advance(
 
   var departure = zeros
   for k in 0..lane_count { departure[k] = step[k] - prediction.guide_step[k] }
+
+  // One late sample is a pause, and says nothing about the next. Two in a row are a new rate.
+  due = prediction.step[time_channel]
+  is_late = error[time_channel] > due + outlier_ratio * prediction.expected_error[time_channel]
+  if is_late and not @was_late { departure[time_channel] = due }
+  @was_late = is_late
   @remember(departure)
 }
 

@@ -5,7 +5,7 @@
 //
 //   1 bit    whether it borrows
 //   5 bits   if so, its source's age, and whether the source is smoothed
-//   then     its number of samples, its first sample, and the errors of each step after that
+//   then     its number of samples, its first sample, and then each step, as a repeat or as errors
 
 import ./guide { Guide, can_guide }
 import ./hatching { Loan, RecentStrokes, age_bits }
