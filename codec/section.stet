@@ -22,6 +22,8 @@ const work_per_stroke = 16
 const patience = 16
 
 pub type Section {
+  // This learns from every stroke, even one that borrows. Otherwise it would never see hatching,
+  // and a loan could beat it while costing more than a coder that never borrows.
   alone: Model = Model.new(),
   borrowing: Model? = none,  // This starts as a copy of `alone`.
   strokes_since_loan: Int = 0,
@@ -54,7 +56,7 @@ pub fn Section.pack(edit self, stroke: [Sample]) -> Packed {
   if @recent.suggest(stroke) is some(loan) {
     borrowing = @try_borrowing(stroke, loan)
     if borrowing.payload.size < size_alone {
-      @move_past(stroke, borrowing.model, loan)
+      @move_past(stroke, alone.model, borrowing.model)
       return Packed { payload: borrowing.payload, size_alone, loan }
     }
   }
@@ -74,7 +76,12 @@ pub fn Section.unpack(edit self, payload: [u8], max_size: Size) -> List<Sample>
   }
 
   decoder.finish()
-  @move_past(stroke, model, loan)
+  if loan is none {
+    @move_past(stroke, model, none)
+  } else {
+    @move_past(stroke, @try_alone(stroke).model, model)
+  }
+
   stroke
 }
 
@@ -133,19 +140,20 @@ fn Section.forecast_from(self, source: [Sample]) -> Forecast {
   }
 }
 
-fn Section.move_past(edit self, stroke: [Sample], model: Model, loan: Loan?) {
+// Keeps the models as this stroke left them. There's no borrowing one if it didn't borrow.
+fn Section.move_past(edit self, stroke: [Sample], alone: Model, borrowing: Model?) {
   @work += work_per_stroke + stroke.size
   if @work >= section_work {
     self = Section.new()
     return
   }
 
-  if loan is none {
-    @alone = model
+  @alone = alone
+  if borrowing is none {
     @strokes_since_loan += 1
     if @strokes_since_loan == patience { @borrowing = none }
   } else {
-    @borrowing = model
+    @borrowing = borrowing
     @strokes_since_loan = 0
   }
 

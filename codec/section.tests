@@ -26,3 +26,16 @@ test "what was learned from borrowing is dropped when it goes unused" {
 
   expect section.borrowing is none
 }
+
+test "a stroke's size alone is what it would be if no stroke ever borrowed" {
+  var section = Section.new(), solitary = Section.new(), loans = 0
+  for size in [30, 30, 9, 30, 31, 30] {
+    stroke = line(size).map(sample => Sample { ..sample, y: sample.x % 3 * 900 })
+    packed = section.pack(stroke)
+    loans += Int(packed.loan is not none)
+    solitary.recent = RecentStrokes.new()
+    expect solitary.pack(stroke).payload.size == packed.size_alone
+  }
+
+  expect loans >= 3
+}

@@ -14,12 +14,12 @@ fn mirrored(stroke: [Sample]) -> List<Sample> {
   stroke.map(sample => Sample { ..sample, x: -sample.x, y: -sample.y })
 }
 
-test "hand-drawn hatching borrows, and saves over a tenth" {
+test "hand-drawn hatching borrows, and saves over a twelfth" {
   var artist = Artist.new(3)
   costs = costs_of(artist.hatching(20))
   expect costs[0].borrowed_from is none
   expect costs[1..].all(cost => cost.borrowed_from is not none and cost.size < cost.size_alone)
-  expect 10 * costs.sum(cost => cost.size) < 9 * costs.sum(cost => cost.size_alone)
+  expect 12 * costs.sum(cost => cost.size) < 11 * costs.sum(cost => cost.size_alone)
 }
 
 test "hatching back and forth borrows from lines that went the same way" {
