@@ -1,0 +1,358 @@
+// A plain decoder, which spells out the format one channel at a time and shares no code with the
+// package. A round trip would still pass if an edit changed the format and stranded saved drawings,
+// but these tests wouldn't. It only reads streams that are whole.
+
+import penstroke { Sample }
+import ../demo/artist { Artist, Tablet }
+import ./helpers { arc, history_of }
+
+test "the plain decoder reads any strokes" (strokes: List<List<Sample>>) {
+  expect plain_decode(history_of(strokes).bytes) == strokes
+}
+
+test "the plain decoder reads curves, hatching, copies, repeats and pauses" {
+  set_time_limit(120s)
+
+  var artist = Artist.new(5, each(Tablet {}, Tablet { noise: 3.0, ticks_per_second: 1e9 }))
+  var strokes = artist.hatching(5)
+  strokes[1].insert(9, strokes[1][9])
+  for edit sample in strokes[2][12..] { sample.time += 5_000_000_000 }
+  strokes += List.filled(16, arc(1)) + [artist.curve(), [], strokes[0], strokes[0]]
+  expect plain_decode(history_of(strokes).bytes) == strokes
+}
+
+test "the plain decoder reads past the end of a section" {
+  set_time_limit(120s)
+
+  strokes = [arc(16)] + List.filled(2046, arc(0)) + [arc(16)]
+  expect plain_decode(history_of(strokes).bytes) == strokes
+}
+
+fn plain_decode(stream: [u8]) -> List<List<Sample>> {
+  expect stream[..4] == ['P', 'E', 'N', 1]
+  var strokes = List<List<Sample>>(), section = Section {}, at = 4
+  while at < stream.size {
+    var size = -1, place = 1
+    loop {
+      size += Int(stream[at]) % 128 * place
+      place *= 128
+      at += 1
+      if stream[at - 1] < 128 { break }
+    }
+
+    rows = section.read(stream[at..at + size])
+    strokes.push(rows.map(row => Sample {
+      x: i32(row[0]),
+      y: i32(row[1]),
+      pressure: i32(row[2]),
+      tilt_x: i32(row[3]),
+      tilt_y: i32(row[4]),
+      time: row[5],
+    }))
+
+    if section.work >= 32768 { section = Section {} }
+    at += size
+  }
+
+  strokes
+}
+
+type Row = [Int; 6]
+
+type Model {
+  sizes: Series = Series {},
+  starts: List<Series> = List.filled(6, Series {}),
+  waits: Series = Series {},
+  wait: Int = 0,
+  shares_of_moving: [Int; 2] = [31744; 2],
+  was_repeat: Bool = false,
+  tables: List<Tables> = List.filled(6, Tables {}),
+  bands: Map<(Int, Int), Band> = Map(),  // By band and channel.
+}
+
+type Section {
+  alone: Model = Model {},
+  borrowing: Model? = none,
+  strokes: List<List<Row>> = [],
+  latest: List<Row> = [],  // The latest stroke that had any samples.
+  since_loan: Int = 0,
+  interval: Int = 0,
+  work: Int = 0,
+}
+
+fn Section.read(edit self, payload: [u8]) -> List<Row> {
+  var input = Input { bytes: payload }
+  input.pull(7)
+  var rows = List<Row>()
+  if input.bits(1) == 0 {
+    rows = @read_alone(edit input)
+    @since_loan += 1
+    if @since_loan == 16 { @borrowing = none }
+  } else {
+    source = @strokes[@strokes.size - 1 - Int(input.bits(4))]
+    motion = motion_of(source, input.bits(1) == 1)
+    var model = @borrowing else @alone
+    rows = model.read(edit input, source, motion, @end_time(), @interval)
+    @borrowing = model
+    @since_loan = 0
+    input.known = rows
+    _ = @read_alone(edit input)
+  }
+
+  @strokes.push(rows)
+  @work += 16 + rows.size
+  if rows.size >= 1 { @latest = rows }
+  if rows.size >= 2 { @interval = rows[rows.size - 1][5] -% rows[rows.size - 2][5] }
+  rows
+}
+
+fn Section.read_alone(edit self, edit input: Input) -> List<Row> {
+  @alone.read(edit input, @latest, [], @end_time(), @interval)
+}
+
+fn Section.end_time(self) -> Int { @latest.last().map(row => row[5]) else 0 }
+
+fn Model.read(
+  edit self,
+  edit input: Input,
+  like: [Row],
+  motion: [List<F32>],
+  time: Int,
+  interval: Int,
+) -> List<Row> {
+  size = like.size + @sizes.read(edit input, input.known.map(rows => rows.size - like.size))
+  if size == 0 { return [] }
+  var row = like.first() else [0; 6]
+  row[5] = time
+  for c in 0..6 {
+    row[c] +%= @starts[c].read(edit input, input.known_error(0, c, row[c]))
+  }
+
+  var rows: List<Row> = [row], channels = List.filled(6, Channel {}), moves = 0
+  channels[5].velocity = F32(interval)
+  for at in 1..size {
+    if @read_is_repeat(edit input, input.known.map(known => known[at][..5] == row[..5])) {
+      @wait +%= @waits.read(edit input, input.known_error(at, 5, row[5] +% @wait))
+      row[5] +%= @wait
+      rows.push(row)
+      continue
+    }
+
+    guide = List.filled_by(6, c => if c < motion.size {
+      stretched(motion[c], size - 1, at - 1)
+    } else {
+      F32(0)
+    })
+
+    speed = (channels[0].velocity + guide[0]).abs() + (channels[1].velocity + guide[1]).abs() + 1.0
+    band_index = if moves < 3 { moves } else { min(2 + speed.frexp().1, 12) }
+    for c in 0..6 {
+      edit band = @bands.get_or_insert_by((band_index, c), () => Band.new(c))
+      step = channels[c].predict(band, guide[c])
+      row[c] +%= step.round_half_even().to_int_clamped()
+      row[c] +%= @tables[c].read(
+        edit input,
+        channels[c].expected(band),
+        input.known_error(at, c, row[c]),
+      )
+      channels[c].learn(edit band, c, step, F32(row[c] -% rows[at - 1][c]), guide[c])
+    }
+
+    bend(edit channels[0], edit channels[1])
+    moves += 1
+    rows.push(row)
+  }
+
+  rows
+}
+
+fn Model.read_is_repeat(edit self, edit input: Input, known: Bool?) -> Bool {
+  edit share = @shares_of_moving[Int(@was_repeat)]
+  is_repeat = known else (input.symbol([0, share, 32768]) == 1)
+  share += if is_repeat { -share / 32 } else { (32768 - share) / 32 }
+  @was_repeat = is_repeat
+  is_repeat
+}
+
+// The steps of x, y and pressure.
+fn motion_of(source: [Row], is_smoothed: Bool) -> List<List<F32>> {
+  List.filled_by(3, c => {
+    var raw = List<F32>()
+    for at in 1..source.size {
+      is_repeat = source[at][..5] == source[at - 1][..5]
+      raw.push(if is_repeat { raw.last() else 0.0 } else { F32(source[at][c] - source[at - 1][c]) })
+    }
+
+    List.filled_by(raw.size, at => {
+      if not is_smoothed or at < 2 or at >= raw.size - 2 { return raw[at] }
+      near = raw[at - 1] + raw[at + 1]
+      (17.0 * raw[at] + 12.0 * near - 3.0 * (raw[at - 2] + raw[at + 2])) / 35.0
+    })
+  })
+}
+
+fn stretched(steps: [F32], count: Int, index: Int) -> F32 {
+  position = F32(index) * (F32(steps.size - 1) / F32(count - 1))
+  at = position.to_int_clamped(0, steps.size - 2)
+  F32(steps.size) / F32(count) * (steps[at] + (position - F32(at)) * (steps[at + 1] - steps[at]))
+}
+
+type Band { weights: [F32; 9], usual: F32, uses: Int = 0 }
+
+fn Band.new(channel: Int) -> Band {
+  var weights = [F32(0); 9]
+  if channel < 3 { weights[..3].fill(0.25) }
+  usual: [F32; 6] = [4.0, 4.0, 8.0, 0.5, 0.5, 1.0]
+  Band { weights, usual: usual[channel] }
+}
+
+type Channel {
+  velocity: F32 = 0.0,
+  inputs: [F32; 9] = [0.0; 9],
+  surprise: F32 = 1.0,
+  moves: Int = 0,
+  was_late: Bool = false,
+}
+
+fn Channel.predict(self, band: Band, guide: F32) -> F32 {
+  var sum = F32(0)
+  for k in reverse 0..9 { sum += band.weights[k] * @inputs[k] }
+  sum + (@velocity + guide)
+}
+
+fn Channel.expected(self, band: Band) -> F32 {
+  min(band.usual * (0.25 + 0.75 * @surprise) + 0.03125, 1e18)
+}
+
+fn Channel.learn(edit self, edit band: Band, channel: Int, predicted: F32, step: F32, guide: F32) {
+  error = step - predicted
+  limit = 8.0 * @expected(band)
+  boost = 1.0 / F32(min(band.uses, 255) + 2)
+  band.uses += 1
+
+  var energy = F32(1)
+  for input in reverse @inputs { energy += input * input }
+  correction = (0.09375 + boost) * error / (energy + error * error)
+  for k in 0..9 { band.weights[k] += correction * @inputs[k] }
+
+  size = min(error.abs(), limit + 1.0) + 0.0078125
+  @surprise += 0.25 * (min(size / band.usual, 8.0) - @surprise)
+  band.usual += (0.0625 + boost) * (size - band.usual)
+
+  is_late = channel == 5 and error > predicted + limit
+  own_step = if is_late and not @was_late { predicted } else { step - guide }
+  @was_late = is_late
+  if @moves == 1 { @inputs[1] = 0.0 }
+  for k in reverse 2..9 { @inputs[k] = @inputs[k - 1] }
+  @inputs[1] = own_step - @velocity
+  @velocity = if channel is 3 | 4 { 0.0 } else { own_step }
+  @moves += 1
+}
+
+fn bend(edit x: Channel, edit y: Channel) {
+  (vx, vy) = (x.velocity, y.velocity)
+  ax = x.inputs[1] + x.inputs[2] + x.inputs[3]
+  ay = y.inputs[1] + y.inputs[2] + y.inputs[3]
+  turn = (vx * ay - vy * ax) / (vx * vx + vy * vy + ax * ax + ay * ay + 16.0)
+  x.inputs[0] = -turn * ay
+  y.inputs[0] = turn * ax
+}
+
+type Series { tables: Tables = Tables {}, width: Int = 48 }
+
+fn Series.read(edit self, edit input: Input, known: Int?) -> Int {
+  number = @tables.read(edit input, min(F32(2).powi(@width / 8) / 2.0, 1e18), known)
+  @width = (3 * @width + 8 * u64(zigzag(number)).bit_width()) / 4
+  number
+}
+
+type Tables { by_level: Map<Int, Table> = Map() }
+type Table { bounds: List<Int>, uses: Int = 0 }
+
+fn Table.new(level: Int) -> Table {
+  mean = [5, 7, 10, 14, 20, 28, 40, 56, 80, 112, 160, 224, 160, 224, 160, 224][level]
+  var bounds = List<Int>(), left = 32752
+  for k in 0..16 {
+    bounds.push(32752 - left + k)
+    left = left * mean / (mean + 64)
+  }
+
+  Table { bounds: bounds + [32768] }
+}
+
+fn Tables.read(edit self, edit input: Input, expected: F32, known: Int?) -> Int {
+  (fraction, exponent) = expected.frexp()
+  level = 2 * (exponent + 4) + Int(fraction >= 0.75)
+  raw_bits = max(exponent - 1, 0)
+  index = if level < 16 { level } else { 14 + level % 2 }
+  edit counts = @by_level.get_or_insert_by(index, () => Table.new(index))
+  symbol =
+    known.map(error => Int(min(zigzag(error) >> raw_bits, 15))) else input.symbol(counts.bounds)
+
+  slowness = if counts.uses < 32 { 32 } else if counts.uses < 128 { 64 } else { 128 }
+  counts.uses += 1
+  for k in 0..16 {
+    target = if k <= symbol { k } else { 32752 + k }
+    counts.bounds[k] += (target - counts.bounds[k]).floor_div(slowness)
+  }
+
+  if known is some(error) { return error }
+  var high = i128(symbol), width = 0
+  while symbol == 15 and input.bits(1) == 1 { width += 1 }
+  if width > 0 { high += (i128(1) << (width - 1)) + input.bits(width - 1) }
+  code = (high << raw_bits) + input.bits(raw_bits)
+  Int(if code % 2 == 0 { code / 2 } else { -(code + 1) / 2 })
+}
+
+fn zigzag(error: Int) -> i128 {
+  if error >= 0 { 2 * i128(error) } else { -2 * i128(error) - 1 }
+}
+
+// A payload. Once its stroke is known, a model can read it again just to learn from it.
+type Input {
+  bytes: [u8],
+  at: Int = 0,
+  offset: Int = 0,
+  range: Int = 1 << 56,
+  known: List<Row>? = none,
+}
+
+fn Input.known_error(self, at: Int, channel: Int, predicted: Int) -> Int? {
+  @known.map(rows => rows[at][channel] -% predicted)
+}
+
+fn Input.symbol(edit self, bounds: [Int]) -> Int {
+  unit = @range / 32768
+  var symbol = 0
+  while bounds[symbol + 1] * unit <= @offset { symbol += 1 }
+  @narrow(unit * bounds[symbol], unit * bounds[symbol + 1])
+  symbol
+}
+
+fn Input.bits(edit self, count: Int) -> i128 {
+  var number = i128(0)
+  for done in 0..count by 16 {
+    unit = @range >> min(count - done, 16)
+    chunk = @offset / unit
+    @narrow(unit * chunk, unit * (chunk + 1))
+    number += i128(chunk) << done
+  }
+
+  number
+}
+
+fn Input.narrow(edit self, start: Int, end: Int) {
+  @offset -= start
+  @range = end - start
+  if @range < 1 << 24 {
+    @range <<= 32
+    @pull(4)
+  }
+}
+
+fn Input.pull(edit self, count: Int) {
+  for _ in 0..count {
+    @offset = 256 * @offset + Int(@bytes.get(@at) else 0)
+    @at += 1
+  }
+}
