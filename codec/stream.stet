@@ -69,6 +69,8 @@ pub Reader is Iterator {
 }
 
 fn Reader.read_record(edit self) -> List<Sample> fails ReadError {
+  claim if succeeds { old @offset < @offset <= @stream.size } else { @offset == old @offset }
+
   var at = Int(@offset)
   prefix = leb128.read(@stream, edit at) else {
     fail if @stream.size - at < leb128.max_size { :truncated(@offset) } else { :damaged(@offset) }
