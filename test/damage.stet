@@ -1,0 +1,55 @@
+// Damages a stream in many ways. Reading it mustn't panic, or spoil a stroke before the damage.
+
+import penstroke { History, Reader, Sample }
+import random
+import ../demo/artist { Artist }
+
+const rounds = 100_000
+
+fn main() {
+  var artist = Artist.new(1), rng = random.new(2), history = History.new(), ends = List<Int>()
+  var strokes = artist.hatching(6)
+  strokes[2].insert(9, strokes[2][9])
+  strokes[3][5] = Sample {
+    x: i32.max_value(),
+    y: i32.min_value(),
+    pressure: 0,
+    time: Int.max_value(),
+  }
+
+  for stroke in strokes {
+    history.add(stroke)
+    ends.push(history.bytes.size)
+  }
+
+  var refused = 0
+  for _ in 0..rounds {
+    var bytes = copy history.bytes
+    start = rng.below(bytes.size)
+    damage(edit bytes[start..], edit rng)
+
+    var found = List<List<Sample>>()
+    read_into(edit found, bytes) catch _ { refused += 1 }
+    intact = ends.count(end => end <= start)
+    if found.first_items(intact) != strokes[..intact] {
+      panic("damage at {start} reached backward")
+    }
+  }
+
+  Console.print("{refused} of {rounds} damaged streams were refused")
+  if refused < rounds * 95 / 100 { panic("too much damage went unnoticed") }
+}
+
+fn damage(edit bytes: [u8], edit rng: random.Rng) {
+  run = min(1 + rng.below(40), bytes.size)
+  match rng.below(4) {
+    0 => bytes[..run].fill(0)
+    1 => bytes[..run].fill(0xff)
+    2 => bytes[..run].copy_from(rng.bytes(run))
+    else => bytes[0] ^= u8(1) << rng.below(8)
+  }
+}
+
+fn read_into(edit strokes: List<List<Sample>>, bytes: [u8]) {
+  for stroke in Reader.new(bytes) { strokes.push(stroke) }
+}

@@ -1,0 +1,80 @@
+// Checks the rules on drawings and strokes that are too large for an ordinary test.
+
+import penstroke { History, Sample, decode }
+import random
+import ../demo/artist { Artist }
+
+fn main() {
+  check_a_day_of_drawing()
+  check_an_hour_long_stroke()
+  check_noise_of_every_width()
+}
+
+fn check_a_day_of_drawing() {
+  var artist = Artist.new(1), rng = random.new(2), history = History.new(), tidy = History.new()
+  strokes = artist.drawing(50_000)
+  for stroke in strokes {
+    before = tidy.bytes.size
+    cost = tidy.add(stroke)
+    ensure(tidy.bytes.size - before <= cost.size_alone, "borrowing never costs more")
+
+    // This history also gets a few mistakes now and then, which are all undone.
+    if rng.chance(0.002) {
+      mistakes = artist.hatching(rng.between(1, 6)) + [artist.curve()]
+      for mistake in mistakes { history.add(mistake) }
+      for mistake in reverse mistakes {
+        ensure(history.undo() == mistake, "undo returns the stroke")
+      }
+    }
+
+    history.add(stroke)
+  }
+
+  ensure(history.bytes == tidy.bytes, "undone strokes leave no trace")
+  ensure(decode(history.bytes) == strokes, "the drawing comes back")
+
+  // These strokes span more than a section.
+  var reopened = History.open(history.bytes)
+  last = strokes.last_items(500)
+  for stroke in reverse last {
+    ensure(reopened.undo() == stroke, "saved strokes can be undone")
+  }
+
+  for stroke in last { reopened.add(stroke) }
+  ensure(reopened.bytes == tidy.bytes, "redoing gives the same stream")
+}
+
+fn check_an_hour_long_stroke() {
+  var artist = Artist.new(3), history = History.new(), scribble = List<Sample>()
+  while scribble.size < 240 * 3600 { scribble.append(artist.curve()) }
+  history.add(scribble)
+  history.add(artist.curve())
+  ensure(history.get(0) == scribble, "a long stroke comes back")
+}
+
+fn check_noise_of_every_width() {
+  var rng = random.new(4), history = History.new(), strokes = List<List<Sample>>()
+  for _ in 0..3000 {
+    shifts = List.filled_by(6, _ => rng.below(64))
+    stroke = List.filled_by(rng.below(200), _ => {
+      fields = shifts.map(shift => Int.wrap(rng.next()) >> shift)
+      Sample {
+        x: i32.wrap(fields[0]),
+        y: i32.wrap(fields[1]),
+        pressure: i32.wrap(fields[2]),
+        tilt_x: i32.wrap(fields[3]),
+        tilt_y: i32.wrap(fields[4]),
+        time: fields[5],
+      }
+    })
+
+    strokes.grow_by(rng.between(1, 3), stroke)
+  }
+
+  for stroke in strokes { history.add(stroke) }
+  ensure(decode(history.bytes) == strokes, "noise comes back")
+}
+
+fn ensure(holds: Bool, rule: Str) {
+  if not holds { panic("it isn't so that {rule}") }
+}
