@@ -3,6 +3,8 @@
 ## Open questions
 - SPEC.md gives no sizes for a sample's numbers. Positions, pressures and the two tilts are taken as
   any 32-bit integers, and times as any 64-bit integers, all in the caller's units.
+- Should a stream have a checksum? SPEC.md doesn't ask for one, and four bytes a stroke would add
+  about 6% to hatching, so there's none. Damage can therefore give wrong samples.
 
 ## Rules that must always hold
 1. Every sample that I drew comes back exactly and in order, even repeated points and pauses.
@@ -12,3 +14,12 @@
 4. A stroke is in the stream as soon as I lift the pen, and no later stroke changes its bytes.
 5. Lifting the pen never makes me wait, however large the drawing has grown.
 6. A damaged file never crashes my program, and one that's cut short keeps its whole strokes.
+
+## Other rules
+- A stroke is stored in whole bytes, so borrowing has to save at least one. A tie is packed alone.
+- Only one source is tried: the nearest in shape among the last 16 strokes. Both strokes need at
+  least four samples, and neither may have more than twice the other's.
+- The coder starts afresh after about 32,000 samples, and no stroke borrows across that point.
+- An empty stroke is kept like any other, and time may stand still or run backward.
+- Undo can be repeated back to the first stroke. With no strokes, it returns none.
+- A stream that's cut exactly between two strokes reads as a shorter drawing, with no error.

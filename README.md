@@ -1,2 +1,86 @@
 # penstroke
-A lossless coder for tablet strokes, as a Stet package. SPEC.md says what it's for.
+A lossless coder for tablet strokes, as a Stet package. It predicts each sample from the pen's speed
+and curvature, or from a similar recent stroke when the artist is hatching, and codes the errors
+according to pen speed. A sample takes about a byte and a half.
+
+Add it to your project with `stet add PATH/TO/THIS/FOLDER local/penstroke`.
+
+```stet
+import local/penstroke { History, Reader, Sample }
+
+fn main() {
+  var history = History.new()
+
+  // Add each stroke as the pen lifts.
+  history.add([
+    Sample { x: 1000, y: 2000, pressure: 90, tilt_x: 30, tilt_y: -12, time: 0 },
+    Sample { x: 1014, y: 2003, pressure: 260, tilt_x: 30, tilt_y: -12, time: 4 },
+  ])
+
+  history.add([Sample { x: 5, y: 5, pressure: 1, time: 900 }])
+  history.undo()
+
+  // history.bytes is the stream to save. This replays it.
+  for stroke in Reader.new(history.bytes) {
+    for sample in stroke { Console.print("{sample.time}: {sample.x}, {sample.y}") }
+  }
+}
+```
+
+| Call | What it does |
+|-|-|
+| `History.new()`, `History.open(bytes)` | Starts a drawing, or carries on from a saved one. |
+| `history.add(stroke)` | Packs a stroke. Returns its size in bytes, its size without borrowing, and which stroke it borrowed from. |
+| `history.undo()` | Removes the latest stroke and returns it. To redo, add it again. |
+| `history.bytes` | The stream. It's complete after every call, and only changes at its end, so you can keep a file up to date by appending and truncating. |
+| `history.stroke_count()`, `history.get(index)` | Counts the strokes, or unpacks one. |
+| `penstroke.decode(bytes)`, `Reader.new(bytes)` | Unpacks all the strokes, or one at a time. |
+
+A time can be any Int, and the other fields any i32. Pass the tablet's own units, since numbers that
+have been scaled up take more bits.
+
+**Damaged streams.** Reading fails with a `ReadError`. After `:truncated(offset)`, the bytes before
+that offset are a whole stream, which you can open. There's no checksum: about 99% of random damage
+is refused, but the rest gives wrong samples, and a Reader may return some before it fails. A byte
+can hold a thousand samples of a resting pen, so pass `max_samples` if you don't trust a stream.
+
+## Demo and benchmark
+The demo packs a sketch and replays it as a picture, with the strokes that borrowed in blue.
+
+    stet build demo/main.stet -o tmp/demo && tmp/demo > tmp/sketch.svg
+    stet build bench/main.stet -o tmp/bench && tmp/bench
+
+The benchmark draws 50,000 strokes, which is over four hours with the pen down. **Its artist and
+tablets are simulated.** The coder was tuned on them, and hasn't been tried on real recordings.
+
+| Tablet | Bits a sample | Saved on strokes that borrow |
+|-|-:|-:|
+| 200 units/mm, 240 Hz | 12.4 | 15% |
+| 40 units/mm, 133 Hz | 10.1 | 20% |
+| The first, with six times the noise and times in nanoseconds | 17.0 | 10% |
+
+On the first, second differences packed by `xz -9` take 15.6 bits. On one core of a Xeon server:
+- `add` takes 11 µs on average, and 1.3 ms for a stroke that lasts a minute. The slowest call took
+  9 ms, in a stream of 8 MB, whose buffer has to move now and then as it grows.
+- `undo` and `get` take about 2.5 ms, and the slowest undo took 6 ms.
+- Reading or opening a stream takes 0.18 s for each million samples.
+
+## What's proved
+These hold for every call that returns.
+- A stroke borrows only if that adds fewer bytes to the stream than packing it alone would.
+- Adding a stroke changes none of the bytes before it.
+- Undo leaves exactly the bytes that were there before the stroke was added.
+
+## What's only tested
+- That every sample comes back exactly. It's tried on generated strokes, the ends of every range, a
+  day's drawing and an hour-long stroke. A plain decoder, in tests/plain.tests, pins the format.
+- That strokes drawn after an undo or `open` are packed just as they would have been without it, and
+  that undo finds the strokes of an opened stream.
+- That a stroke's size alone is what it would be if no stroke ever borrowed.
+- That hatching is recognized, and that packing is small and quick.
+- That no stroke or damaged stream causes a panic. Some indexes and sums are checked at run time.
+
+## Where things are
+In codec/, stream.stet frames the strokes, and section.stet packs each one both ways and chooses.
+hatching.stet finds a similar stroke, and guide.stet fits its motion to the new one. model.stet codes
+a stroke's samples with predictor.stet, errors.stet and range_coder.stet.

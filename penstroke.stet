@@ -82,7 +82,7 @@ fn History.revisit(self, place: Place) -> (List<Sample>, Section) {
   stream.revisit(@bytes, place) catch _ { panic("a History only holds strokes that it can read") }
 }
 
-// Returns all of a stream's strokes. A byte can hold hundreds of samples, so limit their total if
+// Returns all of a stream's strokes. A byte can hold a thousand samples, so limit their total if
 // the stream isn't trusted.
 pub fn decode(bytes: [u8], max_samples: Size = system.default_decode_limit) -> List<List<Sample>>
     fails ReadError {

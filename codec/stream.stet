@@ -53,7 +53,7 @@ pub type Reader {
   samples_left: Size,
 }
 
-// A byte can hold hundreds of samples, so limit their total if the stream isn't trusted.
+// A byte can hold a thousand samples, so limit their total if the stream isn't trusted.
 pub fn Reader.new(stream: [u8], max_samples: Size = system.default_decode_limit) -> Reader
     fails ReadError {
   if not stream.starts_with(header) { fail :unknown_format }
