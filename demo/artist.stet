@@ -68,16 +68,35 @@ pub fn Artist.hatching(edit self, lines: Size) -> List<List<Sample>> {
   strokes
 }
 
-// Draws outlines and patches of hatching in turn.
+// Draws a few outlines, and then a patch of hatching.
+pub fn Artist.passage(edit self) -> List<List<Sample>> {
+  var strokes = List<List<Sample>>()
+  for _ in 0..@rng.between(2, 8) { strokes.push(@curve()) }
+  strokes + @hatching(@rng.between(10, 40))
+}
+
 pub fn Artist.drawing(edit self, stroke_count: Size) -> List<List<Sample>> {
   var strokes = List<List<Sample>>()
-  while strokes.size < stroke_count {
-    for _ in 0..@rng.between(2, 8) { strokes.push(@curve()) }
-    strokes.append(@hatching(@rng.between(10, 40)))
-  }
-
+  while strokes.size < stroke_count { strokes.append(@passage()) }
   strokes.truncate(stroke_count)
   strokes
+}
+
+// Repeats about one point in a hundred, and pauses after one in five hundred.
+pub fn Artist.falter(edit self, stroke: [Sample]) -> List<Sample> {
+  interval = rounded(@tablet.ticks_per_second / @tablet.samples_per_second)
+  var samples = List<Sample>(), delay = 0
+  for sample in stroke {
+    samples.push(Sample { ..sample, time: sample.time + delay })
+    if @rng.chance(0.01) {
+      delay += interval
+      samples.push(Sample { ..sample, time: sample.time + delay })
+    }
+
+    if @rng.chance(0.002) { delay += interval * @rng.between(10, 500) }
+  }
+
+  samples
 }
 
 fn Artist.gesture(edit self, seconds: F64, length: F64, winding: F64) -> Gesture {

@@ -9,3 +9,12 @@ test "hatched lines aren't copies of each other" {
   expect Set.of(lines.map(line => line.size)).size > 2
   expect Set.of(lines.map(line => line[20].x - line[0].x)).size > 8
 }
+
+test "a faltering stroke has repeated points and pauses" {
+  var artist = Artist.new(1)
+  steady = artist.drawing(8).join([])
+  stroke = artist.falter(steady)
+  expect stroke.size > steady.size
+  expect stroke[stroke.size - 1].time - steady[steady.size - 1].time
+    > 4 * (stroke.size - steady.size)
+}
