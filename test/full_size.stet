@@ -1,5 +1,6 @@
 // Checks the rules on drawings and strokes that are too large for an ordinary test.
 
+import crc
 import penstroke { History, Sample, decode }
 import random
 import ../demo/artist { Artist }
@@ -32,6 +33,7 @@ fn check_a_day_of_drawing() {
 
   ensure(history.bytes == tidy.bytes, "undone strokes leave no trace")
   ensure(decode(history.bytes) == strokes, "the drawing comes back")
+  ensure_unchanged(history.bytes, 0x7b966f92)
 
   // These strokes span more than a section.
   var reopened = History.open(history.bytes)
@@ -63,6 +65,7 @@ fn check_an_hour_long_stroke() {
   history.add(scribble)
   history.add(artist.curve())
   ensure(history.get(0) == scribble, "a long stroke comes back")
+  ensure_unchanged(history.bytes, 0xf50a2ea2)
 }
 
 fn check_noise_of_every_width() {
@@ -86,6 +89,12 @@ fn check_noise_of_every_width() {
 
   for stroke in strokes { history.add(stroke) }
   ensure(decode(history.bytes) == strokes, "noise comes back")
+  ensure_unchanged(history.bytes, 0x1bc930cb)
+}
+
+// The checksums are of what the package wrote before it was tuned.
+fn ensure_unchanged(bytes: [u8], checksum: u32) {
+  ensure(crc.crc32(0, bytes) == checksum, "the stream is what it always was")
 }
 
 fn ensure(holds: Bool, rule: Str) {

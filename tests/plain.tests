@@ -1,16 +1,15 @@
-// A plain decoder, which spells out the format one channel at a time and shares no code with the
-// package. A round trip would still pass if an edit changed the format and stranded saved drawings,
-// but these tests wouldn't. It only reads streams that are whole.
+// A plain encoder and decoder, which spell out the format one channel at a time and share no code
+// with the package. A round trip would still pass if an edit changed the format and stranded saved
+// drawings, but these tests wouldn't. The decoder only reads streams that are whole.
 
-import penstroke { Sample }
+import penstroke { Cost, History, Sample, decode }
+import random
 import ../demo/artist { Artist, Tablet }
-import ./helpers { arc, history_of }
+import ./helpers { arc }
 
-test "the plain decoder reads any strokes" (strokes: List<List<Sample>>) {
-  expect plain_decode(history_of(strokes).bytes) == strokes
-}
+test "the plain coder agrees on any strokes" (strokes: List<List<Sample>>) { compare(strokes) }
 
-test "the plain decoder reads curves, hatching, copies, repeats and pauses" {
+test "the plain coder agrees on curves, hatching, copies, repeats and pauses" {
   set_time_limit(120s)
 
   var artist = Artist.new(5, each(Tablet {}, Tablet { noise: 3.0, ticks_per_second: 1e9 }))
@@ -18,14 +17,70 @@ test "the plain decoder reads curves, hatching, copies, repeats and pauses" {
   strokes[1].insert(9, strokes[1][9])
   for edit sample in strokes[2][12..] { sample.time += 5_000_000_000 }
   strokes += List.filled(16, arc(1)) + [artist.curve(), [], strokes[0], strokes[0]]
-  expect plain_decode(history_of(strokes).bytes) == strokes
+  compare(strokes)
 }
 
-test "the plain decoder reads past the end of a section" {
+test "the plain coder agrees past the end of a section" {
   set_time_limit(120s)
 
-  strokes = [arc(16)] + List.filled(2046, arc(0)) + [arc(16)]
-  expect plain_decode(history_of(strokes).bytes) == strokes
+  compare([arc(16)] + List.filled(2046, arc(0)) + [arc(16)])
+}
+
+type Width = Int where 0 <= it < 64
+
+test "the plain coder agrees on steps and errors of every width" (
+  seed: Int,
+  speed: Width,
+  noise: Width,
+) {
+  var rng = random.new(seed), row: Row = [0; 6], stroke = List<Sample>()
+  for _ in 0..10 {
+    for edit field in row { field +%= (1 <<% speed) +% (Int.wrap(rng.next()) >> noise) }
+    stroke.push(sample_of(row))
+  }
+
+  compare([stroke, stroke, stroke[1..]])
+}
+
+fn compare(strokes: [List<Sample>]) {
+  var history = History.new(), costs = List<Cost>()
+  for stroke in strokes { costs.push(history.add(stroke)) }
+  expect (history.bytes, costs) == plain_encode(strokes)
+  expect plain_decode(history.bytes) == strokes
+  expect decode(history.bytes) == strokes
+}
+
+fn plain_encode(strokes: [List<Sample>]) -> (List<u8>, List<Cost>) {
+  var stream: List<u8> = ['P', 'E', 'N', 1], costs = List<Cost>(), section = Section {}
+  for index, stroke in strokes {
+    rows = stroke.map(row_of)
+    alone = section.payload_of(rows, none)
+    var payload = alone, borrowed_from: Int? = none
+    if section.nearest(rows) is some(loan) {
+      borrowing = section.payload_of(rows, loan)
+      if borrowing.size < alone.size {
+        payload = borrowing
+        borrowed_from = index - 1 - loan.age
+      }
+    }
+
+    stream += framed(payload)
+    costs.push(Cost { size: framed(payload).size, size_alone: framed(alone).size, borrowed_from })
+    _ = section.read(payload)
+    if section.work >= 32768 { section = Section {} }
+  }
+
+  (stream, costs)
+}
+
+fn framed(payload: [u8]) -> List<u8> {
+  var record = List<u8>(), prefix = payload.size + 1
+  while prefix >= 128 {
+    record.push(u8(128 + prefix % 128))
+    prefix /= 128
+  }
+
+  concat([record, [u8(prefix)], payload])
 }
 
 fn plain_decode(stream: [u8]) -> List<List<Sample>> {
@@ -40,16 +95,7 @@ fn plain_decode(stream: [u8]) -> List<List<Sample>> {
       if stream[at - 1] < 128 { break }
     }
 
-    rows = section.read(stream[at..at + size])
-    strokes.push(rows.map(row => Sample {
-      x: i32(row[0]),
-      y: i32(row[1]),
-      pressure: i32(row[2]),
-      tilt_x: i32(row[3]),
-      tilt_y: i32(row[4]),
-      time: row[5],
-    }))
-
+    strokes.push(section.read(stream[at..at + size]).map(sample_of))
     if section.work >= 32768 { section = Section {} }
     at += size
   }
@@ -58,6 +104,21 @@ fn plain_decode(stream: [u8]) -> List<List<Sample>> {
 }
 
 type Row = [Int; 6]
+
+fn row_of(sample: Sample) -> Row {
+  [sample.x, sample.y, sample.pressure, sample.tilt_x, sample.tilt_y, sample.time]
+}
+
+fn sample_of(row: Row) -> Sample {
+  Sample {
+    x: i32.wrap(row[0]),
+    y: i32.wrap(row[1]),
+    pressure: i32.wrap(row[2]),
+    tilt_x: i32.wrap(row[3]),
+    tilt_y: i32.wrap(row[4]),
+    time: row[5],
+  }
+}
 
 type Model {
   sizes: Series = Series {},
@@ -78,6 +139,56 @@ type Section {
   since_loan: Int = 0,
   interval: Int = 0,
   work: Int = 0,
+}
+
+type Loan { age: Int, distance: Int }
+
+fn Section.nearest(self, rows: [Row]) -> Loan? {
+  var loans = List<Loan>()
+  for age in 0..min(@strokes.size, 16) {
+    source = @strokes[@strokes.size - 1 - age]
+    shorter = min(source.size, rows.size)
+    if shorter >= 4 and max(source.size, rows.size) <= 2 * shorter {
+      loans.push(Loan { age, distance: distance(rows, source) })
+    }
+  }
+
+  nearest = try loans.min_by(loan => loan.distance)
+  if nearest.distance < distance(rows, rows[..1]) / 2 { nearest } else { none }
+}
+
+fn distance(a: [Row], b: [Row]) -> Int {
+  var total = 0
+  for eighth in 1..=8 {
+    (in_a, in_b) = (a[(a.size - 1) * eighth / 8], b[(b.size - 1) * eighth / 8])
+    for c in 0..2 { total += ((in_a[c] - a[0][c]) - (in_b[c] - b[0][c])).abs() }
+  }
+
+  total
+}
+
+fn Section.payload_of(self, rows: [Row], loan: Loan?) -> List<u8> {
+  var input = Input { bytes: [], known: rows }
+  input.pull(7)
+  _ = input.bits(1, i128(Int(loan is not none)))
+  if loan is some(terms) {
+    _ = input.bits(4, i128(terms.age))
+    _ = input.bits(1, i128(Int(terms.distance > 0)))
+    source = @strokes[@strokes.size - 1 - terms.age]
+    var model = copy (@borrowing else @alone)
+    _ = model.read(
+      edit input,
+      source,
+      motion_of(source, terms.distance > 0),
+      @end_time(),
+      @interval,
+    )
+  } else {
+    var model = copy @alone
+    _ = model.read(edit input, @latest, [], @end_time(), @interval)
+  }
+
+  input.shortest()
 }
 
 fn Section.read(edit self, payload: [u8]) -> List<Row> {
@@ -168,7 +279,7 @@ fn Model.read(
 
 fn Model.read_is_repeat(edit self, edit input: Input, known: Bool?) -> Bool {
   edit share = @shares_of_moving[Int(@was_repeat)]
-  is_repeat = known else (input.symbol([0, share, 32768]) == 1)
+  is_repeat = input.symbol([0, share, 32768], known.map(is_so => Int(is_so))) == 1
   share += if is_repeat { -share / 32 } else { (32768 - share) / 32 }
   @was_repeat = is_repeat
   is_repeat
@@ -286,8 +397,8 @@ fn Tables.read(edit self, edit input: Input, expected: F32, known: Int?) -> Int 
   raw_bits = max(exponent - 1, 0)
   index = if level < 16 { level } else { 14 + level % 2 }
   edit counts = @by_level.get_or_insert_by(index, () => Table.new(index))
-  symbol =
-    known.map(error => Int(min(zigzag(error) >> raw_bits, 15))) else input.symbol(counts.bounds)
+  known_high = known.map(error => zigzag(error) >> raw_bits)
+  symbol = input.symbol(counts.bounds, known_high.map(part => Int(min(part, 15))))
 
   slowness = if counts.uses < 32 { 32 } else if counts.uses < 128 { 64 } else { 128 }
   counts.uses += 1
@@ -296,11 +407,14 @@ fn Tables.read(edit self, edit input: Input, expected: F32, known: Int?) -> Int 
     counts.bounds[k] += (target - counts.bounds[k]).floor_div(slowness)
   }
 
-  if known is some(error) { return error }
   var high = i128(symbol), width = 0
-  while symbol == 15 and input.bits(1) == 1 { width += 1 }
-  if width > 0 { high += (i128(1) << (width - 1)) + input.bits(width - 1) }
-  code = (high << raw_bits) + input.bits(raw_bits)
+  excess = known_high.map(part => part - 15)
+  while symbol == 15 and input.bits(1, excess.map(all => min(all >> width, 1))) == 1 { width += 1 }
+  if width > 0 {
+    high += (i128(1) << (width - 1)) + input.bits(width - 1, excess)
+  }
+
+  code = (high << raw_bits) + input.bits(raw_bits, known.map(zigzag))
   Int(if code % 2 == 0 { code / 2 } else { -(code + 1) / 2 })
 }
 
@@ -308,32 +422,34 @@ fn zigzag(error: Int) -> i128 {
   if error >= 0 { 2 * i128(error) } else { -2 * i128(error) - 1 }
 }
 
-// A payload. Once its stroke is known, a model can read it again just to learn from it.
+// A payload. Once its stroke is known, a model can go through the same steps as in reading it, to
+// write it or just to learn from it.
 type Input {
   bytes: [u8],
   at: Int = 0,
   offset: Int = 0,
   range: Int = 1 << 56,
   known: List<Row>? = none,
+  low: List<u8> = [],  // The start of the interval, as a big-endian fraction.
 }
 
 fn Input.known_error(self, at: Int, channel: Int, predicted: Int) -> Int? {
   @known.map(rows => rows[at][channel] -% predicted)
 }
 
-fn Input.symbol(edit self, bounds: [Int]) -> Int {
+fn Input.symbol(edit self, bounds: [Int], known: Int?) -> Int {
   unit = @range / 32768
-  var symbol = 0
-  while bounds[symbol + 1] * unit <= @offset { symbol += 1 }
+  symbol = known else (bounds.count(bound => bound * unit <= @offset) - 1)
   @narrow(unit * bounds[symbol], unit * bounds[symbol + 1])
   symbol
 }
 
-fn Input.bits(edit self, count: Int) -> i128 {
+fn Input.bits(edit self, count: Int, known: i128? = none) -> i128 {
   var number = i128(0)
   for done in 0..count by 16 {
-    unit = @range >> min(count - done, 16)
-    chunk = @offset / unit
+    width = min(count - done, 16)
+    unit = @range >> width
+    chunk = known.map(all => Int((all >> done) % (1 << width))) else (@offset / unit)
     @narrow(unit * chunk, unit * (chunk + 1))
     number += i128(chunk) << done
   }
@@ -342,8 +458,9 @@ fn Input.bits(edit self, count: Int) -> i128 {
 }
 
 fn Input.narrow(edit self, start: Int, end: Int) {
-  @offset -= start
+  @offset = if @known is none { @offset - start } else { 0 }
   @range = end - start
+  @raise_low(start)
   if @range < 1 << 24 {
     @range <<= 32
     @pull(4)
@@ -354,5 +471,26 @@ fn Input.pull(edit self, count: Int) {
   for _ in 0..count {
     @offset = 256 * @offset + Int(@bytes.get(@at) else 0)
     @at += 1
+    @low.push(0)
   }
+}
+
+fn Input.raise_low(edit self, amount: Int) {
+  var carry = amount, at = @low.size
+  while carry > 0 {
+    at -= 1
+    carry += @low[at]
+    @low[at] = u8(carry % 256)
+    carry /= 256
+  }
+}
+
+// Returns the shortest fraction in the interval, but keeps every byte before the last seven.
+fn Input.shortest(edit self) -> List<u8> {
+  var window = 0
+  for byte in @low.last_items(7) { window = 256 * window + byte }
+  var dropped = 7
+  while (-window).floor_mod(1 << (8 * dropped)) >= @range { dropped -= 1 }
+  @raise_low((-window).floor_mod(1 << (8 * dropped)))
+  @low[..@low.size - dropped]
 }
