@@ -7,6 +7,7 @@ import system
 import ./codec/sample
 import ./codec/section { Section }
 import ./codec/stream { Place }
+import ./codec/trail { Trail }
 
 pub type Sample = sample.Sample
 pub type Reader = stream.Reader
@@ -17,10 +18,10 @@ pub type ReadError = stream.ReadError
 pub data Cost { size: Int, size_alone: Int, borrowed_from: Int? }
 
 // A drawing's strokes, packed in the order that they were drawn.
-pub type History { pub readonly bytes: List<u8>, places: List<Place>, section: Section }
+pub type History { pub readonly bytes: List<u8>, places: List<Place>, trail: Trail }
 
 pub fn History.new() -> History {
-  History { bytes: copy stream.header[..], places: [], section: Section.new() }
+  History { bytes: copy stream.header[..], places: [], trail: Trail.new(Section.new()) }
 }
 
 // Carries on from a saved stream. Its strokes can be undone like any others.
@@ -29,7 +30,7 @@ pub fn History.open(bytes: [u8], max_samples: Size = system.default_decode_limit
   claim if succeeds { result.bytes == bytes }
 
   (places, section) = stream.scan(bytes, max_samples)
-  History { bytes, places, section }
+  History { bytes, places, trail: Trail.new(section) }
 }
 
 pub fn History.stroke_count(self) -> Size { @places.size }
@@ -48,8 +49,8 @@ pub fn History.add(edit self, stroke: [Sample]) -> ignorable Cost {
   claim @places[old @places.size].start == old @bytes.size
 
   latest = @places.size - 1
-  @places.push(stream.next_place(@places, @section, @bytes.size))
-  packed = @section.pack(stroke)
+  @places.push(stream.next_place(@places, @trail.starts_section(), @bytes.size))
+  packed = @trail.pack(stroke)
   stream.put_record(edit @bytes, packed.payload)
   Cost {
     size: stream.record_size(packed.payload.size),
@@ -68,18 +69,28 @@ pub fn History.undo(edit self) -> ignorable List<Sample>? {
     @bytes == old @bytes and @places.is_empty()
   }
 
-  place = try @places.pop()
-  (stroke, section) = @revisit(place)
-  @section = section
+  place = try @places.last()
+  stroke = @trail.pop() else @lay_new_trail()
   @bytes.truncate(place.start)
+  @places.pop()
+  stroke
+}
+
+// Unpacks the latest stroke, and lays a trail through those just before it for the next undos.
+fn History.lay_new_trail(edit self) -> List<Sample> {
+  require not @places.is_empty()
+
+  section_start = @places[@places.size - 1].section_start
+  (stroke, trail) = @revisit(@places.last_items(16).filter(place => place.start >= section_start))
+  @trail = trail
   stroke
 }
 
 // Unpacks one stroke, counting from 0. For many in order, a Reader is much faster.
-pub fn History.get(self, index: Int) -> List<Sample>? { @revisit(try @places.get(index)).0 }
+pub fn History.get(self, index: Int) -> List<Sample>? { @revisit([try @places.get(index)]).0 }
 
-fn History.revisit(self, place: Place) -> (List<Sample>, Section) {
-  stream.revisit(@bytes, place) catch _ { panic("a History only holds strokes that it can read") }
+fn History.revisit(self, places: [Place]) -> (List<Sample>, Trail) {
+  stream.revisit(@bytes, places) catch _ { panic("a History only holds strokes that it can read") }
 }
 
 // Returns all of a stream's strokes. A byte can hold a thousand samples, so limit their total if

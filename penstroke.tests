@@ -13,5 +13,6 @@ test "undo and get reach across the end of a section" {
   before = copy history
   for index in reverse 1927..1930 { expect history.undo() == strokes[index] }
   for stroke in strokes[1927..] { history.add(stroke) }
-  expect history == before
+  expect history.bytes == before.bytes and history.places == before.places
+  expect history.trail.section == before.trail.section
 }

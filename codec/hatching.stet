@@ -17,15 +17,27 @@ pub data Loan { age: Age, is_smoothed: Bool }
 const outline_points = 8
 type Outline = [Int; 2 * outline_points]
 
-type Remembered { samples: List<Sample>, outline: Outline }
+// A stroke that's kept unpacked, and what it borrowed.
+pub type KeptStroke {
+  pub readonly samples: List<Sample>,
+  pub readonly loan: Loan?,
+  outline: Outline,
+}
 
-pub type RecentStrokes { newest_first: Deque<Remembered> }
+pub type Kept = Frozen<KeptStroke>
+
+pub fn keep(take samples: List<Sample>, loan: Loan?) -> Kept {
+  outline = outline_of(samples)
+  Frozen.of(KeptStroke { samples, loan, outline })
+}
+
+pub type RecentStrokes { newest_first: Deque<Kept> }
 
 pub fn RecentStrokes.new() -> RecentStrokes { RecentStrokes { newest_first: Deque() } }
 
-pub fn RecentStrokes.push(edit self, stroke: [Sample]) {
+pub fn RecentStrokes.push(edit self, take stroke: Kept) {
   if @newest_first.size == remembered_strokes { @newest_first.pop_back() }
-  @newest_first.push_front(Remembered { samples: stroke, outline: outline_of(stroke) })
+  @newest_first.push_front(stroke)
 }
 
 pub fn RecentStrokes.get(self, age: Age) -> [Sample]? { (try @newest_first.get(age)).samples[..] }

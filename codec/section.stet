@@ -8,14 +8,15 @@
 //   then     its number of samples, its first sample, and then each step, as a repeat or as errors
 
 import ./guide { Guide, can_guide }
-import ./hatching { Loan, RecentStrokes, age_bits }
+import ./hatching { Kept, Loan, RecentStrokes, age_bits, keep }
 import ./model { Forecast, Model, TooLong }
 import ./range_coder { Decoder, Encoder, Invalid }
 import ./sample { Sample }
 
-// A section ends once it takes this much work to decode. A sample counts as 1.
+// A section ends once it takes this much work to decode.
 const section_work = 1 << 15
-const work_per_stroke = 16
+
+pub fn work_of(stroke_size: Size) -> Int { 16 + stroke_size }
 
 // After this many strokes without borrowing, what was learned from borrowing is dropped. It only
 // learns when it wins, so it could otherwise be stuck with bad habits that keep it from winning.
@@ -35,7 +36,8 @@ pub type Section {
 // One way to pack a stroke, and the model as that would leave it.
 type Trial { payload: List<u8>, model: Model }
 
-pub data Packed { payload: List<u8>, size_alone: Size, loan: Loan? }
+// A stroke isn't kept if it's long enough to fill a section.
+pub data Packed { payload: List<u8>, size_alone: Size, loan: Loan?, kept: Kept? }
 
 pub fn Section.new() -> Section { Section {} }
 
@@ -56,30 +58,36 @@ pub fn Section.pack(edit self, stroke: [Sample]) -> Packed {
   if @recent.suggest(stroke) is some(loan) {
     borrowing = @try_borrowing(stroke, loan)
     if borrowing.payload.size < size_alone {
-      @move_past(stroke, alone.model, borrowing.model)
-      return Packed { payload: borrowing.payload, size_alone, loan }
+      kept = @move_past_new(stroke, loan, alone.model, borrowing.model)
+      return Packed { payload: borrowing.payload, size_alone, loan, kept }
     }
   }
 
-  @move_past(stroke, alone.model, none)
-  Packed { payload: alone.payload, size_alone, loan: none }
+  kept = @move_past_new(stroke, none, alone.model, none)
+  Packed { payload: alone.payload, size_alone, loan: none, kept }
+}
+
+// Learns from a stroke just as it did when the stroke was packed.
+pub fn Section.relearn(edit self, stroke: Kept) {
+  borrowing = stroke.loan.map(loan => @try_borrowing(stroke.samples, loan).model)
+  @move_past(stroke, @try_alone(stroke.samples).model, borrowing)
 }
 
 // A failure leaves the section as it was.
-pub fn Section.unpack(edit self, payload: [u8], max_size: Size) -> List<Sample>
-    fails Invalid | TooLong {
+pub fn Section.unpack(edit self, payload: [u8], max_size: Size) -> Kept fails Invalid | TooLong {
   var decoder = Decoder.new(payload)
   loan = get_loan(edit decoder)
-  (stroke, model) = match loan {
+  (samples, model) = match loan {
     none => @unpack_alone(edit decoder, max_size)
     some(terms) => @unpack_borrowing(edit decoder, terms, max_size)
   }
 
   decoder.finish()
+  stroke = keep(samples, loan)
   if loan is none {
     @move_past(stroke, model, none)
   } else {
-    @move_past(stroke, @try_alone(stroke).model, model)
+    @move_past(stroke, @try_alone(stroke.samples).model, model)
   }
 
   stroke
@@ -140,9 +148,27 @@ fn Section.forecast_from(self, source: [Sample]) -> Forecast {
   }
 }
 
+fn Section.move_past_new(
+  edit self,
+  stroke: [Sample],
+  loan: Loan?,
+  alone: Model,
+  borrowing: Model?,
+) -> Kept? {
+  if stroke.size >= section_work {
+    self = Section.new()
+    return none
+  }
+
+  kept = keep(stroke, loan)
+  @move_past(kept, alone, borrowing)
+  kept
+}
+
 // Keeps the models as this stroke left them. There's no borrowing one if it didn't borrow.
-fn Section.move_past(edit self, stroke: [Sample], alone: Model, borrowing: Model?) {
-  @work += work_per_stroke + stroke.size
+fn Section.move_past(edit self, kept: Kept, alone: Model, borrowing: Model?) {
+  stroke = kept.samples
+  @work += work_of(stroke.size)
   if @work >= section_work {
     self = Section.new()
     return
@@ -157,7 +183,7 @@ fn Section.move_past(edit self, stroke: [Sample], alone: Model, borrowing: Model
     @strokes_since_loan = 0
   }
 
-  @recent.push(stroke)
+  @recent.push(kept)
   last = stroke.last() else return
   @forecast = @forecast_from(stroke)
   @forecast.start.time = last.time

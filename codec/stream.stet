@@ -8,10 +8,12 @@
 
 import leb128
 import system
+import ./hatching { Kept }
 import ./model { TooLong }
 import ./range_coder { Invalid }
 import ./sample { Sample }
 import ./section { Section }
+import ./trail { Trail }
 
 pub const header: [u8; 4] = ['P', 'E', 'N', 1]
 
@@ -64,11 +66,11 @@ pub Reader is Iterator {
   // A failure doesn't move the reader on, so it keeps failing in the same way.
   fn next(edit self) -> List<Sample>? fails ReadError {
     if @offset == @stream.size { return none }
-    @read_record()
+    @read_record().samples
   }
 }
 
-fn Reader.read_record(edit self) -> List<Sample> fails ReadError {
+fn Reader.read_record(edit self) -> Kept fails ReadError {
   claim if succeeds { old @offset < @offset <= @stream.size } else { @offset == old @offset }
 
   var at = Int(@offset)
@@ -86,14 +88,14 @@ fn Reader.read_record(edit self) -> List<Sample> fails ReadError {
     }
   }
 
-  @samples_left -= stroke.size
+  @samples_left -= stroke.samples.size
   @offset = end
   stroke
 }
 
 // Returns the place of a record that starts at this offset, after the records at `places`.
-pub fn next_place(places: [Place], section: Section, start: Size) -> Place {
-  if places.last() is some(last) and not section.is_empty() {
+pub fn next_place(places: [Place], starts_section: Bool, start: Size) -> Place {
+  if places.last() is some(last) and not starts_section {
     Place { start, section_start: last.section_start }
   } else {
     Place { start, section_start: start }
@@ -104,17 +106,21 @@ pub fn next_place(places: [Place], section: Section, start: Size) -> Place {
 pub fn scan(stream: [u8], max_samples: Size) -> (List<Place>, Section) fails ReadError {
   var reader = Reader.new(stream, max_samples), places = List<Place>()
   while reader.offset < stream.size {
-    places.push(next_place(places, reader.section, reader.offset))
+    places.push(next_place(places, reader.section.is_empty(), reader.offset))
     _ = reader.read_record()
   }
 
   (places, take reader.section)
 }
 
-// Returns the stroke at a place, and the section as it was before that stroke.
-pub fn revisit(stream: [u8], place: Place) -> (List<Sample>, Section) fails ReadError {
-  var reader = Reader { stream, offset: place.section_start, samples_left: system.no_limit }
-  while reader.offset < place.start { _ = reader.read_record() }
-  section = copy reader.section
-  (reader.read_record(), section)
+// Returns the stroke at the last of these places, and a trail through the others. They have to be
+// in one section.
+pub fn revisit(stream: [u8], places: [Place]) -> (List<Sample>, Trail) fails ReadError {
+  require not places.is_empty()
+
+  var reader = Reader { stream, offset: places[0].section_start, samples_left: system.no_limit }
+  while reader.offset < places[0].start { _ = reader.read_record() }
+  var trail = Trail.new(reader.section)
+  for _ in places[1..] { trail.retrace(reader.read_record()) }
+  (reader.read_record().samples, trail)
 }

@@ -1,4 +1,5 @@
 import penstroke { History, Sample, decode }
+import ../demo/artist { Artist }
 import ./helpers { arc, history_of }
 
 type ArcSize = Int where 0 <= it <= 12
@@ -41,4 +42,16 @@ test "a drawing can carry on after a save that was cut short" {
   expect history.stroke_count() == 1 and history.get(0) == arc(8)
   history.add(arc(20, 300))
   expect history.bytes == whole
+}
+
+test "a run of undos of any length leaves no trace" {
+  set_time_limit(120s)
+
+  var artist = Artist.new(6)
+  strokes = artist.drawing(30)
+  depth = each(1, 5, 9, 17, 30)
+  var history = history_of(strokes)
+  for stroke in reverse strokes.last_items(depth) { expect history.undo() == stroke }
+  for stroke in strokes[27..] { history.add(stroke) }
+  expect history.bytes == history_of(copy strokes[..30 - depth] + copy strokes[27..]).bytes
 }
