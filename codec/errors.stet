@@ -5,7 +5,8 @@
 // the rest.
 
 import leb128
-import ./range_coder { BitCount, Decoder, Encoder, Invalid, certain }
+import ./range_coder { BitCount, Decoder, Encoder, Interval, Invalid, Words, certain, chunk_bits }
+import ./sample { lane_count }
 
 const symbol_count = 16
 
@@ -25,10 +26,18 @@ type Symbol = Int where 0 <= it < symbol_count
 type Level = Int where 0 <= it < 130
 
 // How often each symbol has come up lately. Symbol k owns starts[k]..starts[k + 1].
-type Distribution { starts: [i16; symbol_count], uses: u8 = 0 }
+type Distribution { starts: [i16; symbol_count] }
+type DistributionIndex = Int where 0 <= it < distribution_count
+
+// How often a distribution has been used, until it's trusted.
+const trusted = 128
+type Uses = u32 where it <= trusted
 
 // What has been learned about one channel's errors.
-pub type ErrorCoder { distributions: [Distribution; distribution_count] }
+pub type ErrorCoder {
+  distributions: [Distribution; distribution_count],
+  uses: [Uses; distribution_count] = [0; distribution_count],
+}
 
 const untrained = untrained_distributions()
 
@@ -40,19 +49,19 @@ pub inline fn ErrorCoder.put(edit self, edit encoder: Encoder, error: Int, expec
   high = code >> raw_bits(level)
   symbol = Int(min(high, escape))
 
-  edit distribution = @distributions[distribution_index(level)]
-  encoder.put(distribution.starts[symbol], distribution.end(symbol))
-  distribution.learn(symbol)
+  index = distribution_index(level)
+  encoder.put(@distributions[index].starts[symbol], @distributions[index].end(symbol))
+  @learn(index, symbol)
   if symbol == escape { put_number(edit encoder, high - escape) }
   encoder.put_bits(code, raw_bits(level))
 }
 
 pub inline fn ErrorCoder.get(edit self, edit decoder: Decoder, expected: F32) -> Int fails Invalid {
   level = level_of(expected)
-  edit distribution = @distributions[distribution_index(level)]
-  symbol = distribution.symbol_at(decoder.peek())
-  decoder.accept(distribution.starts[symbol], distribution.end(symbol))
-  distribution.learn(symbol)
+  index = distribution_index(level)
+  symbol = @distributions[index].symbol_at(decoder.peek())
+  decoder.accept(@distributions[index].starts[symbol], @distributions[index].end(symbol))
+  @learn(index, symbol)
 
   var high = u64(symbol)
   if symbol == escape {
@@ -61,6 +70,85 @@ pub inline fn ErrorCoder.get(edit self, edit decoder: Decoder, expected: F32) ->
   }
 
   leb128.from_zigzag((high << raw_bits(level)) | decoder.get_bits(raw_bits(level)))
+}
+
+pub const block_size = 64
+const lanes_in_block = block_size * lane_count
+const lanes_in_pair = 2 * lane_count
+const no_bits = [u32(0); lanes_in_pair]
+
+type SmallIndex = u8 where it < distribution_count
+type SmallSymbol = u8 where it < escape
+type SmallWidth = u8 where it <= chunk_bits
+
+// The errors of a block of steps, taken apart for coding. A step is left out if any of its errors
+// is large, which means that it needs an escape or a whole chunk of raw bits.
+pub type SmallErrors {
+  indexes: [SmallIndex; lanes_in_block] = [0; lanes_in_block],
+  symbols: [SmallSymbol; lanes_in_block] = [0; lanes_in_block],
+  widths: [SmallWidth; lanes_in_block] = [0; lanes_in_block],
+  noise: [u16; lanes_in_block] = [0; lanes_in_block],
+  large_lanes: [u8; block_size] = [0; block_size],
+}
+
+pub fn SmallErrors.new() -> SmallErrors { SmallErrors {} }
+
+pub inline fn SmallErrors.has(self, step: Int) -> Bool { @large_lanes[step] == 0 }
+
+pub inline fn SmallErrors.set_pair(
+  edit self,
+  pair: Size,
+  errors: [i32; lanes_in_pair],
+  expected: [F32; lanes_in_pair],
+) {
+  require pair < block_size / 2
+
+  var levels = no_bits, widths = no_bits, codes = no_bits, highs = no_bits, large = u16(0)
+  for k in 0..lanes_in_pair {
+    levels[k] = (expected[k].bits() >> 22) -% (min_expected.bits() >> 22)
+    widths[k] = min(max(levels[k] >> 1, 5) - 5, chunk_bits)
+    codes[k] = u32.wrap((errors[k] <<% 1) ^ (errors[k] >> 31))
+    highs[k] = codes[k] >> widths[k]
+  }
+
+  start = pair * lanes_in_pair
+  for k in 0..lanes_in_pair {
+    @indexes[start + k] = u8(min(levels[k], distribution_count - 2 + (levels[k] & 1)))
+  }
+
+  for k in 0..lanes_in_pair { @symbols[start + k] = u8(min(highs[k], escape - 1)) }
+  for k in 0..lanes_in_pair { @widths[start + k] = u8(widths[k]) }
+  for k in 0..lanes_in_pair {
+    @noise[start + k] = u16.wrap(codes[k] ^ (highs[k] <<% widths[k]))
+  }
+
+  for k in 0..lanes_in_pair {
+    large |= if (highs[k] >= escape) | (widths[k] == chunk_bits) { u16(1) << k } else { 0 }
+  }
+
+  @large_lanes.store_le16(2 * pair, large)
+}
+
+// Does what `put` does. It's quicker not to test for raw bits in a channel that often has them.
+pub inline fn ErrorCoder.put_small(
+  edit self,
+  edit interval: Interval,
+  edit words: Words,
+  errors: SmallErrors,
+  at: Int,
+  is_noisy: Bool,
+) {
+  (index, symbol) = (Int(errors.indexes[at]), Int(errors.symbols[at]))
+  (start, end) = (@distributions[index].starts[symbol], @distributions[index].starts[symbol + 1])
+  interval.put(edit words, start, end)
+  @learn(index, symbol)
+  if is_noisy or errors.widths[at] != 0 {
+    interval.put_chunk(edit words, errors.noise[at], errors.widths[at])
+  }
+}
+
+pub inline fn ErrorCoder.learn_small(edit self, errors: SmallErrors, at: Int) {
+  @learn(errors.indexes[at], errors.symbols[at])
 }
 
 // Writes a number of unknown size, as its width in unary and then the bits below its top one.
@@ -106,10 +194,28 @@ inline fn Distribution.symbol_at(self, point: Int) -> Symbol {
 
 // Moves toward the distribution in which every other symbol has a share of 1. It moves quickly
 // while it's new, and more slowly once it has seen enough to be trusted.
-inline fn Distribution.learn(edit self, symbol: Symbol) {
-  rate = 5 + Int(@uses >= 32) + Int(@uses >= 128)
-  @uses += u8(Int(@uses < 128))
-  for k in 0..symbol_count { @starts[k] +%= (targets[symbol][k] -% @starts[k]) >> rate }
+inline fn ErrorCoder.learn(edit self, index: DistributionIndex, symbol: Symbol) {
+  pace = paces[@uses[index]]
+  @uses[index] = pace.next
+  var starts = @distributions[index].starts
+  for k in 0..symbol_count {
+    starts[k] +%= i16((i32(targets[symbol][k] -% starts[k]) * i32(pace.rate[k % 2])) >> 16)
+  }
+
+  @distributions[index].starts = starts
+}
+
+// The rate is in 65,536ths.
+type Pace { rate: [i16; 2], next: Uses }
+const paces = pace_table()
+
+fn pace_table() -> [Pace; trusted + 1] {
+  var rows = [Pace { rate: [512; 2], next: trusted }; trusted + 1]
+  for uses in 0..trusted {
+    rows[uses] = Pace { rate: [if uses < 32 { 2048 } else { 1024 }; 2], next: u32(uses + 1) }
+  }
+
+  rows
 }
 
 const targets = target_starts()

@@ -30,9 +30,11 @@ test "an error that keeps coming up costs a small part of a bit" {
 }
 
 test "a symbol that never comes up keeps a share" {
-  var distribution = untrained[each(0, distribution_count - 1)]
+  var coder = ErrorCoder.new()
+  index = each(0, distribution_count - 1)
   common = each(0, 7, escape)
-  for _ in 0..1500 { distribution.learn(common) }
+  for _ in 0..1500 { coder.learn(index, common) }
+  distribution = coder.distributions[index]
   for symbol in 0..symbol_count {
     expect distribution.starts[symbol] < distribution.end(symbol)
   }

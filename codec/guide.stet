@@ -4,7 +4,9 @@
 //
 // As in the predictor, the arithmetic here is part of the format.
 
-import ./sample { Lanes, Sample, is_repeat, lane_count, lanes_of, zeros }
+import ./errors { block_size }
+import ./point { Point, float_step, is_repeat }
+import ./sample { Lanes, lane_count, zeros }
 
 // A shorter stroke has no shape to speak of.
 pub const min_guided_size = 4
@@ -14,67 +16,79 @@ pub fn can_guide(source_size: Size, size: Size) -> Bool {
   min(source_size, size) >= min_guided_size and size <= 2 * source_size and source_size <= 2 * size
 }
 
-pub type Guide {
-  steps: List<Lanes> = [],
-  stride: F32 = 0.0,  // How far to move through `steps` for each step of the new stroke.
-  gain: Lanes = zeros,
-}
+// It has a step for each of the new stroke's, or none.
+pub type Guide { steps: List<Lanes> = [] }
 
 // A guide that never moves, for a stroke that's predicted alone.
 pub fn Guide.still() -> Guide { Guide {} }
 
 // Smoothing takes out the source's sensor noise, which only an exact copy would share.
-pub fn Guide.new(source: [Sample], size: Size, is_smoothed: Bool) -> Guide {
+pub simd fn Guide.new(source: [Point], size: Size, is_smoothed: Bool) -> Guide {
   require can_guide(source.size, size)
 
-  steps = motion_of(source)
-
-  // A slower stroke covers the same ground in more steps, so each of them is shorter.
-  gain = F32(source.size - 1) / F32(size - 1)
-  Guide {
-    steps: if is_smoothed { smoothed(steps) } else { steps },
-    stride: F32(source.size - 2) / F32(size - 2),
-    gain: [gain, gain, gain, 0.0, 0.0, 0.0, 0.0, 0.0],
-  }
+  var motion = motion_of(source)
+  if is_smoothed { smooth(edit motion) }
+  Guide { steps: stretched(motion, size - 1) }
 }
 
 // The step that's suggested from the new stroke's sample at this index to the next.
-pub inline fn Guide.step(self, index: Size) -> Lanes {
-  if @steps.is_empty() { return zeros }
-  position = F32(index) * @stride
+pub inline fn Guide.step(self, index: Int) -> Lanes {
+  if @steps.is_empty() { zeros } else { @steps[index] }
+}
 
-  // The last step is the far end of the last pair.
-  at = position.to_int_clamped(0, @steps.size - 2)
-  fraction = position - F32(at)
+const stillness = [zeros; block_size]
 
-  var step = zeros
-  for k in 0..lane_count {
-    step[k] = @gain[k] * (@steps[at][k] + fraction * (@steps[at + 1][k] - @steps[at][k]))
-  }
+pub fn Guide.steps_from(self, start: Size, count: Size) -> [Lanes] {
+  require count <= block_size
 
-  step
+  if @steps.is_empty() { stillness[..count] } else { @steps[start..start + count] }
+}
+
+inline fn stretched(motion: [Lanes], count: Size) -> List<Lanes> {
+  require motion.size >= 2
+
+  // A slower stroke covers the same ground in more steps, so each of them is shorter.
+  gain = F32(motion.size) / F32(count)
+  gains: Lanes = [gain, gain, gain, 0.0, 0.0, 0.0, 0.0, 0.0]
+  stride = F32(motion.size - 1) / F32(count - 1)
+  List.filled_by(count, index => {
+    position = F32(index) * stride
+
+    // The last step is the far end of the last pair.
+    at = position.to_int_clamped(0, motion.size - 2)
+    fraction = position - F32(at)
+    (from, to) = (motion[at], motion[at + 1])
+    var step = zeros
+    for k in 0..lane_count {
+      step[k] = gains[k] * (from[k] + fraction * (to[k] - from[k]))
+    }
+
+    step
+  })
 }
 
 // A repeated sample would be a hole in the motion, so the step before it stands in for it.
-fn motion_of(source: [Sample]) -> List<Lanes> {
+inline fn motion_of(source: [Point]) -> List<Lanes> {
   var latest = zeros
   List.filled_by(source.size - 1, at => {
-    step = source[at].step_to(source[at + 1])
-    if not is_repeat(step) { latest = lanes_of(step) }
+    (from, to) = (source[at], source[at + 1])
+    if not is_repeat(from, to) { latest = float_step(from, to) }
     latest
   })
 }
 
 // A five-point Savitzky-Golay filter, which unlike an average doesn't flatten a flick's peak.
-fn smoothed(steps: [Lanes]) -> List<Lanes> {
-  var smooth = copy steps
+inline fn smooth(edit steps: [Lanes]) {
+  var earlier = steps[0], before = steps[1]
   for at in 2..steps.size - 2 {
+    (middle, after, later) = (steps[at], steps[at + 1], steps[at + 2])
+    var smoothed = zeros
     for k in 0..lane_count {
-      outer = steps[at - 2][k] + steps[at + 2][k]
-      inner = steps[at - 1][k] + steps[at + 1][k]
-      smooth[at][k] = (17.0 * steps[at][k] + 12.0 * inner - 3.0 * outer) / 35.0
+      outer = earlier[k] + later[k]
+      inner = before[k] + after[k]
+      smoothed[k] = (17.0 * middle[k] + 12.0 * inner - 3.0 * outer) / 35.0
     }
-  }
 
-  smooth
+    (earlier, before, steps[at]) = (before, middle, smoothed)
+  }
 }

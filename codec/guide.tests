@@ -1,5 +1,8 @@
-fn through(xs: [i32]) -> List<Sample> {
-  xs.map(x => Sample { x, y: -x, pressure: 0, tilt_x: x, time: x })
+import ./point { point_of }
+import ./sample { Sample }
+
+fn through(xs: [i32]) -> List<Point> {
+  xs.map(x => point_of(Sample { x, y: -x, pressure: 0, tilt_x: x, time: x }))
 }
 
 fn x_steps(guide: Guide, count: Size) -> List<F32> {

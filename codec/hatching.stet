@@ -2,7 +2,8 @@
 // makes a suggestion, so it can be changed without changing the format.
 
 import ./guide { can_guide }
-import ./sample { Sample }
+import ./point { Point }
+import ./sample { x_channel, y_channel }
 
 pub const age_bits = 4
 const remembered_strokes = 1 << age_bits
@@ -18,17 +19,13 @@ const outline_points = 8
 type Outline = [Int; 2 * outline_points]
 
 // A stroke that's kept unpacked, and what it borrowed.
-pub type KeptStroke {
-  pub readonly samples: List<Sample>,
-  pub readonly loan: Loan?,
-  outline: Outline,
-}
+pub type KeptStroke { pub readonly points: List<Point>, pub readonly loan: Loan?, outline: Outline }
 
 pub type Kept = Frozen<KeptStroke>
 
-pub fn keep(take samples: List<Sample>, loan: Loan?) -> Kept {
-  outline = outline_of(samples)
-  Frozen.of(KeptStroke { samples, loan, outline })
+pub fn keep(take points: List<Point>, loan: Loan?) -> Kept {
+  outline = outline_of(points)
+  Frozen.of(KeptStroke { points, loan, outline })
 }
 
 pub type RecentStrokes { newest_first: Deque<Kept> }
@@ -40,16 +37,16 @@ pub fn RecentStrokes.push(edit self, take stroke: Kept) {
   @newest_first.push_front(stroke)
 }
 
-pub fn RecentStrokes.get(self, age: Age) -> [Sample]? { (try @newest_first.get(age)).samples[..] }
+pub fn RecentStrokes.get(self, age: Age) -> [Point]? { (try @newest_first.get(age)).points[..] }
 
 // Suggests the stroke with the nearest outline, or the latest of those that tie.
-pub fn RecentStrokes.suggest(self, stroke: [Sample]) -> Loan? {
+pub simd fn RecentStrokes.suggest(self, stroke: [Point]) -> Loan? {
   outline = outline_of(stroke)
 
   // A stroke that differs by half of this one's whole extent isn't worth the time of a trial.
   var best: Age? = none, best_distance = distance(outline, [0; 2 * outline_points]) / 2
   for age, earlier in @newest_first {
-    if not can_guide(earlier.samples.size, stroke.size) { continue }
+    if not can_guide(earlier.points.size, stroke.size) { continue }
     apart = distance(outline, earlier.outline)
     if apart < best_distance {
       best = age
@@ -61,13 +58,13 @@ pub fn RecentStrokes.suggest(self, stroke: [Sample]) -> Loan? {
   Loan { age: try best, is_smoothed: best_distance > 0 }
 }
 
-fn outline_of(stroke: [Sample]) -> Outline {
+fn outline_of(stroke: [Point]) -> Outline {
   var outline: Outline = [0; 2 * outline_points]
   first = stroke.first() else return outline
-  for point in 0..outline_points {
-    reached = stroke[(stroke.size - 1) * (point + 1) / outline_points]
-    outline[2 * point] = Int(reached.x) - first.x
-    outline[2 * point + 1] = Int(reached.y) - first.y
+  for part in 0..outline_points {
+    reached = stroke[(stroke.size - 1) * (part + 1) / outline_points]
+    outline[2 * part] = Int(reached[x_channel]) - first[x_channel]
+    outline[2 * part + 1] = Int(reached[y_channel]) - first[y_channel]
   }
 
   outline

@@ -1,11 +1,19 @@
 // Packs and unpacks one stroke, and learns from it. Both directions have to learn exactly the same.
 
-import ./errors { ErrorCoder }
+import hint
+import ./block { Block }
+import ./errors { ErrorCoder, block_size }
 import ./flag { Flag }
 import ./guide { Guide }
-import ./predictor { Habits, Prediction, Predictor }
+import ./point {
+  Point, float_step, floats_of, is_leap, is_repeat, sample_of, short_step, step_between,
+}
+import ./predictor { Habits, Prediction, Predictor, rounded }
 import ./range_coder { Decoder, Encoder, Invalid }
-import ./sample { Sample, Step, channel_count, is_repeat, lanes_of, origin, time_channel }
+import ./sample {
+  Lanes, Sample, Step, channel_count, lane_count, lanes_of, origin, pressure_channel, time_channel,
+  zeros,
+}
 import ./series { Series }
 
 // What's expected of a stroke before any of it has been read.
@@ -45,25 +53,118 @@ pub fn Model.get_size(edit self, edit decoder: Decoder, forecast: Forecast, max_
   size
 }
 
-pub simd fn Model.put_samples(
+// The block is scratch space.
+pub fn Model.put_samples(
   edit self,
   edit encoder: Encoder,
-  stroke: [Sample],
+  edit block: Box<Block>,
+  stroke: [Point],
   forecast: Forecast,
   guide: Guide,
 ) {
+  @follow(edit encoder, edit block, stroke, forecast, guide, is_written: true)
+}
+
+// Learns from a stroke just as `put_samples` would.
+pub fn Model.learn_samples(
+  edit self,
+  edit block: Box<Block>,
+  stroke: [Point],
+  forecast: Forecast,
+  guide: Guide,
+) {
+  var ignored = Encoder.new()
+  @follow(edit ignored, edit block, stroke, forecast, guide, is_written: false)
+}
+
+fn Model.follow(
+  edit self,
+  edit encoder: Encoder,
+  edit block: Box<Block>,
+  stroke: [Point],
+  forecast: Forecast,
+  guide: Guide,
+  is_written: Bool,
+) {
   first = stroke.first() else return
-  for channel, change in forecast.start.step_to(first) {
+  for channel, change in forecast.start.step_to(sample_of(first)) {
     @starts[channel].put(edit encoder, change)
   }
 
   var predictor = Predictor.new(forecast.interval)
-  for at in 0..stroke.size - 1 {
-    step = stroke[at].step_to(stroke[at + 1])
-    if @repeats.put(edit encoder, step) { continue }
-    prediction = predictor.predict(@habits, guide.step(at))
-    @put_step(edit encoder, step, prediction)
-    predictor.advance(edit @habits, prediction, lanes_of(step))
+  for start in 0..stroke.size - 1 by block_size {
+    points = stroke[start..].first_items(block_size + 1)
+    block.fill(edit predictor, edit @habits, points, guide, start)
+    if is_written {
+      @put_block(edit encoder, block.value, points)
+    } else {
+      @learn_block(edit encoder, block.value, points)
+    }
+  }
+}
+
+simd fn Model.put_block(edit self, edit encoder: Encoder, block: Block, points: [Point]) {
+  require points.size <= block_size + 1
+
+  var interval = encoder.interval
+  for at in 0..points.size - 1 {
+    if block.errors.has(at) {
+      @repeats.flags[Int(replace(edit @repeats.was_repeat, false))].put_no(
+        edit interval,
+        edit encoder.words,
+      )
+      for channel in 0..channel_count {
+        @coders[channel].put_small(
+          edit interval,
+          edit encoder.words,
+          block.errors,
+          at * lane_count + channel,
+          channel <= pressure_channel,
+        )
+      }
+    } else {
+      hint.cold_path()
+      encoder.interval = interval
+      @put_odd(edit encoder, block, points, at)
+      interval = encoder.interval
+    }
+  }
+
+  encoder.interval = interval
+}
+
+simd fn Model.learn_block(edit self, edit ignored: Encoder, block: Block, points: [Point]) {
+  require points.size <= block_size + 1
+
+  for at in 0..points.size - 1 {
+    if block.errors.has(at) {
+      @repeats.learn_move()
+      for channel in 0..channel_count {
+        @coders[channel].learn_small(block.errors, at * lane_count + channel)
+      }
+    } else {
+      hint.cold_path()
+      @put_odd(edit ignored, block, points, at)
+    }
+  }
+}
+
+// Writes a repeat, or a step with a large error.
+simd fn Model.put_odd(edit self, edit encoder: Encoder, block: Block, points: [Point], at: Size) {
+  hint.no_inline()
+  step = step_between(points[at], points[at + 1])
+  if is_repeat(points[at], points[at + 1]) {
+    return @repeats.put_repeat(edit encoder, step[time_channel])
+  }
+
+  @repeats.put_move(edit encoder)
+  for channel in 0..channel_count {
+    lane = at * lane_count + channel
+    @coders[channel].put(
+      edit encoder,
+      step[channel] -% rounded(block.predicted[lane]),
+      block.expected_errors[lane],
+    )
   }
 }
 
@@ -88,9 +189,10 @@ pub simd fn Model.get_samples(
       continue
     }
 
-    prediction = predictor.predict(@habits, guide.step(at))
+    band = predictor.gait.band(guide.step(at))
+    prediction = predictor.predict(@habits.bands[band], guide.step(at))
     step = @get_step(edit decoder, prediction)
-    predictor.advance(edit @habits, prediction, lanes_of(step))
+    predictor.advance(edit @habits.bands[band], prediction, lanes_of(step))
     latest = latest.after(step) else fail Invalid {}
     stroke.push(latest)
   }
@@ -98,32 +200,32 @@ pub simd fn Model.get_samples(
   stroke
 }
 
-inline fn Model.put_step(edit self, edit encoder: Encoder, step: Step, prediction: Prediction) {
-  for channel in 0..channel_count {
-    error = step[channel] -% prediction.rounded(channel)
-    @coders[channel].put(edit encoder, error, prediction.expected_error[channel])
-  }
-}
-
 inline fn Model.get_step(edit self, edit decoder: Decoder, prediction: Prediction) -> Step
     fails Invalid {
   var step: Step = [0; channel_count]
   for channel in 0..channel_count {
     error = @coders[channel].get(edit decoder, prediction.expected_error[channel])
-    step[channel] = prediction.rounded(channel) +% error
+    step[channel] = rounded(prediction.step[channel]) +% error
   }
 
   step
 }
 
-// Returns true if the step is a repeat, in which case all of it has been written.
-inline fn Repeats.put(edit self, edit encoder: Encoder, step: Step) -> Bool {
-  @flags[Int(@was_repeat)].put(edit encoder, is_repeat(step))
-  @was_repeat = is_repeat(step)
-  if not @was_repeat { return false }
-  @wait_changes.put(edit encoder, step[time_channel] -% @wait)
-  @wait = step[time_channel]
-  true
+inline fn Repeats.put_move(edit self, edit encoder: Encoder) {
+  @flags[Int(@was_repeat)].put(edit encoder, false)
+  @was_repeat = false
+}
+
+inline fn Repeats.learn_move(edit self) {
+  @flags[Int(@was_repeat)].learn(false)
+  @was_repeat = false
+}
+
+fn Repeats.put_repeat(edit self, edit encoder: Encoder, wait: Int) {
+  @flags[Int(@was_repeat)].put(edit encoder, true)
+  @was_repeat = true
+  @wait_changes.put(edit encoder, wait -% @wait)
+  @wait = wait
 }
 
 // If the next step is a repeat, returns the time that it takes.

@@ -1,10 +1,11 @@
 import random
+import ./point { points_of }
 
 // Checks that the stroke reads back and teaches both sides the same, and returns its cost in bits.
 fn cost(stroke: [Sample], forecast: Forecast = Forecast {}, guide: Guide = Guide.still()) -> Int {
-  var writing = Model.new(), encoder = Encoder.new()
+  var writing = Model.new(), encoder = Encoder.new(), block = Block.new()
   writing.put_size(edit encoder, stroke.size, forecast)
-  writing.put_samples(edit encoder, stroke, forecast, guide)
+  writing.put_samples(edit encoder, edit block, points_of(stroke), forecast, guide)
   output = encoder.finish()
 
   var reading = Model.new(), decoder = Decoder.new(output)
@@ -60,9 +61,9 @@ test "noise at high speed doesn't make the slow parts dearer" {
   slow = path(12, t => (t, 0.0))
   for _ in 0..12 {
     for stroke in [path(40, t => (400.0 * t + min(t, 5.0).powi(2) * rng.normal(), 0.0)), slow] {
-      var encoder = Encoder.new()
+      var encoder = Encoder.new(), block = Block.new()
       forecast = Forecast { start: stroke[0], interval: 5 }
-      model.put_samples(edit encoder, stroke, forecast, Guide.still())
+      model.put_samples(edit encoder, edit block, points_of(stroke), forecast, Guide.still())
       sizes.push(encoder.finish().size)
     }
   }
@@ -75,11 +76,11 @@ test "any stroke reads back, whatever guides it" (
   stroke: [Sample; 9],
   is_smoothed: Bool,
 ) {
-  _ = cost(stroke, guide: Guide.new(source, stroke.size, is_smoothed))
+  _ = cost(stroke, guide: Guide.new(points_of(source), stroke.size, is_smoothed))
 }
 
 test "a zigzag costs far less when another one guides it" {
   source = path(60, t => (40.0 * t, 500.0 * (t % 7.0)))
   stroke = path(60, t => (900.0 + 42.0 * t, 500.0 * (t % 7.0)))
-  expect 3 * cost(stroke, guide: Guide.new(source, 60, false)) < cost(stroke)
+  expect 3 * cost(stroke, guide: Guide.new(points_of(source), 60, false)) < cost(stroke)
 }

@@ -8,7 +8,9 @@
 // The decoder repeats this arithmetic, so every constant here, and the order of every operation, is
 // part of the format. It only uses float operations that IEEE 754 defines exactly.
 
+import hint
 import ./errors { max_expected, min_expected }
+import ./point { max_short }
 import ./sample {
   Lanes, Step, channel_count, lane_count, lanes_of, time_channel, x_channel, y_channel, zeros,
 }
@@ -19,7 +21,7 @@ const input_count = 9
 // A stroke's first steps have little to go on, so each has a band to itself.
 const opening_bands = 3
 const speed_bands = 10
-const band_count = opening_bands + speed_bands
+pub const band_count = opening_bands + speed_bands
 
 // Whether each channel tends to keep moving. Tilt tends to stay where it is.
 const momentum: Lanes = [1.0, 1.0, 1.0, 0.0, 0.0, 1.0, 0.0, 0.0]
@@ -35,13 +37,13 @@ const outlier_ratio: F32 = 8.0
 // An error counts for at least this much, since the usual error is a divisor.
 const min_error: F32 = 0.0078125
 
-type BandIndex = Int where 0 <= it < band_count
+pub type BandIndex = Int where 0 <= it < band_count
 
 // What has been learned about the pen at one speed.
-type Band { weights: [Lanes; input_count], usual_error: Lanes, uses: u8 = 0 }
+pub type Band { weights: [Lanes; input_count], usual_error: Lanes, uses: u32 where it <= 255 = 0 }
 
 // What's kept from one stroke to the next.
-pub type Habits { bands: [Band; band_count] }
+pub type Habits { pub bands: [Band; band_count] }
 
 pub fn Habits.new() -> Habits {
   var weights = [zeros; input_count]
@@ -50,44 +52,102 @@ pub fn Habits.new() -> Habits {
   Habits { bands: [band; band_count] }
 }
 
+// How quickly a band learns, after each number of uses.
+type Pace { weights: F32, usual_error: F32, next: u32 where it <= 255 }
+const paces = pace_table()
+
+fn pace_table() -> [Pace; 256] {
+  var rows = [Pace { weights: 0.0, usual_error: 0.0, next: 0 }; 256]
+  for uses in 0..256 {
+    boost = 1.0 / F32(uses + 2)
+    rows[uses] = Pace {
+      weights: weight_rate + boost,
+      usual_error: usual_error_rate + boost,
+      next: u32(min(uses + 1, 255)),
+    }
+  }
+
+  rows
+}
+
+// All that a step's band depends on.
+type OpeningSteps = Int where 0 <= it <= opening_bands
+pub type Gait { velocity: Lanes, opening_steps: OpeningSteps = 0 }
+
+pub inline fn Gait.band(self, guide_step: Lanes) -> BandIndex {
+  if @opening_steps == opening_bands { return speed_band(@coasting(guide_step)) }
+  hint.cold_path()
+  @opening_steps
+}
+
+pub inline fn Gait.advance(edit self, step: Lanes, guide_step: Lanes) {
+  var velocity = zeros
+  for k in 0..lane_count { velocity[k] = momentum[k] * (step[k] - guide_step[k]) }
+  @velocity = velocity
+  if @opening_steps < opening_bands {
+    hint.cold_path()
+    @opening_steps += 1
+  }
+}
+
+inline fn Gait.coasting(self, guide_step: Lanes) -> Lanes {
+  var step = @velocity
+  for k in 0..lane_count { step[k] += guide_step[k] }
+  step
+}
+
+const lag_count = input_count - 1
+type Lag = Int where 0 <= it < lag_count
+type Acceleration { size: Lanes = zeros, square: Lanes = zeros }
+
 // Follows one stroke. Its velocity and accelerations are relative to the stroke's guide.
 pub type Predictor {
-  steps_seen: Size = 0,
-  velocity: Lanes,
-  inputs: [Lanes; input_count] = [zeros; input_count],
+  pub readonly gait: Gait,
+  curve_term: Lanes = zeros,
   surprise: Lanes = [1.0; lane_count],  // How this stroke's latest errors compare with the usual.
+
+  // This ring is written out twice, so that it can be read from `newest` on without wrapping.
+  accelerations: [Acceleration; 2 * lag_count] = [Acceleration {}; 2 * lag_count],
+  newest: Lag = 0,
   was_late: Bool = false,
 }
 
 pub type Prediction {
-  step: Lanes,
+  pub readonly step: Lanes,
   guide_step: Lanes,
   pub readonly expected_error: Lanes,
-  band: BandIndex,
 }
 
 // A prediction beyond an Int's range is just a poor one, so the nearest Int will do.
-pub inline fn Prediction.rounded(self, channel: Int) -> Int {
-  @step[channel].round_half_even().to_int_clamped()
+pub inline fn rounded(step: F32) -> Int { step.round_half_even().to_int_clamped() }
+
+// The same in 32 bits. What's cut off here is too far from any short step to have a small error.
+pub inline fn rounded_short(step: F32) -> i32 {
+  i32(step.round_half_even().to_int_clamped(-2 * max_short, 2 * max_short))
 }
 
 // The interval is the time that's expected between the first two samples.
 pub fn Predictor.new(interval: Int) -> Predictor {
   var velocity = zeros
   velocity[time_channel] = F32(interval)
-  Predictor { velocity }
+  Predictor { gait: Gait { velocity } }
 }
 
-pub inline fn Predictor.predict(self, habits: Habits, guide_step: Lanes) -> Prediction {
-  var coasting = zeros
-  for k in 0..lane_count { coasting[k] = @velocity[k] + guide_step[k] }
-  index = if @steps_seen < opening_bands { @steps_seen } else { speed_band(coasting) }
-  band = habits.bands[index]
+inline fn Predictor.input(self, input: Int) -> Lanes {
+  if input == 0 { @curve_term } else { @accelerations[@newest + input - 1].size }
+}
+
+pub inline fn Predictor.predict(self, band: Band, guide_step: Lanes) -> Prediction {
+  coasting = @gait.coasting(guide_step)
 
   // The newest inputs are added last, so that the rest needn't wait for the step before.
   var step = zeros, expected_error = zeros
   for input in reverse 0..input_count {
-    for k in 0..lane_count { step[k] += band.weights[input][k] * @inputs[input][k] }
+    value = @input(input)
+    for k in 0..lane_count {
+      term = band.weights[input][k] * value[k]
+      step[k] = if input == lag_count { term } else { step[k] + term }
+    }
   }
 
   for k in 0..lane_count { step[k] += coasting[k] }
@@ -96,87 +156,117 @@ pub inline fn Predictor.predict(self, habits: Habits, guide_step: Lanes) -> Pred
     expected_error[k] = lesser(size + min_expected, max_expected)
   }
 
-  Prediction { step, guide_step, expected_error, band: index }
+  Prediction { step, guide_step, expected_error }
 }
 
 // Learns from the step that the pen really took, and moves on to the next.
-pub inline fn Predictor.advance(
-  edit self,
-  edit habits: Habits,
-  prediction: Prediction,
-  step: Lanes,
-) {
-  var error = zeros
+pub inline fn Predictor.advance(edit self, edit band: Band, prediction: Prediction, step: Lanes) {
+  var error = zeros, limit = zeros
   for k in 0..lane_count { error[k] = step[k] - prediction.step[k] }
+  for k in 0..lane_count { limit[k] = outlier_ratio * prediction.expected_error[k] }
 
-  // A new band learns quickly.
-  edit band = habits.bands[prediction.band]
-  boost = 1.0 / F32(Int(band.uses) + 2)
-  band.uses += u8(Int(band.uses < 255))
-  band.correct_weights(@inputs, error, weight_rate + boost)
+  pace = paces[band.uses]
+  band.uses = pace.next
+  @correct_weights(edit band, error, pace.weights)
 
+  var surprise = @surprise, usual = band.usual_error
   for k in 0..lane_count {
-    size = lesser(error[k].abs(), outlier_ratio * prediction.expected_error[k] + 1.0) + min_error
-    ratio = lesser(size / band.usual_error[k], outlier_ratio)
-    @surprise[k] += surprise_rate * (ratio - @surprise[k])
-    band.usual_error[k] += (usual_error_rate + boost) * (size - band.usual_error[k])
+    size = lesser(error[k].abs(), limit[k] + 1.0) + min_error
+    ratio = lesser(size / usual[k], outlier_ratio)
+    surprise[k] += surprise_rate * (ratio - surprise[k])
+    usual[k] += pace.usual_error * (size - usual[k])
   }
 
-  var departure = zeros
-  for k in 0..lane_count { departure[k] = step[k] - prediction.guide_step[k] }
+  (@surprise, band.usual_error) = (surprise, usual)
+
+  var typical = step, overdue = u32(0)
+  for k in 0..lane_count {
+    overdue |= if error[k] > prediction.step[k] + limit[k] { u32(1) << k } else { 0 }
+  }
 
   // One late sample is a pause, and says nothing about the next. Two in a row are a new rate.
-  due = prediction.step[time_channel]
-  is_late = error[time_channel] > due + outlier_ratio * prediction.expected_error[time_channel]
-  if is_late and not @was_late { departure[time_channel] = due }
-  @was_late = is_late
-  @remember(departure)
+  if overdue & (1 << time_channel) != 0 {
+    hint.cold_path()
+    if not @was_late { typical[time_channel] = prediction.step[time_channel] }
+    @was_late = true
+  } else {
+    @was_late = false
+  }
+
+  @remember(typical, prediction.guide_step)
 }
 
-inline fn Band.correct_weights(edit self, inputs: [Lanes; input_count], error: Lanes, rate: F32) {
+inline fn Predictor.correct_weights(self, edit band: Band, error: Lanes, rate: F32) {
   var energy = [F32(1); lane_count], correction = zeros
-  for input in reverse 0..input_count {
-    for k in 0..lane_count { energy[k] += inputs[input][k] * inputs[input][k] }
+  for lag in reverse 0..lag_count {
+    square = @accelerations[@newest + lag].square
+    for k in 0..lane_count { energy[k] += square[k] }
   }
 
   // With the error in the divisor, no jolt can move a weight by more than half the rate.
   for k in 0..lane_count {
+    energy[k] += @curve_term[k] * @curve_term[k]
     correction[k] = rate * error[k] / (energy[k] + error[k] * error[k])
   }
 
-  for input in 0..input_count {
-    for k in 0..lane_count { @weights[input][k] += correction[k] * inputs[input][k] }
+  for input in reverse 0..input_count {
+    value = @input(input)
+    for k in 0..lane_count { band.weights[input][k] += correction[k] * value[k] }
   }
 }
 
-inline fn Predictor.remember(edit self, step: Lanes) {
+inline fn Predictor.remember(edit self, step: Lanes, guide_step: Lanes) {
   // The pen was already moving as it landed, so its first acceleration isn't a real one.
-  if @steps_seen == 1 { @inputs[1] = zeros }
+  if @gait.opening_steps == 1 {
+    hint.cold_path()
+    @set_newest(Acceleration {})
+  }
 
-  for input in reverse 2..input_count { @inputs[input] = @inputs[input - 1] }
-  for k in 0..lane_count { @inputs[1][k] = step[k] - @velocity[k] }
-  for k in 0..lane_count { @velocity[k] = momentum[k] * step[k] }
-  @inputs[0] = @curve_term()
-  @steps_seen += 1
+  (second, third) = (@input(1), @input(2))
+  var size = zeros, square = zeros, recent = zeros
+  for k in 0..lane_count {
+    size[k] = step[k] - guide_step[k] - @gait.velocity[k]
+    square[k] = size[k] * size[k]
+    recent[k] = size[k] + second[k] + third[k]
+  }
+
+  @newest = (@newest - 1) & (lag_count - 1)
+  @set_newest(Acceleration { size, square })
+  @gait.advance(step, guide_step)
+  @curve_term = curve_term(@gait.velocity, recent)
 }
 
-// On a curve, the acceleration turns as fast as the pen does. This is the change that makes.
-inline fn Predictor.curve_term(self) -> Lanes {
-  vx = @velocity[x_channel]
-  vy = @velocity[y_channel]
-  ax = @inputs[1][x_channel] + @inputs[2][x_channel] + @inputs[3][x_channel]
-  ay = @inputs[1][y_channel] + @inputs[2][y_channel] + @inputs[3][y_channel]
+inline fn Predictor.set_newest(edit self, acceleration: Acceleration) {
+  @accelerations[@newest] = acceleration
+  @accelerations[@newest + lag_count] = acceleration
+}
 
-  // This is the curvature times the speed, damped where the pen is too slow to have a direction.
-  turn = (vx * ay - vy * ax) / (vx * vx + vy * vy + ax * ax + ay * ay + 16.0)
-  [-turn * ay, turn * ax, 0.0, 0.0, 0.0, 0.0, 0.0, 0.0]
+// On a curve, the acceleration turns as fast as the pen does. This is the change that makes, given
+// the velocity and the sum of three accelerations. The other axis of x's or y's lane k is k ^ 1.
+inline fn curve_term(v: Lanes, a: Lanes) -> Lanes {
+  var other_v = zeros, other_a = zeros, squares = zeros, damping = zeros, term = zeros
+  for k in 0..lane_count { other_v[k] = v[k ^ 1] }
+  for k in 0..lane_count { other_a[k] = a[k ^ 1] }
+  for k in 0..lane_count { squares[k] = a[k] * a[k] }
+  for k in 0..lane_count {
+    damping[k] = v[k] * v[k] + other_v[k] * other_v[k] + squares[k & ~1] + squares[k | 1] + 16.0
+  }
+
+  for k in 0..lane_count {
+    // This is the curvature times the speed, damped where the pen is too slow to have a direction.
+    turn = (other_v[k] * a[k] - v[k] * other_a[k]) / damping[k]
+    term[k] = if k <= y_channel { turn * other_a[k] } else { 0.0 }
+  }
+
+  term
 }
 
 // There's a band for each doubling of the speed.
 inline fn speed_band(step: Lanes) -> BandIndex {
-  speed = step[x_channel].abs() + step[y_channel].abs() + 1.0
-  exponent = Int(speed.bits() >> 23) - 127
-  opening_bands + min(exponent, speed_bands - 1)
+  var sizes = zeros
+  for k in 0..lane_count { sizes[k] = step[k].abs() }
+  speed = lesser(sizes[x_channel] + sizes[y_channel] + 1.0, F32(1 << (speed_bands - 1)))
+  opening_bands + Int(speed.bits() >> 23) - 127
 }
 
 // Unlike `min`, this makes no promise about NaNs, so it's one instruction.

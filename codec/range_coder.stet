@@ -4,6 +4,8 @@
 // probability, and the output is the shortest fraction inside the last interval. Only a window of
 // 56 bits is worked on, and it moves along 32 bits at a time.
 
+import hint
+
 // Probabilities are counted in 32,768ths.
 pub const probability_bits = 15
 pub const certain = 1 << probability_bits
@@ -14,7 +16,7 @@ const full_range = 1 << window_bits
 const min_range = 1 << (window_bits - 32)
 
 // The most raw bits that are coded in one step.
-const chunk_bits = 16
+pub const chunk_bits = 16
 
 pub type Share = Int where 0 <= it <= certain
 pub type BitCount = Int where 0 <= it <= 64
@@ -22,58 +24,89 @@ pub type BitCount = Int where 0 <= it <= 64
 // The bytes aren't what an Encoder writes.
 pub data Invalid {}
 
-pub type Encoder { output: List<u8> = [], low: Int = 0, range: Int = full_range }
+// The part of the interval that's in the window.
+pub type Interval { low: u64 = 0, range: u64 = full_range }
 
-pub fn Encoder.new() -> Encoder { Encoder {} }
+// Each word has 32 bits of the output, and above them any carry into the word before it.
+pub type Words { items: List<u64> = [], count: Int = 0 }
+
+// A hot loop can work on a copy of the interval, which then stays in registers.
+pub data Encoder { words: Words = Words {}, interval: Interval = Interval {} }
+
+pub fn Encoder.new(expected_words: Size = 0) -> Encoder {
+  Encoder { words: Words { items: List.filled(expected_words, u64(0)) } }
+}
 
 // Writes the symbol that owns start..end out of 0..certain.
 pub inline fn Encoder.put(edit self, start: Share, end: Share) {
   require start < end
 
-  @narrow(@range >> probability_bits, start, end)
+  @interval.put(edit @words, start, end)
+}
+
+pub inline fn Interval.put(edit self, edit words: Words, start: Int, end: Int) {
+  @narrow(edit words, @range >> probability_bits, u64.wrap(start), u64.wrap(end - start))
+}
+
+// Writes a number of up to `chunk_bits` bits.
+pub inline fn Interval.put_chunk(edit self, edit words: Words, chunk: u64, width: Int) {
+  @narrow(edit words, @range >> width, chunk, 1)
 }
 
 // Writes the low bits of a number, at a cost of one bit each.
 pub inline fn Encoder.put_bits(edit self, bits: u64, count: BitCount) {
   for done in 0..count by chunk_bits {
     width = min(count - done, chunk_bits)
-    chunk = Int((bits >> done) & ((u64(1) << width) - 1))
-    @narrow(@range >> width, chunk, chunk + 1)
+    @interval.put_chunk(edit @words, (bits >> done) & ((u64(1) << width) - 1), width)
   }
 }
 
-// Ends the output with as few bytes as will do, given that a Decoder pads it with zeros.
-pub fn Encoder.finish(take self) -> List<u8> {
-  var tail_size = 0
-  while @low.round_up(tail_unit(tail_size)) >= @low + @range { tail_size += 1 }
+// How many bytes `finish` would return.
+pub fn Encoder.size(self) -> Size { 4 * @words.count + @interval.tail_size() }
 
-  @low = @low.round_up(tail_unit(tail_size))
-  size = @output.size + tail_size
-  write_word(edit @output, @low)
-  @output.truncate(size)
-  take @output
+// Ends the output with as few bytes as will do, given that a Decoder pads it with zeros.
+pub fn Encoder.finish(self) -> List<u8> {
+  claim result.size == @size()
+
+  var output = List.filled(4 * @words.count + 4, u8(0))
+  var word = @interval.rounded_low(@interval.tail_size()) / min_range
+  output.store_be32(4 * @words.count, u32.wrap(word))
+  for at in reverse 0..@words.count {
+    word = @words.items[at] + (word >> 32)
+    output.store_be32(4 * at, u32.wrap(word))
+  }
+
+  output.truncate(@size())
+  output
 }
 
-inline fn Encoder.narrow(edit self, unit: Int, start: Int, end: Int) {
-  @low += unit * start
-  @range = unit * (end - start)
+fn Interval.tail_size(self) -> Int {
+  var size = 0
+  for shorter in 0..4 { size += Int(@rounded_low(shorter) >= @low + @range) }
+  size
+}
+
+inline fn Interval.rounded_low(self, tail_size: Int) -> u64 {
+  below = u64(tail_unit(tail_size) - 1)
+  (@low + below) & ~below
+}
+
+inline fn Interval.narrow(edit self, edit words: Words, unit: u64, start: u64, size: u64) {
+  @low +%= unit *% start
+  @range = unit *% size
   if @range < min_range {
-    write_word(edit @output, @low)
-    @low = (@low & (min_range - 1)) << 32
+    hint.cold_path()
+    if words.count == words.items.size { words.grow() }
+    words.items[words.count] = @low / min_range
+    words.count += 1
+    @low = (@low % min_range) << 32
     @range <<= 32
   }
 }
 
-// Writes the window's top 32 bits, and carries any overflow into the bytes before them.
-fn write_word(edit output: List<u8>, low: Int) {
-  if low >= full_range {
-    for at in reverse 0..output.size {
-      output[at] +%= 1
-      if output[at] != 0 { break }
-    }
-  }
-
-  output.put_be32(u32.wrap(low / min_range))
+fn Words.grow(edit self) {
+  hint.no_inline()
+  @items.grow_by(@count + 16, 0)
 }
 
 // What the last byte is worth, when the output ends this many bytes into the window.

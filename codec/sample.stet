@@ -47,11 +47,6 @@ pub inline fn Sample.after(self, step: Step) -> Sample? {
 
 inline fn moved(value: i32, change: Int) -> i32? { i32.of(try change.checked_add(value)) }
 
-// Whether a step changes nothing but the time.
-pub inline fn is_repeat(step: Step) -> Bool {
-  (step[0] | step[1] | step[2] | step[3] | step[4]) == 0
-}
-
 pub inline fn lanes_of(step: Step) -> Lanes {
   [F32(step[0]), F32(step[1]), F32(step[2]), F32(step[3]), F32(step[4]), F32(step[5]), 0.0, 0.0]
 }

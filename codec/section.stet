@@ -7,9 +7,11 @@
 //   5 bits   if so, its source's age, and whether the source is smoothed
 //   then     its number of samples, its first sample, and then each step, as a repeat or as errors
 
+import ./block { Block }
 import ./guide { Guide, can_guide }
 import ./hatching { Kept, Loan, RecentStrokes, age_bits, keep }
 import ./model { Forecast, Model, TooLong }
+import ./point { Point, points_of, sample_of }
 import ./range_coder { Decoder, Encoder, Invalid }
 import ./sample { Sample }
 
@@ -25,16 +27,13 @@ const patience = 16
 pub type Section {
   // This learns from every stroke, even one that borrows. Otherwise it would never see hatching,
   // and a loan could beat it while costing more than a coder that never borrows.
-  alone: Model = Model.new(),
-  borrowing: Model? = none,  // This starts as a copy of `alone`.
+  alone: Box<Model> = Box.of(Model.new()),
+  borrowing: Box<Model>? = none,  // This starts as a copy of `alone`.
   strokes_since_loan: Int = 0,
   recent: RecentStrokes = RecentStrokes.new(),
   forecast: Forecast = Forecast {},
   work: Int = 0,
 }
-
-// One way to pack a stroke, and the model as that would leave it.
-type Trial { payload: List<u8>, model: Model }
 
 // A stroke isn't kept if it's long enough to fill a section.
 pub data Packed { payload: List<u8>, size_alone: Size, loan: Loan?, kept: Kept? }
@@ -45,36 +44,53 @@ pub fn Section.new() -> Section { Section {} }
 pub fn Section.is_empty(self) -> Bool { @work == 0 }
 
 // Packs the stroke both ways, and keeps the smaller.
-pub fn Section.pack(edit self, stroke: [Sample]) -> Packed {
-  claim result.size_alone == (old self).try_alone(stroke).payload.size
+pub fn Section.pack(edit self, edit block: Box<Block>, samples: [Sample]) -> Packed {
+  tested claim result.size_alone == (old self).size_alone(samples)
   claim if result.loan is none {
     result.payload.size == result.size_alone
   } else {
     result.payload.size < result.size_alone
   }
 
-  alone = @try_alone(stroke)
-  size_alone = alone.payload.size
-  if @recent.suggest(stroke) is some(loan) {
-    borrowing = @try_borrowing(stroke, loan)
-    if borrowing.payload.size < size_alone {
-      kept = @move_past_new(stroke, loan, alone.model, borrowing.model)
-      return Packed { payload: borrowing.payload, size_alone, loan, kept }
+  stroke = points_of(samples)
+  loan = @recent.suggest(stroke)
+  untried = if loan is none { none } else { copy @borrowing }
+
+  // This goes first, since its model may start as a copy of the other one.
+  borrowing = loan.map(terms => @put_borrowing(edit block, stroke, terms))
+  alone = @put_alone(edit block, stroke)
+  size_alone = alone.size()
+  if borrowing is some(trial) {
+    if trial.size() < size_alone {
+      return Packed {
+        payload: trial.finish(),
+        size_alone,
+        loan,
+        kept: @move_past_new(stroke, loan),
+      }
     }
+
+    @borrowing = untried
   }
 
-  kept = @move_past_new(stroke, none, alone.model, none)
-  Packed { payload: alone.payload, size_alone, loan: none, kept }
+  Packed { payload: alone.finish(), size_alone, loan: none, kept: @move_past_new(stroke, none) }
+}
+
+fn Section.size_alone(self, samples: [Sample]) -> Size {
+  var section = copy self, block = Block.new()
+  section.put_alone(edit block, points_of(samples)).finish().size
 }
 
 // Learns from a stroke just as it did when the stroke was packed.
-pub fn Section.relearn(edit self, stroke: Kept) {
-  borrowing = stroke.loan.map(loan => @try_borrowing(stroke.samples, loan).model)
-  @move_past(stroke, @try_alone(stroke.samples).model, borrowing)
+pub fn Section.relearn(edit self, edit block: Box<Block>, stroke: Kept) {
+  if stroke.loan is some(loan) { _ = @put_borrowing(edit block, stroke.points, loan) }
+  _ = @put_alone(edit block, stroke.points)
+  @move_past(stroke)
 }
 
 // A failure leaves the section as it was.
-pub fn Section.unpack(edit self, payload: [u8], max_size: Size) -> Kept fails Invalid | TooLong {
+pub fn Section.unpack(edit self, edit block: Box<Block>, payload: [u8], max_size: Size) -> Kept
+    fails Invalid | TooLong {
   var decoder = Decoder.new(payload)
   loan = get_loan(edit decoder)
   (samples, model) = match loan {
@@ -83,40 +99,50 @@ pub fn Section.unpack(edit self, payload: [u8], max_size: Size) -> Kept fails In
   }
 
   decoder.finish()
-  stroke = keep(samples, loan)
+  stroke = keep(points_of(samples), loan)
   if loan is none {
-    @move_past(stroke, model, none)
+    @alone.value = model
   } else {
-    @move_past(stroke, @try_alone(stroke.samples).model, model)
+    @borrowing = Box.of(model)
+    var ignored = Encoder.new()
+    @alone.put_size(edit ignored, samples.size, @forecast)
+    @alone.learn_samples(edit block, stroke.points, @forecast, Guide.still())
   }
 
+  @move_past(stroke)
   stroke
 }
 
-fn Section.try_alone(self, stroke: [Sample]) -> Trial {
-  var encoder = Encoder.new(), model = @alone
+fn Section.put_alone(edit self, edit block: Box<Block>, stroke: [Point]) -> Encoder {
+  var encoder = Encoder.new(stroke.size + 8)
   put_loan(edit encoder, none)
-  model.put_size(edit encoder, stroke.size, @forecast)
-  model.put_samples(edit encoder, stroke, @forecast, Guide.still())
-  Trial { payload: encoder.finish(), model }
+  @alone.put_size(edit encoder, stroke.size, @forecast)
+  @alone.put_samples(edit encoder, edit block, stroke, @forecast, Guide.still())
+  encoder
 }
 
 fn Section.unpack_alone(self, edit decoder: Decoder, max_size: Size) -> (List<Sample>, Model) {
-  var model = @alone
+  var model = @alone.value
   size = model.get_size(edit decoder, @forecast, max_size)
   stroke = model.get_samples(edit decoder, size, @forecast, Guide.still())
   (stroke, model)
 }
 
-fn Section.try_borrowing(self, stroke: [Sample], loan: Loan) -> Trial {
+fn Section.put_borrowing(
+  edit self,
+  edit block: Box<Block>,
+  stroke: [Point],
+  loan: Loan,
+) -> Encoder {
   source = @recent.get(loan.age) else panic("only remembered strokes are suggested")
   forecast = @forecast_from(source)
-  var encoder = Encoder.new(), model = @borrowing else @alone
+  var encoder = Encoder.new(stroke.size + 8), model = @borrowing.take() else @alone
   put_loan(edit encoder, loan)
   model.put_size(edit encoder, stroke.size, forecast)
   guide = Guide.new(source, stroke.size, loan.is_smoothed)
-  model.put_samples(edit encoder, stroke, forecast, guide)
-  Trial { payload: encoder.finish(), model }
+  model.put_samples(edit encoder, edit block, stroke, forecast, guide)
+  @borrowing = model
+  encoder
 }
 
 fn Section.unpack_borrowing(
@@ -128,7 +154,7 @@ fn Section.unpack_borrowing(
   source = @recent.get(loan.age) else fail Invalid {}
   if source.is_empty() { fail Invalid {} }
   forecast = @forecast_from(source)
-  var model = @borrowing else @alone
+  var model = (@borrowing else @alone).value
   size = model.get_size(edit decoder, forecast, max_size)
   if not can_guide(source.size, size) { fail Invalid {} }
   guide = Guide.new(source, size, loan.is_smoothed)
@@ -138,57 +164,48 @@ fn Section.unpack_borrowing(
 
 // A stroke is expected to be as long as the one that it's like, and to start where that did. It's
 // expected to start when the latest stroke ended.
-fn Section.forecast_from(self, source: [Sample]) -> Forecast {
+fn Section.forecast_from(self, source: [Point]) -> Forecast {
   require not source.is_empty()
 
   Forecast {
     ..@forecast,
     size: source.size,
-    start: Sample { ..source[0], time: @forecast.start.time },
+    start: Sample { ..sample_of(source[0]), time: @forecast.start.time },
   }
 }
 
-fn Section.move_past_new(
-  edit self,
-  stroke: [Sample],
-  loan: Loan?,
-  alone: Model,
-  borrowing: Model?,
-) -> Kept? {
+fn Section.move_past_new(edit self, take stroke: List<Point>, loan: Loan?) -> Kept? {
   if stroke.size >= section_work {
     self = Section.new()
     return none
   }
 
   kept = keep(stroke, loan)
-  @move_past(kept, alone, borrowing)
+  @move_past(kept)
   kept
 }
 
-// Keeps the models as this stroke left them. There's no borrowing one if it didn't borrow.
-fn Section.move_past(edit self, kept: Kept, alone: Model, borrowing: Model?) {
-  stroke = kept.samples
+fn Section.move_past(edit self, kept: Kept) {
+  stroke = kept.points
   @work += work_of(stroke.size)
   if @work >= section_work {
     self = Section.new()
     return
   }
 
-  @alone = alone
-  if borrowing is none {
+  if kept.loan is none {
     @strokes_since_loan += 1
     if @strokes_since_loan == patience { @borrowing = none }
   } else {
-    @borrowing = borrowing
     @strokes_since_loan = 0
   }
 
   @recent.push(kept)
-  last = stroke.last() else return
+  last = sample_of(stroke.last() else return)
   @forecast = @forecast_from(stroke)
   @forecast.start.time = last.time
   if stroke.size >= 2 {
-    @forecast.interval = last.time -% stroke[stroke.size - 2].time
+    @forecast.interval = last.time -% sample_of(stroke[stroke.size - 2]).time
   }
 }
 

@@ -3,38 +3,38 @@ fn line(size: Size) -> List<Sample> {
 }
 
 test "a loan from a stroke that's missing, empty, short or too long is refused" {
-  var section = Section.new()
-  for size in [0, 3, 13] { _ = section.pack(line(size)) }
+  var section = Section.new(), block = Block.new()
+  for size in [0, 3, 13] { _ = section.pack(edit block, line(size)) }
   age = each(0..4)
 
   var encoder = Encoder.new(), model = copy section.alone
   put_loan(edit encoder, Loan { age, is_smoothed: true })
   model.put_size(edit encoder, 6, Forecast { size: section.recent.get(age)?.size else 0 })
   before = copy section
-  expect section.unpack(encoder.finish(), 100) fails Invalid {}
+  expect section.unpack(edit block, encoder.finish(), 100) fails Invalid {}
   expect section == before
 }
 
 test "what was learned from borrowing is dropped when it goes unused" {
-  var section = Section.new()
+  var section = Section.new(), block = Block.new()
   zigzag = line(30).map(sample => Sample { ..sample, y: sample.x % 3 * 900 })
-  for _ in 0..2 { _ = section.pack(zigzag) }
+  for _ in 0..2 { _ = section.pack(edit block, zigzag) }
   for _ in 0..patience {
     expect section.borrowing is not none
-    _ = section.pack(line(1))
+    _ = section.pack(edit block, line(1))
   }
 
   expect section.borrowing is none
 }
 
 test "a stroke's size alone is what it would be if no stroke ever borrowed" {
-  var section = Section.new(), solitary = Section.new(), loans = 0
+  var section = Section.new(), block = Block.new(), solitary = Section.new(), loans = 0
   for size in [30, 30, 9, 30, 31, 30] {
     stroke = line(size).map(sample => Sample { ..sample, y: sample.x % 3 * 900 })
-    packed = section.pack(stroke)
+    packed = section.pack(edit block, stroke)
     loans += Int(packed.loan is not none)
     solitary.recent = RecentStrokes.new()
-    expect solitary.pack(stroke).payload.size == packed.size_alone
+    expect solitary.pack(edit block, stroke).payload.size == packed.size_alone
   }
 
   expect loans >= 3

@@ -8,8 +8,10 @@
 
 import leb128
 import system
+import ./block { Block }
 import ./hatching { Kept }
 import ./model { TooLong }
+import ./point { samples_of }
 import ./range_coder { Invalid }
 import ./sample { Sample }
 import ./section { Section }
@@ -53,6 +55,7 @@ pub type Reader {
   pub readonly offset: Size,  // Where the next stroke starts.
   section: Section = Section.new(),
   samples_left: Size,
+  block: Box<Block> = Block.new(),
 }
 
 // A byte can hold a thousand samples, so limit their total if the stream isn't trusted.
@@ -66,7 +69,7 @@ pub Reader is Iterator {
   // A failure doesn't move the reader on, so it keeps failing in the same way.
   fn next(edit self) -> List<Sample>? fails ReadError {
     if @offset == @stream.size { return none }
-    @read_record().samples
+    samples_of(@read_record().points)
   }
 }
 
@@ -81,14 +84,14 @@ fn Reader.read_record(edit self) -> Kept fails ReadError {
   if prefix == 0 { fail :damaged(@offset) }
   if prefix - 1 > @stream.size - at { fail :truncated(@offset) }
   end = at + Int(prefix - 1)
-  stroke = @section.unpack(@stream[at..end], @samples_left) catch failure {
+  stroke = @section.unpack(edit @block, @stream[at..end], @samples_left) catch failure {
     match failure {
       Invalid(_) => fail :damaged(@offset)
       TooLong(_) => fail :too_many_samples(@offset)
     }
   }
 
-  @samples_left -= stroke.samples.size
+  @samples_left -= stroke.points.size
   @offset = end
   stroke
 }
@@ -122,5 +125,5 @@ pub fn revisit(stream: [u8], places: [Place]) -> (List<Sample>, Trail) fails Rea
   while reader.offset < places[0].start { _ = reader.read_record() }
   var trail = Trail.new(reader.section)
   for _ in places[1..] { trail.retrace(reader.read_record()) }
-  (reader.read_record().samples, trail)
+  (samples_of(reader.read_record().points), trail)
 }

@@ -1,7 +1,9 @@
 // The coder's state at the end of a drawing, with a short way back. It keeps the latest strokes
 // unpacked, and a copy of the section from every few strokes, so that undo needn't decode anything.
 
+import ./block { Block }
 import ./hatching { Kept }
+import ./point { samples_of }
 import ./sample { Sample }
 import ./section { Packed, Section, work_of }
 
@@ -18,6 +20,7 @@ pub type Trail {
   pub readonly section: Section,
   is_stale: Bool = false,  // Whether the section has learned from strokes that were then undone.
   legs: List<Leg> = [],
+  block: Box<Block> = Block.new(),
 }
 
 pub fn Trail.new(take section: Section) -> Trail { Trail { section } }
@@ -36,7 +39,7 @@ pub fn Trail.pack(edit self, stroke: [Sample]) -> Packed {
   }
 
   @make_room()
-  packed = @section.pack(stroke)
+  packed = @section.pack(edit @block, stroke)
   @keep(packed.kept)
   packed
 }
@@ -44,7 +47,7 @@ pub fn Trail.pack(edit self, stroke: [Sample]) -> Packed {
 // Takes in a stroke that was unpacked, as if it had just been packed.
 pub fn Trail.retrace(edit self, stroke: Kept) {
   @make_room()
-  @section.relearn(stroke)
+  @section.relearn(edit @block, stroke)
   @keep(stroke)
 }
 
@@ -53,18 +56,18 @@ pub fn Trail.pop(edit self) -> List<Sample>? {
   if @legs.size > 1 and @legs[@legs.size - 1].strokes.is_empty() { @legs.pop() }
   edit leg = try @legs.last()
   stroke = try leg.strokes.pop()
-  leg.work -= work_of(stroke.samples.size)
+  leg.work -= work_of(stroke.points.size)
 
   // Undos come in runs, so the section isn't put right until it's needed.
   @is_stale = true
-  stroke.samples
+  samples_of(stroke.points)
 }
 
 fn Trail.catch_up(edit self) {
   if not @is_stale { return }
   leg = @legs.last() else panic("pop leaves a leg")
   @section = leg.before
-  for stroke in leg.strokes { @section.relearn(stroke) }
+  for stroke in leg.strokes { @section.relearn(edit @block, stroke) }
   @is_stale = false
 }
 
@@ -84,6 +87,6 @@ fn Trail.keep(edit self, kept: Kept?) {
   }
 
   edit leg = @legs.last() else panic("make_room leaves a leg")
-  leg.work += work_of(stroke.samples.size)
+  leg.work += work_of(stroke.points.size)
   leg.strokes.push(stroke)
 }
