@@ -21,7 +21,7 @@ pub data Cost { size: Int, size_alone: Int, borrowed_from: Int? }
 pub type History { pub readonly bytes: List<u8>, places: List<Place>, trail: Trail }
 
 pub fn History.new() -> History {
-  History { bytes: copy stream.header[..], places: [], trail: Trail.new(Section.new()) }
+  History { bytes: copy stream.signature[..], places: [], trail: Trail.new(Section.new()) }
 }
 
 // Carries on from a saved stream. Its strokes can be undone like any others.

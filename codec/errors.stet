@@ -23,7 +23,7 @@ const first_noisy_level = 12
 const distribution_count = first_noisy_level + 4
 
 type Symbol = Int where 0 <= it < symbol_count
-type Level = Int where 0 <= it < 130
+pub type Level = Int where 0 <= it < 130
 
 // How often each symbol has come up lately. Symbol k owns starts[k]..starts[k + 1].
 type Distribution { starts: [i16; symbol_count] }
@@ -44,24 +44,38 @@ const untrained = untrained_distributions()
 pub fn ErrorCoder.new() -> ErrorCoder { ErrorCoder { distributions: untrained } }
 
 pub inline fn ErrorCoder.put(edit self, edit encoder: Encoder, error: Int, expected: F32) {
-  level = level_of(expected)
+  @write(edit encoder, error, level_of(expected))
+  @learn(error, level_of(expected))
+}
+
+pub inline fn ErrorCoder.get(edit self, edit decoder: Decoder, expected: F32) -> Int fails Invalid {
+  error = @read(edit decoder, level_of(expected))
+  @learn(error, level_of(expected))
+  error
+}
+
+pub inline fn ErrorCoder.learn(edit self, error: Int, level: Level) {
+  @learn_symbol(
+    distribution_index(level),
+    Int(min(leb128.zigzag(error) >> raw_bits(level), escape)),
+  )
+}
+
+pub inline fn ErrorCoder.write(self, edit encoder: Encoder, error: Int, level: Level) {
   code = leb128.zigzag(error)
   high = code >> raw_bits(level)
   symbol = Int(min(high, escape))
 
   index = distribution_index(level)
   encoder.put(@distributions[index].starts[symbol], @distributions[index].end(symbol))
-  @learn(index, symbol)
   if symbol == escape { put_number(edit encoder, high - escape) }
   encoder.put_bits(code, raw_bits(level))
 }
 
-pub inline fn ErrorCoder.get(edit self, edit decoder: Decoder, expected: F32) -> Int fails Invalid {
-  level = level_of(expected)
+pub inline fn ErrorCoder.read(self, edit decoder: Decoder, level: Level) -> Int fails Invalid {
   index = distribution_index(level)
   symbol = @distributions[index].symbol_at(decoder.peek())
   decoder.accept(@distributions[index].starts[symbol], @distributions[index].end(symbol))
-  @learn(index, symbol)
 
   var high = u64(symbol)
   if symbol == escape {
@@ -141,14 +155,14 @@ pub inline fn ErrorCoder.put_small(
   (index, symbol) = (Int(errors.indexes[at]), Int(errors.symbols[at]))
   (start, end) = (@distributions[index].starts[symbol], @distributions[index].starts[symbol + 1])
   interval.put(edit words, start, end)
-  @learn(index, symbol)
+  @learn_symbol(index, symbol)
   if is_noisy or errors.widths[at] != 0 {
     interval.put_chunk(edit words, errors.noise[at], errors.widths[at])
   }
 }
 
 pub inline fn ErrorCoder.learn_small(edit self, errors: SmallErrors, at: Int) {
-  @learn(errors.indexes[at], errors.symbols[at])
+  @learn_symbol(errors.indexes[at], errors.symbols[at])
 }
 
 // Writes a number of unknown size, as its width in unary and then the bits below its top one.
@@ -169,7 +183,7 @@ pub fn get_number(edit decoder: Decoder) -> u64 fails Invalid {
 }
 
 // A float's exponent and the top bit of its fraction are its logarithm in half octaves.
-inline fn level_of(expected: F32) -> Level {
+pub inline fn level_of(expected: F32) -> Level {
   Int(expected.bits() >> 22) - Int(min_expected.bits() >> 22)
 }
 
@@ -194,7 +208,7 @@ inline fn Distribution.symbol_at(self, point: Int) -> Symbol {
 
 // Moves toward the distribution in which every other symbol has a share of 1. It moves quickly
 // while it's new, and more slowly once it has seen enough to be trusted.
-inline fn ErrorCoder.learn(edit self, index: DistributionIndex, symbol: Symbol) {
+inline fn ErrorCoder.learn_symbol(edit self, index: DistributionIndex, symbol: Symbol) {
   pace = paces[@uses[index]]
   @uses[index] = pace.next
   var starts = @distributions[index].starts

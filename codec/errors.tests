@@ -33,7 +33,7 @@ test "a symbol that never comes up keeps a share" {
   var coder = ErrorCoder.new()
   index = each(0, distribution_count - 1)
   common = each(0, 7, escape)
-  for _ in 0..1500 { coder.learn(index, common) }
+  for _ in 0..1500 { coder.learn_symbol(index, common) }
   distribution = coder.distributions[index]
   for symbol in 0..symbol_count {
     expect distribution.starts[symbol] < distribution.end(symbol)

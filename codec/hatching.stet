@@ -6,7 +6,7 @@ import ./point { Point }
 import ./sample { x_channel, y_channel }
 
 pub const age_bits = 4
-const remembered_strokes = 1 << age_bits
+pub const remembered_strokes = 1 << age_bits
 
 // The latest stroke has the age 0.
 pub type Age = Int where 0 <= it < remembered_strokes

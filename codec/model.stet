@@ -17,10 +17,7 @@ import ./sample {
 import ./series { Series }
 
 // What's expected of a stroke before any of it has been read.
-pub data Forecast { size: Size = 0, start: Sample = origin, interval: Int = 0 }
-
-// A stroke has more samples than its reader allows.
-pub data TooLong {}
+pub data Forecast { start: Sample = origin, interval: Int = 0 }
 
 // Codes which samples repeat the one before them in all but their time. The predictor never sees
 // those, since it would take one for a dead stop and a sudden start.
@@ -32,7 +29,6 @@ type Repeats {
 }
 
 pub type Model {
-  sizes: Series = Series.new(),
   starts: [Series; channel_count] = [Series.new(); channel_count],
   habits: Habits = Habits.new(),
   coders: [ErrorCoder; channel_count] = [ErrorCoder.new(); channel_count],
@@ -40,18 +36,6 @@ pub type Model {
 }
 
 pub fn Model.new() -> Model { Model {} }
-
-// A stroke's size is coded apart from its samples, since its guide depends on it.
-pub fn Model.put_size(edit self, edit encoder: Encoder, size: Size, forecast: Forecast) {
-  @sizes.put(edit encoder, size - forecast.size)
-}
-
-pub fn Model.get_size(edit self, edit decoder: Decoder, forecast: Forecast, max_size: Size) -> Size
-    fails Invalid | TooLong {
-  size = Size.of(forecast.size +% @sizes.get(edit decoder)) else fail Invalid {}
-  if size > max_size { fail TooLong {} }
-  size
-}
 
 // The block is scratch space.
 pub fn Model.put_samples(

@@ -4,13 +4,11 @@ import ./point { points_of }
 // Checks that the stroke reads back and teaches both sides the same, and returns its cost in bits.
 fn cost(stroke: [Sample], forecast: Forecast = Forecast {}, guide: Guide = Guide.still()) -> Int {
   var writing = Model.new(), encoder = Encoder.new(), block = Block.new()
-  writing.put_size(edit encoder, stroke.size, forecast)
   writing.put_samples(edit encoder, edit block, points_of(stroke), forecast, guide)
   output = encoder.finish()
 
   var reading = Model.new(), decoder = Decoder.new(output)
-  size = reading.get_size(edit decoder, forecast, stroke.size)
-  expect reading.get_samples(edit decoder, size, forecast, guide) == stroke
+  expect reading.get_samples(edit decoder, stroke.size, forecast, guide) == stroke
   decoder.finish()
   expect reading == writing
   8 * output.size
@@ -27,11 +25,10 @@ fn nearest(x: F64) -> i32 { i32(x.round().to_int() else panic("the path is too l
 
 test "any stroke reads back, whatever was expected" (
   stroke: List<Sample>,
-  size: Size,
   start: Sample,
   interval: Int,
 ) {
-  _ = cost(stroke, Forecast { size, start, interval })
+  _ = cost(stroke, Forecast { start, interval })
 }
 
 test "a stroke that leaps between the ends of every range reads back" {

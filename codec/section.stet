@@ -1,38 +1,26 @@
 // A section is a run of strokes that are packed with what was learned from those before them in it.
 // Each section starts from nothing, so reading or undoing a stroke never decodes more than one.
 //
-// A stroke's payload is range coded, and has:
-//
-//   1 bit    whether it borrows
-//   5 bits   if so, its source's age, and whether the source is smoothed
-//   then     its number of samples, its first sample, and then each step, as a repeat or as errors
+// A stroke's payload has its header, its first sample, and then each step, as a repeat or as
+// errors.
 
 import ./block { Block }
 import ./guide { Guide, can_guide }
-import ./hatching { Kept, Loan, RecentStrokes, age_bits, keep }
-import ./model { Forecast, Model, TooLong }
+import ./hatching { Kept, Loan, RecentStrokes, keep }
+import ./header { Header, HeaderCoder, TooLong, section_work }
+import ./model { Forecast, Model }
 import ./point { Point, points_of, sample_of }
 import ./range_coder { Decoder, Encoder, Invalid }
 import ./sample { Sample }
-
-// A section ends once it takes this much work to decode.
-const section_work = 1 << 15
-
-pub fn work_of(stroke_size: Size) -> Int { 16 + stroke_size }
-
-// After this many strokes without borrowing, what was learned from borrowing is dropped. It only
-// learns when it wins, so it could otherwise be stuck with bad habits that keep it from winning.
-const patience = 16
 
 pub type Section {
   // This learns from every stroke, even one that borrows. Otherwise it would never see hatching,
   // and a loan could beat it while costing more than a coder that never borrows.
   alone: Box<Model> = Box.of(Model.new()),
   borrowing: Box<Model>? = none,  // This starts as a copy of `alone`.
-  strokes_since_loan: Int = 0,
+  headers: HeaderCoder = HeaderCoder.new(),
   recent: RecentStrokes = RecentStrokes.new(),
   forecast: Forecast = Forecast {},
-  work: Int = 0,
 }
 
 // A stroke isn't kept if it's long enough to fill a section.
@@ -41,7 +29,7 @@ pub data Packed { payload: List<u8>, size_alone: Size, loan: Loan?, kept: Kept? 
 pub fn Section.new() -> Section { Section {} }
 
 // Whether the next stroke is the first of a section.
-pub fn Section.is_empty(self) -> Bool { @work == 0 }
+pub fn Section.is_empty(self) -> Bool { @headers.starts_section() }
 
 // Packs the stroke both ways, and keeps the smaller.
 pub fn Section.pack(edit self, edit block: Box<Block>, samples: [Sample]) -> Packed {
@@ -92,10 +80,10 @@ pub fn Section.relearn(edit self, edit block: Box<Block>, stroke: Kept) {
 pub fn Section.unpack(edit self, edit block: Box<Block>, payload: [u8], max_size: Size) -> Kept
     fails Invalid | TooLong {
   var decoder = Decoder.new(payload)
-  loan = get_loan(edit decoder)
+  Header { size, loan } = @headers.read(edit decoder, max_size)
   (samples, model) = match loan {
-    none => @unpack_alone(edit decoder, max_size)
-    some(terms) => @unpack_borrowing(edit decoder, terms, max_size)
+    none => @unpack_alone(edit decoder, size)
+    some(terms) => @unpack_borrowing(edit decoder, terms, size)
   }
 
   decoder.finish()
@@ -104,8 +92,6 @@ pub fn Section.unpack(edit self, edit block: Box<Block>, payload: [u8], max_size
     @alone.value = model
   } else {
     @borrowing = Box.of(model)
-    var ignored = Encoder.new()
-    @alone.put_size(edit ignored, samples.size, @forecast)
     @alone.learn_samples(edit block, stroke.points, @forecast, Guide.still())
   }
 
@@ -115,15 +101,13 @@ pub fn Section.unpack(edit self, edit block: Box<Block>, payload: [u8], max_size
 
 fn Section.put_alone(edit self, edit block: Box<Block>, stroke: [Point]) -> Encoder {
   var encoder = Encoder.new(stroke.size + 8)
-  put_loan(edit encoder, none)
-  @alone.put_size(edit encoder, stroke.size, @forecast)
+  @headers.write(edit encoder, Header { size: stroke.size, loan: none })
   @alone.put_samples(edit encoder, edit block, stroke, @forecast, Guide.still())
   encoder
 }
 
-fn Section.unpack_alone(self, edit decoder: Decoder, max_size: Size) -> (List<Sample>, Model) {
+fn Section.unpack_alone(self, edit decoder: Decoder, size: Size) -> (List<Sample>, Model) {
   var model = @alone.value
-  size = model.get_size(edit decoder, @forecast, max_size)
   stroke = model.get_samples(edit decoder, size, @forecast, Guide.still())
   (stroke, model)
 }
@@ -137,8 +121,7 @@ fn Section.put_borrowing(
   source = @recent.get(loan.age) else panic("only remembered strokes are suggested")
   forecast = @forecast_from(source)
   var encoder = Encoder.new(stroke.size + 8), model = @borrowing.take() else @alone
-  put_loan(edit encoder, loan)
-  model.put_size(edit encoder, stroke.size, forecast)
+  @headers.write(edit encoder, Header { size: stroke.size, loan })
   guide = Guide.new(source, stroke.size, loan.is_smoothed)
   model.put_samples(edit encoder, edit block, stroke, forecast, guide)
   @borrowing = model
@@ -149,29 +132,22 @@ fn Section.unpack_borrowing(
   self,
   edit decoder: Decoder,
   loan: Loan,
-  max_size: Size,
+  size: Size,
 ) -> (List<Sample>, Model) {
-  source = @recent.get(loan.age) else fail Invalid {}
-  if source.is_empty() { fail Invalid {} }
+  source = @recent.get(loan.age) else panic("the header was checked")
   forecast = @forecast_from(source)
   var model = (@borrowing else @alone).value
-  size = model.get_size(edit decoder, forecast, max_size)
-  if not can_guide(source.size, size) { fail Invalid {} }
   guide = Guide.new(source, size, loan.is_smoothed)
   stroke = model.get_samples(edit decoder, size, forecast, guide)
   (stroke, model)
 }
 
-// A stroke is expected to be as long as the one that it's like, and to start where that did. It's
+// A stroke is expected to start where the one that it's like did. It's
 // expected to start when the latest stroke ended.
 fn Section.forecast_from(self, source: [Point]) -> Forecast {
   require not source.is_empty()
 
-  Forecast {
-    ..@forecast,
-    size: source.size,
-    start: Sample { ..sample_of(source[0]), time: @forecast.start.time },
-  }
+  Forecast { ..@forecast, start: Sample { ..sample_of(source[0]), time: @forecast.start.time } }
 }
 
 fn Section.move_past_new(edit self, take stroke: List<Point>, loan: Loan?) -> Kept? {
@@ -187,19 +163,13 @@ fn Section.move_past_new(edit self, take stroke: List<Point>, loan: Loan?) -> Ke
 
 fn Section.move_past(edit self, kept: Kept) {
   stroke = kept.points
-  @work += work_of(stroke.size)
-  if @work >= section_work {
+  @headers.learn(Header { size: stroke.size, loan: kept.loan })
+  if @headers.starts_section() {
     self = Section.new()
     return
   }
 
-  if kept.loan is none {
-    @strokes_since_loan += 1
-    if @strokes_since_loan == patience { @borrowing = none }
-  } else {
-    @strokes_since_loan = 0
-  }
-
+  if not @headers.has_borrowed_lately() { @borrowing = none }
   @recent.push(kept)
   last = sample_of(stroke.last() else return)
   @forecast = @forecast_from(stroke)
@@ -207,17 +177,4 @@ fn Section.move_past(edit self, kept: Kept) {
   if stroke.size >= 2 {
     @forecast.interval = last.time -% sample_of(stroke[stroke.size - 2]).time
   }
-}
-
-fn put_loan(edit encoder: Encoder, loan: Loan?) {
-  encoder.put_bits(u64(Int(loan is not none)), 1)
-  terms = loan else return
-  encoder.put_bits(u64(terms.age), age_bits)
-  encoder.put_bits(u64(Int(terms.is_smoothed)), 1)
-}
-
-fn get_loan(edit decoder: Decoder) -> Loan? fails Invalid {
-  if decoder.get_bits(1) == 0 { return none }
-  age = Int(decoder.get_bits(age_bits))
-  Loan { age, is_smoothed: decoder.get_bits(1) == 1 }
 }

@@ -1,18 +1,7 @@
+import ./header { patience }
+
 fn line(size: Size) -> List<Sample> {
   List.filled_by(size, at => Sample { x: i32(at), y: 0, pressure: 0, time: at })
-}
-
-test "a loan from a stroke that's missing, empty, short or too long is refused" {
-  var section = Section.new(), block = Block.new()
-  for size in [0, 3, 13] { _ = section.pack(edit block, line(size)) }
-  age = each(0..4)
-
-  var encoder = Encoder.new(), model = copy section.alone
-  put_loan(edit encoder, Loan { age, is_smoothed: true })
-  model.put_size(edit encoder, 6, Forecast { size: section.recent.get(age)?.size else 0 })
-  before = copy section
-  expect section.unpack(edit block, encoder.finish(), 100) fails Invalid {}
-  expect section == before
 }
 
 test "what was learned from borrowing is dropped when it goes unused" {

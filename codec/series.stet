@@ -1,28 +1,41 @@
 // Codes a kind of number that only comes now and then, such as the gap between two strokes.
 
 import leb128
-import ./errors { ErrorCoder, max_expected }
+import ./errors { ErrorCoder, Level, level_of, max_expected }
 import ./range_coder { Decoder, Encoder, Invalid }
+
+type Width = Int where 0 <= it <= 8 * 64
 
 // It expects a number to be about as wide as the last few. The width is in eighths of a bit.
 // Averaging widths, and not sizes, keeps one huge number from spoiling those that follow.
-pub type Series { coder: ErrorCoder, usual_width: Int }
+pub type Series { coder: ErrorCoder, usual_width: Width }
 
 pub fn Series.new() -> Series { Series { coder: ErrorCoder.new(), usual_width: 8 * 6 } }
 
-pub fn Series.put(edit self, edit encoder: Encoder, number: Int) {
-  @coder.put(edit encoder, number, @expected())
+pub simd fn Series.put(edit self, edit encoder: Encoder, number: Int) {
+  @write(edit encoder, number)
   @learn(number)
 }
 
-pub fn Series.get(edit self, edit decoder: Decoder) -> Int fails Invalid {
-  number = @coder.get(edit decoder, @expected())
+pub simd fn Series.get(edit self, edit decoder: Decoder) -> Int fails Invalid {
+  number = @read(edit decoder)
   @learn(number)
   number
 }
 
-fn Series.expected(self) -> F32 { min(F32(0.5).ldexp(@usual_width / 8), max_expected) }
+pub inline fn Series.write(self, edit encoder: Encoder, number: Int) {
+  @coder.write(edit encoder, number, @level())
+}
 
-fn Series.learn(edit self, number: Int) {
+pub inline fn Series.read(self, edit decoder: Decoder) -> Int fails Invalid {
+  @coder.read(edit decoder, @level())
+}
+
+pub inline fn Series.learn(edit self, number: Int) {
+  @coder.learn(number, @level())
   @usual_width = (3 * @usual_width + 8 * leb128.zigzag(number).bit_width()) / 4
+}
+
+inline fn Series.level(self) -> Level {
+  min(level_of(0.5) + 2 * (@usual_width / 8), level_of(max_expected))
 }

@@ -1,7 +1,7 @@
-// A stream is a header, and then a record for each stroke:
+// A stream is a signature, and then a record for each stroke:
 //
-//   header   the bytes "PEN", and the format's version, which is 1
-//   record   the payload's size plus one, as a LEB128 number, and then the payload
+//   signature   the bytes "PEN", and the format's version, which is 1
+//   record      the payload's size plus one, as a LEB128 number, and then the payload
 //
 // No record starts with 0, so the zeros that a crash can leave at a file's end aren't read as
 // strokes.
@@ -10,14 +10,14 @@ import leb128
 import system
 import ./block { Block }
 import ./hatching { Kept }
-import ./model { TooLong }
+import ./header { TooLong }
 import ./point { samples_of }
 import ./range_coder { Invalid }
 import ./sample { Sample }
 import ./section { Section }
 import ./trail { Trail }
 
-pub const header: [u8; 4] = ['P', 'E', 'N', 1]
+pub const signature: [u8; 4] = ['P', 'E', 'N', 1]
 
 // An offset is where the stroke that couldn't be read starts. The bytes before it are a whole
 // stream.
@@ -61,8 +61,8 @@ pub type Reader {
 // A byte can hold a thousand samples, so limit their total if the stream isn't trusted.
 pub fn Reader.new(stream: [u8], max_samples: Size = system.default_decode_limit) -> Reader
     fails ReadError {
-  if not stream.starts_with(header) { fail :unknown_format }
-  Reader { stream, offset: header.size, samples_left: max_samples }
+  if not stream.starts_with(signature) { fail :unknown_format }
+  Reader { stream, offset: signature.size, samples_left: max_samples }
 }
 
 pub Reader is Iterator {

@@ -3,9 +3,10 @@
 
 import ./block { Block }
 import ./hatching { Kept }
+import ./header { work_of }
 import ./point { samples_of }
 import ./sample { Sample }
-import ./section { Packed, Section, work_of }
+import ./section { Packed, Section }
 
 // At least this many new strokes can be undone from the trail.
 const reach = 8

@@ -1,0 +1,105 @@
+// A stroke's payload is range coded, and starts with:
+//
+//   1 bit    whether it borrows
+//   5 bits   if so, its source's age, and whether the source is smoothed
+//   then     its number of samples
+//
+// A header depends only on the headers before it in its section, and they say where that ends. So a
+// stream's sections can be found without unpacking any samples.
+
+import ./guide { can_guide }
+import ./hatching { Age, Loan, age_bits, remembered_strokes }
+import ./range_coder { Decoder, Encoder, Invalid }
+import ./series { Series }
+
+// A section ends once it takes this much work to decode.
+pub const section_work = 1 << 15
+
+pub fn work_of(stroke_size: Size) -> Int { 16 + stroke_size }
+
+// After this many strokes without borrowing, what was learned from borrowing is dropped. It only
+// learns when it wins, so it could otherwise be stuck with bad habits that keep it from winning.
+pub const patience = 16
+
+pub data Header { size: Size, loan: Loan? }
+
+// A stroke has more samples than its reader allows.
+pub data TooLong {}
+
+pub type HeaderCoder {
+  sizes_alone: Series = Series.new(),
+  sizes_borrowing: Series? = none,  // This starts as a copy of `sizes_alone`.
+  recent_sizes: [Size; remembered_strokes] = [0; remembered_strokes],
+  stroke_count: Size = 0,
+  latest_size: Size = 0,  // Empty strokes don't count.
+  strokes_since_loan: Int = 0,
+  work: Int = 0,
+}
+
+pub fn HeaderCoder.new() -> HeaderCoder { HeaderCoder {} }
+
+// Whether the next stroke is the first of a section.
+pub fn HeaderCoder.starts_section(self) -> Bool { @work == 0 }
+
+pub fn HeaderCoder.has_borrowed_lately(self) -> Bool { @sizes_borrowing is not none }
+
+pub simd fn HeaderCoder.write(self, edit encoder: Encoder, header: Header) {
+  encoder.put_bits(u64(Int(header.loan is not none)), 1)
+  loan = header.loan else return @sizes_alone.write(edit encoder, header.size - @latest_size)
+  encoder.put_bits(u64(loan.age), age_bits)
+  encoder.put_bits(u64(Int(loan.is_smoothed)), 1)
+  (@sizes_borrowing else @sizes_alone).write(edit encoder, header.size - @size_of(loan.age))
+}
+
+pub simd fn HeaderCoder.read(self, edit decoder: Decoder, max_size: Size) -> Header
+    fails Invalid | TooLong {
+  if decoder.get_bits(1) == 0 {
+    return Header {
+      size: checked_size(@latest_size +% @sizes_alone.read(edit decoder), max_size),
+      loan: none,
+    }
+  }
+
+  age = Int(decoder.get_bits(age_bits))
+  is_smoothed = decoder.get_bits(1) == 1
+  change = (@sizes_borrowing else @sizes_alone).read(edit decoder)
+
+  // A stroke that's missing has a size of 0 too.
+  if @size_of(age) == 0 { fail Invalid {} }
+  size = checked_size(@size_of(age) +% change, max_size)
+  if not can_guide(@size_of(age), size) { fail Invalid {} }
+  Header { size, loan: Loan { age, is_smoothed } }
+}
+
+pub simd fn HeaderCoder.learn(edit self, header: Header) {
+  @work += work_of(header.size)
+  if @work >= section_work {
+    self = HeaderCoder.new()
+    return
+  }
+
+  if header.loan is some(loan) {
+    change = header.size - @size_of(loan.age)
+    if @sizes_borrowing is none { @sizes_borrowing = @sizes_alone }
+    if edit @sizes_borrowing is some(sizes) { sizes.learn(change) }
+    @strokes_since_loan = 0
+  } else {
+    @strokes_since_loan += 1
+    if @strokes_since_loan == patience { @sizes_borrowing = none }
+  }
+
+  @sizes_alone.learn(header.size - @latest_size)
+  if header.size > 0 { @latest_size = header.size }
+  @recent_sizes[@stroke_count % remembered_strokes] = header.size
+  @stroke_count += 1
+}
+
+fn HeaderCoder.size_of(self, age: Age) -> Size {
+  @recent_sizes[(@stroke_count - 1 - age).floor_mod(remembered_strokes)]
+}
+
+fn checked_size(number: Int, max_size: Size) -> Size fails Invalid | TooLong {
+  size = Size.of(number) else fail Invalid {}
+  if size > max_size { fail TooLong {} }
+  size
+}
