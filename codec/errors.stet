@@ -4,9 +4,10 @@
 // number's low bits are noise, and those are written raw. It also picks the distribution that codes
 // the rest.
 
+import hint
 import leb128
 import ./range_coder { BitCount, Decoder, Encoder, Interval, Invalid, Words, certain, chunk_bits }
-import ./sample { lane_count }
+import ./sample { Lanes, Step, channel_count, lane_count }
 
 const symbol_count = 16
 
@@ -74,7 +75,9 @@ pub inline fn ErrorCoder.write(self, edit encoder: Encoder, error: Int, level: L
 
 pub inline fn ErrorCoder.read(self, edit decoder: Decoder, level: Level) -> Int fails Invalid {
   index = distribution_index(level)
-  symbol = @distributions[index].symbol_at(decoder.peek())
+  point = decoder.peek()
+  if point >= certain { fail Invalid {} }
+  symbol = @distributions[index].symbol_at(point)
   decoder.accept(@distributions[index].starts[symbol], @distributions[index].end(symbol))
 
   var high = u64(symbol)
@@ -119,16 +122,14 @@ pub inline fn SmallErrors.set_pair(
 
   var levels = no_bits, widths = no_bits, codes = no_bits, highs = no_bits, large = u16(0)
   for k in 0..lanes_in_pair {
-    levels[k] = (expected[k].bits() >> 22) -% (min_expected.bits() >> 22)
-    widths[k] = min(max(levels[k] >> 1, 5) - 5, chunk_bits)
+    levels[k] = small_level(expected[k])
+    widths[k] = small_width(levels[k])
     codes[k] = u32.wrap((errors[k] <<% 1) ^ (errors[k] >> 31))
     highs[k] = codes[k] >> widths[k]
   }
 
   start = pair * lanes_in_pair
-  for k in 0..lanes_in_pair {
-    @indexes[start + k] = u8(min(levels[k], distribution_count - 2 + (levels[k] & 1)))
-  }
+  for k in 0..lanes_in_pair { @indexes[start + k] = u8(small_index(levels[k])) }
 
   for k in 0..lanes_in_pair { @symbols[start + k] = u8(min(highs[k], escape - 1)) }
   for k in 0..lanes_in_pair { @widths[start + k] = u8(widths[k]) }
@@ -165,6 +166,89 @@ pub inline fn ErrorCoder.learn_small(edit self, errors: SmallErrors, at: Int) {
   @learn_symbol(errors.indexes[at], errors.symbols[at])
 }
 
+type IndexLane = u32 where it < distribution_count
+type WidthLane = u32 where it <= chunk_bits
+
+// One step's errors, as they're read. Each is either in `codes` or in `large`, and is 0 in the
+// other.
+pub type IncomingErrors {
+  levels: [u32; lane_count] = [0; lane_count],
+  indexes: [IndexLane; lane_count] = [0; lane_count],
+  widths: [WidthLane; lane_count] = [0; lane_count],
+  codes: [u32; lane_count] = [0; lane_count],
+  large: Step = [0; channel_count],
+  pub readonly has_large: Bool = false,
+}
+
+pub fn IncomingErrors.new() -> IncomingErrors { IncomingErrors {} }
+
+pub inline fn IncomingErrors.expect_sizes(edit self, expected: Lanes) {
+  var levels = [u32(0); lane_count]
+  for k in 0..lane_count { levels[k] = small_level(expected[k]) }
+  for k in 0..lane_count { @indexes[k] = small_index(levels[k]) }
+  for k in 0..lane_count { @widths[k] = small_width(levels[k]) }
+  @levels = levels
+}
+
+pub inline fn IncomingErrors.small_parts(self) -> [i32; lane_count] {
+  var errors = [i32(0); lane_count]
+  for k in 0..lane_count { errors[k] = i32(@codes[k] >> 1) ^ -i32(@codes[k] & 1) }
+  errors
+}
+
+pub fn IncomingErrors.take_all(edit self) -> Step {
+  var errors = replace(edit @large, [0; channel_count])
+  for channel in 0..channel_count { errors[channel] |= leb128.from_zigzag(@codes[channel]) }
+  @has_large = false
+  errors
+}
+
+// Does what `get` does. It's quicker not to test for raw bits in a channel that often has them.
+pub inline fn ErrorCoder.get_into(
+  edit self,
+  edit errors: IncomingErrors,
+  edit decoder: Decoder,
+  channel: Int,
+  is_noisy: Bool,
+) fails Invalid {
+  (index, width) = (Int(errors.indexes[channel]), Int(errors.widths[channel]))
+  symbol = @distributions[index].symbol_at(decoder.peek())
+  if not (0 <= symbol < escape) or width == chunk_bits {
+    hint.cold_path()
+    return @get_large(edit errors, edit decoder, channel)
+  }
+
+  (start, end) = (@distributions[index].starts[symbol], @distributions[index].starts[symbol + 1])
+  @learn_symbol(index, symbol)
+  decoder.accept(start, end)
+  var code = u32(symbol)
+  if is_noisy or width != 0 { code = (code << width) | u32.wrap(decoder.get_chunk(width)) }
+  errors.codes[channel] = code
+}
+
+simd fn ErrorCoder.get_large(
+  edit self,
+  edit errors: IncomingErrors,
+  edit decoder: Decoder,
+  channel: Int,
+) fails Invalid {
+  hint.no_inline()
+  error = @read(edit decoder, errors.levels[channel])
+  @learn(error, errors.levels[channel])
+  (errors.codes[channel], errors.large[channel], errors.has_large) = (0, error, true)
+}
+
+// These three are `level_of`, `raw_bits` and `distribution_index` for a vector's lanes.
+inline fn small_level(expected: F32) -> u32 {
+  (expected.bits() >> 22) -% (min_expected.bits() >> 22)
+}
+
+inline fn small_width(level: u32) -> u32 {
+  min((max(level, first_noisy_level - 2) - (first_noisy_level - 2)) >> 1, chunk_bits)
+}
+
+inline fn small_index(level: u32) -> u32 { min(level, distribution_count - 2 + (level & 1)) }
+
 // Writes a number of unknown size, as its width in unary and then the bits below its top one.
 pub fn put_number(edit encoder: Encoder, number: u64) {
   width = number.bit_width()
@@ -196,8 +280,9 @@ inline fn Distribution.end(self, symbol: Symbol) -> Int {
   if symbol == escape { certain } else { Int(@starts[symbol + 1]) }
 }
 
-inline fn Distribution.symbol_at(self, point: Int) -> Symbol {
-  narrow_point = i16(point)
+// A point that's past `certain` is only just past it, so it wraps to a negative one and gives -1.
+inline fn Distribution.symbol_at(self, point: u64) -> Int {
+  narrow_point = i16.wrap(point)
   var reached = u32(0)
   for k in 0..symbol_count {
     reached |= if @starts[k] <= narrow_point { u32(1) << k } else { 0 }

@@ -1,38 +1,24 @@
-// Packs and unpacks one stroke, and learns from it. Both directions have to learn exactly the same.
+// Packs one stroke, and learns from it. An Unpacker has to learn exactly the same.
 
 import hint
 import ./block { Block }
 import ./errors { ErrorCoder, block_size }
-import ./flag { Flag }
 import ./guide { Guide }
-import ./point {
-  Point, float_step, floats_of, is_leap, is_repeat, sample_of, short_step, step_between,
-}
-import ./predictor { Habits, Prediction, Predictor, rounded }
-import ./range_coder { Decoder, Encoder, Invalid }
-import ./sample {
-  Lanes, Sample, Step, channel_count, lane_count, lanes_of, origin, pressure_channel, time_channel,
-  zeros,
-}
+import ./point { Point, is_repeat, sample_of, step_between }
+import ./predictor { Habits, Predictor, rounded }
+import ./range_coder { Encoder }
+import ./repeats { Repeats }
+import ./sample { Sample, channel_count, lane_count, origin, pressure_channel, time_channel }
 import ./series { Series }
 
 // What's expected of a stroke before any of it has been read.
 pub data Forecast { start: Sample = origin, interval: Int = 0 }
 
-// Codes which samples repeat the one before them in all but their time. The predictor never sees
-// those, since it would take one for a dead stop and a sudden start.
-type Repeats {
-  flags: [Flag; 2] = [Flag.new(); 2],  // Repeats come in runs, so there's a flag for after one.
-  was_repeat: Bool = false,
-  wait: Int = 0,  // The time that the latest repeat took.
-  wait_changes: Series = Series.new(),
-}
-
-pub type Model {
+pub data Model {
   starts: [Series; channel_count] = [Series.new(); channel_count],
   habits: Habits = Habits.new(),
   coders: [ErrorCoder; channel_count] = [ErrorCoder.new(); channel_count],
-  repeats: Repeats = Repeats {},
+  repeats: Repeats = Repeats.new(),
 }
 
 pub fn Model.new() -> Model { Model {} }
@@ -93,10 +79,7 @@ simd fn Model.put_block(edit self, edit encoder: Encoder, block: Block, points: 
   var interval = encoder.interval
   for at in 0..points.size - 1 {
     if block.errors.has(at) {
-      @repeats.flags[Int(replace(edit @repeats.was_repeat, false))].put_no(
-        edit interval,
-        edit encoder.words,
-      )
+      @repeats.put_move(edit interval, edit encoder.words)
       for channel in 0..channel_count {
         @coders[channel].put_small(
           edit interval,
@@ -122,7 +105,7 @@ simd fn Model.learn_block(edit self, edit ignored: Encoder, block: Block, points
 
   for at in 0..points.size - 1 {
     if block.errors.has(at) {
-      @repeats.learn_move()
+      @repeats.learn_flag(false)
       for channel in 0..channel_count {
         @coders[channel].learn_small(block.errors, at * lane_count + channel)
       }
@@ -141,7 +124,7 @@ simd fn Model.put_odd(edit self, edit encoder: Encoder, block: Block, points: [P
     return @repeats.put_repeat(edit encoder, step[time_channel])
   }
 
-  @repeats.put_move(edit encoder)
+  @repeats.put_move(edit encoder.interval, edit encoder.words)
   for channel in 0..channel_count {
     lane = at * lane_count + channel
     @coders[channel].put(
@@ -150,72 +133,4 @@ simd fn Model.put_odd(edit self, edit encoder: Encoder, block: Block, points: [P
       block.expected_errors[lane],
     )
   }
-}
-
-pub simd fn Model.get_samples(
-  edit self,
-  edit decoder: Decoder,
-  size: Size,
-  forecast: Forecast,
-  guide: Guide,
-) -> List<Sample> fails Invalid {
-  if size == 0 { return [] }
-  var jump: Step = [0; channel_count]
-  for channel in 0..channel_count { jump[channel] = @starts[channel].get(edit decoder) }
-  var latest = forecast.start.after(jump) else fail Invalid {}
-
-  // The size may be a lie, so memory is only taken as samples arrive.
-  var stroke: List<Sample> = [latest], predictor = Predictor.new(forecast.interval)
-  for at in 0..size - 1 {
-    if @repeats.get(edit decoder) is some(wait) {
-      latest.time +%= wait
-      stroke.push(latest)
-      continue
-    }
-
-    band = predictor.gait.band(guide.step(at))
-    prediction = predictor.predict(@habits.bands[band], guide.step(at))
-    step = @get_step(edit decoder, prediction)
-    predictor.advance(edit @habits.bands[band], prediction, lanes_of(step))
-    latest = latest.after(step) else fail Invalid {}
-    stroke.push(latest)
-  }
-
-  stroke
-}
-
-inline fn Model.get_step(edit self, edit decoder: Decoder, prediction: Prediction) -> Step
-    fails Invalid {
-  var step: Step = [0; channel_count]
-  for channel in 0..channel_count {
-    error = @coders[channel].get(edit decoder, prediction.expected_error[channel])
-    step[channel] = rounded(prediction.step[channel]) +% error
-  }
-
-  step
-}
-
-inline fn Repeats.put_move(edit self, edit encoder: Encoder) {
-  @flags[Int(@was_repeat)].put(edit encoder, false)
-  @was_repeat = false
-}
-
-inline fn Repeats.learn_move(edit self) {
-  @flags[Int(@was_repeat)].learn(false)
-  @was_repeat = false
-}
-
-fn Repeats.put_repeat(edit self, edit encoder: Encoder, wait: Int) {
-  @flags[Int(@was_repeat)].put(edit encoder, true)
-  @was_repeat = true
-  @wait_changes.put(edit encoder, wait -% @wait)
-  @wait = wait
-}
-
-// If the next step is a repeat, returns the time that it takes.
-inline fn Repeats.get(edit self, edit decoder: Decoder) -> Int? fails Invalid {
-  @was_repeat = @flags[Int(@was_repeat)].get(edit decoder)
-  if not @was_repeat { return none }
-  @wait +%= @wait_changes.get(edit decoder)
-  @wait
 }

@@ -1,5 +1,7 @@
 import random
-import ./point { points_of }
+import ./point { points_of, samples_of }
+import ./range_coder { Decoder }
+import ./unpacker { Unpacker, advance }
 
 // Checks that the stroke reads back and teaches both sides the same, and returns its cost in bits.
 fn cost(stroke: [Sample], forecast: Forecast = Forecast {}, guide: Guide = Guide.still()) -> Int {
@@ -7,10 +9,11 @@ fn cost(stroke: [Sample], forecast: Forecast = Forecast {}, guide: Guide = Guide
   writing.put_samples(edit encoder, edit block, points_of(stroke), forecast, guide)
   output = encoder.finish()
 
-  var reading = Model.new(), decoder = Decoder.new(output)
-  expect reading.get_samples(edit decoder, stroke.size, forecast, guide) == stroke
-  decoder.finish()
-  expect reading == writing
+  var reading = Box.of(Model.new()), unpackers = [Unpacker.new()]
+  unpackers[0].start(edit reading, Decoder.new(output), stroke.size, forecast, guide)
+  advance(edit unpackers)
+  expect samples_of(unpackers[0].finish(edit reading)) == stroke
+  expect reading.value == writing
   8 * output.size
 }
 

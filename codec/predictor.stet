@@ -112,10 +112,10 @@ pub type Predictor {
   was_late: Bool = false,
 }
 
-pub type Prediction {
-  pub readonly step: Lanes,
-  guide_step: Lanes,
-  pub readonly expected_error: Lanes,
+pub data Prediction {
+  step: Lanes = zeros,
+  guide_step: Lanes = zeros,
+  expected_error: Lanes = zeros,
 }
 
 // A prediction beyond an Int's range is just a poor one, so the nearest Int will do.

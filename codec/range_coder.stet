@@ -116,41 +116,48 @@ fn tail_unit(tail_size: Int) -> Int {
   full_range >> (8 * tail_size)
 }
 
+type Range = u64 where it >= min_range
+
 pub type Decoder {
   input: [u8],
   window_start: Size = 0,
-  offset: Int,  // How far the input's fraction lies above the interval's start.
-  range: Int = full_range,
+  offset: u64,  // How far the input's fraction lies above the interval's start.
+  range: Range = full_range,
 }
 
 pub fn Decoder.new(input: [u8]) -> Decoder {
-  Decoder { input, offset: read_padded(input, 0, window_bytes) }
+  Decoder {
+    input,
+    offset: input.be64(0).map(bytes => bytes >> 8) else read_padded(input, 0, window_bytes),
+  }
 }
 
-// Returns a point in the next symbol's share. Pass the share that has it to `accept`.
-pub inline fn Decoder.peek(self) -> Int fails Invalid {
-  point = @offset / (@range >> probability_bits)
-  if point >= certain { fail Invalid {} }
-  point
+// Returns a point in the next symbol's share. Pass the share that has it to `accept`. If the point
+// isn't below `certain`, the input is invalid.
+pub inline fn Decoder.peek(self) -> u64 { @offset / (@range >> probability_bits) }
+
+// Whether `peek` would return less than this. It needs no division.
+pub inline fn Decoder.is_below(self, share: Int) -> Bool {
+  @offset < (@range >> probability_bits) *% u64.wrap(share)
 }
 
-pub inline fn Decoder.accept(edit self, start: Share, end: Share) fails Invalid {
-  require start < end
+pub inline fn Decoder.accept(edit self, start: Int, end: Int) fails Invalid {
+  unit = @range >> probability_bits
+  @narrow(@offset -% unit *% u64.wrap(start), unit *% u64.wrap(end - start))
+}
 
-  @narrow(@range >> probability_bits, start, end)
+// Reads a number of up to `chunk_bits` bits.
+pub inline fn Decoder.get_chunk(edit self, width: Int) -> u64 fails Invalid {
+  unit = @range >> width
+  chunk = @offset / unit
+  if chunk >> width != 0 { fail Invalid {} }
+  @narrow(@offset % unit, unit)
+  chunk
 }
 
 pub inline fn Decoder.get_bits(edit self, count: BitCount) -> u64 fails Invalid {
   var bits = u64(0)
-  for done in 0..count by chunk_bits {
-    width = min(count - done, chunk_bits)
-    unit = @range >> width
-    chunk = @offset / unit
-    if chunk >= 1 << width { fail Invalid {} }
-    @narrow(unit, chunk, chunk + 1)
-    bits |= u64(chunk) << done
-  }
-
+  for done in 0..count by chunk_bits { bits |= @get_chunk(min(count - done, chunk_bits)) << done }
   bits
 }
 
@@ -160,22 +167,24 @@ pub fn Decoder.finish(self) fails Invalid {
   if tail_size > 4 or @offset >= tail_unit(tail_size) { fail Invalid {} }
 }
 
-inline fn Decoder.narrow(edit self, unit: Int, start: Int, end: Int) fails Invalid {
-  @offset -= unit * start
-  @range = unit * (end - start)
-  if @range < min_range {
-    next = @window_start + window_bytes
-    word = if @input.be32(next) is some(whole) { Int(whole) } else { read_padded(@input, next, 4) }
-    @offset = (@offset << 32) | word
-    @range <<= 32
-    @window_start += 4
-    if @window_start > @input.size { fail Invalid {} }
+inline fn Decoder.narrow(edit self, offset: u64, range: u64) fails Invalid {
+  if range >= min_range {
+    (@offset, @range) = (offset, range)
+    return
   }
+
+  hint.cold_path()
+  next = @window_start + window_bytes
+  word = if @input.be32(next) is some(whole) { u64(whole) } else { read_padded(@input, next, 4) }
+  (@offset, @range) = ((offset << 32) | word, range << 32)
+  @window_start += 4
+  if @window_start > @input.size { fail Invalid {} }
 }
 
 // Reads a big-endian number. The format says that zeros follow the end of the input.
-fn read_padded(input: [u8], start: Int, size: Int) -> Int {
-  var number = 0
-  for at in start..start + size { number = number * 256 + Int(input.get(at) else 0) }
+fn read_padded(input: [u8], start: Int, size: Int) -> u64 {
+  hint.no_inline()
+  var number = u64(0)
+  for at in start..start + size { number = number * 256 + u64(input.get(at) else 0) }
   number
 }

@@ -5,20 +5,21 @@
 // errors.
 
 import ./block { Block }
-import ./guide { Guide, can_guide }
+import ./guide { Guide }
 import ./hatching { Kept, Loan, RecentStrokes, keep }
-import ./header { Header, HeaderCoder, TooLong, section_work }
+import ./header { Header, HeaderCoder, section_work }
 import ./model { Forecast, Model }
 import ./point { Point, points_of, sample_of }
 import ./range_coder { Decoder, Encoder, Invalid }
 import ./sample { Sample }
+import ./unpacker { Unpacker }
 
 pub type Section {
   // This learns from every stroke, even one that borrows. Otherwise it would never see hatching,
   // and a loan could beat it while costing more than a coder that never borrows.
   alone: Box<Model> = Box.of(Model.new()),
   borrowing: Box<Model>? = none,  // This starts as a copy of `alone`.
-  headers: HeaderCoder = HeaderCoder.new(),
+  pub readonly headers: HeaderCoder = HeaderCoder.new(),
   recent: RecentStrokes = RecentStrokes.new(),
   forecast: Forecast = Forecast {},
 }
@@ -76,27 +77,36 @@ pub fn Section.relearn(edit self, edit block: Box<Block>, stroke: Kept) {
   @move_past(stroke)
 }
 
-// A failure leaves the section as it was.
-pub fn Section.unpack(edit self, edit block: Box<Block>, payload: [u8], max_size: Size) -> Kept
-    fails Invalid | TooLong {
-  var decoder = Decoder.new(payload)
-  Header { size, loan } = @headers.read(edit decoder, max_size)
-  (samples, model) = match loan {
-    none => @unpack_alone(edit decoder, size)
-    some(terms) => @unpack_borrowing(edit decoder, terms, size)
-  }
+// Sets the unpacker going on a stroke whose header has been read. The section is then of no use
+// until `finish_unpacking` has succeeded.
+pub fn Section.start_unpacking(edit self, edit unpacker: Unpacker, header: Header, decoder: Decoder)
+    fails Invalid {
+  from decoder
 
-  decoder.finish()
-  stroke = keep(points_of(samples), loan)
-  if loan is none {
-    @alone.value = model
-  } else {
-    @borrowing = Box.of(model)
+  loan = header.loan
+    else return unpacker.start(edit @alone, decoder, header.size, @forecast, Guide.still())
+  (forecast, guide) = @terms_of(loan, header.size)
+  if @borrowing is none { @borrowing = @alone }
+  unpacker.start(edit @model_for(loan), decoder, header.size, forecast, guide)
+}
+
+pub fn Section.finish_unpacking(
+  edit self,
+  edit unpacker: Unpacker,
+  edit block: Box<Block>,
+  loan: Loan?,
+) -> Kept fails Invalid {
+  stroke = keep(unpacker.finish(edit @model_for(loan)), loan)
+  if loan is not none {
     @alone.learn_samples(edit block, stroke.points, @forecast, Guide.still())
   }
 
   @move_past(stroke)
   stroke
+}
+
+fn Section.model_for(self, loan: Loan?) -> edit Box<Model> {
+  if loan is none { @alone } else { @borrowing else panic("it's made before it's used") }
 }
 
 fn Section.put_alone(edit self, edit block: Box<Block>, stroke: [Point]) -> Encoder {
@@ -106,40 +116,23 @@ fn Section.put_alone(edit self, edit block: Box<Block>, stroke: [Point]) -> Enco
   encoder
 }
 
-fn Section.unpack_alone(self, edit decoder: Decoder, size: Size) -> (List<Sample>, Model) {
-  var model = @alone.value
-  stroke = model.get_samples(edit decoder, size, @forecast, Guide.still())
-  (stroke, model)
-}
-
 fn Section.put_borrowing(
   edit self,
   edit block: Box<Block>,
   stroke: [Point],
   loan: Loan,
 ) -> Encoder {
-  source = @recent.get(loan.age) else panic("only remembered strokes are suggested")
-  forecast = @forecast_from(source)
-  var encoder = Encoder.new(stroke.size + 8), model = @borrowing.take() else @alone
+  (forecast, guide) = @terms_of(loan, stroke.size)
+  var encoder = Encoder.new(stroke.size + 8)
   @headers.write(edit encoder, Header { size: stroke.size, loan })
-  guide = Guide.new(source, stroke.size, loan.is_smoothed)
-  model.put_samples(edit encoder, edit block, stroke, forecast, guide)
-  @borrowing = model
+  if @borrowing is none { @borrowing = @alone }
+  @model_for(loan).put_samples(edit encoder, edit block, stroke, forecast, guide)
   encoder
 }
 
-fn Section.unpack_borrowing(
-  self,
-  edit decoder: Decoder,
-  loan: Loan,
-  size: Size,
-) -> (List<Sample>, Model) {
-  source = @recent.get(loan.age) else panic("the header was checked")
-  forecast = @forecast_from(source)
-  var model = (@borrowing else @alone).value
-  guide = Guide.new(source, size, loan.is_smoothed)
-  stroke = model.get_samples(edit decoder, size, forecast, guide)
-  (stroke, model)
+fn Section.terms_of(self, loan: Loan, size: Size) -> (Forecast, Guide) {
+  source = @recent.get(loan.age) else panic("a loan is from a remembered stroke")
+  (@forecast_from(source), Guide.new(source, size, loan.is_smoothed))
 }
 
 // A stroke is expected to start where the one that it's like did. It's

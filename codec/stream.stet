@@ -12,10 +12,11 @@ import ./block { Block }
 import ./hatching { Kept }
 import ./header { TooLong }
 import ./point { samples_of }
-import ./range_coder { Invalid }
+import ./range_coder { Decoder, Invalid }
 import ./sample { Sample }
 import ./section { Section }
 import ./trail { Trail }
+import ./unpacker { Unpacker, advance }
 
 pub const signature: [u8; 4] = ['P', 'E', 'N', 1]
 
@@ -55,6 +56,8 @@ pub type Reader {
   pub readonly offset: Size,  // Where the next stroke starts.
   section: Section = Section.new(),
   samples_left: Size,
+  unpackers: [Unpacker; 1] = [Unpacker.new()],
+  is_broken: Bool = false,
   block: Box<Block> = Block.new(),
 }
 
@@ -84,7 +87,7 @@ fn Reader.read_record(edit self) -> Kept fails ReadError {
   if prefix == 0 { fail :damaged(@offset) }
   if prefix - 1 > @stream.size - at { fail :truncated(@offset) }
   end = at + Int(prefix - 1)
-  stroke = @section.unpack(edit @block, @stream[at..end], @samples_left) catch failure {
+  stroke = @unpack(at, end) catch failure {
     match failure {
       Invalid(_) => fail :damaged(@offset)
       TooLong(_) => fail :too_many_samples(@offset)
@@ -93,6 +96,18 @@ fn Reader.read_record(edit self) -> Kept fails ReadError {
 
   @samples_left -= stroke.points.size
   @offset = end
+  stroke
+}
+
+fn Reader.unpack(edit self, start: Int, end: Int) -> Kept {
+  if @is_broken { fail Invalid {} }
+  var decoder = Decoder.new(@stream[start..end])
+  header = @section.headers.read(edit decoder, @samples_left)
+  @is_broken = true
+  @section.start_unpacking(edit @unpackers[0], header, decoder)
+  advance(edit @unpackers)
+  stroke = @section.finish_unpacking(edit @unpackers[0], edit @block, header.loan)
+  @is_broken = false
   stroke
 }
 
