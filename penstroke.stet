@@ -4,24 +4,36 @@
 pub module
 
 import system
+import ./codec/reader
+import ./codec/record
 import ./codec/sample
 import ./codec/section { Section }
-import ./codec/stream { Place }
+import ./codec/stream
 import ./codec/trail { Trail }
 
 pub type Sample = sample.Sample
-pub type Reader = stream.Reader
-pub type ReadError = stream.ReadError
+pub type Reader = reader.Reader
+pub type ReadError = record.ReadError
 
 // How many bytes a stroke added to the stream, how many it would have added without borrowing, and
 // the index of the stroke whose motion it borrowed.
 pub data Cost { size: Int, size_alone: Int, borrowed_from: Int? }
 
 // A drawing's strokes, packed in the order that they were drawn.
-pub type History { pub readonly bytes: List<u8>, places: List<Place>, trail: Trail }
+pub type History {
+  pub readonly bytes: List<u8>,
+  starts: List<Size>,
+  section_starts: List<Size>,
+  trail: Trail,
+}
 
 pub fn History.new() -> History {
-  History { bytes: copy stream.signature[..], places: [], trail: Trail.new(Section.new()) }
+  History {
+    bytes: copy record.signature[..],
+    starts: [],
+    section_starts: [],
+    trail: Trail.new(Section.new()),
+  }
 }
 
 // Carries on from a saved stream. Its strokes can be undone like any others.
@@ -29,11 +41,11 @@ pub fn History.open(bytes: [u8], max_samples: Size = system.default_decode_limit
     fails ReadError {
   claim if succeeds { result.bytes == bytes }
 
-  (places, section) = stream.scan(bytes, max_samples)
-  History { bytes, places, trail: Trail.new(section) }
+  stream.Contents { starts, section_starts, section } = stream.scan(bytes, max_samples)
+  History { bytes, starts, section_starts, trail: Trail.new(section) }
 }
 
-pub fn History.stroke_count(self) -> Size { @places.size }
+pub fn History.stroke_count(self) -> Size { @starts.size }
 
 // Packs a stroke onto the end of the stream. It may have any number of samples, even none.
 pub fn History.add(edit self, stroke: [Sample]) -> ignorable Cost {
@@ -45,16 +57,17 @@ pub fn History.add(edit self, stroke: [Sample]) -> ignorable Cost {
 
   claim @bytes.size == old @bytes.size + result.size
   claim @bytes.starts_with(old @bytes)
-  claim @places.size == old @places.size + 1 and @places[..old @places.size] == old @places
-  claim @places[old @places.size].start == old @bytes.size
+  claim @starts.size == old @starts.size + 1 and @starts[..old @starts.size] == old @starts
+  claim @starts[old @starts.size] == old @bytes.size
 
-  latest = @places.size - 1
-  @places.push(stream.next_place(@places, @trail.starts_section(), @bytes.size))
+  latest = @starts.size - 1
+  if @trail.starts_section() { @section_starts.push(@bytes.size) }
+  @starts.push(@bytes.size)
   packed = @trail.pack(stroke)
-  stream.put_record(edit @bytes, packed.payload)
+  record.put_record(edit @bytes, packed.payload)
   Cost {
-    size: stream.record_size(packed.payload.size),
-    size_alone: stream.record_size(packed.size_alone),
+    size: record.record_size(packed.payload.size),
+    size_alone: record.record_size(packed.size_alone),
     borrowed_from: packed.loan.map(loan => latest - loan.age),
   }
 }
@@ -62,35 +75,41 @@ pub fn History.add(edit self, stroke: [Sample]) -> ignorable Cost {
 // Removes the latest stroke and returns it, or returns none if there are no strokes. To redo it,
 // add it again.
 pub fn History.undo(edit self) -> ignorable List<Sample>? {
-  claim (result is none) == (old @places).is_empty()
-  claim if (old @places).last() is some(last) {
-    @bytes == (old @bytes).first_items(last.start) and @places + [last] == old @places
+  claim (result is none) == (old @starts).is_empty()
+  claim if (old @starts).last() is some(last) {
+    @bytes == (old @bytes).first_items(last) and @starts + [last] == old @starts
   } else {
-    @bytes == old @bytes and @places.is_empty()
+    @bytes == old @bytes and @starts.is_empty()
   }
 
-  place = try @places.last()
+  start = try @starts.last()
   stroke = @trail.pop() else @lay_new_trail()
-  @bytes.truncate(place.start)
-  @places.pop()
+  @bytes.truncate(start)
+  @starts.pop()
+  if @section_starts.last() == start { @section_starts.pop() }
   stroke
 }
 
 // Unpacks the latest stroke, and lays a trail through those just before it for the next undos.
 fn History.lay_new_trail(edit self) -> List<Sample> {
-  require not @places.is_empty()
-
-  section_start = @places[@places.size - 1].section_start
-  (stroke, trail) = @revisit(@places.last_items(16).filter(place => place.start >= section_start))
+  (stroke, trail) = @revisit(max(@starts.size - 16, 0), @starts.size - 1)
   @trail = trail
   stroke
 }
 
 // Unpacks one stroke, counting from 0. For many in order, a Reader is much faster.
-pub fn History.get(self, index: Int) -> List<Sample>? { @revisit([try @places.get(index)]).0 }
+pub fn History.get(self, index: Int) -> List<Sample>? {
+  if 0 <= index < @starts.size { @revisit(index, index).0 } else { none }
+}
 
-fn History.revisit(self, places: [Place]) -> (List<Sample>, Trail) {
-  stream.revisit(@bytes, places) catch _ { panic("a History only holds strokes that it can read") }
+// Returns the stroke at `last`, and a trail to it from `first`, or from the start of its section.
+fn History.revisit(self, first: Size, last: Size) -> (List<Sample>, Trail) {
+  section_start =
+    @section_starts[@section_starts.partition_point(start => start <= @starts[last]) - 1]
+  end = @starts.get(last + 1) else @bytes.size
+  stream.revisit(@bytes, section_start, max(@starts[first], section_start), end) catch _ {
+    panic("a History only holds strokes that it can read")
+  }
 }
 
 // Returns all of a stream's strokes. A byte can hold a thousand samples, so limit their total if

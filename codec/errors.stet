@@ -75,9 +75,7 @@ pub inline fn ErrorCoder.write(self, edit encoder: Encoder, error: Int, level: L
 
 pub inline fn ErrorCoder.read(self, edit decoder: Decoder, level: Level) -> Int fails Invalid {
   index = distribution_index(level)
-  point = decoder.peek()
-  if point >= certain { fail Invalid {} }
-  symbol = @distributions[index].symbol_at(point)
+  symbol = @distributions[index].symbol_at(decoder.peek())
   decoder.accept(@distributions[index].starts[symbol], @distributions[index].end(symbol))
 
   var high = u64(symbol)
@@ -185,9 +183,11 @@ pub fn IncomingErrors.new() -> IncomingErrors { IncomingErrors {} }
 pub inline fn IncomingErrors.expect_sizes(edit self, expected: Lanes) {
   var levels = [u32(0); lane_count]
   for k in 0..lane_count { levels[k] = small_level(expected[k]) }
-  for k in 0..lane_count { @indexes[k] = small_index(levels[k]) }
-  for k in 0..lane_count { @widths[k] = small_width(levels[k]) }
-  @levels = levels
+  var indexes: [IndexLane; lane_count] = [0; lane_count]
+  var widths: [WidthLane; lane_count] = [0; lane_count]
+  for k in 0..lane_count { indexes[k] = small_index(levels[k]) }
+  for k in 0..lane_count { widths[k] = small_width(levels[k]) }
+  (@levels, @indexes, @widths) = (levels, indexes, widths)
 }
 
 pub inline fn IncomingErrors.small_parts(self) -> [i32; lane_count] {
@@ -203,28 +203,34 @@ pub fn IncomingErrors.take_all(edit self) -> Step {
   errors
 }
 
-// Does what `get` does. It's quicker not to test for raw bits in a channel that often has them.
-pub inline fn ErrorCoder.get_into(
+// With `get_noise`, this does what `get` does.
+pub inline fn ErrorCoder.get_symbol(
   edit self,
   edit errors: IncomingErrors,
   edit decoder: Decoder,
   channel: Int,
-  is_noisy: Bool,
 ) fails Invalid {
   (index, width) = (Int(errors.indexes[channel]), Int(errors.widths[channel]))
-  symbol = @distributions[index].symbol_at(decoder.peek())
-  if not (0 <= symbol < escape) or width == chunk_bits {
+  symbol = @distributions[index].guess(decoder)
+  (start, end) = (@distributions[index].starts[symbol], @distributions[index].starts[symbol + 1])
+  if not decoder.is_in(start, end) or width == chunk_bits {
     hint.cold_path()
     return @get_large(edit errors, edit decoder, channel)
   }
 
-  (start, end) = (@distributions[index].starts[symbol], @distributions[index].starts[symbol + 1])
   @learn_symbol(index, symbol)
   decoder.accept(start, end)
-  var code = u32(symbol)
-  if is_noisy or width != 0 { code = (code << width) | u32.wrap(decoder.get_chunk(width)) }
-  errors.codes[channel] = code
+  errors.codes[channel] = u32(symbol)
 }
+
+// Reads the raw bits that follow a symbol.
+pub inline fn IncomingErrors.get_noise(edit self, edit decoder: Decoder, channel: Int)
+    fails Invalid {
+  width = Int(@widths[channel])
+  @codes[channel] = (@codes[channel] <<% width) | u32.wrap(decoder.get_chunk(width))
+}
+
+pub inline fn IncomingErrors.has_noise(self, channel: Int) -> Bool { @widths[channel] != 0 }
 
 simd fn ErrorCoder.get_large(
   edit self,
@@ -235,7 +241,8 @@ simd fn ErrorCoder.get_large(
   hint.no_inline()
   error = @read(edit decoder, errors.levels[channel])
   @learn(error, errors.levels[channel])
-  (errors.codes[channel], errors.large[channel], errors.has_large) = (0, error, true)
+  (errors.codes[channel], errors.widths[channel]) = (0, 0)
+  (errors.large[channel], errors.has_large) = (error, true)
 }
 
 // These three are `level_of`, `raw_bits` and `distribution_index` for a vector's lanes.
@@ -280,9 +287,23 @@ inline fn Distribution.end(self, symbol: Symbol) -> Int {
   if symbol == escape { certain } else { Int(@starts[symbol + 1]) }
 }
 
-// A point that's past `certain` is only just past it, so it wraps to a negative one and gives -1.
-inline fn Distribution.symbol_at(self, point: u64) -> Int {
-  narrow_point = i16.wrap(point)
+// The symbol that most likely comes next, leaving out the escape.
+inline fn Distribution.guess(self, decoder: Decoder) -> Int {
+  (range, half_offset) = decoder.glance()
+  var beyond = u32(0)
+  for k in 0..symbol_count {
+    beyond |= if i16.wrap((u32(u16.wrap(@starts[k])) * u32(range)) >> 16) > i16.wrap(half_offset) {
+      u32(1) << k
+    } else {
+      0
+    }
+  }
+
+  ((beyond | (1 << escape)) >> 1).trailing_zeros()
+}
+
+inline fn Distribution.symbol_at(self, point: Int) -> Symbol {
+  narrow_point = i16(point)
   var reached = u32(0)
   for k in 0..symbol_count {
     reached |= if @starts[k] <= narrow_point { u32(1) << k } else { 0 }

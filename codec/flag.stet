@@ -16,13 +16,13 @@ pub inline fn Flag.write(self, edit interval: Interval, edit words: Words, is_ye
 }
 
 pub inline fn Flag.read(self, edit decoder: Decoder) -> Bool fails Invalid {
-  if decoder.is_below(@share_of_no) {
+  if decoder.is_in(0, @share_of_no) {
     decoder.accept(0, @share_of_no)
     return false
   }
 
   hint.cold_path()
-  if not decoder.is_below(certain) { fail Invalid {} }
+  if not decoder.is_in(@share_of_no, certain) { fail Invalid {} }
   decoder.accept(@share_of_no, certain)
   true
 }

@@ -116,13 +116,11 @@ fn tail_unit(tail_size: Int) -> Int {
   full_range >> (8 * tail_size)
 }
 
-type Range = u64 where it >= min_range
-
 pub type Decoder {
   input: [u8],
   window_start: Size = 0,
   offset: u64,  // How far the input's fraction lies above the interval's start.
-  range: Range = full_range,
+  range: u64 = full_range,
 }
 
 pub fn Decoder.new(input: [u8]) -> Decoder {
@@ -132,16 +130,27 @@ pub fn Decoder.new(input: [u8]) -> Decoder {
   }
 }
 
-// Returns a point in the next symbol's share. Pass the share that has it to `accept`. If the point
-// isn't below `certain`, the input is invalid.
-pub inline fn Decoder.peek(self) -> u64 { @offset / (@range >> probability_bits) }
-
-// Whether `peek` would return less than this. It needs no division.
-pub inline fn Decoder.is_below(self, share: Int) -> Bool {
-  @offset < (@range >> probability_bits) *% u64.wrap(share)
+// Returns a point in the next symbol's share. Pass the share that has it to `accept`.
+pub inline fn Decoder.peek(self) -> Int fails Invalid {
+  point = quotient(@offset, @range >> probability_bits, @range.leading_zeros())
+  if point >= certain { fail Invalid {} }
+  Int(point)
 }
 
-pub inline fn Decoder.accept(edit self, start: Int, end: Int) fails Invalid {
+// Returns the top 16 bits of the range, and half the offset at the same scale. They give nearly the
+// same point as `peek`, with no division.
+pub inline fn Decoder.glance(self) -> (u16, u16) {
+  below = (48 - @range.leading_zeros()) & 63
+  (u16.wrap(@range >> below), u16.wrap((@offset >> below) >> 1))
+}
+
+// Whether the next symbol's point is in this share.
+pub inline fn Decoder.is_in(self, start: Int, end: Int) -> Bool {
+  unit = @range >> probability_bits
+  @offset -% unit *% u64.wrap(start) < unit *% u64.wrap(end - start)
+}
+
+pub inline fn Decoder.accept(edit self, start: Int, end: Int) {
   unit = @range >> probability_bits
   @narrow(@offset -% unit *% u64.wrap(start), unit *% u64.wrap(end - start))
 }
@@ -149,9 +158,9 @@ pub inline fn Decoder.accept(edit self, start: Int, end: Int) fails Invalid {
 // Reads a number of up to `chunk_bits` bits.
 pub inline fn Decoder.get_chunk(edit self, width: Int) -> u64 fails Invalid {
   unit = @range >> width
-  chunk = @offset / unit
+  chunk = quotient(@offset, unit, 63 - window_bits)
   if chunk >> width != 0 { fail Invalid {} }
-  @narrow(@offset % unit, unit)
+  @narrow(@offset -% chunk *% unit, unit)
   chunk
 }
 
@@ -164,10 +173,10 @@ pub inline fn Decoder.get_bits(edit self, count: BitCount) -> u64 fails Invalid 
 // Fails if the input has more in it than the symbols that were read.
 pub fn Decoder.finish(self) fails Invalid {
   tail_size = @input.size - @window_start
-  if tail_size > 4 or @offset >= tail_unit(tail_size) { fail Invalid {} }
+  if not (0 <= tail_size <= 4) or @offset >= tail_unit(tail_size) { fail Invalid {} }
 }
 
-inline fn Decoder.narrow(edit self, offset: u64, range: u64) fails Invalid {
+inline fn Decoder.narrow(edit self, offset: u64, range: u64) {
   if range >= min_range {
     (@offset, @range) = (offset, range)
     return
@@ -178,7 +187,15 @@ inline fn Decoder.narrow(edit self, offset: u64, range: u64) fails Invalid {
   word = if @input.be32(next) is some(whole) { u64(whole) } else { read_padded(@input, next, 4) }
   (@offset, @range) = ((offset << 32) | word, range << 32)
   @window_start += 4
-  if @window_start > @input.size { fail Invalid {} }
+
+  // Past the input's end, the offset is put outside the interval, so that the next read fails.
+  if @window_start > @input.size { @offset = @range }
+}
+
+// Both numbers are scaled up by bits that they have to spare. `/` tests whether 32 bits are enough,
+// and otherwise that would be a branch that can't be predicted.
+inline fn quotient(number: u64, divisor: u64, spare_bits: Int) -> u64 {
+  (number <<% spare_bits) / (divisor <<% spare_bits)
 }
 
 // Reads a big-endian number. The format says that zeros follow the end of the input.

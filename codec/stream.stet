@@ -1,144 +1,60 @@
-// A stream is a signature, and then a record for each stroke:
-//
-//   signature   the bytes "PEN", and the format's version, which is 1
-//   record      the payload's size plus one, as a LEB128 number, and then the payload
-//
-// No record starts with 0, so the zeros that a crash can leave at a file's end aren't read as
-// strokes.
+// What a History needs from its stream: to check all of it, and to go back to any stroke.
 
-import leb128
-import system
-import ./block { Block }
-import ./hatching { Kept }
-import ./header { TooLong }
+import parallel
+import ./cursor { Cursor, unpack }
 import ./point { samples_of }
-import ./range_coder { Decoder, Invalid }
+import ./record { ReadError }
 import ./sample { Sample }
 import ./section { Section }
+import ./skimmer { Skimmer, Span }
 import ./trail { Trail }
-import ./unpacker { Unpacker, advance }
+import ./unpacker { side_by_side }
 
-pub const signature: [u8; 4] = ['P', 'E', 'N', 1]
+// Where each record and each section starts, and the section as the last stroke left it.
+pub data Contents { starts: List<Size>, section_starts: List<Size>, section: Section }
 
-// An offset is where the stroke that couldn't be read starts. The bytes before it are a whole
-// stream.
-pub type ReadError = unknown_format | truncated(Size) | damaged(Size) | too_many_samples(Size)
+// Unpacks every stroke, to check it.
+pub fn scan(stream: [u8], max_samples: Size) -> Contents fails ReadError {
+  var skimmer = Skimmer.new(stream, max_samples), starts = List<Size>(), spans = List<Span>()
+  while skimmer.next_span(start => starts.push(start)) is some(span) { spans.push(span) }
 
-pub ReadError is Shown {
-  fn text(self) -> Text {
-    match self {
-      :unknown_format => "this isn't a version 1 stream of pen strokes"
-      :truncated(offset) => "the stroke at byte {offset} is cut short"
-      :damaged(offset) => "the stream is damaged, in or before the stroke at byte {offset}"
-      :too_many_samples(offset) => "the stroke at byte {offset} goes over max_samples"
-    }
-  }
+  var endings = parallel.map(spans.chunks(side_by_side).list(), group => check(stream, group))
+  if skimmer.failure is some(failure) { fail failure }
+  section = if endings.pop() is some(some(last)) { last.value } else { Section.new() }
+  Contents { starts, section_starts: spans.map(span => span.start), section }
 }
 
-// Where a stroke's record starts, and where the first record of its section does.
-pub data Place { start: Size, section_start: Size }
-
-pub fn record_size(payload_size: Size) -> Int {
-  (payload_size + 1).bit_width().ceil_div(7) + payload_size
-}
-
-pub fn put_record(edit stream: List<u8>, payload: [u8]) {
-  claim stream.starts_with(old stream)
-  claim stream.size == old stream.size + record_size(payload.size)
-
-  leb128.put(edit stream, u64(payload.size + 1))
-  stream.extend(payload)
-}
-
-// Reads a stream a stroke at a time, so that a drawing can be replayed without holding all of it.
-pub type Reader {
-  stream: [u8],
-  pub readonly offset: Size,  // Where the next stroke starts.
-  section: Section = Section.new(),
-  samples_left: Size,
-  unpackers: [Unpacker; 1] = [Unpacker.new()],
-  is_broken: Bool = false,
-  block: Box<Block> = Block.new(),
-}
-
-// A byte can hold a thousand samples, so limit their total if the stream isn't trusted.
-pub fn Reader.new(stream: [u8], max_samples: Size = system.default_decode_limit) -> Reader
-    fails ReadError {
-  if not stream.starts_with(signature) { fail :unknown_format }
-  Reader { stream, offset: signature.size, samples_left: max_samples }
-}
-
-pub Reader is Iterator {
-  // A failure doesn't move the reader on, so it keeps failing in the same way.
-  fn next(edit self) -> List<Sample>? fails ReadError {
-    if @offset == @stream.size { return none }
-    samples_of(@read_record().points)
-  }
-}
-
-fn Reader.read_record(edit self) -> Kept fails ReadError {
-  claim if succeeds { old @offset < @offset <= @stream.size } else { @offset == old @offset }
-
-  var at = Int(@offset)
-  prefix = leb128.read(@stream, edit at) else {
-    fail if @stream.size - at < leb128.max_size { :truncated(@offset) } else { :damaged(@offset) }
+// Returns the section at the stream's end, if these spans reach it.
+fn check(stream: [u8], spans: [Span]) -> Box<Section>? fails ReadError {
+  var cursors = spans.map(span => Cursor { offset: span.start, end: span.end })
+  unpack(stream, edit cursors, (_, _, _) => {}) catch _ {
+    fail :damaged(first_damage(stream, spans))
   }
 
-  if prefix == 0 { fail :damaged(@offset) }
-  if prefix - 1 > @stream.size - at { fail :truncated(@offset) }
-  end = at + Int(prefix - 1)
-  stroke = @unpack(at, end) catch failure {
-    match failure {
-      Invalid(_) => fail :damaged(@offset)
-      TooLong(_) => fail :too_many_samples(@offset)
-    }
+  last = try cursors.pop()
+  if last.end == stream.size { Box.of(last.section) } else { none }
+}
+
+fn first_damage(stream: [u8], spans: [Span]) -> Size {
+  for span in spans {
+    var cursors = [Cursor { offset: span.start, end: span.end }]
+    unpack(stream, edit cursors, (_, _, _) => {}) catch _ { return cursors[0].offset }
   }
 
-  @samples_left -= stroke.points.size
-  @offset = end
-  stroke
+  panic("sections that fail together fail apart")
 }
 
-fn Reader.unpack(edit self, start: Int, end: Int) -> Kept {
-  if @is_broken { fail Invalid {} }
-  var decoder = Decoder.new(@stream[start..end])
-  header = @section.headers.read(edit decoder, @samples_left)
-  @is_broken = true
-  @section.start_unpacking(edit @unpackers[0], header, decoder)
-  advance(edit @unpackers)
-  stroke = @section.finish_unpacking(edit @unpackers[0], edit @block, header.loan)
-  @is_broken = false
-  stroke
-}
+// Unpacks the records in start..end, which lie in the section that begins at `section_start`.
+// Returns the last one's stroke, and a trail through the others.
+pub fn revisit(stream: [u8], section_start: Size, start: Size, end: Size) -> (List<Sample>, Trail) {
+  var cursors = [Cursor { offset: section_start, end: start }]
+  unpack(stream, edit cursors, (_, _, _) => {})
 
-// Returns the place of a record that starts at this offset, after the records at `places`.
-pub fn next_place(places: [Place], starts_section: Bool, start: Size) -> Place {
-  if places.last() is some(last) and not starts_section {
-    Place { start, section_start: last.section_start }
-  } else {
-    Place { start, section_start: start }
-  }
-}
+  var trail = Trail.new(cursors[0].section), last = List<Sample>()
+  cursors[0].end = end
+  unpack(stream, edit cursors, (_, stroke, reached) => {
+    if reached < end { trail.retrace(stroke) } else { last = samples_of(stroke.points) }
+  })
 
-// Reads a whole stream. Returns each stroke's place, and the section as the last one left it.
-pub fn scan(stream: [u8], max_samples: Size) -> (List<Place>, Section) fails ReadError {
-  var reader = Reader.new(stream, max_samples), places = List<Place>()
-  while reader.offset < stream.size {
-    places.push(next_place(places, reader.section.is_empty(), reader.offset))
-    _ = reader.read_record()
-  }
-
-  (places, take reader.section)
-}
-
-// Returns the stroke at the last of these places, and a trail through the others. They have to be
-// in one section.
-pub fn revisit(stream: [u8], places: [Place]) -> (List<Sample>, Trail) fails ReadError {
-  require not places.is_empty()
-
-  var reader = Reader { stream, offset: places[0].section_start, samples_left: system.no_limit }
-  while reader.offset < places[0].start { _ = reader.read_record() }
-  var trail = Trail.new(reader.section)
-  for _ in places[1..] { trail.retrace(reader.read_record()) }
-  (samples_of(reader.read_record().points), trail)
+  (last, trail)
 }

@@ -11,12 +11,16 @@ import ./predictor { BandIndex, Prediction, Predictor, rounded, rounded_short }
 import ./range_coder { Decoder, Invalid }
 import ./sample { Lanes, Step, channel_count, lane_count, lanes_of, pressure_channel }
 
+// How many it takes to keep one core busy.
+pub const side_by_side = 4
+
 // Between calls, it has either finished its stroke or predicted a step that isn't a repeat.
 pub type Unpacker {
   predictor: Predictor = Predictor.new(0),
   prediction: Prediction = Prediction {},
   errors: IncomingErrors = IncomingErrors.new(),
   latest: Point = [0; lane_count],
+  step: Lanes = [0.0; lane_count],
   band: BandIndex = 0,
   decoder: Decoder = Decoder.new([]),
   model: Box<Model> = Box.of(Model.new()),  // This is a spare, except during a stroke.
@@ -48,7 +52,8 @@ pub simd fn Unpacker.start(
   for channel in 0..channel_count { jump[channel] = @model.starts[channel].get(edit @decoder) }
   @push(point_of(forecast.start.after(jump) else fail Invalid {}))
   @predictor = Predictor.new(forecast.interval)
-  @predict_next()
+  @find_next_move()
+  @predict()
 }
 
 pub inline fn Unpacker.is_done(self) -> Bool { @points.size == @size }
@@ -65,32 +70,44 @@ pub fn Unpacker.finish(edit self, edit model: Box<Model>) -> List<Point> fails I
 
 // Moves them all on, until one is done. After a failure, none of them can go on.
 pub simd fn advance(edit unpackers: [Unpacker]) fails Invalid {
+  require unpackers.size <= side_by_side
+
   simd512.enable()
   var is_any_done = unpackers.is_empty() or unpackers.any(unpacker => unpacker.is_done())
   while not is_any_done {
-    read_errors(edit unpackers, 0)
-    read_errors(edit unpackers, 1)
-    read_errors(edit unpackers, 2)
-    read_errors(edit unpackers, 3)
-    read_errors(edit unpackers, 4)
-    read_errors(edit unpackers, 5)
+    for channel in 0..channel_count {
+      each_of(edit unpackers, (edit unpacker) => {
+        unpacker.model.coders[channel].get_symbol(
+          edit unpacker.errors,
+          edit unpacker.decoder,
+          channel,
+        )
+      })
+
+      // It's quicker not to test for raw bits in a channel that often has them.
+      each_of(edit unpackers, (edit unpacker) => {
+        if channel > pressure_channel and not unpacker.errors.has_noise(channel) { return }
+        unpacker.errors.get_noise(edit unpacker.decoder, channel)
+      })
+    }
+
+    for edit unpacker in unpackers { unpacker.take_step() }
+    for edit unpacker in unpackers { unpacker.learn() }
     for edit unpacker in unpackers {
-      unpacker.take_step()
-      unpacker.predict_next()
+      unpacker.find_next_move()
       is_any_done |= unpacker.is_done()
     }
+
+    for edit unpacker in unpackers { unpacker.predict() }
   }
 }
 
-inline fn read_errors(edit unpackers: [Unpacker], channel: Int) fails Invalid {
-  for edit unpacker in unpackers {
-    unpacker.model.coders[channel].get_into(
-      edit unpacker.errors,
-      edit unpacker.decoder,
-      channel,
-      channel <= pressure_channel,
-    )
-  }
+// A loop would spend a good part of these short steps on finding each unpacker.
+inline fn each_of<E>(edit unpackers: [Unpacker], work: fn(edit Unpacker) fails E) fails E {
+  work(edit unpackers[0])
+  if unpackers.size > 1 { work(edit unpackers[1]) }
+  if unpackers.size > 2 { work(edit unpackers[2]) }
+  if unpackers.size > 3 { work(edit unpackers[3]) }
 }
 
 inline fn Unpacker.take_step(edit self) fails Invalid {
@@ -106,7 +123,11 @@ inline fn Unpacker.take_step(edit self) fails Invalid {
   }
 
   @push(next)
-  @predictor.advance(edit @model.habits.bands[@band], @prediction, floats)
+  @step = floats
+}
+
+inline fn Unpacker.learn(edit self) {
+  @predictor.advance(edit @model.habits.bands[@band], @prediction, @step)
 }
 
 // Works out the next point and the step to it in 64 bits.
@@ -117,7 +138,7 @@ fn Unpacker.long_step(edit self) -> (Point, Lanes) fails Invalid {
   (point_of(sample_of(@latest).after(step) else fail Invalid {}), lanes_of(step))
 }
 
-inline fn Unpacker.predict_next(edit self) fails Invalid {
+inline fn Unpacker.find_next_move(edit self) fails Invalid {
   if @is_done() { return }
   if @model.repeats.get_is_repeat(edit @decoder) {
     hint.cold_path()
@@ -127,7 +148,11 @@ inline fn Unpacker.predict_next(edit self) fails Invalid {
 
   guide_step = @guide.step(@points.size - 1)
   @band = @predictor.gait.band(guide_step)
-  prediction = @predictor.predict(@model.habits.bands[@band], guide_step)
+  @prediction.guide_step = guide_step
+}
+
+inline fn Unpacker.predict(edit self) {
+  prediction = @predictor.predict(@model.habits.bands[@band], @prediction.guide_step)
   @errors.expect_sizes(prediction.expected_error)
   @prediction = prediction
 }
