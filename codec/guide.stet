@@ -4,6 +4,7 @@
 //
 // As in the predictor, the arithmetic here is part of the format.
 
+import cpu/simd512
 import ./errors { block_size }
 import ./point { Point, float_step, is_repeat }
 import ./sample { Lanes, lane_count, zeros }
@@ -26,6 +27,7 @@ pub fn Guide.still() -> Guide { Guide {} }
 pub simd fn Guide.new(source: [Point], size: Size, is_smoothed: Bool) -> Guide {
   require can_guide(source.size, size)
 
+  simd512.enable()
   var motion = motion_of(source)
   if is_smoothed { smooth(edit motion) }
   Guide { steps: stretched(motion, size - 1) }
@@ -51,20 +53,20 @@ inline fn stretched(motion: [Lanes], count: Size) -> List<Lanes> {
   gain = F32(motion.size) / F32(count)
   gains: Lanes = [gain, gain, gain, 0.0, 0.0, 0.0, 0.0, 0.0]
   stride = F32(motion.size - 1) / F32(count - 1)
-  List.filled_by(count, index => {
-    position = F32(index) * stride
 
-    // The last step is the far end of the last pair.
-    at = position.to_int_clamped(0, motion.size - 2)
-    fraction = position - F32(at)
-    (from, to) = (motion[at], motion[at + 1])
-    var step = zeros
+  // The last step is the far end of the last pair.
+  last_pair = motion.size - 2
+  var steps = List.filled(count, zeros)
+  for index, edit step in steps {
+    position = F32(index) * stride
+    at = position.to_int_clamped(0, last_pair)
+    (from, to, fraction) = (motion[at], motion[at + 1], position - F32(at))
     for k in 0..lane_count {
       step[k] = gains[k] * (from[k] + fraction * (to[k] - from[k]))
     }
+  }
 
-    step
-  })
+  steps
 }
 
 // A repeated sample would be a hole in the motion, so the step before it stands in for it.

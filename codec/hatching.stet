@@ -16,7 +16,8 @@ pub data Loan { age: Age, is_smoothed: Bool }
 
 // How far the pen has come in x and y, after each eighth of a stroke's samples.
 const outline_points = 8
-type Outline = [Int; 2 * outline_points]
+type Offset = Int where -(1 << 32) < it < 1 << 32
+type Outline = [Offset; 2 * outline_points]
 
 // A stroke that's kept unpacked, and what it borrowed.
 pub type KeptStroke { pub readonly points: List<Point>, pub readonly loan: Loan?, outline: Outline }

@@ -21,7 +21,9 @@ pub data Model {
   repeats: Repeats = Repeats.new(),
 }
 
-pub fn Model.new() -> Model { Model {} }
+const untrained = Model {}
+
+pub fn Model.new() -> Model { untrained }
 
 // The block is scratch space.
 pub fn Model.put_samples(
@@ -47,7 +49,7 @@ pub fn Model.learn_samples(
   @follow(edit ignored, edit block, stroke, forecast, guide, is_written: false)
 }
 
-fn Model.follow(
+simd fn Model.follow(
   edit self,
   edit encoder: Encoder,
   edit block: Box<Block>,

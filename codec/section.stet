@@ -32,8 +32,13 @@ pub fn Section.new() -> Section { Section {} }
 // Whether the next stroke is the first of a section.
 pub fn Section.is_empty(self) -> Bool { @headers.starts_section() }
 
-// Packs the stroke both ways, and keeps the smaller.
-pub fn Section.pack(edit self, edit block: Box<Block>, samples: [Sample]) -> Packed {
+// Packs the stroke both ways, and keeps the smaller. The block and the spare are scratch space.
+pub fn Section.pack(
+  edit self,
+  edit block: Box<Block>,
+  edit spare: Box<Model>,
+  samples: [Sample],
+) -> Packed {
   tested claim result.size_alone == (old self).size_alone(samples)
   claim if result.loan is none {
     result.payload.size == result.size_alone
@@ -43,7 +48,7 @@ pub fn Section.pack(edit self, edit block: Box<Block>, samples: [Sample]) -> Pac
 
   stroke = points_of(samples)
   loan = @recent.suggest(stroke)
-  untried = if loan is none { none } else { copy @borrowing }
+  if loan is not none and @borrowing is some(model) { spare.value = model.value }
 
   // This goes first, since its model may start as a copy of the other one.
   borrowing = loan.map(terms => @put_borrowing(edit block, stroke, terms))
@@ -59,7 +64,7 @@ pub fn Section.pack(edit self, edit block: Box<Block>, samples: [Sample]) -> Pac
       }
     }
 
-    @borrowing = untried
+    if @headers.has_borrowed_lately() { swap(edit @model_for(loan), edit spare) }
   }
 
   Packed { payload: alone.finish(), size_alone, loan: none, kept: @move_past_new(stroke, none) }
@@ -72,8 +77,12 @@ fn Section.size_alone(self, samples: [Sample]) -> Size {
 
 // Learns from a stroke just as it did when the stroke was packed.
 pub fn Section.relearn(edit self, edit block: Box<Block>, stroke: Kept) {
-  if stroke.loan is some(loan) { _ = @put_borrowing(edit block, stroke.points, loan) }
-  _ = @put_alone(edit block, stroke.points)
+  if stroke.loan is some(loan) {
+    (forecast, guide) = @take_loan(loan, stroke.points.size)
+    @model_for(loan).learn_samples(edit block, stroke.points, forecast, guide)
+  }
+
+  @alone.learn_samples(edit block, stroke.points, @forecast, Guide.still())
   @move_past(stroke)
 }
 
@@ -85,8 +94,7 @@ pub fn Section.start_unpacking(edit self, edit unpacker: Unpacker, header: Heade
 
   loan = header.loan
     else return unpacker.start(edit @alone, decoder, header.size, @forecast, Guide.still())
-  (forecast, guide) = @terms_of(loan, header.size)
-  if @borrowing is none { @borrowing = @alone }
+  (forecast, guide) = @take_loan(loan, header.size)
   unpacker.start(edit @model_for(loan), decoder, header.size, forecast, guide)
 }
 
@@ -122,15 +130,16 @@ fn Section.put_borrowing(
   stroke: [Point],
   loan: Loan,
 ) -> Encoder {
-  (forecast, guide) = @terms_of(loan, stroke.size)
+  (forecast, guide) = @take_loan(loan, stroke.size)
   var encoder = Encoder.new(stroke.size + 8)
   @headers.write(edit encoder, Header { size: stroke.size, loan })
-  if @borrowing is none { @borrowing = @alone }
   @model_for(loan).put_samples(edit encoder, edit block, stroke, forecast, guide)
   encoder
 }
 
-fn Section.terms_of(self, loan: Loan, size: Size) -> (Forecast, Guide) {
+// Readies the borrowing model, and returns what it needs for a stroke of this size.
+fn Section.take_loan(edit self, loan: Loan, size: Size) -> (Forecast, Guide) {
+  if @borrowing is none { @borrowing = @alone }
   source = @recent.get(loan.age) else panic("a loan is from a remembered stroke")
   (@forecast_from(source), Guide.new(source, size, loan.is_smoothed))
 }

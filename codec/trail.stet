@@ -4,6 +4,7 @@
 import ./block { Block }
 import ./hatching { Kept }
 import ./header { work_of }
+import ./model { Model }
 import ./point { samples_of }
 import ./sample { Sample }
 import ./section { Packed, Section }
@@ -12,7 +13,7 @@ import ./section { Packed, Section }
 const reach = 8
 
 // How much work lies between two copies. With more, there's less to copy and more to learn again.
-const leg_work = 768
+const leg_work = 512
 
 // A copy of the section, and the strokes that came after it.
 type Leg { before: Section, strokes: List<Kept> = [], work: Int = 0 }
@@ -22,6 +23,7 @@ pub type Trail {
   is_stale: Bool = false,  // Whether the section has learned from strokes that were then undone.
   legs: List<Leg> = [],
   block: Box<Block> = Block.new(),
+  spare: Box<Model> = Box.of(Model.new()),
 }
 
 pub fn Trail.new(take section: Section) -> Trail { Trail { section } }
@@ -40,7 +42,7 @@ pub fn Trail.pack(edit self, stroke: [Sample]) -> Packed {
   }
 
   @make_room()
-  packed = @section.pack(edit @block, stroke)
+  packed = @section.pack(edit @block, edit @spare, stroke)
   @keep(packed.kept)
   packed
 }
