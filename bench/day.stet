@@ -21,11 +21,7 @@ fn main() {
 }
 
 fn run_day(seed: Int, stroke_count: Size, edit times: Times) {
-  saved = draw(seed, stroke_count, edit times)
-
-  var start = Clock.monotonic()
-  history = History.open(saved)
-  times.opening += Clock.monotonic() - start
+  history = reopen(draw(seed, stroke_count, edit times), edit times)
 
   start = Clock.monotonic()
   var samples = 0, checksum = 0
@@ -57,6 +53,13 @@ fn draw(seed: Int, stroke_count: Size, edit times: Times) -> List<u8> {
   }
 
   history.bytes
+}
+
+fn reopen(take saved: List<u8>, edit times: Times) -> History {
+  start = Clock.monotonic()
+  history = History.open(saved)
+  times.opening += Clock.monotonic() - start
+  history
 }
 
 fn sum_of(sample: Sample) -> Int {

@@ -8,7 +8,7 @@ import ./header { section_work }
 import ./record { ReadError, signature }
 import ./sample { Sample }
 import ./skimmer { Skimmer, Span }
-import ./tape { Tape }
+import ./tape { Squeezed, Tape, room_for }
 import ./unpacker { side_by_side }
 
 // Each takes about a quarter of a megabyte. With fewer, the cores spend longer waiting for each
@@ -19,11 +19,13 @@ pub type Reader {
   stream: [u8],
   pub readonly offset: Size,  // Where the next stroke starts.
   skimmer: Skimmer,
-  batch: Deque<Unpacked> = Deque(),
-}
+  tapes: List<Tape> = [],  // There's one for each section in the batch.
+  playing: Size = 0,
 
-// If a section is damaged, its tape has the strokes before the one that couldn't be read.
-type Unpacked { tape: Tape, is_damaged: Bool = false }
+  // Each group of tapes that's filled side by side has the part of this between two bounds.
+  steps: List<Squeezed> = [],
+  bounds: List<Int> = [],
+}
 
 // A byte can hold a thousand samples, so limit their total if the stream isn't trusted.
 pub fn Reader.new(stream: [u8], max_samples: Size = system.default_decode_limit) -> Reader
@@ -35,15 +37,16 @@ pub Reader is Iterator {
   // A failure doesn't move the reader on, so it keeps failing in the same way.
   fn next(edit self) -> List<Sample>? fails ReadError {
     loop {
-      if @batch.is_empty() { @read_ahead() }
-      edit section = @batch.first() else break
-      if section.tape.pop() is some((stroke, end)) {
+      if @playing == @tapes.size { @read_ahead() }
+      edit tape = @tapes.get(@playing) else break
+      if tape.pop(@steps[@bounds[@playing / side_by_side]..]) is some((stroke, end)) {
         @offset = end
         return stroke
       }
 
-      if section.is_damaged { fail :damaged(@offset) }
-      @batch.pop_front()
+      // A tape stops short at a stroke that couldn't be unpacked.
+      if @offset < tape.span.end { fail :damaged(@offset) }
+      @playing += 1
     }
 
     if @skimmer.failure is some(failure) { fail failure }
@@ -52,6 +55,7 @@ pub Reader is Iterator {
 }
 
 fn Reader.read_ahead(edit self) {
+  (@tapes, @playing) = ([], 0)
   var spans = List<Span>(), samples = 0
 
   // A section may end with a stroke of any length, so the samples are limited too.
@@ -61,29 +65,35 @@ fn Reader.read_ahead(edit self) {
     samples += span.samples
   }
 
-  stream = @stream
-  groups = parallel.map(spans.chunks(side_by_side).list(), group => {
-    together = unpack_together(stream, group)
-    if not together[0].is_damaged { return together }
-    group.flat_map(span => unpack_together(stream, [span]))
-  })
+  (stream, groups) = (@stream, spans.chunks(side_by_side).list())
+  @bounds = [0]
+  for at, group in groups { @bounds.push(@bounds[at] + group.sum(room_for)) }
 
-  for group in take groups {
-    for section in take group { @batch.push_back(section) }
-  }
+  // Batches differ a little, and this leaves room for a later one.
+  @steps.reserve_exact(min(2 * samples, spans.size * section_work) - @steps.size)
+  @steps.grow_to(@bounds[groups.size], [0, 0])
+  filled = parallel.map_parts(
+    edit @steps,
+    @bounds,
+    (at, edit steps) => record(stream, groups[at], edit steps),
+  )
+  for tapes in take filled { @tapes.append(tapes) }
 }
 
-// If any of the sections is damaged, they're all marked as that.
-fn unpack_together(stream: [u8], spans: [Span]) -> List<Unpacked> {
-  var cursors = spans.map(span => Cursor { offset: span.start, end: span.end })
-  var sections = spans.map(span => Unpacked { tape: Tape.new(span) })
-  unpack(
-    stream,
-    edit cursors,
-    (index, stroke, end) => sections[index].tape.push(stroke, end),
-  ) catch _ {
-    for edit section in sections { section.is_damaged = true }
+// Damage in one section stops those beside it, so then each is done again by itself.
+fn record(stream: [u8], spans: [Span], edit steps: [Squeezed]) -> List<Tape> {
+  var tapes = List.filled_by(spans.size, at => Tape.new(spans[at], spans[..at].sum(room_for)))
+  fill(edit tapes, edit steps, stream) catch _ {
+    for at in 0..tapes.size {
+      tapes[at].erase()
+      fill(edit tapes[at..at + 1], edit steps, stream) catch _ {}
+    }
   }
 
-  sections
+  tapes
+}
+
+fn fill(edit tapes: [Tape], edit steps: [Squeezed], stream: [u8]) {
+  var cursors = tapes.map(tape => Cursor { offset: tape.span.start, end: tape.span.end })
+  unpack(stream, edit cursors, (index, stroke, end) => tapes[index].push(edit steps, stroke, end))
 }

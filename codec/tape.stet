@@ -9,7 +9,7 @@ import ./skimmer { Span }
 
 // A step's even lanes are squeezed into one word, and its odd lanes into the other. This is how
 // many bits each lane has, and how many lie above them.
-type Squeezed = [i32; 2]
+pub type Squeezed = [i32; 2]
 type Shift = i32 where 0 <= it < 32
 const widths: [Shift; lane_count] = [13, 13, 14, 5, 5, 14, 0, 0]
 const bits_above: [Shift; lane_count] = [0, 0, 13, 13, 27, 18, 0, 0]
@@ -18,22 +18,32 @@ const bits_above: [Shift; lane_count] = [0, 0, 13, 13, 27, 18, 0, 0]
 // stroke is kept whole.
 type Entry { first: Point, interval: i32, size: Size, end: Size, whole: Kept? }
 
+// Its steps lie in a list that it shares with other tapes, and these are indexes into that.
 pub type Tape {
+  pub readonly span: Span,
   entries: List<Entry> = [],
-  steps: List<Squeezed> = [],
   next_entry: Size = 0,
-  next_step: Size = 0,
+  next_step: Size,
+  steps_end: Size,
+  room_end: Size,
 }
 
-pub fn Tape.new(span: Span) -> Tape {
-  var tape = Tape {}
+pub fn room_for(span: Span) -> Size { min(span.samples, section_work) }
+
+pub fn Tape.new(span: Span, room_start: Size) -> Tape {
+  room_end = room_start + room_for(span)
+  var tape = Tape { span, next_step: room_start, steps_end: room_start, room_end }
   tape.entries.reserve_exact(span.strokes)
-  tape.steps.reserve_exact(min(span.samples, 2 * section_work))
   tape
 }
 
+pub fn Tape.erase(edit self) {
+  @entries.truncate(@next_entry)
+  @steps_end = @next_step
+}
+
 // `end` is where the stroke's record ends.
-pub simd fn Tape.push(edit self, stroke: Kept, end: Size) {
+pub simd fn Tape.push(edit self, edit steps: [Squeezed], stroke: Kept, end: Size) {
   points = stroke.points
   var entry = Entry {
     first: points.first() else [0; lane_count],
@@ -47,16 +57,21 @@ pub simd fn Tape.push(edit self, stroke: Kept, end: Size) {
     entry.interval = points[1][time_channel] -% points[0][time_channel]
   }
 
-  if points.size >= section_work or not @push_steps(points, entry.interval) { entry.whole = stroke }
+  if not @push_steps(edit steps, points, entry.interval) { entry.whole = stroke }
   @entries.push(entry)
 }
 
-inline fn Tape.push_steps(edit self, points: [Point], interval: i32) -> Bool {
-  start = @steps.size
-  @steps.grow_by(points.size - 1, [0, 0])
+inline fn Tape.push_steps(
+  edit self,
+  edit steps: [Squeezed],
+  points: [Point],
+  interval: i32,
+) -> Bool {
+  end = @steps_end + max(points.size - 1, 0)
+  if end > @room_end { return false }
   var lost: Row = [0; lane_count], usual: Row = [0; lane_count]
   usual[time_channel] = interval
-  for at, edit squeezed in @steps[start..] {
+  for at, edit squeezed in steps[@steps_end..end] {
     step = short_step(usual, short_step(points[at], points[at + 1]))
     words = squeeze(step)
     squeezed = [words[0], words[1]]
@@ -64,13 +79,13 @@ inline fn Tape.push_steps(edit self, points: [Point], interval: i32) -> Bool {
     for k in 0..lane_count { lost[k] |= step[k] ^ back[k] }
   }
 
-  if lost == [0; lane_count] { return true }
-  @steps.truncate(start)
-  false
+  if lost != [0; lane_count] { return false }
+  @steps_end = end
+  true
 }
 
 // Returns the next stroke, and where its record ends.
-pub simd fn Tape.pop(edit self) -> (List<Sample>, Size)? {
+pub simd fn Tape.pop(edit self, steps: [Squeezed]) -> (List<Sample>, Size)? {
   edit entry = try @entries.get(@next_entry)
   @next_entry += 1
   if entry.whole.take() is some(stroke) { return (samples_of(stroke.points), entry.end) }
@@ -80,7 +95,7 @@ pub simd fn Tape.pop(edit self) -> (List<Sample>, Size)? {
   usual[time_channel] = entry.interval
   samples.reserve_exact(entry.size)
   samples.push(sample_of(point))
-  for squeezed in @steps[@next_step..@next_step + entry.size - 1] {
+  for squeezed in steps[@next_step..@next_step + entry.size - 1] {
     var words: Row = [0; lane_count]
     for k in 0..lane_count { words[k] = squeezed[k % 2] }
     step = unsqueeze(words)

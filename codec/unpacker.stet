@@ -47,7 +47,8 @@ pub simd fn Unpacker.start(
   if size == 0 { return }
 
   // The size may be a lie, so a long stroke's memory is only taken as its samples arrive.
-  @points.reserve_exact(min(size, 4096))
+  // Having only two sizes of list lets each core's allocator keep fewer pages.
+  @points.reserve_exact(if size <= 64 { 64 } else { 512 })
   var jump: Step = [0; channel_count]
   for channel in 0..channel_count { jump[channel] = @model.starts[channel].get(edit @decoder) }
   @push(point_of(forecast.start.after(jump) else fail Invalid {}))
