@@ -6,10 +6,18 @@ import ./hatching { Kept, Loan }
 import ./range_coder { Invalid }
 import ./record { Record, read_record }
 import ./section { Section }
+import ./skimmer { Span }
 import ./unpacker { Unpacker, advance, side_by_side }
 
 // A place in a stream, the section as it is there, and where to stop.
 pub data Cursor { offset: Size, end: Size, section: Section = Section.new() }
+
+// Splits sections into even groups to unpack side by side. The number of groups suits two cores or
+// four.
+pub fn in_groups(spans: [Span]) -> List<List<Span>> {
+  count = min(spans.size.ceil_div(side_by_side).round_up(4), spans.size)
+  List.filled_by(count, at => copy spans[spans.size * at / count..spans.size * (at + 1) / count])
+}
 
 // Which cursor an unpacker is working for, and the record that it's on, if any.
 type Job { cursor: Size, record: (Loan?, Size)? = none }

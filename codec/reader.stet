@@ -3,7 +3,7 @@
 
 import parallel
 import system
-import ./cursor { Cursor, unpack }
+import ./cursor { Cursor, in_groups, unpack }
 import ./header { section_work }
 import ./record { ReadError, signature }
 import ./sample { Sample }
@@ -19,12 +19,10 @@ pub type Reader {
   stream: [u8],
   pub readonly offset: Size,  // Where the next stroke starts.
   skimmer: Skimmer,
-  tapes: List<Tape> = [],  // There's one for each section in the batch.
-  playing: Size = 0,
 
-  // Each group of tapes that's filled side by side has the part of this between two bounds.
+  // There's a tape for each section in the batch, with where its group's part of `steps` begins.
+  tapes: Deque<(Tape, Int)> = Deque(),
   steps: List<Squeezed> = [],
-  bounds: List<Int> = [],
 }
 
 // A byte can hold a thousand samples, so limit their total if the stream isn't trusted.
@@ -37,16 +35,18 @@ pub Reader is Iterator {
   // A failure doesn't move the reader on, so it keeps failing in the same way.
   fn next(edit self) -> List<Sample>? fails ReadError {
     loop {
-      if @playing == @tapes.size { @read_ahead() }
-      edit tape = @tapes.get(@playing) else break
-      if tape.pop(@steps[@bounds[@playing / side_by_side]..]) is some((stroke, end)) {
+      if @tapes.is_empty() { @read_ahead() }
+      edit playing = @tapes.first() else break
+      steps = @steps[playing.1..]
+      edit tape = playing.0
+      if tape.pop(steps) is some((stroke, end)) {
         @offset = end
         return stroke
       }
 
       // A tape stops short at a stroke that couldn't be unpacked.
       if @offset < tape.span.end { fail :damaged(@offset) }
-      @playing += 1
+      @tapes.pop_front()
     }
 
     if @skimmer.failure is some(failure) { fail failure }
@@ -55,29 +55,40 @@ pub Reader is Iterator {
 }
 
 fn Reader.read_ahead(edit self) {
-  (@tapes, @playing) = ([], 0)
-  var spans = List<Span>(), samples = 0
+  (stream, groups) = (@stream, in_groups(@next_batch()))
+  var bounds: List<Int> = [0]
+  for at, group in groups { bounds.push(bounds[at] + group.sum(room_for)) }
+
+  // Batches differ a little, and this leaves room for a later one.
+  needed = bounds[groups.size]
+  if needed > @steps.size {
+    @steps = []
+    @steps = List<Squeezed>.filled(needed + needed / 32, [0, 0])
+  }
+
+  recorded = parallel.map_parts(
+    edit @steps,
+    bounds,
+    (at, edit steps) => record(stream, groups[at], edit steps),
+  )
+  for at, tapes in take recorded {
+    for tape in take tapes { @tapes.push_back((tape, bounds[at])) }
+  }
+}
+
+fn Reader.next_batch(edit self) -> List<Span> {
+  // The first batch is small, for a caller who only wants a glimpse.
+  limit = if @offset == signature.size { 1 } else { sections_in_batch }
 
   // A section may end with a stroke of any length, so the samples are limited too.
-  while spans.size < sections_in_batch and samples < sections_in_batch * section_work {
+  var spans = List<Span>(), samples = 0
+  while spans.size < limit and samples < limit * section_work {
     span = @skimmer.next_span(_ => {}) else break
     spans.push(span)
     samples += span.samples
   }
 
-  (stream, groups) = (@stream, spans.chunks(side_by_side).list())
-  @bounds = [0]
-  for at, group in groups { @bounds.push(@bounds[at] + group.sum(room_for)) }
-
-  // Batches differ a little, and this leaves room for a later one.
-  @steps.reserve_exact(min(2 * samples, spans.size * section_work) - @steps.size)
-  @steps.grow_to(@bounds[groups.size], [0, 0])
-  filled = parallel.map_parts(
-    edit @steps,
-    @bounds,
-    (at, edit steps) => record(stream, groups[at], edit steps),
-  )
-  for tapes in take filled { @tapes.append(tapes) }
+  spans
 }
 
 // Damage in one section stops those beside it, so then each is done again by itself.

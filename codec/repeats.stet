@@ -19,7 +19,7 @@ pub inline fn Repeats.put_move(edit self, edit interval: Interval, edit words: W
   @learn_flag(false)
 }
 
-pub fn Repeats.put_repeat(edit self, edit encoder: Encoder, wait: Int) {
+pub inline fn Repeats.put_repeat(edit self, edit encoder: Encoder, wait: Int) {
   @flags[Int(@was_repeat)].write(edit encoder.interval, edit encoder.words, true)
   @learn_flag(true)
   @wait_changes.put(edit encoder, wait -% @wait)

@@ -1,14 +1,13 @@
 // What a History needs from its stream: to check all of it, and to go back to any stroke.
 
 import parallel
-import ./cursor { Cursor, unpack }
+import ./cursor { Cursor, in_groups, unpack }
 import ./point { samples_of }
 import ./record { ReadError }
 import ./sample { Sample }
 import ./section { Section }
 import ./skimmer { Skimmer, Span }
 import ./trail { Trail }
-import ./unpacker { side_by_side }
 
 // Where each record and each section starts, and the section as the last stroke left it.
 pub data Contents { starts: List<Size>, section_starts: List<Size>, section: Section }
@@ -18,7 +17,7 @@ pub fn scan(stream: [u8], max_samples: Size) -> Contents fails ReadError {
   var skimmer = Skimmer.new(stream, max_samples), starts = List<Size>(), spans = List<Span>()
   while skimmer.next_span(start => starts.push(start)) is some(span) { spans.push(span) }
 
-  var endings = parallel.map(spans.chunks(side_by_side).list(), group => check(stream, group))
+  var endings = parallel.map(in_groups(spans), group => check(stream, group))
   if skimmer.failure is some(failure) { fail failure }
   section = if endings.pop() is some(some(last)) { last.value } else { Section.new() }
   Contents { starts, section_starts: spans.map(span => span.start), section }

@@ -16,7 +16,7 @@ fn drawing() -> List<List<Sample>> {
   strokes
 }
 
-test "sections that are unpacked side by side come back in order" {
+test "sections that are unpacked together come back in order" {
   set_time_limit(120s)
 
   strokes = drawing()

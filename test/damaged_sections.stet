@@ -1,0 +1,44 @@
+// Sections are unpacked together and ahead of time, which mustn't change what a caller is told. The
+// checksum is of what the package said when it read one stroke after another.
+
+import crc
+import penstroke { History, ReadError, Reader }
+import random
+import ../demo/artist { Artist }
+import ./damage { damage }
+
+fn main() {
+  var artist = Artist.new(3), rng = random.new(4), history = History.new(), report = ""
+  for _ in 0..40 {
+    for stroke in artist.hatching(8) { history.add(artist.falter(stroke)) }
+
+    // Empty strokes fill a section soonest.
+    for _ in 0..2030 { history.add([]) }
+  }
+
+  for _ in 0..120 {
+    var bytes = copy history.bytes
+    damage(edit bytes[4 + rng.below(bytes.size - 4)..], edit rng)
+    if rng.chance(0.2) { bytes.truncate(4 + rng.below(bytes.size)) }
+    report.add(outcome(bytes, rng.below(50_000)))
+  }
+
+  if crc.crc32(0, report) != 0xb468c3be { panic("a damaged stream isn't reported as it was") }
+}
+
+fn outcome(bytes: [u8], max_samples: Size) -> Text {
+  var reader = Reader.new(bytes, max_samples), total = 0, reading: ReadError? = none
+  loop {
+    stroke = reader.next() catch failure {
+      reading = failure
+      break
+    }
+
+    total += (stroke else break).sum(sample => Int(sample.x))
+  }
+
+  var opening: ReadError? = none
+  _ = History.open(bytes, max_samples) catch failure { opening = failure }
+  if opening != reading { panic("open and a Reader disagree") }
+  "{total} up to {reader.offset}, and then {reading.map(failure => failure.text()) else "the end"}\n"
+}
