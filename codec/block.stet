@@ -1,7 +1,6 @@
 // Works out what to code for a run of a stroke's steps. It goes over them in three short loops,
 // which is faster than one long one, since only the second has to wait for the step before.
 
-import hint
 import cpu/simd512
 import ./errors { SmallErrors, block_size }
 import ./guide { Guide }
@@ -55,7 +54,6 @@ simd fn Block.measure(edit self, predictor: Predictor, points: [Point], guide_st
     (from, to) = (points[at], points[at + 1])
     var step = odd_step
     if is_repeat(from, to) {
-      hint.cold_path()
       @bands[at] = repeat
     } else {
       floats = float_step(from, to)

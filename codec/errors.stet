@@ -4,7 +4,6 @@
 // number's low bits are noise, and those are written raw. It also picks the distribution that codes
 // the rest.
 
-import hint
 import leb128
 import ./range_coder { BitCount, Decoder, Encoder, Interval, Invalid, Words, certain, chunk_bits }
 import ./sample { Lanes, Step, channel_count, lane_count }
@@ -214,7 +213,6 @@ pub inline fn ErrorCoder.get_symbol(
   symbol = @distributions[index].guess(decoder)
   (start, end) = (@distributions[index].starts[symbol], @distributions[index].starts[symbol + 1])
   if not decoder.is_in(start, end) or width == chunk_bits {
-    hint.cold_path()
     return @get_large(edit errors, edit decoder, channel)
   }
 
@@ -238,7 +236,6 @@ simd fn ErrorCoder.get_large(
   edit decoder: Decoder,
   channel: Int,
 ) fails Invalid {
-  hint.no_inline()
   error = @read(edit decoder, errors.levels[channel])
   @learn(error, errors.levels[channel])
   (errors.codes[channel], errors.widths[channel]) = (0, 0)

@@ -1,6 +1,5 @@
 // Codes a yes or a no, and learns how likely each is.
 
-import hint
 import ./range_coder { Decoder, Interval, Invalid, Words, certain }
 
 // Each answer takes a 32nd of the other's share, rounded down, so neither share reaches 0.
@@ -21,7 +20,6 @@ pub inline fn Flag.read(self, edit decoder: Decoder) -> Bool fails Invalid {
     return false
   }
 
-  hint.cold_path()
   if not decoder.is_in(@share_of_no, certain) { fail Invalid {} }
   decoder.accept(@share_of_no, certain)
   true

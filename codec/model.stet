@@ -1,6 +1,5 @@
 // Packs one stroke, and learns from it. An Unpacker has to learn exactly the same.
 
-import hint
 import ./block { Block }
 import ./errors { ErrorCoder, block_size }
 import ./guide { Guide }
@@ -92,7 +91,6 @@ simd fn Model.put_block(edit self, edit encoder: Encoder, block: Block, points: 
         )
       }
     } else {
-      hint.cold_path()
       encoder.interval = interval
       @put_odd(edit encoder, block, points, at)
       interval = encoder.interval
@@ -112,7 +110,6 @@ simd fn Model.learn_block(edit self, edit ignored: Encoder, block: Block, points
         @coders[channel].learn_small(block.errors, at * lane_count + channel)
       }
     } else {
-      hint.cold_path()
       @put_odd(edit ignored, block, points, at)
     }
   }
@@ -120,7 +117,6 @@ simd fn Model.learn_block(edit self, edit ignored: Encoder, block: Block, points
 
 // Writes a repeat, or a step with a large error.
 simd fn Model.put_odd(edit self, edit encoder: Encoder, block: Block, points: [Point], at: Size) {
-  hint.no_inline()
   step = step_between(points[at], points[at + 1])
   if is_repeat(points[at], points[at + 1]) {
     return @repeats.put_repeat(edit encoder, step[time_channel])

@@ -1,6 +1,5 @@
 // A sample as one vector, which is how the codec's loops handle it.
 
-import hint
 import ./sample { Lanes, Sample, Step, lane_count, lanes_of, zeros }
 
 pub type Row = [i32; lane_count]
@@ -82,10 +81,7 @@ pub inline fn is_repeat(from: Point, to: Point) -> Bool {
 }
 
 pub inline fn float_step(from: Point, to: Point) -> Lanes {
-  if is_leap(from, to) {
-    hint.cold_path()
-    return lanes_of(step_between(from, to))
-  }
+  if is_leap(from, to) { return lanes_of(step_between(from, to)) }
 
   floats_of(short_step(from, to))
 }

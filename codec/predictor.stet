@@ -8,7 +8,6 @@
 // The decoder repeats this arithmetic, so every constant here, and the order of every operation, is
 // part of the format. It only uses float operations that IEEE 754 defines exactly.
 
-import hint
 import ./errors { max_expected, min_expected }
 import ./point { max_short }
 import ./sample {
@@ -76,7 +75,6 @@ pub type Gait { velocity: Lanes, opening_steps: OpeningSteps = 0 }
 
 pub inline fn Gait.band(self, guide_step: Lanes) -> BandIndex {
   if @opening_steps == opening_bands { return speed_band(@coasting(guide_step)) }
-  hint.cold_path()
   @opening_steps
 }
 
@@ -84,10 +82,7 @@ pub inline fn Gait.advance(edit self, step: Lanes, guide_step: Lanes) {
   var velocity = zeros
   for k in 0..lane_count { velocity[k] = momentum[k] * (step[k] - guide_step[k]) }
   @velocity = velocity
-  if @opening_steps < opening_bands {
-    hint.cold_path()
-    @opening_steps += 1
-  }
+  if @opening_steps < opening_bands { @opening_steps += 1 }
 }
 
 inline fn Gait.coasting(self, guide_step: Lanes) -> Lanes {
@@ -186,7 +181,6 @@ pub inline fn Predictor.advance(edit self, edit band: Band, prediction: Predicti
 
   // One late sample is a pause, and says nothing about the next. Two in a row are a new rate.
   if overdue & (1 << time_channel) != 0 {
-    hint.cold_path()
     if not @was_late { typical[time_channel] = prediction.step[time_channel] }
     @was_late = true
   } else {
@@ -217,10 +211,7 @@ inline fn Predictor.correct_weights(self, edit band: Band, error: Lanes, rate: F
 
 inline fn Predictor.remember(edit self, step: Lanes, guide_step: Lanes) {
   // The pen was already moving as it landed, so its first acceleration isn't a real one.
-  if @gait.opening_steps == 1 {
-    hint.cold_path()
-    @set_newest(Acceleration {})
-  }
+  if @gait.opening_steps == 1 { @set_newest(Acceleration {}) }
 
   (second, third) = (@input(1), @input(2))
   var size = zeros, square = zeros, recent = zeros

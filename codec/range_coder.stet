@@ -4,8 +4,6 @@
 // probability, and the output is the shortest fraction inside the last interval. Only a window of
 // 56 bits is worked on, and it moves along 32 bits at a time.
 
-import hint
-
 // Probabilities are counted in 32,768ths.
 pub const probability_bits = 15
 pub const certain = 1 << probability_bits
@@ -95,7 +93,6 @@ inline fn Interval.narrow(edit self, edit words: Words, unit: u64, start: u64, s
   @low +%= unit *% start
   @range = unit *% size
   if @range < min_range {
-    hint.cold_path()
     if words.count == words.items.size { words.grow() }
     words.items[words.count] = @low / min_range
     words.count += 1
@@ -104,10 +101,7 @@ inline fn Interval.narrow(edit self, edit words: Words, unit: u64, start: u64, s
   }
 }
 
-fn Words.grow(edit self) {
-  hint.no_inline()
-  @items.grow_by(@count + 16, 0)
-}
+fn Words.grow(edit self) { @items.grow_by(@count + 16, 0) }
 
 // What the last byte is worth, when the output ends this many bytes into the window.
 fn tail_unit(tail_size: Int) -> Int {
@@ -182,7 +176,6 @@ inline fn Decoder.narrow(edit self, offset: u64, range: u64) {
     return
   }
 
-  hint.cold_path()
   next = @window_start + window_bytes
   word = if @input.be32(next) is some(whole) { u64(whole) } else { read_padded(@input, next, 4) }
   (@offset, @range) = ((offset << 32) | word, range << 32)
@@ -200,7 +193,6 @@ inline fn quotient(number: u64, divisor: u64, spare_bits: Int) -> u64 {
 
 // Reads a big-endian number. The format says that zeros follow the end of the input.
 fn read_padded(input: [u8], start: Int, size: Int) -> u64 {
-  hint.no_inline()
   var number = u64(0)
   for at in start..start + size { number = number * 256 + u64(input.get(at) else 0) }
   number

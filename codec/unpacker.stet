@@ -1,7 +1,6 @@
 // Unpacks a stroke's samples. Each symbol has to wait for the one before it, which would leave the
 // processor mostly idle, so strokes from different sections can be unpacked side by side.
 
-import hint
 import cpu/simd512
 import ./errors { IncomingErrors }
 import ./guide { Guide }
@@ -118,10 +117,7 @@ inline fn Unpacker.take_step(edit self) fails Invalid {
   for k in 0..lane_count { next[k] = latest[k] +% step[k] }
 
   var floats = floats_of(step)
-  if @errors.has_large or is_leap(latest, next) {
-    hint.cold_path()
-    (next, floats) = @long_step()
-  }
+  if @errors.has_large or is_leap(latest, next) { (next, floats) = @long_step() }
 
   @push(next)
   @step = floats
@@ -133,7 +129,6 @@ inline fn Unpacker.learn(edit self) {
 
 // Works out the next point and the step to it in 64 bits.
 fn Unpacker.long_step(edit self) -> (Point, Lanes) fails Invalid {
-  hint.no_inline()
   var step = @errors.take_all()
   for channel in 0..channel_count { step[channel] +%= rounded(@prediction.step[channel]) }
   (point_of(sample_of(@latest).after(step) else fail Invalid {}), lanes_of(step))
@@ -142,7 +137,6 @@ fn Unpacker.long_step(edit self) -> (Point, Lanes) fails Invalid {
 inline fn Unpacker.find_next_move(edit self) fails Invalid {
   if @is_done() { return }
   if @model.repeats.get_is_repeat(edit @decoder) {
-    hint.cold_path()
     @read_repeats()
     if @is_done() { return }
   }
@@ -160,7 +154,6 @@ inline fn Unpacker.predict(edit self) {
 
 // Reads a run of repeats, after the flag of its first.
 fn Unpacker.read_repeats(edit self) fails Invalid {
-  hint.no_inline()
   var sample = sample_of(@latest)
   loop {
     sample.time +%= @model.repeats.get_wait(edit @decoder)
