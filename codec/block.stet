@@ -2,7 +2,7 @@
 // which is faster than one long one, since only the second has to wait for the step before.
 
 import cpu/simd512
-import ./errors { SmallErrors, block_size }
+import ./errors { SmallErrors, block_size, min_expected }
 import ./guide { Guide }
 import ./point { Point, Row, float_step, is_leap, is_repeat, short_step }
 import ./predictor { BandIndex, Habits, Predictor, band_count, rounded_short }
@@ -21,7 +21,7 @@ pub type Block {
   float_steps: [Lanes; block_size] = [zeros; block_size],
   steps: [i32; lanes_in_block] = [0; lanes_in_block],
   pub readonly predicted: [F32; lanes_in_block] = [0.0; lanes_in_block],
-  pub readonly expected_errors: [F32; lanes_in_block] = [0.0; lanes_in_block],
+  pub readonly expected_errors: [F32; lanes_in_block] = [min_expected; lanes_in_block],
   pub readonly errors: SmallErrors = SmallErrors.new(),
   bands: [BandOrRepeat; block_size] = [0; block_size],
 }

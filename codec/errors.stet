@@ -48,12 +48,6 @@ pub inline fn ErrorCoder.put(edit self, edit encoder: Encoder, error: Int, expec
   @learn(error, level_of(expected))
 }
 
-pub inline fn ErrorCoder.get(edit self, edit decoder: Decoder, expected: F32) -> Int fails Invalid {
-  error = @read(edit decoder, level_of(expected))
-  @learn(error, level_of(expected))
-  error
-}
-
 pub inline fn ErrorCoder.learn(edit self, error: Int, level: Level) {
   @learn_symbol(
     distribution_index(level),
@@ -127,11 +121,10 @@ pub inline fn SmallErrors.set_pair(
 
   start = pair * lanes_in_pair
   for k in 0..lanes_in_pair { @indexes[start + k] = u8(small_index(levels[k])) }
-
   for k in 0..lanes_in_pair { @symbols[start + k] = u8(min(highs[k], escape - 1)) }
   for k in 0..lanes_in_pair { @widths[start + k] = u8(widths[k]) }
   for k in 0..lanes_in_pair {
-    @noise[start + k] = u16.wrap(codes[k] ^ (highs[k] <<% widths[k]))
+    @noise[start + k] = u16.wrap(codes[k] & ((1 << widths[k]) - 1))
   }
 
   for k in 0..lanes_in_pair {
@@ -202,7 +195,7 @@ pub fn IncomingErrors.take_all(edit self) -> Step {
   errors
 }
 
-// With `get_noise`, this does what `get` does.
+// With `get_noise`, this does what `read` and `learn` do.
 pub inline fn ErrorCoder.get_symbol(
   edit self,
   edit errors: IncomingErrors,
@@ -225,7 +218,7 @@ pub inline fn ErrorCoder.get_symbol(
 pub inline fn IncomingErrors.get_noise(edit self, edit decoder: Decoder, channel: Int)
     fails Invalid {
   width = Int(@widths[channel])
-  @codes[channel] = (@codes[channel] <<% width) | u32.wrap(decoder.get_chunk(width))
+  @codes[channel] = (@codes[channel] << width) | u32(decoder.get_chunk(width))
 }
 
 pub inline fn IncomingErrors.has_noise(self, channel: Int) -> Bool { @widths[channel] != 0 }
@@ -244,7 +237,7 @@ simd fn ErrorCoder.get_large(
 
 // These three are `level_of`, `raw_bits` and `distribution_index` for a vector's lanes.
 inline fn small_level(expected: F32) -> u32 {
-  (expected.bits() >> 22) -% (min_expected.bits() >> 22)
+  (expected.bits() >> 22) - (min_expected.bits() >> 22)
 }
 
 inline fn small_width(level: u32) -> u32 {
@@ -284,16 +277,14 @@ inline fn Distribution.end(self, symbol: Symbol) -> Int {
   if symbol == escape { certain } else { Int(@starts[symbol + 1]) }
 }
 
-// The symbol that most likely comes next, leaving out the escape.
+// The symbol that most likely comes next, leaving out the escape. The caller has to check it.
 inline fn Distribution.guess(self, decoder: Decoder) -> Int {
   (range, half_offset) = decoder.glance()
+  (scale, point) = (u16.wrap(range), i16.wrap(half_offset))
   var beyond = u32(0)
   for k in 0..symbol_count {
-    beyond |= if i16.wrap((u32(u16.wrap(@starts[k])) * u32(range)) >> 16) > i16.wrap(half_offset) {
-      u32(1) << k
-    } else {
-      0
-    }
+    start = i16.wrap((u32(u16.wrap(@starts[k])) * u32(scale)) >> 16)
+    beyond |= if start > point { u32(1) << k } else { 0 }
   }
 
   ((beyond | (1 << escape)) >> 1).trailing_zeros()

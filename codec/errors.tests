@@ -1,5 +1,11 @@
 fn size_at(level: Level) -> F32 { F32.from_bits(min_expected.bits() + (u32(level) << 22)) }
 
+fn ErrorCoder.get(edit self, edit decoder: Decoder, expected: F32) -> Int {
+  error = @read(edit decoder, level_of(expected))
+  @learn(error, level_of(expected))
+  error
+}
+
 // Checks that the errors read back, and returns how many bytes they took.
 fn round_trip(errors: [(Int, Level)]) -> Int {
   var writing = ErrorCoder.new(), encoder = Encoder.new()

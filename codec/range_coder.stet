@@ -17,22 +17,23 @@ const min_range = 1 << (window_bits - 32)
 pub const chunk_bits = 16
 
 pub type Share = Int where 0 <= it <= certain
+type Range = Int where it >= min_range
 pub type BitCount = Int where 0 <= it <= 64
 
 // The bytes aren't what an Encoder writes.
 pub data Invalid {}
 
 // The part of the interval that's in the window.
-pub type Interval { low: u64 = 0, range: u64 = full_range }
+pub type Interval { low: Int = 0, range: Range = full_range }
 
 // Each word has 32 bits of the output, and above them any carry into the word before it.
-pub type Words { items: List<u64> = [], count: Int = 0 }
+pub type Words { items: List<Int> = [], count: Int = 0 }
 
 // A hot loop can work on a copy of the interval, which then stays in registers.
 pub data Encoder { words: Words = Words {}, interval: Interval = Interval {} }
 
 pub fn Encoder.new(expected_words: Size = 0) -> Encoder {
-  Encoder { words: Words { items: List.filled(expected_words, u64(0)) } }
+  Encoder { words: Words { items: List.filled(expected_words, 0) } }
 }
 
 // Writes the symbol that owns start..end out of 0..certain.
@@ -43,11 +44,11 @@ pub inline fn Encoder.put(edit self, start: Share, end: Share) {
 }
 
 pub inline fn Interval.put(edit self, edit words: Words, start: Int, end: Int) {
-  @narrow(edit words, @range >> probability_bits, u64.wrap(start), u64.wrap(end - start))
+  @narrow(edit words, @range >> probability_bits, start, end - start)
 }
 
 // Writes a number of up to `chunk_bits` bits.
-pub inline fn Interval.put_chunk(edit self, edit words: Words, chunk: u64, width: Int) {
+pub inline fn Interval.put_chunk(edit self, edit words: Words, chunk: Int, width: Int) {
   @narrow(edit words, @range >> width, chunk, 1)
 }
 
@@ -55,7 +56,7 @@ pub inline fn Interval.put_chunk(edit self, edit words: Words, chunk: u64, width
 pub inline fn Encoder.put_bits(edit self, bits: u64, count: BitCount) {
   for done in 0..count by chunk_bits {
     width = min(count - done, chunk_bits)
-    @interval.put_chunk(edit @words, (bits >> done) & ((u64(1) << width) - 1), width)
+    @interval.put_chunk(edit @words, Int((bits >> done) & ((u64(1) << width) - 1)), width)
   }
 }
 
@@ -84,21 +85,23 @@ fn Interval.tail_size(self) -> Int {
   size
 }
 
-inline fn Interval.rounded_low(self, tail_size: Int) -> u64 {
-  below = u64(tail_unit(tail_size) - 1)
+inline fn Interval.rounded_low(self, tail_size: Int) -> Int {
+  below = tail_unit(tail_size) - 1
   (@low + below) & ~below
 }
 
-inline fn Interval.narrow(edit self, edit words: Words, unit: u64, start: u64, size: u64) {
-  @low +%= unit *% start
-  @range = unit *% size
-  if @range < min_range {
+inline fn Interval.narrow(edit self, edit words: Words, unit: Int, start: Int, size: Int) {
+  @low += unit * start
+  var range = unit * size
+  if range < min_range {
     if words.count == words.items.size { words.grow() }
-    words.items[words.count] = @low / min_range
+    words.items[words.count] = @low >> (window_bits - 32)
     words.count += 1
-    @low = (@low % min_range) << 32
-    @range <<= 32
+    @low = (@low & (min_range - 1)) << 32
+    range <<= 32
   }
+
+  @range = range
 }
 
 fn Words.grow(edit self) { @items.grow_by(@count + 16, 0) }
@@ -113,48 +116,48 @@ fn tail_unit(tail_size: Int) -> Int {
 pub type Decoder {
   input: [u8],
   window_start: Size = 0,
-  offset: u64,  // How far the input's fraction lies above the interval's start.
-  range: u64 = full_range,
+  offset: Int,  // How far the input's fraction lies above the interval's start.
+  range: Range = full_range,
 }
 
 pub fn Decoder.new(input: [u8]) -> Decoder {
   Decoder {
     input,
-    offset: input.be64(0).map(bytes => bytes >> 8) else read_padded(input, 0, window_bytes),
+    offset: input.be64(0).map(bytes => Int(bytes >> 8)) else read_padded(input, 0, window_bytes),
   }
 }
 
 // Returns a point in the next symbol's share. Pass the share that has it to `accept`.
 pub inline fn Decoder.peek(self) -> Int fails Invalid {
-  point = quotient(@offset, @range >> probability_bits, @range.leading_zeros())
+  point = quotient(@offset, @range >> probability_bits)
   if point >= certain { fail Invalid {} }
   Int(point)
 }
 
 // Returns the top 16 bits of the range, and half the offset at the same scale. They give nearly the
 // same point as `peek`, with no division.
-pub inline fn Decoder.glance(self) -> (u16, u16) {
-  below = (48 - @range.leading_zeros()) & 63
-  (u16.wrap(@range >> below), u16.wrap((@offset >> below) >> 1))
+pub inline fn Decoder.glance(self) -> (Int, Int) {
+  below = @range.bit_width() - 16
+  (@range >> below, (@offset >> below) >> 1)
 }
 
 // Whether the next symbol's point is in this share.
 pub inline fn Decoder.is_in(self, start: Int, end: Int) -> Bool {
   unit = @range >> probability_bits
-  @offset -% unit *% u64.wrap(start) < unit *% u64.wrap(end - start)
+  0 <= @offset - unit * start < unit * (end - start)
 }
 
 pub inline fn Decoder.accept(edit self, start: Int, end: Int) {
   unit = @range >> probability_bits
-  @narrow(@offset -% unit *% u64.wrap(start), unit *% u64.wrap(end - start))
+  @narrow(@offset - unit * start, unit * (end - start))
 }
 
-// Reads a number of up to `chunk_bits` bits.
+// Reads a number of up to `chunk_bits` bits. The width can only be 0 after a symbol.
 pub inline fn Decoder.get_chunk(edit self, width: Int) -> u64 fails Invalid {
   unit = @range >> width
-  chunk = quotient(@offset, unit, 63 - window_bits)
+  chunk = quotient(@offset, unit)
   if chunk >> width != 0 { fail Invalid {} }
-  @narrow(@offset -% chunk *% unit, unit)
+  @narrow(@offset - Int(chunk) * unit, unit)
   chunk
 }
 
@@ -170,14 +173,14 @@ pub fn Decoder.finish(self) fails Invalid {
   if not (0 <= tail_size <= 4) or @offset >= tail_unit(tail_size) { fail Invalid {} }
 }
 
-inline fn Decoder.narrow(edit self, offset: u64, range: u64) {
+inline fn Decoder.narrow(edit self, offset: Int, range: Int) {
   if range >= min_range {
     (@offset, @range) = (offset, range)
     return
   }
 
   next = @window_start + window_bytes
-  word = if @input.be32(next) is some(whole) { u64(whole) } else { read_padded(@input, next, 4) }
+  word = if @input.be32(next) is some(whole) { Int(whole) } else { read_padded(@input, next, 4) }
   (@offset, @range) = ((offset << 32) | word, range << 32)
   @window_start += 4
 
@@ -187,13 +190,11 @@ inline fn Decoder.narrow(edit self, offset: u64, range: u64) {
 
 // Both numbers are scaled up by bits that they have to spare. `/` tests whether 32 bits are enough,
 // and otherwise that would be a branch that can't be predicted.
-inline fn quotient(number: u64, divisor: u64, spare_bits: Int) -> u64 {
-  (number <<% spare_bits) / (divisor <<% spare_bits)
-}
+inline fn quotient(number: Int, divisor: Int) -> u64 { 256 * u64(number) / (256 * u64(divisor)) }
 
 // Reads a big-endian number. The format says that zeros follow the end of the input.
-fn read_padded(input: [u8], start: Int, size: Int) -> u64 {
-  var number = u64(0)
-  for at in start..start + size { number = number * 256 + u64(input.get(at) else 0) }
+fn read_padded(input: [u8], start: Int, size: Int) -> Int {
+  var number = 0
+  for at in start..start + size { number = number * 256 + Int(input.get(at) else 0) }
   number
 }
