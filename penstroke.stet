@@ -22,7 +22,7 @@ pub data Cost { size: Int, size_alone: Int, borrowed_from: Int? }
 // A drawing's strokes, packed in the order that they were drawn.
 pub type History {
   pub readonly bytes: List<u8>,
-  starts: List<Size>,
+  starts: List<Size>,  // Where each stroke's record starts.
   section_starts: List<Size>,
   trail: Trail,
 }

@@ -15,13 +15,14 @@ import ./unpacker { side_by_side }
 // other.
 const sections_in_batch = 8 * side_by_side
 
+// A section's tape, and where its group's part of the reader's steps begins.
+type Recorded { tape: Tape, steps_start: Size }
+
 pub type Reader {
   stream: [u8],
   pub readonly offset: Size,  // Where the next stroke starts.
   skimmer: Skimmer,
-
-  // There's a tape for each section in the batch, with where its group's part of `steps` begins.
-  tapes: Deque<(Tape, Int)> = Deque(),
+  tapes: Deque<Recorded> = Deque(),
   steps: List<Squeezed> = [],
 }
 
@@ -37,15 +38,13 @@ pub Reader is Iterator {
     loop {
       if @tapes.is_empty() { @read_ahead() }
       edit playing = @tapes.first() else break
-      steps = @steps[playing.1..]
-      edit tape = playing.0
-      if tape.pop(steps) is some((stroke, end)) {
+      if playing.tape.pop(@steps[playing.steps_start..]) is some((stroke, end)) {
         @offset = end
         return stroke
       }
 
       // A tape stops short at a stroke that couldn't be unpacked.
-      if @offset < tape.span.end { fail :damaged(@offset) }
+      if @offset < playing.tape.span.end { fail :damaged(@offset) }
       @tapes.pop_front()
     }
 
@@ -72,7 +71,7 @@ fn Reader.read_ahead(edit self) {
     (at, edit steps) => record(stream, groups[at], edit steps),
   )
   for at, tapes in take recorded {
-    for tape in take tapes { @tapes.push_back((tape, bounds[at])) }
+    for tape in take tapes { @tapes.push_back(Recorded { tape, steps_start: bounds[at] }) }
   }
 }
 

@@ -144,8 +144,7 @@ fn Section.take_loan(edit self, loan: Loan, size: Size) -> (Forecast, Guide) {
   (@forecast_from(source), Guide.new(source, size, loan.is_smoothed))
 }
 
-// A stroke is expected to start where the one that it's like did. It's
-// expected to start when the latest stroke ended.
+// A stroke is expected to start where the one that it's like did, and when the latest stroke ended.
 fn Section.forecast_from(self, source: [Point]) -> Forecast {
   require not source.is_empty()
 

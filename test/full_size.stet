@@ -66,6 +66,16 @@ fn check_an_hour_long_stroke() {
   history.add(artist.curve())
   ensure(history.get(0) == scribble, "a long stroke comes back")
   ensure_unchanged(history.bytes, 0xf50a2ea2)
+
+  history.undo()
+  ensure(history.undo() == scribble, "a long stroke can be undone")
+
+  // The same goes for one that comes after other strokes.
+  strokes = artist.hatching(3)
+  for stroke in [strokes[0], strokes[1], scribble] { history.add(stroke) }
+  history.undo()
+  history.add(strokes[2])
+  ensure(decode(history.bytes) == strokes, "an undone long stroke leaves no trace")
 }
 
 fn check_noise_of_every_width() {
