@@ -5,6 +5,8 @@
   any 32-bit integers, and times as any 64-bit integers, all in the caller's units.
 - Should a stream have a checksum? SPEC.md doesn't ask for one, and four bytes a stroke would add
   about 6% to hatching, so there's none. Damage can therefore give wrong samples.
+- May a later version write different bytes? The tuning took "keep every answer" to cover the stream
+  and each stroke's cost, so they're unchanged. Most of the time that's left is set by the format.
 
 ## Rules that must always hold
 1. Every sample that I drew comes back exactly and in order, even repeated points and pauses.

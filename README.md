@@ -44,13 +44,14 @@ that offset are a whole stream, which you can open. There's no checksum: about 9
 is refused, but the rest gives wrong samples, and a Reader may return some before it fails. A byte
 can hold a thousand samples of a resting pen, so pass `max_samples` if you don't trust a stream.
 
-## Demo and benchmark
+## Demo and benchmarks
 The demo packs a sketch and replays it as a picture, with the strokes that borrowed in blue.
 
     stet build demo/main.stet -o tmp/demo && tmp/demo > tmp/sketch.svg
     stet build bench/main.stet -o tmp/bench && tmp/bench
+    stet build bench/day.stet -o tmp/day && tmp/day
 
-The benchmark draws 50,000 strokes, which is over four hours with the pen down. **Its artist and
+The first benchmark draws 50,000 strokes, which is over four hours with the pen down. **Its artist and
 tablets are simulated.** The coder was tuned on them, and hasn't been tried on real recordings.
 
 | Tablet | Bits a sample | Saved on strokes that borrow |
@@ -59,28 +60,47 @@ tablets are simulated.** The coder was tuned on them, and hasn't been tried on r
 | 40 units/mm, 133 Hz | 10.1 | 20% |
 | The first, with six times the noise and times in nanoseconds | 17.0 | 10% |
 
-On the first, second differences packed by `xz -9` take 15.6 bits. On one core of a Xeon server:
-- `add` takes 11 µs on average, and 1.3 ms for a stroke that lasts a minute. The slowest call took
-  9 ms, in a stream of 8 MB, whose buffer has to move now and then as it grows.
-- `undo` and `get` take about 2.5 ms, and the slowest undo took 6 ms.
-- Reading or opening a stream takes 0.18 s for each million samples.
+On the first, second differences packed by `xz -9` take 15.6 bits.
+
+The second benchmark times whole days on that tablet, with one to five undos after about every
+fiftieth stroke. These times are from a shared Xeon server, whose speed drifts by a fifth or more.
+
+| For four million samples | Four cores | One core |
+|-|-:|-:|
+| Drawing, with the undos | 0.55 s | 0.55 s |
+| Opening | 0.16 s | 0.54 s |
+| Replaying | 0.25 s | 0.58 s |
+
+- `add` takes 9 µs on average. The slowest call took 2.5 ms, in a stream of 6 MB.
+- Undoing any of the last eight strokes that you've drawn decodes nothing. Further back, or in a
+  stream that's just been opened, about one undo in sixteen takes 2.6 ms, as each `get` does.
+- A Reader unpacks up to a million samples ahead, which take 8 bytes each, or 32 in a stroke with
+  large jumps or ragged times. So about one `next` in 10,000 takes 40 ms, or 120 ms on one core.
+- The benchmark peaks at 26 MB, with a stream of 6.4 MB.
 
 ## What's proved
 These hold for every call that returns.
-- A stroke borrows only if that adds fewer bytes to the stream than packing it alone would.
+- A stroke borrows only if that adds fewer bytes to the stream than its size alone, as `add` reports
+  it. That this size is right is only tested.
 - Adding a stroke changes none of the bytes before it.
 - Undo leaves exactly the bytes that were there before the stroke was added.
 
 ## What's only tested
 - That every sample comes back exactly. It's tried on generated strokes, the ends of every range, a
-  day's drawing and an hour-long stroke. A plain decoder, in tests/plain.tests, pins the format.
+  day's drawing and an hour-long stroke. A plain encoder and decoder, in tests/plain.tests, pin the
+  bytes and the costs.
 - That strokes drawn after an undo or `open` are packed just as they would have been without it, and
   that undo finds the strokes of an opened stream.
 - That a stroke's size alone is what it would be if no stroke ever borrowed.
+- That unpacking ahead and on several cores reports damage at the same stroke as reading in order.
 - That hatching is recognized, and that packing is small and quick.
 - That no stroke or damaged stream causes a panic. Some indexes and sums are checked at run time.
 
 ## Where things are
-In codec/, stream.stet frames the strokes, and section.stet packs each one both ways and chooses.
-hatching.stet finds a similar stroke, and guide.stet fits its motion to the new one. model.stet codes
-a stroke's samples with predictor.stet, errors.stet and range_coder.stet.
+In codec/, record.stet and header.stet frame the strokes, and section.stet packs each one both ways
+and chooses. hatching.stet finds a similar stroke, and guide.stet fits its motion to the new one.
+model.stet codes a stroke's samples with block.stet, predictor.stet, errors.stet and
+range_coder.stet. trail.stet keeps what undo needs.
+
+To read, skimmer.stet finds the sections, and cursor.stet takes several at once through
+unpacker.stet. stream.stet does that for a History, and reader.stet and tape.stet for a Reader.
