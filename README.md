@@ -72,7 +72,7 @@ fiftieth stroke. These times are from a shared Xeon server, whose speed drifts b
 | Replaying | 0.25 s | 0.58 s |
 
 - `add` takes 9 µs on average. The slowest call took 2.5 ms, in a stream of 6 MB.
-- Undoing any of the last eight strokes that you've drawn decodes nothing. Further back, or in a
+- Undoing up to eight strokes that you've just drawn decodes nothing. Further back, or in a
   stream that's just been opened, about one undo in sixteen takes 2.6 ms, as each `get` does.
 - A Reader unpacks up to a million samples ahead, which take 8 bytes each, or 32 in a stroke with
   large jumps or ragged times. So about one `next` in 10,000 takes 40 ms, or 120 ms on one core.
