@@ -81,25 +81,29 @@ fn check_an_hour_long_stroke() {
 fn check_noise_of_every_width() {
   var rng = random.new(4), history = History.new(), strokes = List<List<Sample>>()
   for _ in 0..3000 {
-    shifts = List.filled_by(6, _ => rng.below(64))
-    stroke = List.filled_by(rng.below(200), _ => {
-      fields = shifts.map(shift => Int.wrap(rng.next()) >> shift)
-      Sample {
-        x: i32.wrap(fields[0]),
-        y: i32.wrap(fields[1]),
-        pressure: i32.wrap(fields[2]),
-        tilt_x: i32.wrap(fields[3]),
-        tilt_y: i32.wrap(fields[4]),
-        time: fields[5],
-      }
-    })
-
+    stroke = noise(edit rng)
     strokes.grow_by(rng.between(1, 3), stroke)
   }
 
   for stroke in strokes { history.add(stroke) }
   ensure(decode(history.bytes) == strokes, "noise comes back")
   ensure_unchanged(history.bytes, 0x1bc930cb)
+}
+
+// A stroke in which each channel is random, with its own width.
+pub fn noise(edit rng: random.Rng) -> List<Sample> {
+  shifts = List.filled_by(6, _ => rng.below(64))
+  List.filled_by(rng.below(200), _ => {
+    fields = shifts.map(shift => Int.wrap(rng.next()) >> shift)
+    Sample {
+      x: i32.wrap(fields[0]),
+      y: i32.wrap(fields[1]),
+      pressure: i32.wrap(fields[2]),
+      tilt_x: i32.wrap(fields[3]),
+      tilt_y: i32.wrap(fields[4]),
+      time: fields[5],
+    }
+  })
 }
 
 // The checksums are of what the package wrote before it was tuned.
