@@ -42,7 +42,30 @@ pub fn History.open(bytes: [u8], max_samples: Size = system.default_decode_limit
   claim if succeeds { result.bytes == bytes }
 
   stream.Contents { starts, section_starts, section } = stream.scan(bytes, max_samples)
-  History { bytes, starts, section_starts, trail: Trail.new(section) }
+  History {
+    bytes: with_room(bytes, 1),
+    starts: with_room(starts, 8),
+    section_starts,
+    trail: Trail.new(section),
+  }
+}
+
+// A list that outgrows its memory may be copied, which would stall a lift once the drawing is
+// large. So at a megabyte it's given a block so big that the allocator moves it without copying.
+// That's only address space until it's used. This returns how many more items to make room for.
+fn spare_room(count: Size, item_size: u8) -> Size {
+  require item_size > 0
+
+  if count < (1 << 20) / Int(item_size) { 0 } else { max((128 << 20) / Int(item_size) - count, 0) }
+}
+
+fn with_room<T: Plain + Copy>(items: [T], item_size: u8) -> List<T> {
+  require item_size > 0
+
+  var list = List<T>()
+  list.reserve(items.size + spare_room(items.size, item_size))
+  list.extend(items)
+  list
 }
 
 pub fn History.stroke_count(self) -> Size { @starts.size }
@@ -59,6 +82,9 @@ pub fn History.add(edit self, stroke: [Sample]) -> ignorable Cost {
   claim @bytes.starts_with(old @bytes)
   claim @starts.size == old @starts.size + 1 and @starts[..old @starts.size] == old @starts
   claim @starts[old @starts.size] == old @bytes.size
+
+  @bytes.reserve(spare_room(@bytes.size, 1))
+  @starts.reserve(spare_room(@starts.size, 8))
 
   latest = @starts.size - 1
   if @trail.starts_section() { @section_starts.push(@bytes.size) }

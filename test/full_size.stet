@@ -44,19 +44,6 @@ fn check_a_day_of_drawing() {
 
   for stroke in last { reopened.add(stroke) }
   ensure(reopened.bytes == tidy.bytes, "redoing gives the same stream")
-  check_lifts_are_quick(edit reopened, last)
-}
-
-// This takes the median, since a busy machine can stall any one call.
-fn check_lifts_are_quick(edit history: History, strokes: [List<Sample>]) {
-  var lifts = List<Duration>()
-  for stroke in strokes {
-    start = Clock.monotonic()
-    history.add(stroke)
-    lifts.push(Clock.monotonic() - start)
-  }
-
-  ensure(lifts.sorted()[lifts.size / 2] < 4ms, "a stroke is packed before the pen's next report")
 }
 
 fn check_an_hour_long_stroke() {

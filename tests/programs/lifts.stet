@@ -1,0 +1,70 @@
+// Prints each lift of the pen that made the artist wait. test/lifts.sh builds and runs this.
+
+import penstroke { History, Sample }
+import ../../demo/artist { Artist }
+
+// A tablet reports about this often.
+const max_wait = 4ms
+
+fn main() {
+  report("in a large drawing", lifts_while_growing())
+  report("after opening", lifts_after_opening())
+  report("after undos", lifts_after_undos())
+}
+
+fn report(occasion: Str, lifts: [Duration]) {
+  for at, time in lifts {
+    if time >= max_wait { Console.print("lift {at} {occasion}") }
+  }
+
+  Log.line("the slowest of {lifts.size} lifts {occasion} took {lifts.max() else 0s}")
+}
+
+// Undo puts off relearning until the next lift, so this times that one after runs of every length.
+fn lifts_after_undos() -> List<Duration> {
+  var artist = Artist.new(1), history = History.new(), lifts = List<Duration>()
+  for depth in 1..=40 {
+    for stroke in artist.drawing(2 * depth) { lifts.push(lift(edit history, stroke)) }
+    if depth % 3 == 0 { history = History.open(history.bytes) }
+    for _ in 0..depth { history.undo() }
+    lifts.push(lift(edit history, artist.curve()))
+  }
+
+  // A stroke that nearly fills a section is the most that there could be to relearn.
+  scribble = artist.drawing(500).join([]).first_items(30_000)
+  for depth in 1..=3 {
+    history = History.new()
+    for stroke in [artist.curve(), copy scribble] + artist.hatching(2) { history.add(stroke) }
+    for _ in 0..depth { history.undo() }
+    lifts.push(lift(edit history, artist.curve()))
+  }
+
+  lifts
+}
+
+// Twelve days of drawing.
+fn lifts_while_growing() -> List<Duration> {
+  var artist = Artist.new(1), history = History.new(), lifts = List<Duration>()
+  strokes = artist.drawing(5000)
+  lifts.reserve(600_000)
+  for at in 0..600_000 { lifts.push(lift(edit history, strokes[at % strokes.size])) }
+  lifts
+}
+
+fn lifts_after_opening() -> List<Duration> {
+  var artist = Artist.new(1), history = History.new(), lifts = List<Duration>()
+  strokes = artist.drawing(5000)
+  for _ in 0..3 {
+    for at in 0..45_000 { history.add(strokes[at % strokes.size]) }
+    var opened = History.open(history.bytes)
+    for stroke in strokes { lifts.push(lift(edit opened, stroke)) }
+  }
+
+  lifts
+}
+
+fn lift(edit history: History, stroke: [Sample]) -> Duration {
+  start = Clock.monotonic()
+  history.add(stroke)
+  Clock.monotonic() - start
+}
