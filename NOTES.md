@@ -4,7 +4,8 @@
 - SPEC.md gives no sizes for a sample's numbers. Positions, pressures and the two tilts are taken as
   any 32-bit integers, and times as any 64-bit integers, all in the caller's units.
 - Should a stream have a checksum? SPEC.md doesn't ask for one, and four bytes a stroke would add
-  about 6% to hatching, so there's none. Damage can therefore give wrong samples.
+  about 6% to hatching, so there's none. Damage can therefore give wrong samples, as about one
+  flipped bit in five does in a drawing's last stroke.
 - May a later version write different bytes? The tuning took "keep every answer" to cover the stream
   and each stroke's cost, so they're unchanged. Most of the time that's left is set by the format.
 

@@ -40,9 +40,14 @@ A time can be any Int, and the other fields any i32. Pass the tablet's own units
 have been scaled up take more bits.
 
 **Damaged streams.** Reading fails with a `ReadError`. After `:truncated(offset)`, the bytes before
-that offset are a whole stream, which you can open. There's no checksum: about 99% of random damage
-is refused, but the rest gives wrong samples, and a Reader may return some before it fails. A byte
-can hold a thousand samples of a resting pen, so pass `max_samples` if you don't trust a stream.
+that offset are a whole stream, which you can open. A byte can hold a thousand samples of a resting
+pen, so pass `max_samples` if you don't trust a stream.
+
+**There's no checksum,** so damage can give wrong samples, and a Reader may return some before it
+fails. Damage is mostly noticed because it throws later strokes off. In drawings of five hatched
+lines, a flipped bit in the first four goes unnoticed about once in 400 times, but **in the last
+stroke it's about once in five.** The coder starts afresh about every 32,000 samples, and the stroke
+before each fresh start is as exposed as the last. If that matters, save a checksum beside the bytes.
 
 ## Demo and benchmarks
 The demo packs a sketch and replays it as a picture, with the strokes that borrowed in blue.
