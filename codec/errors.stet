@@ -27,6 +27,9 @@ pub type Level = Int where 0 <= it < 130
 
 // How often each symbol has come up lately. Symbol k owns starts[k]..starts[k + 1].
 type Distribution { starts: [i16; symbol_count] }
+  // Every symbol keeps a share, so any error can be written.
+  claim @starts[0] == 0 and every k in 1..symbol_count { @starts[k - 1] < @starts[k] }
+
 type DistributionIndex = Int where 0 <= it < distribution_count
 
 // How often a distribution has been used, until it's trusted.
