@@ -4,8 +4,14 @@
 // number's low bits are noise, and those are written raw. It also picks the distribution that codes
 // the rest.
 
+must only panic explicitly
+
+part proofs/errors
+
 import leb128
-import ./range_coder { BitCount, Decoder, Encoder, Interval, Invalid, Words, certain, chunk_bits }
+import ./range_coder {
+  BitCount, Decoder, Encoder, Interval, Invalid, Place, Words, certain, chunk_bits, low_bits,
+}
 import ./sample { Lanes, Step, channel_count, lane_count }
 
 const symbol_count = 16
@@ -21,6 +27,8 @@ pub const max_expected: F32 = 1e18
 // octave.
 const first_noisy_level = 12
 const distribution_count = first_noisy_level + 4
+
+pub spec fn is_expected(size: F32) -> Bool { min_expected <= size <= max_expected }
 
 type Symbol = Int where 0 <= it < symbol_count
 pub type Level = Int where 0 <= it < 130
@@ -46,12 +54,59 @@ const untrained = untrained_distributions()
 
 pub fn ErrorCoder.new() -> ErrorCoder { ErrorCoder { distributions: untrained } }
 
+// The place that follows this one, once an error is written.
+pub spec fn ErrorCoder.written(self, place: Place, error: Int, level: Level) -> Place {
+  opaque
+
+  claim result.lies_in(place)
+
+  after_symbol = @distributions[distribution_index(level)].written(place, symbol_of(error, level))
+  with_excess(after_symbol, leb128.zigzag(error) >> raw_bits(level))
+    .with_bits(leb128.zigzag(error), raw_bits(level))
+}
+
+spec fn with_excess(place: Place, high: u64) -> Place {
+  opaque
+
+  claim result.lies_in(place)
+
+  if high < escape { place } else { with_number(place, u64(high - escape)) }
+}
+
+pub spec fn ErrorCoder.taught(self, error: Int, level: Level) -> ErrorCoder {
+  opaque
+
+  @taught_symbol(distribution_index(level), symbol_of(error, level))
+}
+
+spec fn ErrorCoder.taught_symbol(self, index: DistributionIndex, symbol: Symbol) -> ErrorCoder {
+  opaque
+
+  var coder = self
+  coder.learn_symbol(index, symbol)
+  coder
+}
+
+spec fn symbol_of(error: Int, level: Level) -> Symbol {
+  Int(min(leb128.zigzag(error) >> raw_bits(level), escape))
+}
+
+spec fn Distribution.written(self, place: Place, symbol: Symbol) -> Place {
+  place.with_share(@starts[symbol], @end(symbol))
+}
+
 pub inline fn ErrorCoder.put(edit self, edit encoder: Encoder, error: Int, expected: F32) {
+  proved require is_expected(expected)
+  claim encoder.place() == (old self).written((old encoder).place(), error, level_of(expected))
+  claim self == (old self).taught(error, level_of(expected))
+
   @write(edit encoder, error, level_of(expected))
   @learn(error, level_of(expected))
 }
 
 pub inline fn ErrorCoder.learn(edit self, error: Int, level: Level) {
+  claim self == (old self).taught(error, level)
+
   @learn_symbol(
     distribution_index(level),
     Int(min(leb128.zigzag(error) >> raw_bits(level), escape)),
@@ -59,6 +114,8 @@ pub inline fn ErrorCoder.learn(edit self, error: Int, level: Level) {
 }
 
 pub inline fn ErrorCoder.write(self, edit encoder: Encoder, error: Int, level: Level) {
+  claim encoder.place() == @written((old encoder).place(), error, level)
+
   code = leb128.zigzag(error)
   high = code >> raw_bits(level)
   symbol = Int(min(high, escape))
@@ -70,17 +127,52 @@ pub inline fn ErrorCoder.write(self, edit encoder: Encoder, error: Int, level: L
 }
 
 pub inline fn ErrorCoder.read(self, edit decoder: Decoder, level: Level) -> Int fails Invalid {
-  index = distribution_index(level)
-  symbol = @distributions[index].symbol_at(decoder.peek())
-  decoder.accept(@distributions[index].starts[symbol], @distributions[index].end(symbol))
-
-  var high = u64(symbol)
-  if symbol == escape {
-    high = high.checked_add(get_number(edit decoder)) else fail Invalid {}
-    if high.leading_zeros() < raw_bits(level) { fail Invalid {} }
+  claim decoder.input == old decoder.input
+  claim if succeeds { decoder.has_begun() }
+  claim every error: Int {
+    after = @written((old decoder).place(), error, level)
+    if after.holds(decoder.input) { succeeds and result == error and decoder.place() == after }
   }
 
-  leb128.from_zigzag((high << raw_bits(level)) | decoder.get_bits(raw_bits(level)))
+  prove every error: Int { splits_and_joins(error, raw_bits(level)) } by {
+    code_splits(error, raw_bits(level))
+  }
+
+  spec before = decoder.place()
+  index = distribution_index(level)
+  symbol = @distributions[index].symbol_at(decoder.peek())
+  prove every error: Int {
+    if @written(before, error, level).holds(decoder.input) { symbol == symbol_of(error, level) }
+  } by {
+    spec written = symbol_of(error, level)
+    prove @distributions[index].written(before, written).holds(decoder.input)
+    prove decoder.is_in(@distributions[index].starts[written], @distributions[index].end(written))
+  }
+
+  decoder.accept(@distributions[index].starts[symbol], @distributions[index].end(symbol))
+  high = get_high(edit decoder, symbol, raw_bits(level))
+  noise = decoder.get_bits(raw_bits(level))
+  leb128.from_zigzag((high <<% raw_bits(level)) | noise)
+}
+
+// Returns the part of an error's code that's above this many raw bits, given its symbol.
+inline fn get_high(edit decoder: Decoder, symbol: Symbol, width: BitCount) -> u64 fails Invalid {
+  proved require decoder.has_begun()
+  claim decoder.input == old decoder.input
+  claim if succeeds { decoder.has_begun() }
+  claim every high: u64 {
+    after = with_excess((old decoder).place(), high)
+    if symbol == min(high, escape)
+        and high.leading_zeros() >= width
+        and after.holds(decoder.input) {
+      succeeds and result == high and decoder.place() == after
+    }
+  }
+
+  if symbol < escape { return u64(symbol) }
+  high = get_number(edit decoder).checked_add(escape) else fail Invalid {}
+  if high.leading_zeros() < width { fail Invalid {} }
+  high
 }
 
 pub const block_size = 64
@@ -101,6 +193,23 @@ pub type SmallErrors {
   noise: [u16; lanes_in_block] = [0; lanes_in_block],
   large_lanes: [u8; block_size] = [0; block_size],
 }
+  claim every at in 0..lanes_in_block { @noise[at] < 1 << @widths[at] }
+
+// Whether a lane has this error's parts, and the error is small.
+pub spec fn SmallErrors.describes(self, at: Int, error: Int, level: Level) -> Bool {
+  0 <= at < lanes_in_block
+    and @indexes[at] == distribution_index(level)
+    and @widths[at] == raw_bits(level)
+    and raw_bits(level) < chunk_bits
+    and @symbols[at] == leb128.zigzag(error) >> raw_bits(level)
+    and @noise[at] == low_bits(leb128.zigzag(error), raw_bits(level))
+}
+
+pub spec fn SmallErrors.lane(self, at: Int) -> (u8, u8, u8, u16) {
+  require 0 <= at < lanes_in_block
+
+  (@indexes[at], @symbols[at], @widths[at], @noise[at])
+}
 
 pub fn SmallErrors.new() -> SmallErrors { SmallErrors {} }
 
@@ -113,6 +222,16 @@ pub inline fn SmallErrors.set_pair(
   expected: [F32; lanes_in_pair],
 ) {
   require pair < block_size / 2
+  proved require every size in expected { is_expected(size) }
+  claim every k in 0..lanes_in_pair {
+    if @has(2 * pair + k / lane_count) {
+      @describes(pair * lanes_in_pair + k, errors[k], level_of(expected[k]))
+    }
+  }
+
+  // The steps before these are left alone.
+  claim every step in 0..2 * pair { @has(step) == (old self).has(step) }
+  claim every at in 0..pair * lanes_in_pair { @lane(at) == (old self).lane(at) }
 
   var levels = no_bits, widths = no_bits, codes = no_bits, highs = no_bits, large = u16(0)
   for k in 0..lanes_in_pair {
@@ -135,6 +254,32 @@ pub inline fn SmallErrors.set_pair(
   }
 
   @large_lanes.store_le16(2 * pair, large)
+  prove every k in 0..lanes_in_pair {
+    if @has(2 * pair + k / lane_count) { highs[k] < escape and widths[k] < chunk_bits }
+  } by {
+    cases k
+  }
+
+  prove every k in 0..lanes_in_pair {
+    codes[k] == leb128.zigzag(errors[k]) and levels[k] == level_of(expected[k])
+  } by {
+    narrow_zigzag(errors[k])
+  }
+
+  prove every k in 0..lanes_in_pair {
+    @indexes[start + k] == small_index(levels[k])
+      and @widths[start + k] == widths[k]
+      and @symbols[start + k] == min(highs[k], escape - 1)
+      and @noise[start + k] == u16.wrap(codes[k] & ((1 << widths[k]) - 1))
+  }
+
+  prove every k in 0..lanes_in_pair {
+    if highs[k] < escape and widths[k] < chunk_bits {
+      @describes(start + k, errors[k], level_of(expected[k]))
+    }
+  } by {
+    narrow_split(codes[k], widths[k])
+  }
 }
 
 // Does what `put` does. It's quicker not to test for raw bits in a channel that often has them.
@@ -146,6 +291,16 @@ pub inline fn ErrorCoder.put_small(
   at: Int,
   is_noisy: Bool,
 ) {
+  proved require 0 <= at < lanes_in_block
+  claim every error: Int {
+    every level: Level {
+      if errors.describes(at, error, level) {
+        interval.place(words) == (old self).written((old interval).place(old words), error, level)
+          and self == (old self).taught(error, level)
+      }
+    }
+  }
+
   (index, symbol) = (Int(errors.indexes[at]), Int(errors.symbols[at]))
   (start, end) = (@distributions[index].starts[symbol], @distributions[index].starts[symbol + 1])
   interval.put(edit words, start, end)
@@ -156,6 +311,13 @@ pub inline fn ErrorCoder.put_small(
 }
 
 pub inline fn ErrorCoder.learn_small(edit self, errors: SmallErrors, at: Int) {
+  proved require 0 <= at < lanes_in_block
+  claim every error: Int {
+    every level: Level {
+      if errors.describes(at, error, level) { self == (old self).taught(error, level) }
+    }
+  }
+
   @learn_symbol(errors.indexes[at], errors.symbols[at])
 }
 
@@ -172,10 +334,63 @@ pub type IncomingErrors {
   large: Step = [0; channel_count],
   pub readonly has_large: Bool = false,
 }
+  claim every level in @levels { level < 130 }
+  claim @has_large or @large == [0; channel_count]
+
+// Whether a channel's error is next to be read at this level.
+pub spec fn IncomingErrors.expects(self, channel: Int, level: Level) -> Bool {
+  0 <= channel < channel_count
+    and @levels[channel] == level
+    and @large[channel] == 0
+    and @indexes[channel] == distribution_index(level)
+    and @widths[channel] == min(raw_bits(level), chunk_bits)
+}
+
+// Whether a channel has its symbol, and has room for its raw bits.
+pub spec fn IncomingErrors.has_symbol(self, channel: Int) -> Bool {
+  0 <= channel < channel_count and @codes[channel] < escape
+}
+
+// Whether it has all of this error but the raw bits.
+pub spec fn IncomingErrors.awaits(self, channel: Int, error: Int) -> Bool {
+  @has_symbol(channel)
+    and if @large[channel] == 0 {
+      @codes[channel] == leb128.zigzag(error) >> @widths[channel]
+    } else {
+      @large[channel] == error and @codes[channel] == 0 and @widths[channel] == 0
+    }
+}
+
+pub spec fn IncomingErrors.with_noise(self, place: Place, channel: Int, error: Int) -> Place {
+  require 0 <= channel < channel_count
+
+  place.with_bits(leb128.zigzag(error), @widths[channel])
+}
+
+// The error that has been read in a channel.
+pub spec fn IncomingErrors.error(self, channel: Int) -> Int {
+  require 0 <= channel < channel_count
+
+  @large[channel] | leb128.from_zigzag(@codes[channel])
+}
+
+// Whether only this channel differs from how it was.
+pub spec fn IncomingErrors.keeps_others(self, before: IncomingErrors, channel: Int) -> Bool {
+  @levels == before.levels and @indexes == before.indexes and every k in 0..channel_count {
+    k == channel
+      or @widths[k] == before.widths[k]
+        and @codes[k] == before.codes[k]
+        and @large[k] == before.large[k]
+  }
+}
 
 pub fn IncomingErrors.new() -> IncomingErrors { IncomingErrors {} }
 
 pub inline fn IncomingErrors.expect_sizes(edit self, expected: Lanes) {
+  proved require every size in expected { is_expected(size) }
+  claim @has_large == old @has_large
+  claim every k in 0..channel_count { @has_large or @expects(k, level_of(expected[k])) }
+
   var levels = [u32(0); lane_count]
   for k in 0..lane_count { levels[k] = small_level(expected[k]) }
   var indexes: [IndexLane; lane_count] = [0; lane_count]
@@ -186,12 +401,16 @@ pub inline fn IncomingErrors.expect_sizes(edit self, expected: Lanes) {
 }
 
 pub inline fn IncomingErrors.small_parts(self) -> [i32; lane_count] {
+  claim every k in 0..channel_count { @has_large or result[k] == @error(k) }
+
   var errors = [i32(0); lane_count]
   for k in 0..lane_count { errors[k] = i32(@codes[k] >> 1) ^ -i32(@codes[k] & 1) }
   errors
 }
 
 pub fn IncomingErrors.take_all(edit self) -> Step {
+  claim not @has_large and every k in 0..channel_count { result[k] == (old self).error(k) }
+
   var errors = replace(edit @large, [0; channel_count])
   for channel in 0..channel_count { errors[channel] |= leb128.from_zigzag(@codes[channel]) }
   @has_large = false
@@ -205,6 +424,21 @@ pub inline fn ErrorCoder.get_symbol(
   edit decoder: Decoder,
   channel: Int,
 ) fails Invalid {
+  proved require 0 <= channel < channel_count
+  claim decoder.input == old decoder.input and errors.keeps_others(old errors, channel)
+  claim if succeeds { decoder.has_begun() and errors.has_symbol(channel) }
+  claim every error: Int {
+    every level: Level {
+      after = (old self).written((old decoder).place(), error, level)
+      if (old errors).expects(channel, level) and after.holds(decoder.input) {
+        succeeds
+          and errors.awaits(channel, error)
+          and self == (old self).taught(error, level)
+          and errors.with_noise(decoder.place(), channel, error) == after
+      }
+    }
+  }
+
   (index, width) = (Int(errors.indexes[channel]), Int(errors.widths[channel]))
   symbol = @distributions[index].guess(decoder)
   (start, end) = (@distributions[index].starts[symbol], @distributions[index].starts[symbol + 1])
@@ -220,11 +454,41 @@ pub inline fn ErrorCoder.get_symbol(
 // Reads the raw bits that follow a symbol.
 pub inline fn IncomingErrors.get_noise(edit self, edit decoder: Decoder, channel: Int)
     fails Invalid {
+  proved require @has_symbol(channel), decoder.has_begun()
+  claim decoder.input == old decoder.input and @keeps_others(old self, channel)
+  claim if succeeds { decoder.has_begun() }
+  claim every error: Int {
+    after = (old self).with_noise((old decoder).place(), channel, error)
+    if (old self).awaits(channel, error) and after.holds(decoder.input) {
+      succeeds and @error(channel) == error and decoder.place() == after
+    }
+  }
+
   width = Int(@widths[channel])
-  @codes[channel] = (@codes[channel] << width) | u32(decoder.get_chunk(width))
+  spec high = @codes[channel]
+  noise = decoder.get_chunk(width)
+  @codes[channel] = (@codes[channel] << width) | u32(noise)
+  prove every error: Int {
+    code = leb128.zigzag(error)
+    if high == code >> width and noise == low_bits(code, width) {
+      leb128.from_zigzag(@codes[channel]) == error
+    }
+  } by {
+    narrow_join(error, high, width)
+  }
+
+  prove if @large[channel] == 0 { @error(channel) == leb128.from_zigzag(@codes[channel]) }
+  prove if high == 0 and width == 0 { @codes[channel] == 0 and @error(channel) == @large[channel] }
 }
 
-pub inline fn IncomingErrors.has_noise(self, channel: Int) -> Bool { @widths[channel] != 0 }
+pub inline fn IncomingErrors.has_noise(self, channel: Int) -> Bool {
+  proved require 0 <= channel < channel_count
+  claim every error: Int {
+    if @awaits(channel, error) and not result { @error(channel) == error }
+  }
+
+  @widths[channel] != 0
+}
 
 simd fn ErrorCoder.get_large(
   edit self,
@@ -232,6 +496,24 @@ simd fn ErrorCoder.get_large(
   edit decoder: Decoder,
   channel: Int,
 ) fails Invalid {
+  require 0 <= channel < channel_count
+  spec level = Int(old errors.levels[channel])
+
+  claim decoder.input == old decoder.input and errors.keeps_others(old errors, channel)
+  claim if succeeds {
+    decoder.has_begun() and errors.codes[channel] == 0 and errors.widths[channel] == 0
+  }
+
+  claim every error: Int {
+    after = (old self).written((old decoder).place(), error, level)
+    if after.holds(decoder.input) {
+      succeeds
+        and errors.large[channel] == error
+        and self == (old self).taught(error, level)
+        and decoder.place() == after
+    }
+  }
+
   error = @read(edit decoder, errors.levels[channel])
   @learn(error, errors.levels[channel])
   (errors.codes[channel], errors.widths[channel]) = (0, 0)
@@ -240,26 +522,74 @@ simd fn ErrorCoder.get_large(
 
 // These three are `level_of`, `raw_bits` and `distribution_index` for a vector's lanes.
 inline fn small_level(expected: F32) -> u32 {
+  proved require is_expected(expected)
+  claim result == level_of(expected)
+
   (expected.bits() >> 22) - (min_expected.bits() >> 22)
 }
 
 inline fn small_width(level: u32) -> u32 {
+  claim if level < 130 { result == min(raw_bits(Int(level)), chunk_bits) }
+
   min((max(level, first_noisy_level - 2) - (first_noisy_level - 2)) >> 1, chunk_bits)
 }
 
-inline fn small_index(level: u32) -> u32 { min(level, distribution_count - 2 + (level & 1)) }
+inline fn small_index(level: u32) -> u32 {
+  claim if level < 130 { result == distribution_index(Int(level)) }
+
+  min(level, distribution_count - 2 + (level & 1))
+}
+
+spec fn with_unary(place: Place, count: Int) -> Place {
+  claim result.lies_in(place)
+
+  if count <= 0 { place.with_bits(0, 1) } else { with_unary(place.with_bits(1, 1), count - 1) }
+}
+
+spec fn with_number(place: Place, number: u64) -> Place {
+  opaque
+
+  claim result.lies_in(place)
+
+  with_unary(place, number.bit_width()).with_bits(number, max(number.bit_width() - 1, 0))
+}
 
 // Writes a number of unknown size, as its width in unary and then the bits below its top one.
 pub fn put_number(edit encoder: Encoder, number: u64) {
+  claim encoder.place() == with_number((old encoder).place(), number)
+
   width = number.bit_width()
-  for _ in 0..width { encoder.put_bits(1, 1) }
+  for done in 0..width {
+    invariant with_unary(encoder.place(), width - done) == with_unary((old encoder).place(), width)
+
+    encoder.put_bits(1, 1)
+  }
+
   encoder.put_bits(0, 1)
   if width > 0 { encoder.put_bits(number, width - 1) }
 }
 
 pub fn get_number(edit decoder: Decoder) -> u64 fails Invalid {
+  claim decoder.input == old decoder.input
+  claim if succeeds { decoder.has_begun() }
+  claim every number: u64 {
+    after = with_number((old decoder).place(), number)
+    if after.holds(decoder.input) { succeeds and result == number and decoder.place() == after }
+  }
+
+  prove every number: u64 { has_top_bit(number) } by { top_bit_is_set(number) }
+
   if decoder.get_bits(1) == 0 { return 0 }
   for top in 0..64 {
+    invariant decoder.input == old decoder.input and decoder.has_begun()
+    invariant every number: u64 {
+      if with_number((old decoder).place(), number).holds(decoder.input) {
+        top < number.bit_width()
+          and with_unary(decoder.place(), number.bit_width() - top - 1)
+            == with_unary((old decoder).place(), number.bit_width())
+      }
+    }
+
     if decoder.get_bits(1) == 0 { return (u64(1) << top) | decoder.get_bits(top) }
   }
 
@@ -268,6 +598,8 @@ pub fn get_number(edit decoder: Decoder) -> u64 fails Invalid {
 
 // A float's exponent and the top bit of its fraction are its logarithm in half octaves.
 pub inline fn level_of(expected: F32) -> Level {
+  proved require is_expected(expected)
+
   Int(expected.bits() >> 22) - Int(min_expected.bits() >> 22)
 }
 
@@ -282,6 +614,8 @@ inline fn Distribution.end(self, symbol: Symbol) -> Int {
 
 // The symbol that most likely comes next, leaving out the escape. The caller has to check it.
 inline fn Distribution.guess(self, decoder: Decoder) -> Int {
+  claim 0 <= result < escape
+
   (range, half_offset) = decoder.glance()
   (scale, point) = (u16.wrap(range), i16.wrap(half_offset))
   var beyond = u32(0)
@@ -294,6 +628,9 @@ inline fn Distribution.guess(self, decoder: Decoder) -> Int {
 }
 
 inline fn Distribution.symbol_at(self, point: Int) -> Symbol {
+  proved require 0 <= point < certain
+  claim @starts[result] <= point < @end(result)
+
   narrow_point = i16(point)
   var reached = u32(0)
   for k in 0..symbol_count {
@@ -342,17 +679,29 @@ fn target_starts() -> [[i16; symbol_count]; symbol_count] {
   rows
 }
 
-// Each starts as the geometric distribution whose mean suits its level.
 fn untrained_distributions() -> [Distribution; distribution_count] {
-  var distributions = [Distribution { starts: [0; symbol_count] }; distribution_count]
-  for level in 0..distribution_count {
-    mean_in_64ths = ((5 + 2 * (level % 2)) << (level / 2)) >> raw_bits(level)
-    var left = certain - symbol_count
-    for k in 0..symbol_count {
-      distributions[level].starts[k] = i16(certain - symbol_count - left + k)
-      left = left * mean_in_64ths / (mean_in_64ths + 64)
+  var distributions = [untrained_distribution(0); distribution_count]
+  for level in 1..distribution_count { distributions[level] = untrained_distribution(level) }
+  distributions
+}
+
+// It's the geometric distribution whose mean suits its level.
+fn untrained_distribution(level: DistributionIndex) -> Distribution {
+  mean_in_64ths = ((5 + 2 * (level % 2)) << (level / 2)) >> raw_bits(level)
+  var starts = [i16(0); symbol_count], left = certain - symbol_count
+  for k in 0..symbol_count {
+    invariant 0 <= left <= certain - symbol_count and starts[0] == 0
+    invariant if k == 0 {
+      left == certain - symbol_count
+    } else {
+      starts[k - 1] < certain - symbol_count - left + k
     }
+
+    invariant every j in 1..k { starts[j - 1] < starts[j] }
+
+    starts[k] = i16(certain - symbol_count - left + k)
+    left = left * mean_in_64ths / (mean_in_64ths + 64)
   }
 
-  distributions
+  Distribution { starts }
 }

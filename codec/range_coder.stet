@@ -82,6 +82,7 @@ pub spec fn Place.with_bits(self, bits: u64, count: Int) -> Place {
   require 0 <= count <= 64
   claim result.lies_in(self)
   claim if count == 0 { result == self }
+  claim if count <= chunk_bits { result == @with_chunk(Int(low_bits(bits, count)), count) }
 
   @with_bits_from(bits, count, 0)
 }

@@ -1,0 +1,43 @@
+part of errors
+
+// An error's code can be put together again from its high part and its raw bits.
+spec fn splits_and_joins(error: Int, width: Int) -> Bool {
+  require 0 <= width < 64
+
+  code = leb128.zigzag(error)
+  leb128.from_zigzag(code) == error
+    and (code >> width).leading_zeros() >= width
+    and ((code >> width) <<% width) | low_bits(code, width) == code
+    and (code >> width) << width == (code >> width) <<% width
+}
+
+proof fn code_splits(error: Int, width: Int) {
+  require Int.min_value() <= error <= Int.max_value(), 0 <= width < 64
+  claim splits_and_joins(error, width) by { cases width }
+}
+
+spec fn has_top_bit(number: u64) -> Bool {
+  top = number.bit_width() - 1
+  if top < 0 { number == 0 } else { (u64(1) << top) | low_bits(number, top) == number }
+}
+
+proof fn top_bit_is_set(number: u64) { claim has_top_bit(number) by bits }
+
+proof fn narrow_zigzag(error: i32) {
+  claim u32.wrap((error <<% 1) ^ (error >> 31)) == leb128.zigzag(error) by bits
+}
+
+proof fn narrow_split(code: u32, width: u32) {
+  require width <= chunk_bits
+  claim u16.wrap(code & ((1 << width) - 1)) == low_bits(u64(code), width) by { cases width }
+  claim code >> width == u64(code) >> width
+}
+
+proof fn narrow_join(error: Int, high: u32, width: Int) {
+  require Int.min_value() <= error <= Int.max_value(), 0 <= width <= chunk_bits, high < escape
+  require high == leb128.zigzag(error) >> width
+  claim leb128.from_zigzag((high <<% width) | u32.wrap(low_bits(leb128.zigzag(error), width)))
+      == error by {
+    cases width
+  }
+}
