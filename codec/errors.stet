@@ -138,15 +138,14 @@ pub inline fn ErrorCoder.read(self, edit decoder: Decoder, level: Level) -> Int 
     code_splits(error, raw_bits(level))
   }
 
-  spec before = decoder.place()
   index = distribution_index(level)
   symbol = @distributions[index].symbol_at(decoder.peek())
   prove every error: Int {
-    if @written(before, error, level).holds(decoder.input) { symbol == symbol_of(error, level) }
+    if @written(decoder.place(), error, level).holds(decoder.input) {
+      symbol == symbol_of(error, level)
+    }
   } by {
-    spec written = symbol_of(error, level)
-    prove @distributions[index].written(before, written).holds(decoder.input)
-    prove decoder.is_in(@distributions[index].starts[written], @distributions[index].end(written))
+    only_written_symbol_is_next(self, decoder, error, level, symbol)
   }
 
   decoder.accept(@distributions[index].starts[symbol], @distributions[index].end(symbol))
@@ -213,7 +212,11 @@ pub spec fn SmallErrors.lane(self, at: Int) -> (u8, u8, u8, u16) {
 
 pub fn SmallErrors.new() -> SmallErrors { SmallErrors {} }
 
-pub inline fn SmallErrors.has(self, step: Int) -> Bool { @large_lanes[step] == 0 }
+pub inline fn SmallErrors.has(self, step: Int) -> Bool {
+  require 0 <= step < block_size
+
+  @large_lanes[step] == 0
+}
 
 pub inline fn SmallErrors.set_pair(
   edit self,
@@ -446,6 +449,20 @@ pub inline fn ErrorCoder.get_symbol(
     return @get_large(edit errors, edit decoder, channel)
   }
 
+  prove every error: Int {
+    every level: Level {
+      if errors.expects(channel, level)
+          and @written(decoder.place(), error, level).holds(decoder.input) {
+        symbol == leb128.zigzag(error) >> width
+          and symbol == symbol_of(error, level)
+          and @written(decoder.place(), error, level)
+            == decoder.place().with_share(start, end).with_bits(leb128.zigzag(error), width)
+      }
+    }
+  } by {
+    only_written_symbol_is_next(self, decoder, error, level, symbol)
+  }
+
   @learn_symbol(index, symbol)
   decoder.accept(start, end)
   errors.codes[channel] = u32(symbol)
@@ -647,10 +664,35 @@ inline fn ErrorCoder.learn_symbol(edit self, index: DistributionIndex, symbol: S
   @uses[index] = pace.next
   var starts = @distributions[index].starts
   for k in 0..symbol_count {
-    starts[k] +%= i16((i32(targets[symbol][k] -% starts[k]) * i32(pace.rate[k % 2])) >> 16)
+    starts[k] = toward(starts[k], targets[symbol][k], pace.rate[k % 2])
+  }
+
+  spec before = @distributions[index].starts
+  prove pace.rate[0] == pace.rate[1] and (pace.rate[0] is 512 | 1024 | 2048)
+  prove every k in 0..symbol_count {
+    before[k] >= 0
+      and targets[symbol][k] == if k <= symbol { k } else { certain - symbol_count + k }
+  }
+
+  prove every k in 0..symbol_count {
+    starts[k] == toward(before[k], targets[symbol][k], pace.rate[0])
+  }
+
+  prove every k in 1..symbol_count { starts[k - 1] < starts[k] } by {
+    toward_keeps_order(
+      before[k - 1],
+      before[k],
+      targets[symbol][k - 1],
+      targets[symbol][k],
+      pace.rate[0],
+    )
   }
 
   @distributions[index].starts = starts
+}
+
+inline fn toward(start: i16, target: i16, rate: i16) -> i16 {
+  start +% i16((i32(target -% start) * i32(rate)) >> 16)
 }
 
 // The rate is in 65,536ths.

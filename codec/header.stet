@@ -7,9 +7,11 @@
 // A header depends only on the headers before it in its section, and they say where that ends. So a
 // stream's sections can be found without unpacking any samples.
 
+must only panic explicitly
+
 import ./guide { can_guide }
 import ./hatching { Age, Loan, age_bits, remembered_strokes }
-import ./range_coder { Decoder, Encoder, Invalid }
+import ./range_coder { Decoder, Encoder, Invalid, Place }
 import ./series { Series }
 
 // A section ends once it takes this much work to decode.
@@ -30,11 +32,13 @@ pub type HeaderCoder {
   sizes_alone: Series = Series.new(),
   sizes_borrowing: Series? = none,  // This starts as a copy of `sizes_alone`.
   recent_sizes: [Size; remembered_strokes] = [0; remembered_strokes],
-  stroke_count: Size = 0,
+  pub readonly stroke_count: Size = 0,
   latest_size: Size = 0,  // Empty strokes don't count.
   strokes_since_loan: Int = 0,
   work: Int = 0,
 }
+  claim 0 <= @strokes_since_loan <= @stroke_count and 16 * @stroke_count <= @work < section_work
+  claim every at in @stroke_count..remembered_strokes { @recent_sizes[at] == 0 }
 
 pub fn HeaderCoder.new() -> HeaderCoder { HeaderCoder {} }
 
@@ -43,7 +47,35 @@ pub fn HeaderCoder.starts_section(self) -> Bool { @work == 0 }
 
 pub fn HeaderCoder.has_borrowed_lately(self) -> Bool { @sizes_borrowing is not none }
 
+// Whether a header's loan, if it has one, is from a stroke that can guide it.
+pub spec fn HeaderCoder.allows(self, header: Header) -> Bool {
+  loan = header.loan else return true
+  loan.age < @stroke_count and can_guide(@size_of(loan.age), header.size)
+}
+
+pub spec fn HeaderCoder.written(self, place: Place, header: Header) -> Place {
+  opaque
+
+  claim result.lies_in(place)
+
+  loan =
+    header.loan else return @sizes_alone.written(place.with_bits(0, 1), header.size - @latest_size)
+  after_age = place.with_bits(1, 1).with_bits(u64(loan.age), age_bits)
+  (@sizes_borrowing else @sizes_alone).written(
+    after_age.with_bits(u64(Int(loan.is_smoothed)), 1),
+    header.size - @size_of(loan.age),
+  )
+}
+
+pub spec fn HeaderCoder.taught(self, header: Header) -> HeaderCoder {
+  var coder = self
+  coder.learn(header)
+  coder
+}
+
 pub simd fn HeaderCoder.write(self, edit encoder: Encoder, header: Header) {
+  claim encoder.place() == @written((old encoder).place(), header)
+
   encoder.put_bits(u64(Int(header.loan is not none)), 1)
   loan = header.loan else return @sizes_alone.write(edit encoder, header.size - @latest_size)
   encoder.put_bits(u64(loan.age), age_bits)
@@ -53,6 +85,16 @@ pub simd fn HeaderCoder.write(self, edit encoder: Encoder, header: Header) {
 
 pub simd fn HeaderCoder.read(self, edit decoder: Decoder, max_size: Size) -> Header
     fails Invalid | TooLong {
+  claim if succeeds { @allows(result) and result.size <= max_size }
+  claim decoder.input == old decoder.input
+  claim if succeeds { decoder.has_begun() }
+  claim every header: Header {
+    after = @written((old decoder).place(), header)
+    if @allows(header) and header.size <= max_size and after.holds(decoder.input) {
+      succeeds and result == header and decoder.place() == after
+    }
+  }
+
   if decoder.get_bits(1) == 0 {
     return Header {
       size: checked_size(@latest_size +% @sizes_alone.read(edit decoder), max_size),
@@ -72,6 +114,17 @@ pub simd fn HeaderCoder.read(self, edit decoder: Decoder, max_size: Size) -> Hea
 }
 
 pub simd fn HeaderCoder.learn(edit self, header: Header) {
+  claim if header.size >= section_work { @starts_section() }
+  claim if @starts_section() {
+    self == HeaderCoder.new()
+  } else {
+    @stroke_count == old @stroke_count + 1
+      and @size_of(0) == header.size
+      and every age in 1..remembered_strokes { @size_of(age) == (old self).size_of(age - 1) }
+  }
+
+  claim if @has_borrowed_lately() { header.loan is not none or (old self).has_borrowed_lately() }
+
   @work += work_of(header.size)
   if @work >= section_work {
     self = HeaderCoder.new()
@@ -94,7 +147,7 @@ pub simd fn HeaderCoder.learn(edit self, header: Header) {
   @stroke_count += 1
 }
 
-fn HeaderCoder.size_of(self, age: Age) -> Size {
+pub fn HeaderCoder.size_of(self, age: Age) -> Size {
   @recent_sizes[(@stroke_count - 1 - age).floor_mod(remembered_strokes)]
 }
 

@@ -6,9 +6,11 @@
 // No record starts with 0, so the zeros that a crash can leave at a file's end aren't read as
 // strokes.
 
+must only panic explicitly
+
 import leb128
 import ./header { Header, HeaderCoder, TooLong }
-import ./range_coder { Decoder, Invalid }
+import ./range_coder { Decoder, Invalid, Place }
 
 pub const signature: [u8; 4] = ['P', 'E', 'N', 1]
 
@@ -31,12 +33,25 @@ pub fn record_size(payload_size: Size) -> Int {
   (payload_size + 1).bit_width().ceil_div(7) + payload_size
 }
 
+// Whether these bytes are one record, and no more.
+pub spec fn is_record(bytes: [u8]) -> Bool {
+  opaque
+
+  claim if result { bytes.size > 0 }
+
+  leb128.end(bytes, 0) > 0 and leb128.first(bytes) == payload_of(bytes).size + 1
+}
+
+pub spec fn payload_of(record: [u8]) -> [u8] { record[leb128.end(record, 0)..] }
+
 pub fn put_record(edit stream: List<u8>, payload: [u8]) {
   claim stream.starts_with(old stream)
   claim stream.size == old stream.size + record_size(payload.size)
+  claim is_record(stream[old stream.size..]) and payload_of(stream[old stream.size..]) == payload
 
   leb128.put(edit stream, u64(payload.size + 1))
   stream.extend(payload)
+  proof leb128.reads_back(stream[old stream.size..], u64(payload.size + 1))
 }
 
 // The decoder has read the header, and is ready for the samples.
@@ -44,7 +59,44 @@ pub data Record { header: Header, decoder: Decoder, end: Size }
 
 pub fn read_record(stream: [u8], start: Size, headers: HeaderCoder, max_samples: Size) -> Record
     fails ReadError {
-  claim if succeeds { start < result.end <= stream.size }
+  claim if succeeds {
+    start < result.end <= stream.size and is_record(stream[start..result.end])
+  }
+
+  claim if succeeds {
+    result.decoder.input == payload_of(stream[start..result.end])
+  }
+
+  claim if succeeds {
+    headers.allows(result.header)
+      and result.header.size <= max_samples
+      and result.decoder.has_begun()
+  }
+
+  // A whole record is never called truncated, and its header is the one that was written.
+  claim every end in start..stream.size + 1 {
+    if is_record(stream[start..end]) {
+      not fails :truncated(_) and every header: Header {
+        after = headers.written(Place {}, header)
+        is_valid = headers.allows(header) and header.size <= max_samples
+        if is_valid and after.holds(payload_of(stream[start..end])) {
+          succeeds
+            and result.end == end
+            and result.header == header
+            and result.decoder.place() == after
+        }
+      }
+    }
+  }
+
+  prove every end in start..stream.size + 1 {
+    if is_record(stream[start..end]) or 0 < leb128.end(stream[start..], 0) <= end - start {
+      leb128.end(stream[start..end], 0) == leb128.end(stream[start..], 0)
+        and leb128.first(stream[start..end]) == leb128.first(stream[start..])
+    }
+  } by {
+    same_prefix(stream[start..end], stream[start..])
+  }
 
   var at = Int(start)
   prefix = leb128.read(stream, edit at) else {
@@ -63,4 +115,37 @@ pub fn read_record(stream: [u8], start: Size, headers: HeaderCoder, max_samples:
   }
 
   Record { header, decoder, end }
+}
+
+// A record's first bytes say where it ends, whatever follows it.
+pub proof fn record_ends_once(a: [u8], b: [u8]) {
+  require is_record(a), is_record(b), a.is_prefix_of(b)
+  claim a.size == b.size
+
+  same_prefix(a, b)
+}
+
+proof fn same_prefix(short: [u8], long: [u8]) {
+  require short.is_prefix_of(long)
+  claim if leb128.end(short, 0) > 0 or 0 < leb128.end(long, 0) <= short.size {
+    leb128.end(short, 0) == leb128.end(long, 0) and leb128.first(short) == leb128.first(long)
+  }
+
+  same_end(short, long, 0)
+  same_value(short, long, leb128.end(short, 0))
+}
+
+proof fn same_end(short: [u8], long: [u8], at: Int) {
+  require short.is_prefix_of(long), at >= 0
+  decreases max(leb128.max_size - at, 0)
+  claim leb128.end(long, at) == 0 or leb128.end(long, at) > at
+  claim leb128.end(short, at)
+    == if leb128.end(long, at) <= short.size { leb128.end(long, at) } else { 0 }
+
+  if at < leb128.max_size { same_end(short, long, at + 1) }
+}
+
+proof fn same_value(short: [u8], long: [u8], size: Int) {
+  require short.is_prefix_of(long), size <= short.size
+  claim leb128.value(short, size) == leb128.value(long, size)
 }

@@ -41,3 +41,36 @@ proof fn narrow_join(error: Int, high: u32, width: Int) {
     cases width
   }
 }
+
+proof fn toward_keeps_order(low: i16, high: i16, low_target: i16, high_target: i16, rate: i16) {
+  require 0 <= low < high, 0 <= low_target < high_target, rate is 512 | 1024 | 2048
+  claim toward(low, low_target, rate) < toward(high, high_target, rate) by {
+    cases rate == 512, rate == 1024
+  }
+}
+
+proof fn only_written_symbol_is_next(
+  coder: ErrorCoder,
+  decoder: Decoder,
+  error: Int,
+  level: Level,
+  symbol: Symbol,
+) {
+  require Int.min_value() <= error <= Int.max_value()
+
+  spec distribution = coder.distributions[distribution_index(level)]
+  spec written = symbol_of(error, level)
+
+  claim if coder.written(decoder.place(), error, level).holds(decoder.input) {
+    decoder.is_in(distribution.starts[symbol], distribution.end(symbol)) == (symbol == written)
+  }
+
+  prove if coder.written(decoder.place(), error, level).holds(decoder.input) {
+    distribution.written(decoder.place(), written).holds(decoder.input)
+      and decoder.is_in(distribution.starts[written], distribution.end(written))
+  }
+
+  prove symbol == written
+    or distribution.end(symbol) <= distribution.starts[written]
+    or distribution.end(written) <= distribution.starts[symbol]
+}
