@@ -4,6 +4,8 @@
 //
 // As in the predictor, the arithmetic here is part of the format.
 
+must only panic explicitly
+
 import cpu/simd512
 import ./errors { block_size }
 import ./point { Point, float_step, is_repeat }
@@ -26,6 +28,7 @@ pub fn Guide.still() -> Guide { Guide {} }
 // Smoothing takes out the source's sensor noise, which only an exact copy would share.
 pub simd fn Guide.new(source: [Point], size: Size, is_smoothed: Bool) -> Guide {
   require can_guide(source.size, size)
+  claim result.covers(size - 1)
 
   simd512.enable()
   var motion = motion_of(source)
@@ -33,15 +36,21 @@ pub simd fn Guide.new(source: [Point], size: Size, is_smoothed: Bool) -> Guide {
   Guide { steps: stretched(motion, size - 1) }
 }
 
+// Whether it has this many steps.
+pub fn Guide.covers(self, count: Int) -> Bool { @steps.is_empty() or count <= @steps.size }
+
 // The step that's suggested from the new stroke's sample at this index to the next.
 pub inline fn Guide.step(self, index: Int) -> Lanes {
+  require index >= 0, @steps.is_empty() or index < @steps.size
+
   if @steps.is_empty() { zeros } else { @steps[index] }
 }
 
 const stillness = [zeros; block_size]
 
 pub fn Guide.steps_from(self, start: Size, count: Size) -> [Lanes] {
-  require count <= block_size
+  require count <= block_size, @covers(start + count)
+  claim result.size == count and every at in 0..count { identical(result[at], @step(start + at)) }
 
   if @steps.is_empty() { stillness[..count] } else { @steps[start..start + count] }
 }

@@ -8,7 +8,9 @@
 // The decoder repeats this arithmetic, so every constant here, and the order of every operation, is
 // part of the format. It only uses float operations that IEEE 754 defines exactly.
 
-import ./errors { max_expected, min_expected }
+must only panic explicitly
+
+import ./errors { is_expected, max_expected, min_expected }
 import ./point { max_short }
 import ./sample {
   Lanes, Step, channel_count, lane_count, lanes_of, time_channel, x_channel, y_channel, zeros,
@@ -40,6 +42,7 @@ pub type BandIndex = Int where 0 <= it < band_count
 
 // What has been learned about the pen at one speed.
 pub type Band { weights: [Lanes; input_count], usual_error: Lanes, uses: u32 where it <= 255 = 0 }
+  claim every size in @usual_error { 0.001 <= size <= 1e20 }
 
 // What's kept from one stroke to the next.
 pub type Habits { pub bands: [Band; band_count] }
@@ -52,11 +55,11 @@ pub fn Habits.new() -> Habits {
 }
 
 // How quickly a band learns, after each number of uses.
-type Pace { weights: F32, usual_error: F32, next: u32 where it <= 255 }
+type Pace { weights: F32, usual_error: F32 where 0.05 <= it <= 0.6, next: u32 where it <= 255 }
 const paces = pace_table()
 
 fn pace_table() -> [Pace; 256] {
-  var rows = [Pace { weights: 0.0, usual_error: 0.0, next: 0 }; 256]
+  var rows = [Pace { weights: 0.0, usual_error: 0.5, next: 0 }; 256]
   for uses in 0..256 {
     boost = 1.0 / F32(uses + 2)
     rows[uses] = Pace {
@@ -73,12 +76,33 @@ fn pace_table() -> [Pace; 256] {
 type OpeningSteps = Int where 0 <= it <= opening_bands
 pub type Gait { velocity: Lanes, opening_steps: OpeningSteps = 0 }
 
+// Whether two gaits choose the same bands.
+pub spec fn Gait.is_like(self, other: Gait) -> Bool {
+  @opening_steps == other.opening_steps
+    and identical(@velocity[x_channel], other.velocity[x_channel])
+    and identical(@velocity[y_channel], other.velocity[y_channel])
+}
+
+// Whether this is like the gait that follows another, after a step.
+pub spec fn Gait.follows(self, before: Gait, step: Lanes, guide_step: Lanes) -> Bool {
+  @opening_steps == min(before.opening_steps + 1, opening_bands) and every k in 0..2 {
+    identical(@velocity[k], momentum[k] * (step[k] - guide_step[k]))
+  }
+}
+
+pub proof fn like_gaits_agree(a: Gait, b: Gait, guide_step: Lanes) {
+  require a.is_like(b)
+  claim a.band(guide_step) == b.band(guide_step)
+}
+
 pub inline fn Gait.band(self, guide_step: Lanes) -> BandIndex {
   if @opening_steps == opening_bands { return speed_band(@coasting(guide_step)) }
   @opening_steps
 }
 
 pub inline fn Gait.advance(edit self, step: Lanes, guide_step: Lanes) {
+  claim @follows(old self, step, guide_step)
+
   var velocity = zeros
   for k in 0..lane_count { velocity[k] = momentum[k] * (step[k] - guide_step[k]) }
   @velocity = velocity
@@ -106,6 +130,7 @@ pub type Predictor {
   newest: Lag = 0,
   was_late: Bool = false,
 }
+  claim every ratio in @surprise { 0.0 <= ratio <= 9.0 }
 
 pub data Prediction {
   step: Lanes = zeros,
@@ -118,6 +143,8 @@ pub inline fn rounded(step: F32) -> Int { step.round_half_even().to_int_clamped(
 
 // The same in 32 bits. What's cut off here is too far from any short step to have a small error.
 pub inline fn rounded_short(step: F32) -> i32 {
+  claim result == rounded(step).clamp(-2 * max_short, 2 * max_short)
+
   i32(step.round_half_even().to_int_clamped(-2 * max_short, 2 * max_short))
 }
 
@@ -133,6 +160,9 @@ inline fn Predictor.input(self, input: Int) -> Lanes {
 }
 
 pub inline fn Predictor.predict(self, band: Band, guide_step: Lanes) -> Prediction {
+  claim every size in result.expected_error { is_expected(size) }
+  claim identical(result.guide_step, guide_step)
+
   coasting = @gait.coasting(guide_step)
 
   // The newest inputs are added last, so that the rest needn't wait for the step before.
@@ -147,15 +177,23 @@ pub inline fn Predictor.predict(self, band: Band, guide_step: Lanes) -> Predicti
 
   for k in 0..lane_count { step[k] += coasting[k] }
   for k in 0..lane_count {
-    size = band.usual_error[k] * (0.25 + 0.75 * @surprise[k])
-    expected_error[k] = lesser(size + min_expected, max_expected)
+    expected_error[k] = expected_size(band.usual_error[k], @surprise[k])
   }
 
   Prediction { step, guide_step, expected_error }
 }
 
+inline fn expected_size(usual: F32, surprise: F32) -> F32 {
+  claim if 0.001 <= usual <= 1e20 and 0.0 <= surprise <= 9.0 { is_expected(result) }
+
+  lesser(usual * (0.25 + 0.75 * surprise) + min_expected, max_expected)
+}
+
 // Learns from the step that the pen really took, and moves on to the next.
 pub inline fn Predictor.advance(edit self, edit band: Band, prediction: Prediction, step: Lanes) {
+  proved require every size in prediction.expected_error { is_expected(size) }
+  claim @gait.follows(old @gait, step, prediction.guide_step)
+
   var error = zeros, limit = zeros
   for k in 0..lane_count { error[k] = step[k] - prediction.step[k] }
   for k in 0..lane_count { limit[k] = outlier_ratio * prediction.expected_error[k] }
@@ -166,10 +204,9 @@ pub inline fn Predictor.advance(edit self, edit band: Band, prediction: Predicti
 
   var surprise = @surprise, usual = band.usual_error
   for k in 0..lane_count {
-    size = lesser(error[k].abs(), limit[k] + 1.0) + min_error
-    ratio = lesser(size / usual[k], outlier_ratio)
-    surprise[k] += surprise_rate * (ratio - surprise[k])
-    usual[k] += pace.usual_error * (size - usual[k])
+    size = counted_size(error[k], limit[k])
+    surprise[k] = next_surprise(surprise[k], size, usual[k])
+    usual[k] = next_usual(usual[k], size, pace.usual_error)
   }
 
   (@surprise, band.usual_error) = (surprise, usual)
@@ -188,6 +225,29 @@ pub inline fn Predictor.advance(edit self, edit band: Band, prediction: Predicti
   }
 
   @remember(typical, prediction.guide_step)
+}
+
+// Even an error that's infinite, or isn't a number, counts as a finite one.
+inline fn counted_size(error: F32, limit: F32) -> F32 {
+  claim if 0.0 <= limit <= 1e19 { 0.005 <= result <= 2e19 }
+
+  lesser(error.abs(), limit + 1.0) + min_error
+}
+
+inline fn next_surprise(surprise: F32, size: F32, usual: F32) -> F32 {
+  claim if 0.0 <= surprise <= 9.0 and 0.005 <= size <= 2e19 and 0.001 <= usual <= 1e20 {
+    0.0 <= result <= 9.0
+  }
+
+  surprise + surprise_rate * (lesser(size / usual, outlier_ratio) - surprise)
+}
+
+inline fn next_usual(usual: F32, size: F32, rate: F32) -> F32 {
+  claim if 0.001 <= usual <= 1e20 and 0.005 <= size <= 2e19 and 0.05 <= rate <= 0.6 {
+    0.001 <= result <= 1e20
+  }
+
+  usual + rate * (size - usual)
 }
 
 inline fn Predictor.correct_weights(self, edit band: Band, error: Lanes, rate: F32) {
@@ -210,6 +270,8 @@ inline fn Predictor.correct_weights(self, edit band: Band, error: Lanes, rate: F
 }
 
 inline fn Predictor.remember(edit self, step: Lanes, guide_step: Lanes) {
+  claim @gait.follows(old @gait, step, guide_step)
+
   // The pen was already moving as it landed, so its first acceleration isn't a real one.
   if @gait.opening_steps == 1 { @set_newest(Acceleration {}) }
 
