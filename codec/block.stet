@@ -1,12 +1,15 @@
 // Works out what to code for a run of a stroke's steps. It goes over them in three short loops,
 // which is faster than one long one, since only the second has to wait for the step before.
 
+must only panic explicitly
+
 import cpu/simd512
-import ./errors { SmallErrors, block_size, min_expected }
+import ./course { Course, Run }
+import ./errors { SmallErrors, block_size, is_expected, level_of, min_expected }
 import ./guide { Guide }
-import ./point { Point, Row, float_step, is_leap, is_repeat, short_step }
-import ./predictor { BandIndex, Habits, Predictor, band_count, rounded_short }
-import ./sample { Lanes, lane_count, zeros }
+import ./point { Point, Row, float_step, is_leap, is_repeat, max_short, short_step }
+import ./predictor { BandIndex, Habits, Predictor, band_count, like_gaits_agree, rounded_short }
+import ./sample { Lanes, channel_count, lane_count, lanes_of, zeros }
 
 const lanes_in_block = block_size * lane_count
 
@@ -25,6 +28,62 @@ pub type Block {
   pub readonly errors: SmallErrors = SmallErrors.new(),
   bands: [BandOrRepeat; block_size] = [0; block_size],
 }
+  claim every size in @expected_errors { is_expected(size) }
+
+// Whether it has all that's needed to code a step. That leaves nothing to what it held before.
+pub spec fn Block.has_step(self, run: Run, at: Int) -> Bool {
+  opaque
+
+  require 0 <= at < run.count <= block_size
+
+  (course, index) = (run.course, run.start + at)
+  if not @errors.has(at) { return @has_prediction(run, at) }
+  @has_prediction(run, at) and not course.is_repeat(index) and every k in 0..channel_count {
+    @errors.describes(at * lane_count + k, course.error(index, k), course.level(index, k))
+  }
+}
+
+pub spec fn Block.has_prediction(self, run: Run, at: Int) -> Bool {
+  require 0 <= at < run.count <= block_size
+
+  prediction = run.course.prediction(run.start + at)
+  run.course.is_repeat(run.start + at) or every k in 0..channel_count {
+    identical(@predicted[at * lane_count + k], prediction.step[k])
+      and identical(@expected_errors[at * lane_count + k], prediction.expected_error[k])
+  }
+}
+
+spec fn Block.has_band(self, run: Run, at: Int) -> Bool {
+  require 0 <= at < run.count <= block_size
+
+  (course, index) = (run.course, run.start + at)
+  if course.is_repeat(index) { return @bands[at] == repeat }
+  @bands[at] == course.band(index) and identical(@float_steps[at], lanes_of(course.step(index)))
+}
+
+spec fn Block.has_row(self, run: Run, at: Int) -> Bool {
+  require 0 <= at < run.count <= block_size
+
+  (course, index) = (run.course, run.start + at)
+  if @steps[at * lane_count + 7] == i32.max_value() { return true }
+  not course.is_repeat(index) and every k in 0..channel_count {
+    @steps[at * lane_count + k] == course.step(index)[k]
+      and -max_short <= course.step(index)[k] <= max_short
+  }
+}
+
+spec fn are_guide_steps(steps: [Lanes], run: Run) -> Bool {
+  steps.size == run.count
+    and every at, step in steps { identical(step, run.course.guide.step(run.start + at)) }
+}
+
+pub spec fn is_pen(predictor: Predictor, habits: Habits, course: Course, at: Int) -> Bool {
+  require 0 <= at < course.stroke.size
+
+  identical(predictor, course.pen(at).predictor)
+    and identical(habits.bands, course.pen(at).bands)
+    and predictor.gait.is_like(course.gait(at))
+}
 
 pub fn Block.new() -> Box<Block> { Box.of(Block {}) }
 
@@ -36,21 +95,42 @@ pub fn Block.fill(
   points: [Point],
   guide: Guide,
   start: Size,
+  run: ProofOnly<Run>,
 ) {
   require 1 <= points.size <= block_size + 1
+  proved require points == run.points(), identical(guide, run.course.guide), start == run.start
+  proved require is_pen(predictor, habits, run.course, run.start)
+  claim is_pen(predictor, habits, run.course, run.start + run.count)
+  claim every at in 0..run.count { @has_step(run, at) }
 
   guide_steps = guide.steps_from(start, points.size - 1)
-  @measure(predictor, points, guide_steps)
-  @predict(edit predictor, edit habits, guide_steps)
-  @split_errors(guide_steps.size)
+  @measure(predictor, points, guide_steps, run)
+  @predict(edit predictor, edit habits, guide_steps, run)
+  @split_errors(guide_steps.size, run)
 }
 
-simd fn Block.measure(edit self, predictor: Predictor, points: [Point], guide_steps: [Lanes]) {
+simd fn Block.measure(
+  edit self,
+  predictor: Predictor,
+  points: [Point],
+  guide_steps: [Lanes],
+  run: ProofOnly<Run>,
+) {
   require guide_steps.size <= block_size, points.size == guide_steps.size + 1
+  proved require points == run.points(), are_guide_steps(guide_steps, run)
+  proved require predictor.gait.is_like(run.course.gait(run.start))
+  claim every at in 0..run.count { @has_band(run, at) and @has_row(run, at) }
 
   simd512.enable()
   var gait = predictor.gait
   for at, guide_step in guide_steps {
+    invariant gait.is_like(run.course.gait(run.start + at))
+    invariant every done in 0..at { @has_band(run, done) }
+    invariant every done in 0..at { @has_row(run, done) }
+
+    spec before = self
+    proof like_gaits_agree(gait, run.course.gait(run.start + at), guide_step)
+    proof { unfold run.course.gait(run.start + at + 1) }
     (from, to) = (points[at], points[at + 1])
     var step = odd_step
     if is_repeat(from, to) {
@@ -64,6 +144,8 @@ simd fn Block.measure(edit self, predictor: Predictor, points: [Point], guide_st
     }
 
     for k in 0..lane_count { @steps[at * lane_count + k] = step[k] }
+    prove every lane in 0..at * lane_count { @steps[lane] == before.steps[lane] }
+    prove @has_band(run, at) and @has_row(run, at)
   }
 }
 
@@ -72,12 +154,20 @@ simd fn Block.predict(
   edit predictor: Predictor,
   edit habits: Habits,
   guide_steps: [Lanes],
+  run: ProofOnly<Run>,
 ) {
   require guide_steps.size <= block_size
+  proved require are_guide_steps(guide_steps, run), is_pen(predictor, habits, run.course, run.start)
+  proved require every at in 0..run.count { @has_band(run, at) }
+  claim is_pen(predictor, habits, run.course, run.start + run.count)
+  claim @steps == old @steps and every at in 0..run.count { @has_prediction(run, at) }
 
   simd512.enable()
   var at = 0
   while at < guide_steps.size {
+    invariant 0 <= at <= run.count and is_pen(predictor, habits, run.course, run.start + at)
+    invariant every done in 0..at { @has_prediction(run, done) }
+
     index = @bands[at]
     if index == repeat {
       at += 1
@@ -87,13 +177,32 @@ simd fn Block.predict(
     // This copy stays in registers for as long as the pen keeps its speed.
     var band = habits.bands[index]
     while at < guide_steps.size and @bands[at] == index {
+      invariant 0 <= at <= run.count
+      invariant identical(predictor, run.course.pen(run.start + at).predictor)
+      invariant predictor.gait.is_like(run.course.gait(run.start + at))
+      invariant identical(
+        habits.bands.with_item_at(index, band),
+        run.course.pen(run.start + at).bands,
+      )
+      invariant every done in 0..at { @has_prediction(run, done) }
+
+      spec before = self
+      proof { unfold run.course.pen(run.start + at + 1) }
+      proof { unfold run.course.gait(run.start + at + 1) }
       prediction = predictor.predict(band, guide_steps[at])
+      prove identical(prediction, run.course.prediction(run.start + at))
       predictor.advance(edit band, prediction, @float_steps[at])
       for k in 0..lane_count { @predicted[at * lane_count + k] = prediction.step[k] }
       for k in 0..lane_count {
         @expected_errors[at * lane_count + k] = prediction.expected_error[k]
       }
 
+      prove every lane in 0..at * lane_count {
+        identical(@predicted[lane], before.predicted[lane])
+          and identical(@expected_errors[lane], before.expected_errors[lane])
+      }
+
+      prove @has_prediction(run, at)
       at += 1
     }
 
@@ -102,11 +211,17 @@ simd fn Block.predict(
 }
 
 // It takes two steps at a time, so it may do one that's left over from an earlier block.
-simd fn Block.split_errors(edit self, count: Size) {
+simd fn Block.split_errors(edit self, count: Size, run: ProofOnly<Run>) {
   require count <= block_size
+  proved require count == run.count
+  proved require every at in 0..count { @has_row(run, at) and @has_prediction(run, at) }
+  claim every at in 0..count { @has_step(run, at) }
 
   simd512.enable()
   for pair in 0..(count + 1) / 2 {
+    invariant every at in 0..min(2 * pair, count) { @has_step(run, at) }
+
+    spec before = self
     start = 2 * lane_count * pair
     var errors = [i32(0); 2 * lane_count], expected = [F32(0); 2 * lane_count]
     for k in 0..2 * lane_count {
@@ -114,6 +229,57 @@ simd fn Block.split_errors(edit self, count: Size) {
     }
 
     for k in 0..2 * lane_count { expected[k] = @expected_errors[start + k] }
+    prove every k in 0..2 * lane_count {
+      errors[k] == @short_error(start + k) and identical(expected[k], @expected_errors[start + k])
+    }
+
     @errors.set_pair(pair, errors, expected)
+    prove every at in 0..2 * pair { @has_step(run, at) } by {
+      unfold before.has_step(run, at)
+      unfold @has_step(run, at)
+    }
+
+    prove every at in 2 * pair..min(2 * pair + 2, count) { @has_step(run, at) } by {
+      prove every k in 0..lane_count {
+        lane = at * lane_count + k
+        if @errors.has(at) {
+          @errors.describes(lane, @short_error(lane), level_of(@expected_errors[lane]))
+        }
+      } by {
+        spec j = (at - 2 * pair) * lane_count + k
+        prove errors[j] == @short_error(start + j) and 2 * pair + j / lane_count == at
+      }
+
+      small_errors_are_exact(self, run, at)
+    }
+  }
+}
+
+spec fn Block.short_error(self, lane: Int) -> i32 {
+  require 0 <= lane < lanes_in_block
+
+  @steps[lane] -% rounded_short(@predicted[lane])
+}
+
+// An error that's small in 32 bits is the true one, and a repeat or a leap never has only those.
+proof fn small_errors_are_exact(block: Block, run: Run, at: Int) {
+  require 0 <= at < run.count <= block_size, block.has_row(run, at), block.has_prediction(run, at)
+  require every k in 0..lane_count {
+    lane = at * lane_count + k
+    if block.errors.has(at) {
+      block.errors.describes(lane, block.short_error(lane), level_of(block.expected_errors[lane]))
+    }
+  }
+
+  claim block.has_step(run, at)
+
+  if block.errors.has(at) {
+    prove -(1 << 20) < block.short_error(at * lane_count + 7) < 1 << 20
+    prove block.steps[at * lane_count + 7] != i32.max_value()
+    prove every k in 0..channel_count {
+      block.short_error(at * lane_count + k) == run.course.error(run.start + at, k)
+    } by {
+      prove -(1 << 20) < block.short_error(at * lane_count + k) < 1 << 20
+    }
   }
 }

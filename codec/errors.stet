@@ -196,18 +196,16 @@ pub type SmallErrors {
 
 // Whether a lane has this error's parts, and the error is small.
 pub spec fn SmallErrors.describes(self, at: Int, error: Int, level: Level) -> Bool {
+  opaque
+
+  claim if result { -(1 << 20) < error < 1 << 20 }
+
   0 <= at < lanes_in_block
     and @indexes[at] == distribution_index(level)
     and @widths[at] == raw_bits(level)
     and raw_bits(level) < chunk_bits
     and @symbols[at] == leb128.zigzag(error) >> raw_bits(level)
     and @noise[at] == low_bits(leb128.zigzag(error), raw_bits(level))
-}
-
-pub spec fn SmallErrors.lane(self, at: Int) -> (u8, u8, u8, u16) {
-  require 0 <= at < lanes_in_block
-
-  (@indexes[at], @symbols[at], @widths[at], @noise[at])
 }
 
 pub fn SmallErrors.new() -> SmallErrors { SmallErrors {} }
@@ -234,7 +232,13 @@ pub inline fn SmallErrors.set_pair(
 
   // The steps before these are left alone.
   claim every step in 0..2 * pair { @has(step) == (old self).has(step) }
-  claim every at in 0..pair * lanes_in_pair { @lane(at) == (old self).lane(at) }
+  claim every at in 0..pair * lanes_in_pair {
+    every error: Int {
+      every level: Level {
+        @describes(at, error, level) == (old self).describes(at, error, level)
+      }
+    }
+  }
 
   var levels = no_bits, widths = no_bits, codes = no_bits, highs = no_bits, large = u16(0)
   for k in 0..lanes_in_pair {

@@ -132,12 +132,16 @@ pub inline fn float_step(from: Point, to: Point) -> Lanes {
 
   if is_leap(from, to) { return lanes_of(step_between(from, to)) }
 
-  floats = floats_of(short_step(from, to))
-  prove every k in 0..lane_count { identical(floats[k], lanes_of(step_between(from, to))[k]) } by {
-    cases k
-  }
+  proof same_floats(short_step(from, to), step_between(from, to))
+  floats_of(short_step(from, to))
+}
 
-  floats
+pub proof fn same_floats(row: Row, step: Step) {
+  require row[6] == 0, row[7] == 0, every k in 0..channel_count { row[k] == step[k] }
+  claim identical(floats_of(row), lanes_of(step))
+
+  prove every k in 0..channel_count { identical(floats_of(row)[k], F32(step[k])) }
+  prove identical(floats_of(row)[6], F32(0.0)) and identical(floats_of(row)[7], F32(0.0))
 }
 
 pub inline fn floats_of(row: Row) -> Lanes {
