@@ -157,6 +157,7 @@ pub spec fn Course.with_jump(self, place: Place, channels: Int) -> Place {
   opaque
 
   require 0 <= channels <= channel_count
+  claim result.lies_in(place)
 
   if channels == 0 { return place }
   @model.starts[channels - 1].written(@with_jump(place, channels - 1), @jump()[channels - 1])
@@ -167,6 +168,7 @@ pub spec fn Course.with_errors(self, place: Place, at: Int, channels: Int) -> Pl
   opaque
 
   require @has_step(at), 0 <= channels <= channel_count
+  claim result.lies_in(place)
 
   if channels == 0 { return @repeats(at).flag_written(place, false) }
   last = channels - 1
@@ -175,6 +177,7 @@ pub spec fn Course.with_errors(self, place: Place, at: Int, channels: Int) -> Pl
 
 pub spec fn Course.with_step(self, place: Place, at: Int) -> Place {
   require @has_step(at)
+  claim result.lies_in(place)
 
   if not @is_repeat(at) { return @with_errors(place, at, channel_count) }
   flagged = @repeats(at).flag_written(place, true)
@@ -186,6 +189,7 @@ pub spec fn Course.with_steps(self, place: Place, at: Int) -> Place {
   opaque
 
   require 0 <= at < @stroke.size
+  claim result.lies_in(place)
 
   if at == 0 {
     @with_jump(place, channel_count)

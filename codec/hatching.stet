@@ -1,6 +1,8 @@
 // Remembers the latest strokes, and finds the one that a new stroke is most like. The search only
 // makes a suggestion, so it can be changed without changing the format.
 
+must only panic explicitly
+
 import ./guide { can_guide }
 import ./point { Point }
 import ./sample { x_channel, y_channel }
@@ -25,28 +27,54 @@ pub type KeptStroke { pub readonly points: List<Point>, pub readonly loan: Loan?
 pub type Kept = Frozen<KeptStroke>
 
 pub fn keep(take points: List<Point>, loan: Loan?) -> Kept {
+  claim result.points == points and result.loan == loan
+
   outline = outline_of(points)
   Frozen.of(KeptStroke { points, loan, outline })
 }
 
 pub type RecentStrokes { newest_first: Deque<Kept> }
+  claim @newest_first.size <= remembered_strokes
+
+pub spec fn RecentStrokes.size_of(self, age: Age) -> Size {
+  if age < @newest_first.size { @newest_first[age].points.size } else { 0 }
+}
 
 pub fn RecentStrokes.new() -> RecentStrokes { RecentStrokes { newest_first: Deque() } }
 
 pub fn RecentStrokes.push(edit self, take stroke: Kept) {
+  claim @size_of(0) == stroke.points.size
+  claim every age in 1..remembered_strokes { @size_of(age) == (old self).size_of(age - 1) }
+
   if @newest_first.size == remembered_strokes { @newest_first.pop_back() }
   @newest_first.push_front(stroke)
 }
 
-pub fn RecentStrokes.get(self, age: Age) -> [Point]? { (try @newest_first.get(age)).points[..] }
+// This is for claims, and is never none.
+pub fn RecentStrokes.pushed(self, stroke: Kept) -> RecentStrokes? {
+  var strokes = copy self
+  strokes.push(stroke)
+  strokes
+}
+
+pub fn RecentStrokes.get(self, age: Age) -> [Point] {
+  proved require @size_of(age) > 0
+  claim result.size == @size_of(age)
+
+  @newest_first[age].points
+}
 
 // Suggests the stroke with the nearest outline, or the latest of those that tie.
 pub simd fn RecentStrokes.suggest(self, stroke: [Point]) -> Loan? {
+  claim if result is some(loan) { can_guide(@size_of(loan.age), stroke.size) }
+
   outline = outline_of(stroke)
 
   // A stroke that differs by half of this one's whole extent isn't worth the time of a trial.
   var best: Age? = none, best_distance = distance(outline, [0; 2 * outline_points]) / 2
   for age, earlier in @newest_first {
+    invariant if best is some(found) { can_guide(@size_of(found), stroke.size) }
+
     if not can_guide(earlier.points.size, stroke.size) { continue }
     apart = distance(outline, earlier.outline)
     if apart < best_distance {

@@ -32,13 +32,12 @@ pub type HeaderCoder {
   sizes_alone: Series = Series.new(),
   sizes_borrowing: Series? = none,  // This starts as a copy of `sizes_alone`.
   recent_sizes: [Size; remembered_strokes] = [0; remembered_strokes],
-  pub readonly stroke_count: Size = 0,
+  stroke_count: Size = 0,
   latest_size: Size = 0,  // Empty strokes don't count.
   strokes_since_loan: Int = 0,
   work: Int = 0,
 }
   claim 0 <= @strokes_since_loan <= @stroke_count and 16 * @stroke_count <= @work < section_work
-  claim every at in @stroke_count..remembered_strokes { @recent_sizes[at] == 0 }
 
 pub fn HeaderCoder.new() -> HeaderCoder { HeaderCoder {} }
 
@@ -50,7 +49,7 @@ pub fn HeaderCoder.has_borrowed_lately(self) -> Bool { @sizes_borrowing is not n
 // Whether a header's loan, if it has one, is from a stroke that can guide it.
 pub spec fn HeaderCoder.allows(self, header: Header) -> Bool {
   loan = header.loan else return true
-  loan.age < @stroke_count and can_guide(@size_of(loan.age), header.size)
+  can_guide(@size_of(loan.age), header.size)
 }
 
 pub spec fn HeaderCoder.written(self, place: Place, header: Header) -> Place {
@@ -67,8 +66,9 @@ pub spec fn HeaderCoder.written(self, place: Place, header: Header) -> Place {
   )
 }
 
-pub spec fn HeaderCoder.taught(self, header: Header) -> HeaderCoder {
-  var coder = self
+// This is for claims, and is never none.
+pub fn HeaderCoder.taught(self, header: Header) -> HeaderCoder? {
+  var coder = copy self
   coder.learn(header)
   coder
 }
@@ -118,8 +118,7 @@ pub simd fn HeaderCoder.learn(edit self, header: Header) {
   claim if @starts_section() {
     self == HeaderCoder.new()
   } else {
-    @stroke_count == old @stroke_count + 1
-      and @size_of(0) == header.size
+    @size_of(0) == header.size
       and every age in 1..remembered_strokes { @size_of(age) == (old self).size_of(age - 1) }
   }
 

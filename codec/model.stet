@@ -35,13 +35,16 @@ pub spec fn Model.written(
   forecast: Forecast,
   guide: Guide,
 ) -> Place {
-  require stroke.size <= 1 << 48, guide.covers(stroke.size - 1)
+  opaque
 
-  if stroke.is_empty() {
-    place
-  } else {
-    Course { model: self, stroke, forecast, guide }.written(place)
-  }
+  claim result.lies_in(place)
+
+  if not can_follow(stroke, guide) { return place }
+  Course { model: self, stroke, forecast, guide }.written(place)
+}
+
+pub spec fn can_follow(stroke: [Point], guide: Guide) -> Bool {
+  1 <= stroke.size <= 1 << 48 and guide.covers(stroke.size - 1)
 }
 
 // Whether this is what a model becomes by learning from a stroke.
@@ -52,10 +55,25 @@ pub spec fn Model.is_taught(
   forecast: Forecast,
   guide: Guide,
 ) -> Bool {
-  require stroke.size <= 1 << 48, guide.covers(stroke.size - 1)
+  opaque
 
-  if stroke.is_empty() { return identical(self, before) }
+  if not can_follow(stroke, guide) { return identical(self, before) }
   Course { model: before, stroke, forecast, guide }.teaches(self)
+}
+
+pub proof fn Model.teaches_one_thing(
+  self,
+  a: Model,
+  b: Model,
+  stroke: [Point],
+  forecast: Forecast,
+  guide: Guide,
+) {
+  require a.is_taught(self, stroke, forecast, guide), b.is_taught(self, stroke, forecast, guide)
+  claim identical(a, b)
+
+  prove a.starts == b.starts and a.coders == b.coders and a.repeats == b.repeats
+  prove identical(a.habits, b.habits)
 }
 
 // The block is scratch space.

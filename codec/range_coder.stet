@@ -45,6 +45,24 @@ pub spec fn Place.ends(self, input: [u8]) -> Bool {
     and leading(input, @at + window_bytes) - @low < full_range >> (8 * (input.size - @at))
 }
 
+// How many bytes it takes to end the output here.
+pub spec fn Place.size(self) -> Int {
+  opaque
+
+  @at + bytes_needed(@low, @range)
+}
+
+// An interval has only one ending of each size.
+pub proof fn Place.ends_once(self, a: [u8], b: [u8]) {
+  require @ends(a), @ends(b), a.size == b.size
+  claim a == b
+
+  zeros_follow(a, @at + window_bytes)
+  zeros_follow(b, @at + window_bytes)
+  prove leading(a, a.size) == leading(b, a.size) by { cases a.size - @at }
+  leading_is_unique(a, b, a.size)
+}
+
 // Whether the interval lies between 0 and 1, as every one that comes from a new Encoder does.
 pub spec fn Place.is_fraction(self) -> Bool {
   0 <= @low and @low + @range <= scale(@at) * full_range
@@ -169,11 +187,20 @@ pub inline fn Encoder.put_bits(edit self, bits: u64, count: BitCount) {
 }
 
 // How many bytes `finish` would return.
-pub fn Encoder.size(self) -> Size { 4 * @words.count + @interval.tail_size() }
+pub fn Encoder.size(self) -> Size {
+  claim result == @place().size()
+
+  proof window_decides_size(
+    words_value(@words.items[..@words.count]),
+    @interval.low,
+    @interval.range,
+  )
+  4 * @words.count + @interval.tail_size()
+}
 
 // Ends the output with as few bytes as will do, given that a Decoder pads it with zeros.
 pub fn Encoder.finish(self) -> List<u8> {
-  claim result.size == @size()
+  claim result.size == @size() and result.size == @place().size()
   claim if @place().is_fraction() { @place().ends(result) }
 
   spec words = @words.items[..@words.count]
@@ -202,6 +229,7 @@ pub fn Encoder.finish(self) -> List<u8> {
 
 fn Interval.tail_size(self) -> Int {
   claim 0 <= result <= 4 and @rounded_low(result) < @low + @range
+  claim result == bytes_needed(@low, @range)
 
   var size = 0
   for shorter in 0..4 { size += Int(@rounded_low(shorter) >= @low + @range) }

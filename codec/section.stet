@@ -4,13 +4,15 @@
 // A stroke's payload has its header, its first sample, and then each step, as a repeat or as
 // errors.
 
+must only panic explicitly
+
 import ./block { Block }
 import ./guide { Guide }
-import ./hatching { Kept, Loan, RecentStrokes, keep }
+import ./hatching { Kept, Loan, RecentStrokes, keep, remembered_strokes }
 import ./header { Header, HeaderCoder, section_work }
 import ./model { Forecast, Model }
-import ./point { Point, points_of, sample_of }
-import ./range_coder { Decoder, Encoder, Invalid }
+import ./point { Point, are_points_of, points_of, sample_of }
+import ./range_coder { Decoder, Encoder, Invalid, Place }
 import ./sample { Sample }
 import ./unpacker { Unpacker }
 
@@ -22,6 +24,109 @@ pub type Section {
   pub readonly headers: HeaderCoder = HeaderCoder.new(),
   recent: RecentStrokes = RecentStrokes.new(),
   forecast: Forecast = Forecast {},
+}
+  claim every age in 0..remembered_strokes { @recent.size_of(age) == @headers.size_of(age) }
+  claim @borrowing is not none or not @headers.has_borrowed_lately()
+
+// The place once a stroke is written, with or without a loan.
+pub spec fn Section.written(self, stroke: [Point], loan: Loan?) -> Place {
+  opaque
+
+  require @allows(stroke, loan)
+  claim result.is_fraction()
+
+  start = @headers.written(Place {}, Header { size: Size(stroke.size), loan })
+  terms = loan else return @alone.value.written(start, stroke, @forecast, Guide.still())
+  (forecast, guide) = @terms_of(terms, Size(stroke.size)) else return start
+  (@borrowing else @alone).value.written(start, stroke, forecast, guide)
+}
+
+// The size of a stroke's payload, if it's packed alone.
+pub spec fn Section.size_alone(self, stroke: [Point]) -> Int {
+  require stroke.size <= 1 << 48
+
+  @written(stroke, none).size()
+}
+
+// Whether this is how a stroke is packed. It borrows just when the suggested loan is smaller.
+pub spec fn Section.packs_as(self, stroke: [Point], loan: Loan?, payload: [u8]) -> Bool {
+  opaque
+
+  suggested = @recent.suggest(stroke)
+  if not @allows(stroke, suggested) or not @allows(stroke, loan) { return false }
+  is_smaller = @written(stroke, suggested).size() < @size_alone(stroke)
+  loan == (if is_smaller { suggested } else { none })
+    and @written(stroke, loan).ends(payload)
+    and payload.size == @written(stroke, loan).size()
+}
+
+// A stroke's bytes depend on nothing but the stroke and the section.
+pub proof fn Section.packs_one_way(
+  self,
+  stroke: [Point],
+  a: (Loan?, List<u8>),
+  b: (Loan?, List<u8>),
+) {
+  require @packs_as(stroke, a.0, a.1), @packs_as(stroke, b.0, b.1)
+  claim a == b
+
+  unfold @packs_as(stroke, a.0, a.1)
+  unfold @packs_as(stroke, b.0, b.1)
+  @written(stroke, a.0).ends_once(a.1, b.1)
+}
+
+pub spec fn Section.allows(self, stroke: [Point], loan: Loan?) -> Bool {
+  stroke.size <= 1 << 48 and @headers.allows(Header { size: Size(stroke.size), loan })
+}
+
+// Whether this is what a section becomes by learning from a stroke.
+pub spec fn Section.is_taught(self, before: Section, stroke: Kept) -> Bool {
+  opaque
+
+  (points, loan) = (stroke.points, stroke.loan)
+  if not before.allows(points, loan) { return false }
+  headers = before.headers.taught(Header { size: points.size, loan }) else return false
+  if headers.starts_section() { return identical(self, Section.new()) }
+
+  identical(@headers, headers)
+    and identical(before.recent.pushed(stroke), some(@recent))
+    and @forecast == forecast_after(before.forecast, points)
+    and @alone.value.is_taught(before.alone.value, points, before.forecast, Guide.still())
+    and if headers.has_borrowed_lately() {
+      @has_borrowed(before, points, loan)
+    } else {
+      @borrowing is none
+    }
+}
+
+spec fn Section.has_borrowed(self, before: Section, stroke: [Point], loan: Loan?) -> Bool {
+  require before.allows(stroke, loan)
+
+  terms = loan else return identical(@borrowing, before.borrowing)
+  (forecast, guide) = before.terms_of(terms, Size(stroke.size)) else return false
+  @borrowing is some(model)
+    and model.value.is_taught((before.borrowing else before.alone).value, stroke, forecast, guide)
+}
+
+// Packing a stroke, unpacking it and relearning it all leave the very same section.
+pub proof fn Section.teaches_one_thing(self, a: Section, b: Section, stroke: Kept) {
+  require a.is_taught(self, stroke), b.is_taught(self, stroke)
+  claim identical(a, b)
+
+  unfold a.is_taught(self, stroke)
+  unfold b.is_taught(self, stroke)
+  spec points = stroke.points
+  if @headers.taught(Header { size: points.size, loan: stroke.loan }) is some(headers)
+      and not headers.starts_section() {
+    @alone.value.teaches_one_thing(a.alone.value, b.alone.value, points, @forecast, Guide.still())
+    if stroke.loan is some(loan) and @terms_of(loan, points.size) is some((forecast, guide)) {
+      if a.borrowing is some(in_a) and b.borrowing is some(in_b) {
+        (@borrowing else @alone).value.teaches_one_thing(
+          in_a.value, in_b.value, points, forecast, guide,
+        )
+      }
+    }
+  }
 }
 
 // A stroke isn't kept if it's long enough to fill a section.
@@ -39,11 +144,18 @@ pub fn Section.pack(
   edit spare: Box<Model>,
   samples: [Sample],
 ) -> Packed {
-  tested claim result.size_alone == (old self).size_alone(samples)
+  claim result.size_alone == (old self).size_alone(points_of(samples))
   claim if result.loan is none {
     result.payload.size == result.size_alone
   } else {
     result.payload.size < result.size_alone
+  }
+
+  claim (old self).packs_as(points_of(samples), result.loan, result.payload)
+  claim if result.kept is some(kept) {
+    are_points_of(kept.points, samples) and kept.loan == result.loan and @is_taught(old self, kept)
+  } else {
+    samples.size >= section_work and identical(self, Section.new())
   }
 
   stroke = points_of(samples)
@@ -51,7 +163,12 @@ pub fn Section.pack(
   if loan is not none and @borrowing is some(model) { spare.value = model.value }
 
   // This goes first, since its model may start as a copy of the other one.
-  borrowing = loan.map(terms => @put_borrowing(edit block, stroke, terms))
+  borrowing: Encoder? = if loan is some(terms) {
+    @put_borrowing(edit block, stroke, terms)
+  } else {
+    none
+  }
+
   alone = @put_alone(edit block, stroke)
   size_alone = alone.size()
   if borrowing is some(trial) {
@@ -60,23 +177,26 @@ pub fn Section.pack(
         payload: trial.finish(),
         size_alone,
         loan,
-        kept: @move_past_new(stroke, loan),
+        kept: @move_past_new(stroke, loan, proof_only(old self)),
       }
     }
 
     if @headers.has_borrowed_lately() { swap(edit @model_for(loan), edit spare) }
   }
 
-  Packed { payload: alone.finish(), size_alone, loan: none, kept: @move_past_new(stroke, none) }
-}
-
-fn Section.size_alone(self, samples: [Sample]) -> Size {
-  var section = copy self, block = Block.new()
-  section.put_alone(edit block, points_of(samples)).finish().size
+  Packed {
+    payload: alone.finish(),
+    size_alone,
+    loan: none,
+    kept: @move_past_new(stroke, none, proof_only(old self)),
+  }
 }
 
 // Learns from a stroke just as it did when the stroke was packed.
 pub fn Section.relearn(edit self, edit block: Box<Block>, stroke: Kept) {
+  proved require @allows(stroke.points, stroke.loan)
+  claim @is_taught(old self, stroke)
+
   if stroke.loan is some(loan) {
     (forecast, guide) = @take_loan(loan, stroke.points.size)
     @model_for(loan).learn_samples(edit block, stroke.points, forecast, guide)
@@ -114,10 +234,23 @@ pub fn Section.finish_unpacking(
 }
 
 fn Section.model_for(self, loan: Loan?) -> edit Box<Model> {
-  if loan is none { @alone } else { @borrowing else panic("it's made before it's used") }
+  require loan is none or @borrowing is not none
+
+  if loan is none { @alone } else { @borrowing else never }
+}
+
+// Whether it's as it was, apart from its models.
+spec fn Section.keeps_place(self, before: Section) -> Bool {
+  identical(@headers, before.headers)
+    and identical(@recent, before.recent)
+    and @forecast == before.forecast
 }
 
 fn Section.put_alone(edit self, edit block: Box<Block>, stroke: [Point]) -> Encoder {
+  claim result.place() == (old self).written(stroke, none)
+  claim @keeps_place(old self) and identical(@borrowing, old @borrowing)
+  claim @alone.value.is_taught((old @alone).value, stroke, @forecast, Guide.still())
+
   var encoder = Encoder.new(stroke.size + 8)
   @headers.write(edit encoder, Header { size: stroke.size, loan: none })
   @alone.put_samples(edit encoder, edit block, stroke, @forecast, Guide.still())
@@ -130,6 +263,12 @@ fn Section.put_borrowing(
   stroke: [Point],
   loan: Loan,
 ) -> Encoder {
+  proved require @allows(stroke, loan)
+  claim result.place() == (old self).written(stroke, loan)
+  claim @keeps_place(old self)
+    and identical(@alone, old @alone)
+    and @has_borrowed(old self, stroke, loan)
+
   (forecast, guide) = @take_loan(loan, stroke.size)
   var encoder = Encoder.new(stroke.size + 8)
   @headers.write(edit encoder, Header { size: stroke.size, loan })
@@ -139,19 +278,62 @@ fn Section.put_borrowing(
 
 // Readies the borrowing model, and returns what it needs for a stroke of this size.
 fn Section.take_loan(edit self, loan: Loan, size: Size) -> (Forecast, Guide) {
+  proved require @headers.allows(Header { size, loan })
+  claim identical((old self).terms_of(loan, size), some(result)) and result.1.covers(size - 1)
+  claim @keeps_place(old self) and identical(@alone, old @alone)
+  claim identical(@borrowing, some(old @borrowing else old @alone))
+
+  terms = @terms_of(loan, size) else never
   if @borrowing is none { @borrowing = @alone }
-  source = @recent.get(loan.age) else panic("a loan is from a remembered stroke")
-  (@forecast_from(source), Guide.new(source, size, loan.is_smoothed))
+  terms
+}
+
+// It's never none, but claims can only use the result of a call like this if it's optional.
+fn Section.terms_of(self, loan: Loan, size: Size) -> (Forecast, Guide)? {
+  proved require @headers.allows(Header { size, loan })
+
+  source = @recent.get(loan.age)
+  (forecast_from(@forecast, source[0]), Guide.new(source, size, loan.is_smoothed))
 }
 
 // A stroke is expected to start where the one that it's like did, and when the latest stroke ended.
-fn Section.forecast_from(self, source: [Point]) -> Forecast {
-  require not source.is_empty()
-
-  Forecast { ..@forecast, start: Sample { ..sample_of(source[0]), time: @forecast.start.time } }
+fn forecast_from(forecast: Forecast, start: Point) -> Forecast {
+  Forecast { ..forecast, start: Sample { ..sample_of(start), time: forecast.start.time } }
 }
 
-fn Section.move_past_new(edit self, take stroke: List<Point>, loan: Loan?) -> Kept? {
+fn forecast_after(forecast: Forecast, stroke: [Point]) -> Forecast {
+  last = sample_of(stroke.last() else return forecast)
+  var next = forecast_from(forecast, stroke[0])
+  next.start.time = last.time
+  if stroke.size >= 2 {
+    next.interval = last.time -% sample_of(stroke[stroke.size - 2]).time
+  }
+
+  next
+}
+
+// Whether its models have learned from a stroke, and nothing else has. After a loan that was only
+// tried, the borrowing model has to be as it was, unless it's about to be dropped.
+spec fn Section.has_taught_models(self, before: Section, stroke: [Point], loan: Loan?) -> Bool {
+  before.allows(stroke, loan)
+    and @keeps_place(before)
+    and @alone.value.is_taught(before.alone.value, stroke, @forecast, Guide.still())
+    and (loan is none and not @headers.has_borrowed_lately() or @has_borrowed(before, stroke, loan))
+}
+
+fn Section.move_past_new(
+  edit self,
+  take stroke: List<Point>,
+  loan: Loan?,
+  before: ProofOnly<Section>,
+) -> Kept? {
+  proved require @has_taught_models(before, stroke, loan)
+  claim if result is some(kept) {
+    kept.points == stroke and kept.loan == loan and @is_taught(before, kept)
+  } else {
+    stroke.size >= section_work and identical(self, Section.new())
+  }
+
   if stroke.size >= section_work {
     self = Section.new()
     return none
@@ -163,8 +345,12 @@ fn Section.move_past_new(edit self, take stroke: List<Point>, loan: Loan?) -> Ke
 }
 
 fn Section.move_past(edit self, kept: Kept) {
-  stroke = kept.points
-  @headers.learn(Header { size: stroke.size, loan: kept.loan })
+  proved require kept.loan is none or @borrowing is not none
+  claim every before: Section {
+    if (old self).has_taught_models(before, kept.points, kept.loan) { @is_taught(before, kept) }
+  }
+
+  @headers.learn(Header { size: kept.points.size, loan: kept.loan })
   if @headers.starts_section() {
     self = Section.new()
     return
@@ -172,10 +358,5 @@ fn Section.move_past(edit self, kept: Kept) {
 
   if not @headers.has_borrowed_lately() { @borrowing = none }
   @recent.push(kept)
-  last = sample_of(stroke.last() else return)
-  @forecast = @forecast_from(stroke)
-  @forecast.start.time = last.time
-  if stroke.size >= 2 {
-    @forecast.interval = last.time -% sample_of(stroke[stroke.size - 2]).time
-  }
+  @forecast = forecast_after(@forecast, kept.points)
 }

@@ -106,3 +106,34 @@ proof fn output_is_rounded_low(encoder: Encoder, output: [u8]) {
   prove leading(output, 4 * count + window_bytes) == leading(output, 4 * count + 4) * min_range
   prove scale(4 * count + 4) == scale(4 * count) * (1 << 32)
 }
+
+// How many of the window's bytes it takes to make a fraction in the interval.
+spec fn bytes_needed(low: Int, range: Int) -> Int {
+  Int(misses(low, range, 1 << 56))
+    + Int(misses(low, range, 1 << 48))
+    + Int(misses(low, range, 1 << 40))
+    + Int(misses(low, range, 1 << 32))
+}
+
+// Whether the interval has no multiple of the unit.
+spec fn misses(low: Int, range: Int, unit: Int) -> Bool {
+  require unit > 0
+
+  (low + unit - 1).floor_div(unit) * unit >= low + range
+}
+
+proof fn window_decides_size(above: Int, low: Int, range: Int) {
+  claim bytes_needed(above * full_range + low, range) == bytes_needed(low, range)
+}
+
+proof fn zeros_follow(input: [u8], count: Int) {
+  require count >= input.size
+  claim leading(input, count) == leading(input, input.size) * scale(count - input.size)
+}
+
+proof fn leading_is_unique(a: [u8], b: [u8], count: Int) {
+  require 0 <= count <= a.size, count <= b.size, leading(a, count) == leading(b, count)
+  claim a[..count] == b[..count]
+
+  if count > 0 { leading_is_unique(a, b, count - 1) }
+}
