@@ -3,7 +3,10 @@
 
 pub module
 
+part codec/proofs/history
+
 import system
+import ./codec/header { section_work }
 import ./codec/reader
 import ./codec/record
 import ./codec/sample
@@ -26,6 +29,7 @@ pub type History {
   section_starts: List<Size>,
   trail: Trail,
 }
+  claim record.is_framed(@bytes, @starts, @bytes.size)
 
 pub fn History.new() -> History {
   History {
@@ -61,6 +65,7 @@ fn spare_room(count: Size, item_size: u8) -> Size {
 
 fn with_room<T: Plain + Copy>(items: [T], item_size: u8) -> List<T> {
   require item_size > 0
+  claim identical(result, items)
 
   var list = List<T>()
   list.reserve(items.size + spare_room(items.size, item_size))
@@ -83,6 +88,9 @@ pub fn History.add(edit self, stroke: [Sample]) -> ignorable Cost {
   claim @starts.size == old @starts.size + 1 and @starts[..old @starts.size] == old @starts
   claim @starts[old @starts.size] == old @bytes.size
 
+  claim @has_added(old @bytes, old @starts.size, old @trail.coder, stroke, result)
+  claim if stroke.size < section_work { @trail.has_drawn(old @trail, stroke) }
+
   @bytes.reserve(spare_room(@bytes.size, 1))
   @starts.reserve(spare_room(@starts.size, 8))
 
@@ -91,6 +99,7 @@ pub fn History.add(edit self, stroke: [Sample]) -> ignorable Cost {
   @starts.push(@bytes.size)
   packed = @trail.pack(stroke)
   record.put_record(edit @bytes, packed.payload)
+  proof record.framed_with_one_more(old @bytes, old @starts, old @bytes.size, @bytes, @bytes.size)
   Cost {
     size: record.record_size(packed.payload.size),
     size_alone: record.record_size(packed.size_alone),
@@ -108,7 +117,12 @@ pub fn History.undo(edit self) -> ignorable List<Sample>? {
     @bytes == old @bytes and @starts.is_empty()
   }
 
+  claim if (old @trail).depth() > 0 and not (old @starts).is_empty() {
+    result is some(stroke) and @trail.has_undone(old @trail, stroke)
+  }
+
   start = try @starts.last()
+  proof record.framed_with_one_fewer(@bytes, @starts)
   stroke = @trail.pop() else @lay_new_trail()
   @bytes.truncate(start)
   @starts.pop()
@@ -118,6 +132,8 @@ pub fn History.undo(edit self) -> ignorable List<Sample>? {
 
 // Unpacks the latest stroke, and lays a trail through those just before it for the next undos.
 fn History.lay_new_trail(edit self) -> List<Sample> {
+  require not @starts.is_empty()
+
   (stroke, trail) = @revisit(max(@starts.size - 16, 0), @starts.size - 1)
   @trail = trail
   stroke
@@ -130,8 +146,10 @@ pub fn History.get(self, index: Int) -> List<Sample>? {
 
 // Returns the stroke at `last`, and a trail to it from `first`, or from the start of its section.
 fn History.revisit(self, first: Size, last: Size) -> (List<Sample>, Trail) {
-  section_start =
-    @section_starts[@section_starts.partition_point(start => start <= @starts[last]) - 1]
+  require first <= last < @starts.size
+
+  sections_before = @section_starts.partition_point(start => start <= @starts[last])
+  section_start = @section_starts[..sections_before].last() else record.signature.size
   end = @starts.get(last + 1) else @bytes.size
   stream.revisit(@bytes, section_start, max(@starts[first], section_start), end) catch _ {
     panic("a History only holds strokes that it can read")

@@ -47,7 +47,7 @@ pub fn HeaderCoder.starts_section(self) -> Bool { @work == 0 }
 pub fn HeaderCoder.has_borrowed_lately(self) -> Bool { @sizes_borrowing is not none }
 
 // Whether a header's loan, if it has one, is from a stroke that can guide it.
-pub spec fn HeaderCoder.allows(self, header: Header) -> Bool {
+pub fn HeaderCoder.allows(self, header: Header) -> Bool {
   loan = header.loan else return true
   can_guide(@size_of(loan.age), header.size)
 }

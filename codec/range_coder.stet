@@ -59,7 +59,10 @@ pub proof fn Place.ends_once(self, a: [u8], b: [u8]) {
 
   zeros_follow(a, @at + window_bytes)
   zeros_follow(b, @at + window_bytes)
-  prove leading(a, a.size) == leading(b, a.size) by { cases a.size - @at }
+  spec unit = scale(@at + window_bytes - a.size)
+  prove unit == full_range >> (8 * (a.size - @at)) by { cases a.size - @at }
+  prove -unit < (leading(a, a.size) - leading(b, a.size)) * unit < unit
+  prove leading(a, a.size) == leading(b, a.size)
   leading_is_unique(a, b, a.size)
 }
 

@@ -80,9 +80,9 @@ fn Reader.next_batch(edit self) -> List<Span> {
   limit = if @offset == signature.size { 1 } else { sections_in_batch }
 
   // A section may end with a stroke of any length, so the samples are limited too.
-  var spans = List<Span>(), samples = 0
+  var spans = List<Span>(), samples = 0, starts = List<Size>()
   while spans.size < limit and samples < limit * section_work {
-    span = @skimmer.next_span(_ => {}) else break
+    span = @skimmer.next_span(edit starts) else break
     spans.push(span)
     samples += span.samples
   }

@@ -44,7 +44,82 @@ pub spec fn is_record(bytes: [u8]) -> Bool {
 
 pub spec fn payload_of(record: [u8]) -> [u8] { record[leb128.end(record, 0)..] }
 
+// Whether a stream's first `end` bytes are the signature, and then a record at each of these
+// starts.
+pub spec fn is_framed(stream: [u8], starts: [Size], end: Int) -> Bool {
+  opaque
+
+  stream.starts_with(signature)
+    and end <= stream.size
+    and start_at(starts, end, 0) == signature.size
+    and every at, start in starts {
+      next = start_at(starts, end, at + 1)
+      start < next <= end and is_record(stream[start..next])
+    }
+}
+
+pub spec fn start_at(starts: [Size], end: Int, at: Int) -> Int {
+  if 0 <= at < starts.size { starts[at] } else { end }
+}
+
+pub proof fn framed_with_one_more(
+  before: [u8],
+  starts: [Size],
+  start: Size,
+  stream: [u8],
+  end: Int,
+) {
+  require is_framed(before, starts, start), start <= before.size, start <= end <= stream.size
+  require stream[..start] == before[..start], is_record(stream[start..end])
+  claim is_framed(stream, starts + [start], end)
+
+  unfold is_framed(before, starts, start)
+  prove every at, earlier in starts {
+    stream[earlier..start_at(starts, start, at + 1)]
+      == before[earlier..start_at(starts, start, at + 1)]
+  }
+}
+
+pub proof fn framed_with_one_fewer(stream: [u8], starts: [Size]) {
+  require is_framed(stream, starts, stream.size), starts.size > 0
+
+  spec last = starts[starts.size - 1]
+
+  claim last < stream.size and is_framed(stream[..last], starts[..starts.size - 1], last)
+
+  unfold is_framed(stream, starts, stream.size)
+  prove every at in reverse 0..starts.size { starts[at] <= last }
+  prove every at in 0..starts.size - 1 {
+    stream[..last][starts[at]..starts[at + 1]] == stream[starts[at]..starts[at + 1]]
+  }
+}
+
+// A stream's bytes say where its records start.
+pub proof fn framed_one_way(stream: [u8], a: [Size], b: [Size]) {
+  require is_framed(stream, a, stream.size), is_framed(stream, b, stream.size)
+  claim a == b
+
+  unfold is_framed(stream, a, stream.size)
+  unfold is_framed(stream, b, stream.size)
+  prove every at in 0..min(a.size, b.size) + 1 {
+    start_at(a, stream.size, at) == start_at(b, stream.size, at)
+  } by {
+    if at > 0 {
+      spec in_a = stream[a[at - 1]..start_at(a, stream.size, at)]
+      spec in_b = stream[b[at - 1]..start_at(b, stream.size, at)]
+      if in_a.size <= in_b.size {
+        record_ends_once(in_a, in_b)
+      } else {
+        record_ends_once(in_b, in_a)
+      }
+    }
+  }
+}
+
+pub spec fn record_of(payload: [u8]) -> [u8] { leb128.encoding(payload.size + 1) + payload }
+
 pub fn put_record(edit stream: List<u8>, payload: [u8]) {
+  claim stream == old stream + record_of(payload)
   claim stream.starts_with(old stream)
   claim stream.size == old stream.size + record_size(payload.size)
   claim is_record(stream[old stream.size..]) and payload_of(stream[old stream.size..]) == payload
@@ -118,7 +193,7 @@ pub fn read_record(stream: [u8], start: Size, headers: HeaderCoder, max_samples:
 }
 
 // A record's first bytes say where it ends, whatever follows it.
-pub proof fn record_ends_once(a: [u8], b: [u8]) {
+proof fn record_ends_once(a: [u8], b: [u8]) {
   require is_record(a), is_record(b), a.is_prefix_of(b)
   claim a.size == b.size
 

@@ -83,6 +83,8 @@ pub spec fn Section.allows(self, stroke: [Point], loan: Loan?) -> Bool {
 pub spec fn Section.is_taught(self, before: Section, stroke: Kept) -> Bool {
   opaque
 
+  claim if result { before.allows(stroke.points, stroke.loan) }
+
   (points, loan) = (stroke.points, stroke.loan)
   if not before.allows(points, loan) { return false }
   headers = before.headers.taught(Header { size: points.size, loan }) else return false
@@ -153,7 +155,10 @@ pub fn Section.pack(
 
   claim (old self).packs_as(points_of(samples), result.loan, result.payload)
   claim if result.kept is some(kept) {
-    are_points_of(kept.points, samples) and kept.loan == result.loan and @is_taught(old self, kept)
+    samples.size < section_work
+      and are_points_of(kept.points, samples)
+      and kept.loan == result.loan
+      and @is_taught(old self, kept)
   } else {
     samples.size >= section_work and identical(self, Section.new())
   }
@@ -329,7 +334,10 @@ fn Section.move_past_new(
 ) -> Kept? {
   proved require @has_taught_models(before, stroke, loan)
   claim if result is some(kept) {
-    kept.points == stroke and kept.loan == loan and @is_taught(before, kept)
+    stroke.size < section_work
+      and kept.points == stroke
+      and kept.loan == loan
+      and @is_taught(before, kept)
   } else {
     stroke.size >= section_work and identical(self, Section.new())
   }

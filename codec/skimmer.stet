@@ -1,31 +1,57 @@
 // Finds a stream's sections by reading only its headers.
 
+must only panic explicitly
+
 import ./header { HeaderCoder }
-import ./record { ReadError, Record, read_record, signature }
+import ./record { ReadError, Record, framed_with_one_more, is_framed, read_record, signature }
 
 // Where a section's records lie, and how much is in them.
 pub data Span { start: Size, end: Size, strokes: Size = 0, samples: Size = 0 }
 
 pub type Skimmer {
-  stream: [u8],
-  offset: Size = signature.size,
+  pub readonly stream: [u8],
+  pub readonly offset: Size = signature.size,
   headers: HeaderCoder = HeaderCoder.new(),
-  samples_left: Size,
+  pub readonly samples_left: Size,
 
   // Why it stopped before the stream's end. That only counts if the spans before it can be
   // unpacked.
   pub readonly failure: ReadError? = none,
 }
+  claim @offset <= @stream.size
 
 pub fn Skimmer.new(stream: [u8], max_samples: Size) -> Skimmer fails ReadError {
+  claim if succeeds {
+    result.stream == stream and result.failure is none and is_framed(stream, [], result.offset)
+  }
+
   if not stream.starts_with(signature) { fail :unknown_format }
   Skimmer { stream, samples_left: max_samples }
 }
 
-// Returns the next section, or as much of it as can be read. It reports where each record starts.
-pub fn Skimmer.next_span(edit self, found_record: fn(Size)) -> Span? {
+// Returns the next section, or as much of it as can be read. It notes where each record starts.
+pub fn Skimmer.next_span(edit self, edit starts: List<Size>) -> Span? {
+  claim @stream == old @stream
+  claim if is_framed(@stream, old starts, old @offset) { is_framed(@stream, starts, @offset) }
+  claim if result is some(span) {
+    span.start == old @offset
+      and span.start < span.end
+      and span.end == @offset
+      and span.samples + @samples_left == old @samples_left
+  } else {
+    @offset == old @offset
+      and @samples_left == old @samples_left
+      and (@offset == @stream.size or @failure is not none)
+  }
+
   var span = Span { start: @offset, end: @offset }
   while @offset < @stream.size and @failure is none {
+    invariant @stream == old @stream and span.start == old @offset and span.end == @offset
+    invariant span.strokes <= span.end - span.start
+      and (span.strokes > 0 or span.end == span.start and span.samples == 0)
+    invariant span.samples + @samples_left == old @samples_left
+    invariant if is_framed(@stream, old starts, old @offset) { is_framed(@stream, starts, @offset) }
+
     Record { header, end, .. } = read_record(
       @stream, @offset, @headers, @samples_left,
     ) catch failure {
@@ -33,7 +59,11 @@ pub fn Skimmer.next_span(edit self, found_record: fn(Size)) -> Span? {
       break
     }
 
-    found_record(@offset)
+    proof if is_framed(@stream, starts, @offset) {
+      framed_with_one_more(@stream, starts, @offset, @stream, end)
+    }
+
+    starts.push(@offset)
     @offset = end
     @samples_left -= header.size
     @headers.learn(header)

@@ -3,7 +3,7 @@
 import parallel
 import ./cursor { Cursor, in_groups, unpack }
 import ./point { samples_of }
-import ./record { ReadError }
+import ./record { ReadError, is_framed }
 import ./sample { Sample }
 import ./section { Section }
 import ./skimmer { Skimmer, Span }
@@ -14,8 +14,15 @@ pub data Contents { starts: List<Size>, section_starts: List<Size>, section: Sec
 
 // Unpacks every stroke, to check it.
 pub fn scan(stream: [u8], max_samples: Size) -> Contents fails ReadError {
+  claim if succeeds { is_framed(stream, result.starts, stream.size) }
+
   var skimmer = Skimmer.new(stream, max_samples), starts = List<Size>(), spans = List<Span>()
-  while skimmer.next_span(start => starts.push(start)) is some(span) { spans.push(span) }
+  loop {
+    invariant skimmer.stream == stream and is_framed(stream, starts, skimmer.offset)
+    decreases stream.size - skimmer.offset
+
+    spans.push(skimmer.next_span(edit starts) else break)
+  }
 
   var endings = parallel.map(in_groups(spans), group => check(stream, group))
   if skimmer.failure is some(failure) { fail failure }

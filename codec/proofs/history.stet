@@ -1,0 +1,89 @@
+part of penstroke
+
+import ../hatching { Loan }
+import ../point { are_points_of, points_of }
+
+// Whether a stroke's record follows these bytes, and its cost is the true one. The size alone is
+// that of the record that the stroke would have had without borrowing.
+spec fn History.has_added(
+  self,
+  before: [u8],
+  index: Int,
+  coder: Section,
+  stroke: [Sample],
+  cost: Cost,
+) -> Bool {
+  opaque
+
+  if @bytes.size != before.size + cost.size or cost.size < 0 or stroke.size > 1 << 48 {
+    return false
+  }
+
+  points = points_of(stroke)
+  payload = record.payload_of(@bytes[before.size..])
+  @bytes == before + record.record_of(payload)
+    and any size: Size {
+      size == coder.size_alone(points) and cost.size_alone == record.record_size(size)
+    }
+    and any loan: Loan? {
+      coder.packs_as(points, loan, payload)
+        and if loan is some(terms) {
+          cost.borrowed_from is some(source) and source == index - 1 - terms.age
+        } else {
+          cost.borrowed_from is none
+        }
+    }
+}
+
+// Whether this is `before` with these strokes added, all of which are still on the trail.
+internal spec fn History.is_ahead(self, before: History, strokes: [List<Sample>]) -> Bool {
+  (turns, count) = (@trail.turns, before.starts.size)
+  if @starts.size != count + strokes.size or @trail.depth() < strokes.size { return false }
+  first = turns.size - strokes.size
+  @bytes.starts_with(before.bytes)
+    and record.start_at(@starts, @bytes.size, count) == before.bytes.size
+    and every at in count..@starts.size { @starts[at] >= before.bytes.size }
+    and identical(
+      if strokes.is_empty() { @trail.coder } else { turns[first].before },
+      before.trail.coder,
+    )
+    and every at, stroke in strokes { are_points_of(turns[first + at].stroke.points, stroke) }
+}
+
+internal proof fn History.adds_one_way(
+  self,
+  other: History,
+  before: History,
+  stroke: [Sample],
+  cost: Cost,
+  other_cost: Cost,
+) {
+  spec coder = before.trail.coder
+
+  require @has_added(before.bytes, before.starts.size, coder, stroke, cost)
+  require other.has_added(before.bytes, before.starts.size, coder, stroke, other_cost)
+
+  claim @bytes == other.bytes and cost == other_cost
+
+  unfold @has_added(before.bytes, before.starts.size, coder, stroke, cost)
+  unfold other.has_added(before.bytes, before.starts.size, coder, stroke, other_cost)
+  spec payload = record.payload_of(@bytes[before.bytes.size..])
+  spec other_payload = record.payload_of(other.bytes[before.bytes.size..])
+  prove every loan: Loan? {
+    every other_loan: Loan? {
+      if coder.packs_as(points_of(stroke), loan, payload)
+          and coder.packs_as(points_of(stroke), other_loan, other_payload) {
+        loan == other_loan and payload == other_payload
+      }
+    }
+  } by {
+    coder.packs_one_way(points_of(stroke), (loan, payload), (other_loan, other_payload))
+  }
+}
+
+internal proof fn History.has_same_starts(self, other: History) {
+  require @bytes == other.bytes
+  claim @starts == other.starts
+
+  record.framed_one_way(@bytes, @starts, other.starts)
+}
