@@ -1,5 +1,14 @@
 // Laws that involve more than one call.
 
+import ./codec/block { Block }
+import ./codec/hatching { kept_one_way }
+import ./codec/header { Header }
+import ./codec/model { Model }
+import ./codec/point { points_of, samples_of }
+import ./codec/range_coder { Place }
+import ./codec/record { put_record, read_record }
+import ./codec/section { Section }
+import ./codec/unpacker { Unpacker, advance }
 import ./penstroke { History, Sample }
 
 pub fn undo_restores_the_stream(before: History, stroke: [Sample]) -> Bool {
@@ -65,4 +74,46 @@ pub fn opening_finds_the_strokes(saved: History) -> Bool {
   }
 
   true
+}
+
+// A stroke that's packed into a record is unpacked exactly, and both sides learn the same from it,
+// so the same goes for the next. This makes the calls that a History and a Reader make for one
+// stroke. Finding each record's section, and running several side by side, is only tested.
+pub fn a_stroke_comes_back(
+  before: Section,
+  stroke: [Sample],
+  take stream: List<u8>,
+  later: [u8],
+) -> ProofOnly<Bool> {
+  claim succeeds and result
+
+  var packing = copy before, block = Block.new(), spare = Box.of(Model.new())
+  packed = packing.pack(edit block, edit spare, stroke)
+  start = stream.size
+  put_record(edit stream, packed.payload)
+  spec end = stream.size
+  spec written = stream[start..]
+  stream.extend(later)
+
+  spec points = points_of(stroke)
+  spec header = Header { size: stroke.size, loan: packed.loan }
+  proof { unfold before.packs_as(points, packed.loan, packed.payload) }
+  prove before.wrote(points, packed.loan, packed.payload) and stream[start..end] == written
+  prove before.headers.written(Place {}, header).holds(packed.payload)
+
+  var unpacking = copy before, unpackers = [Unpacker.new()]
+  record = read_record(stream, start, unpacking.headers, stroke.size)
+  unpacking.start_unpacking(edit unpackers[0], record.header, record.decoder)
+  advance(edit unpackers)
+  prove before.is_read_by(unpackers[0], points, packed.loan)
+  kept = unpacking.finish_unpacking(edit unpackers[0], edit block, record.header.loan)
+  samples = samples_of(kept.points)
+
+  proof if packed.kept is some(packed_kept) {
+    prove kept.points == packed_kept.points
+    kept_one_way(kept, packed_kept)
+    before.teaches_one_thing(packing, unpacking, kept)
+  }
+
+  proof_only(samples == stroke and record.end == end and identical(unpacking, packing))
 }

@@ -205,3 +205,43 @@ pub spec data Run { course: Course, start: Int, count: Int }
   where 0 <= start and 0 <= count and start + count < course.stroke.size
 
 pub spec fn Run.points(self) -> [Point] { @course.stroke[@start..@start + @count + 1] }
+
+// An input that holds a whole stroke holds each part of it.
+pub proof fn Course.holds_steps(self, place: Place, input: [u8], at: Int) {
+  require 0 <= at < @stroke.size, @written(place).holds(input), input.size <= 1 << 48
+  decreases @stroke.size - at
+  claim @with_steps(place, at).holds(input)
+
+  if @has_step(at) {
+    @holds_steps(place, input, at + 1)
+    unfold @with_steps(place, at + 1)
+  }
+}
+
+pub proof fn Course.holds_errors(self, place: Place, input: [u8], at: Int, channels: Int) {
+  require @has_step(at), not @is_repeat(at), 0 <= channels <= channel_count
+  require @written(place).holds(input), input.size <= 1 << 48
+  decreases channel_count - channels
+  claim @with_errors(@with_steps(place, at), at, channels).holds(input)
+
+  if channels < channel_count {
+    @holds_errors(place, input, at, channels + 1)
+    unfold @with_errors(@with_steps(place, at), at, channels + 1)
+  } else {
+    @holds_steps(place, input, at + 1)
+    unfold @with_steps(place, at + 1)
+  }
+}
+
+pub proof fn Course.holds_jump(self, place: Place, input: [u8], channels: Int) {
+  require 0 <= channels <= channel_count, @written(place).holds(input), input.size <= 1 << 48
+  decreases channel_count - channels
+  claim @with_jump(place, channels).holds(input)
+
+  if channels < channel_count {
+    @holds_jump(place, input, channels + 1)
+    unfold @with_jump(place, channels + 1)
+  } else {
+    @holds_steps(place, input, 0)
+  }
+}

@@ -1,5 +1,7 @@
 // Unpacks the records of several sections at once.
 
+must only panic explicitly
+
 import system
 import ./block { Block }
 import ./hatching { Kept, Loan }
@@ -15,12 +17,44 @@ pub data Cursor { offset: Size, end: Size, section: Section = Section.new() }
 // Splits sections into even groups to unpack side by side. The number of groups suits two cores or
 // four.
 pub fn in_groups(spans: [Span]) -> List<List<Span>> {
+  claim result.size <= spans.size and every group in result { group.size <= side_by_side }
+
   count = min(spans.size.ceil_div(side_by_side).round_up(4), spans.size)
-  List.filled_by(count, at => copy spans[spans.size * at / count..spans.size * (at + 1) / count])
+  List.filled_by(count, at => {
+    (start, end) = group_bounds(spans.size, count, at)
+    copy spans[start..end]
+  })
+}
+
+fn group_bounds(size: Size, count: Size, at: Size) -> (Size, Size) {
+  require at < count, size <= side_by_side * count
+  claim result.0 <= result.1 <= size and result.1 - result.0 <= side_by_side
+
+  (Int(i128(size) * at / count), Int(i128(size) * (at + 1) / count))
 }
 
 // Which cursor an unpacker is working for, and the record that it's on, if any.
 type Job { cursor: Size, record: (Loan?, Size)? = none }
+
+// How much of the stream a job could have left to read.
+spec fn Job.left(self, stream_size: Int) -> Int {
+  claim result > 0
+
+  if @record is some((_, end)) { max(stream_size - end, 0) + 1 } else { max(stream_size, 0) + 2 }
+}
+
+// Whether each job has its own cursor, and an unpacker that's free or has that cursor's model.
+spec fn are_paired(jobs: [Job], unpackers: [Unpacker], cursors: [Cursor]) -> Bool {
+  jobs.size == unpackers.size and jobs.size <= side_by_side and every slot, job in jobs {
+    job.cursor < cursors.size
+      and (every other in 0..slot { jobs[other].cursor != job.cursor })
+      and if job.record is some((loan, _)) {
+        cursors[job.cursor].section.has_model_for(loan)
+      } else {
+        unpackers[slot].is_free()
+      }
+  }
+}
 
 // Moves each cursor to its end. Each stroke is reported with its cursor's index and its record's
 // end. After a failure, one of the cursors is at a damaged record, and none has a section that can
@@ -31,7 +65,18 @@ pub fn unpack(stream: [u8], edit cursors: [Cursor], found: fn(Size, Kept, Size))
   var jobs = List.filled_by(cursors.size, cursor => Job { cursor })
   var unpackers = List.filled_by(cursors.size, _ => Unpacker.new()), block = Block.new()
   while not jobs.is_empty() {
+    invariant are_paired(jobs, unpackers, cursors)
+    invariant jobs.is_empty() or any unpacker in unpackers { unpacker.left() == 0 }
+    decreases jobs.sum(job => job.left(stream.size))
+
+    spec left = jobs.sum(job => job.left(stream.size))
     for slot in reverse 0..jobs.size {
+      invariant are_paired(jobs, unpackers, cursors) and slot <= jobs.size
+      invariant every later in slot..jobs.size { jobs[later].record is not none }
+      invariant jobs.sum(job => job.left(stream.size)) <= left
+      invariant jobs.sum(job => job.left(stream.size)) < left
+        or any at in 0..slot { unpackers[at].left() == 0 }
+
       if not unpackers[slot].is_done() { continue }
       edit cursor = cursors[jobs[slot].cursor]
       if jobs[slot].record is some((loan, end)) {

@@ -343,6 +343,7 @@ pub type IncomingErrors {
 }
   claim every level in @levels { level < 130 }
   claim @has_large or @large == [0; channel_count]
+  claim every code in @codes { code < 1 << 20 }
 
 // Whether a channel's error is next to be read at this level.
 pub spec fn IncomingErrors.expects(self, channel: Int, level: Level) -> Bool {
@@ -408,7 +409,9 @@ pub inline fn IncomingErrors.expect_sizes(edit self, expected: Lanes) {
 }
 
 pub inline fn IncomingErrors.small_parts(self) -> [i32; lane_count] {
-  claim every k in 0..channel_count { @has_large or result[k] == @error(k) }
+  claim every k in 0..channel_count {
+    @has_large or result[k] == @error(k) and -(1 << 20) < result[k] < 1 << 20
+  }
 
   var errors = [i32(0); lane_count]
   for k in 0..lane_count { errors[k] = i32(@codes[k] >> 1) ^ -i32(@codes[k] & 1) }

@@ -23,6 +23,7 @@ type Outline = [Offset; 2 * outline_points]
 
 // A stroke that's kept unpacked, and what it borrowed.
 pub type KeptStroke { pub readonly points: List<Point>, pub readonly loan: Loan?, outline: Outline }
+  claim @outline == outline_of(@points)
 
 pub type Kept = Frozen<KeptStroke>
 
@@ -31,6 +32,11 @@ pub fn keep(take points: List<Point>, loan: Loan?) -> Kept {
 
   outline = outline_of(points)
   Frozen.of(KeptStroke { points, loan, outline })
+}
+
+pub proof fn kept_one_way(a: Kept, b: Kept) {
+  require a.points == b.points, a.loan == b.loan
+  claim identical(a, b)
 }
 
 pub type RecentStrokes { newest_first: Deque<Kept> }

@@ -7,14 +7,15 @@
 must only panic explicitly
 
 import ./block { Block }
+import ./course { Course }
 import ./guide { Guide }
 import ./hatching { Kept, Loan, RecentStrokes, keep, remembered_strokes }
 import ./header { Header, HeaderCoder, section_work }
-import ./model { Forecast, Model }
-import ./point { Point, are_points_of, points_of, sample_of }
+import ./model { Forecast, Model, can_follow }
+import ./point { Point, are_points_of, is_point, points_of, sample_of }
 import ./range_coder { Decoder, Encoder, Invalid, Place }
 import ./sample { Sample }
-import ./unpacker { Unpacker }
+import ./unpacker { Script, Unpacker }
 
 pub type Section {
   // This learns from every stroke, even one that borrows. Otherwise it would never see hatching,
@@ -34,6 +35,7 @@ pub spec fn Section.written(self, stroke: [Point], loan: Loan?) -> Place {
 
   require @allows(stroke, loan)
   claim result.is_fraction()
+  claim result.lies_in(@headers.written(Place {}, Header { size: Size(stroke.size), loan }))
 
   start = @headers.written(Place {}, Header { size: Size(stroke.size), loan })
   terms = loan else return @alone.value.written(start, stroke, @forecast, Guide.still())
@@ -156,6 +158,7 @@ pub fn Section.pack(
   claim (old self).packs_as(points_of(samples), result.loan, result.payload)
   claim if result.kept is some(kept) {
     samples.size < section_work
+      and kept.points == points_of(samples)
       and are_points_of(kept.points, samples)
       and kept.loan == result.loan
       and @is_taught(old self, kept)
@@ -211,11 +214,75 @@ pub fn Section.relearn(edit self, edit block: Box<Block>, stroke: Kept) {
   @move_past(stroke)
 }
 
+// Whether this is the payload of a stroke that was packed with this section.
+pub spec fn Section.wrote(self, stroke: [Point], loan: Loan?, payload: [u8]) -> Bool {
+  @allows(stroke, loan)
+    and @written(stroke, loan).ends(payload)
+    and payload.size <= 1 << 48
+    and every point in stroke { is_point(point) }
+}
+
+// What an Unpacker has to follow to read a stroke, unless it's empty.
+spec fn Section.script(self, stroke: [Point], loan: Loan?) -> Script? {
+  require @allows(stroke, loan)
+
+  start = @headers.written(Place {}, Header { size: Size(stroke.size), loan })
+  (forecast, guide) = if loan is some(terms) {
+    try @terms_of(terms, Size(stroke.size))
+  } else {
+    (@forecast, Guide.still())
+  }
+
+  model = if loan is none { @alone } else { @borrowing else @alone }
+  if not can_follow(stroke, guide) { return none }
+  Script { course: Course { model: model.value, stroke, forecast, guide }, start }
+}
+
+pub spec fn Section.is_read_by(self, unpacker: Unpacker, stroke: [Point], loan: Loan?) -> Bool {
+  if not @allows(stroke, loan) { return false }
+  if stroke.is_empty() { return unpacker.has_nothing(@alone.value) }
+  @script(stroke, loan) is some(script) and unpacker.follows(script)
+}
+
+// Whether it's as it was, apart from the model that an Unpacker has.
+pub spec fn Section.has_lent_model(self, before: Section, loan: Loan?) -> Bool {
+  @keeps_place(before)
+    and if loan is none {
+      identical(@borrowing, before.borrowing)
+    } else {
+      identical(@alone, before.alone)
+    }
+}
+
+pub spec fn Section.has_model_for(self, loan: Loan?) -> Bool {
+  loan is none or @borrowing is not none
+}
+
 // Sets the unpacker going on a stroke whose header has been read. The section is then of no use
 // until `finish_unpacking` has succeeded.
 pub fn Section.start_unpacking(edit self, edit unpacker: Unpacker, header: Header, decoder: Decoder)
     fails Invalid {
   from decoder
+  proved require @headers.allows(header), unpacker.is_free()
+  claim if succeeds { @has_model_for(header.loan) }
+  claim every stroke: List<Point> {
+    is_written = stroke.size == header.size
+      and (old self).wrote(stroke, header.loan, decoder.input)
+      and decoder.place() == (old @headers).written(Place {}, header)
+    if (old unpacker).is_idle() and is_written {
+      succeeds
+        and @has_lent_model(old self, header.loan)
+        and (old self).is_read_by(unpacker, stroke, header.loan)
+    }
+  }
+
+  prove every stroke: List<Point> {
+    if stroke.size == header.size
+        and @wrote(stroke, header.loan, decoder.input)
+        and @script(stroke, header.loan) is some(script) {
+      script.wrote(decoder.input) and script.course.stroke == stroke
+    }
+  }
 
   loan = header.loan
     else return unpacker.start(edit @alone, decoder, header.size, @forecast, Guide.still())
@@ -229,9 +296,31 @@ pub fn Section.finish_unpacking(
   edit block: Box<Block>,
   loan: Loan?,
 ) -> Kept fails Invalid {
+  proved require unpacker.is_done(), @has_model_for(loan)
+  claim if succeeds { unpacker.is_free() }
+  claim every before: Section {
+    every points: List<Point> {
+      if (old self).has_lent_model(before, loan) and before.is_read_by(old unpacker, points, loan) {
+        succeeds
+          and result.points == points
+          and result.loan == loan
+          and @is_taught(before, result)
+          and unpacker.is_idle()
+      }
+    }
+  }
+
   stroke = keep(unpacker.finish(edit @model_for(loan)), loan)
   if loan is not none {
     @alone.learn_samples(edit block, stroke.points, @forecast, Guide.still())
+  }
+
+  prove every before: Section {
+    every points: List<Point> {
+      if (old self).has_lent_model(before, loan) and before.is_read_by(old unpacker, points, loan) {
+        stroke.points == points and @has_taught_models(before, points, loan)
+      }
+    }
   }
 
   @move_past(stroke)

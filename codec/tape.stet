@@ -1,6 +1,8 @@
 // Holds a section's strokes from when they're unpacked until they're read, in a quarter of the
 // memory that their samples would take.
 
+must only panic explicitly
+
 import ./hatching { Kept }
 import ./header { section_work }
 import ./point { Point, Row, sample_of, samples_of, short_step }
@@ -16,39 +18,101 @@ const bits_above: [Shift; lane_count] = [0, 0, 13, 13, 27, 18, 0, 0]
 
 // A stroke's steps are kept relative to the time that its first one took. If any doesn't fit, the
 // stroke is kept whole.
-type Entry { first: Point, interval: i32, size: Size, end: Size, whole: Kept? }
+type Entry {
+  first: Point,
+  interval: i32,
+  first_step: Size,
+  steps_end: Size,
+  end: Size,
+  whole: Kept?,
+}
 
 // Its steps lie in a list that it shares with other tapes, and these are indexes into that.
 pub type Tape {
   pub readonly span: Span,
   entries: List<Entry> = [],
   next_entry: Size = 0,
-  next_step: Size,
+  room_start: Size,
   steps_end: Size,
-  room_end: Size,
+  pub readonly room_end: Size,
+}
+  claim @next_entry <= @entries.size and @room_start <= @steps_end <= @room_end
+  claim every entry in @entries {
+    @room_start <= entry.first_step <= entry.steps_end <= @steps_end
+  }
+
+// How many strokes it has yet to return.
+pub spec fn Tape.left(self) -> Int { @entries.size - @next_entry }
+
+// Whether the stroke that's this far from the front has these points, and its record ends there.
+pub spec fn Tape.has(self, steps: [Squeezed], at: Int, points: [Point], end: Int) -> Bool {
+  0 <= at < @left()
+    and @room_end <= steps.size
+    and @entries[@next_entry + at].has(steps, points, end)
 }
 
-pub fn room_for(span: Span) -> Size { min(span.samples, section_work) }
+spec fn Entry.has(self, steps: [Squeezed], points: [Point], end: Int) -> Bool {
+  require @first_step <= @steps_end <= steps.size
+
+  if @end != end { return false }
+  if @whole is some(stroke) { return stroke.points == points }
+  points.first() == @first and leads_through(steps[@first_step..@steps_end], @interval, points)
+}
+
+spec fn leads_through(steps: [Squeezed], interval: i32, points: [Point]) -> Bool {
+  points.size == steps.size + 1
+    and every at, step in steps { points[at + 1] == after(points[at], step, interval) }
+}
+
+pub fn room_for(span: Span) -> Size {
+  claim result <= section_work
+
+  min(span.samples, section_work)
+}
 
 pub fn Tape.new(span: Span, room_start: Size) -> Tape {
-  room_end = room_start + room_for(span)
-  var tape = Tape { span, next_step: room_start, steps_end: room_start, room_end }
+  require room_start <= 1 << 48
+  claim result.room_end == room_start + room_for(span)
+
+  var tape = Tape { span, room_start, steps_end: room_start, room_end: room_start + room_for(span) }
   tape.entries.reserve_exact(span.strokes)
   tape
 }
 
 pub fn Tape.erase(edit self) {
-  @entries.truncate(@next_entry)
-  @steps_end = @next_step
+  claim @room_end == old @room_end
+
+  @entries.clear()
+  (@next_entry, @steps_end) = (0, @room_start)
 }
 
 // `end` is where the stroke's record ends.
 pub simd fn Tape.push(edit self, edit steps: [Squeezed], stroke: Kept, end: Size) {
+  proved require @room_end <= steps.size
+  claim @left() == (old self).left() + 1 and @has(steps, @left() - 1, stroke.points, end)
+
+  // It leaves alone the strokes before this one, and the other tapes' steps.
+  claim every at in 0..(old self).left() {
+    every points: List<Point> {
+      every earlier_end: Size {
+        if (old self).has(old steps, at, points, earlier_end) {
+          @has(steps, at, points, earlier_end)
+        }
+      }
+    }
+  }
+
+  claim @room_start == old @room_start and @room_end == old @room_end
+  claim every at in 0..steps.size {
+    @room_start <= at < @room_end or steps[at] == (old steps)[at]
+  }
+
   points = stroke.points
   var entry = Entry {
     first: points.first() else [0; lane_count],
     interval: 0,
-    size: points.size,
+    first_step: @steps_end,
+    steps_end: @steps_end,
     end,
     whole: none,
   }
@@ -57,58 +121,126 @@ pub simd fn Tape.push(edit self, edit steps: [Squeezed], stroke: Kept, end: Size
     entry.interval = points[1][time_channel] -% points[0][time_channel]
   }
 
-  if not @push_steps(edit steps, points, entry.interval) { entry.whole = stroke }
+  steps_end = @steps_end + points.size - 1
+  if @steps_end <= steps_end <= @room_end
+      and squeeze_all(edit steps[@steps_end..steps_end], points, entry.interval) {
+    (entry.steps_end, @steps_end) = (steps_end, steps_end)
+  } else {
+    entry.whole = stroke
+  }
+
+  prove every earlier in @entries {
+    steps[earlier.first_step..earlier.steps_end]
+      == (old steps)[earlier.first_step..earlier.steps_end]
+  }
+
   @entries.push(entry)
 }
 
-inline fn Tape.push_steps(
-  edit self,
-  edit steps: [Squeezed],
-  points: [Point],
-  interval: i32,
-) -> Bool {
-  end = @steps_end + max(points.size - 1, 0)
-  if end > @room_end { return false }
-  var lost: Row = [0; lane_count], usual: Row = [0; lane_count]
-  usual[time_channel] = interval
-  for at, edit squeezed in steps[@steps_end..end] {
-    step = short_step(usual, short_step(points[at], points[at + 1]))
+// Returns whether every step fits.
+inline fn squeeze_all(edit steps: [Squeezed], points: [Point], interval: i32) -> Bool {
+  require points.size == steps.size + 1
+  claim if result { leads_through(steps, interval, points) }
+
+  var lost: Row = [0; lane_count]
+  for at, edit squeezed in steps {
+    invariant if lost == [0; lane_count] {
+      every done in 0..at {
+        points[done + 1] == after(points[done], steps[done], interval)
+      }
+    }
+
+    spec lost_before = lost
+    step = short_step(usual_step(interval), short_step(points[at], points[at + 1]))
     words = squeeze(step)
     squeezed = [words[0], words[1]]
     back = unsqueeze(words)
     for k in 0..lane_count { lost[k] |= step[k] ^ back[k] }
+    prove every k in 0..lane_count { lost[k] != 0 or lost_before[k] == 0 and step[k] == back[k] }
+    prove words == spread(squeezed)
+    prove if lost == [0; lane_count] { points[at + 1] == after(points[at], squeezed, interval) }
   }
 
-  if lost != [0; lane_count] { return false }
-  @steps_end = end
-  true
+  lost == [0; lane_count]
 }
 
 // Returns the next stroke, and where its record ends.
 pub simd fn Tape.pop(edit self, steps: [Squeezed]) -> (List<Sample>, Size)? {
+  proved require @room_end <= steps.size
+  claim @room_end == old @room_end and @left() == (old self).left() - Int(result is not none)
+  claim every points: List<Point> {
+    every end: Size {
+      if (old self).has(steps, 0, points, end) {
+        result is some(stroke)
+          and stroke.0 == points.map(point => sample_of(point))
+          and stroke.1 == end
+      }
+    }
+  }
+
+  // The strokes after it are left alone.
+  claim every at in 0..@left() {
+    every points: List<Point> {
+      every end: Size {
+        @has(steps, at, points, end) == (old self).has(steps, at + 1, points, end)
+      }
+    }
+  }
+
   edit entry = try @entries.get(@next_entry)
   @next_entry += 1
   if entry.whole.take() is some(stroke) { return (samples_of(stroke.points), entry.end) }
-  if entry.size == 0 { return ([], entry.end) }
+  (unsqueeze_all(entry.first, steps[entry.first_step..entry.steps_end], entry.interval), entry.end)
+}
 
-  var point = copy entry.first, usual: Row = [0; lane_count], samples = List<Sample>()
-  usual[time_channel] = entry.interval
-  samples.reserve_exact(entry.size)
+inline fn unsqueeze_all(first: Point, steps: [Squeezed], interval: i32) -> List<Sample> {
+  claim every points: List<Point> {
+    if leads_through(steps, interval, points) and points[0] == first {
+      result == points.map(point => sample_of(point))
+    }
+  }
+
+  var point = copy first, samples = List<Sample>()
+  samples.reserve_exact(steps.size + 1)
   samples.push(sample_of(point))
-  for squeezed in steps[@next_step..@next_step + entry.size - 1] {
-    var words: Row = [0; lane_count]
-    for k in 0..lane_count { words[k] = squeezed[k % 2] }
-    step = unsqueeze(words)
-    for k in 0..lane_count { point[k] +%= step[k] +% usual[k] }
+  for at, squeezed in steps {
+    invariant samples.size == at + 1
+    invariant every points: List<Point> {
+      if leads_through(steps, interval, points) and points[0] == first {
+        point == points[at] and every done, sample in samples { sample == sample_of(points[done]) }
+      }
+    }
+
+    point = after(point, squeezed, interval)
     samples.push(sample_of(point))
   }
 
-  @next_step += entry.size - 1
-  (samples, entry.end)
+  samples
+}
+
+inline fn after(point: Point, squeezed: Squeezed, interval: i32) -> Point {
+  (step, usual) = (unsqueeze(spread(squeezed)), usual_step(interval))
+  var next: Point = [0; lane_count]
+  for k in 0..lane_count { next[k] = point[k] +% (step[k] +% usual[k]) }
+  next
+}
+
+inline fn usual_step(interval: i32) -> Row {
+  var usual: Row = [0; lane_count]
+  usual[time_channel] = interval
+  usual
+}
+
+inline fn spread(squeezed: Squeezed) -> Row {
+  var words: Row = [0; lane_count]
+  for k in 0..lane_count { words[k] = squeezed[k % 2] }
+  words
 }
 
 // Returns the two words, repeated across a row.
 inline fn squeeze(step: Row) -> Row {
+  claim every k in 0..lane_count { result[k] == result[k % 2] }
+
   var placed: Row = [0; lane_count], pairs: Row = [0; lane_count], words: Row = [0; lane_count]
   for k in 0..lane_count {
     placed[k] = (step[k] & ((1 << widths[k]) - 1)) <<% ((32 - bits_above[k] - widths[k]) % 32)
