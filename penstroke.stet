@@ -3,6 +3,8 @@
 
 pub module
 
+must only panic explicitly
+
 part codec/proofs/history
 
 import system
@@ -44,6 +46,8 @@ pub fn History.new() -> History {
 pub fn History.open(bytes: [u8], max_samples: Size = system.default_decode_limit) -> History
     fails ReadError {
   claim if succeeds { result.bytes == bytes }
+  claim never panics
+  claim terminates
 
   stream.Contents { starts, section_starts, section } = stream.scan(bytes, max_samples)
   History {
@@ -77,6 +81,8 @@ pub fn History.stroke_count(self) -> Size { @starts.size }
 
 // Packs a stroke onto the end of the stream. It may have any number of samples, even none.
 pub fn History.add(edit self, stroke: [Sample]) -> ignorable Cost {
+  claim never panics
+  claim terminates
   claim if result.borrowed_from is none {
     result.size == result.size_alone
   } else {
@@ -160,5 +166,13 @@ fn History.revisit(self, first: Size, last: Size) -> (List<Sample>, Trail) {
 // the stream isn't trusted.
 pub fn decode(bytes: [u8], max_samples: Size = system.default_decode_limit) -> List<List<Sample>>
     fails ReadError {
-  Reader.new(bytes, max_samples).list()
+  claim never panics
+  claim terminates
+
+  var strokes = List<List<Sample>>(), unread = Reader.new(bytes, max_samples)
+  loop {
+    decreases (unread.bytes_ahead(), unread.strokes_ready())
+
+    strokes.push(unread.next() else return strokes)
+  }
 }

@@ -1,8 +1,6 @@
 // Works out what to code for a run of a stroke's steps. It goes over them in three short loops,
 // which is faster than one long one, since only the second has to wait for the step before.
 
-must only panic explicitly
-
 import cpu/simd512
 import ./course { Course, Run }
 import ./errors { SmallErrors, block_size, is_expected, level_of, min_expected }

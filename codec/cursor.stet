@@ -1,7 +1,5 @@
 // Unpacks the records of several sections at once.
 
-must only panic explicitly
-
 import system
 import ./block { Block }
 import ./hatching { Kept, Loan }

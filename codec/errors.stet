@@ -4,8 +4,6 @@
 // number's low bits are noise, and those are written raw. It also picks the distribution that codes
 // the rest.
 
-must only panic explicitly
-
 part proofs/errors
 
 import leb128

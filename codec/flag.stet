@@ -1,7 +1,5 @@
 // Codes a yes or a no, and learns how likely each is.
 
-must only panic explicitly
-
 import ./range_coder { Decoder, Interval, Invalid, Place, Words, certain }
 
 // Each answer takes a 32nd of the other's share, rounded down, so neither share reaches 0.

@@ -4,8 +4,6 @@
 //
 // As in the predictor, the arithmetic here is part of the format.
 
-must only panic explicitly
-
 import cpu/simd512
 import ./errors { block_size }
 import ./point { Point, float_step, is_repeat }

@@ -1,8 +1,6 @@
 // Remembers the latest strokes, and finds the one that a new stroke is most like. The search only
 // makes a suggestion, so it can be changed without changing the format.
 
-must only panic explicitly
-
 import ./guide { can_guide }
 import ./point { Point }
 import ./sample { x_channel, y_channel }

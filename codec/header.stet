@@ -7,8 +7,6 @@
 // A header depends only on the headers before it in its section, and they say where that ends. So a
 // stream's sections can be found without unpacking any samples.
 
-must only panic explicitly
-
 import ./guide { can_guide }
 import ./hatching { Age, Loan, age_bits, remembered_strokes }
 import ./range_coder { Decoder, Encoder, Invalid, Place }

@@ -1,7 +1,5 @@
 // Packs one stroke, and learns from it. An Unpacker has to learn exactly the same.
 
-must only panic explicitly
-
 import ./block { Block, is_pen }
 import ./course { Course, Run }
 import ./errors { ErrorCoder, block_size }

@@ -1,7 +1,5 @@
 // A sample as one vector, which is how the codec's loops handle it.
 
-must only panic explicitly
-
 import ./sample { Lanes, Sample, Step, channel_count, lane_count, lanes_of, time_channel, zeros }
 
 pub type Row = [i32; lane_count]

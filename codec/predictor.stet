@@ -8,8 +8,6 @@
 // The decoder repeats this arithmetic, so every constant here, and the order of every operation, is
 // part of the format. It only uses float operations that IEEE 754 defines exactly.
 
-must only panic explicitly
-
 import ./errors { is_expected, max_expected, min_expected }
 import ./point { max_short }
 import ./sample {

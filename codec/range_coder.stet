@@ -4,8 +4,6 @@
 // probability, and the output is the shortest fraction inside the last interval. Only a window of
 // 56 bits is worked on, and it moves along 32 bits at a time.
 
-must only panic explicitly
-
 part proofs/range_coder
 
 // Probabilities are counted in 32,768ths.

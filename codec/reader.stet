@@ -25,17 +25,42 @@ pub type Reader {
   tapes: Deque<Recorded> = Deque(),
   steps: List<Squeezed> = [],
 }
+  claim every recorded in @tapes { recorded.steps_start + recorded.tape.room_end <= @steps.size }
+
+// How many bytes it has yet to skim, and how many strokes it has unpacked but not returned.
+pub spec fn Reader.bytes_ahead(self) -> Int { @skimmer.stream.size - @skimmer.offset }
+
+pub spec fn Reader.strokes_ready(self) -> Int {
+  claim result >= 0
+
+  @tapes.items().sum(recorded => recorded.tape.left())
+}
 
 // A byte can hold a thousand samples, so limit their total if the stream isn't trusted.
 pub fn Reader.new(stream: [u8], max_samples: Size = system.default_decode_limit) -> Reader
     fails ReadError {
+  claim never panics
+
   Reader { stream, offset: signature.size, skimmer: Skimmer.new(stream, max_samples) }
 }
 
 pub Reader is Iterator {
   // A failure doesn't move the reader on, so it keeps failing in the same way.
   fn next(edit self) -> List<Sample>? fails ReadError {
+    claim never panics
+    claim terminates
+    claim if succeeds and result is not none {
+      @bytes_ahead() < (old self).bytes_ahead()
+        or @bytes_ahead() == (old self).bytes_ahead()
+          and @strokes_ready() < (old self).strokes_ready()
+    }
+
     loop {
+      invariant @bytes_ahead() < (old self).bytes_ahead()
+        or @bytes_ahead() == (old self).bytes_ahead()
+          and @strokes_ready() <= (old self).strokes_ready()
+      decreases (@bytes_ahead(), @tapes.size)
+
       if @tapes.is_empty() { @read_ahead() }
       edit playing = @tapes.first() else break
       if playing.tape.pop(@steps[playing.steps_start..]) is some((stroke, end)) {
@@ -54,9 +79,12 @@ pub Reader is Iterator {
 }
 
 fn Reader.read_ahead(edit self) {
+  proved require @tapes.is_empty()
+  claim @bytes_ahead() < (old self).bytes_ahead()
+    or @bytes_ahead() == (old self).bytes_ahead() and @tapes.is_empty()
+
   (stream, groups) = (@stream, in_groups(@next_batch()))
-  var bounds: List<Int> = [0]
-  for at, group in groups { bounds.push(bounds[at] + group.sum(room_for)) }
+  bounds = bounds_of(groups)
 
   // Batches differ a little, and this leaves room for a later one.
   needed = bounds[groups.size]
@@ -70,18 +98,64 @@ fn Reader.read_ahead(edit self) {
     bounds,
     (at, edit steps) => record(stream, groups[at], edit steps),
   )
+  prove every at, tapes in recorded { have_room(tapes, bounds[at + 1] - bounds[at]) }
   for at, tapes in take recorded {
-    for tape in take tapes { @tapes.push_back(Recorded { tape, steps_start: bounds[at] }) }
+    invariant every kept in @tapes { kept.steps_start + kept.tape.room_end <= @steps.size }
+    invariant at > 0 or @tapes.is_empty()
+
+    for tape in take tapes {
+      invariant every kept in @tapes { kept.steps_start + kept.tape.room_end <= @steps.size }
+
+      @tapes.push_back(Recorded { tape, steps_start: bounds[at] })
+    }
   }
 }
 
+// Where each group's part of the steps begins, and where the last one ends.
+fn bounds_of(groups: [List<Span>]) -> List<Int> {
+  proved require groups.size <= sections_in_batch,
+    every group in groups { group.size <= side_by_side }
+  claim result.size == groups.size + 1
+    and result[groups.size] <= groups.size * side_by_side * section_work
+  claim every bound in result { 0 <= bound <= result[groups.size] }
+  claim every at, group in groups { result[at + 1] == result[at] + room_in(group) }
+
+  var bounds: List<Int> = [0]
+  for at, group in groups {
+    invariant bounds.size == at + 1 and bounds[at] <= at * side_by_side * section_work
+    invariant every bound in bounds { 0 <= bound <= bounds[at] }
+    invariant every done in 0..at { bounds[done + 1] == bounds[done] + room_in(groups[done]) }
+
+    bounds.push(bounds[at] + group.sum(room_for))
+  }
+
+  bounds
+}
+
+spec fn room_in(spans: [Span]) -> Int {
+  claim 0 <= result <= spans.size * section_work
+
+  spans.sum(room_for)
+}
+
+spec fn have_room(tapes: [Tape], steps: Int) -> Bool {
+  every tape in tapes { tape.room_end <= steps }
+}
+
 fn Reader.next_batch(edit self) -> List<Span> {
+  claim result.size <= sections_in_batch and identical(@tapes, old @tapes)
+  claim @bytes_ahead() < (old self).bytes_ahead()
+    or @bytes_ahead() == (old self).bytes_ahead() and result.is_empty()
+
   // The first batch is small, for a caller who only wants a glimpse.
   limit = if @offset == signature.size { 1 } else { sections_in_batch }
 
   // A section may end with a stroke of any length, so the samples are limited too.
   var spans = List<Span>(), samples = 0, starts = List<Size>()
   while spans.size < limit and samples < limit * section_work {
+    invariant spans.size <= limit and @skimmer.stream == old @skimmer.stream
+    invariant @skimmer.offset >= old @skimmer.offset + spans.size
+
     span = @skimmer.next_span(edit starts) else break
     spans.push(span)
     samples += span.samples
@@ -92,9 +166,23 @@ fn Reader.next_batch(edit self) -> List<Span> {
 
 // Damage in one section stops those beside it, so then each is done again by itself.
 fn record(stream: [u8], spans: [Span], edit steps: [Squeezed]) -> List<Tape> {
-  var tapes = List.filled_by(spans.size, at => Tape.new(spans[at], spans[..at].sum(room_for)))
+  proved require spans.size <= side_by_side, room_in(spans) <= steps.size
+  claim have_room(result, steps.size)
+
+  var tapes = List<Tape>(), room_start: Size = 0
+  for at, span in spans {
+    invariant tapes.size == at
+      and room_start == room_in(spans[..at])
+      and have_room(tapes, room_start)
+
+    tapes.push(Tape.new(span, room_start))
+    room_start += room_for(span)
+  }
+
   fill(edit tapes, edit steps, stream) catch _ {
     for at in 0..tapes.size {
+      invariant have_room(tapes, steps.size)
+
       tapes[at].erase()
       fill(edit tapes[at..at + 1], edit steps, stream) catch _ {}
     }
@@ -104,6 +192,14 @@ fn record(stream: [u8], spans: [Span], edit steps: [Squeezed]) -> List<Tape> {
 }
 
 fn fill(edit tapes: [Tape], edit steps: [Squeezed], stream: [u8]) {
+  require tapes.size <= side_by_side
+  proved require have_room(tapes, steps.size)
+  claim have_room(tapes, steps.size)
+
   var cursors = tapes.map(tape => Cursor { offset: tape.span.start, end: tape.span.end })
-  unpack(stream, edit cursors, (index, stroke, end) => tapes[index].push(edit steps, stroke, end))
+  unpack(stream, edit cursors, (index, stroke, end) => {
+    invariant have_room(tapes, steps.size)
+
+    tapes[index].push(edit steps, stroke, end)
+  })
 }

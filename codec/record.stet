@@ -6,8 +6,6 @@
 // No record starts with 0, so the zeros that a crash can leave at a file's end aren't read as
 // strokes.
 
-must only panic explicitly
-
 import leb128
 import ./header { Header, HeaderCoder, TooLong }
 import ./range_coder { Decoder, Invalid, Place }

@@ -1,8 +1,6 @@
 // Codes which samples repeat the one before them in all but their time. The predictor never sees
 // those, since it would take one for a dead stop and a sudden start.
 
-must only panic explicitly
-
 import ./flag { Flag }
 import ./range_coder { Decoder, Encoder, Interval, Invalid, Place, Words }
 import ./series { Series }

@@ -4,8 +4,6 @@
 // A stroke's payload has its header, its first sample, and then each step, as a repeat or as
 // errors.
 
-must only panic explicitly
-
 import ./block { Block }
 import ./course { Course }
 import ./guide { Guide }

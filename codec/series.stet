@@ -1,7 +1,5 @@
 // Codes a kind of number that only comes now and then, such as the gap between two strokes.
 
-must only panic explicitly
-
 import leb128
 import ./errors { ErrorCoder, Level, level_of, max_expected }
 import ./range_coder { Decoder, Encoder, Invalid, Place }

@@ -1,7 +1,5 @@
 // Finds a stream's sections by reading only its headers.
 
-must only panic explicitly
-
 import ./header { HeaderCoder }
 import ./record { ReadError, Record, framed_with_one_more, is_framed, read_record, signature }
 

@@ -8,6 +8,7 @@ import ./sample { Sample }
 import ./section { Section }
 import ./skimmer { Skimmer, Span }
 import ./trail { Trail }
+import ./unpacker { side_by_side }
 
 // Where each record and each section starts, and the section as the last stroke left it.
 pub data Contents { starts: List<Size>, section_starts: List<Size>, section: Section }
@@ -32,22 +33,22 @@ pub fn scan(stream: [u8], max_samples: Size) -> Contents fails ReadError {
 
 // Returns the section at the stream's end, if these spans reach it.
 fn check(stream: [u8], spans: [Span]) -> Box<Section>? fails ReadError {
+  require spans.size <= side_by_side
+
   var cursors = spans.map(span => Cursor { offset: span.start, end: span.end })
   unpack(stream, edit cursors, (_, _, _) => {}) catch _ {
-    fail :damaged(first_damage(stream, spans))
+    // Damage in one section stops those beside it, so each is done again by itself.
+    cursors = spans.map(span => unpack_alone(stream, span))
   }
 
   last = try cursors.pop()
   if last.end == stream.size { Box.of(last.section) } else { none }
 }
 
-fn first_damage(stream: [u8], spans: [Span]) -> Size {
-  for span in spans {
-    var cursors = [Cursor { offset: span.start, end: span.end }]
-    unpack(stream, edit cursors, (_, _, _) => {}) catch _ { return cursors[0].offset }
-  }
-
-  panic("sections that fail together fail apart")
+fn unpack_alone(stream: [u8], span: Span) -> Cursor fails ReadError {
+  var cursors = [Cursor { offset: span.start, end: span.end }]
+  unpack(stream, edit cursors, (_, _, _) => {}) catch _ { fail :damaged(cursors[0].offset) }
+  cursors[0]
 }
 
 // Unpacks the records in start..end, which lie in the section that begins at `section_start`.

@@ -1,8 +1,6 @@
 // Holds a section's strokes from when they're unpacked until they're read, in a quarter of the
 // memory that their samples would take.
 
-must only panic explicitly
-
 import ./hatching { Kept }
 import ./header { section_work }
 import ./point { Point, Row, sample_of, samples_of, short_step }
@@ -42,7 +40,11 @@ pub type Tape {
   }
 
 // How many strokes it has yet to return.
-pub spec fn Tape.left(self) -> Int { @entries.size - @next_entry }
+pub spec fn Tape.left(self) -> Int {
+  claim result >= 0
+
+  @entries.size - @next_entry
+}
 
 // Whether the stroke that's this far from the front has these points, and its record ends there.
 pub spec fn Tape.has(self, steps: [Squeezed], at: Int, points: [Point], end: Int) -> Bool {

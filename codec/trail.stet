@@ -1,8 +1,6 @@
 // The coder's state at the end of a drawing, with a short way back. It keeps the latest strokes
 // unpacked, and a copy of the section from every few strokes, so that undo needn't decode anything.
 
-must only panic explicitly
-
 import ./block { Block }
 import ./hatching { Kept }
 import ./header { Header, section_work, work_of }

@@ -1,8 +1,6 @@
 // Unpacks a stroke's samples. Each symbol has to wait for the one before it, which would leave the
 // processor mostly idle, so strokes from different sections can be unpacked side by side.
 
-must only panic explicitly
-
 part proofs/unpacker
 
 import cpu/simd512
