@@ -665,6 +665,10 @@ inline fn Distribution.symbol_at(self, point: Int) -> Symbol {
 // Moves toward the distribution in which every other symbol has a share of 1. It moves quickly
 // while it's new, and more slowly once it has seen enough to be trusted.
 inline fn ErrorCoder.learn_symbol(edit self, index: DistributionIndex, symbol: Symbol) {
+  claim every k in 1..symbol_count {
+    @distributions[index].starts[k - 1] < @distributions[index].starts[k]
+  }
+
   pace = paces[@uses[index]]
   @uses[index] = pace.next
   var starts = @distributions[index].starts

@@ -35,7 +35,9 @@ pub type HeaderCoder {
   strokes_since_loan: Int = 0,
   work: Int = 0,
 }
-  claim 0 <= @strokes_since_loan <= @stroke_count and 16 * @stroke_count <= @work < section_work
+  where 0 <= strokes_since_loan <= stroke_count
+    and 16 * stroke_count <= work
+    and work < section_work
 
 pub fn HeaderCoder.new() -> HeaderCoder { HeaderCoder {} }
 
