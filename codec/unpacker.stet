@@ -10,8 +10,8 @@ import ./errors { IncomingErrors, is_expected, min_expected }
 import ./guide { Guide }
 import ./model { Forecast, Model }
 import ./point {
-  Point, Row, floats_of, is_leap, is_point, point_is_unique, point_of, same_floats, sample_of,
-  short_step, step_between,
+  Point, Row, floats_of, is_leap, is_point, is_repeat, point_is_unique, point_of, same_floats,
+  sample_of, short_step, step_between,
 }
 import ./predictor { BandIndex, Prediction, Predictor, like_gaits_agree, rounded, rounded_short }
 import ./range_coder { Decoder, Invalid, Place }
@@ -342,6 +342,10 @@ inline fn Unpacker.take_step(edit self) fails Invalid {
   }
 
   (next, floats) = @next_point()
+
+  // No packer writes a move that goes nowhere. Undo would relearn it as a repeat, and then pack
+  // later strokes with a model that no reader has.
+  if is_repeat(@latest, next) { fail Invalid {} }
   @push(next)
   @step = floats
 }

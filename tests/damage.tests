@@ -1,0 +1,36 @@
+import penstroke { History, Sample, decode }
+import ./helpers { arc, history_of }
+
+// A pen that barely moves, so that a little damage can stop it altogether.
+fn creeping(size: Size) -> List<Sample> {
+  List.filled_by(size, at => Sample { x: i32(at), y: 0, pressure: 50, time: 4 * at })
+}
+
+// If the stream opens at all, it has to behave as any other does from then on.
+fn carry_on_from(damaged: [u8]) {
+  found = decode(damaged, max_samples: 100) catch _ { return }
+  var history = History.open(damaged)
+  history.add(arc(6))
+
+  // Once it's opened again, undo has to learn the damaged stroke from its samples.
+  history = History.open(history.bytes)
+  expect history.undo() == arc(6)
+  history.add(arc(9, 40))
+  expect decode(history.bytes) == found + [arc(9, 40)]
+  for index, stroke in reverse found + [arc(9, 40)] {
+    expect history.get(index) == stroke and history.undo() == stroke
+  }
+}
+
+test "damage that goes unnoticed doesn't spoil what's drawn after it" {
+  set_time_limit(120s)
+
+  whole = history_of([creeping(each(2..10))]).bytes
+  for at in 4..whole.size {
+    for bit in 0..8 {
+      var bytes = copy whole
+      bytes[at] ^= u8(1) << bit
+      carry_on_from(bytes)
+    }
+  }
+}
