@@ -1,6 +1,8 @@
 // Works out what to code for a run of a stroke's steps. It goes over them in three short loops,
 // which is faster than one long one, since only the second has to wait for the step before.
 
+part proofs/block
+
 import cpu/simd512
 import ./course { Course, Run }
 import ./errors { SmallErrors, block_size, is_expected, level_of, min_expected }
@@ -49,30 +51,6 @@ pub spec fn Block.has_prediction(self, run: Run, at: Int) -> Bool {
     identical(@predicted[at * lane_count + k], prediction.step[k])
       and identical(@expected_errors[at * lane_count + k], prediction.expected_error[k])
   }
-}
-
-spec fn Block.has_band(self, run: Run, at: Int) -> Bool {
-  require 0 <= at < run.count <= block_size
-
-  (course, index) = (run.course, run.start + at)
-  if course.is_repeat(index) { return @bands[at] == repeat }
-  @bands[at] == course.band(index) and identical(@float_steps[at], lanes_of(course.step(index)))
-}
-
-spec fn Block.has_row(self, run: Run, at: Int) -> Bool {
-  require 0 <= at < run.count <= block_size
-
-  (course, index) = (run.course, run.start + at)
-  if @steps[at * lane_count + 7] == i32.max_value() { return true }
-  not course.is_repeat(index) and every k in 0..channel_count {
-    @steps[at * lane_count + k] == course.step(index)[k]
-      and -max_short <= course.step(index)[k] <= max_short
-  }
-}
-
-spec fn are_guide_steps(steps: [Lanes], run: Run) -> Bool {
-  steps.size == run.count
-    and every at, step in steps { identical(step, run.course.guide.step(run.start + at)) }
 }
 
 pub spec fn is_pen(predictor: Predictor, habits: Habits, course: Course, at: Int) -> Bool {
@@ -249,35 +227,6 @@ simd fn Block.split_errors(edit self, count: Size, run: ProofOnly<Run>) {
       }
 
       small_errors_are_exact(self, run, at)
-    }
-  }
-}
-
-spec fn Block.short_error(self, lane: Int) -> i32 {
-  require 0 <= lane < lanes_in_block
-
-  @steps[lane] -% rounded_short(@predicted[lane])
-}
-
-// An error that's small in 32 bits is the true one, and a repeat or a leap never has only those.
-proof fn small_errors_are_exact(block: Block, run: Run, at: Int) {
-  require 0 <= at < run.count <= block_size, block.has_row(run, at), block.has_prediction(run, at)
-  require every k in 0..lane_count {
-    lane = at * lane_count + k
-    if block.errors.has(at) {
-      block.errors.describes(lane, block.short_error(lane), level_of(block.expected_errors[lane]))
-    }
-  }
-
-  claim block.has_step(run, at)
-
-  if block.errors.has(at) {
-    prove -(1 << 20) < block.short_error(at * lane_count + 7) < 1 << 20
-    prove block.steps[at * lane_count + 7] != i32.max_value()
-    prove every k in 0..channel_count {
-      block.short_error(at * lane_count + k) == run.course.error(run.start + at, k)
-    } by {
-      prove -(1 << 20) < block.short_error(at * lane_count + k) < 1 << 20
     }
   }
 }

@@ -1,0 +1,88 @@
+part of record
+
+pub proof fn framed_with_one_more(
+  before: [u8],
+  starts: [Size],
+  start: Size,
+  stream: [u8],
+  end: Int,
+) {
+  require is_framed(before, starts, start), start <= before.size, start <= end <= stream.size
+  require stream[..start] == before[..start], is_record(stream[start..end])
+  claim is_framed(stream, starts + [start], end)
+
+  unfold is_framed(before, starts, start)
+  prove every at, earlier in starts {
+    stream[earlier..start_at(starts, start, at + 1)]
+      == before[earlier..start_at(starts, start, at + 1)]
+  }
+}
+
+pub proof fn framed_with_one_fewer(stream: [u8], starts: [Size]) {
+  require is_framed(stream, starts, stream.size), starts.size > 0
+
+  spec last = starts[starts.size - 1]
+
+  claim last < stream.size and is_framed(stream[..last], starts[..starts.size - 1], last)
+
+  unfold is_framed(stream, starts, stream.size)
+  prove every at in reverse 0..starts.size { starts[at] <= last }
+  prove every at in 0..starts.size - 1 {
+    stream[..last][starts[at]..starts[at + 1]] == stream[starts[at]..starts[at + 1]]
+  }
+}
+
+// A stream's bytes say where its records start.
+pub proof fn framed_one_way(stream: [u8], a: [Size], b: [Size]) {
+  require is_framed(stream, a, stream.size), is_framed(stream, b, stream.size)
+  claim a == b
+
+  unfold is_framed(stream, a, stream.size)
+  unfold is_framed(stream, b, stream.size)
+  prove every at in 0..min(a.size, b.size) + 1 {
+    start_at(a, stream.size, at) == start_at(b, stream.size, at)
+  } by {
+    if at > 0 {
+      spec in_a = stream[a[at - 1]..start_at(a, stream.size, at)]
+      spec in_b = stream[b[at - 1]..start_at(b, stream.size, at)]
+      if in_a.size <= in_b.size {
+        record_ends_once(in_a, in_b)
+      } else {
+        record_ends_once(in_b, in_a)
+      }
+    }
+  }
+}
+
+// A record's first bytes say where it ends, whatever follows it.
+proof fn record_ends_once(a: [u8], b: [u8]) {
+  require is_record(a), is_record(b), a.is_prefix_of(b)
+  claim a.size == b.size
+
+  same_prefix(a, b)
+}
+
+proof fn same_prefix(short: [u8], long: [u8]) {
+  require short.is_prefix_of(long)
+  claim if leb128.end(short, 0) > 0 or 0 < leb128.end(long, 0) <= short.size {
+    leb128.end(short, 0) == leb128.end(long, 0) and leb128.first(short) == leb128.first(long)
+  }
+
+  same_end(short, long, 0)
+  same_value(short, long, leb128.end(short, 0))
+}
+
+proof fn same_end(short: [u8], long: [u8], at: Int) {
+  require short.is_prefix_of(long), at >= 0
+  decreases max(leb128.max_size - at, 0)
+  claim leb128.end(long, at) == 0 or leb128.end(long, at) > at
+  claim leb128.end(short, at)
+    == if leb128.end(long, at) <= short.size { leb128.end(long, at) } else { 0 }
+
+  if at < leb128.max_size { same_end(short, long, at + 1) }
+}
+
+proof fn same_value(short: [u8], long: [u8], size: Int) {
+  require short.is_prefix_of(long), size <= short.size
+  claim leb128.value(short, size) == leb128.value(long, size)
+}
