@@ -116,6 +116,7 @@ pub fn History.add(edit self, stroke: [Sample]) -> ignorable Cost {
 // Removes the latest stroke and returns it, or returns none if there are no strokes. To redo it,
 // add it again.
 pub fn History.undo(edit self) -> ignorable List<Sample>? {
+  claim terminates
   claim (result is none) == (old @starts).is_empty()
   claim if (old @starts).last() is some(last) {
     @bytes == (old @bytes).first_items(last) and @starts + [last] == old @starts
@@ -147,6 +148,8 @@ fn History.lay_new_trail(edit self) -> List<Sample> {
 
 // Unpacks one stroke, counting from 0. For many in order, a Reader is much faster.
 pub fn History.get(self, index: Int) -> List<Sample>? {
+  claim terminates
+
   if 0 <= index < @starts.size { @revisit(index, index).0 } else { none }
 }
 
