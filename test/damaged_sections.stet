@@ -5,7 +5,7 @@ import crc
 import penstroke { History, ReadError, Reader }
 import random
 import ../demo/artist { Artist }
-import ./damage { damage }
+import ../tests/programs/damage { damage }
 
 fn main() {
   var artist = Artist.new(3), rng = random.new(4), history = History.new(), report = ""

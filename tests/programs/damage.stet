@@ -1,8 +1,9 @@
 // Damages a stream in many ways. Reading it mustn't panic, or spoil a stroke before the damage.
+// test/damage.sh builds and runs this.
 
 import penstroke { History, Reader, Sample }
 import random
-import ../demo/artist { Artist }
+import ../../demo/artist { Artist }
 
 const rounds = 100_000
 

@@ -1,0 +1,9 @@
+#!/bin/sh
+# Reads 100,000 damaged streams, which takes over a minute unless the build is optimized.
+set -eu
+
+folder=$(mktemp -d)
+trap 'rm -rf "$folder"' EXIT
+
+stet build tests/programs/damage.stet -o "$folder/damage"
+"$folder/damage"
