@@ -65,8 +65,6 @@ pub fn opening_finds_the_strokes(saved: History) -> Bool {
   proof opened.has_same_starts(history)
   if opened.stroke_count() != history.stroke_count() { return false }
   for _ in 0..saved.stroke_count() {
-    invariant opened.bytes == history.bytes
-
     proof opened.has_same_starts(history)
     opened.undo()
     history.undo()
@@ -110,7 +108,6 @@ pub fn a_stroke_comes_back(
   samples = samples_of(kept.points)
 
   proof if packed.kept is some(packed_kept) {
-    prove kept.points == packed_kept.points
     kept_one_way(kept, packed_kept)
     before.teaches_one_thing(packing, unpacking, kept)
   }

@@ -212,10 +212,7 @@ pub proof fn Course.holds_steps(self, place: Place, input: [u8], at: Int) {
   decreases @stroke.size - at
   claim @with_steps(place, at).holds(input)
 
-  if @has_step(at) {
-    @holds_steps(place, input, at + 1)
-    unfold @with_steps(place, at + 1)
-  }
+  if @has_step(at) { @holds_steps(place, input, at + 1) }
 }
 
 pub proof fn Course.holds_errors(self, place: Place, input: [u8], at: Int, channels: Int) {
@@ -226,10 +223,8 @@ pub proof fn Course.holds_errors(self, place: Place, input: [u8], at: Int, chann
 
   if channels < channel_count {
     @holds_errors(place, input, at, channels + 1)
-    unfold @with_errors(@with_steps(place, at), at, channels + 1)
   } else {
     @holds_steps(place, input, at + 1)
-    unfold @with_steps(place, at + 1)
   }
 }
 
@@ -240,7 +235,6 @@ pub proof fn Course.holds_jump(self, place: Place, input: [u8], channels: Int) {
 
   if channels < channel_count {
     @holds_jump(place, input, channels + 1)
-    unfold @with_jump(place, channels + 1)
   } else {
     @holds_steps(place, input, 0)
   }

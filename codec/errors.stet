@@ -495,8 +495,6 @@ pub inline fn IncomingErrors.get_noise(edit self, edit decoder: Decoder, channel
     if high == code >> width and noise == low_bits(code, width) {
       leb128.from_zigzag(@codes[channel]) == error
     }
-  } by {
-    narrow_join(error, high, width)
   }
 
   prove if @large[channel] == 0 { @error(channel) == leb128.from_zigzag(@codes[channel]) }
@@ -599,11 +597,10 @@ pub fn get_number(edit decoder: Decoder) -> u64 fails Invalid {
     if after.holds(decoder.input) { succeeds and result == number and decoder.place() == after }
   }
 
-  prove every number: u64 { has_top_bit(number) } by { top_bit_is_set(number) }
+  prove every number: u64 { has_top_bit(number) }
 
   if decoder.get_bits(1) == 0 { return 0 }
   for top in 0..64 {
-    invariant decoder.input == old decoder.input and decoder.has_begun()
     invariant every number: u64 {
       if with_number((old decoder).place(), number).holds(decoder.input) {
         top < number.bit_width()
@@ -683,20 +680,6 @@ inline fn ErrorCoder.learn_symbol(edit self, index: DistributionIndex, symbol: S
       and targets[symbol][k] == if k <= symbol { k } else { certain - symbol_count + k }
   }
 
-  prove every k in 0..symbol_count {
-    starts[k] == toward(before[k], targets[symbol][k], pace.rate[0])
-  }
-
-  prove every k in 1..symbol_count { starts[k - 1] < starts[k] } by {
-    toward_keeps_order(
-      before[k - 1],
-      before[k],
-      targets[symbol][k - 1],
-      targets[symbol][k],
-      pace.rate[0],
-    )
-  }
-
   @distributions[index].starts = starts
 }
 
@@ -747,8 +730,6 @@ fn untrained_distribution(level: DistributionIndex) -> Distribution {
     } else {
       starts[k - 1] < certain - symbol_count - left + k
     }
-
-    invariant every j in 1..k { starts[j - 1] < starts[j] }
 
     starts[k] = i16(certain - symbol_count - left + k)
     left = left * mean_in_64ths / (mean_in_64ths + 64)

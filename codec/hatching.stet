@@ -77,8 +77,6 @@ pub simd fn RecentStrokes.suggest(self, stroke: [Point]) -> Loan? {
   // A stroke that differs by half of this one's whole extent isn't worth the time of a trial.
   var best: Age? = none, best_distance = distance(outline, [0; 2 * outline_points]) / 2
   for age, earlier in @newest_first {
-    invariant if best is some(found) { can_guide(@size_of(found), stroke.size) }
-
     if not can_guide(earlier.points.size, stroke.size) { continue }
     apart = distance(outline, earlier.outline)
     if apart < best_distance {

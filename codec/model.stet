@@ -69,9 +69,6 @@ pub proof fn Model.teaches_one_thing(
 ) {
   require a.is_taught(self, stroke, forecast, guide), b.is_taught(self, stroke, forecast, guide)
   claim identical(a, b)
-
-  prove a.starts == b.starts and a.coders == b.coders and a.repeats == b.repeats
-  prove identical(a.habits, b.habits)
 }
 
 // The block is scratch space.
@@ -127,14 +124,6 @@ simd fn Model.follow(
 
   for channel, change in forecast.start.step_to(sample_of(first)) {
     invariant encoder.place() == course.with_jump(place, channel)
-    invariant every k in 0..channel_count {
-      @starts[k]
-        == if k < channel {
-          course.model.starts[k].taught(course.jump()[k])
-        } else {
-          course.model.starts[k]
-        }
-    }
 
     @starts[channel].put(edit encoder, change)
   }
@@ -143,7 +132,6 @@ simd fn Model.follow(
   while start < stroke.size - 1 {
     invariant start < stroke.size and course.has_starts(self) and course.has_tables(self, start)
     invariant is_pen(predictor, @habits, course, start)
-    invariant if is_written { encoder.place() == course.with_steps(place, start) }
 
     points = stroke[start..].first_items(block_size + 1)
     run: ProofOnly<Run> = proof_only(Run { course, start, count: points.size - 1 })
@@ -194,7 +182,6 @@ simd fn Model.put_block(
   for at in 0..points.size - 1 {
     invariant course.has_tables(self, run.start + at)
     invariant interval.place(encoder.words) == course.with_steps(place, run.start + at)
-    invariant @starts == old @starts and identical(@habits, old @habits)
 
     spec before = interval.place(encoder.words)
     proof { unfold block.has_step(run, at) }
@@ -242,7 +229,6 @@ simd fn Model.learn_block(
 
   for at in 0..points.size - 1 {
     invariant run.course.has_tables(self, run.start + at)
-    invariant @starts == old @starts and identical(@habits, old @habits)
 
     proof { unfold block.has_step(run, at) }
     proof run.course.tables_follow(run.start + at)
@@ -286,10 +272,6 @@ simd fn Model.put_odd(
     invariant @is_partway(run.course, run.start + at, channel)
     invariant encoder.place()
       == run.course.with_errors((old encoder).place(), run.start + at, channel)
-
-    proof {
-      unfold run.course.with_errors((old encoder).place(), run.start + at, channel + 1)
-    }
 
     lane = at * lane_count + channel
     @coders[channel].put(

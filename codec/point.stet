@@ -106,8 +106,6 @@ pub inline fn is_leap(from: Point, to: Point) -> Bool {
     if leaps == 0 {
       step[k] == to[k] - from[k] and -Int(short_limits[k]) <= step[k] <= short_limits[k]
     }
-  } by {
-    cases k
   }
 
   leaps != 0
@@ -137,9 +135,6 @@ pub inline fn float_step(from: Point, to: Point) -> Lanes {
 pub proof fn same_floats(row: Row, step: Step) {
   require row[6] == 0, row[7] == 0, every k in 0..channel_count { row[k] == step[k] }
   claim identical(floats_of(row), lanes_of(step))
-
-  prove every k in 0..channel_count { identical(floats_of(row)[k], F32(step[k])) }
-  prove identical(floats_of(row)[6], F32(0.0)) and identical(floats_of(row)[7], F32(0.0))
 }
 
 pub inline fn floats_of(row: Row) -> Lanes {

@@ -320,7 +320,6 @@ inline fn speed_band(step: Lanes) -> BandIndex {
   for k in 0..lane_count { sizes[k] = step[k].abs() }
   speed = lesser(sizes[x_channel] + sizes[y_channel] + 1.0, F32(1 << (speed_bands - 1)))
   prove 1.0 <= speed <= 512.0
-  prove 127 <= speed.bits() >> 23 < 127 + speed_bands
   opening_bands + Int(speed.bits() >> 23) - 127
 }
 

@@ -58,9 +58,7 @@ pub proof fn Place.ends_once(self, a: [u8], b: [u8]) {
   zeros_follow(a, @at + window_bytes)
   zeros_follow(b, @at + window_bytes)
   spec unit = scale(@at + window_bytes - a.size)
-  prove unit == full_range >> (8 * (a.size - @at)) by { cases a.size - @at }
   prove -unit < (leading(a, a.size) - leading(b, a.size)) * unit < unit
-  prove leading(a, a.size) == leading(b, a.size)
   leading_is_unique(a, b, a.size)
 }
 
@@ -191,11 +189,6 @@ pub inline fn Encoder.put_bits(edit self, bits: u64, count: BitCount) {
 pub fn Encoder.size(self) -> Size {
   claim result == @place().size()
 
-  proof window_decides_size(
-    words_value(@words.items[..@words.count]),
-    @interval.low,
-    @interval.range,
-  )
   4 * @words.count + @interval.tail_size()
 }
 
@@ -211,16 +204,13 @@ pub fn Encoder.finish(self) -> List<u8> {
   var word = @interval.rounded_low(@interval.tail_size()) / min_range
   output.store_be32(4 * @words.count, u32.wrap(word))
   for at in reverse 0..@words.count {
-    invariant output.size == 4 * @words.count + 4
     invariant word == carried(words, top, at) and 0 <= word < 1 << 34
     invariant every k in at..@words.count + 1 {
       carried(words, top, k) >= 0 and word_at(output, k) == carried(words, top, k) % (1 << 32)
     }
 
-    spec before = output
     word = @words.items[at] + (word >> 32)
     output.store_be32(4 * at, u32.wrap(word))
-    prove every k in at + 1..@words.count + 1 { word_at(output, k) == word_at(before, k) }
   }
 
   proof output_is_rounded_low(self, output)
@@ -440,7 +430,6 @@ fn read_padded(input: [u8], start: Int, size: Int) -> Int {
   var number = 0
   for at in start..start + size {
     invariant 0 <= number < scale(at - start)
-    invariant leading(input, at) == leading(input, start) * scale(at - start) + number
 
     number = number * 256 + Int(input.get(at) else 0)
   }

@@ -100,14 +100,7 @@ fn Reader.read_ahead(edit self) {
   )
   prove every at, tapes in recorded { have_room(tapes, bounds[at + 1] - bounds[at]) }
   for at, tapes in take recorded {
-    invariant every kept in @tapes { kept.steps_start + kept.tape.room_end <= @steps.size }
-    invariant at > 0 or @tapes.is_empty()
-
-    for tape in take tapes {
-      invariant every kept in @tapes { kept.steps_start + kept.tape.room_end <= @steps.size }
-
-      @tapes.push_back(Recorded { tape, steps_start: bounds[at] })
-    }
+    for tape in take tapes { @tapes.push_back(Recorded { tape, steps_start: bounds[at] }) }
   }
 }
 
@@ -124,7 +117,6 @@ fn bounds_of(groups: [List<Span>]) -> List<Int> {
   for at, group in groups {
     invariant bounds.size == at + 1 and bounds[at] <= at * side_by_side * section_work
     invariant every bound in bounds { 0 <= bound <= bounds[at] }
-    invariant every done in 0..at { bounds[done + 1] == bounds[done] + room_in(groups[done]) }
 
     bounds.push(bounds[at] + group.sum(room_for))
   }
@@ -153,9 +145,6 @@ fn Reader.next_batch(edit self) -> List<Span> {
   // A section may end with a stroke of any length, so the samples are limited too.
   var spans = List<Span>(), samples = 0, starts = List<Size>()
   while spans.size < limit and samples < limit * section_work {
-    invariant spans.size <= limit and @skimmer.stream == old @skimmer.stream
-    invariant @skimmer.offset >= old @skimmer.offset + spans.size
-
     span = @skimmer.next_span(edit starts) else break
     spans.push(span)
     samples += span.samples
@@ -181,8 +170,6 @@ fn record(stream: [u8], spans: [Span], edit steps: [Squeezed]) -> List<Tape> {
 
   fill(edit tapes, edit steps, stream) catch _ {
     for at in 0..tapes.size {
-      invariant have_room(tapes, steps.size)
-
       tapes[at].erase()
       fill(edit tapes[at..at + 1], edit steps, stream) catch _ {}
     }

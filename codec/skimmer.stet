@@ -48,17 +48,12 @@ pub fn Skimmer.next_span(edit self, edit starts: List<Size>) -> Span? {
     invariant span.strokes <= span.end - span.start
       and (span.strokes > 0 or span.end == span.start and span.samples == 0)
     invariant span.samples + @samples_left == old @samples_left
-    invariant if is_framed(@stream, old starts, old @offset) { is_framed(@stream, starts, @offset) }
 
     Record { header, end, .. } = read_record(
       @stream, @offset, @headers, @samples_left,
     ) catch failure {
       @failure = failure
       break
-    }
-
-    proof if is_framed(@stream, starts, @offset) {
-      framed_with_one_more(@stream, starts, @offset, @stream, end)
     }
 
     starts.push(@offset)

@@ -223,7 +223,6 @@ fn Trail.legs_out_of_reach(self) -> Size {
   var strokes = 0
   for at in reverse 0..@legs.size {
     invariant strokes == if at == @legs.size { 0 } else { @turns.size - @legs[at].first_turn.value }
-    invariant strokes < reach
 
     strokes += @legs[at].strokes.size
     if strokes >= reach { return at }

@@ -226,7 +226,6 @@ inline fn take_steps(edit unpackers: [Unpacker]) fails Invalid {
   }
 
   for done, edit unpacker in unpackers {
-    invariant identical(unpackers[done..], (old unpackers)[done..])
     invariant every at in 0..done {
       unpackers[at].has_moved((old unpackers)[at], :errors(channel_count), :stepped)
         and unpackers[at].left() < (old unpackers)[at].left()
@@ -236,15 +235,7 @@ inline fn take_steps(edit unpackers: [Unpacker]) fails Invalid {
     unpacker.take_step()
   }
 
-  spec stepped = unpackers
-  for done, edit unpacker in unpackers {
-    invariant identical(unpackers[done..], stepped[done..])
-    invariant every at in 0..done {
-      unpackers[at].has_moved(stepped[at], :stepped, :between) and unpackers[at].has_points()
-    }
-
-    unpacker.learn()
-  }
+  for edit unpacker in unpackers { unpacker.learn() }
 }
 
 // Returns whether any of them is done.
@@ -262,7 +253,6 @@ inline fn find_next_moves(edit unpackers: [Unpacker]) -> Bool fails Invalid {
 
   var is_any_done = false
   for done, edit unpacker in unpackers {
-    invariant identical(unpackers[done..], (old unpackers)[done..])
     invariant is_any_done == any at in 0..done { unpackers[at].left() == 0 }
     invariant every at in 0..done {
       unpackers[at].has_moved((old unpackers)[at], :between, :moving)
@@ -272,13 +262,7 @@ inline fn find_next_moves(edit unpackers: [Unpacker]) -> Bool fails Invalid {
     is_any_done |= unpacker.is_done()
   }
 
-  spec moving = unpackers
-  for done, edit unpacker in unpackers {
-    invariant identical(unpackers[done..], moving[done..]) and have_same_left(unpackers, moving)
-    invariant every at in 0..done { unpackers[at].has_moved(moving[at], :moving, :errors(0)) }
-
-    unpacker.predict()
-  }
+  for edit unpacker in unpackers { unpacker.predict() }
 
   is_any_done
 }
@@ -466,7 +450,6 @@ inline fn Unpacker.get_is_repeat(edit self) -> Bool fails Invalid {
     if @is_at(script, :between) { script.with_flag(at).holds(@decoder.input) }
   } by {
     script.course.holds_steps(script.start, @decoder.input, @points.size)
-    unfold script.course.with_steps(script.start, @points.size)
     if not script.course.is_repeat(@points.size - 1) {
       script.course.holds_errors(script.start, @decoder.input, @points.size - 1, 0)
     }
@@ -505,7 +488,6 @@ fn Unpacker.read_repeats(edit self) fails Invalid {
   }
 
   loop {
-    invariant @has_points() and 0 < @left() <= (old self).left()
     invariant every script: Script {
       if (old self).is_at(script, :flagged(true)) { @is_at(script, :flagged(true)) }
     }

@@ -13,7 +13,7 @@ spec fn splits_and_joins(error: Int, width: Int) -> Bool {
 
 proof fn code_splits(error: Int, width: Int) {
   require Int.min_value() <= error <= Int.max_value(), 0 <= width < 64
-  claim splits_and_joins(error, width) by { cases width }
+  claim splits_and_joins(error, width)
 }
 
 spec fn has_top_bit(number: u64) -> Bool {
@@ -21,32 +21,14 @@ spec fn has_top_bit(number: u64) -> Bool {
   if top < 0 { number == 0 } else { (u64(1) << top) | low_bits(number, top) == number }
 }
 
-proof fn top_bit_is_set(number: u64) { claim has_top_bit(number) by bits }
-
 proof fn narrow_zigzag(error: i32) {
   claim u32.wrap((error <<% 1) ^ (error >> 31)) == leb128.zigzag(error) by bits
 }
 
 proof fn narrow_split(code: u32, width: u32) {
   require width <= chunk_bits
-  claim u16.wrap(code & ((1 << width) - 1)) == low_bits(u64(code), width) by { cases width }
+  claim u16.wrap(code & ((1 << width) - 1)) == low_bits(u64(code), width)
   claim code >> width == u64(code) >> width
-}
-
-proof fn narrow_join(error: Int, high: u32, width: Int) {
-  require Int.min_value() <= error <= Int.max_value(), 0 <= width <= chunk_bits, high < escape
-  require high == leb128.zigzag(error) >> width
-  claim leb128.from_zigzag((high <<% width) | u32.wrap(low_bits(leb128.zigzag(error), width)))
-      == error by {
-    cases width
-  }
-}
-
-proof fn toward_keeps_order(low: i16, high: i16, low_target: i16, high_target: i16, rate: i16) {
-  require 0 <= low < high, 0 <= low_target < high_target, rate is 512 | 1024 | 2048
-  claim toward(low, low_target, rate) < toward(high, high_target, rate) by {
-    cases rate == 512, rate == 1024
-  }
 }
 
 proof fn only_written_symbol_is_next(

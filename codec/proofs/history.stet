@@ -65,8 +65,6 @@ internal proof fn History.adds_one_way(
 
   claim @bytes == other.bytes and cost == other_cost
 
-  unfold @has_added(before.bytes, before.starts.size, coder, stroke, cost)
-  unfold other.has_added(before.bytes, before.starts.size, coder, stroke, other_cost)
   spec payload = record.payload_of(@bytes[before.bytes.size..])
   spec other_payload = record.payload_of(other.bytes[before.bytes.size..])
   prove every loan: Loan? {

@@ -73,8 +73,6 @@ proof fn carries_add_up(words: [Int], top: Int, output: [u8], k: Int) {
   claim if sum < scale(4 * k + 4) { leading(output, 4 * k + 4) == sum }
 
   if k > 0 { carries_add_up(words, top, output, k - 1) }
-  prove leading(output, 4 * k + 4) == leading(output, 4 * k) * (1 << 32) + word_at(output, k)
-  prove scale(4 * k + 4) == scale(4 * k) * (1 << 32)
 }
 
 proof fn same_leading(a: [u8], b: [u8], count: Int) {
@@ -120,10 +118,6 @@ spec fn misses(low: Int, range: Int, unit: Int) -> Bool {
   require unit > 0
 
   (low + unit - 1).floor_div(unit) * unit >= low + range
-}
-
-proof fn window_decides_size(above: Int, low: Int, range: Int) {
-  claim bytes_needed(above * full_range + low, range) == bytes_needed(low, range)
 }
 
 proof fn zeros_follow(input: [u8], count: Int) {

@@ -10,12 +10,6 @@ pub proof fn framed_with_one_more(
   require is_framed(before, starts, start), start <= before.size, start <= end <= stream.size
   require stream[..start] == before[..start], is_record(stream[start..end])
   claim is_framed(stream, starts + [start], end)
-
-  unfold is_framed(before, starts, start)
-  prove every at, earlier in starts {
-    stream[earlier..start_at(starts, start, at + 1)]
-      == before[earlier..start_at(starts, start, at + 1)]
-  }
 }
 
 pub proof fn framed_with_one_fewer(stream: [u8], starts: [Size]) {
@@ -24,12 +18,6 @@ pub proof fn framed_with_one_fewer(stream: [u8], starts: [Size]) {
   spec last = starts[starts.size - 1]
 
   claim last < stream.size and is_framed(stream[..last], starts[..starts.size - 1], last)
-
-  unfold is_framed(stream, starts, stream.size)
-  prove every at in reverse 0..starts.size { starts[at] <= last }
-  prove every at in 0..starts.size - 1 {
-    stream[..last][starts[at]..starts[at + 1]] == stream[starts[at]..starts[at + 1]]
-  }
 }
 
 // A stream's bytes say where its records start.
@@ -37,8 +25,6 @@ pub proof fn framed_one_way(stream: [u8], a: [Size], b: [Size]) {
   require is_framed(stream, a, stream.size), is_framed(stream, b, stream.size)
   claim a == b
 
-  unfold is_framed(stream, a, stream.size)
-  unfold is_framed(stream, b, stream.size)
   prove every at in 0..min(a.size, b.size) + 1 {
     start_at(a, stream.size, at) == start_at(b, stream.size, at)
   } by {

@@ -10,8 +10,6 @@ pub proof fn Section.packs_one_way(
   require @packs_as(stroke, a.0, a.1), @packs_as(stroke, b.0, b.1)
   claim a == b
 
-  unfold @packs_as(stroke, a.0, a.1)
-  unfold @packs_as(stroke, b.0, b.1)
   @written(stroke, a.0).ends_once(a.1, b.1)
 }
 
@@ -29,8 +27,6 @@ pub proof fn Section.teaches_one_thing(self, a: Section, b: Section, stroke: Kep
   require a.is_taught(self, stroke), b.is_taught(self, stroke)
   claim identical(a, b)
 
-  unfold a.is_taught(self, stroke)
-  unfold b.is_taught(self, stroke)
   spec points = stroke.points
   if @headers.taught(Header { size: points.size, loan: stroke.loan }) is some(headers)
       and not headers.starts_section() {

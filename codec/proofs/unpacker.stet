@@ -155,14 +155,7 @@ proof fn Unpacker.next_error(self, script: Script, channel: Int) {
   require @is_at(script, :errors(channel)), 0 <= channel < channel_count, @left() > 0
   claim @is_at_error(script, channel)
 
-  unfold @is_at(script, :errors(channel))
-  script.course.tables_follow(@points.size - 1)
   script.course.holds_errors(script.start, @decoder.input, @points.size - 1, channel + 1)
-  unfold script.course.with_errors(
-    script.course.with_steps(script.start, @points.size - 1),
-    @points.size - 1,
-    channel + 1,
-  )
 }
 
 // Whether its errors are those of the step from its latest point to this one.
@@ -178,10 +171,6 @@ proof fn short_step_is_exact(from: Point, next: Point, point: Point) {
   claim next == point
     and identical(floats_of(short_step(from, next)), lanes_of(step_between(from, point)))
 
-  prove step_between(from, next) == step_between(from, point)
-
-  point_is_unique(next)
-  point_is_unique(point)
   same_floats(short_step(from, next), step_between(from, point))
 }
 
