@@ -17,6 +17,7 @@
 4. A stroke is in the stream as soon as I lift the pen, and no later stroke changes its bytes.
 5. Lifting the pen never makes me wait, however large the drawing has grown.
 6. A damaged file never crashes my program, and one that's cut short keeps its whole strokes.
+7. If a damaged file opens, the strokes that I then draw in it still come back exactly.
 
 ## Other rules
 - A stroke is stored in whole bytes, so borrowing has to save at least one. A tie is packed alone.

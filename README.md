@@ -76,30 +76,65 @@ fiftieth stroke. These times are from a shared Xeon server, whose speed drifts b
 | Opening | 0.16 s | 0.54 s |
 | Replaying | 0.25 s | 0.58 s |
 
-- `add` takes 9 µs on average. The slowest call took 2.5 ms, in a stream of 6 MB.
+- `add` takes 9 µs on average. The slowest of 600,000 calls took 1.5 ms, as the stream grew to 75 MB.
+  So that it needn't be copied as it grows, a stream of over a megabyte reserves 128 MB of address
+  space, and as much again once it has 131,072 strokes.
 - Undoing up to eight strokes that you've just drawn decodes nothing. Further back, or in a
   stream that's just been opened, about one undo in sixteen takes 2.6 ms, as each `get` does.
 - A Reader unpacks up to a million samples ahead, which take 8 bytes each, or 32 in a stroke with
   large jumps or ragged times. So about one `next` in 10,000 takes 40 ms, or 120 ms on one core.
-- The benchmark peaks at 26 MB, with a stream of 6.4 MB.
+- The benchmark peaks at 29 MB, with a stream of 6.4 MB.
 
 ## What's proved
-These hold for every call that returns.
-- A stroke borrows only if that adds fewer bytes to the stream than its size alone, as `add` reports
-  it. That this size is right is only tested.
-- Adding a stroke changes none of the bytes before it.
+The claims that make several calls are in proved.stet. Running out of memory is left out of all of
+these.
+
+**A stroke comes back exactly.** Any stroke that's packed into a record is unpacked to the very same
+samples, whatever surrounds the record, if the reader's coder is in the state that the packer's was.
+Both coders are then in the same state for the next stroke. That covers the range coder, the errors,
+the headers, borrowing, and the vector code on both sides. Separately, strokes that are unpacked
+side by side don't disturb each other, and a Tape returns the strokes that it was given. The proof
+stops at the code that finds a stream's sections and hands out their records, so **that a whole
+drawing comes back from `decode`, a Reader or `get` is only tested.**
+
+**Borrowing never costs more.** A stroke borrows just when the one source that's tried makes it
+smaller than it is alone. The sizes that `add` reports are the true ones: the bytes that it added,
+and those that it would have added without borrowing.
+
+**Undo leaves no trace.**
 - Undo leaves exactly the bytes that were there before the stroke was added.
+- If you add up to eight strokes, each of under 32,768 samples, undo returns each one exactly. The
+  next stroke then gets the bytes and the cost that it would have had without them. For a longer
+  stroke, one from further back or one in a stream that was opened, those two things are only tested.
+- If a history's bytes open, they have as many strokes as it does, and each undo leaves the same
+  bytes. That they do open is only tested.
+
+**Adding a stroke changes none of the bytes before it.**
+
+**No stream crashes or hangs its reader.** `decode`, `History.open` and a Reader never panic and
+always end, whatever the bytes are, and the same goes for `add` with any stroke. That says nothing
+of how long they take. `undo` and `get` always end, and can only panic at the two checks below.
+`stet add` still counts seven loops that may not terminate, since it doesn't use these claims.
+
+## What's checked at run time
+When `undo` or `get` goes back to the stream, it panics if a stroke that the History holds can't be
+unpacked, or if one borrows from a stroke that isn't there. Only a bug should cause either.
 
 ## What's only tested
-- That every sample comes back exactly. It's tried on generated strokes, the ends of every range, a
-  day's drawing and an hour-long stroke. A plain encoder and decoder, in tests/plain.tests, pin the
-  bytes and the costs.
-- That strokes drawn after an undo or `open` are packed just as they would have been without it, and
-  that undo finds the strokes of an opened stream.
-- That a stroke's size alone is what it would be if no stroke ever borrowed.
-- That unpacking ahead and on several cores reports damage at the same stroke as reading in order.
-- That hatching is recognized, and that packing is small and quick.
-- That no stroke or damaged stream causes a panic. Some indexes and sums are checked at run time.
+- That a whole drawing comes back. It's tried on generated strokes, the ends of every range, a day's
+  drawing and an hour-long stroke.
+- That the format doesn't change. A plain encoder and decoder, in tests/plain.tests, pin the bytes and
+  the costs. The proofs would still pass if the packer and the reader changed together.
+- That every processor writes the same bytes, and reads what another wrote. That's tried on x86-64
+  with no vectors, AVX2 and AVX-512, and on Wasm and JavaScript, as far as the machine can run them.
+  **It hasn't been tried on arm64.**
+- That a stroke's size alone is also what it would be if no earlier stroke had borrowed.
+- That a stream that's cut short keeps its whole strokes, and that damage is reported at the same
+  stroke however far ahead it's unpacked. How much damage is noticed is measured, as above.
+- That you can undo and draw on in a damaged stream that opens.
+- That no lift takes 4 ms, in twelve days of drawing, after opening or after undos. The strokes are
+  of up to two seconds, and a longer one takes longer in proportion.
+- That hatching is recognized, and that packing is small.
 
 ## Where things are
 In codec/, record.stet and header.stet frame the strokes, and section.stet packs each one both ways
@@ -109,3 +144,7 @@ range_coder.stet. trail.stet keeps what undo needs.
 
 To read, skimmer.stet finds the sections, and cursor.stet takes several at once through
 unpacker.stet. stream.stet does that for a History, and reader.stet and tape.stet for a Reader.
+
+To follow the proofs, start with `Place` in range_coder.stet, and then course.stet, which says what's
+coded for each step. The lemmas are in codec/proofs/, and `stet doc FILE --code` prints a file
+without its proofs. The scripts in test/ build the programs in tests/programs/.

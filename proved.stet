@@ -76,7 +76,7 @@ pub fn opening_finds_the_strokes(saved: History) -> Bool {
 
 // A stroke that's packed into a record is unpacked exactly, and both sides learn the same from it,
 // so the same goes for the next. This makes the calls that a History and a Reader make for one
-// stroke. Finding each record's section, and running several side by side, is only tested.
+// stroke. Finding a stream's sections, and handing out their records, is only tested.
 pub fn a_stroke_comes_back(
   before: Section,
   stroke: [Sample],
