@@ -1,0 +1,139 @@
+// Checks what the proofs leave out, against a plain list of strokes: whole drawings, deep undos,
+// and streams that are cut or damaged. Its sessions cross many sections. test/sessions.sh builds
+// and runs this.
+//
+//   sessions COUNT
+
+import penstroke { History, ReadError, Reader, Sample, decode }
+import random { Rng }
+import ../../demo/artist { Artist }
+import ../../test/full_size { noise }
+import ./damage { damage }
+
+// These lie around the sizes at which a stroke fills a section, or is too long for the trail.
+const long_sizes = [16_368, 32_735, 32_736, 32_751, 32_752, 32_767, 32_768, 32_769, 32_770]
+
+type Session {
+  seed: Int,
+  rng: Rng,
+  artist: Artist,
+  history: History = History.new(),
+  strokes: List<List<Sample>> = [],
+}
+
+fn main() {
+  [count] = Env.args() else panic("say how many sessions to try")
+  for seed in 0..(count.to_int() else panic("{count} isn't a count")) {
+    var session = Session { seed, rng: random.new(seed), artist: Artist.new(seed) }
+    for _ in 0..150 { session.act() }
+    ends = session.check_whole()
+    for _ in 0..3 {
+      session.check_cut(ends)
+      session.check_damaged()
+    }
+  }
+}
+
+fn Session.act(edit self) {
+  match @rng.below(8) {
+    0 => @history = History.open(@history.bytes)
+    1 => {
+      index = @rng.below(@strokes.size + 1)
+      @ensure(@history.get(index) == @strokes.get(index), "get returns the stroke")
+    }
+    2 | 3 => for _ in 0..=@rng.below(1 << @rng.below(7)) {
+      @ensure(@history.undo() == @strokes.pop(), "undo returns the stroke")
+    }
+    else => for stroke in @next_strokes() {
+      @history.add(stroke)
+      @strokes.push(stroke)
+    }
+  }
+}
+
+fn Session.next_strokes(edit self) -> List<List<Sample>> {
+  match @rng.below(6) {
+    0 => List.filled(@rng.between(1, 3), noise(edit @rng))
+    1 => List.filled(@rng.below(1000), copy @artist.curve().first_items(@rng.below(6)))
+    2 => copy @strokes.last_items(2)
+    3 => {
+      size = long_sizes[@rng.below(long_sizes.size)]
+      var scribble = List<Sample>()
+      while scribble.size < size { scribble.append(@artist.falter(@artist.curve())) }
+      [copy scribble[..size]]
+    }
+    else => @artist.passage()
+  }
+}
+
+// Returns the stream's size after each number of strokes.
+fn Session.check_whole(self) -> List<Int> {
+  var tidy = History.new(), ends: List<Int> = [tidy.bytes.size]
+  for stroke in @strokes {
+    tidy.add(stroke)
+    ends.push(tidy.bytes.size)
+  }
+
+  @ensure(@history.bytes == tidy.bytes, "undoing and opening leave no trace")
+  samples = Size(@strokes.sum(stroke => stroke.size))
+  @ensure(@read(tidy.bytes, samples) == (@strokes, none), "the drawing comes back")
+  if @strokes.find_last_where(stroke => stroke.size > 0) is some(last) {
+    (found, failure) = @read(tidy.bytes, samples - 1)
+    @ensure(found == @strokes[..last] and failure == :too_many_samples(ends[last]), "limits hold")
+  }
+
+  ends
+}
+
+fn Session.check_cut(edit self, ends: [Int]) {
+  cut = @rng.between(ends[0], @history.bytes.size)
+  whole = ends[1..].count(end => end <= cut)
+  (found, failure) = @read(@history.bytes[..cut])
+  @ensure(found == @strokes[..whole], "a cut keeps the whole strokes")
+  @ensure(
+    if cut == ends[whole] { failure is none } else { failure == :truncated(ends[whole]) },
+    "a cut inside a stroke is reported",
+  )
+}
+
+// Damage near the end is the likeliest to go unnoticed.
+fn Session.check_damaged(edit self) {
+  if @strokes.is_empty() { return }
+  var bytes = copy @history.bytes
+  start = max(bytes.size - 1 - @rng.below(1 << @rng.below(22)), 4)
+  damage(edit bytes[start..], edit @rng)
+  (found, failure) = @read(bytes)
+  if failure is some(:damaged(offset) | :truncated(offset)) { bytes.truncate(offset) }
+
+  var history = History.open(bytes)
+  kept = max(found.size - @rng.below(3), 0)
+  for stroke in reverse found[kept..] {
+    @ensure(history.undo() == stroke, "undo returns what was read from a damaged stream")
+  }
+
+  later = @artist.passage()
+  for stroke in later { history.add(stroke) }
+  @ensure(decode(history.bytes) == copy found[..kept] + later, "damage spoils no later stroke")
+}
+
+// Returns the strokes that a Reader finds, and why it stopped short.
+fn Session.read(
+  self,
+  bytes: [u8],
+  max_samples: Size = Size.largest(),
+) -> (List<List<Sample>>, ReadError?) {
+  var found = List<List<Sample>>(), reading: ReadError? = none, opening: ReadError? = none
+  {
+    for stroke in Reader.new(bytes, max_samples) { found.push(stroke) }
+  } catch failure {
+    reading = failure
+  }
+
+  _ = History.open(bytes, max_samples) catch failure { opening = failure }
+  @ensure(opening == reading, "open and a Reader agree")
+  (found, reading)
+}
+
+fn Session.ensure(self, holds: Bool, rule: Str) {
+  if not holds { panic("in session {@seed}, it isn't so that {rule}") }
+}
