@@ -10,6 +10,25 @@ data Stopped { job: Text, reason: tasks.StopReason }
 fn main() {
   taps = repeated(jerky(2), 120_000)
   ensure_fits("replaying taps", 16 * megabyte, () => Reader.new(taps).count())
+  for size in [0, 1, 2, 3, 10, 64, 65, 200, 512, 513, 1025, 5000, 40_000] {
+    check_replay(resting(size), per_sample: 8)
+    check_replay(jerky(size), per_sample: 40)
+  }
+}
+
+// A Reader's memory goes by what it has unpacked ahead, which is 32 sections or a million samples.
+fn check_replay(stroke: [Sample], per_sample: Int) {
+  ahead = 32 * (1 << 15).ceil_div(16 + stroke.size)
+  bytes = repeated(stroke, 3 * ahead)
+  ensure_fits(
+    "replaying strokes of {stroke.size} samples, at {per_sample} bytes each",
+    8 * megabyte + ahead * (128 + per_sample * stroke.size),
+    () => Reader.new(bytes).count(),
+  )
+}
+
+fn resting(size: Size) -> List<Sample> {
+  List.filled_by(size, at => Sample { x: 0, y: 0, pressure: 5, time: at })
 }
 
 // The tilt jumps too far for a Reader to squeeze these samples.
