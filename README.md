@@ -81,8 +81,9 @@ fiftieth stroke. These times are from a shared Xeon server, whose speed drifts b
   space, and as much again once it has 131,072 strokes.
 - Undoing up to eight strokes that you've just drawn decodes nothing. Further back, or in a
   stream that's just been opened, about one undo in sixteen takes 2.6 ms, as each `get` does.
-- A Reader unpacks up to a million samples ahead, which take 8 bytes each, or 32 in a stroke with
-  large jumps or ragged times. So about one `next` in 10,000 takes 40 ms, or 120 ms on one core.
+- A Reader unpacks about a million samples ahead, and always whole strokes. So about one `next` in
+  10,000 takes 40 ms, or 120 ms on one core. Those samples take 8 bytes each, or 40 in a stroke that
+  has large jumps or ragged times, or that runs past a fresh start. Each stroke takes about 100 more.
 - The benchmark peaks at 29 MB, with a stream of 6.4 MB.
 
 ## What's proved

@@ -15,14 +15,14 @@ const widths: [Shift; lane_count] = [13, 13, 14, 5, 5, 14, 0, 0]
 const bits_above: [Shift; lane_count] = [0, 0, 13, 13, 27, 18, 0, 0]
 
 // A stroke's steps are kept relative to the time that its first one took. If any doesn't fit, the
-// stroke is kept whole.
+// stroke is kept whole, in a list of just its size. An Unpacker's list can be many times larger.
 type Entry {
   first: Point,
   interval: i32,
   first_step: Size,
   steps_end: Size,
   end: Size,
-  whole: Kept?,
+  whole: List<Sample>?,
 }
 
 // Its steps lie in a list that it shares with other tapes, and these are indexes into that.
@@ -57,7 +57,7 @@ spec fn Entry.has(self, steps: [Squeezed], points: [Point], end: Int) -> Bool {
   require @first_step <= @steps_end <= steps.size
 
   if @end != end { return false }
-  if @whole is some(stroke) { return stroke.points == points }
+  if @whole is some(samples) { return samples == points.map(point => sample_of(point)) }
   points.first() == @first and leads_through(steps[@first_step..@steps_end], @interval, points)
 }
 
@@ -128,7 +128,7 @@ pub simd fn Tape.push(edit self, edit steps: [Squeezed], stroke: Kept, end: Size
       and squeeze_all(edit steps[@steps_end..steps_end], points, entry.interval) {
     (entry.steps_end, @steps_end) = (steps_end, steps_end)
   } else {
-    entry.whole = stroke
+    entry.whole = samples_of(points)
   }
 
   prove every earlier in @entries {
@@ -191,7 +191,7 @@ pub simd fn Tape.pop(edit self, steps: [Squeezed]) -> (List<Sample>, Size)? {
 
   edit entry = try @entries.get(@next_entry)
   @next_entry += 1
-  if entry.whole.take() is some(stroke) { return (samples_of(stroke.points), entry.end) }
+  if entry.whole.take() is some(samples) { return (samples, entry.end) }
   (unsqueeze_all(entry.first, steps[entry.first_step..entry.steps_end], entry.interval), entry.end)
 }
 

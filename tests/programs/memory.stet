@@ -4,6 +4,7 @@ import penstroke { History, Reader, Sample }
 import tasks
 
 const megabyte = 1 << 20
+const section_size = 1 << 15
 
 data Stopped { job: Text, reason: tasks.StopReason }
 
@@ -11,14 +12,15 @@ fn main() {
   taps = repeated(jerky(2), 120_000)
   ensure_fits("replaying taps", 16 * megabyte, () => Reader.new(taps).count())
   for size in [0, 1, 2, 3, 10, 64, 65, 200, 512, 513, 1025, 5000, 40_000] {
-    check_replay(resting(size), per_sample: 8)
+    // There's no room to squeeze a stroke that's longer than a section.
+    check_replay(resting(size), per_sample: if size <= section_size { 8 } else { 40 })
     check_replay(jerky(size), per_sample: 40)
   }
 }
 
 // A Reader's memory goes by what it has unpacked ahead, which is 32 sections or a million samples.
 fn check_replay(stroke: [Sample], per_sample: Int) {
-  ahead = 32 * (1 << 15).ceil_div(16 + stroke.size)
+  ahead = 32 * section_size.ceil_div(16 + stroke.size)
   bytes = repeated(stroke, 3 * ahead)
   ensure_fits(
     "replaying strokes of {stroke.size} samples, at {per_sample} bytes each",
