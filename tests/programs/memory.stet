@@ -2,6 +2,7 @@
 
 import penstroke { History, Reader, Sample }
 import tasks
+import ../../demo/artist { Artist }
 
 const megabyte = 1 << 20
 const section_size = 1 << 15
@@ -9,6 +10,17 @@ const section_size = 1 << 15
 data Stopped { job: Text, reason: tasks.StopReason }
 
 fn main() {
+  check_readers()
+  check_histories()
+}
+
+fn check_histories() {
+  var artist = Artist.new(1), history = History.new()
+  for stroke in artist.drawing(12_000) { history.add(stroke) }
+  ensure_fits("opening 1.5 MB", 64 * megabyte, () => History.open(history.bytes).stroke_count())
+}
+
+fn check_readers() {
   taps = repeated(jerky(2), 120_000)
   ensure_fits("replaying taps", 16 * megabyte, () => Reader.new(taps).count())
   for size in [0, 1, 2, 3, 10, 64, 65, 200, 512, 513, 1025, 5000, 40_000] {
