@@ -18,6 +18,24 @@ fn check_histories() {
   var artist = Artist.new(1), history = History.new()
   for stroke in artist.drawing(12_000) { history.add(stroke) }
   ensure_fits("opening 1.5 MB", 64 * megabyte, () => History.open(history.bytes).stroke_count())
+
+  // Curves make for many bytes, and empty strokes for many starts.
+  for count in [1, 100, 1000, 3000, 10_000, 30_000] {
+    check_history(artist.curve(), count)
+    check_history([], 20 * count)
+  }
+}
+
+// A History's memory is in proportion to its drawing, whether that was drawn or opened.
+fn check_history(stroke: [Sample], count: Int) {
+  bytes = repeated(stroke, count)
+  memory = 2 * megabyte + 4 * (bytes.size + 8 * count)
+  strokes = "{count} strokes of {stroke.size} samples"
+  ensure_fits("drawing {strokes}", memory, () => repeated(stroke, count).size)
+  ensure_fits("opening {strokes}", memory, () => {
+    var history = History.open(bytes)
+    history.add(stroke).size
+  })
 }
 
 fn check_readers() {
