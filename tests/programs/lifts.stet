@@ -42,12 +42,12 @@ fn lifts_after_undos() -> List<Duration> {
   lifts
 }
 
-// Twelve days of drawing.
+// Twenty-four days of drawing.
 fn lifts_while_growing() -> List<Duration> {
   var artist = Artist.new(1), history = History.new(), lifts = List<Duration>()
   strokes = artist.drawing(5000)
-  lifts.reserve(600_000)
-  for at in 0..600_000 { lifts.push(lift(edit history, strokes[at % strokes.size])) }
+  lifts.reserve(1_200_000)
+  for at in 0..1_200_000 { lifts.push(lift(edit history, strokes[at % strokes.size])) }
   lifts
 }
 
