@@ -1,12 +1,21 @@
 // Prints each lift of the pen that made the artist wait. test/lifts.sh builds and runs this.
+//
+//   lifts [layers]
 
 import penstroke { History, Sample }
+import random
 import ../../demo/artist { Artist }
 
 // A tablet reports about this often.
 const max_wait = 4ms
 
 fn main() {
+  if not Env.args().is_empty() {
+    report("in layers of many bytes", lifts_in_layers(List.filled_by(20, wide_noise), 24_000))
+    report("in layers of many strokes", lifts_in_layers([[]], 2_200_000))
+    return
+  }
+
   report("in a large drawing", lifts_while_growing())
   report("after opening", lifts_after_opening())
   report("after undos", lifts_after_undos())
@@ -61,6 +70,32 @@ fn lifts_after_opening() -> List<Duration> {
   }
 
   lifts
+}
+
+// Lists that grow side by side can't both be extended where they lie.
+fn lifts_in_layers(strokes: [List<Sample>], count: Size) -> List<Duration> {
+  var layers = [History.new(), History.new()], lifts = List<Duration>()
+
+  // Wasm is compiled as it's first used.
+  for at in 0..3000 { layers[0].add(strokes[at % strokes.size]) }
+
+  lifts.reserve(2 * count)
+  for at in 0..2 * count {
+    lifts.push(lift(edit layers[at % 2], strokes[at / 2 % strokes.size]))
+  }
+
+  lifts
+}
+
+// Two seconds that take 6 KB, so that a stream grows quickly.
+fn wide_noise(seed: Int) -> List<Sample> {
+  var rng = random.new(seed)
+  List.filled_by(480, time => Sample {
+    x: i32.wrap(rng.next()),
+    y: i32.wrap(rng.next()),
+    pressure: i32.wrap(rng.next()),
+    time,
+  })
 }
 
 fn lift(edit history: History, stroke: [Sample]) -> Duration {
