@@ -76,15 +76,16 @@ fiftieth stroke. These times are from a shared Xeon server, whose speed drifts b
 | Opening | 0.16 s | 0.54 s |
 | Replaying | 0.25 s | 0.58 s |
 
-- `add` takes 9 µs on average. The slowest of 600,000 calls took 1.5 ms, as the stream grew to 75 MB.
-  So that it needn't be copied as it grows, a stream of over a megabyte reserves 128 MB of address
-  space, and as much again once it has 131,072 strokes.
+- `add` takes 9 µs on average. The slowest of ten million calls took 3 ms, as the stream grew to
+  1.2 GB. A growing stream is moved to more memory a little at each lift, so it has up to twice its
+  size reserved, and over three times during a move. A copy of a History has no such room, so its
+  first lift can take as long as copying it did.
 - Undoing up to eight strokes that you've just drawn decodes nothing. Further back, or in a
   stream that's just been opened, about one undo in sixteen takes 2.6 ms, as each `get` does.
 - A Reader unpacks about a million samples ahead, and always whole strokes. So about one `next` in
   10,000 takes 40 ms, or 120 ms on one core. Those samples take 8 bytes each, or 40 in a stroke that
   has large jumps or ragged times, or that runs past a fresh start. Each stroke takes about 100 more.
-- The benchmark peaks at 29 MB, with a stream of 6.4 MB.
+- The benchmark peaks at 36 MB, with a stream of 6.4 MB.
 
 ## What's proved
 The claims that make several calls are in proved.stet. Running out of memory is left out of all of
@@ -133,8 +134,10 @@ unpacked, or if one borrows from a stroke that isn't there. Only a bug should ca
 - That a stream that's cut short keeps its whole strokes, and that damage is reported at the same
   stroke however far ahead it's unpacked. How much damage is noticed is measured, as above.
 - That you can undo and draw on in a damaged stream that opens.
-- That no lift takes 4 ms, in twelve days of drawing, after opening or after undos. The strokes are
-  of up to two seconds, and a longer one takes longer in proportion.
+- That no lift takes 4 ms as a stream grows to 150 MB, natively and on Wasm, or after opening or
+  undos. The strokes are of up to two seconds, and a longer one takes longer in proportion. A
+  JavaScript build is over a hundred times slower, and doesn't meet that.
+- That the memory of a History or a Reader stays near the figures above.
 - That hatching is recognized, and that packing is small.
 
 ## Where things are

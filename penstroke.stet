@@ -8,6 +8,7 @@ must only panic explicitly
 part codec/proofs/history
 
 import system
+import ./codec/growth { Growth, with_room }
 import ./codec/header { section_work }
 import ./codec/reader
 import ./codec/record
@@ -30,8 +31,11 @@ pub type History {
   starts: List<Size>,  // Where each stroke's record starts.
   section_starts: List<Size>,
   trail: Trail,
+  bytes_growth: Growth<u8> = Growth<u8>.new(),
+  starts_growth: Growth<Size> = Growth<Size>.new(),
 }
   claim record.is_framed(@bytes, @starts, @bytes.size)
+  claim @bytes_growth.follows(@bytes) and @starts_growth.follows(@starts)
 
 pub fn History.new() -> History {
   History {
@@ -50,31 +54,16 @@ pub fn History.open(bytes: [u8], max_samples: Size = system.default_decode_limit
   claim terminates
 
   stream.Contents { starts, section_starts, section } = stream.scan(bytes, max_samples)
+  (roomy_bytes, bytes_growth) = with_room(bytes)
+  (roomy_starts, starts_growth) = with_room(starts)
   History {
-    bytes: with_room(bytes, 1),
-    starts: with_room(starts, 8),
+    bytes: roomy_bytes,
+    starts: roomy_starts,
     section_starts,
     trail: Trail.new(section),
+    bytes_growth,
+    starts_growth,
   }
-}
-
-// A list that outgrows its memory may be copied, which would stall a lift once the drawing is
-// large. So at a megabyte it's given a block so big that the allocator moves it without copying.
-// That's only address space until it's used. This returns how many more items to make room for.
-fn spare_room(count: Size, item_size: u8) -> Size {
-  require item_size > 0
-
-  if count < (1 << 20) / Int(item_size) { 0 } else { max((128 << 20) / Int(item_size) - count, 0) }
-}
-
-fn with_room<T: Plain + Copy>(items: [T], item_size: u8) -> List<T> {
-  require item_size > 0
-  claim identical(result, items)
-
-  var list = List<T>()
-  list.reserve(items.size + spare_room(items.size, item_size))
-  list.extend(items)
-  list
 }
 
 pub fn History.stroke_count(self) -> Size { @starts.size }
@@ -97,17 +86,18 @@ pub fn History.add(edit self, stroke: [Sample]) -> ignorable Cost {
   claim @has_added(old @bytes, old @starts.size, old @trail.coder, stroke, result)
   claim if stroke.size < section_work { @trail.has_drawn(old @trail, stroke) }
 
-  @bytes.reserve(spare_room(@bytes.size, 1))
-  @starts.reserve(spare_room(@starts.size, 8))
-
   latest = @starts.size - 1
   if @trail.starts_section() { @section_starts.push(@bytes.size) }
   @starts.push(@bytes.size)
   packed = @trail.pack(stroke)
   record.put_record(edit @bytes, packed.payload)
   proof record.framed_with_one_more(old @bytes, old @starts, old @bytes.size, @bytes, @bytes.size)
+
+  size = record.record_size(packed.payload.size)
+  @bytes_growth.keep_up(edit @bytes, size)
+  @starts_growth.keep_up(edit @starts, 1)
   Cost {
-    size: record.record_size(packed.payload.size),
+    size,
     size_alone: record.record_size(packed.size_alone),
     borrowed_from: packed.loan.map(loan => latest - loan.age),
   }
@@ -131,8 +121,8 @@ pub fn History.undo(edit self) -> ignorable List<Sample>? {
   start = try @starts.last()
   proof record.framed_with_one_fewer(@bytes, @starts)
   stroke = @trail.pop() else @lay_new_trail()
-  @bytes.truncate(start)
-  @starts.pop()
+  @bytes_growth.truncate(edit @bytes, start)
+  @starts_growth.truncate(edit @starts, @starts.size - 1)
   if @section_starts.last() == start { @section_starts.pop() }
   stroke
 }
