@@ -5,7 +5,8 @@
   any 32-bit integers, and times as any 64-bit integers, all in the caller's units.
 - Should a stream have a checksum? SPEC.md doesn't ask for one, and four bytes a stroke would add
   about 6% to hatching, so there's none. Damage can therefore give wrong samples, as about one
-  flipped bit in five does in a drawing's last stroke.
+  flipped bit in five does in a drawing's last stroke. So does one save in six of those that a crash
+  leaves with zeros for the end of that stroke.
 - May a later version write different bytes? The tuning took "keep every answer" to cover the stream
   and each stroke's cost, so they're unchanged. Most of the time that's left is set by the format.
 
@@ -18,6 +19,7 @@
 5. Lifting the pen never makes me wait, however large the drawing has grown.
 6. A damaged file never crashes my program, and one that's cut short keeps its whole strokes.
 7. If a damaged file opens, the strokes that I then draw in it still come back exactly.
+8. A drawing takes memory in proportion to its size, and replaying doesn't hold all of it at once.
 
 ## Other rules
 - A stroke is stored in whole bytes, so borrowing has to save at least one. A tie is packed alone.
@@ -27,3 +29,4 @@
 - An empty stroke is kept like any other, and time may stand still or run backward.
 - Undo can be repeated back to the first stroke. With no strokes, it returns none.
 - A stream that's cut exactly between two strokes reads as a shorter drawing, with no error.
+- An empty file, or one that's cut inside its first four bytes, is of an unknown format.

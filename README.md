@@ -39,15 +39,18 @@ fn main() {
 A time can be any Int, and the other fields any i32. Pass the tablet's own units, since numbers that
 have been scaled up take more bits.
 
-**Damaged streams.** Reading fails with a `ReadError`. After `:truncated(offset)`, the bytes before
-that offset are a whole stream, which you can open. A byte can hold a thousand samples of a resting
-pen, so pass `max_samples` if you don't trust a stream.
+**Damaged streams.** Reading fails with a `ReadError`. If that has an offset, the bytes before it are
+a whole stream, which you can open. Keep the rest, since a damaged size in the middle of a file can
+be reported as `:truncated` too. A byte can hold a thousand samples of a resting pen, so pass
+`max_samples` if you don't trust a stream.
 
 **There's no checksum,** so damage can give wrong samples, and a Reader may return some before it
 fails. Damage is mostly noticed because it throws later strokes off. In drawings of five hatched
 lines, a flipped bit in the first four goes unnoticed about once in 400 times, but **in the last
 stroke it's about once in five.** The coder starts afresh about every 32,000 samples, and the stroke
-before each fresh start is as exposed as the last. If that matters, save a checksum beside the bytes.
+before each fresh start is as exposed as the last. **If a crash while appending leaves the end of the
+last stroke as zeros, it's misread about once in six.** If that matters, save a checksum beside the
+bytes.
 
 ## Demo and benchmarks
 The demo packs a sketch and replays it as a picture, with the strokes that borrowed in blue.
