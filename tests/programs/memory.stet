@@ -75,7 +75,13 @@ fn repeated(stroke: [Sample], count: Int) -> List<u8> {
 }
 
 fn ensure_fits(job: Str, memory: Int, work: fn() -> Int fails penstroke.ReadError) {
-  _ = tasks.isolated(limits: tasks.Limits { memory }, () => work()) catch tasks.StopReport(report) {
+  // An isolated task has one core, so this also compares that with all of them.
+  answer = tasks.isolated(
+    limits: tasks.Limits { memory },
+    () => work(),
+  ) catch tasks.StopReport(report) {
     fail Stopped { job, reason: report.reason }
   }
+
+  if answer != work() { panic("the answer isn't the same without the limit") }
 }
