@@ -127,7 +127,8 @@ unpacked, or if one borrows from a stroke that isn't there. Only a bug should ca
 
 ## What's only tested
 - That a whole drawing comes back. It's tried on generated strokes, the ends of every range, a day's
-  drawing and an hour-long stroke.
+  drawing, an hour-long stroke, and long sessions of drawing, undoing and opening.
+- That `max_samples` limits the total, and refuses nothing that's within it.
 - That the format doesn't change. A plain encoder and decoder, in tests/plain.tests, pin the bytes and
   the costs. The proofs would still pass if the packer and the reader changed together.
 - That every processor writes the same bytes, and reads what another wrote. That's tried on x86-64
@@ -147,7 +148,8 @@ unpacked, or if one borrows from a stroke that isn't there. Only a bug should ca
 In codec/, record.stet and header.stet frame the strokes, and section.stet packs each one both ways
 and chooses. hatching.stet finds a similar stroke, and guide.stet fits its motion to the new one.
 model.stet codes a stroke's samples with block.stet, predictor.stet, errors.stet and
-range_coder.stet. trail.stet keeps what undo needs.
+range_coder.stet. trail.stet keeps what undo needs, and growth.stet lets the stream grow without a
+pause.
 
 To read, skimmer.stet finds the sections, and cursor.stet takes several at once through
 unpacker.stet. stream.stet does that for a History, and reader.stet and tape.stet for a Reader.
