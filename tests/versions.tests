@@ -1,0 +1,22 @@
+import penstroke { History, decode }
+import ./helpers { three_lines }
+
+// The three lines, as they were saved in version 1.
+const saved: List<u8> = [
+  0x50, 0x45, 0x4e, 0x01, 0x14, 0x12, 0x47, 0x85, 0xdf, 0xc4, 0x3b, 0xba, 0x47, 0xfb, 0x74, 0x39,
+  0x97, 0x31, 0x9f, 0x31, 0x5d, 0x6b, 0x2e, 0x72, 0x0e, 0x80, 0x13, 0xb3, 0x48, 0x49, 0x70, 0x20,
+  0x78, 0xaa, 0x9d, 0xa8, 0x03, 0xc0, 0x0c, 0x80, 0x28, 0x42, 0x82, 0x00, 0x2f, 0x2e, 0xb2, 0xfe,
+  0x96, 0xc6,
+]
+
+test "a drawing in version 1 keeps its bytes and costs as it's undone and drawn on" {
+  expect decode(saved) == three_lines()
+
+  var history = History.open(saved)
+  for stroke in reverse three_lines() { expect history.undo() == stroke }
+  expect history.bytes == saved[..4]
+
+  costs = three_lines().map(stroke => history.add(stroke))
+  expect costs.map(cost => (cost.size, cost.size_alone)) == [(20, 20), (14, 17), (12, 14)]
+  expect history.bytes == saved
+}
