@@ -1,4 +1,4 @@
-import penstroke { History, Sample }
+import penstroke { History, ReadError, Reader, Sample, decode }
 
 pub fn history_of(strokes: [List<Sample>]) -> History {
   var history = History.new()
@@ -27,3 +27,25 @@ pub fn line(k: Int) -> List<Sample> {
 }
 
 pub fn three_lines() -> List<List<Sample>> { List.filled_by(3, line) }
+
+// Returns the strokes that a Reader finds, and why it stopped short. Decoding and opening have to
+// agree with it.
+pub fn replay(bytes: [u8], max_samples: Size = Size.largest()) -> (List<List<Sample>>, ReadError?) {
+  var found = List<List<Sample>>(), reading: ReadError? = none
+  {
+    for stroke in Reader.new(bytes, max_samples) { found.push(stroke) }
+  } catch failure {
+    reading = failure
+  }
+
+  var decoding: ReadError? = none, opening: ReadError? = none
+  _ = decode(bytes, max_samples) catch failure { decoding = failure }
+  _ = History.open(bytes, max_samples) catch failure { opening = failure }
+  expect decoding == reading and opening == reading
+  (found, reading)
+}
+
+// Where each stroke starts in a new drawing, and where the last one ends.
+pub fn bounds_of(strokes: [List<Sample>]) -> List<Size> {
+  List.filled_by(strokes.size + 1, count => history_of(strokes[..count]).bytes.size)
+}
