@@ -1,5 +1,5 @@
 // Sections are unpacked together and ahead of time, which mustn't change what a caller is told. The
-// checksum is of what the package said when it read one stroke after another.
+// checksum is of what the package said of version 1 when it read one stroke after another.
 
 import crc
 import penstroke { History, ReadError, Reader }
@@ -8,7 +8,8 @@ import ../demo/artist { Artist }
 import ../tests/programs/damage { damage }
 
 fn main() {
-  var artist = Artist.new(3), rng = random.new(4), history = History.new(), report = ""
+  var artist = Artist.new(3), rng = random.new(4), report = ""
+  var history = History.open(['P', 'E', 'N', 1])
   for _ in 0..40 {
     for stroke in artist.hatching(8) { history.add(artist.falter(stroke)) }
 

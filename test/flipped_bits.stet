@@ -1,5 +1,6 @@
-// Flips each bit of some small drawings, to check what README.md says about damage that goes
-// unnoticed. Most is only noticed when it throws a later stroke off, and the last stroke has none.
+// Flips each bit of some small drawings in version 1, to check what README.md says about damage
+// that goes unnoticed. Most is only noticed when it throws a later stroke off, and the last stroke
+// has none.
 
 import penstroke { History, Sample, decode }
 import ../demo/artist { Artist }
@@ -9,7 +10,7 @@ type Tally { flips: Int = 0, unnoticed: Int = 0 }
 fn main() {
   var earlier = Tally {}, last = Tally {}
   for seed in 0..10 {
-    var artist = Artist.new(seed), history = History.new(), ends = List<Int>()
+    var artist = Artist.new(seed), history = History.open(['P', 'E', 'N', 1]), ends = List<Int>()
     strokes = artist.hatching(5)
     for stroke in strokes {
       history.add(stroke)

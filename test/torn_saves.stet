@@ -1,5 +1,5 @@
 // A crash can leave a file at its full length, with zeros in place of its last bytes. This checks
-// what README.md says about that.
+// what README.md says about that in version 1.
 
 import penstroke { History, decode }
 import ../demo/artist { Artist }
@@ -7,7 +7,7 @@ import ../demo/artist { Artist }
 fn main() {
   var tears = 0, unnoticed = 0
   for seed in 0..40 {
-    var artist = Artist.new(seed), history = History.new()
+    var artist = Artist.new(seed), history = History.open(['P', 'E', 'N', 1])
     strokes = artist.hatching(5)
     for stroke in strokes[..4] { history.add(stroke) }
     start = history.bytes.size

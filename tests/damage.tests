@@ -1,5 +1,5 @@
 import penstroke { History, Sample, decode }
-import ./helpers { arc, history_of }
+import ./helpers { arc, history_in }
 
 // A pen that barely moves, so that a little damage can stop it altogether.
 fn creeping(size: Size) -> List<Sample> {
@@ -22,10 +22,10 @@ fn carry_on_from(damaged: [u8]) {
   }
 }
 
-test "damage that goes unnoticed doesn't spoil what's drawn after it" {
+test "damage that goes unnoticed in version 1 doesn't spoil what's drawn after it" {
   set_time_limit(120s)
 
-  whole = history_of([creeping(each(2..10))]).bytes
+  whole = history_in(1, [creeping(each(2..10))]).bytes
   for at in 4..whole.size {
     for bit in 0..8 {
       var bytes = copy whole

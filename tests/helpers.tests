@@ -6,6 +6,12 @@ pub fn history_of(strokes: [List<Sample>]) -> History {
   history
 }
 
+pub fn history_in(version: u8, strokes: [List<Sample>]) -> History {
+  var history = History.open(['P', 'E', 'N', version])
+  for stroke in strokes { history.add(stroke) }
+  history
+}
+
 // A short parabola.
 pub fn arc(size: Size, left: Int = 0) -> List<Sample> {
   List.filled_by(size, at => Sample {
