@@ -1,15 +1,5 @@
 # Notes
 
-## Open questions
-- SPEC.md gives no sizes for a sample's numbers. Positions, pressures and the two tilts are taken as
-  any 32-bit integers, and times as any 64-bit integers, all in the caller's units.
-- Should a stream have a checksum? SPEC.md doesn't ask for one, and four bytes a stroke would add
-  about 6% to hatching, so there's none. Damage can therefore give wrong samples, as about one
-  flipped bit in five does in a drawing's last stroke. So does one save in six of those that a crash
-  leaves with zeros for the end of that stroke.
-- May a later version write different bytes? The tuning took "keep every answer" to cover the stream
-  and each stroke's cost, so they're unchanged. Most of the time that's left is set by the format.
-
 ## Rules that must always hold
 1. Every sample that I drew comes back exactly and in order, even repeated points and pauses.
 2. A stroke borrows from an earlier one only when that takes fewer bits than packing it alone.
@@ -20,8 +10,10 @@
 6. A damaged file never crashes my program, and one that's cut short keeps its whole strokes.
 7. If a damaged file opens, the strokes that I then draw in it still come back exactly.
 8. A drawing takes memory in proportion to its size, and replaying doesn't hold all of it at once.
+9. Every drawing that I've already saved still comes back exactly, and I can go on drawing in it.
 
 ## Other rules
+- A later version may write different bytes, so long as every earlier stream still opens.
 - A stroke is stored in whole bytes, so borrowing has to save at least one. A tie is packed alone.
 - Only one source is tried: the nearest in shape among the last 16 strokes. Both strokes need at
   least four samples, and neither may have more than twice the other's.

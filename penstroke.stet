@@ -46,7 +46,8 @@ pub fn History.new() -> History {
   }
 }
 
-// Carries on from a saved stream. Its strokes can be undone like any others.
+// Carries on from a saved stream, in the version that it's in. Its strokes can be undone like any
+// others.
 pub fn History.open(bytes: [u8], max_samples: Size = system.default_decode_limit) -> History
     fails ReadError {
   claim if succeeds { result.bytes == bytes }
@@ -86,19 +87,19 @@ pub fn History.add(edit self, stroke: [Sample]) -> ignorable Cost {
   claim @has_added(old @bytes, old @starts.size, old @trail.coder, stroke, result)
   claim if stroke.size < section_work { @trail.has_drawn(old @trail, stroke) }
 
-  latest = @starts.size - 1
+  (latest, framing) = (@starts.size - 1, record.framing_after(@bytes))
   if @trail.starts_section() { @section_starts.push(@bytes.size) }
   @starts.push(@bytes.size)
   packed = @trail.pack(stroke)
   record.put_record(edit @bytes, packed.payload)
   proof record.framed_with_one_more(old @bytes, old @starts, old @bytes.size, @bytes, @bytes.size)
 
-  size = record.record_size(packed.payload.size)
+  size = record.record_size(packed.payload.size, framing)
   @bytes_growth.keep_up(edit @bytes, size)
   @starts_growth.keep_up(edit @starts, 1)
   Cost {
     size,
-    size_alone: record.record_size(packed.size_alone),
+    size_alone: record.record_size(packed.size_alone, framing),
     borrowed_from: packed.loan.map(loan => latest - loan.age),
   }
 }

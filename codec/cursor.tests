@@ -7,8 +7,8 @@ test "cursors that run side by side each find their own strokes" {
   var artist = Artist.new(2), stream = List<u8>(), cursors = List<Cursor>()
   patches = List.filled_by(side_by_side, at => artist.hatching(1 + (at + 2) % 4))
   for patch in patches {
-    offset = stream.size
-    stream.extend(history_of(patch).bytes[4..])
+    offset = stream.size + 4
+    stream.extend(history_of(patch).bytes)
     cursors.push(Cursor { offset, end: stream.size })
   }
 

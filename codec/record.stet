@@ -1,18 +1,30 @@
 // A stream is a signature, and then a record for each stroke:
 //
-//   signature   the bytes "PEN", and the format's version, which is 1
-//   record      the payload's size plus one, as a LEB128 number, and then the payload
+//   signature   the bytes "PEN", and the format's version, which is 1 or 2
+//   record      a body in version 1, and a body and a check in version 2
+//   body        the payload's size plus one, as a LEB128 number, and then the payload
+//   check       the CRC-32C of the record's other bytes, in four bytes with the lowest first
+//
+// Each CRC carries on from the four bytes before its record, which are the last record's check or
+// the signature. So a record only passes if it follows the strokes that it was packed after.
 //
 // No record starts with 0, so the zeros that a crash can leave at a file's end aren't read as
 // strokes.
 
 part proofs/record
 
+import crc
 import leb128
 import ./header { Header, HeaderCoder, TooLong }
 import ./range_coder { Decoder, Invalid, Place }
 
-pub const signature: [u8; 4] = ['P', 'E', 'N', 1]
+pub const signature: [u8; 4] = ['P', 'E', 'N', 2]
+const first_signature: [u8; 4] = ['P', 'E', 'N', 1]
+const check_size = 4
+
+pub fn has_signature(stream: [u8]) -> Bool {
+  stream.starts_with(signature) or stream.starts_with(first_signature)
+}
 
 // An offset is where the stroke that couldn't be read starts. The bytes before it are a whole
 // stream.
@@ -21,7 +33,7 @@ pub type ReadError = unknown_format | truncated(Size) | damaged(Size) | too_many
 pub ReadError is Shown {
   fn text(self) -> Text {
     match self {
-      :unknown_format => "this isn't a version 1 stream of pen strokes"
+      :unknown_format => "this isn't a version 1 or 2 stream of pen strokes"
       :truncated(offset) => "the stroke at byte {offset} is cut short"
       :damaged(offset) => "the stream is damaged, in or before the stroke at byte {offset}"
       :too_many_samples(offset) => "the stroke at byte {offset} goes over max_samples"
@@ -29,32 +41,59 @@ pub ReadError is Shown {
   }
 }
 
-pub fn record_size(payload_size: Size) -> Int {
-  (payload_size + 1).bit_width().ceil_div(7) + payload_size
+// Whether a record has a check, and if so, what its CRC carries on from.
+pub type Framing = plain | checked(u32)
+
+// How the record that comes after these bytes is framed.
+pub fn framing_after(stream: [u8]) -> Framing {
+  if stream.starts_with(signature) { :checked(stream.load_le32(stream.size - 4)) } else { :plain }
 }
 
-// Whether these bytes are one record, and no more.
-pub spec fn is_record(bytes: [u8]) -> Bool {
+pub fn record_size(payload_size: Size, framing: Framing) -> Int {
+  body_size = (payload_size + 1).bit_width().ceil_div(7) + payload_size
+  if framing is :plain { body_size } else { body_size + check_size }
+}
+
+spec fn is_body(bytes: [u8]) -> Bool {
   opaque
 
   claim if result { bytes.size > 0 }
 
-  leb128.end(bytes, 0) > 0 and leb128.first(bytes) == payload_of(bytes).size + 1
+  leb128.end(bytes, 0) > 0 and leb128.first(bytes) == bytes.size - leb128.end(bytes, 0) + 1
 }
 
-pub spec fn payload_of(record: [u8]) -> [u8] { record[leb128.end(record, 0)..] }
+spec fn body_of(record: [u8], framing: Framing) -> [u8] {
+  if framing is :plain { record } else { record[..max(record.size - check_size, 0)] }
+}
 
-// Whether a stream's first `end` bytes are the signature, and then a record at each of these
-// starts.
+// Whether these bytes are one sound record, and no more.
+pub spec fn is_record(bytes: [u8], framing: Framing) -> Bool {
+  opaque
+
+  claim if result { bytes.size > 0 }
+
+  is_body(body_of(bytes, framing))
+    and if framing is :checked(previous) {
+      check_at = bytes.size - check_size
+      bytes[check_at..] == crc.crc32c_of(previous, bytes[..check_at]).le_bytes()
+    }
+}
+
+pub spec fn payload_of(record: [u8], framing: Framing) -> [u8] {
+  body = body_of(record, framing)
+  body[leb128.end(body, 0)..]
+}
+
+// Whether a stream's first `end` bytes are a signature, and then a record at each of these starts.
 pub spec fn is_framed(stream: [u8], starts: [Size], end: Int) -> Bool {
   opaque
 
-  stream.starts_with(signature)
+  has_signature(stream)
     and end <= stream.size
     and start_at(starts, end, 0) == signature.size
     and every at, start in starts {
       next = start_at(starts, end, at + 1)
-      start < next <= end and is_record(stream[start..next])
+      start < next <= end and is_record(stream[start..next], framing_after(stream[..start]))
     }
 }
 
@@ -62,17 +101,26 @@ pub spec fn start_at(starts: [Size], end: Int, at: Int) -> Int {
   if 0 <= at < starts.size { starts[at] } else { end }
 }
 
-pub spec fn record_of(payload: [u8]) -> [u8] { leb128.encoding(payload.size + 1) + payload }
+pub spec fn record_of(payload: [u8], framing: Framing) -> [u8] {
+  body = leb128.encoding(payload.size + 1) + payload
+  :checked(previous) = framing else return body
+  body + crc.crc32c_of(previous, body).le_bytes()
+}
 
 pub fn put_record(edit stream: List<u8>, payload: [u8]) {
-  claim stream == old stream + record_of(payload)
-  claim stream.starts_with(old stream)
-  claim stream.size == old stream.size + record_size(payload.size)
-  claim is_record(stream[old stream.size..]) and payload_of(stream[old stream.size..]) == payload
+  spec framed = framing_after(old stream)
 
+  claim stream == old stream + record_of(payload, framed)
+  claim stream.starts_with(old stream)
+  claim stream.size == old stream.size + record_size(payload.size, framed)
+  claim is_record(stream[old stream.size..], framed)
+  claim payload_of(stream[old stream.size..], framed) == payload
+
+  (start, framing) = (stream.size, framing_after(stream))
   leb128.put(edit stream, u64(payload.size + 1))
   stream.extend(payload)
-  proof leb128.reads_back(stream[old stream.size..], u64(payload.size + 1))
+  proof leb128.reads_back(stream[start..], u64(payload.size + 1))
+  if framing is :checked(previous) { stream.put_le32(crc.crc32c(previous, stream[start..])) }
 }
 
 // The decoder has read the header, and is ready for the samples.
@@ -80,12 +128,14 @@ pub data Record { header: Header, decoder: Decoder, end: Size }
 
 pub fn read_record(stream: [u8], start: Size, headers: HeaderCoder, max_samples: Size) -> Record
     fails ReadError {
+  spec framing = framing_after(stream.first_items(start))
+
   claim if succeeds {
-    start < result.end <= stream.size and is_record(stream[start..result.end])
+    start < result.end <= stream.size and is_record(stream[start..result.end], framing)
   }
 
   claim if succeeds {
-    result.decoder.input == payload_of(stream[start..result.end])
+    result.decoder.input == payload_of(stream[start..result.end], framing)
   }
 
   claim if succeeds {
@@ -96,11 +146,11 @@ pub fn read_record(stream: [u8], start: Size, headers: HeaderCoder, max_samples:
 
   // A whole record is never called truncated, and its header is the one that was written.
   claim every end in start..stream.size + 1 {
-    if is_record(stream[start..end]) {
+    if is_record(stream[start..end], framing) {
       not fails :truncated(_) and every header: Header {
         after = headers.written(Place {}, header)
         is_valid = headers.allows(header) and header.size <= max_samples
-        if is_valid and after.holds(payload_of(stream[start..end])) {
+        if is_valid and after.holds(payload_of(stream[start..end], framing)) {
           succeeds
             and result.end == end
             and result.header == header
@@ -110,24 +160,12 @@ pub fn read_record(stream: [u8], start: Size, headers: HeaderCoder, max_samples:
     }
   }
 
-  prove every end in start..stream.size + 1 {
-    if is_record(stream[start..end]) or 0 < leb128.end(stream[start..], 0) <= end - start {
-      leb128.end(stream[start..end], 0) == leb128.end(stream[start..], 0)
-        and leb128.first(stream[start..end]) == leb128.first(stream[start..])
-    }
-  } by {
-    same_prefix(stream[start..end], stream[start..])
+  (payload, end) = match framing_after(stream.first_items(start)) {
+    :plain => read_body(stream, start)
+    :checked(previous) => read_checked(stream, start, previous)
   }
 
-  var at = Int(start)
-  prefix = leb128.read(stream, edit at) else {
-    fail if stream.size - at < leb128.max_size { :truncated(start) } else { :damaged(start) }
-  }
-
-  if prefix == 0 { fail :damaged(start) }
-  if prefix - 1 > stream.size - at { fail :truncated(start) }
-  end = at + Int(prefix - 1)
-  var decoder = Decoder.new(stream[at..end])
+  var decoder = Decoder.new(payload)
   header = headers.read(edit decoder, max_samples) catch failure {
     match failure {
       Invalid(_) => fail :damaged(start)
@@ -136,4 +174,24 @@ pub fn read_record(stream: [u8], start: Size, headers: HeaderCoder, max_samples:
   }
 
   Record { header, decoder, end }
+}
+
+// Returns a body's payload, and where it ends.
+fn read_body(stream: [u8], start: Size) -> ([u8], Size) fails ReadError {
+  var at = Int(start)
+  prefix = leb128.read(stream, edit at) else {
+    fail if stream.size - at < leb128.max_size { :truncated(start) } else { :damaged(start) }
+  }
+
+  if prefix == 0 { fail :damaged(start) }
+  if prefix - 1 > stream.size - at { fail :truncated(start) }
+  end = at + Int(prefix - 1)
+  (stream[at..end], end)
+}
+
+fn read_checked(stream: [u8], start: Size, previous: u32) -> ([u8], Size) fails ReadError {
+  (payload, check_at) = read_body(stream, start)
+  check = stream.le32(check_at) else fail :truncated(start)
+  if check != crc.crc32c(previous, stream[start..check_at]) { fail :damaged(start) }
+  (payload, check_at + check_size)
 }

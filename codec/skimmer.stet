@@ -1,7 +1,9 @@
 // Finds a stream's sections by reading only its headers.
 
 import ./header { HeaderCoder }
-import ./record { ReadError, Record, framed_with_one_more, is_framed, read_record, signature }
+import ./record {
+  ReadError, Record, framed_with_one_more, has_signature, is_framed, read_record, signature,
+}
 
 // Where a section's records lie, and how much is in them.
 pub data Span { start: Size, end: Size, strokes: Size = 0, samples: Size = 0 }
@@ -23,7 +25,7 @@ pub fn Skimmer.new(stream: [u8], max_samples: Size) -> Skimmer fails ReadError {
     result.stream == stream and result.failure is none and is_framed(stream, [], result.offset)
   }
 
-  if not stream.starts_with(signature) { fail :unknown_format }
+  if not has_signature(stream) { fail :unknown_format }
   Skimmer { stream, samples_left: max_samples }
 }
 

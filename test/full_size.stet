@@ -6,13 +6,14 @@ import random
 import ../demo/artist { Artist }
 
 fn main() {
-  check_a_day_of_drawing()
-  check_an_hour_long_stroke()
-  check_noise_of_every_width()
+  first = History.open(['P', 'E', 'N', 1])
+  check_a_day_of_drawing(first, 0x7b966f92)
+  check_an_hour_long_stroke(first, 0xf50a2ea2)
+  check_noise_of_every_width(first, 0x1bc930cb)
 }
 
-fn check_a_day_of_drawing() {
-  var artist = Artist.new(1), rng = random.new(2), history = History.new(), tidy = History.new()
+fn check_a_day_of_drawing(blank: History, checksum: u32) {
+  var artist = Artist.new(1), rng = random.new(2), history = copy blank, tidy = copy blank
   strokes = artist.drawing(50_000)
   for stroke in strokes {
     before = tidy.bytes.size
@@ -33,7 +34,7 @@ fn check_a_day_of_drawing() {
 
   ensure(history.bytes == tidy.bytes, "undone strokes leave no trace")
   ensure(decode(history.bytes) == strokes, "the drawing comes back")
-  ensure_unchanged(history.bytes, 0x7b966f92)
+  ensure_unchanged(history.bytes, checksum)
 
   // These strokes span more than a section.
   var reopened = History.open(history.bytes)
@@ -46,13 +47,13 @@ fn check_a_day_of_drawing() {
   ensure(reopened.bytes == tidy.bytes, "redoing gives the same stream")
 }
 
-fn check_an_hour_long_stroke() {
-  var artist = Artist.new(3), history = History.new(), scribble = List<Sample>()
+fn check_an_hour_long_stroke(blank: History, checksum: u32) {
+  var artist = Artist.new(3), history = copy blank, scribble = List<Sample>()
   while scribble.size < 240 * 3600 { scribble.append(artist.curve()) }
   history.add(scribble)
   history.add(artist.curve())
   ensure(history.get(0) == scribble, "a long stroke comes back")
-  ensure_unchanged(history.bytes, 0xf50a2ea2)
+  ensure_unchanged(history.bytes, checksum)
 
   history.undo()
   ensure(history.undo() == scribble, "a long stroke can be undone")
@@ -65,8 +66,8 @@ fn check_an_hour_long_stroke() {
   ensure(decode(history.bytes) == strokes, "an undone long stroke leaves no trace")
 }
 
-fn check_noise_of_every_width() {
-  var rng = random.new(4), history = History.new(), strokes = List<List<Sample>>()
+fn check_noise_of_every_width(blank: History, checksum: u32) {
+  var rng = random.new(4), history = copy blank, strokes = List<List<Sample>>()
   for _ in 0..3000 {
     stroke = noise(edit rng)
     strokes.grow_by(rng.between(1, 3), stroke)
@@ -74,7 +75,7 @@ fn check_noise_of_every_width() {
 
   for stroke in strokes { history.add(stroke) }
   ensure(decode(history.bytes) == strokes, "noise comes back")
-  ensure_unchanged(history.bytes, 0x1bc930cb)
+  ensure_unchanged(history.bytes, checksum)
 }
 
 // A stroke in which each channel is random, with its own width.
@@ -93,7 +94,7 @@ pub fn noise(edit rng: random.Rng) -> List<Sample> {
   })
 }
 
-// The checksums are of what the package wrote before it was tuned.
+// The checksums are of what the package first wrote in each version.
 fn ensure_unchanged(bytes: [u8], checksum: u32) {
   ensure(crc.crc32(0, bytes) == checksum, "the stream is what it always was")
 }

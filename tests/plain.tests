@@ -2,10 +2,10 @@
 // with the package. A round trip would still pass if an edit changed the format and stranded saved
 // drawings, but these tests wouldn't. The decoder only reads streams that are whole.
 
-import penstroke { Cost, History, Sample, decode }
+import penstroke { Cost, Sample, decode }
 import random
 import ../demo/artist { Artist, Tablet }
-import ./helpers { arc }
+import ./helpers { arc, history_in }
 
 test "the plain coder agrees on any strokes" (strokes: List<List<Sample>>) { compare(strokes) }
 
@@ -43,15 +43,17 @@ test "the plain coder agrees on steps and errors of every width" (
 }
 
 fn compare(strokes: [List<Sample>]) {
-  var history = History.new(), costs = List<Cost>()
-  for stroke in strokes { costs.push(history.add(stroke)) }
-  expect (history.bytes, costs) == plain_encode(strokes)
-  expect plain_decode(history.bytes) == strokes
-  expect decode(history.bytes) == strokes
+  for version in u8(1)..=2 {
+    var history = history_in(version, []), costs = List<Cost>()
+    for stroke in strokes { costs.push(history.add(stroke)) }
+    expect (history.bytes, costs) == plain_encode(version, strokes)
+    expect plain_decode(history.bytes) == strokes
+    expect decode(history.bytes) == strokes
+  }
 }
 
-fn plain_encode(strokes: [List<Sample>]) -> (List<u8>, List<Cost>) {
-  var stream: List<u8> = ['P', 'E', 'N', 1], costs = List<Cost>(), section = Section {}
+fn plain_encode(version: u8, strokes: [List<Sample>]) -> (List<u8>, List<Cost>) {
+  var stream: List<u8> = ['P', 'E', 'N', version], costs = List<Cost>(), section = Section {}
   for index, stroke in strokes {
     rows = stroke.map(row_of)
     alone = section.payload_of(rows, none)
@@ -64,8 +66,9 @@ fn plain_encode(strokes: [List<Sample>]) -> (List<u8>, List<Cost>) {
       }
     }
 
-    stream += framed(payload)
-    costs.push(Cost { size: framed(payload).size, size_alone: framed(alone).size, borrowed_from })
+    record = framed(stream, payload)
+    costs.push(Cost { size: record.size, size_alone: framed(stream, alone).size, borrowed_from })
+    stream += record
     _ = section.read(payload)
     if section.work >= 32768 { section = Section {} }
   }
@@ -73,18 +76,32 @@ fn plain_encode(strokes: [List<Sample>]) -> (List<u8>, List<Cost>) {
   (stream, costs)
 }
 
-fn framed(payload: [u8]) -> List<u8> {
+fn framed(before: [u8], payload: [u8]) -> List<u8> {
   var record = List<u8>(), prefix = payload.size + 1
   while prefix >= 128 {
     record.push(u8(128 + prefix % 128))
     prefix /= 128
   }
 
-  concat([record, [u8(prefix)], payload])
+  record = concat([record, [u8(prefix)], payload])
+  if before[3] == 1 { return record }
+  record + check_of(before.last_items(4), record)
+}
+
+// A CRC-32C, a bit at a time.
+fn check_of(previous: [u8], bytes: [u8]) -> List<u8> {
+  var register = u32(0)
+  for at, byte in previous { register |= u32(~byte) << (8 * at) }
+  for byte in bytes {
+    register ^= u32(byte)
+    for _ in 0..8 { register = (register >> 1) ^ (register % 2 * 0x82f6_3b78) }
+  }
+
+  List.filled_by(4, at => ~u8.wrap(register >> (8 * at)))
 }
 
 fn plain_decode(stream: [u8]) -> List<List<Sample>> {
-  expect stream[..4] == ['P', 'E', 'N', 1]
+  expect stream[..3] == "PEN".bytes and stream[3] is 1 | 2
   var strokes = List<List<Sample>>(), section = Section {}, at = 4
   while at < stream.size {
     var size = -1, place = 1
@@ -97,7 +114,7 @@ fn plain_decode(stream: [u8]) -> List<List<Sample>> {
 
     strokes.push(section.read(stream[at..at + size]).map(sample_of))
     if section.work >= 32768 { section = Section {} }
-    at += size
+    at += if stream[3] == 1 { size } else { size + 4 }
   }
 
   strokes

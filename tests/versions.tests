@@ -1,5 +1,5 @@
-import penstroke { History, decode }
-import ./helpers { three_lines }
+import penstroke { History, Reader, Sample, decode }
+import ./helpers { history_in, history_of, three_lines }
 
 // The three lines, as they were saved in version 1.
 const saved: List<u8> = [
@@ -19,4 +19,30 @@ test "a drawing in version 1 keeps its bytes and costs as it's undone and drawn 
   costs = three_lines().map(stroke => history.add(stroke))
   expect costs.map(cost => (cost.size, cost.size_alone)) == [(20, 20), (14, 17), (12, 14)]
   expect history.bytes == saved
+}
+
+test "a new drawing is in version 2, and its sizes add up" {
+  var history = History.new()
+  costs = three_lines().map(stroke => history.add(stroke))
+  expect history.bytes.starts_with([0x50, 0x45, 0x4e, 0x02]) and history.bytes.size <= 65
+  expect decode(history.bytes) == three_lines()
+  expect history.bytes.size == 4 + costs.sum(cost => cost.size)
+
+  history.undo()
+  expect history.bytes == history_of(three_lines()[..2]).bytes
+}
+
+test "a drawing in version 1 can be copied into a new one" {
+  var history = History.new()
+  for stroke in Reader.new(saved) { history.add(stroke) }
+  expect history.bytes == history_of(three_lines()).bytes
+}
+
+test "a stroke takes at most five bytes more than in version 1" (strokes: List<List<Sample>>) {
+  var first = history_in(1, []), second = History.new()
+  for stroke in strokes {
+    (before, now) = (first.add(stroke), second.add(stroke))
+    expect now.size <= before.size + 5 and now.borrowed_from == before.borrowed_from
+    expect now.size_alone - now.size == before.size_alone - before.size
+  }
 }

@@ -19,11 +19,11 @@ spec fn History.has_added(
     return false
   }
 
-  points = points_of(stroke)
-  payload = record.payload_of(@bytes[before.size..])
-  @bytes == before + record.record_of(payload)
+  (points, framing) = (points_of(stroke), record.framing_after(before))
+  payload = record.payload_of(@bytes[before.size..], framing)
+  @bytes == before + record.record_of(payload, framing)
     and any size: Size {
-      size == coder.size_alone(points) and cost.size_alone == record.record_size(size)
+      size == coder.size_alone(points) and cost.size_alone == record.record_size(size, framing)
     }
     and any loan: Loan? {
       coder.packs_as(points, loan, payload)
@@ -65,8 +65,9 @@ internal proof fn History.adds_one_way(
 
   claim @bytes == other.bytes and cost == other_cost
 
-  spec payload = record.payload_of(@bytes[before.bytes.size..])
-  spec other_payload = record.payload_of(other.bytes[before.bytes.size..])
+  spec framing = record.framing_after(before.bytes)
+  spec payload = record.payload_of(@bytes[before.bytes.size..], framing)
+  spec other_payload = record.payload_of(other.bytes[before.bytes.size..], framing)
   prove every loan: Loan? {
     every other_loan: Loan? {
       if coder.packs_as(points_of(stroke), loan, payload)

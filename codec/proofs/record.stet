@@ -8,7 +8,8 @@ pub proof fn framed_with_one_more(
   end: Int,
 ) {
   require is_framed(before, starts, start), start <= before.size, start <= end <= stream.size
-  require stream[..start] == before[..start], is_record(stream[start..end])
+  require stream[..start] == before[..start]
+  require is_record(stream[start..end], framing_after(before[..start]))
   claim is_framed(stream, starts + [start], end)
 }
 
@@ -31,21 +32,22 @@ pub proof fn framed_one_way(stream: [u8], a: [Size], b: [Size]) {
     if at > 0 {
       spec in_a = stream[a[at - 1]..start_at(a, stream.size, at)]
       spec in_b = stream[b[at - 1]..start_at(b, stream.size, at)]
+      spec framing = framing_after(stream[..a[at - 1]])
       if in_a.size <= in_b.size {
-        record_ends_once(in_a, in_b)
+        record_ends_once(in_a, in_b, framing)
       } else {
-        record_ends_once(in_b, in_a)
+        record_ends_once(in_b, in_a, framing)
       }
     }
   }
 }
 
 // A record's first bytes say where it ends, whatever follows it.
-proof fn record_ends_once(a: [u8], b: [u8]) {
-  require is_record(a), is_record(b), a.is_prefix_of(b)
+proof fn record_ends_once(a: [u8], b: [u8], framing: Framing) {
+  require is_record(a, framing), is_record(b, framing), a.is_prefix_of(b)
   claim a.size == b.size
 
-  same_prefix(a, b)
+  same_prefix(body_of(a, framing), body_of(b, framing))
 }
 
 proof fn same_prefix(short: [u8], long: [u8]) {
