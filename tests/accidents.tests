@@ -25,3 +25,9 @@ test "a stroke that's written twice, or left out, is damaged" {
   expect replay(concat([whole, last])) == (strokes, :damaged(whole.size))
   expect replay(concat([whole[..bounds[1]], last])) == (strokes[..1], :damaged(bounds[1]))
 }
+
+test "a flip in the first stroke's first byte isn't called a cut" {
+  var bytes = history_of(three_lines()).bytes
+  bytes[4] ^= 0x80
+  expect replay(bytes) == ([], :damaged(4))
+}
