@@ -6,4 +6,4 @@ folder=$(mktemp -d)
 trap 'rm -rf "$folder"' EXIT
 
 stet build tests/programs/accidents.stet -o "$folder/accidents"
-"$folder/accidents" 6000
+"$folder/accidents" 4000

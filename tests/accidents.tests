@@ -1,7 +1,7 @@
 // What can happen to a new drawing's file, and what its reader is then told.
 
-import penstroke { History }
-import ./helpers { bounds_of, history_of, replay, three_lines }
+import penstroke { History, Sample }
+import ./helpers { arc, bounds_of, history_of, replay, three_lines }
 
 test "a save that a crash left ending in zeros is damaged, and can be made again" {
   strokes = three_lines()
@@ -30,4 +30,39 @@ test "a flip in the first stroke's first byte isn't called a cut" {
   var bytes = history_of(three_lines()).bytes
   bytes[4] ^= 0x80
   expect replay(bytes) == ([], :damaged(4))
+}
+
+test "each flipped bit is damage at its own stroke" {
+  set_time_limit(120s)
+
+  // An empty stroke has the shortest record.
+  strokes: List<List<Sample>> = each(three_lines(), [[], [], arc(1), []])
+  (whole, bounds) = (history_of(strokes).bytes, bounds_of(strokes))
+  for at in 0..whole.size {
+    for bit in 0..8 {
+      var bytes = copy whole
+      bytes[at] ^= u8(1) << bit
+      outcome = replay(bytes, max_samples: strokes.sum(stroke => stroke.size))
+      expect outcome
+        == if bounds.find_last_where(start => start <= at) is some(index) {
+          (copy strokes[..index], some(:damaged(bounds[index])))
+        } else {
+          ([], some(:unknown_format))
+        }
+    }
+  }
+}
+
+test "a file that's really cut keeps its whole strokes, and says so" {
+  strokes = three_lines()
+  (whole, bounds) = (history_of(strokes).bytes, bounds_of(strokes))
+  for index in 0..=3 {
+    expect replay(whole[..bounds[index]]) == (strokes[..index], none)
+  }
+
+  for index in 0..3 {
+    for cut in bounds[index] + 1..bounds[index + 1] {
+      expect replay(whole[..cut]) == (strokes[..index], :truncated(bounds[index]))
+    }
+  }
 }

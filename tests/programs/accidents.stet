@@ -2,41 +2,60 @@
 // strokes before the first byte that changed, and stop at the next. test/accidents.sh builds and
 // runs this.
 //
-//   accidents ROUNDS
+//   accidents DRAWINGS
 
 import penstroke { History, ReadError, Reader, Sample }
 import random { Rng }
 import ../../demo/artist { Artist }
 
-type Accident =
-  | zeros
-  | ones
-  | noise
-  | bytes_twice
-  | bytes_left_out
-  | stroke_twice
-  | stroke_left_out
-  | strokes_swapped
-  | stale_strokes
+// How many of each, in a thousand, may be called a cut. README.md gives these rates.
+table Accident     | max_cuts: Int {
+  cut              | 1000
+  flip             | 0
+  flip_near_start  | 0
+  zeros            | 0
+  ones             | 0
+  noise            | 1
+  noise_from_start | 4
+  noise_in_size    | 16
+  bytes_twice      | 1000
+  bytes_left_out   | 1000
+  stroke_twice     | 0
+  stroke_left_out  | 0
+  strokes_swapped  | 0
+  stale_strokes    | 0
+}
 
 // The bounds are where each stroke starts, and where the last one ends.
 type Drawing { strokes: List<List<Sample>>, bytes: List<u8>, bounds: List<Int> }
 
 data Misread { seed: Int, accident: Accident }
+data TooManyCuts { accident: Accident, cuts: Int, tries: Int }
+
+const tries_per_drawing = 20
 
 fn main() {
-  [count] = Env.args() else panic("say how many rounds to try")
-  for seed in 0..(count.to_int() else panic("{count} isn't a count")) {
+  [count] = Env.args() else panic("say how many drawings to try")
+  drawings = count.to_int() else panic("{count} isn't a count")
+  for accident in Accident.all { try_on(drawings, accident) }
+}
+
+fn try_on(drawings: Int, accident: Accident) {
+  var cuts = 0
+  for seed in 0..drawings {
     var rng = random.new(seed)
     drawing = Drawing.of(sketch(seed, edit rng))
-    for accident in Accident.all {
-      for _ in 0..20 {
-        if not drawing.is_read_soundly(drawing.after(accident, edit rng)) {
-          fail Misread { seed, accident }
-        }
-      }
+    for _ in 0..tries_per_drawing {
+      bytes = drawing.after(accident, edit rng)
+      (found, failure) = read(bytes)
+      if not drawing.allows(bytes, found, failure) { fail Misread { seed, accident } }
+      cuts += Int(failure is some(:truncated(_)))
     }
   }
+
+  tries = drawings * tries_per_drawing
+  Console.print("{accident}: {cuts} of {tries} were called a cut")
+  if 1000 * cuts > accident.max_cuts * tries { fail TooManyCuts { accident, cuts, tries } }
 }
 
 // Lines of every length, down to none at all. Copies can have the very same payload.
@@ -63,9 +82,14 @@ fn Drawing.after(self, accident: Accident, edit rng: Rng) -> List<u8> {
   index = rng.below(@strokes.size)
   (start, end) = (@bounds[index], @bounds[index + 1])
   match accident {
+    :cut => copy @bytes[..from]
+    :flip => @flipped(from, edit rng)
+    :flip_near_start => @flipped(start + rng.below(min(4, end - start)), edit rng)
     :zeros => @spliced(from, to, List.filled(to - from, u8(0)))
     :ones => @spliced(from, to, List.filled(to - from, u8(0xff)))
     :noise => @spliced(from, to, rng.bytes(to - from))
+    :noise_from_start => @spliced(start, end, rng.bytes(end - start))
+    :noise_in_size => @spliced(start + 1, start + 2, rng.bytes(1))
     :bytes_twice => @spliced(to, to, @bytes[from..to])
     :bytes_left_out => @spliced(from, to, [])
     :stroke_twice => @spliced(end, end, @bytes[start..end])
@@ -89,16 +113,17 @@ fn Drawing.spliced(self, from: Int, to: Int, bytes: [u8]) -> List<u8> {
   concat([@bytes[..from], bytes, @bytes[to..]])
 }
 
-fn Drawing.is_read_soundly(self, bytes: [u8]) -> Bool {
+fn Drawing.flipped(self, at: Int, edit rng: Rng) -> List<u8> {
+  @spliced(at, at + 1, [@bytes[at] ^ (u8(1) << rng.below(8))])
+}
+
+// Whether this is the right thing for a Reader to find in these bytes.
+fn Drawing.allows(self, bytes: [u8], found: [List<Sample>], failure: ReadError?) -> Bool {
   intact = @bounds[1..].count(end => bytes.starts_with(@bytes[..end]))
   start = @bounds[intact]
-  (found, failure) = read(bytes)
-  found == @strokes[..intact]
-    and if bytes.size == start {
-      failure is none
-    } else {
-      failure == :damaged(start) or failure == :truncated(start)
-    }
+  if found != @strokes[..intact] { return false }
+  if bytes.size == start { return failure is none }
+  failure == :truncated(start) or failure == :damaged(start) and not @bytes.starts_with(bytes)
 }
 
 fn read(bytes: [u8]) -> (List<List<Sample>>, ReadError?) {
