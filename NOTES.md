@@ -11,6 +11,8 @@
 7. If a damaged file opens, the strokes that I then draw in it still come back exactly.
 8. A drawing takes memory in proportion to its size, and replaying doesn't hold all of it at once.
 9. Every drawing that I've already saved still comes back exactly, and I can go on drawing in it.
+10. In a new drawing, a flipped bit never gives me a wrong sample, and is never passed off as an
+    unfinished save.
 
 ## Other rules
 - A later version may write different bytes, so long as every earlier stream still opens.

@@ -1,8 +1,9 @@
 // A stream is a signature, and then a record for each stroke:
 //
 //   signature   the bytes "PEN", and the format's version, which is 1 or 2
-//   record      a body in version 1, and a body and a check in version 2
-//   body        the payload's size plus one, as a LEB128 number, and then the payload
+//   record      a body in version 1, and a guard, a body and a check in version 2
+//   guard       a byte that's worked out from the prefix, by `guard_of`
+//   body        a prefix, which is the payload's size plus one in LEB128, and then the payload
 //   check       the CRC-32C of the record's other bytes, in four bytes with the lowest first
 //
 // Each CRC carries on from the four bytes before its record, which are the last record's check or
@@ -20,6 +21,7 @@ import ./range_coder { Decoder, Invalid, Place }
 
 pub const signature: [u8; 4] = ['P', 'E', 'N', 2]
 const first_signature: [u8; 4] = ['P', 'E', 'N', 1]
+const guard_size = 1
 const check_size = 4
 
 pub fn has_signature(stream: [u8]) -> Bool {
@@ -51,7 +53,16 @@ pub fn framing_after(stream: [u8]) -> Framing {
 
 pub fn record_size(payload_size: Size, framing: Framing) -> Int {
   body_size = (payload_size + 1).bit_width().ceil_div(7) + payload_size
-  if framing is :plain { body_size } else { body_size + check_size }
+  if framing is :plain { body_size } else { guard_size + body_size + check_size }
+}
+
+// The check can't be found without the prefix, so that needs a guard of its own. The top three bits
+// give its width, and the others change with any one of its bits. The width counts down, so that a
+// stream whose version is damaged into 1 seems to start with a size that's far too large to unpack.
+fn guard_of(prefix: [u8]) -> u8 {
+  require 1 <= prefix.size <= 7
+
+  u8(32 * (8 - prefix.size) + prefix.sum(byte => Int(byte)) % 31)
 }
 
 spec fn is_body(bytes: [u8]) -> Bool {
@@ -63,7 +74,16 @@ spec fn is_body(bytes: [u8]) -> Bool {
 }
 
 spec fn body_of(record: [u8], framing: Framing) -> [u8] {
-  if framing is :plain { record } else { record[..max(record.size - check_size, 0)] }
+  if framing is :plain { return record }
+  if record.size < guard_size + check_size { return [] }
+  record[guard_size..record.size - check_size]
+}
+
+// Whether these bytes start with a guard, and then the prefix that it's for.
+spec fn is_guarded(bytes: [u8]) -> Bool {
+  guard = bytes.first() else return false
+  (width, rest) = (8 - Int(guard) / 32, bytes[guard_size..])
+  width < 8 and leb128.end(rest, 0) == width and rest[..width].sum() % 31 == guard % 32
 }
 
 // Whether these bytes are one sound record, and no more.
@@ -75,7 +95,8 @@ pub spec fn is_record(bytes: [u8], framing: Framing) -> Bool {
   is_body(body_of(bytes, framing))
     and if framing is :checked(previous) {
       check_at = bytes.size - check_size
-      bytes[check_at..] == crc.crc32c_of(previous, bytes[..check_at]).le_bytes()
+      is_guarded(bytes)
+        and bytes[check_at..] == crc.crc32c_of(previous, bytes[..check_at]).le_bytes()
     }
 }
 
@@ -102,9 +123,10 @@ pub spec fn start_at(starts: [Size], end: Int, at: Int) -> Int {
 }
 
 pub spec fn record_of(payload: [u8], framing: Framing) -> [u8] {
-  body = leb128.encoding(payload.size + 1) + payload
-  :checked(previous) = framing else return body
-  body + crc.crc32c_of(previous, body).le_bytes()
+  prefix = leb128.encoding(payload.size + 1)
+  :checked(previous) = framing else return prefix + payload
+  guarded = [u8.wrap(32 * (8 - prefix.size) + prefix.sum() % 31)] + prefix + payload
+  guarded + crc.crc32c_of(previous, guarded).le_bytes()
 }
 
 pub fn put_record(edit stream: List<u8>, payload: [u8]) {
@@ -118,8 +140,8 @@ pub fn put_record(edit stream: List<u8>, payload: [u8]) {
 
   (start, framing) = (stream.size, framing_after(stream))
   leb128.put(edit stream, u64(payload.size + 1))
+  if framing is :checked(_) { stream.insert(start, guard_of(stream[start..])) }
   stream.extend(payload)
-  proof leb128.reads_back(stream[start..], u64(payload.size + 1))
   if framing is :checked(previous) { stream.put_le32(crc.crc32c(previous, stream[start..])) }
 }
 
@@ -161,7 +183,7 @@ pub fn read_record(stream: [u8], start: Size, headers: HeaderCoder, max_samples:
   }
 
   (payload, end) = match framing_after(stream.first_items(start)) {
-    :plain => read_body(stream, start)
+    :plain => read_plain(stream, start)
     :checked(previous) => read_checked(stream, start, previous)
   }
 
@@ -176,8 +198,8 @@ pub fn read_record(stream: [u8], start: Size, headers: HeaderCoder, max_samples:
   Record { header, decoder, end }
 }
 
-// Returns a body's payload, and where it ends.
-fn read_body(stream: [u8], start: Size) -> ([u8], Size) fails ReadError {
+// Each of these returns a record's payload, and where the record ends.
+fn read_plain(stream: [u8], start: Size) -> ([u8], Size) fails ReadError {
   var at = Int(start)
   prefix = leb128.read(stream, edit at) else {
     fail if stream.size - at < leb128.max_size { :truncated(start) } else { :damaged(start) }
@@ -190,8 +212,24 @@ fn read_body(stream: [u8], start: Size) -> ([u8], Size) fails ReadError {
 }
 
 fn read_checked(stream: [u8], start: Size, previous: u32) -> ([u8], Size) fails ReadError {
-  (payload, check_at) = read_body(stream, start)
-  check = stream.le32(check_at) else fail :truncated(start)
-  if check != crc.crc32c(previous, stream[start..check_at]) { fail :damaged(start) }
-  (payload, check_at + check_size)
+  guard = stream.get(start) else fail :truncated(start)
+  width = 8 - Int(guard) / 32
+  if width == 8 { fail :damaged(start) }
+
+  var at = start + guard_size
+  prefix = leb128.read(stream, edit at) else {
+    fail if stream.size - at < width { :truncated(start) } else { :damaged(start) }
+  }
+
+  if at != start + guard_size + width or prefix == 0 { fail :damaged(start) }
+  if guard != guard_of(stream[at - width..at]) { fail :damaged(start) }
+
+  // Only a size that has passed its guard can show that the stream was cut.
+  if prefix - 1 > stream.size - at - check_size { fail :truncated(start) }
+  check_at = at + Int(prefix - 1)
+  if stream.load_le32(check_at) != crc.crc32c(previous, stream[start..check_at]) {
+    fail :damaged(start)
+  }
+
+  (stream[at..check_at], check_at + check_size)
 }

@@ -83,8 +83,11 @@ fn framed(before: [u8], payload: [u8]) -> List<u8> {
     prefix /= 128
   }
 
-  record = concat([record, [u8(prefix)], payload])
-  if before[3] == 1 { return record }
+  record.push(u8(prefix))
+  if before[3] == 1 { return concat([record, payload]) }
+
+  guard = 256 - 32 * record.size + record.sum(byte => Int(byte)) % 31
+  record = concat([[u8(guard)], record, payload])
   record + check_of(before.last_items(4), record)
 }
 
@@ -104,6 +107,7 @@ fn plain_decode(stream: [u8]) -> List<List<Sample>> {
   expect stream[..3] == "PEN".bytes and stream[3] is 1 | 2
   var strokes = List<List<Sample>>(), section = Section {}, at = 4
   while at < stream.size {
+    if stream[3] == 2 { at += 1 }
     var size = -1, place = 1
     loop {
       size += Int(stream[at]) % 128 * place
