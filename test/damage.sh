@@ -1,5 +1,5 @@
 #!/bin/sh
-# Reads 100,000 damaged streams, which takes over a minute unless the build is optimized.
+# Reads 100,000 damaged streams in each version, which takes over a minute unless the build is optimized.
 set -eu
 
 folder=$(mktemp -d)

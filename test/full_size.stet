@@ -1,7 +1,7 @@
 // Checks the rules on drawings and strokes that are too large for an ordinary test.
 
 import crc
-import penstroke { History, Sample, decode }
+import penstroke { History, ReadError, Sample, decode }
 import random
 import ../demo/artist { Artist }
 
@@ -10,6 +10,12 @@ fn main() {
   check_a_day_of_drawing(first, 0x7b966f92)
   check_an_hour_long_stroke(first, 0xf50a2ea2)
   check_noise_of_every_width(first, 0x1bc930cb)
+
+  check_a_day_of_drawing(History.new(), 0x8c9c14d5)
+  check_an_hour_long_stroke(History.new(), 0xf66c2af8)
+  check_noise_of_every_width(History.new(), 0x027930f8)
+  check_sizes_of_every_width()
+  check_a_damaged_version()
 }
 
 fn check_a_day_of_drawing(blank: History, checksum: u32) {
@@ -76,6 +82,44 @@ fn check_noise_of_every_width(blank: History, checksum: u32) {
   for stroke in strokes { history.add(stroke) }
   ensure(decode(history.bytes) == strokes, "noise comes back")
   ensure_unchanged(history.bytes, checksum)
+}
+
+// A stroke's size takes from one to four bytes here, and every bit near its start is flipped.
+fn check_sizes_of_every_width() {
+  var rng = random.new(5)
+  for size in [10, 1000, 10_000, 600_000] {
+    stroke =
+      List.filled_by(size, time => Sample { x: i32.wrap(rng.next()), y: 0, pressure: 0, time })
+    var history = History.new(), first = History.open(['P', 'E', 'N', 1])
+    ensure(history.add(stroke).size == first.add(stroke).size + 5, "a check takes five bytes")
+    for at in 4..12 {
+      ensure(failure_of(history.bytes[..at + 1]) == :truncated(4), "a cut is called one")
+      for bit in 0..8 {
+        var bytes = copy history.bytes
+        bytes[at] ^= u8(1) << bit
+        ensure(failure_of(bytes) == :damaged(4), "a flip is called damage")
+      }
+    }
+  }
+}
+
+// Version 1 has no check, but it mustn't find a stroke in the bytes of version 2.
+fn check_a_damaged_version() {
+  var artist = Artist.new(6)
+  rest = artist.drawing(200)
+  for seed in 0..900 {
+    var history = History.new()
+    history.add(artist.curve().first_items(seed % 150))
+    for stroke in rest { history.add(stroke) }
+    var bytes = history.bytes
+    bytes[3] = 1
+    ensure(failure_of(bytes) is some(:damaged(4) | :truncated(4)), "no stroke is found")
+  }
+}
+
+fn failure_of(bytes: [u8]) -> ReadError? {
+  _ = decode(bytes) catch failure { return failure }
+  none
 }
 
 // A stroke in which each channel is random, with its own width.

@@ -1,6 +1,6 @@
 import penstroke { History, Reader, Sample, decode }
 import ../demo/artist { Artist }
-import ./helpers { arc, history_of }
+import ./helpers { arc, history_in, history_of }
 
 // Five sections, each with a patch of hatching. Empty strokes fill them soonest.
 fn drawing() -> List<List<Sample>> {
@@ -30,7 +30,7 @@ test "damage in a later section is reported in its turn" {
   set_time_limit(120s)
 
   strokes = [arc(16)] + List.filled(2046, arc(0)) + [arc(9)]
-  var history = history_of(strokes)
+  var history = history_in(each(1, 2), strokes)
   start = history.bytes.size
   history.add(arc(30))
 

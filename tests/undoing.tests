@@ -1,12 +1,13 @@
 import penstroke { History, Sample, decode }
 import ../demo/artist { Artist }
-import ./helpers { arc, history_of }
+import ./helpers { arc, history_in, history_of }
 
 type ArcSize = Int where 0 <= it <= 12
 type Action = draw(List<Sample>) | draw_arc(ArcSize) | undo | reopen
 
 test "a history is always what drawing just its strokes would give" (actions: List<Action>) {
-  var history = History.new(), strokes = List<List<Sample>>()
+  version: u8 = each(1, 2)
+  var history = history_in(version, []), strokes = List<List<Sample>>()
   for action in actions {
     match action {
       :draw(stroke) => {
@@ -24,7 +25,7 @@ test "a history is always what drawing just its strokes would give" (actions: Li
     expect history.stroke_count() == strokes.size
   }
 
-  expect history.bytes == history_of(strokes).bytes
+  expect history.bytes == history_in(version, strokes).bytes
   expect decode(history.bytes) == strokes
 }
 
@@ -36,7 +37,7 @@ test "there's nothing to undo or get in an empty history" {
 }
 
 test "a drawing can carry on after a save that was cut short" {
-  whole = history_of([arc(8), arc(20, 300)]).bytes
+  whole = history_in(each(1, 2), [arc(8), arc(20, 300)]).bytes
   torn = whole[..whole.size - 1]
   var history = History.open(torn) catch :truncated(offset) { History.open(torn[..offset]) }
   expect history.stroke_count() == 1 and history.get(0) == arc(8)

@@ -18,7 +18,7 @@ table Accident     | max_cuts: Int {
   noise            | 1
   noise_from_start | 4
   noise_in_size    | 16
-  bytes_twice      | 1000
+  bytes_twice      | 10
   bytes_left_out   | 1000
   stroke_twice     | 0
   stroke_left_out  | 0

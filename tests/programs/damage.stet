@@ -8,7 +8,12 @@ import ../../demo/artist { Artist }
 const rounds = 100_000
 
 fn main() {
-  var artist = Artist.new(1), rng = random.new(2), history = History.new(), ends = List<Int>()
+  try_on(History.open(['P', 'E', 'N', 1]))
+  try_on(History.new())
+}
+
+fn try_on(take history: History) {
+  var artist = Artist.new(1), rng = random.new(2), ends = List<Int>()
   var strokes = artist.hatching(6)
   strokes[2].insert(9, strokes[2][9])
   strokes[3][5] = Sample {
@@ -34,6 +39,10 @@ fn main() {
     intact = ends.count(end => end <= start)
     if found.first_items(intact) != strokes[..intact] {
       panic("damage at {start} reached backward")
+    }
+
+    if history.bytes[3] == 2 and bytes != history.bytes and found.size == strokes.size {
+      panic("damage at {start} got past its check")
     }
   }
 

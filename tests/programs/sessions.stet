@@ -1,6 +1,6 @@
 // Checks what the proofs leave out, against a plain list of strokes: whole drawings, deep undos,
-// and streams that are cut or damaged. Its sessions cross many sections. test/sessions.sh builds
-// and runs this.
+// and streams that are cut or damaged. Its sessions cross many sections, and take each version in
+// turn. test/sessions.sh builds and runs this.
 //
 //   sessions COUNT
 
@@ -17,14 +17,23 @@ type Session {
   seed: Int,
   rng: Rng,
   artist: Artist,
-  history: History = History.new(),
+  blank: History,
+  history: History,
   strokes: List<List<Sample>> = [],
 }
 
 fn main() {
   [count] = Env.args() else panic("say how many sessions to try")
   for seed in 0..(count.to_int() else panic("{count} isn't a count")) {
-    var session = Session { seed, rng: random.new(seed), artist: Artist.new(seed) }
+    blank = History.open(['P', 'E', 'N', u8(1 + seed % 2)])
+    var session = Session {
+      seed,
+      rng: random.new(seed),
+      artist: Artist.new(seed),
+      blank,
+      history: blank,
+    }
+
     for _ in 0..150 { session.act() }
     ends = session.check_whole()
     for _ in 0..3 {
@@ -68,7 +77,7 @@ fn Session.next_strokes(edit self) -> List<List<Sample>> {
 
 // Returns the stream's size after each number of strokes.
 fn Session.check_whole(self) -> List<Int> {
-  var tidy = History.new(), ends: List<Int> = [tidy.bytes.size]
+  var tidy = copy @blank, ends: List<Int> = [tidy.bytes.size]
   for stroke in @strokes {
     tidy.add(stroke)
     ends.push(tidy.bytes.size)
