@@ -198,8 +198,28 @@ pub fn read_record(stream: [u8], start: Size, headers: HeaderCoder, max_samples:
   Record { header, decoder, end }
 }
 
+spec fn holds_payload(stream: [u8], start: Int, end: Int, framing: Framing, payload: [u8]) -> Bool {
+  0 <= start < end <= stream.size
+    and is_record(stream[start..end], framing)
+    and payload == payload_of(stream[start..end], framing)
+}
+
 // Each of these returns a record's payload, and where the record ends.
 fn read_plain(stream: [u8], start: Size) -> ([u8], Size) fails ReadError {
+  claim if succeeds { holds_payload(stream, start, result.1, :plain, result.0) }
+  claim every end in start..stream.size + 1 {
+    if is_record(stream[start..end], :plain) { succeeds and result.1 == end }
+  }
+
+  prove every end in start..stream.size + 1 {
+    if is_record(stream[start..end], :plain) or 0 < leb128.end(stream[start..], 0) <= end - start {
+      leb128.end(stream[start..end], 0) == leb128.end(stream[start..], 0)
+        and leb128.first(stream[start..end]) == leb128.first(stream[start..])
+    }
+  } by {
+    same_prefix(stream[start..end], stream[start..])
+  }
+
   var at = Int(start)
   prefix = leb128.read(stream, edit at) else {
     fail if stream.size - at < leb128.max_size { :truncated(start) } else { :damaged(start) }
@@ -212,6 +232,22 @@ fn read_plain(stream: [u8], start: Size) -> ([u8], Size) fails ReadError {
 }
 
 fn read_checked(stream: [u8], start: Size, previous: u32) -> ([u8], Size) fails ReadError {
+  claim if succeeds {
+    holds_payload(stream, start, result.1, :checked(previous), result.0)
+  }
+
+  claim every end in start..stream.size + 1 {
+    if is_record(stream[start..end], :checked(previous)) { succeeds and result.1 == end }
+  }
+
+  prove every end in start..stream.size + 1 {
+    is_record(stream[start..end], :checked(previous))
+      == is_sound(stream[start..], end - start, previous)
+  } by {
+    starts_with_record(stream[start..], end - start, previous)
+    prove stream[start..][..end - start] == stream[start..end]
+  }
+
   guard = stream.get(start) else fail :truncated(start)
   width = 8 - Int(guard) / 32
   if width == 8 { fail :damaged(start) }
@@ -231,5 +267,6 @@ fn read_checked(stream: [u8], start: Size, previous: u32) -> ([u8], Size) fails 
     fail :damaged(start)
   }
 
+  proof starts_with_record(stream[start..], check_at + check_size - start, previous)
   (stream[at..check_at], check_at + check_size)
 }

@@ -74,3 +74,37 @@ proof fn same_value(short: [u8], long: [u8], size: Int) {
   require short.is_prefix_of(long), size <= short.size
   claim leb128.value(short, size) == leb128.value(long, size)
 }
+
+// The size that a checked record at the start of these bytes says it has.
+spec fn stated_size(bytes: [u8]) -> Int {
+  body = bytes[min(guard_size, bytes.size)..]
+  guard_size + leb128.end(body, 0) + leb128.first(body) - 1 + check_size
+}
+
+// This is `is_record` of the first `size` bytes, as a reader finds it who doesn't know that size.
+spec fn is_sound(bytes: [u8], size: Int, previous: u32) -> Bool {
+  is_guarded(bytes)
+    and leb128.first(bytes[guard_size..]) > 0
+    and size == stated_size(bytes)
+    and size <= bytes.size
+    and bytes[size - check_size..size]
+      == crc.crc32c_of(previous, bytes[..size - check_size]).le_bytes()
+}
+
+proof fn starts_with_record(bytes: [u8], size: Int, previous: u32) {
+  require 0 <= size <= bytes.size
+  claim is_record(bytes[..size], :checked(previous)) == is_sound(bytes, size, previous)
+  claim if is_sound(bytes, size, previous) {
+    payload_of(bytes[..size], :checked(previous))
+      == bytes[guard_size + leb128.end(bytes[guard_size..], 0)..size - check_size]
+  }
+
+  if size >= guard_size + check_size {
+    same_prefix(bytes[guard_size..size - check_size], bytes[guard_size..])
+    same_prefix(bytes[guard_size..size], bytes[guard_size..])
+    prove body_of(bytes[..size], :checked(previous)) == bytes[guard_size..size - check_size]
+    prove bytes[..size][guard_size..] == bytes[guard_size..size]
+    prove bytes[..size][..size - check_size] == bytes[..size - check_size]
+    prove bytes[..size][size - check_size..] == bytes[size - check_size..size]
+  }
+}
