@@ -2,11 +2,14 @@
 
 import ./codec/block { Block }
 import ./codec/hatching { kept_one_way }
-import ./codec/header { Header }
+import ./codec/header { Header, HeaderCoder }
 import ./codec/model { Model }
 import ./codec/point { points_of, samples_of }
 import ./codec/range_coder { Place }
-import ./codec/record { put_record, read_record }
+import ./codec/record {
+  cut_record_looks_cut, flip_damages_record, flipped, framing_after, put_record, read_record,
+  record_size, signature,
+}
 import ./codec/section { Section }
 import ./codec/unpacker { Unpacker, advance }
 import ./penstroke { History, Sample }
@@ -113,4 +116,73 @@ pub fn a_stroke_comes_back(
   }
 
   proof_only(samples == stroke and record.end == end and identical(unpacking, packing))
+}
+
+// In version 2, a record with any one bit flipped is reported as damaged, at its start.
+pub fn a_flip_is_damage(
+  take stream: List<u8>,
+  payload: [u8],
+  later: [u8],
+  at: Size,
+  bit: Int,
+  headers: HeaderCoder,
+  max_samples: Size,
+) -> Bool {
+  require stream.starts_with(signature), 0 <= bit < 8
+  claim result
+
+  start = stream.size
+  spec before = stream
+  put_record(edit stream, payload)
+  end = stream.size
+  if at < start or at >= end { return true }
+  spec written = stream[start..]
+  stream.extend(later)
+  spec sound = stream[start..]
+  stream[at] ^= u8(1) << bit
+
+  prove stream.first_items(start) == before and sound[..end - start] == written
+  prove stream[start..] == flipped(sound, at - start, bit)
+  proof if framing_after(before) is :checked(previous) {
+    flip_damages_record(sound, end - start, previous, at - start, bit)
+  }
+
+  _ = read_record(stream, start, headers, max_samples) catch failure {
+    return failure == :damaged(start)
+  }
+
+  false
+}
+
+// In version 2, a record that's cut anywhere is reported as cut short, at its start.
+pub fn a_cut_is_a_cut(
+  take stream: List<u8>,
+  payload: [u8],
+  cut: Size,
+  headers: HeaderCoder,
+  max_samples: Size,
+) -> Bool {
+  require stream.starts_with(signature)
+  claim result
+
+  start = stream.size
+  spec before = stream
+  put_record(edit stream, payload)
+  if cut <= start or cut >= stream.size { return true }
+
+  prove stream[..cut].first_items(start) == before
+    and stream[..cut][start..] == stream[start..][..cut - start]
+  proof if framing_after(before) is :checked(previous) {
+    cut_record_looks_cut(stream[start..], previous, cut - start)
+  }
+
+  _ = read_record(stream[..cut], start, headers, max_samples) catch failure {
+    return failure == :truncated(start)
+  }
+
+  false
+}
+
+pub proof fn a_check_takes_five_bytes(payload_size: Size, previous: u32) {
+  claim record_size(payload_size, :checked(previous)) == record_size(payload_size, :plain) + 5
 }

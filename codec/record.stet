@@ -12,7 +12,7 @@
 // No record starts with 0, so the zeros that a crash can leave at a file's end aren't read as
 // strokes.
 
-part proofs/record
+part proofs/damage, proofs/record
 
 import crc
 import leb128
@@ -182,6 +182,15 @@ pub fn read_record(stream: [u8], start: Size, headers: HeaderCoder, max_samples:
     }
   }
 
+  // In version 2, a cut is told from damage, whatever the headers and the limit are.
+  claim if framing is :checked(previous) and start <= stream.size {
+    (fails :truncated(_)) == looks_cut(stream[start..])
+      and if is_damaged(stream[start..], previous) { fails :damaged(_) }
+  }
+
+  claim if fails :truncated(offset) { offset == start }
+  claim if fails :damaged(offset) { offset == start }
+
   (payload, end) = match framing_after(stream.first_items(start)) {
     :plain => read_plain(stream, start)
     :checked(previous) => read_checked(stream, start, previous)
@@ -232,6 +241,11 @@ fn read_plain(stream: [u8], start: Size) -> ([u8], Size) fails ReadError {
 }
 
 fn read_checked(stream: [u8], start: Size, previous: u32) -> ([u8], Size) fails ReadError {
+  claim if start <= stream.size {
+    (fails :truncated(_)) == looks_cut(stream[start..])
+      and (fails :damaged(_)) == is_damaged(stream[start..], previous)
+  }
+
   claim if succeeds {
     holds_payload(stream, start, result.1, :checked(previous), result.0)
   }
