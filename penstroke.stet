@@ -38,6 +38,8 @@ pub type History {
   claim @bytes_growth.follows(@bytes) and @starts_growth.follows(@starts)
 
 pub fn History.new() -> History {
+  claim result.bytes == record.signature
+
   History {
     bytes: copy record.signature[..],
     starts: [],
@@ -50,7 +52,11 @@ pub fn History.new() -> History {
 // others.
 pub fn History.open(bytes: [u8], max_samples: Size = system.default_decode_limit) -> History
     fails ReadError {
-  claim if succeeds { result.bytes == bytes }
+  claim if succeeds {
+    result.bytes == bytes and record.may_reach(bytes, bytes.size)
+  }
+
+  claim if fails :truncated(offset) { record.may_be_cut(bytes, offset) }
   claim never panics
   claim terminates
 
@@ -160,6 +166,8 @@ fn History.revisit(self, first: Size, last: Size) -> (List<Sample>, Trail) {
 // the stream isn't trusted.
 pub fn decode(bytes: [u8], max_samples: Size = system.default_decode_limit) -> List<List<Sample>>
     fails ReadError {
+  claim if succeeds { record.may_reach(bytes, bytes.size) }
+  claim if fails :truncated(offset) { record.may_be_cut(bytes, offset) }
   claim never panics
   claim terminates
 

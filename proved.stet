@@ -12,7 +12,7 @@ import ./codec/record {
 }
 import ./codec/section { Section }
 import ./codec/unpacker { Unpacker, advance }
-import ./penstroke { History, Sample }
+import ./penstroke { History, Sample, decode }
 
 pub fn undo_restores_the_stream(before: History, stroke: [Sample]) -> Bool {
   claim result
@@ -136,13 +136,10 @@ pub fn a_flip_is_damage(
   put_record(edit stream, payload)
   end = stream.size
   if at < start or at >= end { return true }
-  spec written = stream[start..]
   stream.extend(later)
   spec sound = stream[start..]
   stream[at] ^= u8(1) << bit
 
-  prove stream.first_items(start) == before and sound[..end - start] == written
-  prove stream[start..] == flipped(sound, at - start, bit)
   proof if framing_after(before) is :checked(previous) {
     flip_damages_record(sound, end - start, previous, at - start, bit)
   }
@@ -170,8 +167,6 @@ pub fn a_cut_is_a_cut(
   put_record(edit stream, payload)
   if cut <= start or cut >= stream.size { return true }
 
-  prove stream[..cut].first_items(start) == before
-    and stream[..cut][start..] == stream[start..][..cut - start]
   proof if framing_after(before) is :checked(previous) {
     cut_record_looks_cut(stream[start..], previous, cut - start)
   }
@@ -185,4 +180,21 @@ pub fn a_cut_is_a_cut(
 
 pub proof fn a_check_takes_five_bytes(payload_size: Size, previous: u32) {
   claim record_size(payload_size, :checked(previous)) == record_size(payload_size, :plain) + 5
+}
+
+// With any one bit flipped, a drawing in version 2 doesn't decode or open, and isn't called cut
+// short.
+pub fn a_flip_never_passes(history: History, at: Size, bit: Int, max_samples: Size) -> Bool {
+  require history.bytes.starts_with(signature), at < history.bytes.size, 0 <= bit < 8
+  claim result
+
+  var bytes = copy history.bytes, refusals = 0
+  bytes[at] ^= u8(1) << bit
+  proof history.shows_flip(at, bit)
+  _ = decode(bytes, max_samples) catch failure { refusals += Int(failure is not :truncated(_)) }
+  _ = History.open(bytes, max_samples) catch failure {
+    refusals += Int(failure is not :truncated(_))
+  }
+
+  refusals == 2
 }

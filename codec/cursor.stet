@@ -16,6 +16,8 @@ pub data Cursor { offset: Size, end: Size, section: Section = Section.new() }
 // four.
 pub fn in_groups(spans: [Span]) -> List<List<Span>> {
   claim result.size <= spans.size and every group in result { group.size <= side_by_side }
+  claim spans.is_empty() or not result.is_empty()
+  claim every group in result { not group.is_empty() }
 
   count = min(spans.size.ceil_div(side_by_side).round_up(4), spans.size)
   List.filled_by(count, at => {
@@ -27,6 +29,7 @@ pub fn in_groups(spans: [Span]) -> List<List<Span>> {
 fn group_bounds(size: Size, count: Size, at: Size) -> (Size, Size) {
   require at < count, size <= side_by_side * count
   claim result.0 <= result.1 <= size and result.1 - result.0 <= side_by_side
+  claim if count <= size { result.0 < result.1 }
 
   (Int(i128(size) * at / count), Int(i128(size) * (at + 1) / count))
 }

@@ -5,7 +5,7 @@ import parallel
 import system
 import ./cursor { Cursor, in_groups, unpack }
 import ./header { section_work }
-import ./record { ReadError, signature }
+import ./record { ReadError, may_be_cut, may_reach, signature }
 import ./sample { Sample }
 import ./skimmer { Skimmer, Span }
 import ./tape { Squeezed, Tape, room_for }
@@ -27,6 +27,9 @@ pub type Reader {
 }
   claim every recorded in @tapes { recorded.steps_start + recorded.tape.room_end <= @steps.size }
 
+// The stream that it reads.
+pub spec fn Reader.source(self) -> [u8] { @skimmer.stream }
+
 // How many bytes it has yet to skim, and how many strokes it has unpacked but not returned.
 pub spec fn Reader.bytes_ahead(self) -> Int { @skimmer.stream.size - @skimmer.offset }
 
@@ -39,6 +42,8 @@ pub spec fn Reader.strokes_ready(self) -> Int {
 // A byte can hold a thousand samples, so limit their total if the stream isn't trusted.
 pub fn Reader.new(stream: [u8], max_samples: Size = system.default_decode_limit) -> Reader
     fails ReadError {
+  claim if succeeds { result.source() == stream }
+  claim never fails :truncated(_)
   claim never panics
 
   Reader { stream, offset: signature.size, skimmer: Skimmer.new(stream, max_samples) }
@@ -47,6 +52,9 @@ pub fn Reader.new(stream: [u8], max_samples: Size = system.default_decode_limit)
 pub Reader is Iterator {
   // A failure doesn't move the reader on, so it keeps failing in the same way.
   fn next(edit self) -> List<Sample>? fails ReadError {
+    claim @source() == (old self).source()
+    claim if succeeds and result is none { may_reach(@source(), @source().size) }
+    claim if fails :truncated(offset) { may_be_cut(@source(), offset) }
     claim never panics
     claim terminates
     claim if succeeds and result is not none {
@@ -80,6 +88,8 @@ pub Reader is Iterator {
 
 fn Reader.read_ahead(edit self) {
   proved require @tapes.is_empty()
+  claim @source() == (old self).source()
+  claim if @tapes.is_empty() { @skimmer.has_stopped() }
   claim @bytes_ahead() < (old self).bytes_ahead()
     or @bytes_ahead() == (old self).bytes_ahead() and @tapes.is_empty()
 
@@ -100,6 +110,8 @@ fn Reader.read_ahead(edit self) {
   )
   prove every at, tapes in recorded { have_room(tapes, bounds[at + 1] - bounds[at]) }
   for at, tapes in take recorded {
+    invariant at == 0 or not @tapes.is_empty()
+
     for tape in take tapes { @tapes.push_back(Recorded { tape, steps_start: bounds[at] }) }
   }
 }
@@ -136,6 +148,7 @@ spec fn have_room(tapes: [Tape], steps: Int) -> Bool {
 
 fn Reader.next_batch(edit self) -> List<Span> {
   claim result.size <= sections_in_batch and identical(@tapes, old @tapes)
+  claim @source() == (old self).source() and if result.is_empty() { @skimmer.has_stopped() }
   claim @bytes_ahead() < (old self).bytes_ahead()
     or @bytes_ahead() == (old self).bytes_ahead() and result.is_empty()
 
@@ -156,7 +169,7 @@ fn Reader.next_batch(edit self) -> List<Span> {
 // Damage in one section stops those beside it, so then each is done again by itself.
 fn record(stream: [u8], spans: [Span], edit steps: [Squeezed]) -> List<Tape> {
   proved require spans.size <= side_by_side, room_in(spans) <= steps.size
-  claim have_room(result, steps.size)
+  claim have_room(result, steps.size) and result.size == spans.size
 
   var tapes = List<Tape>(), room_start: Size = 0
   for at, span in spans {

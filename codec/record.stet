@@ -259,7 +259,6 @@ fn read_checked(stream: [u8], start: Size, previous: u32) -> ([u8], Size) fails 
       == is_sound(stream[start..], end - start, previous)
   } by {
     starts_with_record(stream[start..], end - start, previous)
-    prove stream[start..][..end - start] == stream[start..end]
   }
 
   guard = stream.get(start) else fail :truncated(start)

@@ -2,7 +2,8 @@
 
 import ./header { HeaderCoder }
 import ./record {
-  ReadError, Record, framed_with_one_more, has_signature, is_framed, read_record, signature,
+  ReadError, Record, framed_with_one_more, has_signature, is_framed, may_be_cut, may_reach,
+  reaches_past_record, read_record, signature,
 }
 
 // Where a section's records lie, and how much is in them.
@@ -18,12 +19,17 @@ pub type Skimmer {
   // unpacked.
   pub readonly failure: ReadError? = none,
 }
-  claim @offset <= @stream.size
+  claim @offset <= @stream.size and may_reach(@stream, @offset)
+  claim if @failure is some(:truncated(start)) { may_be_cut(@stream, start) }
+
+pub spec fn Skimmer.has_stopped(self) -> Bool { @offset == @stream.size or @failure is not none }
 
 pub fn Skimmer.new(stream: [u8], max_samples: Size) -> Skimmer fails ReadError {
   claim if succeeds {
     result.stream == stream and result.failure is none and is_framed(stream, [], result.offset)
   }
+
+  claim never fails :truncated(_)
 
   if not has_signature(stream) { fail :unknown_format }
   Skimmer { stream, samples_left: max_samples }
@@ -39,9 +45,7 @@ pub fn Skimmer.next_span(edit self, edit starts: List<Size>) -> Span? {
       and span.end == @offset
       and span.samples + @samples_left == old @samples_left
   } else {
-    @offset == old @offset
-      and @samples_left == old @samples_left
-      and (@offset == @stream.size or @failure is not none)
+    @offset == old @offset and @samples_left == old @samples_left and @has_stopped()
   }
 
   var span = Span { start: @offset, end: @offset }
@@ -50,6 +54,7 @@ pub fn Skimmer.next_span(edit self, edit starts: List<Size>) -> Span? {
     invariant span.strokes <= span.end - span.start
       and (span.strokes > 0 or span.end == span.start and span.samples == 0)
     invariant span.samples + @samples_left == old @samples_left
+    invariant may_reach(@stream, @offset)
 
     Record { header, end, .. } = read_record(
       @stream, @offset, @headers, @samples_left,
@@ -58,6 +63,7 @@ pub fn Skimmer.next_span(edit self, edit starts: List<Size>) -> Span? {
       break
     }
 
+    proof reaches_past_record(@stream, @offset, end)
     starts.push(@offset)
     @offset = end
     @samples_left -= header.size

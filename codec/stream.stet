@@ -3,7 +3,7 @@
 import parallel
 import ./cursor { Cursor, in_groups, unpack }
 import ./point { samples_of }
-import ./record { ReadError, is_framed }
+import ./record { ReadError, is_framed, may_be_cut, may_reach }
 import ./sample { Sample }
 import ./section { Section }
 import ./skimmer { Skimmer, Span }
@@ -13,9 +13,14 @@ import ./unpacker { side_by_side }
 // Where each record and each section starts, and the section as the last stroke left it.
 pub data Contents { starts: List<Size>, section_starts: List<Size>, section: Section }
 
+// Where a stroke starts that can't be unpacked.
+data Damage { offset: Size }
+
 // Unpacks every stroke, to check it.
 pub fn scan(stream: [u8], max_samples: Size) -> Contents fails ReadError {
   claim if succeeds { is_framed(stream, result.starts, stream.size) }
+  claim if succeeds { may_reach(stream, stream.size) }
+  claim if fails :truncated(offset) { may_be_cut(stream, offset) }
 
   var skimmer = Skimmer.new(stream, max_samples), starts = List<Size>(), spans = List<Span>()
   loop {
@@ -25,14 +30,17 @@ pub fn scan(stream: [u8], max_samples: Size) -> Contents fails ReadError {
     spans.push(skimmer.next_span(edit starts) else break)
   }
 
-  var endings = parallel.map(in_groups(spans), group => check(stream, group))
+  var endings = parallel.map(in_groups(spans), group => check(stream, group)) catch damage {
+    fail :damaged(damage.offset)
+  }
+
   if skimmer.failure is some(failure) { fail failure }
   section = if endings.pop() is some(some(last)) { last.value } else { Section.new() }
   Contents { starts, section_starts: spans.map(span => span.start), section }
 }
 
 // Returns the section at the stream's end, if these spans reach it.
-fn check(stream: [u8], spans: [Span]) -> Box<Section>? fails ReadError {
+fn check(stream: [u8], spans: [Span]) -> Box<Section>? fails Damage {
   require spans.size <= side_by_side
 
   var cursors = spans.map(span => Cursor { offset: span.start, end: span.end })
@@ -45,9 +53,12 @@ fn check(stream: [u8], spans: [Span]) -> Box<Section>? fails ReadError {
   if last.end == stream.size { Box.of(last.section) } else { none }
 }
 
-fn unpack_alone(stream: [u8], span: Span) -> Cursor fails ReadError {
+fn unpack_alone(stream: [u8], span: Span) -> Cursor fails Damage {
   var cursors = [Cursor { offset: span.start, end: span.end }]
-  unpack(stream, edit cursors, (_, _, _) => {}) catch _ { fail :damaged(cursors[0].offset) }
+  unpack(stream, edit cursors, (_, _, _) => {}) catch _ {
+    fail Damage { offset: cursors[0].offset }
+  }
+
   cursors[0]
 }
 

@@ -38,40 +38,103 @@ pub proof fn flip_damages_record(bytes: [u8], size: Int, previous: u32, at: Int,
 
   spec after = flipped(bytes, at, bit)
   spec width = leb128.end(bytes[guard_size..], 0)
+  spec prefix = bytes[guard_size..][..width]
+  spec check_at = size - check_size
   starts_with_record(bytes, size, previous)
+
+  // The guard catches a flip in itself or in the prefix.
   flip_changes_remainder(bytes[at], bit)
-  if at == 0 {
-    prove after[guard_size..] == bytes[guard_size..]
-    prove not is_guarded(after)
-  } else if at <= width {
-    spec prefix = bytes[guard_size..][..width]
-    prove after[guard_size..][..width] == prefix.with_item_at(at - 1, after[at])
-    prove after[guard_size..][..width].sum() == prefix.sum() - bytes[at] + after[at]
-    prove not is_guarded(after)
-  } else {
-    spec prefix = bytes[guard_size..][..width]
+  if guard_size <= at <= width {
+    prove after[guard_size..][..width] == prefix.with_item_at(at - guard_size, after[at])
+  }
+
+  // Any later flip leaves the check where it was, and that catches it.
+  if at > width {
     same_prefix(prefix, bytes[guard_size..])
     same_prefix(prefix, after[guard_size..])
     prove stated_size(after) == size
-    spec check_at = size - check_size
     if at < check_at {
-      prove after[..check_at] == bytes[..check_at].with_item_at(at, after[at])
       crc.crc32c_shows_change(previous, bytes[..check_at], at, after[at])
-      prove after[check_at..size] == bytes[check_at..size]
-      same_le_bytes(
-        crc.crc32c_of(previous, bytes[..check_at]),
-        crc.crc32c_of(previous, after[..check_at]),
-      )
-    } else {
-      prove after[..check_at] == bytes[..check_at]
-      prove after[check_at..size][at - check_at] != bytes[check_at..size][at - check_at]
     }
   }
 }
 
 proof fn flip_changes_remainder(byte: u8, bit: Int) {
   require 0 <= bit < 8
-  claim (Int(byte ^ (u8(1) << bit)) - Int(byte)) % 31 != 0 by { cases bit }
+  claim (Int(byte ^ (u8(1) << bit)) - Int(byte)) % 31 != 0
 }
 
-proof fn same_le_bytes(a: u32, b: u32) { claim (a.le_bytes() == b.le_bytes()) == (a == b) }
+// Where the sound records end that follow one another from `start`.
+pub spec fn sound_end(stream: [u8], start: Int) -> Int {
+  opaque
+
+  decreases stream.size - start
+
+  if start < 0 or start >= stream.size { return start }
+  :checked(previous) = framing_after(stream[..start]) else return start
+  size = stated_size(stream[start..])
+  if is_sound(stream[start..], size, previous) { sound_end(stream, start + size) } else { start }
+}
+
+// Whether a reader may get to this offset. In version 2, it only passes sound records.
+pub spec fn may_reach(stream: [u8], offset: Int) -> Bool {
+  has_signature(stream)
+    and signature.size <= offset <= stream.size
+    and if stream.starts_with(signature) {
+      sound_end(stream, offset) == sound_end(stream, signature.size)
+    }
+}
+
+// Whether a reader may say that the stream is cut short at this offset.
+pub spec fn may_be_cut(stream: [u8], offset: Int) -> Bool {
+  may_reach(stream, offset) and if stream.starts_with(signature) { looks_cut(stream[offset..]) }
+}
+
+pub proof fn reaches_past_record(stream: [u8], start: Int, end: Int) {
+  require may_reach(stream, start), start < end <= stream.size
+  require is_record(stream[start..end], framing_after(stream[..start]))
+  claim may_reach(stream, end)
+
+  if framing_after(stream[..start]) is :checked(previous) {
+    starts_with_record(stream[start..], end - start, previous)
+  }
+}
+
+// With a flip at `at`, a reader that gets to one of the records before it will stop at that one.
+proof fn stops_at_flip(stream: [u8], starts: [Size], index: Int, at: Int, bit: Int) {
+  require is_framed(stream, starts, stream.size), stream.starts_with(signature)
+  require 0 <= index < starts.size,
+    signature.size <= starts[index] <= at < stream.size,
+    0 <= bit < 8
+  decreases starts.size - index
+
+  spec after = flipped(stream, at, bit)
+  spec stop = sound_end(after, starts[index])
+
+  claim starts[index] <= stop <= at and not looks_cut(after[stop..])
+
+  spec start = starts[index]
+  spec end = start_at(starts, stream.size, index + 1)
+  if framing_after(stream[..start]) is :checked(previous) {
+    if at < end {
+      flip_damages_record(stream[start..], end - start, previous, at - start, bit)
+    } else {
+      starts_with_record(after[start..], end - start, previous)
+      stops_at_flip(stream, starts, index + 1, at, bit)
+    }
+  }
+}
+
+// With any one bit flipped, a stream in version 2 is neither whole nor cut short.
+pub proof fn flip_damages_stream(stream: [u8], starts: [Size], at: Int, bit: Int) {
+  require is_framed(stream, starts, stream.size), stream.starts_with(signature)
+  require 0 <= at < stream.size, 0 <= bit < 8
+
+  spec after = flipped(stream, at, bit)
+
+  claim not may_reach(after, after.size)
+  claim every offset in 0..after.size + 1 { not may_be_cut(after, offset) }
+
+  // The two signatures are two bits apart, so a flip in one never gives the other.
+  if at >= signature.size { stops_at_flip(stream, starts, 0, at, bit) }
+}

@@ -86,3 +86,14 @@ internal proof fn History.has_same_starts(self, other: History) {
 
   record.framed_one_way(@bytes, @starts, other.starts)
 }
+
+internal proof fn History.shows_flip(self, at: Int, bit: Int) {
+  require @bytes.starts_with(record.signature), 0 <= at < @bytes.size, 0 <= bit < 8
+
+  spec after = record.flipped(@bytes, at, bit)
+
+  claim not record.may_reach(after, after.size)
+  claim every offset in 0..after.size + 1 { not record.may_be_cut(after, offset) }
+
+  record.flip_damages_stream(@bytes, @starts, at, bit)
+}

@@ -102,9 +102,5 @@ proof fn starts_with_record(bytes: [u8], size: Int, previous: u32) {
   if size >= guard_size + check_size {
     same_prefix(bytes[guard_size..size - check_size], bytes[guard_size..])
     same_prefix(bytes[guard_size..size], bytes[guard_size..])
-    prove body_of(bytes[..size], :checked(previous)) == bytes[guard_size..size - check_size]
-    prove bytes[..size][guard_size..] == bytes[guard_size..size]
-    prove bytes[..size][..size - check_size] == bytes[..size - check_size]
-    prove bytes[..size][size - check_size..] == bytes[size - check_size..size]
   }
 }
