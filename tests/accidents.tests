@@ -1,6 +1,6 @@
 // What can happen to a new drawing's file, and what its reader is then told.
 
-import penstroke { History, Sample }
+import penstroke { History, ReadError, Sample }
 import ./helpers { arc, bounds_of, history_of, replay, three_lines }
 
 test "a save that a crash left ending in zeros is damaged, and can be made again" {
@@ -50,6 +50,14 @@ test "each flipped bit is damage at its own stroke" {
           ([], some(:unknown_format))
         }
     }
+  }
+}
+
+test "a stray byte after the last stroke is mostly taken for the start of another" {
+  whole = history_of(three_lines()).bytes
+  for byte in 0..256 {
+    failure: ReadError = if byte < 32 { :damaged(whole.size) } else { :truncated(whole.size) }
+    expect replay(whole + [u8(byte)]) == (three_lines(), failure)
   }
 }
 
