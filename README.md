@@ -3,7 +3,8 @@ A lossless coder for tablet strokes, as a Stet package. It predicts each sample 
 and curvature, or from a similar recent stroke when the artist is hatching, and codes the errors
 according to pen speed. A sample takes about a byte and a half.
 
-Add it to your project with `stet add PATH/TO/THIS/FOLDER local/penstroke`.
+Add it to your project with `stet add PATH/TO/THIS/FOLDER local/penstroke`. **Expect to wait about
+three minutes for it.**
 
 ```stet
 import local/penstroke { History, Reader, Sample }
@@ -39,18 +40,55 @@ fn main() {
 A time can be any Int, and the other fields any i32. Pass the tablet's own units, since numbers that
 have been scaled up take more bits.
 
-**Damaged streams.** Reading fails with a `ReadError`. If that has an offset, the bytes before it are
-a whole stream, which you can open. Keep the rest, since a damaged size in the middle of a file can
-be reported as `:truncated` too. A byte can hold a thousand samples of a resting pen, so pass
-`max_samples` if you don't trust a stream.
+## Damaged streams
+Reading fails with a `ReadError`. If that has an offset, the bytes before it are a whole stream,
+which you can open. A byte can hold a thousand samples of a resting pen, so pass `max_samples` if
+you don't trust a stream.
 
-**There's no checksum,** so damage can give wrong samples, and a Reader may return some before it
-fails. Damage is mostly noticed because it throws later strokes off. In drawings of five hatched
-lines, a flipped bit in the first four goes unnoticed about once in 400 times, but **in the last
-stroke it's about once in five.** The coder starts afresh about every 32,000 samples, and the stroke
-before each fresh start is as exposed as the last. **If a crash while appending leaves the end of the
-last stroke as zeros, it's misread about once in six.** If that matters, save a checksum beside the
-bytes.
+A new drawing is in version 2, which is its fourth byte. **Each stroke has a check,** which takes
+five bytes. A Reader returns every stroke before a damaged one, and nothing of that one. It then
+fails at that stroke's start, and `decode` and `History.open` fail with the same error.
+- A file that's cut inside a stroke is `:truncated`.
+- One flipped bit is always `:damaged`, or `:unknown_format` in the first four bytes.
+- Any other accident gets past a check about once in four billion times. Each check covers the one
+  before it, so it also catches a stroke that's repeated, left out, or left over from before an
+  undo. It doesn't stop anyone from forging a stream.
+
+**Some accidents can be mistaken for a cut,** so keep a copy of a `:truncated` file before you drop
+its end. These rates are for drawings of five to seven strokes. Most are lower in a large drawing,
+where a wrong size is less likely to reach past the end.
+
+| Accident | Called a cut |
+|-|-|
+| A flipped bit, zeros, or whole strokes that are repeated, left out or swapped | Never |
+| A run of random bytes, anywhere | 1 in 4,500 |
+| Random bytes in place of a stroke | 1 in 400, and at worst 1 in 256 |
+| One random byte in a stroke's size | 1 in 220, and at worst 1 in 64 |
+| A run of bytes that's written twice | 1 in 150 |
+| A run of bytes that's left out | 1 in 4, and nearly always if it's inside the last stroke |
+| One stray byte after the last stroke | 7 in 8 |
+
+If an accident sets the fourth byte to 1, which takes two flips, the stream is read as version 1. If
+nothing else has changed, it fails at its first stroke, but a small drawing is then called cut
+short.
+
+### Version 1 is unprotected
+A drawing that was saved in version 1 opens and replays, and stays in version 1 as you draw and
+undo. It has no checks, so damage can give wrong samples, and a Reader may return some before it
+fails. A damaged size in the middle of the file can be reported as `:truncated`, so keep the rest.
+
+Damage is mostly noticed because it throws later strokes off. In drawings of five hatched lines, a
+flipped bit in the first four goes unnoticed about once in 400 times, but **in the last stroke it's
+about once in five.** The coder starts afresh about every 32,000 samples, and the stroke before each
+fresh start is as exposed as the last. **If a crash while appending leaves the end of the last
+stroke as zeros, it's misread about once in six.**
+
+To protect such a drawing from now on, copy it into a new one, and save that in its place:
+
+```stet
+var history = History.new()
+for stroke in Reader.new(old_bytes) { history.add(stroke) }
+```
 
 ## Demo and benchmarks
 The demo packs a sketch and replays it as a picture, with the strokes that borrowed in blue.
@@ -64,9 +102,9 @@ tablets are simulated.** The coder was tuned on them, and hasn't been tried on r
 
 | Tablet | Bits a sample | Saved on strokes that borrow |
 |-|-:|-:|
-| 200 units/mm, 240 Hz | 12.4 | 15% |
-| 40 units/mm, 133 Hz | 10.1 | 20% |
-| The first, with six times the noise and times in nanoseconds | 17.0 | 10% |
+| 200 units/mm, 240 Hz | 12.9 | 14% |
+| 40 units/mm, 133 Hz | 11.0 | 18% |
+| The first, with six times the noise and times in nanoseconds | 17.5 | 9% |
 
 On the first, second differences packed by `xz -9` take 15.6 bits.
 
@@ -88,11 +126,11 @@ fiftieth stroke. These times are from a shared Xeon server, whose speed drifts b
 - A Reader unpacks about a million samples ahead, and always whole strokes. So about one `next` in
   10,000 takes 40 ms, or 120 ms on one core. Those samples take 8 bytes each, or 40 in a stroke that
   has large jumps or ragged times, or that runs past a fresh start. Each stroke takes about 100 more.
-- The benchmark peaks at 36 MB, with a stream of 6.4 MB.
+- The benchmark peaks at 37 MB, with a stream of 6.6 MB.
 
 ## What's proved
 The claims that make several calls are in proved.stet. Running out of memory is left out of all of
-these.
+these. They hold for both versions, unless they name one.
 
 **A stroke comes back exactly.** Any stroke that's packed into a record is unpacked to the very same
 samples, whatever surrounds the record, if the reader's coder is in the state that the packer's was.
@@ -116,6 +154,17 @@ and those that it would have added without borrowing.
 
 **Adding a stroke changes none of the bytes before it.**
 
+**In version 2, a flipped bit is never missed or called a cut.**
+- Flip any one bit of a History's bytes. `decode` and `History.open` both fail, and not as
+  `:truncated`, whatever `max_samples` is. Nor does a Reader end cleanly, or report a cut.
+- Reading the record with the flip fails as `:damaged` at its start, whatever its size and the limit
+  are. Reading one that's cut anywhere fails as `:truncated` at its start.
+- For a whole drawing, **that a Reader returns just the strokes before that record, and that this is
+  the error you get, is only tested.**
+
+**A new drawing is in version 2,** and a payload's record takes exactly five bytes more than in
+version 1. Adding and undoing never change a drawing's version.
+
 **No stream crashes or hangs its reader.** `decode`, `History.open` and a Reader never panic and
 always end, whatever the bytes are, and the same goes for `add` with any stroke. That says nothing
 of how long they take. `undo` and `get` always end, and can only panic at the two checks below.
@@ -129,14 +178,16 @@ unpacked, or if one borrows from a stroke that isn't there. Only a bug should ca
 - That a whole drawing comes back. It's tried on generated strokes, the ends of every range, a day's
   drawing, an hour-long stroke, and long sessions of drawing, undoing and opening.
 - That `max_samples` limits the total, and refuses nothing that's within it.
-- That the format doesn't change. A plain encoder and decoder, in tests/plain.tests, pin the bytes and
-  the costs. The proofs would still pass if the packer and the reader changed together.
+- That neither version's format changes. A plain encoder and decoder, in tests/plain.tests, pin the
+  bytes and the costs. The proofs would still pass if the packer and the reader changed together.
+- That accidents other than one flip are caught in version 2, and how often they're called a cut.
+  test/accidents.sh tries over 800,000, and none of eight million has given a wrong sample.
 - That every processor writes the same bytes, and reads what another wrote. That's tried on x86-64
   with no vectors, AVX2 and AVX-512, and on Wasm and JavaScript, as far as the machine can run them.
   **It hasn't been tried on arm64.**
 - That a stroke's size alone is also what it would be if no earlier stroke had borrowed.
 - That a stream that's cut short keeps its whole strokes, and that damage is reported at the same
-  stroke however far ahead it's unpacked. How much damage is noticed is measured, as above.
+  stroke however far ahead it's unpacked. How much damage version 1 notices is measured, as above.
 - That you can undo and draw on in a damaged stream that opens.
 - That no lift takes 4 ms as a stream grows to 150 MB, natively and on Wasm, or after opening or
   undos. The strokes are of up to two seconds, and a longer one takes longer in proportion. A
@@ -154,6 +205,7 @@ pause.
 To read, skimmer.stet finds the sections, and cursor.stet takes several at once through
 unpacker.stet. stream.stet does that for a History, and reader.stet and tape.stet for a Reader.
 
-To follow the proofs, start with `Place` in range_coder.stet, and then course.stet, which says what's
-coded for each step. The lemmas are in codec/proofs/, and `stet doc FILE --code` prints a file
-without its proofs. The scripts in test/ build the programs in tests/programs/.
+To follow the proofs, start with `Place` in range_coder.stet, and then course.stet, which says
+what's coded for each step. For the checks, read codec/proofs/damage.stet. The lemmas are in
+codec/proofs/, and `stet doc FILE --code` prints a file without its proofs. The scripts in test/
+build the programs in tests/programs/.
