@@ -8,7 +8,7 @@ import io
 import penstroke { History, Sample, decode }
 import random
 import ../../demo/artist { Artist, Tablet }
-import ../../test/full_size { noise }
+import ./full_size { noise }
 
 fn main() {
   [job] = Env.args() else panic("say write or read")

@@ -7,7 +7,7 @@
 import penstroke { History, ReadError, Reader, Sample, decode }
 import random { Rng }
 import ../../demo/artist { Artist }
-import ../../test/full_size { noise }
+import ./full_size { noise }
 import ./damage { damage }
 
 // These lie around the sizes at which a stroke fills a section, or is too long for the trail.

@@ -1,9 +1,10 @@
 // Checks the rules on drawings and strokes that are too large for an ordinary test.
+// test/full_size.sh builds and runs this.
 
 import crc
 import penstroke { History, ReadError, Sample, decode }
 import random
-import ../demo/artist { Artist }
+import ../../demo/artist { Artist }
 
 fn main() {
   first = History.open(['P', 'E', 'N', 1])
