@@ -11,8 +11,11 @@
 7. If a damaged file opens, the strokes that I then draw in it still come back exactly.
 8. A drawing takes memory in proportion to its size, and replaying doesn't hold all of it at once.
 9. Every drawing that I've already saved still comes back exactly, and I can go on drawing in it.
-10. In a new drawing, a flipped bit never gives me a wrong sample, and is never passed off as an
+10. In version 2 or 4, a flipped bit never gives me a wrong sample, and is never passed off as an
     unfinished save.
+11. Whatever my numbers are, and whatever stretches I give, right or wrong, I get back the very
+    numbers that I drew.
+12. A stretch that doesn't fit leaves the stream just as if I hadn't given it.
 
 ## Other rules
 - A later version may write different bytes, so long as every earlier stream still opens.
@@ -24,3 +27,9 @@
 - Undo can be repeated back to the first stroke. With no strokes, it returns none.
 - A stream that's cut exactly between two strokes reads as a shorter drawing, with no error.
 - An empty file, or one that's cut inside its first four bytes, is of an unknown format.
+- Whole steps are found in each stroke, and may be of any size. A step or a stretch that's in use
+  carries on to later strokes that it fits, until the coder starts afresh or a better one comes.
+- A stretch that fits is never reported, even if it's passed over because it wouldn't pay.
+- One value in a stroke may be off the step or the stretch that's in use. With more, that number is
+  packed as it is, for that stroke.
+- An invalid stretch is refused when it's made, so adding a stroke never fails.
