@@ -9,7 +9,7 @@ const rounds = 100_000
 
 fn main() {
   try_on(History.open(['P', 'E', 'N', 1]))
-  try_on(History.new())
+  try_on(History.open(['P', 'E', 'N', 2]))
 }
 
 fn try_on(take history: History) {

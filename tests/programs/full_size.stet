@@ -12,11 +12,12 @@ fn main() {
   check_an_hour_long_stroke(first, 0xf50a2ea2)
   check_noise_of_every_width(first, 0x1bc930cb)
 
-  check_a_day_of_drawing(History.new(), 0x8c9c14d5)
-  check_an_hour_long_stroke(History.new(), 0xf66c2af8)
-  check_noise_of_every_width(History.new(), 0x027930f8)
-  check_sizes_of_every_width()
-  check_a_damaged_version()
+  second = History.open(['P', 'E', 'N', 2])
+  check_a_day_of_drawing(second, 0x8c9c14d5)
+  check_an_hour_long_stroke(second, 0xf66c2af8)
+  check_noise_of_every_width(second, 0x027930f8)
+  check_sizes_of_every_width(second)
+  check_a_damaged_version(second)
 }
 
 fn check_a_day_of_drawing(blank: History, checksum: u32) {
@@ -86,12 +87,12 @@ fn check_noise_of_every_width(blank: History, checksum: u32) {
 }
 
 // A stroke's size takes from one to four bytes here, and every bit near its start is flipped.
-fn check_sizes_of_every_width() {
+fn check_sizes_of_every_width(blank: History) {
   var rng = random.new(5)
   for size in [10, 1000, 10_000, 600_000] {
     stroke =
       List.filled_by(size, time => Sample { x: i32.wrap(rng.next()), y: 0, pressure: 0, time })
-    var history = History.new(), first = History.open(['P', 'E', 'N', 1])
+    var history = copy blank, first = History.open(['P', 'E', 'N', 1])
     ensure(history.add(stroke).size == first.add(stroke).size + 5, "a check takes five bytes")
     for at in 4..12 {
       ensure(failure_of(history.bytes[..at + 1]) == :truncated(4), "a cut is called one")
@@ -105,11 +106,11 @@ fn check_sizes_of_every_width() {
 }
 
 // Version 1 has no check, but it mustn't find a stroke in the bytes of version 2.
-fn check_a_damaged_version() {
+fn check_a_damaged_version(blank: History) {
   var artist = Artist.new(6)
   rest = artist.drawing(200)
   for seed in 0..900 {
-    var history = History.new()
+    var history = copy blank
     history.add(artist.curve().first_items(seed % 150))
     for stroke in rest { history.add(stroke) }
     var bytes = history.bytes
