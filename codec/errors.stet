@@ -566,7 +566,7 @@ spec fn with_unary(place: Place, count: Int) -> Place {
   if count <= 0 { place.with_bits(0, 1) } else { with_unary(place.with_bits(1, 1), count - 1) }
 }
 
-spec fn with_number(place: Place, number: u64) -> Place {
+pub spec fn with_number(place: Place, number: u64) -> Place {
   opaque
 
   claim result.lies_in(place)
