@@ -19,6 +19,13 @@ pub const zeros: Lanes = [0.0; lane_count]
 
 pub const origin = Sample { x: 0, y: 0, pressure: 0, time: 0 }
 
+internal type Channel = Int where 0 <= it < channel_count
+
+internal inline fn Sample.value(self, channel: Channel) -> Int {
+  values: [Int; channel_count] = [@x, @y, @pressure, @tilt_x, @tilt_y, @time]
+  values[channel]
+}
+
 // The time wraps, so that there's a step between any two samples.
 pub inline fn Sample.step_to(self, next: Sample) -> Step {
   claim @after(result) == next
