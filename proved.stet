@@ -7,8 +7,8 @@ import ./codec/model { Model }
 import ./codec/point { points_of, samples_of }
 import ./codec/range_coder { Place }
 import ./codec/record {
-  cut_record_looks_cut, flip_damages_record, flipped, framing_after, put_record, read_record,
-  record_size, signature,
+  cut_record_looks_cut, flip_damages_record, flipped, framing_after, has_checks, put_record,
+  read_record, record_size,
 }
 import ./codec/section { Section }
 import ./codec/unpacker { Unpacker, advance }
@@ -118,7 +118,7 @@ pub fn a_stroke_comes_back(
   proof_only(samples == stroke and record.end == end and identical(unpacking, packing))
 }
 
-// In version 2, a record with any one bit flipped is reported as damaged, at its start.
+// In version 2 or 4, a record with any one bit flipped is reported as damaged, at its start.
 pub fn a_flip_is_damage(
   take stream: List<u8>,
   payload: [u8],
@@ -128,7 +128,7 @@ pub fn a_flip_is_damage(
   headers: HeaderCoder,
   max_samples: Size,
 ) -> Bool {
-  require stream.starts_with(signature), 0 <= bit < 8
+  require has_checks(stream), 0 <= bit < 8
   claim result
 
   start = stream.size
@@ -151,7 +151,7 @@ pub fn a_flip_is_damage(
   false
 }
 
-// In version 2, a record that's cut anywhere is reported as cut short, at its start.
+// In version 2 or 4, a record that's cut anywhere is reported as cut short, at its start.
 pub fn a_cut_is_a_cut(
   take stream: List<u8>,
   payload: [u8],
@@ -159,7 +159,7 @@ pub fn a_cut_is_a_cut(
   headers: HeaderCoder,
   max_samples: Size,
 ) -> Bool {
-  require stream.starts_with(signature)
+  require has_checks(stream)
   claim result
 
   start = stream.size
@@ -182,10 +182,10 @@ pub proof fn a_check_takes_five_bytes(payload_size: Size, previous: u32) {
   claim record_size(payload_size, :checked(previous)) == record_size(payload_size, :plain) + 5
 }
 
-// With any one bit flipped, a drawing in version 2 doesn't decode or open, and isn't called cut
-// short.
+// With any one bit flipped, a drawing in version 2 or 4 doesn't decode or open, and isn't called
+// cut short.
 pub fn a_flip_never_passes(history: History, at: Size, bit: Int, max_samples: Size) -> Bool {
-  require history.bytes.starts_with(signature), at < history.bytes.size, 0 <= bit < 8
+  require has_checks(history.bytes), at < history.bytes.size, 0 <= bit < 8
   claim result
 
   var bytes = copy history.bytes, refusals = 0

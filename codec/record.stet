@@ -1,7 +1,7 @@
 // A stream is a signature, and then a record for each stroke:
 //
-//   signature   the bytes "PEN", and the format's version, which is 1 or 2
-//   record      a body in version 1, and a guard, a body and a check in version 2
+//   signature   the bytes "PEN", and the format's version, which is 1, 2 or 4
+//   record      a body in version 1, and a guard, a body and a check in the others
 //   guard       a byte that's worked out from the prefix, by `guard_of`
 //   body        a prefix, which is the payload's size plus one in LEB128, and then the payload
 //   check       the CRC-32C of the record's other bytes, in four bytes with the lowest first
@@ -19,13 +19,20 @@ import leb128
 import ./header { Header, HeaderCoder, TooLong }
 import ./range_coder { Decoder, Invalid, Place }
 
-pub const signature: [u8; 4] = ['P', 'E', 'N', 2]
+// Any two signatures are at least two bits apart, which is why there's no version 3.
+pub const signature: [u8; 4] = ['P', 'E', 'N', 4]
+const second_signature: [u8; 4] = ['P', 'E', 'N', 2]
 const first_signature: [u8; 4] = ['P', 'E', 'N', 1]
 const guard_size = 1
 const check_size = 4
 
 pub fn has_signature(stream: [u8]) -> Bool {
-  stream.starts_with(signature) or stream.starts_with(first_signature)
+  has_checks(stream) or stream.starts_with(first_signature)
+}
+
+// Whether a stream is in version 2 or 4.
+pub fn has_checks(stream: [u8]) -> Bool {
+  stream.starts_with(signature) or stream.starts_with(second_signature)
 }
 
 // An offset is where the stroke that couldn't be read starts. The bytes before it are a whole
@@ -35,7 +42,7 @@ pub type ReadError = unknown_format | truncated(Size) | damaged(Size) | too_many
 pub ReadError is Shown {
   fn text(self) -> Text {
     match self {
-      :unknown_format => "this isn't a version 1 or 2 stream of pen strokes"
+      :unknown_format => "this isn't a version 1, 2 or 4 stream of pen strokes"
       :truncated(offset) => "the stroke at byte {offset} is cut short"
       :damaged(offset) => "the stream is damaged, in or before the stroke at byte {offset}"
       :too_many_samples(offset) => "the stroke at byte {offset} goes over max_samples"
@@ -48,7 +55,7 @@ pub type Framing = plain | checked(u32)
 
 // How the record that comes after these bytes is framed.
 pub fn framing_after(stream: [u8]) -> Framing {
-  if stream.starts_with(signature) { :checked(stream.load_le32(stream.size - 4)) } else { :plain }
+  if has_checks(stream) { :checked(stream.load_le32(stream.size - 4)) } else { :plain }
 }
 
 pub fn record_size(payload_size: Size, framing: Framing) -> Int {
@@ -182,7 +189,7 @@ pub fn read_record(stream: [u8], start: Size, headers: HeaderCoder, max_samples:
     }
   }
 
-  // In version 2, a cut is told from damage, whatever the headers and the limit are.
+  // With checks, a cut is told from damage, whatever the headers and the limit are.
   claim if framing is :checked(previous) and start <= stream.size {
     (fails :truncated(_)) == looks_cut(stream[start..])
       and if is_damaged(stream[start..], previous) { fails :damaged(_) }

@@ -6,4 +6,4 @@ folder=$(mktemp -d)
 trap 'rm -rf "$folder"' EXIT
 
 stet build tests/programs/sessions.stet -o "$folder/sessions"
-"$folder/sessions" 32
+"$folder/sessions" 48

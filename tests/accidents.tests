@@ -1,11 +1,12 @@
-// What can happen to a new drawing's file, and what its reader is then told.
+// What can happen to the file of a drawing that has checks, and what its reader is then told.
 
 import penstroke { History, ReadError, Sample }
-import ./helpers { arc, bounds_of, history_of, replay, three_lines }
+import ./helpers { arc, bounds_in, history_in, replay, three_lines }
 
 test "a save that a crash left ending in zeros is damaged, and can be made again" {
+  version: u8 = each(2, 4)
   strokes = three_lines()
-  (whole, start) = (history_of(strokes).bytes, bounds_of(strokes)[2])
+  (whole, start) = (history_in(version, strokes).bytes, bounds_in(version, strokes)[2])
   for at in start..whole.size {
     var bytes = copy whole
     bytes[at..].fill(0)
@@ -19,15 +20,17 @@ test "a save that a crash left ending in zeros is damaged, and can be made again
 }
 
 test "a stroke that's written twice, or left out, is damaged" {
+  version: u8 = each(2, 4)
   strokes = three_lines()
-  (whole, bounds) = (history_of(strokes).bytes, bounds_of(strokes))
+  (whole, bounds) = (history_in(version, strokes).bytes, bounds_in(version, strokes))
   last = whole[bounds[2]..]
   expect replay(concat([whole, last])) == (strokes, :damaged(whole.size))
   expect replay(concat([whole[..bounds[1]], last])) == (strokes[..1], :damaged(bounds[1]))
 }
 
 test "a flip in the first stroke's first byte isn't called a cut" {
-  var bytes = history_of(three_lines()).bytes
+  version: u8 = each(2, 4)
+  var bytes = history_in(version, three_lines()).bytes
   bytes[4] ^= 0x80
   expect replay(bytes) == ([], :damaged(4))
 }
@@ -35,9 +38,11 @@ test "a flip in the first stroke's first byte isn't called a cut" {
 test "each flipped bit is damage at its own stroke" {
   set_time_limit(120s)
 
+  version: u8 = each(2, 4)
+
   // An empty stroke has the shortest record.
   strokes: List<List<Sample>> = each(three_lines(), [[], [], arc(1), []])
-  (whole, bounds) = (history_of(strokes).bytes, bounds_of(strokes))
+  (whole, bounds) = (history_in(version, strokes).bytes, bounds_in(version, strokes))
   for at in 0..whole.size {
     for bit in 0..8 {
       var bytes = copy whole
@@ -54,7 +59,8 @@ test "each flipped bit is damage at its own stroke" {
 }
 
 test "a stray byte after the last stroke is mostly taken for the start of another" {
-  whole = history_of(three_lines()).bytes
+  version: u8 = each(2, 4)
+  whole = history_in(version, three_lines()).bytes
   for byte in 0..256 {
     failure: ReadError = if byte < 32 { :damaged(whole.size) } else { :truncated(whole.size) }
     expect replay(whole + [u8(byte)]) == (three_lines(), failure)
@@ -62,8 +68,9 @@ test "a stray byte after the last stroke is mostly taken for the start of anothe
 }
 
 test "a file that's really cut keeps its whole strokes, and says so" {
+  version: u8 = each(2, 4)
   strokes = three_lines()
-  (whole, bounds) = (history_of(strokes).bytes, bounds_of(strokes))
+  (whole, bounds) = (history_in(version, strokes).bytes, bounds_in(version, strokes))
   for index in 0..=3 {
     expect replay(whole[..bounds[index]]) == (strokes[..index], none)
   }

@@ -51,7 +51,7 @@ pub fn replay(bytes: [u8], max_samples: Size = Size.largest()) -> (List<List<Sam
   (found, reading)
 }
 
-// Where each stroke starts in a new drawing, and where the last one ends.
-pub fn bounds_of(strokes: [List<Sample>]) -> List<Size> {
-  List.filled_by(strokes.size + 1, count => history_of(strokes[..count]).bytes.size)
+// Where each stroke starts in a drawing, and where the last one ends.
+pub fn bounds_in(version: u8, strokes: [List<Sample>]) -> List<Size> {
+  List.filled_by(strokes.size + 1, count => history_in(version, strokes[..count]).bytes.size)
 }

@@ -3,7 +3,7 @@ import ../demo/artist { Artist }
 import ./helpers { arc, history_in, history_of }
 
 test "every sample comes back exactly" (strokes: List<List<Sample>>) {
-  expect decode(history_in(each(1, 2), strokes).bytes) == strokes
+  expect decode(history_in(each(1, 2, 4), strokes).bytes) == strokes
 }
 
 test "a drawing comes back exactly, from under two and a half bytes a sample" {
@@ -16,12 +16,12 @@ test "a drawing comes back exactly, from under two and a half bytes a sample" {
 
 test "dots and empty strokes keep their places" {
   strokes: List<List<Sample>> = [[], arc(1), arc(1), [], [], arc(2)]
-  expect decode(history_in(each(1, 2), strokes).bytes) == strokes
+  expect decode(history_in(each(1, 2, 4), strokes).bytes) == strokes
 }
 
 test "a stream that's cut anywhere keeps the strokes before the cut" {
   strokes = [arc(9), arc(1, 70), arc(14, 500)]
-  version: u8 = each(1, 2)
+  version: u8 = each(1, 2, 4)
   ends = List.filled_by(4, count => history_in(version, strokes[..count]).bytes.size)
   bytes = history_in(version, strokes).bytes
   for cut in 0..ends[0] { expect decode(bytes[..cut]) fails :unknown_format }
@@ -39,25 +39,25 @@ fn failure_of(bytes: [u8]) -> penstroke.ReadError? {
 }
 
 test "zeros at the end of a file aren't read as strokes" {
-  bytes = history_in(each(1, 2), [arc(5)]).bytes
+  bytes = history_in(each(1, 2, 4), [arc(5)]).bytes
   expect failure_of(bytes + [0, 0, 0]) == :damaged(bytes.size)
 }
 
 test "another version, or an impossible record size, is refused" {
-  header = history_in(each(1, 2), []).bytes
-  expect decode(['P', 'E', 'N', each(0, 3)]) fails :unknown_format
+  header = history_in(each(1, 2, 4), []).bytes
+  expect decode(['P', 'E', 'N', each(0, 3, 5)]) fails :unknown_format
   expect decode(header + List.filled(12, u8(0xff))) fails :damaged(4)
 }
 
 test "max_samples limits the total" {
-  bytes = history_in(each(1, 2), [arc(5), arc(6)]).bytes
+  bytes = history_in(each(1, 2, 4), [arc(5), arc(6)]).bytes
   expect decode(bytes, max_samples: 11).size == 2
   expect decode(bytes, max_samples: 10) fails :too_many_samples(_)
 }
 
 test "a reader that has failed keeps failing, whatever the record holds" (payload: List<u8>) {
   size = min(payload.size, 100)
-  bytes = history_in(each(1, 2), [arc(5)]).bytes + [u8(size + 1)] + copy payload[..size]
+  bytes = history_in(each(1, 2, 4), [arc(5)]).bytes + [u8(size + 1)] + copy payload[..size]
   var reader = Reader.new(bytes, max_samples: 300)
   expect reader.next() == arc(5)
   _ = reader.next() catch first {

@@ -30,7 +30,7 @@ test "damage in a later section is reported in its turn" {
   set_time_limit(120s)
 
   strokes = [arc(16)] + List.filled(2046, arc(0)) + [arc(9)]
-  var history = history_in(each(1, 2), strokes)
+  var history = history_in(each(1, 2, 4), strokes)
   start = history.bytes.size
   history.add(arc(30))
 

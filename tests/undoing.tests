@@ -6,7 +6,7 @@ type ArcSize = Int where 0 <= it <= 12
 type Action = draw(List<Sample>) | draw_arc(ArcSize) | undo | reopen
 
 test "a history is always what drawing just its strokes would give" (actions: List<Action>) {
-  version: u8 = each(1, 2)
+  version: u8 = each(1, 2, 4)
   var history = history_in(version, []), strokes = List<List<Sample>>()
   for action in actions {
     match action {
@@ -37,7 +37,7 @@ test "there's nothing to undo or get in an empty history" {
 }
 
 test "a drawing can carry on after a save that was cut short" {
-  whole = history_in(each(1, 2), [arc(8), arc(20, 300)]).bytes
+  whole = history_in(each(1, 2, 4), [arc(8), arc(20, 300)]).bytes
   torn = whole[..whole.size - 1]
   var history = History.open(torn) catch :truncated(offset) { History.open(torn[..offset]) }
   expect history.stroke_count() == 1 and history.get(0) == arc(8)

@@ -42,10 +42,10 @@ test "a drawing in version 2 keeps its bytes and costs as it's undone and drawn 
   expect history.bytes == saved_with_checks
 }
 
-test "a new drawing is in version 2, and its sizes add up" {
+test "a new drawing is in version 4, and its sizes add up" {
   var history = History.new()
   costs = three_lines().map(stroke => history.add(stroke))
-  expect history.bytes.starts_with([0x50, 0x45, 0x4e, 0x02]) and history.bytes.size <= 65
+  expect history.bytes.starts_with([0x50, 0x45, 0x4e, 0x04]) and history.bytes.size <= 65
   expect decode(history.bytes) == three_lines()
   expect history.bytes.size == 4 + costs.sum(cost => cost.size)
 
@@ -53,9 +53,10 @@ test "a new drawing is in version 2, and its sizes add up" {
   expect history.bytes == history_of(three_lines()[..2]).bytes
 }
 
-test "a drawing in version 1 can be copied into a new one" {
+test "an old drawing can be copied into a new one" {
   var history = History.new()
-  for stroke in Reader.new(saved) { history.add(stroke) }
+  old_bytes = each(saved, saved_with_checks)
+  for stroke in Reader.new(old_bytes) { history.add(stroke) }
   expect history.bytes == history_of(three_lines()).bytes
 }
 

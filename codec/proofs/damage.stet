@@ -1,4 +1,4 @@
-// What tells a cut from damage, in version 2.
+// What tells a cut from damage, in a stream that has checks.
 
 part of record
 
@@ -76,18 +76,18 @@ pub spec fn sound_end(stream: [u8], start: Int) -> Int {
   if is_sound(stream[start..], size, previous) { sound_end(stream, start + size) } else { start }
 }
 
-// Whether a reader may get to this offset. In version 2, it only passes sound records.
+// Whether a reader may get to this offset. With checks, it only passes sound records.
 pub spec fn may_reach(stream: [u8], offset: Int) -> Bool {
   has_signature(stream)
     and signature.size <= offset <= stream.size
-    and if stream.starts_with(signature) {
+    and if has_checks(stream) {
       sound_end(stream, offset) == sound_end(stream, signature.size)
     }
 }
 
 // Whether a reader may say that the stream is cut short at this offset.
 pub spec fn may_be_cut(stream: [u8], offset: Int) -> Bool {
-  may_reach(stream, offset) and if stream.starts_with(signature) { looks_cut(stream[offset..]) }
+  may_reach(stream, offset) and if has_checks(stream) { looks_cut(stream[offset..]) }
 }
 
 pub proof fn reaches_past_record(stream: [u8], start: Int, end: Int) {
@@ -102,7 +102,7 @@ pub proof fn reaches_past_record(stream: [u8], start: Int, end: Int) {
 
 // With a flip at `at`, a reader that gets to one of the records before it will stop at that one.
 proof fn stops_at_flip(stream: [u8], starts: [Size], index: Int, at: Int, bit: Int) {
-  require is_framed(stream, starts, stream.size), stream.starts_with(signature)
+  require is_framed(stream, starts, stream.size), has_checks(stream)
   require 0 <= index < starts.size,
     signature.size <= starts[index] <= at < stream.size,
     0 <= bit < 8
@@ -125,9 +125,9 @@ proof fn stops_at_flip(stream: [u8], starts: [Size], index: Int, at: Int, bit: I
   }
 }
 
-// With any one bit flipped, a stream in version 2 is neither whole nor cut short.
+// With any one bit flipped, a stream that has checks is neither whole nor cut short.
 pub proof fn flip_damages_stream(stream: [u8], starts: [Size], at: Int, bit: Int) {
-  require is_framed(stream, starts, stream.size), stream.starts_with(signature)
+  require is_framed(stream, starts, stream.size), has_checks(stream)
   require 0 <= at < stream.size, 0 <= bit < 8
 
   spec after = flipped(stream, at, bit)
@@ -135,6 +135,6 @@ pub proof fn flip_damages_stream(stream: [u8], starts: [Size], at: Int, bit: Int
   claim not may_reach(after, after.size)
   claim every offset in 0..after.size + 1 { not may_be_cut(after, offset) }
 
-  // The two signatures are two bits apart, so a flip in one never gives the other.
+  // The signatures are two bits apart, so a flip in one never gives another.
   if at >= signature.size { stops_at_flip(stream, starts, 0, at, bit) }
 }

@@ -88,7 +88,7 @@ internal proof fn History.has_same_starts(self, other: History) {
 }
 
 internal proof fn History.shows_flip(self, at: Int, bit: Int) {
-  require @bytes.starts_with(record.signature), 0 <= at < @bytes.size, 0 <= bit < 8
+  require record.has_checks(@bytes), 0 <= at < @bytes.size, 0 <= bit < 8
 
   spec after = record.flipped(@bytes, at, bit)
 

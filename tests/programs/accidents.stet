@@ -1,6 +1,6 @@
-// Puts new drawings through every kind of accident. Whatever it was, a Reader has to return the
-// strokes before the first byte that changed, and stop at the next. test/accidents.sh builds and
-// runs this.
+// Puts drawings that have checks through every kind of accident. Whatever it was, a Reader has to
+// return the strokes before the first byte that changed, and stop at the next. test/accidents.sh
+// builds and runs this.
 //
 //   accidents DRAWINGS
 
@@ -27,7 +27,7 @@ table Accident     | max_cuts: Int {
 }
 
 // The bounds are where each stroke starts, and where the last one ends.
-type Drawing { strokes: List<List<Sample>>, bytes: List<u8>, bounds: List<Int> }
+type Drawing { version: u8, strokes: List<List<Sample>>, bytes: List<u8>, bounds: List<Int> }
 
 data Misread { seed: Int, accident: Accident }
 data TooManyCuts { accident: Accident, cuts: Int, tries: Int }
@@ -37,14 +37,16 @@ const tries_per_drawing = 20
 fn main() {
   [count] = Env.args() else panic("say how many drawings to try")
   drawings = count.to_int() else panic("{count} isn't a count")
-  for accident in Accident.all { try_on(drawings, accident) }
+  for version in [u8(2), 4] {
+    for accident in Accident.all { try_on(drawings, version, accident) }
+  }
 }
 
-fn try_on(drawings: Int, accident: Accident) {
+fn try_on(drawings: Int, version: u8, accident: Accident) {
   var cuts = 0
   for seed in 0..drawings {
     var rng = random.new(seed)
-    drawing = Drawing.of(sketch(seed, edit rng))
+    drawing = Drawing.of(version, sketch(seed, edit rng))
     for _ in 0..tries_per_drawing {
       bytes = drawing.after(accident, edit rng)
       (found, failure) = read(bytes)
@@ -54,7 +56,7 @@ fn try_on(drawings: Int, accident: Accident) {
   }
 
   tries = drawings * tries_per_drawing
-  Console.print("{accident}: {cuts} of {tries} were called a cut")
+  Console.print("{accident} in version {version}: {cuts} of {tries} were called a cut")
   if 1000 * cuts > accident.max_cuts * tries { fail TooManyCuts { accident, cuts, tries } }
 }
 
@@ -66,14 +68,14 @@ fn sketch(seed: Int, edit rng: Rng) -> List<List<Sample>> {
   strokes
 }
 
-fn Drawing.of(take strokes: List<List<Sample>>) -> Drawing {
-  var history = History.new(), bounds: List<Int> = [history.bytes.size]
+fn Drawing.of(version: u8, take strokes: List<List<Sample>>) -> Drawing {
+  var history = History.open(['P', 'E', 'N', version]), bounds: List<Int> = [history.bytes.size]
   for stroke in strokes {
     history.add(stroke)
     bounds.push(history.bytes.size)
   }
 
-  Drawing { strokes, bytes: history.bytes, bounds }
+  Drawing { version, strokes, bytes: history.bytes, bounds }
 }
 
 fn Drawing.after(self, accident: Accident, edit rng: Rng) -> List<u8> {
@@ -103,7 +105,7 @@ fn Drawing.after(self, accident: Accident, edit rng: Rng) -> List<u8> {
     :stale_strokes => {
       var earlier = copy @strokes
       for edit sample in earlier[index] { sample.x += 1 }
-      undone = Drawing.of(earlier)
+      undone = Drawing.of(@version, earlier)
       @spliced(end, @bytes.size, undone.bytes[undone.bounds[index + 1]..])
     }
   }

@@ -10,6 +10,7 @@ const rounds = 100_000
 fn main() {
   try_on(History.open(['P', 'E', 'N', 1]))
   try_on(History.open(['P', 'E', 'N', 2]))
+  try_on(History.new())
 }
 
 fn try_on(take history: History) {
@@ -41,7 +42,7 @@ fn try_on(take history: History) {
       panic("damage at {start} reached backward")
     }
 
-    if history.bytes[3] == 2 and bytes != history.bytes and found.size == strokes.size {
+    if history.bytes[3] != 1 and bytes != history.bytes and found.size == strokes.size {
       panic("damage at {start} got past its check")
     }
   }

@@ -25,7 +25,7 @@ type Session {
 fn main() {
   [count] = Env.args() else panic("say how many sessions to try")
   for seed in 0..(count.to_int() else panic("{count} isn't a count")) {
-    blank = History.open(['P', 'E', 'N', u8(1 + seed % 2)])
+    blank = History.open(['P', 'E', 'N', u8(1 << (seed % 3))])
     var session = Session {
       seed,
       rng: random.new(seed),
