@@ -16,6 +16,7 @@ import ./codec/sample
 import ./codec/section { Section }
 import ./codec/stream
 import ./codec/trail { Trail }
+import ./codec/units { Units }
 
 pub type Sample = sample.Sample
 pub type Reader = reader.Reader
@@ -90,13 +91,15 @@ pub fn History.add(edit self, stroke: [Sample]) -> ignorable Cost {
   claim @starts.size == old @starts.size + 1 and @starts[..old @starts.size] == old @starts
   claim @starts[old @starts.size] == old @bytes.size
 
-  claim @has_added(old @bytes, old @starts.size, old @trail.coder, stroke, result)
+  spec chosen = units_for(old @bytes, old @trail.coder, stroke)
+
+  claim @has_added(old @bytes, old @starts.size, old @trail.coder, stroke, chosen, result)
   claim if stroke.size < section_work { @trail.has_drawn(old @trail, stroke) }
 
   (latest, framing) = (@starts.size - 1, record.framing_after(@bytes))
   if @trail.starts_section() { @section_starts.push(@bytes.size) }
   @starts.push(@bytes.size)
-  packed = @trail.pack(stroke)
+  packed = @trail.pack(stroke, units_for(@bytes, @trail.section, stroke))
   record.put_record(edit @bytes, packed.payload)
   proof record.framed_with_one_more(old @bytes, old @starts, old @bytes.size, @bytes, @bytes.size)
 
@@ -108,6 +111,11 @@ pub fn History.add(edit self, stroke: [Sample]) -> ignorable Cost {
     size_alone: record.record_size(packed.size_alone, framing),
     borrowed_from: packed.loan.map(loan => latest - loan.age),
   }
+}
+
+// The units of the stroke that comes after these bytes. Before version 4 it has none.
+fn units_for(bytes: [u8], section: Section, stroke: [Sample]) -> Units? {
+  if record.has_units(bytes) { section.units_for(stroke) } else { none }
 }
 
 // Removes the latest stroke and returns it, or returns none if there are no strokes. To redo it,

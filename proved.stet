@@ -4,13 +4,13 @@ import ./codec/block { Block }
 import ./codec/hatching { kept_one_way }
 import ./codec/header { Header, HeaderCoder }
 import ./codec/model { Model }
-import ./codec/point { points_of, samples_of }
 import ./codec/range_coder { Place }
 import ./codec/record {
-  cut_record_looks_cut, flip_damages_record, flipped, framing_after, has_checks, put_record,
-  read_record, record_size,
+  cut_record_looks_cut, flip_damages_record, flipped, framing_after, has_checks, has_units,
+  put_record, read_record, record_size,
 }
 import ./codec/section { Section }
+import ./codec/units { Units, counts_of, values_of }
 import ./codec/unpacker { Unpacker, advance }
 import ./penstroke { History, Sample, decode }
 
@@ -89,26 +89,35 @@ pub fn a_stroke_comes_back(
   claim succeeds and result
 
   var packing = copy before, block = Block.new(), spare = Box.of(Model.new())
-  packed = packing.pack(edit block, edit spare, stroke)
+  units: Units? = if has_units(stream) { packing.units_for(stroke) } else { none }
+  packed = packing.pack(edit block, edit spare, stroke, units)
   start = stream.size
   put_record(edit stream, packed.payload)
   spec end = stream.size
   spec written = stream[start..]
   stream.extend(later)
 
-  spec points = points_of(stroke)
-  spec header = Header { size: stroke.size, loan: packed.loan }
-  proof { unfold before.packs_as(points, packed.loan, packed.payload) }
-  prove before.wrote(points, packed.loan, packed.payload) and stream[start..end] == written
+  spec points = counts_of(stroke, units)
+  spec header = Header { size: stroke.size, loan: packed.loan, units }
+  proof {
+    unfold before.packs_as(points, units, packed.loan, packed.payload)
+  }
+
+  prove before.wrote(points, units, packed.loan, packed.payload) and stream[start..end] == written
   prove before.headers.written(Place {}, header).holds(packed.payload)
 
   var unpacking = copy before, unpackers = [Unpacker.new()]
   record = read_record(stream, start, unpacking.headers, stroke.size)
   unpacking.start_unpacking(edit unpackers[0], record.header, record.decoder)
   advance(edit unpackers)
-  prove before.is_read_by(unpackers[0], points, packed.loan)
-  kept = unpacking.finish_unpacking(edit unpackers[0], edit block, record.header.loan)
-  samples = samples_of(kept.points)
+  prove before.is_read_by(unpackers[0], points, units, packed.loan)
+  kept = unpacking.finish_unpacking(
+    edit unpackers[0],
+    edit block,
+    record.header.units,
+    record.header.loan,
+  )
+  samples = values_of(kept.points, kept.units)
 
   proof if packed.kept is some(packed_kept) {
     kept_one_way(kept, packed_kept)

@@ -1,20 +1,12 @@
 // Measures sizes and times on a day's drawing, for a few kinds of tablet.
 
 import penstroke { History, Reader, Sample }
-import ../demo/artist { Artist, Tablet }
+import ../demo/artist { Artist, Tablet, coarse_tablet, noisy_tablet }
 
 const stroke_count = 50_000
 
 fn main() {
-  coarse = Tablet {
-    units_per_mm: 40.0,
-    samples_per_second: 133.0,
-    pressure_levels: 1024.0,
-    noise: 0.2,
-  }
-
-  noisy = Tablet { noise: 3.0, ticks_per_second: 1e9 }
-  for (name, tablet) in [("fine", Tablet {}), ("coarse", coarse), ("noisy", noisy)] {
+  for (name, tablet) in [("fine", Tablet {}), ("coarse", coarse_tablet), ("noisy", noisy_tablet)] {
     var artist = Artist.new(1, tablet)
     Console.print("A {name} tablet")
     measure(artist.drawing(stroke_count))

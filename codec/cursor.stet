@@ -2,7 +2,8 @@
 
 import system
 import ./block { Block }
-import ./hatching { Kept, Loan }
+import ./hatching { Kept }
+import ./header { Header }
 import ./range_coder { Invalid }
 import ./record { Record, read_record }
 import ./section { Section }
@@ -35,7 +36,7 @@ fn group_bounds(size: Size, count: Size, at: Size) -> (Size, Size) {
 }
 
 // Which cursor an unpacker is working for, and the record that it's on, if any.
-type Job { cursor: Size, record: (Loan?, Size)? = none }
+type Job { cursor: Size, record: (Header, Size)? = none }
 
 // How much of the stream a job could have left to read.
 spec fn Job.left(self, stream_size: Int) -> Int {
@@ -49,8 +50,8 @@ spec fn are_paired(jobs: [Job], unpackers: [Unpacker], cursors: [Cursor]) -> Boo
   jobs.size == unpackers.size and jobs.size <= side_by_side and every slot, job in jobs {
     job.cursor < cursors.size
       and (every other in 0..slot { jobs[other].cursor != job.cursor })
-      and if job.record is some((loan, _)) {
-        cursors[job.cursor].section.has_model_for(loan)
+      and if job.record is some((header, _)) {
+        cursors[job.cursor].section.has_model_for(header.loan)
       } else {
         unpackers[slot].is_free()
       }
@@ -80,10 +81,15 @@ pub fn unpack(stream: [u8], edit cursors: [Cursor], found: fn(Size, Kept, Size))
 
       if not unpackers[slot].is_done() { continue }
       edit cursor = cursors[jobs[slot].cursor]
-      if jobs[slot].record is some((loan, end)) {
+      if jobs[slot].record is some((header, end)) {
         found(
           jobs[slot].cursor,
-          cursor.section.finish_unpacking(edit unpackers[slot], edit block, loan),
+          cursor.section.finish_unpacking(
+            edit unpackers[slot],
+            edit block,
+            header.units,
+            header.loan,
+          ),
           end,
         )
         cursor.offset = end
@@ -102,7 +108,7 @@ pub fn unpack(stream: [u8], edit cursors: [Cursor], found: fn(Size, Kept, Size))
       }
 
       cursor.section.start_unpacking(edit unpackers[slot], header, decoder)
-      jobs[slot].record = (header.loan, end)
+      jobs[slot].record = (header, end)
     }
 
     advance(edit unpackers)

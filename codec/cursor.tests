@@ -1,7 +1,7 @@
 import ../demo/artist { Artist }
 import ../tests/helpers { history_of }
-import ./point { samples_of }
 import ./sample { Sample }
+import ./units { values_of }
 
 test "cursors that run side by side each find their own strokes" {
   var artist = Artist.new(2), stream = List<u8>(), cursors = List<Cursor>()
@@ -13,7 +13,11 @@ test "cursors that run side by side each find their own strokes" {
   }
 
   var found = List.filled(side_by_side, List<List<Sample>>())
-  unpack(stream, edit cursors, (index, stroke, _) => found[index].push(samples_of(stroke.points)))
+  unpack(
+    stream,
+    edit cursors,
+    (index, stroke, _) => found[index].push(values_of(stroke.points, stroke.units)),
+  )
   expect found == patches
 }
 

@@ -4,6 +4,7 @@
 import ./guide { can_guide }
 import ./point { Point }
 import ./sample { x_channel, y_channel }
+import ./units { Units }
 
 pub const age_bits = 4
 pub const remembered_strokes = 1 << age_bits
@@ -19,21 +20,26 @@ const outline_points = 8
 type Offset = Int where -(1 << 32) < it < 1 << 32
 type Outline = [Offset; 2 * outline_points]
 
-// A stroke that's kept unpacked, and what it borrowed.
-pub type KeptStroke { pub readonly points: List<Point>, pub readonly loan: Loan?, outline: Outline }
+// A stroke that's kept unpacked, and what it borrowed. Its points are counts, if it has units.
+pub type KeptStroke {
+  pub readonly points: List<Point>,
+  pub readonly loan: Loan?,
+  pub readonly units: Units?,
+  outline: Outline,
+}
   claim @outline == outline_of(@points)
 
 pub type Kept = Frozen<KeptStroke>
 
-pub fn keep(take points: List<Point>, loan: Loan?) -> Kept {
-  claim result.points == points and result.loan == loan
+pub fn keep(take points: List<Point>, loan: Loan?, units: Units?) -> Kept {
+  claim result.points == points and result.loan == loan and result.units == units
 
   outline = outline_of(points)
-  Frozen.of(KeptStroke { points, loan, outline })
+  Frozen.of(KeptStroke { points, loan, units, outline })
 }
 
 pub proof fn kept_one_way(a: Kept, b: Kept) {
-  require a.points == b.points, a.loan == b.loan
+  require a.points == b.points, a.loan == b.loan, a.units == b.units
   claim identical(a, b)
 }
 

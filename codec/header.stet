@@ -3,6 +3,7 @@
 //   1 bit    whether it borrows
 //   5 bits   if so, its source's age, and whether the source is smoothed
 //   then     its number of samples
+//   then     its units, in version 4
 //
 // A header depends only on the headers before it in its section, and they say where that ends. So a
 // stream's sections can be found without unpacking any samples.
@@ -11,6 +12,7 @@ import ./guide { can_guide }
 import ./hatching { Age, Loan, age_bits, remembered_strokes }
 import ./range_coder { Decoder, Encoder, Invalid, Place }
 import ./series { Series }
+import ./units { UnitCoder, Units }
 
 // A section ends once it takes this much work to decode.
 pub const section_work = 1 << 15
@@ -21,7 +23,7 @@ pub fn work_of(stroke_size: Size) -> Int { 16 + stroke_size }
 // learns when it wins, so it could otherwise be stuck with bad habits that keep it from winning.
 pub const patience = 16
 
-pub data Header { size: Size, loan: Loan? }
+pub data Header { size: Size, loan: Loan?, units: Units? = none }
 
 // A stroke has more samples than its reader allows.
 pub data TooLong {}
@@ -34,6 +36,7 @@ pub type HeaderCoder {
   latest_size: Size = 0,  // Empty strokes don't count.
   strokes_since_loan: Int = 0,
   work: Int = 0,
+  pub readonly units: UnitCoder = UnitCoder.new(),
 }
   where 0 <= strokes_since_loan <= stroke_count
     and 16 * stroke_count <= work
@@ -57,6 +60,16 @@ pub spec fn HeaderCoder.written(self, place: Place, header: Header) -> Place {
 
   claim result.lies_in(place)
 
+  sized = @with_size(place, header)
+  if header.units is some(units) { @units.written(sized, units) } else { sized }
+}
+
+// The place once a header's loan and size are written.
+spec fn HeaderCoder.with_size(self, place: Place, header: Header) -> Place {
+  opaque
+
+  claim result.lies_in(place)
+
   loan =
     header.loan else return @sizes_alone.written(place.with_bits(0, 1), header.size - @latest_size)
   after_age = place.with_bits(1, 1).with_bits(u64(loan.age), age_bits)
@@ -76,6 +89,13 @@ pub fn HeaderCoder.taught(self, header: Header) -> HeaderCoder? {
 pub simd fn HeaderCoder.write(self, edit encoder: Encoder, header: Header) {
   claim encoder.place() == @written((old encoder).place(), header)
 
+  @write_size(edit encoder, header)
+  if header.units is some(units) { @units.write(edit encoder, units) }
+}
+
+inline fn HeaderCoder.write_size(self, edit encoder: Encoder, header: Header) {
+  claim encoder.place() == @with_size((old encoder).place(), header)
+
   encoder.put_bits(u64(Int(header.loan is not none)), 1)
   loan = header.loan else return @sizes_alone.write(edit encoder, header.size - @latest_size)
   encoder.put_bits(u64(loan.age), age_bits)
@@ -83,15 +103,34 @@ pub simd fn HeaderCoder.write(self, edit encoder: Encoder, header: Header) {
   (@sizes_borrowing else @sizes_alone).write(edit encoder, header.size - @size_of(loan.age))
 }
 
-pub simd fn HeaderCoder.read(self, edit decoder: Decoder, max_size: Size) -> Header
+pub simd fn HeaderCoder.read(self, edit decoder: Decoder, max_size: Size, has_units: Bool) -> Header
     fails Invalid | TooLong {
   claim if succeeds { @allows(result) and result.size <= max_size }
   claim decoder.input == old decoder.input
   claim if succeeds { decoder.has_begun() }
   claim every header: Header {
     after = @written((old decoder).place(), header)
-    if @allows(header) and header.size <= max_size and after.holds(decoder.input) {
+    is_valid =
+      @allows(header) and header.size <= max_size and has_units == (header.units is not none)
+    if is_valid and after.holds(decoder.input) {
       succeeds and result == header and decoder.place() == after
+    }
+  }
+
+  var header = @read_size(edit decoder, max_size)
+  if has_units { header.units = @units.read(edit decoder) }
+  header
+}
+
+inline fn HeaderCoder.read_size(self, edit decoder: Decoder, max_size: Size) -> Header
+    fails Invalid | TooLong {
+  claim if succeeds { @allows(result) and result.size <= max_size }
+  claim decoder.input == old decoder.input
+  claim if succeeds { decoder.has_begun() }
+  claim every header: Header {
+    after = @with_size((old decoder).place(), header)
+    if @allows(header) and header.size <= max_size and after.holds(decoder.input) {
+      succeeds and result == Header { ..header, units: none } and decoder.place() == after
     }
   }
 
@@ -140,6 +179,7 @@ pub simd fn HeaderCoder.learn(edit self, header: Header) {
     if @strokes_since_loan == patience { @sizes_borrowing = none }
   }
 
+  if header.units is some(units) { @units.learn(units) }
   @sizes_alone.learn(header.size - @latest_size)
   if header.size > 0 { @latest_size = header.size }
   @recent_sizes[@stroke_count % remembered_strokes] = header.size

@@ -35,6 +35,9 @@ pub fn has_checks(stream: [u8]) -> Bool {
   stream.starts_with(signature) or stream.starts_with(second_signature)
 }
 
+// Whether a stream is in version 4, where each stroke has units.
+pub fn has_units(stream: [u8]) -> Bool { stream.starts_with(signature) }
+
 // An offset is where the stroke that couldn't be read starts. The bytes before it are a whole
 // stream.
 pub type ReadError = unknown_format | truncated(Size) | damaged(Size) | too_many_samples(Size)
@@ -178,7 +181,9 @@ pub fn read_record(stream: [u8], start: Size, headers: HeaderCoder, max_samples:
     if is_record(stream[start..end], framing) {
       not fails :truncated(_) and every header: Header {
         after = headers.written(Place {}, header)
-        is_valid = headers.allows(header) and header.size <= max_samples
+        is_valid = headers.allows(header)
+          and header.size <= max_samples
+          and has_units(stream.first_items(start)) == (header.units is not none)
         if is_valid and after.holds(payload_of(stream[start..end], framing)) {
           succeeds
             and result.end == end
@@ -204,7 +209,11 @@ pub fn read_record(stream: [u8], start: Size, headers: HeaderCoder, max_samples:
   }
 
   var decoder = Decoder.new(payload)
-  header = headers.read(edit decoder, max_samples) catch failure {
+  header = headers.read(
+    edit decoder,
+    max_samples,
+    has_units(stream.first_items(start)),
+  ) catch failure {
     match failure {
       Invalid(_) => fail :damaged(start)
       TooLong(_) => fail :too_many_samples(start)

@@ -8,13 +8,15 @@ part proofs/section
 
 import ./block { Block }
 import ./course { Course }
+import ./gauge
 import ./guide { Guide }
 import ./hatching { Kept, Loan, RecentStrokes, keep, remembered_strokes }
 import ./header { Header, HeaderCoder, section_work }
 import ./model { Forecast, Model, can_follow }
-import ./point { Point, are_points_of, is_point, points_of, sample_of }
+import ./point { Point, is_point, sample_of }
 import ./range_coder { Decoder, Encoder, Invalid, Place }
 import ./sample { Sample }
+import ./units { Units, counts_of }
 import ./unpacker { Script, Unpacker }
 
 pub type Section {
@@ -30,36 +32,42 @@ pub type Section {
   claim @borrowing is not none or not @headers.has_borrowed_lately()
 
 // The place once a stroke is written, with or without a loan.
-pub spec fn Section.written(self, stroke: [Point], loan: Loan?) -> Place {
+pub spec fn Section.written(self, stroke: [Point], units: Units?, loan: Loan?) -> Place {
   opaque
 
   require @allows(stroke, loan)
   claim result.is_fraction()
-  claim result.lies_in(@headers.written(Place {}, Header { size: Size(stroke.size), loan }))
+  claim result.lies_in(@headers.written(Place {}, Header { size: Size(stroke.size), loan, units }))
 
-  start = @headers.written(Place {}, Header { size: Size(stroke.size), loan })
+  start = @headers.written(Place {}, Header { size: Size(stroke.size), loan, units })
   terms = loan else return @alone.value.written(start, stroke, @forecast, Guide.still())
   (forecast, guide) = @terms_of(terms, Size(stroke.size)) else return start
   (@borrowing else @alone).value.written(start, stroke, forecast, guide)
 }
 
 // The size of a stroke's payload, if it's packed alone.
-pub spec fn Section.size_alone(self, stroke: [Point]) -> Int {
+pub spec fn Section.size_alone(self, stroke: [Point], units: Units?) -> Int {
   require stroke.size <= 1 << 48
 
-  @written(stroke, none).size()
+  @written(stroke, units, none).size()
 }
 
 // Whether this is how a stroke is packed. It borrows just when the suggested loan is smaller.
-pub spec fn Section.packs_as(self, stroke: [Point], loan: Loan?, payload: [u8]) -> Bool {
+pub spec fn Section.packs_as(
+  self,
+  stroke: [Point],
+  units: Units?,
+  loan: Loan?,
+  payload: [u8],
+) -> Bool {
   opaque
 
   suggested = @recent.suggest(stroke)
   if not @allows(stroke, suggested) or not @allows(stroke, loan) { return false }
-  is_smaller = @written(stroke, suggested).size() < @size_alone(stroke)
+  is_smaller = @written(stroke, units, suggested).size() < @size_alone(stroke, units)
   loan == (if is_smaller { suggested } else { none })
-    and @written(stroke, loan).ends(payload)
-    and payload.size == @written(stroke, loan).size()
+    and @written(stroke, units, loan).ends(payload)
+    and payload.size == @written(stroke, units, loan).size()
 }
 
 pub spec fn Section.allows(self, stroke: [Point], loan: Loan?) -> Bool {
@@ -74,7 +82,8 @@ pub spec fn Section.is_taught(self, before: Section, stroke: Kept) -> Bool {
 
   (points, loan) = (stroke.points, stroke.loan)
   if not before.allows(points, loan) { return false }
-  headers = before.headers.taught(Header { size: points.size, loan }) else return false
+  headers =
+    before.headers.taught(Header { size: points.size, loan, units: stroke.units }) else return false
   if headers.starts_section() { return identical(self, Section.new()) }
 
   identical(@headers, headers)
@@ -96,43 +105,51 @@ pub fn Section.new() -> Section { Section {} }
 // Whether the next stroke is the first of a section.
 pub fn Section.is_empty(self) -> Bool { @headers.starts_section() }
 
+// The units that suit a stroke, if it comes next.
+pub fn Section.units_for(self, samples: [Sample]) -> Units {
+  claim result.fits(samples)
+
+  gauge.units_for(samples, @headers.units.latest, @forecast.start)
+}
+
 // Packs the stroke both ways, and keeps the smaller. The block and the spare are scratch space.
 pub fn Section.pack(
   edit self,
   edit block: Box<Block>,
   edit spare: Box<Model>,
   samples: [Sample],
+  units: Units? = none,
 ) -> Packed {
-  claim result.size_alone == (old self).size_alone(points_of(samples))
+  claim result.size_alone == (old self).size_alone(counts_of(samples, units), units)
   claim if result.loan is none {
     result.payload.size == result.size_alone
   } else {
     result.payload.size < result.size_alone
   }
 
-  claim (old self).packs_as(points_of(samples), result.loan, result.payload)
+  claim (old self).packs_as(counts_of(samples, units), units, result.loan, result.payload)
   claim if result.kept is some(kept) {
     samples.size < section_work
-      and kept.points == points_of(samples)
-      and are_points_of(kept.points, samples)
+      and kept.points == counts_of(samples, units)
+      and kept.units == units
       and kept.loan == result.loan
       and @is_taught(old self, kept)
   } else {
     samples.size >= section_work and identical(self, Section.new())
   }
 
-  stroke = points_of(samples)
+  stroke = counts_of(samples, units)
   loan = @recent.suggest(stroke)
   if loan is not none and @borrowing is some(model) { spare.value = model.value }
 
   // This goes first, since its model may start as a copy of the other one.
   borrowing: Encoder? = if loan is some(terms) {
-    @put_borrowing(edit block, stroke, terms)
+    @put_borrowing(edit block, stroke, units, terms)
   } else {
     none
   }
 
-  alone = @put_alone(edit block, stroke)
+  alone = @put_alone(edit block, stroke, units)
   size_alone = alone.size()
   if borrowing is some(trial) {
     if trial.size() < size_alone {
@@ -140,7 +157,7 @@ pub fn Section.pack(
         payload: trial.finish(),
         size_alone,
         loan,
-        kept: @move_past_new(stroke, loan, proof_only(old self)),
+        kept: @move_past_new(stroke, units, loan, proof_only(old self)),
       }
     }
 
@@ -151,7 +168,7 @@ pub fn Section.pack(
     payload: alone.finish(),
     size_alone,
     loan: none,
-    kept: @move_past_new(stroke, none, proof_only(old self)),
+    kept: @move_past_new(stroke, units, none, proof_only(old self)),
   }
 }
 
@@ -170,17 +187,29 @@ pub fn Section.relearn(edit self, edit block: Box<Block>, stroke: Kept) {
 }
 
 // Whether this is the payload of a stroke that was packed with this section.
-pub spec fn Section.wrote(self, stroke: [Point], loan: Loan?, payload: [u8]) -> Bool {
+pub spec fn Section.wrote(
+  self,
+  stroke: [Point],
+  units: Units?,
+  loan: Loan?,
+  payload: [u8],
+) -> Bool {
   @allows(stroke, loan)
-    and @written(stroke, loan).ends(payload)
+    and @written(stroke, units, loan).ends(payload)
     and payload.size <= 1 << 48
     and every point in stroke { is_point(point) }
 }
 
-pub spec fn Section.is_read_by(self, unpacker: Unpacker, stroke: [Point], loan: Loan?) -> Bool {
+pub spec fn Section.is_read_by(
+  self,
+  unpacker: Unpacker,
+  stroke: [Point],
+  units: Units?,
+  loan: Loan?,
+) -> Bool {
   if not @allows(stroke, loan) { return false }
   if stroke.is_empty() { return unpacker.has_nothing(@alone.value) }
-  @script(stroke, loan) is some(script) and unpacker.follows(script)
+  @script(stroke, units, loan) is some(script) and unpacker.follows(script)
 }
 
 // Whether it's as it was, apart from the model that an Unpacker has.
@@ -206,19 +235,19 @@ pub fn Section.start_unpacking(edit self, edit unpacker: Unpacker, header: Heade
   claim if succeeds { @has_model_for(header.loan) }
   claim every stroke: List<Point> {
     is_written = stroke.size == header.size
-      and (old self).wrote(stroke, header.loan, decoder.input)
+      and (old self).wrote(stroke, header.units, header.loan, decoder.input)
       and decoder.place() == (old @headers).written(Place {}, header)
     if (old unpacker).is_idle() and is_written {
       succeeds
         and @has_lent_model(old self, header.loan)
-        and (old self).is_read_by(unpacker, stroke, header.loan)
+        and (old self).is_read_by(unpacker, stroke, header.units, header.loan)
     }
   }
 
   prove every stroke: List<Point> {
     if stroke.size == header.size
-        and @wrote(stroke, header.loan, decoder.input)
-        and @script(stroke, header.loan) is some(script) {
+        and @wrote(stroke, header.units, header.loan, decoder.input)
+        and @script(stroke, header.units, header.loan) is some(script) {
       script.wrote(decoder.input) and script.course.stroke == stroke
     }
   }
@@ -233,15 +262,18 @@ pub fn Section.finish_unpacking(
   edit self,
   edit unpacker: Unpacker,
   edit block: Box<Block>,
+  units: Units?,
   loan: Loan?,
 ) -> Kept fails Invalid {
   proved require unpacker.is_done(), @has_model_for(loan)
   claim if succeeds { unpacker.is_free() }
   claim every before: Section {
     every points: List<Point> {
-      if (old self).has_lent_model(before, loan) and before.is_read_by(old unpacker, points, loan) {
+      if (old self).has_lent_model(before, loan)
+          and before.is_read_by(old unpacker, points, units, loan) {
         succeeds
           and result.points == points
+          and result.units == units
           and result.loan == loan
           and @is_taught(before, result)
           and unpacker.is_idle()
@@ -249,14 +281,15 @@ pub fn Section.finish_unpacking(
     }
   }
 
-  stroke = keep(unpacker.finish(edit @model_for(loan)), loan)
+  stroke = keep(unpacker.finish(edit @model_for(loan)), loan, units)
   if loan is not none {
     @alone.learn_samples(edit block, stroke.points, @forecast, Guide.still())
   }
 
   prove every before: Section {
     every points: List<Point> {
-      if (old self).has_lent_model(before, loan) and before.is_read_by(old unpacker, points, loan) {
+      if (old self).has_lent_model(before, loan)
+          and before.is_read_by(old unpacker, points, units, loan) {
         stroke.points == points and @has_taught_models(before, points, loan)
       }
     }
@@ -272,13 +305,13 @@ fn Section.model_for(self, loan: Loan?) -> edit Box<Model> {
   if loan is none { @alone } else { @borrowing else never }
 }
 
-fn Section.put_alone(edit self, edit block: Box<Block>, stroke: [Point]) -> Encoder {
-  claim result.place() == (old self).written(stroke, none)
+fn Section.put_alone(edit self, edit block: Box<Block>, stroke: [Point], units: Units?) -> Encoder {
+  claim result.place() == (old self).written(stroke, units, none)
   claim @keeps_place(old self) and identical(@borrowing, old @borrowing)
   claim @alone.value.is_taught((old @alone).value, stroke, @forecast, Guide.still())
 
   var encoder = Encoder.new(stroke.size + 8)
-  @headers.write(edit encoder, Header { size: stroke.size, loan: none })
+  @headers.write(edit encoder, Header { size: stroke.size, loan: none, units })
   @alone.put_samples(edit encoder, edit block, stroke, @forecast, Guide.still())
   encoder
 }
@@ -287,17 +320,18 @@ fn Section.put_borrowing(
   edit self,
   edit block: Box<Block>,
   stroke: [Point],
+  units: Units?,
   loan: Loan,
 ) -> Encoder {
   proved require @allows(stroke, loan)
-  claim result.place() == (old self).written(stroke, loan)
+  claim result.place() == (old self).written(stroke, units, loan)
   claim @keeps_place(old self)
     and identical(@alone, old @alone)
     and @has_borrowed(old self, stroke, loan)
 
   (forecast, guide) = @take_loan(loan, stroke.size)
   var encoder = Encoder.new(stroke.size + 8)
-  @headers.write(edit encoder, Header { size: stroke.size, loan })
+  @headers.write(edit encoder, Header { size: stroke.size, loan, units })
   @model_for(loan).put_samples(edit encoder, edit block, stroke, forecast, guide)
   encoder
 }
@@ -341,6 +375,7 @@ fn forecast_after(forecast: Forecast, stroke: [Point]) -> Forecast {
 fn Section.move_past_new(
   edit self,
   take stroke: List<Point>,
+  units: Units?,
   loan: Loan?,
   before: ProofOnly<Section>,
 ) -> Kept? {
@@ -348,6 +383,7 @@ fn Section.move_past_new(
   claim if result is some(kept) {
     stroke.size < section_work
       and kept.points == stroke
+      and kept.units == units
       and kept.loan == loan
       and @is_taught(before, kept)
   } else {
@@ -359,7 +395,7 @@ fn Section.move_past_new(
     return none
   }
 
-  kept = keep(stroke, loan)
+  kept = keep(stroke, loan, units)
   @move_past(kept)
   kept
 }
@@ -370,7 +406,7 @@ fn Section.move_past(edit self, kept: Kept) {
     if (old self).has_taught_models(before, kept.points, kept.loan) { @is_taught(before, kept) }
   }
 
-  @headers.learn(Header { size: kept.points.size, loan: kept.loan })
+  @headers.learn(Header { size: kept.points.size, loan: kept.loan, units: kept.units })
   if @headers.starts_section() {
     self = Section.new()
     return

@@ -2,12 +2,12 @@
 
 import parallel
 import ./cursor { Cursor, in_groups, unpack }
-import ./point { samples_of }
 import ./record { ReadError, is_framed, may_be_cut, may_reach }
 import ./sample { Sample }
 import ./section { Section }
 import ./skimmer { Skimmer, Span }
 import ./trail { Trail }
+import ./units { values_of }
 import ./unpacker { side_by_side }
 
 // Where each record and each section starts, and the section as the last stroke left it.
@@ -71,7 +71,11 @@ pub fn revisit(stream: [u8], section_start: Size, start: Size, end: Size) -> (Li
   var trail = Trail.new(cursors[0].section), last = List<Sample>()
   cursors[0].end = end
   unpack(stream, edit cursors, (_, stroke, reached) => {
-    if reached < end { trail.retrace(stroke) } else { last = samples_of(stroke.points) }
+    if reached < end {
+      trail.retrace(stroke)
+    } else {
+      last = values_of(stroke.points, stroke.units)
+    }
   })
 
   (last, trail)

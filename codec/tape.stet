@@ -6,6 +6,7 @@ import ./header { section_work }
 import ./point { Point, Row, sample_of, samples_of, short_step }
 import ./sample { Sample, lane_count, origin, time_channel }
 import ./skimmer { Span }
+import ./units { Units, restore, stand_for }
 
 // A step's even lanes are squeezed into one word, and its odd lanes into the other. This is how
 // many bits each lane has, and how many lie above them.
@@ -23,6 +24,7 @@ type Entry {
   steps_end: Size,
   end: Size,
   whole: List<Sample>?,
+  units: Frozen<Units?>,  // Strokes in a row share these, until they change.
 }
 
 // Its steps lie in a list that it shares with other tapes, and these are indexes into that.
@@ -46,11 +48,12 @@ pub spec fn Tape.left(self) -> Int {
   @entries.size - @next_entry
 }
 
-// Whether the stroke that's this far from the front has these points, and its record ends there.
-pub spec fn Tape.has(self, steps: [Squeezed], at: Int, points: [Point], end: Int) -> Bool {
+// Whether the stroke that's this far from the front is this one, and its record ends there.
+pub spec fn Tape.has(self, steps: [Squeezed], at: Int, stroke: Kept, end: Int) -> Bool {
   0 <= at < @left()
     and @room_end <= steps.size
-    and @entries[@next_entry + at].has(steps, points, end)
+    and @entries[@next_entry + at].units.value == stroke.units
+    and @entries[@next_entry + at].has(steps, stroke.points, end)
 }
 
 spec fn Entry.has(self, steps: [Squeezed], points: [Point], end: Int) -> Bool {
@@ -91,14 +94,14 @@ pub fn Tape.erase(edit self) {
 // `end` is where the stroke's record ends.
 pub simd fn Tape.push(edit self, edit steps: [Squeezed], stroke: Kept, end: Size) {
   proved require @room_end <= steps.size
-  claim @left() == (old self).left() + 1 and @has(steps, @left() - 1, stroke.points, end)
+  claim @left() == (old self).left() + 1 and @has(steps, @left() - 1, stroke, end)
 
   // It leaves alone the strokes before this one, and the other tapes' steps.
   claim every at in 0..(old self).left() {
-    every points: List<Point> {
+    every earlier: Kept {
       every earlier_end: Size {
-        if (old self).has(old steps, at, points, earlier_end) {
-          @has(steps, at, points, earlier_end)
+        if (old self).has(old steps, at, earlier, earlier_end) {
+          @has(steps, at, earlier, earlier_end)
         }
       }
     }
@@ -117,6 +120,7 @@ pub simd fn Tape.push(edit self, edit steps: [Squeezed], stroke: Kept, end: Size
     steps_end: @steps_end,
     end,
     whole: none,
+    units: @shared(stroke.units),
   }
 
   if points.size >= 2 {
@@ -137,6 +141,13 @@ pub simd fn Tape.push(edit self, edit steps: [Squeezed], stroke: Kept, end: Size
   }
 
   @entries.push(entry)
+}
+
+fn Tape.shared(self, units: Units?) -> Frozen<Units?> {
+  claim result.value == units
+
+  if @entries.last() is some(latest) and latest.units.value == units { return latest.units }
+  Frozen.of(units)
 }
 
 // Returns whether every step fits.
@@ -170,11 +181,11 @@ inline fn squeeze_all(edit steps: [Squeezed], points: [Point], interval: i32) ->
 pub simd fn Tape.pop(edit self, steps: [Squeezed]) -> (List<Sample>, Size)? {
   proved require @room_end <= steps.size
   claim @room_end == old @room_end and @left() == (old self).left() - Int(result is not none)
-  claim every points: List<Point> {
+  claim every given: Kept {
     every end: Size {
-      if (old self).has(steps, 0, points, end) {
+      if (old self).has(steps, 0, given, end) {
         result is some(stroke)
-          and stroke.0 == points.map(point => sample_of(point))
+          and stand_for(given.points, given.units, stroke.0)
           and stroke.1 == end
       }
     }
@@ -182,17 +193,19 @@ pub simd fn Tape.pop(edit self, steps: [Squeezed]) -> (List<Sample>, Size)? {
 
   // The strokes after it are left alone.
   claim every at in 0..@left() {
-    every points: List<Point> {
+    every later: Kept {
       every end: Size {
-        @has(steps, at, points, end) == (old self).has(steps, at + 1, points, end)
+        @has(steps, at, later, end) == (old self).has(steps, at + 1, later, end)
       }
     }
   }
 
   edit entry = try @entries.get(@next_entry)
   @next_entry += 1
-  if entry.whole.take() is some(samples) { return (samples, entry.end) }
-  (unsqueeze_all(entry.first, steps[entry.first_step..entry.steps_end], entry.interval), entry.end)
+  var samples = entry.whole.take()
+    else unsqueeze_all(entry.first, steps[entry.first_step..entry.steps_end], entry.interval)
+  restore(edit samples, entry.units.value)
+  (samples, entry.end)
 }
 
 inline fn unsqueeze_all(first: Point, steps: [Squeezed], interval: i32) -> List<Sample> {

@@ -5,7 +5,10 @@ import ./point { points_of }
 fn round_trip(strokes: [List<Sample>]) -> Int {
   var tape = Tape.new(Span { start: 0, end: 0, samples: 50 }, 0)
   var steps = List<Squeezed>.filled(50, [0, 0])
-  for end, stroke in strokes { tape.push(edit steps, keep(points_of(stroke), none), end) }
+  for end, stroke in strokes {
+    tape.push(edit steps, keep(points_of(stroke), none, none), end)
+  }
+
   kept_whole = tape.entries.count(entry => entry.whole is not none)
   for end, stroke in strokes { expect tape.pop(steps) == (stroke, end) }
   expect tape.pop(steps) is none

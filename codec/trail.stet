@@ -5,9 +5,9 @@ import ./block { Block }
 import ./hatching { Kept }
 import ./header { Header, section_work, work_of }
 import ./model { Model }
-import ./point { are_points_of, points_of, sample_of, samples_of }
 import ./sample { Sample }
 import ./section { Packed, Section }
+import ./units { Units, counts_of, stand_for, values_of }
 
 // At least this many new strokes can be undone from the trail.
 const reach = 8
@@ -87,7 +87,7 @@ pub spec fn Trail.has_drawn(self, before: Trail, samples: [Sample]) -> Bool {
   turn = @turns.last() else return false
   identical(@turns, before.turns + [turn])
     and identical(turn.before, before.coder)
-    and are_points_of(turn.stroke.points, samples)
+    and stand_for(turn.stroke.points, turn.stroke.units, samples)
     and @depth() > min(before.depth(), reach)
 }
 
@@ -96,7 +96,7 @@ pub spec fn Trail.has_undone(self, before: Trail, samples: [Sample]) -> Bool {
   turn = before.turns.last() else return false
   identical(@turns, before.turns[..before.turns.size - 1])
     and identical(@coder, turn.before)
-    and samples == turn.stroke.points.map(point => sample_of(point))
+    and stand_for(turn.stroke.points, turn.stroke.units, samples)
     and @depth() == before.depth() - 1
 }
 
@@ -110,14 +110,16 @@ pub fn Trail.new(take section: Section) -> Trail {
 // Whether the next stroke is the first of a section.
 pub fn Trail.starts_section(edit self) -> Bool {
   claim @keeps_turns(old self) and @depth() == (old self).depth()
+  claim identical(@section, @coder)
 
   @catch_up()
   @section.is_empty()
 }
 
-pub fn Trail.pack(edit self, stroke: [Sample]) -> Packed {
-  claim result.size_alone == (old @coder).size_alone(points_of(stroke))
-  claim (old @coder).packs_as(points_of(stroke), result.loan, result.payload)
+pub fn Trail.pack(edit self, stroke: [Sample], units: Units?) -> Packed {
+  proved require if units is some(given) { given.fits(stroke) }
+  claim result.size_alone == (old @coder).size_alone(counts_of(stroke, units), units)
+  claim (old @coder).packs_as(counts_of(stroke, units), units, result.loan, result.payload)
   claim if result.loan is none {
     result.payload.size == result.size_alone
   } else {
@@ -127,7 +129,7 @@ pub fn Trail.pack(edit self, stroke: [Sample]) -> Packed {
   claim if stroke.size < section_work { @has_drawn(old self, stroke) }
 
   @make_room()
-  packed = @section.pack(edit @block, edit @spare, stroke)
+  packed = @section.pack(edit @block, edit @spare, stroke, units)
   if packed.kept is some(kept) {
     push_stroke(edit @legs, kept)
     @turns = proof_only(@turns + [Turn { before: @coder, stroke: kept }])
@@ -170,7 +172,7 @@ pub fn Trail.pop(edit self) -> List<Sample>? {
   @is_stale = true
   @coder = proof_only(@turns[@turns.size - 1].before)
   @turns = proof_only(@turns[..@turns.size - 1])
-  samples_of(stroke.points)
+  values_of(stroke.points, stroke.units)
 }
 
 fn Leg.pop(edit self) -> Kept? {

@@ -12,6 +12,15 @@ pub data Tablet {
   noise: F64 = 0.5,  // In position units, for a pen at rest. A moving pen has more.
 }
 
+pub const coarse_tablet = Tablet {
+  units_per_mm: 40.0,
+  samples_per_second: 133.0,
+  pressure_levels: 1024.0,
+  noise: 0.2,
+}
+
+pub const noisy_tablet = Tablet { noise: 3.0, ticks_per_second: 1e9 }
+
 // A quantity that swings as a stroke goes from 0 to 1.
 type Wave { size: F64, cycles: F64, phase: F64 }
 

@@ -1,7 +1,7 @@
 part of penstroke
 
 import ../hatching { Loan }
-import ../point { are_points_of, points_of }
+import ../units { counts_of, stand_for }
 
 // Whether a stroke's record follows these bytes, and its cost is the true one. The size alone is
 // that of the record that the stroke would have had without borrowing.
@@ -11,6 +11,7 @@ spec fn History.has_added(
   index: Int,
   coder: Section,
   stroke: [Sample],
+  units: Units?,
   cost: Cost,
 ) -> Bool {
   opaque
@@ -19,14 +20,15 @@ spec fn History.has_added(
     return false
   }
 
-  (points, framing) = (points_of(stroke), record.framing_after(before))
+  (points, framing) = (counts_of(stroke, units), record.framing_after(before))
   payload = record.payload_of(@bytes[before.size..], framing)
   @bytes == before + record.record_of(payload, framing)
     and any size: Size {
-      size == coder.size_alone(points) and cost.size_alone == record.record_size(size, framing)
+      size == coder.size_alone(points, units)
+        and cost.size_alone == record.record_size(size, framing)
     }
     and any loan: Loan? {
-      coder.packs_as(points, loan, payload)
+      coder.packs_as(points, units, loan, payload)
         and if loan is some(terms) {
           cost.borrowed_from is some(source) and source == index - 1 - terms.age
         } else {
@@ -47,7 +49,9 @@ internal spec fn History.is_ahead(self, before: History, strokes: [List<Sample>]
       if strokes.is_empty() { @trail.coder } else { turns[first].before },
       before.trail.coder,
     )
-    and every at, stroke in strokes { are_points_of(turns[first + at].stroke.points, stroke) }
+    and every at, stroke in strokes {
+      stand_for(turns[first + at].stroke.points, turns[first + at].stroke.units, stroke)
+    }
 }
 
 internal proof fn History.adds_one_way(
@@ -59,9 +63,10 @@ internal proof fn History.adds_one_way(
   other_cost: Cost,
 ) {
   spec coder = before.trail.coder
+  spec units = units_for(before.bytes, coder, stroke)
 
-  require @has_added(before.bytes, before.starts.size, coder, stroke, cost)
-  require other.has_added(before.bytes, before.starts.size, coder, stroke, other_cost)
+  require @has_added(before.bytes, before.starts.size, coder, stroke, units, cost)
+  require other.has_added(before.bytes, before.starts.size, coder, stroke, units, other_cost)
 
   claim @bytes == other.bytes and cost == other_cost
 
@@ -70,13 +75,18 @@ internal proof fn History.adds_one_way(
   spec other_payload = record.payload_of(other.bytes[before.bytes.size..], framing)
   prove every loan: Loan? {
     every other_loan: Loan? {
-      if coder.packs_as(points_of(stroke), loan, payload)
-          and coder.packs_as(points_of(stroke), other_loan, other_payload) {
+      if coder.packs_as(counts_of(stroke, units), units, loan, payload)
+          and coder.packs_as(counts_of(stroke, units), units, other_loan, other_payload) {
         loan == other_loan and payload == other_payload
       }
     }
   } by {
-    coder.packs_one_way(points_of(stroke), (loan, payload), (other_loan, other_payload))
+    coder.packs_one_way(
+      counts_of(stroke, units),
+      units,
+      (loan, payload),
+      (other_loan, other_payload),
+    )
   }
 }
 

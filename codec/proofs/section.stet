@@ -1,16 +1,17 @@
 part of section
 
-// A stroke's bytes depend on nothing but the stroke and the section.
+// A stroke's bytes depend on nothing but the stroke, its units and the section.
 pub proof fn Section.packs_one_way(
   self,
   stroke: [Point],
+  units: Units?,
   a: (Loan?, List<u8>),
   b: (Loan?, List<u8>),
 ) {
-  require @packs_as(stroke, a.0, a.1), @packs_as(stroke, b.0, b.1)
+  require @packs_as(stroke, units, a.0, a.1), @packs_as(stroke, units, b.0, b.1)
   claim a == b
 
-  @written(stroke, a.0).ends_once(a.1, b.1)
+  @written(stroke, units, a.0).ends_once(a.1, b.1)
 }
 
 spec fn Section.has_borrowed(self, before: Section, stroke: [Point], loan: Loan?) -> Bool {
@@ -28,7 +29,8 @@ pub proof fn Section.teaches_one_thing(self, a: Section, b: Section, stroke: Kep
   claim identical(a, b)
 
   spec points = stroke.points
-  if @headers.taught(Header { size: points.size, loan: stroke.loan }) is some(headers)
+  if @headers.taught(Header { size: points.size, loan: stroke.loan, units: stroke.units })
+        is some(headers)
       and not headers.starts_section() {
     @alone.value.teaches_one_thing(a.alone.value, b.alone.value, points, @forecast, Guide.still())
     if stroke.loan is some(loan) and @terms_of(loan, points.size) is some((forecast, guide)) {
@@ -42,10 +44,10 @@ pub proof fn Section.teaches_one_thing(self, a: Section, b: Section, stroke: Kep
 }
 
 // What an Unpacker has to follow to read a stroke, unless it's empty.
-spec fn Section.script(self, stroke: [Point], loan: Loan?) -> Script? {
+spec fn Section.script(self, stroke: [Point], units: Units?, loan: Loan?) -> Script? {
   require @allows(stroke, loan)
 
-  start = @headers.written(Place {}, Header { size: Size(stroke.size), loan })
+  start = @headers.written(Place {}, Header { size: Size(stroke.size), loan, units })
   (forecast, guide) = if loan is some(terms) {
     try @terms_of(terms, Size(stroke.size))
   } else {
