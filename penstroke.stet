@@ -15,16 +15,25 @@ import ./codec/record
 import ./codec/sample
 import ./codec/section { Section }
 import ./codec/stream
+import ./codec/stretch { Offers, no_offers, sort_out }
 import ./codec/trail { Trail }
 import ./codec/units { Units }
 
 pub type Sample = sample.Sample
 pub type Reader = reader.Reader
 pub type ReadError = record.ReadError
+pub type Stretch = stretch.Stretch
+pub type Stretches = stretch.Stretches
+pub type Rounding = stretch.Rounding
+pub type InvalidStretch = stretch.InvalidStretch
+pub type Field = stretch.Field
 
 // How many bytes a stroke added to the stream, how many it would have added without borrowing, and
 // the index of the stroke whose motion it borrowed.
 pub data Cost { size: Int, size_alone: Int, borrowed_from: Int? }
+
+// What a stroke cost, and the fields whose stretches didn't fit it, in the order of a Sample's.
+pub data Added { cost: Cost, misfits: List<Field> }
 
 // A drawing's strokes, packed in the order that they were drawn.
 pub type History {
@@ -80,26 +89,59 @@ pub fn History.stroke_count(self) -> Size { @starts.size }
 pub fn History.add(edit self, stroke: [Sample]) -> ignorable Cost {
   claim never panics
   claim terminates
-  claim if result.borrowed_from is none {
-    result.size == result.size_alone
+  claim @has_grown(old self, stroke, no_offers, result)
+
+  @pack(stroke, no_offers)
+}
+
+// The same, for a stroke whose numbers were stretched. A stretch that doesn't fit is ignored.
+pub fn History.add_stretched(edit self, stroke: [Sample], stretches: Stretches) -> ignorable Added {
+  claim never panics
+  claim terminates
+  claim @has_grown(old self, stroke, sort_out(stretches, stroke).0, result.cost)
+  claim result.misfits == sort_out(stretches, stroke).1
+
+  (offers, misfits) = sort_out(stretches, stroke)
+  Added { cost: @pack(stroke, offers), misfits }
+}
+
+// All that adding a stroke does.
+internal spec fn History.has_grown(
+  self,
+  before: History,
+  stroke: [Sample],
+  offers: Offers,
+  cost: Cost,
+) -> Bool {
+  count = before.starts.size
+  (if cost.borrowed_from is none {
+    cost.size == cost.size_alone
   } else {
-    result.size < result.size_alone
-  }
+    cost.size < cost.size_alone
+  })
+    and @bytes.size == before.bytes.size + cost.size
+    and @bytes.starts_with(before.bytes)
+    and @starts.size == count + 1
+    and @starts[..count] == before.starts
+    and @starts[count] == before.bytes.size
+    and @has_added(
+      before.bytes,
+      count,
+      before.trail.coder,
+      stroke,
+      units_for(before.bytes, before.trail.coder, stroke, offers),
+      cost,
+    )
+    and if stroke.size < section_work { @trail.has_drawn(before.trail, stroke) }
+}
 
-  claim @bytes.size == old @bytes.size + result.size
-  claim @bytes.starts_with(old @bytes)
-  claim @starts.size == old @starts.size + 1 and @starts[..old @starts.size] == old @starts
-  claim @starts[old @starts.size] == old @bytes.size
-
-  spec chosen = units_for(old @bytes, old @trail.coder, stroke)
-
-  claim @has_added(old @bytes, old @starts.size, old @trail.coder, stroke, chosen, result)
-  claim if stroke.size < section_work { @trail.has_drawn(old @trail, stroke) }
+fn History.pack(edit self, stroke: [Sample], offers: Offers) -> Cost {
+  claim @has_grown(old self, stroke, offers, result)
 
   (latest, framing) = (@starts.size - 1, record.framing_after(@bytes))
   if @trail.starts_section() { @section_starts.push(@bytes.size) }
   @starts.push(@bytes.size)
-  packed = @trail.pack(stroke, units_for(@bytes, @trail.section, stroke))
+  packed = @trail.pack(stroke, units_for(@bytes, @trail.section, stroke, offers))
   record.put_record(edit @bytes, packed.payload)
   proof record.framed_with_one_more(old @bytes, old @starts, old @bytes.size, @bytes, @bytes.size)
 
@@ -114,8 +156,8 @@ pub fn History.add(edit self, stroke: [Sample]) -> ignorable Cost {
 }
 
 // The units of the stroke that comes after these bytes. Before version 4 it has none.
-fn units_for(bytes: [u8], section: Section, stroke: [Sample]) -> Units? {
-  if record.has_units(bytes) { section.units_for(stroke) } else { none }
+fn units_for(bytes: [u8], section: Section, stroke: [Sample], offers: Offers) -> Units? {
+  if record.has_units(bytes) { section.units_for(stroke, offers) } else { none }
 }
 
 // Removes the latest stroke and returns it, or returns none if there are no strokes. To redo it,

@@ -1,4 +1,5 @@
-// Laws that involve more than one call.
+// Laws that involve more than one call. They add strokes with any stretches, and the first says
+// that `add` is the same as giving none.
 
 import ./codec/block { Block }
 import ./codec/hatching { kept_one_way }
@@ -10,26 +11,42 @@ import ./codec/record {
   put_record, read_record, record_size,
 }
 import ./codec/section { Section }
+import ./codec/stretch { no_offers, sort_out }
 import ./codec/units { Units, counts_of, values_of }
 import ./codec/unpacker { Unpacker, advance }
-import ./penstroke { History, Sample, decode }
+import ./penstroke { History, Sample, Stretches, decode }
 
-pub fn undo_restores_the_stream(before: History, stroke: [Sample]) -> Bool {
+pub fn add_gives_no_stretches(before: History, stroke: [Sample]) -> Bool {
+  claim result
+
+  var history = copy before, other = copy before
+  cost = history.add(stroke)
+  added = other.add_stretched(stroke, Stretches {})
+  proof history.adds_one_way(other, before, stroke, no_offers, cost, added.cost)
+  history.bytes == other.bytes and cost == added.cost and added.misfits.is_empty()
+}
+
+pub fn undo_restores_the_stream(before: History, stroke: [Sample], stretches: Stretches) -> Bool {
   claim result
 
   var history = copy before
-  history.add(stroke)
+  history.add_stretched(stroke, stretches)
   history.undo()
   history.bytes == before.bytes and history.stroke_count() == before.stroke_count()
 }
 
 // A stroke can still be undone after a later one has come and gone.
-pub fn undo_goes_further_back(before: History, first: [Sample], second: [Sample]) -> Bool {
+pub fn undo_goes_further_back(
+  before: History,
+  first: [Sample],
+  second: [Sample],
+  stretches: [Stretches; 2],
+) -> Bool {
   claim result
 
   var history = copy before
-  history.add(first)
-  history.add(second)
+  history.add_stretched(first, stretches[0])
+  history.add_stretched(second, stretches[1])
   history.undo()
   history.undo()
   history.bytes == before.bytes
@@ -37,7 +54,12 @@ pub fn undo_goes_further_back(before: History, first: [Sample], second: [Sample]
 
 // Undo returns each of the last eight strokes, and the next is packed as if they'd never been
 // drawn. A longer stroke, or one from further back, is unpacked from the stream instead.
-pub fn undos_leave_no_trace(before: History, mistakes: [List<Sample>], next: [Sample]) -> Bool {
+pub fn undos_leave_no_trace(
+  before: History,
+  mistakes: [List<Sample>],
+  next: [Sample],
+  stretches: [Stretches; 9],
+) -> Bool {
   require mistakes.size <= 8, mistakes.all(stroke => stroke.size < 32_768)
   claim result
 
@@ -45,7 +67,7 @@ pub fn undos_leave_no_trace(before: History, mistakes: [List<Sample>], next: [Sa
   for at, stroke in mistakes {
     invariant history.is_ahead(before, mistakes[..at])
 
-    history.add(stroke)
+    history.add_stretched(stroke, stretches[at])
   }
 
   for at, stroke in reverse mistakes {
@@ -54,10 +76,17 @@ pub fn undos_leave_no_trace(before: History, mistakes: [List<Sample>], next: [Sa
     if history.undo() != stroke { return false }
   }
 
-  cost = history.add(next)
-  tidy_cost = tidy.add(next)
-  proof history.adds_one_way(tidy, before, next, cost, tidy_cost)
-  cost == tidy_cost and history.bytes == tidy.bytes
+  added = history.add_stretched(next, stretches[8])
+  tidy_added = tidy.add_stretched(next, stretches[8])
+  proof history.adds_one_way(
+    tidy,
+    before,
+    next,
+    sort_out(stretches[8], next).0,
+    added.cost,
+    tidy_added.cost,
+  )
+  added == tidy_added and history.bytes == tidy.bytes
 }
 
 // Opening a history's bytes finds the same strokes, so undo cuts them at the same place.
@@ -83,13 +112,19 @@ pub fn opening_finds_the_strokes(saved: History) -> Bool {
 pub fn a_stroke_comes_back(
   before: Section,
   stroke: [Sample],
+  stretches: Stretches,
   take stream: List<u8>,
   later: [u8],
 ) -> ProofOnly<Bool> {
   claim succeeds and result
 
   var packing = copy before, block = Block.new(), spare = Box.of(Model.new())
-  units: Units? = if has_units(stream) { packing.units_for(stroke) } else { none }
+  units: Units? = if has_units(stream) {
+    packing.units_for(stroke, sort_out(stretches, stroke).0)
+  } else {
+    none
+  }
+
   packed = packing.pack(edit block, edit spare, stroke, units)
   start = stream.size
   put_record(edit stream, packed.payload)

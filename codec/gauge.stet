@@ -3,6 +3,7 @@
 
 import ./sample { Channel, Sample, channel_count }
 import ./scale { Scale, unscaled }
+import ./stretch { Offers }
 import ./units { Scales, Units }
 
 // Savings and costs are rough, and in 256ths of a bit.
@@ -12,12 +13,15 @@ const bit = 256
 // strokes use it for nothing, but a step that's only a coincidence seldom gets there.
 const step_cost = 12 * bit
 
+// A stretch that the caller gave is no coincidence.
+const stretch_cost = 2 * bit
+
 // An even pace is predicted in any units, so it takes this many such moves to count as one turn.
 const moves_in_turn = 64
 
 // `latest` has the scales of the stroke before, and `start` the counts that the first sample is
 // coded against.
-pub fn units_for(samples: [Sample], latest: Scales, start: Sample) -> Units {
+pub fn units_for(samples: [Sample], offers: Offers, latest: Scales, start: Sample) -> Units {
   claim result.fits(samples)
 
   var scales = latest
@@ -25,7 +29,7 @@ pub fn units_for(samples: [Sample], latest: Scales, start: Sample) -> Units {
     invariant every done in 0..channel { has_all(scales[done], samples, done) }
 
     anchor = latest[channel].value_of(start.value(channel))
-    scales[channel] = best_scale(samples, channel, latest[channel], anchor)
+    scales[channel] = best_scale(samples, channel, offers[channel], latest[channel], anchor)
   }
 
   Units { scales }
@@ -36,14 +40,21 @@ spec fn has_all(scale: Scale, samples: [Sample], channel: Channel) -> Bool {
 }
 
 // Returns the scale that fits and saves the most, or the first of those that tie.
-fn best_scale(samples: [Sample], channel: Channel, latest: Scale, anchor: Int) -> Scale {
+fn best_scale(
+  samples: [Sample],
+  channel: Channel,
+  offer: Scale?,
+  latest: Scale,
+  anchor: Int,
+) -> Scale {
   claim has_all(result, samples, channel)
 
   first = (samples.first() else return latest).value(channel)
   step = whole_step(samples, channel)
-  if step <= 1 and latest == unscaled { return unscaled }
+  if step <= 1 and latest == unscaled and offer is none { return unscaled }
 
   var candidates: List<Scale> = [latest]
+  if offer is some(scale) { candidates.push(scale) }
   if latest.from == 1 { candidates.push(Scale.through(first, latest.to)) }
   if step > 1 {
     // A clock that ticks evenly only shows its true step in the gap between two strokes.
@@ -52,12 +63,12 @@ fn best_scale(samples: [Sample], channel: Channel, latest: Scale, anchor: Int) -
   }
 
   turns = turns_in(samples, channel)
-  var best = unscaled, best_saving = -cost_of(unscaled, latest)
+  var best = unscaled, best_saving = -cost_of(unscaled, offer, latest)
   for scale in candidates {
     invariant has_all(best, samples, channel)
 
-    saving = (turns + Int(scale.has(anchor))) * bits_saved(scale) - cost_of(scale, latest)
-    if saving > best_saving and samples.all(sample => scale.has(sample.value(channel))) {
+    saving = (turns + Int(scale.has(anchor))) * bits_saved(scale) - cost_of(scale, offer, latest)
+    if saving > best_saving and scale.has_all(samples, channel) {
       (best, best_saving) = (scale, saving)
     }
   }
@@ -115,6 +126,6 @@ fn bits_saved(scale: Scale) -> Int {
 }
 
 // A new phase takes about as many bits as it saves on the first sample.
-fn cost_of(scale: Scale, latest: Scale) -> Int {
-  if scale.is_like(latest) { 0 } else { step_cost }
+fn cost_of(scale: Scale, offer: Scale?, latest: Scale) -> Int {
+  if scale.is_like(latest) { 0 } else if offer == scale { stretch_cost } else { step_cost }
 }

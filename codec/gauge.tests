@@ -7,15 +7,16 @@ fn times(size: Size, step: Int, first: Int = 0) -> List<Sample> {
 }
 
 fn chosen(samples: [Sample], latest: Scale = unscaled, anchor: Int = -1) -> Scale {
-  best_scale(samples, time_channel, latest, anchor)
+  best_scale(samples, time_channel, none, latest, anchor)
 }
 
 test "any stroke comes back from the units that are chosen for it" (
   samples: List<Sample>,
+  offers: Offers,
   latest: Scales,
   start: Sample,
 ) {
-  units = units_for(samples, latest, start)
+  units = units_for(samples, offers, latest, start)
   expect values_of(counts_of(samples, units), units) == samples
 }
 

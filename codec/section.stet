@@ -16,6 +16,7 @@ import ./model { Forecast, Model, can_follow }
 import ./point { Point, is_point, sample_of }
 import ./range_coder { Decoder, Encoder, Invalid, Place }
 import ./sample { Sample }
+import ./stretch { Offers }
 import ./units { Units, counts_of }
 import ./unpacker { Script, Unpacker }
 
@@ -106,10 +107,10 @@ pub fn Section.new() -> Section { Section {} }
 pub fn Section.is_empty(self) -> Bool { @headers.starts_section() }
 
 // The units that suit a stroke, if it comes next.
-pub fn Section.units_for(self, samples: [Sample]) -> Units {
+pub fn Section.units_for(self, samples: [Sample], offers: Offers) -> Units {
   claim result.fits(samples)
 
-  gauge.units_for(samples, @headers.units.latest, @forecast.start)
+  gauge.units_for(samples, offers, @headers.units.latest, @forecast.start)
 }
 
 // Packs the stroke both ways, and keeps the smaller. The block and the spare are scratch space.

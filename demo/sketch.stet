@@ -1,7 +1,7 @@
 // A sketch that's worked out in whole numbers, and the ways that a paint program is handed a
 // tablet's samples. It's for the benchmark and the tests.
 
-import penstroke { Sample }
+import penstroke { Sample, Stretch, Stretches }
 
 // The first strokes of a thousand, in the tablet's own units.
 pub fn sketch(stroke_count: Size = 1000) -> List<List<Sample>> {
@@ -36,4 +36,21 @@ const zooms: [i32; 4] = [16, 3, 40, 1]
 // The same, with a new zoom after every fifty strokes.
 pub fn zoomed(strokes: [List<Sample>]) -> List<List<Sample>> {
   List.filled_by(strokes.size, at => stepped(strokes[at], zooms[at / 50 % 4]))
+}
+
+// The tilts and times are stepped, and the others have been through `window_stretches`.
+pub fn windowed(stroke: [Sample]) -> List<Sample> {
+  var samples = stepped(stroke)
+  for at, edit sample in samples {
+    sample.x = i32((Int(stroke[at].x) * 491_520).floor_div(44_704) - 300)
+    sample.y = i32((Int(stroke[at].y) * 491_520).floor_div(44_704) - 300)
+    sample.pressure = i32((2 * Int(stroke[at].pressure) * 65_535 + 1023).floor_div(2 * 1023))
+  }
+
+  samples
+}
+
+pub fn window_stretches() -> Stretches {
+  position = Stretch.new(44_704, 491_520, -300, :down)
+  Stretches { x: position, y: position, pressure: Stretch.new(1023, 65_535, 0, :nearest) }
 }

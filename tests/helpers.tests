@@ -1,8 +1,14 @@
-import penstroke { History, ReadError, Reader, Sample, decode }
+import penstroke { History, ReadError, Reader, Sample, Stretches, decode }
 
 pub fn history_of(strokes: [List<Sample>]) -> History {
   var history = History.new()
   for stroke in strokes { history.add(stroke) }
+  history
+}
+
+pub fn stretched_history(strokes: [List<Sample>], stretches: Stretches) -> History {
+  var history = History.new()
+  for stroke in strokes { history.add_stretched(stroke, stretches) }
   history
 }
 

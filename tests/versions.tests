@@ -1,4 +1,4 @@
-import penstroke { History, Reader, Sample, decode }
+import penstroke { History, Reader, Sample, Stretch, Stretches, decode }
 import ./helpers { history_in, history_of, three_lines }
 
 // The three lines, as they were saved in version 1.
@@ -40,6 +40,21 @@ test "a drawing in version 2 keeps its bytes and costs as it's undone and drawn 
   costs = three_lines().map(stroke => history.add(stroke))
   expect costs.map(cost => (cost.size, cost.size_alone)) == [(25, 25), (19, 22), (17, 19)]
   expect history.bytes == saved_with_checks
+}
+
+test "in an old drawing a stretch changes nothing, but one that doesn't fit is reported" {
+  bytes = each(saved, saved_with_checks)
+  stretches = Stretches { y: Stretch.new(1, 2, 0, :down), pressure: Stretch.new(1, 30, 200, :down) }
+  var history = History.open(bytes)
+  for _ in 0..3 { history.undo() }
+
+  var without = copy history
+  for stroke in three_lines() {
+    added = history.add_stretched(stroke, stretches)
+    expect added.misfits == [:y] and added.cost == without.add(stroke)
+  }
+
+  expect history.bytes == bytes
 }
 
 test "a new drawing is in version 4, and its sizes add up" {

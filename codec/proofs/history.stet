@@ -59,11 +59,12 @@ internal proof fn History.adds_one_way(
   other: History,
   before: History,
   stroke: [Sample],
+  offers: Offers,
   cost: Cost,
   other_cost: Cost,
 ) {
   spec coder = before.trail.coder
-  spec units = units_for(before.bytes, coder, stroke)
+  spec units = units_for(before.bytes, coder, stroke, offers)
 
   require @has_added(before.bytes, before.starts.size, coder, stroke, units, cost)
   require other.has_added(before.bytes, before.starts.size, coder, stroke, units, other_cost)

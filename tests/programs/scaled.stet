@@ -1,13 +1,14 @@
 // Checks the sizes of whole drawings whose numbers are scaled. test/scaled.sh builds and runs this.
 
-import penstroke { Cost, History, Reader, Sample, decode }
+import penstroke { Added, History, Reader, Sample, Stretches, decode }
 import ../../demo/artist { Artist, Tablet, coarse_tablet, noisy_tablet }
-import ../../demo/sketch { sketch, stepped, zoomed }
+import ../../demo/sketch { sketch, stepped, window_stretches, windowed, zoomed }
 
-type Drawing { bytes: List<u8>, costs: List<Cost> }
+type Drawing { bytes: List<u8>, lifts: List<Added> }
 
 fn main() {
   check_the_sketch()
+  check_the_windowed_sketch()
   check_scaling("the sketch", sketch())
   check_scaling("the coarse tablet", day_on(coarse_tablet))
   for (name, tablet) in [("the fine tablet", Tablet {}), ("the noisy tablet", noisy_tablet)] {
@@ -25,12 +26,38 @@ fn check_the_sketch() {
   )
   ensure(size_before(own) == 87_633 and size_before(steps) == 290_716, "version 2 keeps its sizes")
   ensure(drawn(steps).loans() >= 750, "stepped hatching borrows")
+
+  misled = drawn(own, window_stretches())
+  ensure(misled.lifts.all(lift => lift.misfits == [:x, :y, :pressure]), "misfits are reported")
+  ensure(misled.bytes == drawn(own).bytes, "misfits change nothing")
+}
+
+fn check_the_windowed_sketch() {
+  (strokes, stretches) = (sketch().map(windowed), window_stretches())
+  sample = Sample { x: 9034, y: 6681, pressure: 7431, tilt_x: 3000, time: 21_015_123_456 }
+  ensure(strokes[21][2] == sample and size_before(strokes) == 241_698, "it's the windowed sketch")
+
+  whole = drawn(strokes, stretches)
+  ensure(whole.lifts.all(lift => lift.misfits.is_empty()), "the stretches fit")
+  ensure(whole.loans() >= 750, "stretched hatching borrows")
+
+  var history = History.open(whole.bytes)
+  for _ in 0..600 { history.undo() }
+  ensure(history.bytes == drawn(strokes[..400], stretches).bytes, "undo leaves no trace")
+  for stroke in strokes[400..] { history.add_stretched(stroke, stretches) }
+  ensure(history.bytes == whole.bytes, "redoing gives the same stream")
 }
 
 fn check_scaling(name: Str, own: [List<Sample>]) {
   before = size_before(own)
   check_size(name, drawn(own), before, max_percent: 1)
   check_size("{name}, stepped", drawn(own.map(stroke => stepped(stroke))), before, max_percent: 3)
+  check_size(
+    "{name}, windowed",
+    drawn(own.map(windowed), window_stretches()),
+    before,
+    max_percent: 3,
+  )
   check_size("{name}, zoomed", drawn(zoomed(own)), before, max_percent: 10)
 }
 
@@ -55,12 +82,12 @@ fn size_before(strokes: [List<Sample>]) -> Int {
   history.bytes.size
 }
 
-fn drawn(strokes: [List<Sample>]) -> Drawing {
-  var history = History.new(), costs = List<Cost>()
-  for stroke in strokes { costs.push(history.add(stroke)) }
-  ensure(history.bytes.size == 4 + costs.sum(cost => cost.size), "the sizes add up")
+fn drawn(strokes: [List<Sample>], stretches: Stretches = Stretches {}) -> Drawing {
+  var history = History.new(), lifts = List<Added>()
+  for stroke in strokes { lifts.push(history.add_stretched(stroke, stretches)) }
+  ensure(history.bytes.size == 4 + lifts.sum(lift => lift.cost.size), "the sizes add up")
   check_reading(history, strokes)
-  Drawing { bytes: history.bytes, costs }
+  Drawing { bytes: history.bytes, lifts }
 }
 
 // `get` and deep undos are slow, so they're only tried on some of the strokes.
@@ -77,7 +104,7 @@ fn check_reading(history: History, strokes: [List<Sample>]) {
   }
 }
 
-fn Drawing.loans(self) -> Int { @costs.count(cost => cost.borrowed_from is not none) }
+fn Drawing.loans(self) -> Int { @lifts.count(lift => lift.cost.borrowed_from is not none) }
 
 fn ensure(holds: Bool, rule: Str) {
   if not holds { panic("it isn't so that {rule}") }

@@ -1,0 +1,130 @@
+import penstroke { Field, History, InvalidStretch, Rounding, Sample, Stretch, Stretches, decode }
+import ../demo/sketch { sketch, window_stretches, windowed }
+import ./helpers { history_in, replay, stretched_history }
+
+// Checks that the stroke comes back, and returns the stretches that didn't fit it.
+fn misfits_of(stroke: [Sample], stretches: Stretches) -> List<Field> {
+  var history = History.new()
+  added = history.add_stretched(stroke, stretches)
+  expect decode(history.bytes) == [stroke] and history.get(0) == stroke and history.undo() == stroke
+  added.misfits
+}
+
+fn tilting(tilts: [i32]) -> List<Sample> {
+  tilts.map(tilt_x => Sample { x: 0, y: 0, pressure: 0, tilt_x, time: 0 })
+}
+
+fn fits(tilts: [i32], stretch: Stretch) -> Bool {
+  misfits = misfits_of(tilting(tilts), Stretches { tilt_x: stretch })
+  expect misfits == [] or misfits == [:tilt_x]
+  misfits.is_empty()
+}
+
+test "a stretch fits by its rounding and its offset" {
+  rounding = each(Rounding.all)
+  expect fits([-3, 0, 2, 5], Stretch.new(2, 5, 0, rounding)) == (rounding == :down)
+  expect fits([-2, 0, 3, 5], Stretch.new(2, 5, 0, rounding)) == (rounding == :nearest)
+  expect fits([-1, 1, 4, 6], Stretch.new(2, 5, 1, rounding)) == (rounding == :nearest)
+  expect fits([], Stretch.new(2, 5, each(0, 1), rounding))
+}
+
+test "a stretch that's out of range is refused" {
+  (from, to, offset) = each(
+    (0, 5, 0),
+    (6, 5, 0),
+    (1, 16_777_217, 0),
+    (-5, -1, 0),
+    (2, 5, 1 << 31),
+    (2, 5, -(1 << 31) - 1),
+    (Int.min_value(), Int.max_value(), Int.min_value()),
+  )
+  expect Stretch.new(from, to, offset, each(Rounding.all)) fails InvalidStretch { .. }
+}
+
+test "a stretch reaches the ends of every range" {
+  stroke = [
+    Sample { x: i32.min_value(), y: 0, pressure: 0, time: Int.min_value() },
+    Sample { x: i32.max_value(), y: 0, pressure: 0, time: Int.max_value() },
+  ]
+
+  (from, to, offset, is_fit) = each(
+    (1, 3, 2_147_483_647, true),
+    (16_777_216, 16_777_216, 2_147_483_647, true),
+    (1, 16_777_216, 0, false),
+  )
+  stretches = Stretches { x: Stretch.new(from, to, offset, :down) }
+
+  // It takes a longer stroke for the stretch to be used.
+  for samples in [copy stroke[..], List.filled(9, copy stroke[..]).join([])] {
+    expect misfits_of(samples, stretches) == if is_fit { [] } else { [:x] }
+  }
+}
+
+// The values of a stretch, straight from its definition.
+fn value_of(stretch: Stretch, k: Int) -> Int {
+  (whole, rest) =
+    ((k * stretch.to).floor_div(stretch.from), (k * stretch.to).floor_mod(stretch.from))
+  stretch.offset + whole + Int(stretch.rounding == :nearest and 2 * rest >= stretch.from)
+}
+
+test "a value fits just when it has the stretch's form" (stretch: Stretch, value: i32) {
+  near = (Int(value) - stretch.offset) * stretch.from / stretch.to
+  values = List.filled_by(7, at => value_of(stretch, near + at - 3))
+  expect fits([value], stretch) == values.has(value)
+  expect fits(values.filter_map(number => i32.of(number)), stretch)
+}
+
+test "any strokes come back with any stretches, and misfits change nothing" (
+  lifts: List<(List<Sample>, Stretches)>,
+) {
+  var history = history_in(each(2, 4), []), tidy = copy history
+  for (stroke, stretches) in lifts {
+    added = history.add_stretched(stroke, stretches)
+    var fitting = stretches
+    for field in added.misfits {
+      match field {
+        :x => fitting.x = none
+        :y => fitting.y = none
+        :pressure => fitting.pressure = none
+        :tilt_x => fitting.tilt_x = none
+        :tilt_y => fitting.tilt_y = none
+      }
+    }
+
+    tidy_added = tidy.add_stretched(stroke, fitting)
+    expect tidy_added.cost == added.cost and tidy_added.misfits.is_empty()
+  }
+
+  expect history.bytes == tidy.bytes and decode(history.bytes) == lifts.map(lift => lift.0)
+}
+
+test "a stretch that fits doesn't hide a larger step" {
+  stroke = tilting(List.filled_by(20, at => i32(100 * at * at)))
+  loose = Stretches { tilt_x: Stretch.new(each(1, 3), each(3, 4), 0, :down) }
+  expect stretched_history([stroke], loose).bytes == stretched_history([stroke], Stretches {}).bytes
+}
+
+test "a stretched drawing tells a flipped bit from a cut" {
+  set_time_limit(120s)
+
+  strokes = sketch(3).map(windowed)
+  bounds =
+    List.filled_by(4, count => stretched_history(strokes[..count], window_stretches()).bytes.size)
+  whole = stretched_history(strokes, window_stretches()).bytes
+  for at in 0..whole.size {
+    for bit in 0..8 {
+      var bytes = copy whole
+      bytes[at] ^= u8(1) << bit
+      expect replay(bytes)
+        == if bounds.find_last_where(start => start <= at) is some(index) {
+          (copy strokes[..index], some(:damaged(bounds[index])))
+        } else {
+          ([], some(:unknown_format))
+        }
+    }
+  }
+
+  for cut in bounds[2] + 1..bounds[3] {
+    expect replay(whole[..cut]) == (strokes[..2], :truncated(bounds[2]))
+  }
+}
