@@ -4,7 +4,7 @@
 import ./sample { Channel, Sample, channel_count }
 import ./scale { Scale, unscaled }
 import ./stretch { Offers }
-import ./units { Scales, Units }
+import ./units { Scales, Stray, Units, covers }
 
 // Savings and costs are rough, and in 256ths of a bit.
 const bit = 256
@@ -16,6 +16,9 @@ const step_cost = 12 * bit
 // A stretch that the caller gave is no coincidence.
 const stretch_cost = 2 * bit
 
+// This is about what a stray takes to write.
+const stray_cost = 80 * bit
+
 // An even pace is predicted in any units, so it takes this many such moves to count as one turn.
 const moves_in_turn = 64
 
@@ -24,56 +27,80 @@ const moves_in_turn = 64
 pub fn units_for(samples: [Sample], offers: Offers, latest: Scales, start: Sample) -> Units {
   claim result.fits(samples)
 
-  var scales = latest
-  for channel in 0..channel_count {
-    invariant every done in 0..channel { has_all(scales[done], samples, done) }
+  // Time goes first, since its step is the likeliest to need the one stray.
+  var units = Units { scales: latest }
+  for channel in reverse 0..channel_count {
+    invariant every done in channel..channel_count {
+      covers(units.scales[done], units.stray, samples, done)
+    }
 
-    anchor = latest[channel].value_of(start.value(channel))
-    scales[channel] = best_scale(samples, channel, offers[channel], latest[channel], anchor)
-  }
+    invariant if units.stray is some(odd) { odd.channel >= channel }
 
-  Units { scales }
-}
+    step = whole_step(samples, channel)
+    if step <= 1 and latest[channel] == unscaled and offers[channel] is none { continue }
+    gauge = Gauge {
+      latest: latest[channel],
+      offer: offers[channel],
+      anchor: latest[channel].value_of(start.value(channel)),
+      step,
+      turns: turns_in(samples, channel),
+    }
 
-spec fn has_all(scale: Scale, samples: [Sample], channel: Channel) -> Bool {
-  every sample in samples { scale.has(sample.value(channel)) }
-}
-
-// Returns the scale that fits and saves the most, or the first of those that tie.
-fn best_scale(
-  samples: [Sample],
-  channel: Channel,
-  offer: Scale?,
-  latest: Scale,
-  anchor: Int,
-) -> Scale {
-  claim has_all(result, samples, channel)
-
-  first = (samples.first() else return latest).value(channel)
-  step = whole_step(samples, channel)
-  if step <= 1 and latest == unscaled and offer is none { return unscaled }
-
-  var candidates: List<Scale> = [latest]
-  if offer is some(scale) { candidates.push(scale) }
-  if latest.from == 1 { candidates.push(Scale.through(first, latest.to)) }
-  if step > 1 {
-    // A clock that ticks evenly only shows its true step in the gap between two strokes.
-    candidates.push(Scale.through(first, step.gcd(distance(first, anchor))))
-    candidates.push(Scale.through(first, step))
-  }
-
-  turns = turns_in(samples, channel)
-  var best = unscaled, best_saving = -cost_of(unscaled, offer, latest)
-  for scale in candidates {
-    invariant has_all(best, samples, channel)
-
-    saving = (turns + Int(scale.has(anchor))) * bits_saved(scale) - cost_of(scale, offer, latest)
-    if saving > best_saving and scale.has_all(samples, channel) {
-      (best, best_saving) = (scale, saving)
+    best = gauge.best_scale(samples, channel)
+    if units.stray is none
+        and gauge.saving(gauge.latest) - stray_cost > gauge.saving(best)
+        and only_stray(gauge.latest, samples, channel) is some(stray) {
+      units.stray = stray
+    } else {
+      units.scales[channel] = best
     }
   }
 
+  units
+}
+
+// What's known of one channel of a stroke. The anchor is the value that its first is coded against.
+type Gauge { latest: Scale, offer: Scale?, anchor: Int, step: Int where it >= 0, turns: Size }
+
+// Returns the scale that fits and saves the most, or the first of those that tie.
+fn Gauge.best_scale(self, samples: [Sample], channel: Channel) -> Scale {
+  claim covers(result, none, samples, channel)
+
+  first = (samples.first() else return @latest).value(channel)
+  var candidates: List<Scale> = [@latest]
+  if @offer is some(scale) { candidates.push(scale) }
+  if @latest.from == 1 { candidates.push(Scale.through(first, @latest.to)) }
+  if @step > 1 {
+    // A clock that ticks evenly only shows its true step in the gap between two strokes.
+    candidates.push(Scale.through(first, @step.gcd(distance(first, @anchor))))
+    candidates.push(Scale.through(first, @step))
+  }
+
+  var best = unscaled
+  for scale in candidates {
+    invariant covers(best, none, samples, channel)
+
+    if @saving(scale) > @saving(best) and scale.has_all(samples, channel) { best = scale }
+  }
+
   best
+}
+
+// A new phase has no cost here, since it takes about as many bits as it saves on the first sample.
+fn Gauge.saving(self, scale: Scale) -> i128 {
+  cost = if scale.is_like(@latest) { 0 } else if @offer == scale { stretch_cost } else { step_cost }
+  i128(@turns + Int(scale.has(@anchor))) * bits_saved(scale) - cost
+}
+
+// Returns the value that's off this scale, if there's just one.
+fn only_stray(scale: Scale, samples: [Sample], channel: Channel) -> Stray? {
+  claim if result is some(stray) {
+    stray.channel == channel and covers(scale, stray, samples, channel)
+  }
+
+  at = try samples.find_where(sample => not scale.has(sample.value(channel)))
+  if not scale.has_all(samples[at + 1..], channel) { return none }
+  Stray { channel, at, value: samples[at].value(channel) }
 }
 
 // The largest number that every move is a multiple of, or 0 if the channel never moves.
@@ -123,9 +150,4 @@ fn bits_saved(scale: Scale) -> Int {
 
   octaves = (scale.to / scale.from).bit_width() - 1
   (octaves - 1) * bit + Int(i128(scale.to) * bit / (i128(scale.from) << octaves))
-}
-
-// A new phase takes about as many bits as it saves on the first sample.
-fn cost_of(scale: Scale, offer: Scale?, latest: Scale) -> Int {
-  if scale.is_like(latest) { 0 } else if offer == scale { stretch_cost } else { step_cost }
 }

@@ -1,4 +1,5 @@
 import ./sample { origin, time_channel }
+import ./stretch { no_offers }
 import ./units { counts_of, values_of }
 
 // A pen that speeds up, in these steps.
@@ -7,7 +8,13 @@ fn times(size: Size, step: Int, first: Int = 0) -> List<Sample> {
 }
 
 fn chosen(samples: [Sample], latest: Scale = unscaled, anchor: Int = -1) -> Scale {
-  best_scale(samples, time_channel, none, latest, anchor)
+  units_after(samples, latest, anchor).scales[time_channel]
+}
+
+fn units_after(samples: [Sample], latest: Scale, anchor: Int = -1) -> Units {
+  var scales = Units {}.scales
+  scales[time_channel] = latest
+  units_for(samples, no_offers, scales, Sample { ..origin, time: latest.count_of(anchor) })
 }
 
 test "any stroke comes back from the units that are chosen for it" (
@@ -50,4 +57,18 @@ test "an even clock's step is the one that it shares with the stroke before" {
   ticks = List.filled_by(30, at => Sample { ..origin, time: 3_000_123 + 8_000_000 * at })
   latest = each(unscaled, Scale.through(123, 8_000_000))
   expect chosen(ticks, latest, anchor: 123) == Scale.through(123, 1_000_000)
+}
+
+test "a step is kept for all but one stray value, and given up for two" {
+  millions = Scale.through(5, 1_000_000)
+  var samples = times(20, 1_000_000, 5)
+  at = each(0, 7, 19)
+  samples[at].time += each(1, -1)
+  units = units_after(samples, millions)
+  expect units.scales[time_channel] == millions
+  expect units.stray == Stray { channel: time_channel, at, value: samples[at].time }
+  expect values_of(counts_of(samples, units), units) == samples
+
+  samples[3].time += 1
+  expect units_after(samples, millions) == Units {}
 }

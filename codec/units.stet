@@ -1,19 +1,32 @@
 // In version 4, a stroke has units, which are a scale for each channel. The rest of the codec only
 // sees its counts, so a scaled stroke is predicted, borrowed from and held like the tablet's own.
 
+import ./errors { get_number, put_number, with_number }
 import ./flag { Flag }
 import ./point { Point, is_point, point_of, points_of, sample_of, samples_of }
 import ./range_coder { Decoder, Encoder, Invalid, Place }
-import ./sample { Sample, channel_count }
+import ./sample { Channel, Sample, channel_count }
 import ./scale { Scale, unscaled }
 
 pub type Scales = [Scale; channel_count]
-pub data Units { scales: Scales = [unscaled; channel_count] }
+pub data Units { scales: Scales = [unscaled; channel_count], stray: Stray? = none }
 
-// Whether each of a stroke's values has a count.
+// One value that's off its channel's scale, and so is written out in full. Without this, one late
+// tick would put a stroke's times in nanoseconds, and throw the model off for many strokes after.
+pub data Stray { channel: Channel, at: Size, value: Int }
+
+// Whether each of a stroke's values has a count, or is its stray.
 pub spec fn Units.fits(self, samples: [Sample]) -> Bool {
-  every channel in 0..channel_count {
-    every sample in samples { @scales[channel].has(sample.value(channel)) }
+  every channel in 0..channel_count { covers(@scales[channel], @stray, samples, channel) }
+}
+
+pub spec fn covers(scale: Scale, stray: Stray?, samples: [Sample], channel: Channel) -> Bool {
+  every at, sample in samples {
+    if stray is some(odd) and odd.channel == channel and odd.at == at {
+      odd.value == sample.value(channel)
+    } else {
+      scale.has(sample.value(channel))
+    }
   }
 }
 
@@ -21,7 +34,7 @@ pub spec fn Units.fits(self, samples: [Sample]) -> Bool {
 pub spec fn stand_for(points: [Point], units: Units?, samples: [Sample]) -> Bool {
   points.size == samples.size and every at, point in points {
     samples[at]
-      == if units is some(given) { given.restored(sample_of(point)) } else { sample_of(point) }
+      == if units is some(given) { given.restored(sample_of(point), at) } else { sample_of(point) }
   }
 }
 
@@ -51,20 +64,20 @@ pub fn values_of(points: [Point], units: Units?) -> List<Sample> {
 // Turns counts back into values, where they lie.
 pub fn restore(edit samples: [Sample], units: Units?) {
   claim every at, counts in old samples {
-    samples[at] == if units is some(given) { given.restored(counts) } else { counts }
+    samples[at] == if units is some(given) { given.restored(counts, at) } else { counts }
   }
 
   given = units else return
   if given.is_plain() {
-    prove every sample in samples { given.restored(sample) == sample }
+    prove every at, sample in samples { given.restored(sample, at) == sample }
     return
   }
 
-  for edit sample in samples { sample = given.restored(sample) }
+  for at, edit sample in samples { sample = given.restored(sample, at) }
 }
 
 // Whether the counts are the values.
-fn Units.is_plain(self) -> Bool { @scales.all(scale => scale.to == 1) }
+fn Units.is_plain(self) -> Bool { @scales.all(scale => scale.to == 1) and @stray is none }
 
 fn Units.counted(self, sample: Sample) -> Sample {
   Sample {
@@ -78,22 +91,29 @@ fn Units.counted(self, sample: Sample) -> Sample {
 }
 
 // A packer's counts are proved to give its very values, so only those of a forged record can wrap.
-pub fn Units.restored(self, counts: Sample) -> Sample {
+pub inline fn Units.restored(self, counts: Sample, at: Int) -> Sample {
   Sample {
-    x: i32.wrap(@scales[0].value_of(counts.x)),
-    y: i32.wrap(@scales[1].value_of(counts.y)),
-    pressure: i32.wrap(@scales[2].value_of(counts.pressure)),
-    tilt_x: i32.wrap(@scales[3].value_of(counts.tilt_x)),
-    tilt_y: i32.wrap(@scales[4].value_of(counts.tilt_y)),
-    time: @scales[5].value_of(counts.time),
+    x: i32.wrap(@value_of(counts.x, 0, at)),
+    y: i32.wrap(@value_of(counts.y, 1, at)),
+    pressure: i32.wrap(@value_of(counts.pressure, 2, at)),
+    tilt_x: i32.wrap(@value_of(counts.tilt_x, 3, at)),
+    tilt_y: i32.wrap(@value_of(counts.tilt_y, 4, at)),
+    time: @value_of(counts.time, 5, at),
   }
 }
 
+inline fn Units.value_of(self, count: Int, channel: Channel, at: Int) -> Int {
+  if @stray is some(stray) and stray.at == at and stray.channel == channel { return stray.value }
+  @scales[channel].value_of(count)
+}
+
 // Each channel has a flag for whether its scale differs from the latest stroke's, and then the
-// scale if it does. So units that stay the same cost a fraction of a bit.
+// scale if it does. A last flag says whether a stray follows. So units that stay the same cost a
+// fraction of a bit.
 pub type UnitCoder {
   pub readonly latest: Scales = [unscaled; channel_count],
   changes: [Flag; channel_count] = [Flag.new(); channel_count],
+  strays: Flag = Flag.new(),
 }
 
 pub fn UnitCoder.new() -> UnitCoder { UnitCoder {} }
@@ -103,7 +123,20 @@ pub spec fn UnitCoder.written(self, place: Place, units: Units) -> Place {
 
   claim result.lies_in(place)
 
-  @with_scales(place, units.scales, 0)
+  @with_stray(@with_scales(place, units.scales, 0), units.stray)
+}
+
+const channel_bits = 3
+
+spec fn UnitCoder.with_stray(self, place: Place, stray: Stray?) -> Place {
+  opaque
+
+  claim result.lies_in(place)
+
+  flagged = @strays.written(place, stray is not none)
+  odd = stray else return flagged
+  with_number(flagged.with_bits(u64(odd.channel), channel_bits), u64(odd.at))
+    .with_bits(u64.wrap(odd.value), 64)
 }
 
 // The place once the scales from this channel on are written.
@@ -137,6 +170,12 @@ pub fn UnitCoder.write(self, edit encoder: Encoder, units: Units) {
     @changes[channel].write(edit encoder.interval, edit encoder.words, is_changed)
     if is_changed { @latest[channel].write(edit encoder, scale) }
   }
+
+  @strays.write(edit encoder.interval, edit encoder.words, units.stray is not none)
+  stray = units.stray else return
+  encoder.put_bits(u64(stray.channel), channel_bits)
+  put_number(edit encoder, u64(stray.at))
+  encoder.put_bits(u64.wrap(stray.value), 64)
 }
 
 pub fn UnitCoder.read(self, edit decoder: Decoder) -> Units fails Invalid {
@@ -147,27 +186,37 @@ pub fn UnitCoder.read(self, edit decoder: Decoder) -> Units fails Invalid {
     if after.holds(decoder.input) { succeeds and result == units and decoder.place() == after }
   }
 
+  scales = @read_scales(edit decoder)
+  Units { scales, stray: @read_stray(edit decoder) }
+}
+
+inline fn UnitCoder.read_scales(self, edit decoder: Decoder) -> Scales fails Invalid {
+  claim decoder.input == old decoder.input
+  claim every given: Scales {
+    after = @with_scales((old decoder).place(), given, 0)
+    if after.holds(decoder.input) { succeeds and result == given and decoder.place() == after }
+  }
+
   var scales = @latest
   for channel in 0..channel_count {
-    invariant decoder.input == old decoder.input and (channel == 0 or decoder.has_begun())
-    invariant every units: Units {
-      after = @with_scales((old decoder).place(), units.scales, 0)
+    invariant decoder.input == old decoder.input
+    invariant every given: Scales {
+      after = @with_scales((old decoder).place(), given, 0)
       if after.holds(decoder.input) {
-        @with_scales(decoder.place(), units.scales, channel) == after
-          and every done in 0..channel { scales[done] == units.scales[done] }
+        @with_scales(decoder.place(), given, channel) == after
+          and every done in 0..channel { scales[done] == given[done] }
       }
     }
 
     scales[channel] = @read_scale(edit decoder, channel)
   }
 
-  Units { scales }
+  scales
 }
 
 inline fn UnitCoder.read_scale(self, edit decoder: Decoder, channel: Int) -> Scale fails Invalid {
   proved require 0 <= channel < channel_count
   claim decoder.input == old decoder.input
-  claim if succeeds { decoder.has_begun() }
   claim every scale: Scale {
     after = @with_scale((old decoder).place(), scale, channel)
     if after.holds(decoder.input) { succeeds and result == scale and decoder.place() == after }
@@ -180,7 +229,23 @@ inline fn UnitCoder.read_scale(self, edit decoder: Decoder, channel: Int) -> Sca
   }
 }
 
+inline fn UnitCoder.read_stray(self, edit decoder: Decoder) -> Stray? fails Invalid {
+  claim decoder.input == old decoder.input
+  claim if succeeds { decoder.has_begun() }
+  claim every stray: Stray? {
+    after = @with_stray((old decoder).place(), stray)
+    if after.holds(decoder.input) { succeeds and result == stray and decoder.place() == after }
+  }
+
+  if not @strays.read(edit decoder) { return none }
+  channel = Channel.of(Int(decoder.get_bits(channel_bits))) else fail Invalid {}
+  at = get_number(edit decoder)
+  if at > Size.largest() { fail Invalid {} }
+  Stray { channel, at: Int(at), value: Int.wrap(decoder.get_bits(64)) }
+}
+
 pub fn UnitCoder.learn(edit self, units: Units) {
   for channel, scale in units.scales { @changes[channel].learn(scale != @latest[channel]) }
+  @strays.learn(units.stray is not none)
   @latest = units.scales
 }

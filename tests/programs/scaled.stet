@@ -46,19 +46,56 @@ fn check_the_windowed_sketch() {
   ensure(history.bytes == drawn(strokes[..400], stretches).bytes, "undo leaves no trace")
   for stroke in strokes[400..] { history.add_stretched(stroke, stretches) }
   ensure(history.bytes == whole.bytes, "redoing gives the same stream")
+
+  strayed = with_strays(strokes, channel: 2)
+  var tidy = History.new()
+  for at, stroke in strayed {
+    tidy.add_stretched(
+      stroke,
+      if at % 50 == 49 { Stretches { ..stretches, pressure: none } } else { stretches },
+    )
+  }
+
+  misled = drawn(strayed, stretches)
+  ensure(misled.bytes == tidy.bytes and misled.bytes.size <= 96_396, "a stray value costs little")
+  for at, lift in misled.lifts {
+    ensure(
+      lift.misfits == if at % 50 == 49 { [:pressure] } else { [] },
+      "just the strays are reported",
+    )
+  }
+}
+
+// Adds 1 to one number of one sample in every fiftieth stroke.
+fn with_strays(take strokes: List<List<Sample>>, channel: Int) -> List<List<Sample>> {
+  for at in 49..strokes.size by 50 {
+    edit sample = strokes[at][30 % strokes[at].size]
+    match channel {
+      0 => sample.x += 1
+      1 => sample.y += 1
+      2 => sample.pressure += 1
+      3 => sample.tilt_x += 1
+      4 => sample.tilt_y += 1
+      else => sample.time += 1
+    }
+  }
+
+  strokes
 }
 
 fn check_scaling(name: Str, own: [List<Sample>]) {
+  (steps, stretched) = (own.map(stroke => stepped(stroke)), own.map(windowed))
   before = size_before(own)
   check_size(name, drawn(own), before, max_percent: 1)
-  check_size("{name}, stepped", drawn(own.map(stroke => stepped(stroke))), before, max_percent: 3)
-  check_size(
-    "{name}, windowed",
-    drawn(own.map(windowed), window_stretches()),
-    before,
-    max_percent: 3,
-  )
+  check_size("{name}, stepped", drawn(steps), before, max_percent: 3)
+  check_size("{name}, windowed", drawn(stretched, window_stretches()), before, max_percent: 3)
   check_size("{name}, zoomed", drawn(zoomed(own)), before, max_percent: 10)
+
+  // These have stretches in their first three channels, and whole steps in the others.
+  for channel in 0..6 {
+    strayed = drawn(with_strays(stretched, channel), window_stretches())
+    check_size("{name}, with strays in channel {channel}", strayed, before, max_percent: 10)
+  }
 }
 
 fn check_size(name: Str, drawing: Drawing, before: Int, max_percent: Int) {
