@@ -10,6 +10,7 @@ part codec/proofs/history
 import system
 import ./codec/growth { Growth, with_room }
 import ./codec/header { section_work }
+import ./codec/point { points_of }
 import ./codec/reader
 import ./codec/record
 import ./codec/sample
@@ -129,7 +130,7 @@ internal spec fn History.has_grown(
       count,
       before.trail.coder,
       stroke,
-      units_for(before.bytes, before.trail.coder, stroke, offers),
+      before.trail.coder.units_for(points_of(stroke), offered(before.bytes, offers)),
       cost,
     )
     and if stroke.size < section_work { @trail.has_drawn(before.trail, stroke) }
@@ -141,7 +142,7 @@ fn History.pack(edit self, stroke: [Sample], offers: Offers) -> Cost {
   (latest, framing) = (@starts.size - 1, record.framing_after(@bytes))
   if @trail.starts_section() { @section_starts.push(@bytes.size) }
   @starts.push(@bytes.size)
-  packed = @trail.pack(stroke, units_for(@bytes, @trail.section, stroke, offers))
+  packed = @trail.pack(stroke, offered(@bytes, offers))
   record.put_record(edit @bytes, packed.payload)
   proof record.framed_with_one_more(old @bytes, old @starts, old @bytes.size, @bytes, @bytes.size)
 
@@ -155,9 +156,9 @@ fn History.pack(edit self, stroke: [Sample], offers: Offers) -> Cost {
   }
 }
 
-// The units of the stroke that comes after these bytes. Before version 4 it has none.
-fn units_for(bytes: [u8], section: Section, stroke: [Sample], offers: Offers) -> Units? {
-  if record.has_units(bytes) { section.units_for(stroke, offers) } else { none }
+// Before version 4 a stroke has no units, so there's nothing to offer.
+fn offered(bytes: [u8], offers: Offers) -> Offers? {
+  if record.has_units(bytes) { offers } else { none }
 }
 
 // Removes the latest stroke and returns it, or returns none if there are no strokes. To redo it,

@@ -5,14 +5,15 @@ import ./codec/block { Block }
 import ./codec/hatching { kept_one_way }
 import ./codec/header { Header, HeaderCoder }
 import ./codec/model { Model }
+import ./codec/point { points_of }
 import ./codec/range_coder { Place }
 import ./codec/record {
   cut_record_looks_cut, flip_damages_record, flipped, framing_after, has_checks, has_units,
   put_record, read_record, record_size,
 }
 import ./codec/section { Section }
-import ./codec/stretch { no_offers, sort_out }
-import ./codec/units { Units, counts_of, values_of }
+import ./codec/stretch { Offers, no_offers, sort_out }
+import ./codec/units { counts_of, values_of }
 import ./codec/unpacker { Unpacker, advance }
 import ./penstroke { History, Sample, Stretches, decode }
 
@@ -119,20 +120,17 @@ pub fn a_stroke_comes_back(
   claim succeeds and result
 
   var packing = copy before, block = Block.new(), spare = Box.of(Model.new())
-  units: Units? = if has_units(stream) {
-    packing.units_for(stroke, sort_out(stretches, stroke).0)
-  } else {
-    none
-  }
-
-  packed = packing.pack(edit block, edit spare, stroke, units)
+  offers: Offers? = if has_units(stream) { sort_out(stretches, stroke).0 } else { none }
+  units = packing.units_for(points_of(stroke), offers)
+  counts = counts_of(points_of(stroke), units)
+  spec points = counts
+  packed = packing.pack(edit block, edit spare, counts, units)
   start = stream.size
   put_record(edit stream, packed.payload)
   spec end = stream.size
   spec written = stream[start..]
   stream.extend(later)
 
-  spec points = counts_of(stroke, units)
   spec header = Header { size: stroke.size, loan: packed.loan, units }
   proof {
     unfold before.packs_as(points, units, packed.loan, packed.payload)

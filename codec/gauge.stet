@@ -1,7 +1,8 @@
 // Finds a stroke's whole steps, and chooses its units. As with hatching, the choice can be changed
 // without changing the format.
 
-import ./sample { Channel, Sample, channel_count }
+import ./point { Point, Row, short_step, value_in }
+import ./sample { Channel, Sample, channel_count, lane_count }
 import ./scale { Scale, unscaled }
 import ./stretch { Offers }
 import ./units { Scales, Stray, Units, covers }
@@ -24,32 +25,34 @@ const moves_in_turn = 64
 
 // `latest` has the scales of the stroke before, and `start` the counts that the first sample is
 // coded against.
-pub fn units_for(samples: [Sample], offers: Offers, latest: Scales, start: Sample) -> Units {
-  claim result.fits(samples)
+pub fn units_for(stroke: [Point], offers: Offers, latest: Scales, start: Sample) -> Units {
+  claim result.fits(stroke)
+
+  stepless = stepless_lanes(stroke)
 
   // Time goes first, since its step is the likeliest to need the one stray.
   var units = Units { scales: latest }
   for channel in reverse 0..channel_count {
     invariant every done in channel..channel_count {
-      covers(units.scales[done], units.stray, samples, done)
+      covers(units.scales[done], units.stray, stroke, done)
     }
 
     invariant if units.stray is some(odd) { odd.channel >= channel }
 
-    step = whole_step(samples, channel)
+    step = if stepless[channel] != 0 { 1 } else { whole_step(stroke, channel) }
     if step <= 1 and latest[channel] == unscaled and offers[channel] is none { continue }
     gauge = Gauge {
       latest: latest[channel],
       offer: offers[channel],
       anchor: latest[channel].value_of(start.value(channel)),
       step,
-      turns: turns_in(samples, channel),
+      turns: turns_in(stroke, channel),
     }
 
-    best = gauge.best_scale(samples, channel)
+    best = gauge.best_scale(stroke, channel)
     if units.stray is none
         and gauge.saving(gauge.latest) - stray_cost > gauge.saving(best)
-        and only_stray(gauge.latest, samples, channel) is some(stray) {
+        and only_stray(gauge.latest, stroke, channel) is some(stray) {
       units.stray = stray
     } else {
       units.scales[channel] = best
@@ -63,10 +66,10 @@ pub fn units_for(samples: [Sample], offers: Offers, latest: Scales, start: Sampl
 type Gauge { latest: Scale, offer: Scale?, anchor: Int, step: Int where it >= 0, turns: Size }
 
 // Returns the scale that fits and saves the most, or the first of those that tie.
-fn Gauge.best_scale(self, samples: [Sample], channel: Channel) -> Scale {
-  claim covers(result, none, samples, channel)
+fn Gauge.best_scale(self, stroke: [Point], channel: Channel) -> Scale {
+  claim covers(result, none, stroke, channel)
 
-  first = (samples.first() else return @latest).value(channel)
+  first = value_in(stroke.first() else return @latest, channel)
   var candidates: List<Scale> = [@latest]
   if @offer is some(scale) { candidates.push(scale) }
   if @latest.from == 1 { candidates.push(Scale.through(first, @latest.to)) }
@@ -78,9 +81,9 @@ fn Gauge.best_scale(self, samples: [Sample], channel: Channel) -> Scale {
 
   var best = unscaled
   for scale in candidates {
-    invariant covers(best, none, samples, channel)
+    invariant covers(best, none, stroke, channel)
 
-    if @saving(scale) > @saving(best) and scale.has_all(samples, channel) { best = scale }
+    if @saving(scale) > @saving(best) and has_all(scale, stroke, channel) { best = scale }
   }
 
   best
@@ -93,23 +96,47 @@ fn Gauge.saving(self, scale: Scale) -> i128 {
 }
 
 // Returns the value that's off this scale, if there's just one.
-fn only_stray(scale: Scale, samples: [Sample], channel: Channel) -> Stray? {
+fn only_stray(scale: Scale, stroke: [Point], channel: Channel) -> Stray? {
   claim if result is some(stray) {
-    stray.channel == channel and covers(scale, stray, samples, channel)
+    stray.channel == channel and covers(scale, stray, stroke, channel)
   }
 
-  at = try samples.find_where(sample => not scale.has(sample.value(channel)))
-  if not scale.has_all(samples[at + 1..], channel) { return none }
-  Stray { channel, at, value: samples[at].value(channel) }
+  at = try stroke.find_where(point => not scale.has(value_in(point, channel)))
+  if not has_all(scale, stroke[at + 1..], channel) { return none }
+  Stray { channel, at, value: value_in(stroke[at], channel) }
+}
+
+fn has_all(scale: Scale, stroke: [Point], channel: Channel) -> Bool {
+  claim result == every point in stroke { scale.has(value_in(point, channel)) }
+
+  stroke.all(point => scale.has(value_in(point, channel)))
+}
+
+// Marks the channels in which two moves in a row differ by 1, so that there's no step to find. A
+// tablet's own numbers nearly always show that, and it's much quicker than a common divisor. It
+// works in 32 bits, so a change of pace that's within 1 of a multiple of 2^32 can hide a step.
+simd fn stepless_lanes(stroke: [Point]) -> Row {
+  var marks: Row = [0; lane_count], latest_move: Row = [0; lane_count]
+  for at in 1..stroke.size {
+    move = short_step(stroke[at - 1], stroke[at])
+    change = short_step(latest_move, move)
+    for k in 0..lane_count {
+      marks[k] |= if (change[k] == 1) | (change[k] == -1) { 1 } else { 0 }
+    }
+
+    latest_move = move
+  }
+
+  marks
 }
 
 // The largest number that every move is a multiple of, or 0 if the channel never moves.
-fn whole_step(samples: [Sample], channel: Channel) -> Int {
+fn whole_step(stroke: [Point], channel: Channel) -> Int {
   claim result >= 0
 
   var step = 0
-  for at in 1..samples.size {
-    move = distance(samples[at - 1].value(channel), samples[at].value(channel))
+  for at in 1..stroke.size {
+    move = distance(value_in(stroke[at - 1], channel), value_in(stroke[at], channel))
     if move != 0 and move != step { step = move.gcd(step) }
     if step == 1 { break }
   }
@@ -125,16 +152,16 @@ inline fn distance(a: Int, b: Int) -> Int {
 }
 
 // About how many of a channel's moves can't be predicted. Those are what a scale makes cheaper.
-fn turns_in(samples: [Sample], channel: Channel) -> Size {
-  claim result <= samples.size
+fn turns_in(stroke: [Point], channel: Channel) -> Size {
+  claim result <= stroke.size
 
   var turns: Size = 0, even_moves: Size = 0
-  for at in 2..samples.size {
+  for at in 2..stroke.size {
     invariant turns + even_moves <= at - 2
 
-    middle = samples[at - 1].value(channel)
-    move = samples[at].value(channel) -% middle
-    if move != middle -% samples[at - 2].value(channel) {
+    middle = value_in(stroke[at - 1], channel)
+    move = value_in(stroke[at], channel) -% middle
+    if move != middle -% value_in(stroke[at - 2], channel) {
       turns += 1
     } else if move != 0 {
       even_moves += 1

@@ -1,3 +1,4 @@
+import ./point { points_of }
 import ./sample { origin, time_channel }
 import ./stretch { no_offers }
 import ./units { counts_of, values_of }
@@ -14,7 +15,10 @@ fn chosen(samples: [Sample], latest: Scale = unscaled, anchor: Int = -1) -> Scal
 fn units_after(samples: [Sample], latest: Scale, anchor: Int = -1) -> Units {
   var scales = Units {}.scales
   scales[time_channel] = latest
-  units_for(samples, no_offers, scales, Sample { ..origin, time: latest.count_of(anchor) })
+  units_for(points_of(samples), no_offers, scales, Sample {
+    ..origin,
+    time: latest.count_of(anchor),
+  })
 }
 
 test "any stroke comes back from the units that are chosen for it" (
@@ -23,8 +27,8 @@ test "any stroke comes back from the units that are chosen for it" (
   latest: Scales,
   start: Sample,
 ) {
-  units = units_for(samples, offers, latest, start)
-  expect values_of(counts_of(samples, units), units) == samples
+  units = units_for(points_of(samples), offers, latest, start)
+  expect values_of(counts_of(points_of(samples), units), units) == samples
 }
 
 test "a step is found whatever its size, and wherever its values lie" {
@@ -67,7 +71,7 @@ test "a step is kept for all but one stray value, and given up for two" {
   units = units_after(samples, millions)
   expect units.scales[time_channel] == millions
   expect units.stray == Stray { channel: time_channel, at, value: samples[at].time }
-  expect values_of(counts_of(samples, units), units) == samples
+  expect values_of(counts_of(points_of(samples), units), units) == samples
 
   samples[3].time += 1
   expect units_after(samples, millions) == Units {}

@@ -1,6 +1,8 @@
 // A sample as one vector, which is how the codec's loops handle it.
 
-import ./sample { Lanes, Sample, Step, channel_count, lane_count, lanes_of, time_channel, zeros }
+import ./sample {
+  Channel, Lanes, Sample, Step, channel_count, lane_count, lanes_of, time_channel, zeros,
+}
 
 pub type Row = [i32; lane_count]
 
@@ -30,6 +32,12 @@ pub inline fn point_of(sample: Sample) -> Point {
 pub inline fn sample_of(point: Point) -> Sample {
   time = (Int(point[6]) << 32) + (Int(point[5]) + top_bit)
   Sample { x: point[0], y: point[1], pressure: point[2], tilt_x: point[3], tilt_y: point[4], time }
+}
+
+pub inline fn value_in(point: Point, channel: Channel) -> Int {
+  claim result == sample_of(point).value(channel)
+
+  if channel == time_channel { sample_of(point).time } else { point[channel] }
 }
 
 // No two points stand for the same sample.

@@ -6,7 +6,6 @@
 
 import ./errors { get_number, put_number, with_number }
 import ./range_coder { BitCount, Decoder, Encoder, Invalid, Place, low_bits }
-import ./sample { Channel, Sample }
 
 pub const max_stretch = 1 << 24
 
@@ -34,12 +33,6 @@ pub fn Scale.count_of(self, value: Int) -> Int {
 }
 
 pub fn Scale.has(self, value: Int) -> Bool { @value_of(@count_of(value)) == value }
-
-pub fn Scale.has_all(self, samples: [Sample], channel: Channel) -> Bool {
-  claim result == every sample in samples { @has(sample.value(channel)) }
-
-  samples.all(sample => @has(sample.value(channel)))
-}
 
 // Whether two scales differ in nothing but their phase.
 pub fn Scale.is_like(self, other: Scale) -> Bool { @from == other.from and @to == other.to }

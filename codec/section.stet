@@ -17,7 +17,7 @@ import ./point { Point, is_point, sample_of }
 import ./range_coder { Decoder, Encoder, Invalid, Place }
 import ./sample { Sample }
 import ./stretch { Offers }
-import ./units { Units, counts_of }
+import ./units { Units }
 import ./unpacker { Script, Unpacker }
 
 pub type Section {
@@ -106,40 +106,45 @@ pub fn Section.new() -> Section { Section {} }
 // Whether the next stroke is the first of a section.
 pub fn Section.is_empty(self) -> Bool { @headers.starts_section() }
 
-// The units that suit a stroke, if it comes next.
-pub fn Section.units_for(self, samples: [Sample], offers: Offers) -> Units {
-  claim result.fits(samples)
+// The units that suit a stroke, if it comes next. Before version 4, there are no offers and no
+// units.
+pub fn Section.units_for(self, stroke: [Point], offers: Offers?) -> Units? {
+  claim if result is some(units) {
+    offers is not none and units.fits(stroke)
+  } else {
+    offers is none
+  }
 
-  gauge.units_for(samples, offers, @headers.units.latest, @forecast.start)
+  gauge.units_for(stroke, try offers, @headers.units.latest, @forecast.start)
 }
 
-// Packs the stroke both ways, and keeps the smaller. The block and the spare are scratch space.
+// Packs a stroke's counts both ways, and keeps the smaller. The block and the spare are scratch
+// space.
 pub fn Section.pack(
   edit self,
   edit block: Box<Block>,
   edit spare: Box<Model>,
-  samples: [Sample],
+  take stroke: List<Point>,
   units: Units? = none,
 ) -> Packed {
-  claim result.size_alone == (old self).size_alone(counts_of(samples, units), units)
+  claim result.size_alone == (old self).size_alone(old stroke, units)
   claim if result.loan is none {
     result.payload.size == result.size_alone
   } else {
     result.payload.size < result.size_alone
   }
 
-  claim (old self).packs_as(counts_of(samples, units), units, result.loan, result.payload)
+  claim (old self).packs_as(old stroke, units, result.loan, result.payload)
   claim if result.kept is some(kept) {
-    samples.size < section_work
-      and kept.points == counts_of(samples, units)
+    (old stroke).size < section_work
+      and kept.points == old stroke
       and kept.units == units
       and kept.loan == result.loan
       and @is_taught(old self, kept)
   } else {
-    samples.size >= section_work and identical(self, Section.new())
+    (old stroke).size >= section_work and identical(self, Section.new())
   }
 
-  stroke = counts_of(samples, units)
   loan = @recent.suggest(stroke)
   if loan is not none and @borrowing is some(model) { spare.value = model.value }
 

@@ -1,6 +1,6 @@
 // What a caller can say about numbers that were scaled by something other than a whole step.
 
-import ./sample { Channel, Sample, channel_count }
+import ./sample { Sample, channel_count }
 import ./scale { Scale, max_stretch }
 
 // `down` is toward minus infinity, and with `nearest`, halves go up.
@@ -82,7 +82,11 @@ pub fn sort_out(stretches: Stretches, samples: [Sample]) -> (Offers, List<Field>
   var offers = no_offers, misfits = List<Field>()
   for channel, field in Field.all {
     scale = (stretches.get(field) else continue).scale()
-    if scale.has_all(samples, channel) { offers[channel] = scale } else { misfits.push(field) }
+    if samples.all(sample => scale.has(sample.value(channel))) {
+      offers[channel] = scale
+    } else {
+      misfits.push(field)
+    }
   }
 
   (offers, misfits)

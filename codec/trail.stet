@@ -5,9 +5,11 @@ import ./block { Block }
 import ./hatching { Kept }
 import ./header { Header, section_work, work_of }
 import ./model { Model }
+import ./point { points_of }
 import ./sample { Sample }
 import ./section { Packed, Section }
-import ./units { Units, counts_of, stand_for, values_of }
+import ./stretch { Offers }
+import ./units { counts_of, stand_for, values_of }
 
 // At least this many new strokes can be undone from the trail.
 const reach = 8
@@ -110,16 +112,17 @@ pub fn Trail.new(take section: Section) -> Trail {
 // Whether the next stroke is the first of a section.
 pub fn Trail.starts_section(edit self) -> Bool {
   claim @keeps_turns(old self) and @depth() == (old self).depth()
-  claim identical(@section, @coder)
 
   @catch_up()
   @section.is_empty()
 }
 
-pub fn Trail.pack(edit self, stroke: [Sample], units: Units?) -> Packed {
-  proved require if units is some(given) { given.fits(stroke) }
-  claim result.size_alone == (old @coder).size_alone(counts_of(stroke, units), units)
-  claim (old @coder).packs_as(counts_of(stroke, units), units, result.loan, result.payload)
+pub fn Trail.pack(edit self, stroke: [Sample], offers: Offers?) -> Packed {
+  spec chosen = (old @coder).units_for(points_of(stroke), offers)
+  spec counts = counts_of(points_of(stroke), chosen)
+
+  claim result.size_alone == (old @coder).size_alone(counts, chosen)
+  claim (old @coder).packs_as(counts, chosen, result.loan, result.payload)
   claim if result.loan is none {
     result.payload.size == result.size_alone
   } else {
@@ -129,7 +132,9 @@ pub fn Trail.pack(edit self, stroke: [Sample], units: Units?) -> Packed {
   claim if stroke.size < section_work { @has_drawn(old self, stroke) }
 
   @make_room()
-  packed = @section.pack(edit @block, edit @spare, stroke, units)
+  points = points_of(stroke)
+  units = @section.units_for(points, offers)
+  packed = @section.pack(edit @block, edit @spare, counts_of(points, units), units)
   if packed.kept is some(kept) {
     push_stroke(edit @legs, kept)
     @turns = proof_only(@turns + [Turn { before: @coder, stroke: kept }])

@@ -3,7 +3,7 @@
 
 import ./errors { get_number, put_number, with_number }
 import ./flag { Flag }
-import ./point { Point, is_point, point_of, points_of, sample_of, samples_of }
+import ./point { Point, is_point, point_of, sample_of, samples_of, value_in }
 import ./range_coder { Decoder, Encoder, Invalid, Place }
 import ./sample { Channel, Sample, channel_count }
 import ./scale { Scale, unscaled }
@@ -16,16 +16,16 @@ pub data Units { scales: Scales = [unscaled; channel_count], stray: Stray? = non
 pub data Stray { channel: Channel, at: Size, value: Int }
 
 // Whether each of a stroke's values has a count, or is its stray.
-pub spec fn Units.fits(self, samples: [Sample]) -> Bool {
-  every channel in 0..channel_count { covers(@scales[channel], @stray, samples, channel) }
+pub spec fn Units.fits(self, stroke: [Point]) -> Bool {
+  every channel in 0..channel_count { covers(@scales[channel], @stray, stroke, channel) }
 }
 
-pub spec fn covers(scale: Scale, stray: Stray?, samples: [Sample], channel: Channel) -> Bool {
-  every at, sample in samples {
+pub spec fn covers(scale: Scale, stray: Stray?, stroke: [Point], channel: Channel) -> Bool {
+  every at, point in stroke {
     if stray is some(odd) and odd.channel == channel and odd.at == at {
-      odd.value == sample.value(channel)
+      odd.value == value_in(point, channel)
     } else {
-      scale.has(sample.value(channel))
+      scale.has(value_in(point, channel))
     }
   }
 }
@@ -38,19 +38,23 @@ pub spec fn stand_for(points: [Point], units: Units?, samples: [Sample]) -> Bool
   }
 }
 
-pub fn counts_of(samples: [Sample], units: Units?) -> List<Point> {
-  claim result.size == samples.size and every point in result { is_point(point) }
-  claim if units is some(given) {
-    not given.fits(samples) or stand_for(result, units, samples)
+pub fn counts_of(take stroke: List<Point>, units: Units?) -> List<Point> {
+  claim result.size == (old stroke).size
+  claim if (every point in old stroke { is_point(point) }) {
+    every point in result { is_point(point) }
+  }
+
+  claim if units is some(given) and not given.fits(old stroke) {
+    true
   } else {
-    stand_for(result, units, samples)
+    stand_for(result, units, (old stroke).map(point => sample_of(point)))
   }
 
   if units is some(given) and not given.is_plain() {
-    return samples.map(sample => point_of(given.counted(sample)))
+    return stroke.map(point => point_of(given.counted(sample_of(point))))
   }
 
-  points_of(samples)
+  stroke
 }
 
 pub fn values_of(points: [Point], units: Units?) -> List<Sample> {
@@ -107,11 +111,12 @@ inline fn Units.value_of(self, count: Int, channel: Channel, at: Int) -> Int {
   @scales[channel].value_of(count)
 }
 
-// Each channel has a flag for whether its scale differs from the latest stroke's, and then the
-// scale if it does. A last flag says whether a stray follows. So units that stay the same cost a
-// fraction of a bit.
+// A first flag is clear if a stroke has the latest stroke's scales and no stray, so that costs a
+// fraction of a bit. Otherwise each channel has a flag for whether its scale differs, and then the
+// scale if it does. A last flag says whether a stray follows.
 pub type UnitCoder {
   pub readonly latest: Scales = [unscaled; channel_count],
+  news: Flag = Flag.new(),
   changes: [Flag; channel_count] = [Flag.new(); channel_count],
   strays: Flag = Flag.new(),
 }
@@ -123,8 +128,15 @@ pub spec fn UnitCoder.written(self, place: Place, units: Units) -> Place {
 
   claim result.lies_in(place)
 
-  @with_stray(@with_scales(place, units.scales, 0), units.stray)
+  flagged = @news.written(place, @is_news(units))
+  if @is_news(units) {
+    @with_stray(@with_scales(flagged, units.scales, 0), units.stray)
+  } else {
+    flagged
+  }
 }
+
+inline fn UnitCoder.is_news(self, units: Units) -> Bool { units != Units { scales: @latest } }
 
 const channel_bits = 3
 
@@ -162,9 +174,14 @@ spec fn UnitCoder.with_scale(self, place: Place, scale: Scale, channel: Int) -> 
 pub fn UnitCoder.write(self, edit encoder: Encoder, units: Units) {
   claim encoder.place() == @written((old encoder).place(), units)
 
+  is_news = @is_news(units)
+  @news.write(edit encoder.interval, edit encoder.words, is_news)
+  if not is_news { return }
+
+  spec flagged = encoder.place()
   for channel, scale in units.scales {
     invariant @with_scales(encoder.place(), units.scales, channel)
-      == @with_scales((old encoder).place(), units.scales, 0)
+      == @with_scales(flagged, units.scales, 0)
 
     is_changed = scale != @latest[channel]
     @changes[channel].write(edit encoder.interval, edit encoder.words, is_changed)
@@ -186,6 +203,7 @@ pub fn UnitCoder.read(self, edit decoder: Decoder) -> Units fails Invalid {
     if after.holds(decoder.input) { succeeds and result == units and decoder.place() == after }
   }
 
+  if not @news.read(edit decoder) { return Units { scales: @latest } }
   scales = @read_scales(edit decoder)
   Units { scales, stray: @read_stray(edit decoder) }
 }
@@ -245,6 +263,9 @@ inline fn UnitCoder.read_stray(self, edit decoder: Decoder) -> Stray? fails Inva
 }
 
 pub fn UnitCoder.learn(edit self, units: Units) {
+  is_news = @is_news(units)
+  @news.learn(is_news)
+  if not is_news { return }
   for channel, scale in units.scales { @changes[channel].learn(scale != @latest[channel]) }
   @strays.learn(units.stray is not none)
   @latest = units.scales

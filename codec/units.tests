@@ -1,3 +1,5 @@
+import ./point { points_of }
+
 // Checks that the units read back, and returns their size in bytes.
 fn size_of(coder: UnitCoder, units: Units) -> Int {
   var encoder = Encoder.new()
@@ -30,7 +32,7 @@ test "values that lie whole steps apart come back from small counts" {
   var units = Units {}
   units.scales[..2].fill(Scale.through(5, 16))
   units.scales[5] = Scale.through(123, 1_000_000)
-  points = counts_of(samples, units)
+  points = counts_of(points_of(samples), units)
   expect sample_of(points[3]) == Sample { x: 3, y: -3, pressure: 7, time: 3 }
   expect values_of(points, units) == samples
 }

@@ -20,7 +20,7 @@ spec fn History.has_added(
     return false
   }
 
-  (points, framing) = (counts_of(stroke, units), record.framing_after(before))
+  (points, framing) = (counts_of(points_of(stroke), units), record.framing_after(before))
   payload = record.payload_of(@bytes[before.size..], framing)
   @bytes == before + record.record_of(payload, framing)
     and any size: Size {
@@ -64,7 +64,7 @@ internal proof fn History.adds_one_way(
   other_cost: Cost,
 ) {
   spec coder = before.trail.coder
-  spec units = units_for(before.bytes, coder, stroke, offers)
+  spec units = coder.units_for(points_of(stroke), offered(before.bytes, offers))
 
   require @has_added(before.bytes, before.starts.size, coder, stroke, units, cost)
   require other.has_added(before.bytes, before.starts.size, coder, stroke, units, other_cost)
@@ -76,14 +76,19 @@ internal proof fn History.adds_one_way(
   spec other_payload = record.payload_of(other.bytes[before.bytes.size..], framing)
   prove every loan: Loan? {
     every other_loan: Loan? {
-      if coder.packs_as(counts_of(stroke, units), units, loan, payload)
-          and coder.packs_as(counts_of(stroke, units), units, other_loan, other_payload) {
+      if coder.packs_as(counts_of(points_of(stroke), units), units, loan, payload)
+          and coder.packs_as(
+            counts_of(points_of(stroke), units),
+            units,
+            other_loan,
+            other_payload,
+          ) {
         loan == other_loan and payload == other_payload
       }
     }
   } by {
     coder.packs_one_way(
-      counts_of(stroke, units),
+      counts_of(points_of(stroke), units),
       units,
       (loan, payload),
       (other_loan, other_payload),

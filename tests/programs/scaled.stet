@@ -67,7 +67,8 @@ fn check_the_windowed_sketch() {
 }
 
 // Adds 1 to one number of one sample in every fiftieth stroke.
-fn with_strays(take strokes: List<List<Sample>>, channel: Int) -> List<List<Sample>> {
+fn with_strays(sound: [List<Sample>], channel: Int) -> List<List<Sample>> {
+  var strokes = copy sound
   for at in 49..strokes.size by 50 {
     edit sample = strokes[at][30 % strokes[at].size]
     match channel {
