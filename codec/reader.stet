@@ -15,6 +15,9 @@ import ./unpacker { side_by_side }
 // other.
 const sections_in_batch = 8 * side_by_side
 
+// A tape keeps a copy of each stroke's units that are new. This many count as one more section.
+const units_in_section = 512
+
 // A section's tape, and where its group's part of the reader's steps begins.
 type Recorded { tape: Tape, steps_start: Size }
 
@@ -156,11 +159,12 @@ fn Reader.next_batch(edit self) -> List<Span> {
   limit = if @offset == signature.size { 1 } else { sections_in_batch }
 
   // A section may end with a stroke of any length, so the samples are limited too.
-  var spans = List<Span>(), samples = 0, starts = List<Size>()
-  while spans.size < limit and samples < limit * section_work {
+  var spans = List<Span>(), samples = 0, new_units = 0, starts = List<Size>()
+  while spans.size + new_units / units_in_section < limit and samples < limit * section_work {
     span = @skimmer.next_span(edit starts) else break
     spans.push(span)
     samples += span.samples
+    new_units += span.new_units
   }
 
   spans

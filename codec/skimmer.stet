@@ -7,7 +7,7 @@ import ./record {
 }
 
 // Where a section's records lie, and how much is in them.
-pub data Span { start: Size, end: Size, strokes: Size = 0, samples: Size = 0 }
+pub data Span { start: Size, end: Size, strokes: Size = 0, samples: Size = 0, new_units: Size = 0 }
 
 pub type Skimmer {
   pub readonly stream: [u8],
@@ -53,6 +53,7 @@ pub fn Skimmer.next_span(edit self, edit starts: List<Size>) -> Span? {
     invariant @stream == old @stream and span.start == old @offset and span.end == @offset
     invariant span.strokes <= span.end - span.start
       and (span.strokes > 0 or span.end == span.start and span.samples == 0)
+    invariant span.new_units <= span.strokes
     invariant span.samples + @samples_left == old @samples_left
     invariant may_reach(@stream, @offset)
 
@@ -67,6 +68,7 @@ pub fn Skimmer.next_span(edit self, edit starts: List<Size>) -> Span? {
     starts.push(@offset)
     @offset = end
     @samples_left -= header.size
+    if header.units is some(units) and @headers.units.is_news(units) { span.new_units += 1 }
     @headers.learn(header)
     span = Span { ..span, end, strokes: span.strokes + 1, samples: span.samples + header.size }
     if @headers.starts_section() { break }

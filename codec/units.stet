@@ -136,7 +136,8 @@ pub spec fn UnitCoder.written(self, place: Place, units: Units) -> Place {
   }
 }
 
-inline fn UnitCoder.is_news(self, units: Units) -> Bool { units != Units { scales: @latest } }
+// Whether a stroke has a stray, or scales that the latest one didn't.
+pub inline fn UnitCoder.is_news(self, units: Units) -> Bool { units != Units { scales: @latest } }
 
 const channel_bits = 3
 

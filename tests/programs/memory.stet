@@ -1,8 +1,9 @@
 // Runs the package under limits on memory. test/memory.sh builds and runs this.
 
-import penstroke { History, Reader, Sample }
+import penstroke { History, Reader, Sample, Stretches }
 import tasks
 import ../../demo/artist { Artist }
+import ../../demo/sketch { stepped, window_stretches, windowed }
 
 const megabyte = 1 << 20
 const section_size = 1 << 15
@@ -11,6 +12,7 @@ data Stopped { job: Text, reason: tasks.StopReason }
 
 fn main() {
   check_readers()
+  check_scaled_readers()
   check_histories()
 }
 
@@ -24,6 +26,8 @@ fn check_histories() {
     check_history(artist.curve(), count)
     check_history([], 20 * count)
   }
+
+  check_history(stepped(artist.curve()), 3000)
 }
 
 // A History's memory is in proportion to its drawing, whether that was drawn or opened.
@@ -48,15 +52,48 @@ fn check_readers() {
   }
 }
 
+// The steps of these are far too large to squeeze, but their counts aren't.
+fn check_scaled_readers() {
+  check_replay(stepped(resting(5000)), per_sample: 8)
+  for size in [10, 200] {
+    check_replay(windowed(swaying(size)), per_sample: 8, stretches: window_stretches())
+  }
+
+  // Each of these strokes is a nanosecond later, so no two in a row have the same units.
+  for size in [3, 10] {
+    var history = History.new(), stroke = stepped(swaying(size))
+    for _ in 0..3 * strokes_ahead(size) {
+      for edit sample in stroke { sample.time += 1 }
+      history.add(stroke)
+    }
+
+    check_reader(history.bytes, size, per_sample: 8)
+  }
+}
+
 // A Reader's memory goes by what it has unpacked ahead, which is 32 sections or a million samples.
-fn check_replay(stroke: [Sample], per_sample: Int) {
-  ahead = 32 * section_size.ceil_div(16 + stroke.size)
-  bytes = repeated(stroke, 3 * ahead)
+fn strokes_ahead(size: Size) -> Int { 32 * section_size.ceil_div(16 + size) }
+
+fn check_replay(stroke: [Sample], per_sample: Int, stretches: Stretches = Stretches {}) {
+  check_reader(repeated(stroke, 3 * strokes_ahead(stroke.size), stretches), stroke.size, per_sample)
+}
+
+fn check_reader(bytes: [u8], size: Size, per_sample: Int) {
   ensure_fits(
-    "replaying strokes of {stroke.size} samples, at {per_sample} bytes each",
-    8 * megabyte + ahead * (128 + per_sample * stroke.size),
+    "replaying strokes of {size} samples, at {per_sample} bytes each",
+    8 * megabyte + strokes_ahead(size) * (128 + per_sample * size),
     () => Reader.new(bytes).count(),
   )
+}
+
+fn swaying(size: Size) -> List<Sample> {
+  List.filled_by(size, at => Sample {
+    x: i32(at * at % 7 * 301 + at % 2),
+    y: 0,
+    pressure: i32(at % 3 * 400),
+    tilt_x: i32(at % 2),
+    time: 15 * at / 2,
+  })
 }
 
 fn resting(size: Size) -> List<Sample> {
@@ -68,9 +105,9 @@ fn jerky(size: Size) -> List<Sample> {
   List.filled_by(size, at => Sample { x: 0, y: 0, pressure: 5, tilt_x: i32(at % 2 * 20), time: at })
 }
 
-fn repeated(stroke: [Sample], count: Int) -> List<u8> {
+fn repeated(stroke: [Sample], count: Int, stretches: Stretches = Stretches {}) -> List<u8> {
   var history = History.new()
-  for _ in 0..count { history.add(stroke) }
+  for _ in 0..count { history.add_stretched(stroke, stretches) }
   history.bytes
 }
 
