@@ -1,11 +1,13 @@
 // A plain encoder and decoder, which spell out the format one channel at a time and share no code
 // with the package. A round trip would still pass if an edit changed the format and stranded saved
-// drawings, but these tests wouldn't. The decoder only reads streams that are whole.
+// drawings, but these tests wouldn't. The decoder only reads streams that are whole. Which units a
+// stroke gets isn't part of the format, so the encoder is told those that the package chose.
 
-import penstroke { Cost, Sample, decode }
+import penstroke { Cost, Sample, Stretches, decode }
 import random
 import ../demo/artist { Artist, Tablet }
-import ./helpers { arc, history_in }
+import ../demo/sketch { sketch, stepped, window_stretches, windowed }
+import ./helpers { arc, history_in, stretched_history }
 
 test "the plain coder agrees on any strokes" (strokes: List<List<Sample>>) { compare(strokes) }
 
@@ -26,6 +28,22 @@ test "the plain coder agrees past the end of a section" {
   compare([arc(16)] + List.filled(2046, arc(0)) + [arc(16)])
 }
 
+test "the plain coder agrees on steps, stretches, zooms, pans and strays" {
+  set_time_limit(120s)
+
+  own = sketch(9).map(stroke => copy stroke[..20])
+  var strokes = [stepped(own[0]), stepped(own[1]), [], stepped(own[2], zoom: 3), own[3]]
+    + own[4..].map(windowed)
+  strokes[6][9].time += 1
+  for edit sample in strokes[8] { sample.time += 7 }
+  compare(strokes, window_stretches())
+
+  units = plain_decode(stretched_history(strokes, window_stretches()).bytes).1
+  expect units[1].scales[0] == [1, 16, 5] and units[3].scales[0] == [1, 3, 2]
+  expect units[5].scales[2] == [1023, 65_535, 511] and units[8].scales[5] == [1, 1_000_000, 123_463]
+  expect units[6].stray == [5, 9, strokes[6][9].time]
+}
+
 type Width = Int where 0 <= it < 64
 
 test "the plain coder agrees on steps and errors of every width" (
@@ -42,24 +60,27 @@ test "the plain coder agrees on steps and errors of every width" (
   compare([stroke, stroke, stroke[1..]])
 }
 
-fn compare(strokes: [List<Sample>]) {
-  for version in u8(1)..=2 {
+fn compare(strokes: [List<Sample>], stretches: Stretches = Stretches {}) {
+  for version in [u8(1), 2, 4] {
     var history = history_in(version, []), costs = List<Cost>()
-    for stroke in strokes { costs.push(history.add(stroke)) }
-    expect (history.bytes, costs) == plain_encode(version, strokes)
-    expect plain_decode(history.bytes) == strokes
+    for stroke in strokes { costs.push(history.add_stretched(stroke, stretches).cost) }
+    (found, units) = plain_decode(history.bytes)
+    expect found == strokes
+    expect (history.bytes, costs) == plain_encode(version, strokes, units)
     expect decode(history.bytes) == strokes
   }
 }
 
-fn plain_encode(version: u8, strokes: [List<Sample>]) -> (List<u8>, List<Cost>) {
-  var stream: List<u8> = ['P', 'E', 'N', version], costs = List<Cost>(), section = Section {}
+fn plain_encode(version: u8, strokes: [List<Sample>], units: [Units]) -> (List<u8>, List<Cost>) {
+  var stream: List<u8> = ['P', 'E', 'N', version]
+  var costs = List<Cost>()
+  var section = Section { version }
   for index, stroke in strokes {
-    rows = stroke.map(row_of)
-    alone = section.payload_of(rows, none)
+    rows = stroke.map(sample => units[index].counts_of(row_of(sample)))
+    alone = section.payload_of(rows, units[index], none)
     var payload = alone, borrowed_from: Int? = none
     if section.nearest(rows) is some(loan) {
-      borrowing = section.payload_of(rows, loan)
+      borrowing = section.payload_of(rows, units[index], loan)
       if borrowing.size < alone.size {
         payload = borrowing
         borrowed_from = index - 1 - loan.age
@@ -70,7 +91,7 @@ fn plain_encode(version: u8, strokes: [List<Sample>]) -> (List<u8>, List<Cost>) 
     costs.push(Cost { size: record.size, size_alone: framed(stream, alone).size, borrowed_from })
     stream += record
     _ = section.read(payload)
-    if section.work >= 32768 { section = Section {} }
+    if section.work >= 32768 { section = Section { version } }
   }
 
   (stream, costs)
@@ -103,11 +124,15 @@ fn check_of(previous: [u8], bytes: [u8]) -> List<u8> {
   List.filled_by(4, at => ~u8.wrap(register >> (8 * at)))
 }
 
-fn plain_decode(stream: [u8]) -> List<List<Sample>> {
-  expect stream[..3] == "PEN".bytes and stream[3] is 1 | 2
-  var strokes = List<List<Sample>>(), section = Section {}, at = 4
+fn plain_decode(stream: [u8]) -> (List<List<Sample>>, List<Units>) {
+  version = stream[3]
+  expect stream[..3] == "PEN".bytes and version is 1 | 2 | 4
+  var strokes = List<List<Sample>>()
+  var all_units = List<Units>()
+  var section = Section { version }
+  var at = 4
   while at < stream.size {
-    if stream[3] == 2 { at += 1 }
+    if version > 1 { at += 1 }
     var size = -1, place = 1
     loop {
       size += Int(stream[at]) % 128 * place
@@ -116,12 +141,14 @@ fn plain_decode(stream: [u8]) -> List<List<Sample>> {
       if stream[at - 1] < 128 { break }
     }
 
-    strokes.push(section.read(stream[at..at + size]).map(sample_of))
-    if section.work >= 32768 { section = Section {} }
-    at += if stream[3] == 1 { size } else { size + 4 }
+    (rows, units) = section.read(stream[at..at + size])
+    strokes.push(units.values_of(rows).map(sample_of))
+    all_units.push(units)
+    if section.work >= 32768 { section = Section { version } }
+    at += if version == 1 { size } else { size + 4 }
   }
 
-  strokes
+  (strokes, all_units)
 }
 
 type Row = [Int; 6]
@@ -141,6 +168,57 @@ fn sample_of(row: Row) -> Sample {
   }
 }
 
+// A scale is its from, to and phase. A stray is its channel, index and value.
+type Units { scales: [[Int; 3]; 6] = [[1, 1, 0]; 6], stray: [Int; 3]? = none }
+
+fn Units.counts_of(self, row: Row) -> Row {
+  var counts = row
+  for c, [from, to, phase] in @scales {
+    counts[c] = if from == 1 {
+      row[c].floor_div(to)
+    } else {
+      -(phase - row[c] * from).floor_div(to)
+    }
+  }
+
+  counts
+}
+
+fn Units.values_of(self, take rows: List<Row>) -> List<Row> {
+  for edit row in rows {
+    for c, [from, to, phase] in @scales { row[c] = (row[c] *% to +% phase).floor_div(from) }
+  }
+
+  if @stray is some([c, at, value]) { rows[at][c] = value }
+  rows
+}
+
+// The shares are for news, a change in each channel, and a stray.
+type UnitModel { latest: Units = Units {}, shares: [Int; 8] = [31744; 8] }
+
+fn UnitModel.read(edit self, edit input: Input, known: Units?) -> Units {
+  if not input.flag(edit @shares[0], known.map(units => units != @latest)) { return @latest }
+  for c in 0..6 {
+    (before, next) = (@latest.scales[c], known.map(units => units.scales[c]))
+    if not input.flag(edit @shares[1 + c], next.map(scale => scale != before)) { continue }
+    edit scale = @latest.scales[c]
+    if input.bits(1, next.map(given => i128(Int(given[..2] == before[..2])))) == 0 {
+      for k in 0..2 {
+        scale[k] = 1 + Int(input.number(next.map(given => i128(given[k] - 1))))
+      }
+    }
+
+    scale[2] = Int(input.bits((scale[1] - 1).bit_width(), next.map(given => i128(given[2]))))
+  }
+
+  if not input.flag(edit @shares[7], known.map(units => units.stray is not none)) { return @latest }
+  stray = known.map(units => units.stray else never)
+  channel = Int(input.bits(3, stray.map(given => i128(given[0]))))
+  at = Int(input.number(stray.map(given => i128(given[1]))))
+  value = Int.wrap(input.bits(64, stray.map(given => i128(u64.wrap(given[2])))))
+  Units { ..@latest, stray: [channel, at, value] }
+}
+
 type Model {
   sizes: Series = Series {},
   starts: List<Series> = List.filled(6, Series {}),
@@ -153,6 +231,8 @@ type Model {
 }
 
 type Section {
+  version: u8,
+  units: UnitModel = UnitModel {},
   alone: Model = Model {},
   borrowing: Model? = none,
   strokes: List<List<Row>> = [],
@@ -188,8 +268,8 @@ fn distance(a: [Row], b: [Row]) -> Int {
   total
 }
 
-fn Section.payload_of(self, rows: [Row], loan: Loan?) -> List<u8> {
-  var input = Input { bytes: [], known: rows }
+fn Section.payload_of(self, rows: [Row], units: Units, loan: Loan?) -> List<u8> {
+  var input = Input { bytes: [], known: rows }, unit_model = @units
   input.pull(7)
   _ = input.bits(1, i128(Int(loan is not none)))
   if loan is some(terms) {
@@ -197,8 +277,11 @@ fn Section.payload_of(self, rows: [Row], loan: Loan?) -> List<u8> {
     _ = input.bits(1, i128(Int(terms.distance > 0)))
     source = @strokes[@strokes.size - 1 - terms.age]
     var model = copy (@borrowing else @alone)
+    size = model.read_size(edit input, source)
+    if @version == 4 { _ = unit_model.read(edit input, units) }
     _ = model.read(
       edit input,
+      size,
       source,
       motion_of(source, terms.distance > 0),
       @end_time(),
@@ -206,53 +289,64 @@ fn Section.payload_of(self, rows: [Row], loan: Loan?) -> List<u8> {
     )
   } else {
     var model = copy @alone
-    _ = model.read(edit input, @latest, [], @end_time(), @interval)
+    size = model.read_size(edit input, @latest)
+    if @version == 4 { _ = unit_model.read(edit input, units) }
+    _ = model.read(edit input, size, @latest, [], @end_time(), @interval)
   }
 
   input.shortest()
 }
 
-fn Section.read(edit self, payload: [u8]) -> List<Row> {
+fn Section.read(edit self, payload: [u8]) -> (List<Row>, Units) {
   var input = Input { bytes: payload }
   input.pull(7)
-  var rows = List<Row>()
+  var rows = List<Row>(), units = Units {}
   if input.bits(1) == 0 {
-    rows = @read_alone(edit input)
+    size = @alone.read_size(edit input, @latest)
+    if @version == 4 { units = @units.read(edit input, none) }
+    rows = @read_alone(edit input, size)
     @since_loan += 1
     if @since_loan == 16 { @borrowing = none }
   } else {
     source = @strokes[@strokes.size - 1 - Int(input.bits(4))]
     motion = motion_of(source, input.bits(1) == 1)
     var model = @borrowing else @alone
-    rows = model.read(edit input, source, motion, @end_time(), @interval)
+    size = model.read_size(edit input, source)
+    if @version == 4 { units = @units.read(edit input, none) }
+    rows = model.read(edit input, size, source, motion, @end_time(), @interval)
     @borrowing = model
     @since_loan = 0
     input.known = rows
-    _ = @read_alone(edit input)
+    _ = @alone.read_size(edit input, @latest)
+    _ = @read_alone(edit input, size)
   }
 
   @strokes.push(rows)
   @work += 16 + rows.size
   if rows.size >= 1 { @latest = rows }
   if rows.size >= 2 { @interval = rows[rows.size - 1][5] -% rows[rows.size - 2][5] }
-  rows
+  (rows, units)
 }
 
-fn Section.read_alone(edit self, edit input: Input) -> List<Row> {
-  @alone.read(edit input, @latest, [], @end_time(), @interval)
+fn Section.read_alone(edit self, edit input: Input, size: Int) -> List<Row> {
+  @alone.read(edit input, size, @latest, [], @end_time(), @interval)
 }
 
 fn Section.end_time(self) -> Int { @latest.last().map(row => row[5]) else 0 }
 
+fn Model.read_size(edit self, edit input: Input, like: [Row]) -> Int {
+  like.size + @sizes.read(edit input, input.known.map(rows => rows.size - like.size))
+}
+
 fn Model.read(
   edit self,
   edit input: Input,
+  size: Int,
   like: [Row],
   motion: [List<F32>],
   time: Int,
   interval: Int,
 ) -> List<Row> {
-  size = like.size + @sizes.read(edit input, input.known.map(rows => rows.size - like.size))
   if size == 0 { return [] }
   var row = like.first() else [0; 6]
   row[5] = time
@@ -299,9 +393,7 @@ fn Model.read(
 }
 
 fn Model.read_is_repeat(edit self, edit input: Input, known: Bool?) -> Bool {
-  edit share = @shares_of_moving[Int(@was_repeat)]
-  is_repeat = input.symbol([0, share, 32768], known.map(is_so => Int(is_so))) == 1
-  share += if is_repeat { -share / 32 } else { (32768 - share) / 32 }
+  is_repeat = input.flag(edit @shares_of_moving[Int(@was_repeat)], known)
   @was_repeat = is_repeat
   is_repeat
 }
@@ -428,13 +520,8 @@ fn Tables.read(edit self, edit input: Input, expected: F32, known: Int?) -> Int 
     counts.bounds[k] += (target - counts.bounds[k]).floor_div(slowness)
   }
 
-  var high = i128(symbol), width = 0
-  excess = known_high.map(part => part - 15)
-  while symbol == 15 and input.bits(1, excess.map(all => min(all >> width, 1))) == 1 { width += 1 }
-  if width > 0 {
-    high += (i128(1) << (width - 1)) + input.bits(width - 1, excess)
-  }
-
+  var high = i128(symbol)
+  if symbol == 15 { high += input.number(known_high.map(part => part - 15)) }
   code = (high << raw_bits) + input.bits(raw_bits, known.map(zigzag))
   Int(if code % 2 == 0 { code / 2 } else { -(code + 1) / 2 })
 }
@@ -476,6 +563,18 @@ fn Input.bits(edit self, count: Int, known: i128? = none) -> i128 {
   }
 
   number
+}
+
+fn Input.flag(edit self, edit share: Int, known: Bool?) -> Bool {
+  is_set = @symbol([0, share, 32768], known.map(is_so => Int(is_so))) == 1
+  share += if is_set { -share / 32 } else { (32768 - share) / 32 }
+  is_set
+}
+
+fn Input.number(edit self, known: i128?) -> i128 {
+  var width = 0
+  while @bits(1, known.map(all => min(all >> width, 1))) == 1 { width += 1 }
+  if width == 0 { 0 } else { (i128(1) << (width - 1)) + @bits(width - 1, known) }
 }
 
 fn Input.narrow(edit self, start: Int, end: Int) {
