@@ -9,6 +9,9 @@ pub type Flag { share_of_no: Int = certain - certain / 32 } where 0 < share_of_n
 
 pub fn Flag.new() -> Flag { Flag {} }
 
+// It starts out expecting a yes half as often.
+pub fn Flag.rare() -> Flag { Flag { share_of_no: certain - certain / 64 } }
+
 pub spec fn Flag.written(self, place: Place, is_yes: Bool) -> Place {
   claim result.lies_in(place)
 

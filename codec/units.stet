@@ -116,7 +116,7 @@ inline fn Units.value_of(self, count: Int, channel: Channel, at: Int) -> Int {
 // scale if it does. A last flag says whether a stray follows.
 pub type UnitCoder {
   pub readonly latest: Scales = [unscaled; channel_count],
-  news: Flag = Flag.new(),
+  news: Flag = Flag.rare(),
   changes: [Flag; channel_count] = [Flag.new(); channel_count],
   strays: Flag = Flag.new(),
 }

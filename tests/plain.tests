@@ -193,14 +193,14 @@ fn Units.values_of(self, take rows: List<Row>) -> List<Row> {
   rows
 }
 
-// The shares are for news, a change in each channel, and a stray.
-type UnitModel { latest: Units = Units {}, shares: [Int; 8] = [31744; 8] }
+// The other shares are for a change in each channel, and for a stray.
+type UnitModel { latest: Units = Units {}, news_share: Int = 32256, shares: [Int; 7] = [31744; 7] }
 
 fn UnitModel.read(edit self, edit input: Input, known: Units?) -> Units {
-  if not input.flag(edit @shares[0], known.map(units => units != @latest)) { return @latest }
+  if not input.flag(edit @news_share, known.map(units => units != @latest)) { return @latest }
   for c in 0..6 {
     (before, next) = (@latest.scales[c], known.map(units => units.scales[c]))
-    if not input.flag(edit @shares[1 + c], next.map(scale => scale != before)) { continue }
+    if not input.flag(edit @shares[c], next.map(scale => scale != before)) { continue }
     edit scale = @latest.scales[c]
     if input.bits(1, next.map(given => i128(Int(given[..2] == before[..2])))) == 0 {
       for k in 0..2 {
@@ -211,7 +211,7 @@ fn UnitModel.read(edit self, edit input: Input, known: Units?) -> Units {
     scale[2] = Int(input.bits((scale[1] - 1).bit_width(), next.map(given => i128(given[2]))))
   }
 
-  if not input.flag(edit @shares[7], known.map(units => units.stray is not none)) { return @latest }
+  if not input.flag(edit @shares[6], known.map(units => units.stray is not none)) { return @latest }
   stray = known.map(units => units.stray else never)
   channel = Int(input.bits(3, stray.map(given => i128(given[0]))))
   at = Int(input.number(stray.map(given => i128(given[1]))))

@@ -8,7 +8,10 @@ test "a stepped drawing borrows as the tablet's own does, and soon takes the sam
   var own = History.new(), scaled = History.new()
   for at, stroke in sketch(12) {
     (own_cost, cost) = (own.add(stroke), scaled.add(stepped(stroke)))
-    expect cost.borrowed_from == own_cost.borrowed_from
+
+    // A loan that saves just one byte can be a tie in the other drawing.
+    saved = cost.size_alone - cost.size + own_cost.size_alone - own_cost.size
+    expect cost.borrowed_from == own_cost.borrowed_from or saved == 1
     if at > 0 { expect cost.size <= own_cost.size + 1 }
   }
 

@@ -30,6 +30,7 @@ fn check_the_sketch() {
   misled = drawn(own, window_stretches())
   ensure(misled.lifts.all(lift => lift.misfits == [:x, :y, :pressure]), "misfits are reported")
   ensure(misled.bytes == drawn(own).bytes, "misfits change nothing")
+  ensure(misled.loans() >= 750, "the tablet's own hatching borrows")
 }
 
 fn check_the_windowed_sketch() {
