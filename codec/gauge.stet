@@ -171,10 +171,14 @@ fn turns_in(stroke: [Point], channel: Channel) -> Size {
   turns + even_moves / moves_in_turn
 }
 
-// The logarithm of to / from, on a straight line between the powers of two.
+// What a scale saves on each turn. It takes the logarithm of to / from on a straight line between
+// the powers of two.
 fn bits_saved(scale: Scale) -> Int {
   claim 0 <= result <= 64 * bit
 
   octaves = (scale.to / scale.from).bit_width() - 1
-  (octaves - 1) * bit + Int(i128(scale.to) * bit / (i128(scale.from) << octaves))
+  logarithm = (octaves - 1) * bit + Int(i128(scale.to) * bit / (i128(scale.from) << octaves))
+
+  // Even a slight stretch roughens a smooth line, by its rounding.
+  if scale.from < scale.to { max(logarithm, bit / 8) } else { 0 }
 }

@@ -98,6 +98,18 @@ test "any strokes come back with any stretches, and misfits change nothing" (
   expect history.bytes == tidy.bytes and decode(history.bytes) == lifts.map(lift => lift.0)
 }
 
+test "even a slight stretch is used" {
+  own = sketch(12)
+  stretch = Stretch.new(100, 101, 0, :down)
+  strokes = own.map(stroke => stroke.map(sample => Sample {
+    ..sample,
+    y: i32(value_of(stretch, sample.y)),
+  }))
+
+  expect stretched_history(strokes, Stretches { y: stretch }).bytes.size
+    < stretched_history(strokes, Stretches {}).bytes.size - 12
+}
+
 test "a stretch that fits doesn't hide a larger step" {
   stroke = tilting(List.filled_by(20, at => i32(100 * at * at)))
   loose = Stretches { tilt_x: Stretch.new(each(1, 3), each(3, 4), 0, :down) }
