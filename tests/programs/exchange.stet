@@ -8,6 +8,7 @@ import io
 import penstroke { History, Sample, decode }
 import random
 import ../../demo/artist { Artist, Tablet }
+import ../../demo/sketch { sketch, window_stretches, windowed, zoomed }
 import ./full_size { noise }
 
 fn main() {
@@ -15,7 +16,7 @@ fn main() {
   strokes = drawing()
   if job == "write" {
     var history = History.new()
-    for stroke in strokes { history.add(stroke) }
+    for stroke in strokes { history.add_stretched(stroke, window_stretches()) }
     io.write_stdout(history.bytes)
   } else if decode(io.read_stdin()) != strokes {
     panic("the samples aren't those that were drawn")
@@ -28,6 +29,10 @@ fn drawing() -> List<List<Sample>> {
     var artist = Artist.new(1, tablet)
     for stroke in artist.drawing(300) { strokes.push(artist.falter(stroke)) }
   }
+
+  var scaled = zoomed(sketch(60)) + sketch(20).map(windowed)
+  scaled[70][30].time += 1
+  strokes += scaled
 
   // Processors differ most at the ends of a float's range. A long steady line takes the predictor's
   // estimates toward zero, and wide noise makes them overflow.

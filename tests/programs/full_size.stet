@@ -5,6 +5,7 @@ import crc
 import penstroke { History, ReadError, Sample, decode }
 import random
 import ../../demo/artist { Artist }
+import ../../demo/sketch { window_stretches, windowed }
 
 fn main() {
   first = History.open(['P', 'E', 'N', 1])
@@ -18,6 +19,12 @@ fn main() {
   check_noise_of_every_width(second, 0x027930f8)
   check_sizes_of_every_width(second)
   check_a_damaged_version(second)
+
+  check_a_day_of_drawing(History.new(), 0xe344fecf)
+  check_an_hour_long_stroke(History.new(), 0xfce261bf)
+  check_noise_of_every_width(History.new(), 0xd5d42238)
+  check_a_damaged_version(History.new())
+  check_a_long_scaled_stroke(0x4187aef9)
 }
 
 fn check_a_day_of_drawing(blank: History, checksum: u32) {
@@ -74,6 +81,18 @@ fn check_an_hour_long_stroke(blank: History, checksum: u32) {
   ensure(decode(history.bytes) == strokes, "an undone long stroke leaves no trace")
 }
 
+fn check_a_long_scaled_stroke(checksum: u32) {
+  var artist = Artist.new(3), own = List<Sample>(), history = History.new(), plain = History.new()
+  while own.size < 240 * 3600 { own.append(artist.curve()) }
+  scribble = windowed(own)
+  added = history.add_stretched(scribble, window_stretches())
+  ensure(added.misfits.is_empty(), "the stretches fit")
+  ensure(100 * added.cost.size <= 101 * plain.add(own).size, "it's as small as the tablet's own")
+  ensure(decode(history.bytes) == [scribble], "a long scaled stroke comes back")
+  ensure_unchanged(history.bytes, checksum)
+  ensure(history.undo() == scribble, "a long scaled stroke can be undone")
+}
+
 fn check_noise_of_every_width(blank: History, checksum: u32) {
   var rng = random.new(4), history = copy blank, strokes = List<List<Sample>>()
   for _ in 0..3000 {
@@ -105,7 +124,7 @@ fn check_sizes_of_every_width(blank: History) {
   }
 }
 
-// Version 1 has no check, but it mustn't find a stroke in the bytes of version 2.
+// Version 1 has no check, but it mustn't find a stroke in the bytes of version 2 or 4.
 fn check_a_damaged_version(blank: History) {
   var artist = Artist.new(6)
   rest = artist.drawing(200)

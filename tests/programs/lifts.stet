@@ -2,9 +2,10 @@
 //
 //   lifts [layers]
 
-import penstroke { History, Sample }
+import penstroke { History, Sample, Stretches }
 import random
 import ../../demo/artist { Artist }
+import ../../demo/sketch { stepped, window_stretches, windowed }
 
 // A tablet reports about this often.
 const max_wait = 4ms
@@ -19,6 +20,7 @@ fn main() {
   report("in a large drawing", lifts_while_growing())
   report("after opening", lifts_after_opening())
   report("after undos", lifts_after_undos())
+  report("of scaled strokes", scaled_lifts())
 }
 
 fn report(occasion: Str, lifts: [Duration]) {
@@ -46,6 +48,28 @@ fn lifts_after_undos() -> List<Duration> {
     for stroke in [artist.curve(), copy scribble] + artist.hatching(2) { history.add(stroke) }
     for _ in 0..depth { history.undo() }
     lifts.push(lift(edit history, artist.curve()))
+  }
+
+  lifts
+}
+
+// Some are stretched, some zoom at every stroke, and some have a stray. There are undos too.
+fn scaled_lifts() -> List<Duration> {
+  var artist = Artist.new(1), history = History.new(), lifts = List<Duration>()
+  stretches = window_stretches()
+  for at, own in artist.drawing(20_000) {
+    var stroke = if at / 100 % 2 == 0 {
+      windowed(own)
+    } else {
+      stepped(own, zoom: i32(1 + at % 40))
+    }
+
+    if at % 7 == 0 { stroke[stroke.size - 1].time += 1 }
+    if at % 50 == 49 {
+      for _ in 0..at % 9 { history.undo() }
+    }
+
+    lifts.push(lift(edit history, stroke, stretches))
   }
 
   lifts
@@ -98,8 +122,8 @@ fn wide_noise(seed: Int) -> List<Sample> {
   })
 }
 
-fn lift(edit history: History, stroke: [Sample]) -> Duration {
+fn lift(edit history: History, stroke: [Sample], stretches: Stretches = Stretches {}) -> Duration {
   start = Clock.monotonic()
-  history.add(stroke)
+  history.add_stretched(stroke, stretches)
   Clock.monotonic() - start
 }

@@ -4,9 +4,10 @@
 //
 //   sessions COUNT
 
-import penstroke { History, ReadError, Reader, Sample, decode }
+import penstroke { History, ReadError, Reader, Sample, Stretches, decode }
 import random { Rng }
 import ../../demo/artist { Artist }
+import ../../demo/sketch { stepped, window_stretches, windowed }
 import ./full_size { noise }
 import ./damage { damage }
 
@@ -19,6 +20,7 @@ type Session {
   artist: Artist,
   blank: History,
   history: History,
+  stretches: Stretches,  // These are given with every stroke, whether or not they fit.
   strokes: List<List<Sample>> = [],
 }
 
@@ -32,6 +34,7 @@ fn main() {
       artist: Artist.new(seed),
       blank,
       history: blank,
+      stretches: if seed % 2 == 0 { window_stretches() } else { Stretches {} },
     }
 
     for _ in 0..150 { session.act() }
@@ -54,14 +57,14 @@ fn Session.act(edit self) {
       @ensure(@history.undo() == @strokes.pop(), "undo returns the stroke")
     }
     else => for stroke in @next_strokes() {
-      @history.add(stroke)
+      @history.add_stretched(stroke, @stretches)
       @strokes.push(stroke)
     }
   }
 }
 
 fn Session.next_strokes(edit self) -> List<List<Sample>> {
-  match @rng.below(6) {
+  match @rng.below(8) {
     0 => List.filled(@rng.between(1, 3), noise(edit @rng))
     1 => List.filled(@rng.below(1000), copy @artist.curve().first_items(@rng.below(6)))
     2 => copy @strokes.last_items(2)
@@ -69,17 +72,38 @@ fn Session.next_strokes(edit self) -> List<List<Sample>> {
       size = long_sizes[@rng.below(long_sizes.size)]
       var scribble = List<Sample>()
       while scribble.size < size { scribble.append(@artist.falter(@artist.curve())) }
-      [copy scribble[..size]]
+      [@scaled(scribble[..size], way: @rng.below(8))]
+    }
+    4 | 5 => {
+      way = @rng.below(4)
+      @artist.passage().map(stroke => @scaled(stroke.first_items(1 << @rng.below(12)), way))
     }
     else => @artist.passage()
   }
+}
+
+// Now and then it has a value or two that stray.
+fn Session.scaled(edit self, stroke: [Sample], way: Int) -> List<Sample> {
+  var samples = match way {
+    0 | 1 => windowed(stroke)
+    2 => stepped(stroke)
+    3 => stepped(stroke, zoom: i32(@rng.between(1, 40)))
+    else => return copy stroke
+  }
+
+  while @rng.chance(0.2) {
+    edit sample = samples[@rng.below(samples.size)]
+    if @rng.chance(0.5) { sample.time += 1 } else { sample.x -= 1 }
+  }
+
+  samples
 }
 
 // Returns the stream's size after each number of strokes.
 fn Session.check_whole(self) -> List<Int> {
   var tidy = copy @blank, ends: List<Int> = [tidy.bytes.size]
   for stroke in @strokes {
-    tidy.add(stroke)
+    tidy.add_stretched(stroke, @stretches)
     ends.push(tidy.bytes.size)
   }
 
