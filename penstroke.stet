@@ -16,7 +16,7 @@ import ./codec/record
 import ./codec/sample
 import ./codec/section { Section }
 import ./codec/stream
-import ./codec/stretch { Offers, no_offers, sort_out }
+import ./codec/stretch { Offers, is_misfit, no_offers, sort_out }
 import ./codec/trail { Trail }
 import ./codec/units { Units }
 
@@ -101,6 +101,9 @@ pub fn History.add_stretched(edit self, stroke: [Sample], stretches: Stretches) 
   claim terminates
   claim @has_grown(old self, stroke, sort_out(stretches, stroke).0, result.cost)
   claim result.misfits == sort_out(stretches, stroke).1
+  claim every field: Field {
+    result.misfits.has(field) == is_misfit(stretches, field, stroke)
+  }
 
   (offers, misfits) = sort_out(stretches, stroke)
   Added { cost: @pack(stroke, offers), misfits }

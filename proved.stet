@@ -12,10 +12,10 @@ import ./codec/record {
   put_record, read_record, record_size,
 }
 import ./codec/section { Section }
-import ./codec/stretch { Offers, no_offers, sort_out }
+import ./codec/stretch { Offers, no_offers, sort_out, without }
 import ./codec/units { counts_of, values_of }
 import ./codec/unpacker { Unpacker, advance }
-import ./penstroke { History, Sample, Stretches, decode }
+import ./penstroke { Field, History, Sample, Stretches, decode }
 
 pub fn add_gives_no_stretches(before: History, stroke: [Sample]) -> Bool {
   claim result
@@ -25,6 +25,42 @@ pub fn add_gives_no_stretches(before: History, stroke: [Sample]) -> Bool {
   added = other.add_stretched(stroke, Stretches {})
   proof history.adds_one_way(other, before, stroke, no_offers, cost, added.cost)
   history.bytes == other.bytes and cost == added.cost and added.misfits.is_empty()
+}
+
+// A stretch that doesn't fit leaves the stream and the cost as if it hadn't been given.
+pub fn a_misfit_changes_nothing(
+  before: History,
+  stroke: [Sample],
+  stretches: Stretches,
+  field: Field,
+) -> Bool {
+  claim result
+
+  var history = copy before, tidy = copy before
+  added = history.add_stretched(stroke, stretches)
+  if not added.misfits.has(field) { return true }
+  tidy_added = tidy.add_stretched(stroke, without(stretches, field))
+
+  spec offers = sort_out(stretches, stroke).0
+  prove offers == sort_out(without(stretches, field), stroke).0
+  proof history.adds_one_way(tidy, before, stroke, offers, added.cost, tidy_added.cost)
+  history.bytes == tidy.bytes and added.cost == tidy_added.cost
+}
+
+// In version 1 or 2, no stretch changes anything.
+pub fn an_old_drawing_ignores_stretches(
+  before: History,
+  stroke: [Sample],
+  stretches: Stretches,
+) -> Bool {
+  require not has_units(before.bytes)
+  claim result
+
+  var history = copy before, plain = copy before
+  added = history.add_stretched(stroke, stretches)
+  cost = plain.add(stroke)
+  proof history.adds_one_way(plain, before, stroke, no_offers, added.cost, cost)
+  history.bytes == plain.bytes and added.cost == cost
 }
 
 pub fn undo_restores_the_stream(before: History, stroke: [Sample], stretches: Stretches) -> Bool {

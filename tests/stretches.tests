@@ -1,4 +1,5 @@
 import penstroke { Field, History, InvalidStretch, Rounding, Sample, Stretch, Stretches, decode }
+import ../codec/stretch { without }
 import ../demo/sketch { sketch, window_stretches, windowed }
 import ./helpers { history_in, replay, stretched_history }
 
@@ -81,16 +82,7 @@ test "any strokes come back with any stretches, and misfits change nothing" (
   for (stroke, stretches) in lifts {
     added = history.add_stretched(stroke, stretches)
     var fitting = stretches
-    for field in added.misfits {
-      match field {
-        :x => fitting.x = none
-        :y => fitting.y = none
-        :pressure => fitting.pressure = none
-        :tilt_x => fitting.tilt_x = none
-        :tilt_y => fitting.tilt_y = none
-      }
-    }
-
+    for field in added.misfits { fitting = without(fitting, field) }
     tidy_added = tidy.add_stretched(stroke, fitting)
     expect tidy_added.cost == added.cost and tidy_added.misfits.is_empty()
   }
