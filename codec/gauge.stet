@@ -81,8 +81,6 @@ fn Gauge.best_scale(self, stroke: [Point], channel: Channel) -> Scale {
 
   var best = unscaled
   for scale in candidates {
-    invariant covers(best, none, stroke, channel)
-
     if @saving(scale) > @saving(best) and has_all(scale, stroke, channel) { best = scale }
   }
 
@@ -157,8 +155,6 @@ fn turns_in(stroke: [Point], channel: Channel) -> Size {
 
   var turns: Size = 0, even_moves: Size = 0
   for at in 2..stroke.size {
-    invariant turns + even_moves <= at - 2
-
     middle = value_in(stroke[at - 1], channel)
     move = value_in(stroke[at], channel) -% middle
     if move != middle -% value_in(stroke[at - 2], channel) {

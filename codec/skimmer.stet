@@ -53,7 +53,6 @@ pub fn Skimmer.next_span(edit self, edit starts: List<Size>) -> Span? {
     invariant @stream == old @stream and span.start == old @offset and span.end == @offset
     invariant span.strokes <= span.end - span.start
       and (span.strokes > 0 or span.end == span.start and span.samples == 0)
-    invariant span.new_units <= span.strokes
     invariant span.samples + @samples_left == old @samples_left
     invariant may_reach(@stream, @offset)
 

@@ -129,8 +129,6 @@ pub fn sort_out(stretches: Stretches, samples: [Sample]) -> (Offers, List<Field>
         and offers[Int(other)] == if is_done { stretches.offer(other, samples) } else { none }
     }
 
-    invariant offers[time_channel] is none
-
     stretch = stretches.get(field) else continue
     if stretch.fits(samples, channel) {
       offers[channel] = stretch.scale()

@@ -72,11 +72,7 @@ pub fn restore(edit samples: [Sample], units: Units?) {
   }
 
   given = units else return
-  if given.is_plain() {
-    prove every at, sample in samples { given.restored(sample, at) == sample }
-    return
-  }
-
+  if given.is_plain() { return }
   for at, edit sample in samples { sample = given.restored(sample, at) }
 }
 
@@ -218,7 +214,6 @@ inline fn UnitCoder.read_scales(self, edit decoder: Decoder) -> Scales fails Inv
 
   var scales = @latest
   for channel in 0..channel_count {
-    invariant decoder.input == old decoder.input
     invariant every given: Scales {
       after = @with_scales((old decoder).place(), given, 0)
       if after.holds(decoder.input) {

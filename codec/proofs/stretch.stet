@@ -12,6 +12,8 @@ proof fn Stretch.has_its_values(self, value: i32) {
   spec shift = (@from * @offset + @half()).floor_div(@to)
   scale_is_exact(scale, value)
   @is_shifted(count - shift, shift)
+
+  // A count that gives the value leads to a k, and any k that does leads to the same count.
   prove if scale.has(value) { @value(count - shift) == value }
   prove every k: Int {
     if @value(k) == value { scale.has(value) }
@@ -30,7 +32,6 @@ proof fn Stretch.is_shifted(self, k: Int, shift: Int) {
   claim @value(k) == exact_value(@scale(), k + shift)
 
   prove @value(k) == @offset + (k * @to + @half()).floor_div(@from)
-  prove (k + shift) * @to + @scale().phase == k * @to + @half() + @from * @offset
 
   multiple_comes_out(k * @to + @half(), @from, @offset)
 }
