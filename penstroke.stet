@@ -90,6 +90,14 @@ pub fn History.stroke_count(self) -> Size { @starts.size }
 pub fn History.add(edit self, stroke: [Sample]) -> ignorable Cost {
   claim never panics
   claim terminates
+  claim if result.borrowed_from is none {
+    result.size == result.size_alone
+  } else {
+    result.size < result.size_alone
+  }
+
+  claim @bytes.size == old @bytes.size + result.size
+  claim @bytes.starts_with(old @bytes)
   claim @has_grown(old self, stroke, no_offers, result)
 
   @pack(stroke, no_offers)
