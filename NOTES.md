@@ -30,6 +30,6 @@
 - Whole steps are found in each stroke, and may be of any size. A step or a stretch that's in use
   carries on to later strokes that it fits, until the coder starts afresh or a better one comes.
 - A stretch that fits is never reported, even if it's passed over because it wouldn't pay.
-- One value in a stroke may be off the step or the stretch that's in use. With more, that number is
-  packed as it is, for that stroke.
+- A step or a stretch that's in use is kept for a stroke with one value that's off it, where that
+  pays. A second stray value makes that number go without, for that stroke.
 - An invalid stretch is refused when it's made, so adding a stroke never fails.

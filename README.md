@@ -32,22 +32,69 @@ fn main() {
 |-|-|
 | `History.new()`, `History.open(bytes)` | Starts a drawing, or carries on from a saved one. |
 | `history.add(stroke)` | Packs a stroke. Returns its size in bytes, its size without borrowing, and which stroke it borrowed from. |
+| `history.add_stretched(stroke, stretches)` | The same, with stretches. Returns that `cost`, and the `misfits`. |
 | `history.undo()` | Removes the latest stroke and returns it. To redo, add it again. |
 | `history.bytes` | The stream. It's complete after every call, and only changes at its end, so you can keep a file up to date by appending and truncating. |
 | `history.stroke_count()`, `history.get(index)` | Counts the strokes, or unpacks one. |
 | `penstroke.decode(bytes)`, `Reader.new(bytes)` | Unpacks all the strokes, or one at a time. |
 
-A time can be any Int, and the other fields any i32. Pass the tablet's own units, since numbers that
-have been scaled up take more bits.
+A time can be any Int, and the other fields any i32.
+
+## Scaled numbers
+**Whole steps are found for you.** If a number only moves by multiples of some step all through a
+stroke, such as a millisecond clock in nanoseconds, it's packed in those steps. The values needn't
+be multiples of the step, and it may change between strokes.
+
+**If the scale isn't whole, give a stretch.** It says that each value is
+offset + round(k × to / from), for some whole k. Any number but time can have one.
+
+```stet
+// The tablet's pressure goes up to 1,023, and the system stretches that to 65,535.
+pressure = Stretch.new(from: 1023, to: 65_535, offset: 0, rounding: :nearest)
+added = history.add_stretched(stroke, Stretches { pressure })
+for field in added.misfits { Log.line("the stretch for {field} doesn't fit") }
+```
+
+- The rounding is `:down`, toward minus infinity, or `:nearest`, with halves going up.
+- `Stretch.new` fails with `InvalidStretch` unless 1 ≤ from ≤ to ≤ 16,777,216 and the offset fits in
+  an i32.
+- A stretch that doesn't fit every value is ignored, for that number and that stroke. You get back
+  the numbers that you drew either way, and a reader needs to be told nothing.
+- Correct a stretch that's reported. A wrong one that fits just some strokes can cost 7%.
+- A stroke of one or two samples seldom shows a step, so it relies on a longer one before it.
+
+These sizes are against the same strokes in the tablet's own units, in version 2. test/scaled.sh
+prints them. demo/sketch.stet has the sketch and the scalings, and the coarse tablet is the second
+one in the benchmark below.
+
+| Numbers | The sketch, 87,633 bytes | The coarse tablet, 3,005,414 bytes |
+|-|-:|-:|
+| The tablet's own | +0.04% | +0.00% |
+| All six in whole steps | +0.20% | +0.08% |
+| Three stretches, and three whole steps | +0.21% | +0.15% |
+| Whole steps, with a zoom every fiftieth stroke | +0.16% | +0.22% |
+| Stretches and steps, with a stray value every fiftieth stroke | at most +0.58% | at most +1.11% |
+
+The benchmark's other two tablets take under 0.01% more in their own units.
+
+This needs version 4, which a new drawing is in. A drawing in version 1 or 2 stays in it, so it has
+no steps, and a stretch is only checked. **Copying an old drawing into a new one can shrink it,** as
+it does the sketch in whole steps, from 290,716 bytes to 87,810:
+
+```stet
+var history = History.new()
+for stroke in Reader.new(old_bytes) { history.add(stroke) }
+```
 
 ## Damaged streams
 Reading fails with a `ReadError`. If that has an offset, the bytes before it are a whole stream,
 which you can open. A byte can hold a thousand samples of a resting pen, so pass `max_samples` if
 you don't trust a stream.
 
-A new drawing is in version 2, which is its fourth byte. **Each stroke has a check,** which takes
-five bytes. A Reader returns every stroke before a damaged one, and nothing of that one. It then
-fails at that stroke's start, and `decode` and `History.open` fail with the same error.
+A drawing's version is its fourth byte, and there's no version 3. **In versions 2 and 4, each stroke
+has a check,** which takes five bytes. A Reader returns every stroke before a damaged one, and
+nothing of that one. It then fails at that stroke's start, and `decode` and `History.open` fail with
+the same error.
 - A file that's cut inside a stroke is `:truncated`.
 - One flipped bit is always `:damaged`, or `:unknown_format` in the first four bytes.
 - Any other accident gets past a check about once in four billion times. Each check covers the one
@@ -83,12 +130,7 @@ about once in five.** The coder starts afresh about every 32,000 samples, and th
 fresh start is as exposed as the last. **If a crash while appending leaves the end of the last
 stroke as zeros, it's misread about once in six.**
 
-To protect such a drawing from now on, copy it into a new one, and save that in its place:
-
-```stet
-var history = History.new()
-for stroke in Reader.new(old_bytes) { history.add(stroke) }
-```
+To protect such a drawing from now on, copy it into a new one as above, and save that in its place.
 
 ## Demo and benchmarks
 The demo packs a sketch and replays it as a picture, with the strokes that borrowed in blue.
@@ -117,6 +159,9 @@ fiftieth stroke. These times are from a shared Xeon server, whose speed drifts b
 | Opening | 0.16 s | 0.54 s |
 | Replaying | 0.25 s | 0.58 s |
 
+- Those were measured in version 2. In the tablet's own units, version 4 takes up to 6% longer to
+  draw, and up to 5% longer to open or replay. With all six numbers scaled, drawing takes about
+  twice as long, and replaying a third longer.
 - `add` takes 9 µs on average. The slowest of ten million calls took 3 ms, as the stream grew to
   1.2 GB. A growing stream is moved to more memory a little at each lift, so it has up to twice its
   size reserved, and over three times during a move. A copy of a History has no such room, so its
@@ -126,19 +171,27 @@ fiftieth stroke. These times are from a shared Xeon server, whose speed drifts b
 - A Reader unpacks about a million samples ahead, and always whole strokes. So about one `next` in
   10,000 takes 40 ms, or 120 ms on one core. Those samples take 8 bytes each, or 40 in a stroke that
   has large jumps or ragged times, or that runs past a fresh start. Each stroke takes about 100 more.
+  Jumps are measured in a stroke's steps and stretches. Where those keep changing, it unpacks less
+  far ahead, to make room for them.
 - The benchmark peaks at 37 MB, with a stream of 6.6 MB.
 
 ## What's proved
 The claims that make several calls are in proved.stet. Running out of memory is left out of all of
-these. They hold for both versions, unless they name one.
+these. They hold for every version unless they name some, and with any steps and stretches.
 
 **A stroke comes back exactly.** Any stroke that's packed into a record is unpacked to the very same
 samples, whatever surrounds the record, if the reader's coder is in the state that the packer's was.
 Both coders are then in the same state for the next stroke. That covers the range coder, the errors,
-the headers, borrowing, and the vector code on both sides. Separately, strokes that are unpacked
-side by side don't disturb each other, and a Tape returns the strokes that it was given. The proof
-stops at the code that finds a stream's sections and hands out their records, so **that a whole
-drawing comes back from `decode`, a Reader or `get` is only tested.**
+the headers, borrowing, steps, stretches that are right or wrong, and the vector code on both sides.
+Separately, strokes that are unpacked side by side don't disturb each other, and a Tape returns the
+strokes that it was given. The proof stops at the code that finds a stream's sections and hands out
+their records, so **that a whole drawing comes back from `decode`, a Reader or `get` is only
+tested.**
+
+**A stretch is reported just when it doesn't fit,** by the formula above, and is refused just when
+it's out of range. One that doesn't fit leaves the stream and the stroke's cost as they'd be without
+it. In version 1 or 2, so does every stretch. That later strokes are packed the same too is only
+tested.
 
 **Borrowing never costs more.** A stroke borrows just when the one source that's tried makes it
 smaller than it is alone. The sizes that `add` reports are the true ones: the bytes that it added,
@@ -154,7 +207,7 @@ and those that it would have added without borrowing.
 
 **Adding a stroke changes none of the bytes before it.**
 
-**In version 2, a flipped bit is never missed or called a cut.**
+**In versions 2 and 4, a flipped bit is never missed or called a cut.**
 - Flip any one bit of a History's bytes. `decode` and `History.open` both fail, and not as
   `:truncated`, whatever `max_samples` is. Nor does a Reader end cleanly, or report a cut.
 - Reading the record with the flip fails as `:damaged` at its start, whatever its size and the limit
@@ -162,13 +215,14 @@ and those that it would have added without borrowing.
 - For a whole drawing, **that a Reader returns just the strokes before that record, and that this is
   the error you get, is only tested.**
 
-**A new drawing is in version 2,** and a payload's record takes exactly five bytes more than in
-version 1. Adding and undoing never change a drawing's version.
+**A new drawing is in version 4.** With a check, a payload's record takes exactly five bytes more
+than in version 1. Adding and undoing never change a drawing's version.
 
 **No stream crashes or hangs its reader.** `decode`, `History.open` and a Reader never panic and
-always end, whatever the bytes are, and the same goes for `add` with any stroke. That says nothing
-of how long they take. `undo` and `get` always end, and can only panic at the two checks below.
-`stet add` still counts seven loops that may not terminate, since it doesn't use these claims.
+always end, whatever the bytes are, and the same goes for adding any stroke with any stretches. That
+says nothing of how long they take. `undo` and `get` always end, and can only panic at the two
+checks below. `stet add` still counts seven loops that may not terminate, since it doesn't use these
+claims.
 
 ## What's checked at run time
 When `undo` or `get` goes back to the stream, it panics if a stroke that the History holds can't be
@@ -178,10 +232,11 @@ unpacked, or if one borrows from a stroke that isn't there. Only a bug should ca
 - That a whole drawing comes back. It's tried on generated strokes, the ends of every range, a day's
   drawing, an hour-long stroke, and long sessions of drawing, undoing and opening.
 - That `max_samples` limits the total, and refuses nothing that's within it.
-- That neither version's format changes. A plain encoder and decoder, in tests/plain.tests, pin the
-  bytes and the costs. The proofs would still pass if the packer and the reader changed together.
-- That accidents other than one flip are caught in version 2, and how often they're called a cut.
-  test/accidents.sh tries over 800,000, and none of eight million has given a wrong sample.
+- That no version's format changes. A plain encoder and decoder, in tests/plain.tests, pin the bytes
+  and the costs. The proofs would still pass if the packer and the reader changed together.
+- That accidents other than one flip are caught by a check, and how often they're called a cut.
+  test/accidents.sh tries over 800,000 in each of versions 2 and 4, and none has given a wrong
+  sample. Nor did eight million more in version 2.
 - That every processor writes the same bytes, and reads what another wrote. That's tried on x86-64
   with no vectors, AVX2 and AVX-512, and on Wasm and JavaScript, as far as the machine can run them.
   **It hasn't been tried on arm64.**
@@ -190,10 +245,13 @@ unpacked, or if one borrows from a stroke that isn't there. Only a bug should ca
   stroke however far ahead it's unpacked. How much damage version 1 notices is measured, as above.
 - That you can undo and draw on in a damaged stream that opens.
 - That no lift takes 4 ms as a stream grows to 150 MB, natively and on Wasm, or after opening or
-  undos. The strokes are of up to two seconds, and a longer one takes longer in proportion. A
-  JavaScript build is over a hundred times slower, and doesn't meet that.
+  undos, or natively with scaled numbers. The strokes are of up to two seconds, and a longer one
+  takes longer in proportion. A JavaScript build is over a hundred times slower, and doesn't meet
+  that.
 - That the memory of a History or a Reader stays near the figures above.
 - That hatching is recognized, and that packing is small.
+- That steps are found, and that they and stretches are used where they pay. The proofs would still
+  pass if none ever was.
 
 ## Where things are
 In codec/, record.stet and header.stet frame the strokes, and section.stet packs each one both ways
@@ -201,6 +259,10 @@ and chooses. hatching.stet finds a similar stroke, and guide.stet fits its motio
 model.stet codes a stroke's samples with block.stet, predictor.stet, errors.stet and
 range_coder.stet. trail.stet keeps what undo needs, and growth.stet lets the stream grow without a
 pause.
+
+A section only sees counts. gauge.stet chooses a scale for each of a stroke's numbers, from its
+steps and from what stretch.stet offers. units.stet and scale.stet turn values into counts and back,
+and put the scales in the header.
 
 To read, skimmer.stet finds the sections, and cursor.stet takes several at once through
 unpacker.stet. stream.stet does that for a History, and reader.stet and tape.stet for a Reader.
