@@ -277,6 +277,21 @@ fn read_checked(stream: [u8], start: Size, previous: u32) -> ([u8], Size) fails 
     starts_with_record(stream[start..], end - start, previous)
   }
 
+  (at, payload_size) = read_size(stream, start)
+
+  // Only a size that has passed its guard can show that the stream was cut.
+  if payload_size > stream.size - at - check_size { fail :truncated(start) }
+  check_at = at + Int(payload_size)
+  if stream.load_le32(check_at) != crc.crc32c(previous, stream[start..check_at]) {
+    fail :damaged(start)
+  }
+
+  proof starts_with_record(stream[start..], check_at + check_size - start, previous)
+  (stream[at..check_at], check_at + check_size)
+}
+
+// Returns where a checked record's payload starts and its size, if that passes its guard.
+fn read_size(stream: [u8], start: Size) -> (Size, u64) fails ReadError {
   guard = stream.get(start) else fail :truncated(start)
   width = 8 - Int(guard) / 32
   if width == 8 { fail :damaged(start) }
@@ -288,14 +303,5 @@ fn read_checked(stream: [u8], start: Size, previous: u32) -> ([u8], Size) fails 
 
   if at != start + guard_size + width or prefix == 0 { fail :damaged(start) }
   if guard != guard_of(stream[at - width..at]) { fail :damaged(start) }
-
-  // Only a size that has passed its guard can show that the stream was cut.
-  if prefix - 1 > stream.size - at - check_size { fail :truncated(start) }
-  check_at = at + Int(prefix - 1)
-  if stream.load_le32(check_at) != crc.crc32c(previous, stream[start..check_at]) {
-    fail :damaged(start)
-  }
-
-  proof starts_with_record(stream[start..], check_at + check_size - start, previous)
-  (stream[at..check_at], check_at + check_size)
+  (at, prefix - 1)
 }
