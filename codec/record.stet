@@ -12,7 +12,7 @@
 // No record starts with 0, so the zeros that a crash can leave at a file's end aren't read as
 // strokes.
 
-part proofs/damage, proofs/record
+part torn, proofs/damage, proofs/record
 
 import crc
 import leb128
@@ -24,6 +24,7 @@ pub const signature: [u8; 4] = ['P', 'E', 'N', 4]
 const second_signature: [u8; 4] = ['P', 'E', 'N', 2]
 const first_signature: [u8; 4] = ['P', 'E', 'N', 1]
 const guard_size = 1
+const max_width = 7  // Of a prefix that has a guard.
 const check_size = 4
 
 pub fn has_signature(stream: [u8]) -> Bool {
@@ -70,7 +71,7 @@ pub fn record_size(payload_size: Size, framing: Framing) -> Int {
 // give its width, and the others change with any one of its bits. The width counts down, so that a
 // stream whose version is damaged into 1 seems to start with a size that's far too large to unpack.
 fn guard_of(prefix: [u8]) -> u8 {
-  require 1 <= prefix.size <= 7
+  require 1 <= prefix.size <= max_width
 
   u8(32 * (8 - prefix.size) + prefix.sum(byte => Int(byte)) % 31)
 }

@@ -1,0 +1,50 @@
+// A stream with one record, whose CRC carries on from `previous`.
+fn stream_of(previous: u32, payload: [u8]) -> List<u8> {
+  var stream = copy signature[..]
+  stream.put_le32(previous)
+  put_record(edit stream, payload)
+  stream
+}
+
+const record_start = 8
+
+fn passes(bytes: [u8], previous: u32) -> Bool {
+  _ = read_checked(bytes, 0, previous) catch _ { return false }
+  true
+}
+
+fn some_flip_passes(take bytes: List<u8>, previous: u32) -> Bool {
+  for at in 0..bytes.size {
+    for bit in 0..8 {
+      bytes[at] ^= u8(1) << bit
+      if passes(bytes, previous) { return true }
+      bytes[at] ^= u8(1) << bit
+    }
+  }
+
+  false
+}
+
+test "every flip is found, in the guard, the prefix, the payload or the check" {
+  payload = List.filled_by(each(0, 1, 9, 127), at => u8.wrap(37 * at))
+  record = stream_of(5, payload)[record_start..]
+  later = List.filled(each(0, 9), u8(0))
+  for at in 0..record.size {
+    for bit in 0..8 {
+      var bytes = concat([record, later])
+      bytes[at] ^= u8(1) << bit
+      expect is_one_flip_off(bytes, 5)
+    }
+  }
+}
+
+test "a flip is found just when trying each one finds it" (
+  previous: u32,
+  payload: [u8; 3],
+  changes: [(u8, u8); 2],
+) {
+  var bytes = copy stream_of(previous, payload)[record_start..]
+  for (at, bit) in changes { bytes[Int(at) % bytes.size] ^= u8.wrap(1 << (bit % 12)) }
+  if passes(bytes, previous) { return }
+  expect is_one_flip_off(bytes, previous) == some_flip_passes(bytes, previous)
+}

@@ -1,0 +1,47 @@
+// Tells a save that ends in zeros from damage, in a stream that has checks.
+
+part of record
+
+// CRC-32C's, with its bits reversed.
+const polynomial: u32 = 0x82f6_3b78
+
+// Whether flipping one bit would make a record pass that doesn't.
+fn is_one_flip_off(bytes: [u8], previous: u32) -> Bool {
+  // A size that passes its guard has no flip in it.
+  if mismatch_of(bytes, bytes, previous) is some((mismatch, size)) {
+    return comes_from_one_flip(mismatch, size)
+  }
+
+  for at in 0..min(bytes.size, guard_size + max_width) {
+    for bit in 0..8 {
+      var head = copy bytes.first_items(guard_size + max_width)
+      head[at] ^= u8(1) << bit
+      if mismatch_of(head, bytes, previous) is some((0, _)) { return true }
+    }
+  }
+
+  false
+}
+
+// Reads a record with the guard and the prefix from `head` in place of its own. Returns the bits
+// that are wrong in its check, and the size of its payload and check.
+fn mismatch_of(head: [u8], bytes: [u8], previous: u32) -> (u32, Size)? {
+  (at, payload_size) = read_size(head, 0) catch _ { return none }
+  if payload_size > bytes.size - at - check_size { return none }
+  check_at = at + Int(payload_size)
+  check = crc.crc32c(crc.crc32c(previous, head[..at]), bytes[at..check_at])
+  (check ^ bytes.load_le32(check_at), check_at + check_size - at)
+}
+
+// Whether a flip in a record's last `size` bytes gives this mismatch. That only depends on how far
+// from the end it is: the last bit gives itself, and each earlier one is a step further through the
+// CRC.
+fn comes_from_one_flip(mismatch: u32, size: Size) -> Bool {
+  var effect = u32(1) << 31
+  for _ in 0..8 * size {
+    if effect == mismatch { return true }
+    effect = (effect >> 1) ^ (polynomial * (effect & 1))
+  }
+
+  false
+}
