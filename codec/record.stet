@@ -206,7 +206,9 @@ pub fn read_record(stream: [u8], start: Size, headers: HeaderCoder, max_samples:
 
   (payload, end) = match framing_after(stream.first_items(start)) {
     :plain => read_plain(stream, start)
-    :checked(previous) => read_checked(stream, start, previous)
+    :checked(previous) => read_checked(stream, start, previous) catch :damaged(_) {
+      fail if is_torn(stream[start..], previous) { :truncated(start) } else { :damaged(start) }
+    }
   }
 
   var decoder = Decoder.new(payload)

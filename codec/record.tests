@@ -48,3 +48,10 @@ test "a flip is found just when trying each one finds it" (
   if passes(bytes, previous) { return }
   expect is_one_flip_off(bytes, previous) == some_flip_passes(bytes, previous)
 }
+
+test "a flip in a size is damage, even if the rest of its record is zeros" {
+  var stream = stream_of(0xd7fbc825, [])
+  expect stream[record_start..] == [0xe1, 1, 0, 0, 0, 0]
+  stream[record_start + 1] = 0
+  expect read_record(stream, record_start, HeaderCoder.new(), 0) fails :damaged(8)
+}

@@ -5,6 +5,17 @@ part of record
 // CRC-32C's, with its bits reversed.
 const polynomial: u32 = 0x82f6_3b78
 
+// Whether a record that doesn't pass is one that a save left unfinished, with zeros for the rest.
+fn is_torn(bytes: [u8], previous: u32) -> Bool {
+  written = bytes[..(bytes.find_last_where(byte => byte != 0) else -1) + 1]
+  _ = read_checked(written, 0, previous) catch failure {
+    // A whole record can end in zeros too, and a flip in it mustn't be passed off as a cut.
+    return failure is :truncated(_) and not is_one_flip_off(bytes, previous)
+  }
+
+  false
+}
+
 // Whether flipping one bit would make a record pass that doesn't.
 fn is_one_flip_off(bytes: [u8], previous: u32) -> Bool {
   // A size that passes its guard has no flip in it.

@@ -39,8 +39,10 @@ fn failure_of(bytes: [u8]) -> penstroke.ReadError? {
 }
 
 test "zeros at the end of a file aren't read as strokes" {
-  bytes = history_in(each(1, 2, 4), [arc(5)]).bytes
-  expect failure_of(bytes + [0, 0, 0]) == :damaged(bytes.size)
+  version: u8 = each(1, 2, 4)
+  bytes = history_in(version, [arc(5)]).bytes
+  expect failure_of(bytes + [0, 0, 0])
+    == if version == 1 { :damaged(bytes.size) } else { :truncated(bytes.size) }
 }
 
 test "another version, or an impossible record size, is refused" {

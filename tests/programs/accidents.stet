@@ -8,7 +8,8 @@ import penstroke { History, ReadError, Reader, Sample }
 import random { Rng }
 import ../../demo/artist { Artist }
 
-// How many of each, in a thousand, may be called a cut. README.md gives these rates.
+// How many of each, in a thousand, may be called a cut though the file doesn't end in a zero. One
+// that does has just one right answer. README.md gives the rates for both together.
 table Accident     | max_cuts: Int {
   cut              | 1000
   flip             | 0
@@ -24,6 +25,7 @@ table Accident     | max_cuts: Int {
   stroke_left_out  | 0
   strokes_swapped  | 0
   stale_strokes    | 0
+  torn             | 0
 }
 
 // The bounds are where each stroke starts, and where the last one ends.
@@ -43,7 +45,7 @@ fn main() {
 }
 
 fn try_on(drawings: Int, version: u8, accident: Accident) {
-  var cuts = 0
+  var cuts = 0, cuts_at_zeros = 0
   for seed in 0..drawings {
     var rng = random.new(seed)
     drawing = Drawing.of(version, sketch(seed, edit rng))
@@ -51,12 +53,15 @@ fn try_on(drawings: Int, version: u8, accident: Accident) {
       bytes = drawing.after(accident, edit rng)
       (found, failure) = read(bytes)
       if not drawing.allows(bytes, found, failure) { fail Misread { seed, accident } }
-      cuts += Int(failure is some(:truncated(_)))
+      if failure is not some(:truncated(_)) { continue }
+      if bytes.last() == 0 { cuts_at_zeros += 1 } else { cuts += 1 }
     }
   }
 
   tries = drawings * tries_per_drawing
-  Console.print("{accident} in version {version}: {cuts} of {tries} were called a cut")
+  Console.print(
+    "{accident} in version {version}: {cuts + cuts_at_zeros} of {tries} were called a cut"
+  )
   if 1000 * cuts > accident.max_cuts * tries { fail TooManyCuts { accident, cuts, tries } }
 }
 
@@ -101,6 +106,9 @@ fn Drawing.after(self, accident: Accident, edit rng: Rng) -> List<u8> {
       @spliced(start, next_end, concat([@bytes[end..next_end], @bytes[start..end]]))
     }
 
+    :torn =>
+      @spliced(from, @bytes.size, List.filled(1 + rng.below(2 * (@bytes.size - from)), u8(0)))
+
     // The strokes from here on were saved after one that's since been undone and drawn again.
     :stale_strokes => {
       var earlier = copy @strokes
@@ -125,7 +133,25 @@ fn Drawing.allows(self, bytes: [u8], found: [List<Sample>], failure: ReadError?)
   start = @bounds[intact]
   if found != @strokes[..intact] { return false }
   if bytes.size == start { return failure is none }
+  if bytes.last() == 0 {
+    return failure == if @looks_torn(bytes, intact) { :truncated(start) } else { :damaged(start) }
+  }
+
   failure == :truncated(start) or failure == :damaged(start) and not @bytes.starts_with(bytes)
+}
+
+// Whether bytes that end in zeros are cut short at this stroke, which is the first that changed.
+fn Drawing.looks_torn(self, bytes: [u8], index: Size) -> Bool {
+  start = @bounds[index]
+  if @bounds.get(index + 1) is some(end) and end <= bytes.size {
+    var flips = 0
+    for at in start..end { flips += (bytes[at] ^ @bytes[at]).count_ones() }
+    if flips == 1 { return false }
+  }
+
+  var written = copy bytes
+  while written.last() == 0 { written.pop() }
+  written.size <= start or read(written).1 == :truncated(start)
 }
 
 fn read(bytes: [u8]) -> (List<List<Sample>>, ReadError?) {
