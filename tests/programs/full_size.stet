@@ -19,11 +19,14 @@ fn main() {
   check_noise_of_every_width(second, 0x027930f8)
   check_sizes_of_every_width(second)
   check_a_damaged_version(second)
+  check_zeros_over_many_sections(second)
 
   check_a_day_of_drawing(History.new(), 0xe344fecf)
   check_an_hour_long_stroke(History.new(), 0xfce261bf)
   check_noise_of_every_width(History.new(), 0xd5d42238)
   check_a_damaged_version(History.new())
+  check_zeros_over_many_sections(History.new())
+  check_flips_before_a_zero()
   check_a_long_scaled_stroke(0x4187aef9)
 }
 
@@ -115,12 +118,53 @@ fn check_sizes_of_every_width(blank: History) {
     ensure(history.add(stroke).size == first.add(stroke).size + 5, "a check takes five bytes")
     for at in 4..12 {
       ensure(failure_of(history.bytes[..at + 1]) == :truncated(4), "a cut is called one")
+      var torn = copy history.bytes
+      torn[at..].fill(0)
+      ensure(failure_of(torn) == :truncated(4), "a save that ends in zeros is called a cut")
       for bit in 0..8 {
         var bytes = copy history.bytes
         bytes[at] ^= u8(1) << bit
         ensure(failure_of(bytes) == :damaged(4), "a flip is called damage")
       }
     }
+  }
+}
+
+fn check_zeros_over_many_sections(blank: History) {
+  var artist = Artist.new(7), rng = random.new(8), history = copy blank, starts = List<Size>()
+  strokes = artist.drawing(5000)
+  for stroke in strokes {
+    starts.push(history.bytes.size)
+    history.add(stroke)
+  }
+
+  for _ in 0..10 {
+    kept = rng.below(strokes.size)
+    var bytes = copy history.bytes[..starts[kept] + rng.below(6)]
+    bytes.grow_to(history.bytes.size + 10_000_000, 0)
+    ensure(failure_of(bytes) == :truncated(starts[kept]), "millions of zeros are called a cut")
+
+    var reopened = History.open(bytes[..starts[kept]])
+    for stroke in strokes[kept..] { reopened.add(stroke) }
+    ensure(reopened.bytes == history.bytes, "the save can be made again")
+  }
+}
+
+// The stroke is five minutes long, and is nudged until its check ends in a zero.
+fn check_flips_before_a_zero() {
+  var artist = Artist.new(9), rng = random.new(10), history = History.new(), stroke = List<Sample>()
+  while stroke.size < 240 * 300 { stroke.append(artist.curve()) }
+  history.add(stroke)
+  while history.bytes.last() != 0 {
+    history = History.new()
+    stroke[0].x += 1
+    history.add(stroke)
+  }
+
+  for _ in 0..200 {
+    var bytes = copy history.bytes
+    bytes[rng.between(4, bytes.size - 1)] ^= u8(1) << rng.below(8)
+    ensure(failure_of(bytes) == :damaged(4), "a flip before a zero is called damage")
   }
 }
 
