@@ -9,7 +9,7 @@ import ./codec/point { points_of }
 import ./codec/range_coder { Place }
 import ./codec/record {
   cut_record_looks_cut, flip_damages_record, flipped, framing_after, has_checks, has_units,
-  put_record, read_record, record_size,
+  put_record, read_record, record_size, has_one_flip, starts_sound, torn_record_looks_cut,
 }
 import ./codec/section { Section }
 import ./codec/stretch { Offers, no_offers, sort_out, without }
@@ -254,6 +254,38 @@ pub fn a_cut_is_a_cut(
   }
 
   false
+}
+
+// The same goes if any number of zeros follow the cut, unless they leave a record that passes its
+// check, or is one flipped bit from passing.
+pub fn a_cut_before_zeros_is_a_cut(
+  take stream: List<u8>,
+  payload: [u8],
+  cut: Size,
+  zeros: Size,
+  headers: HeaderCoder,
+  max_samples: Size,
+) -> ProofOnly<Bool> {
+  require has_checks(stream)
+  claim result
+
+  start = stream.size
+  :checked(previous) = framing_after(stream) else return proof_only(false)
+  put_record(edit stream, payload)
+  if cut < start or cut >= stream.size { return proof_only(true) }
+  spec whole = stream[start..]
+  stream.truncate(cut)
+  stream.grow_by(zeros, 0)
+  proof torn_record_looks_cut(whole, previous, cut - start, stream[start..])
+
+  var is_cut = false
+  _ = read_record(stream, start, headers, max_samples) catch failure {
+    is_cut = failure == :truncated(start)
+  }
+
+  proof_only(
+    is_cut or starts_sound(stream[start..], previous) or has_one_flip(stream[start..], previous),
+  )
 }
 
 pub proof fn a_check_takes_five_bytes(payload_size: Size, previous: u32) {

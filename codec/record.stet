@@ -12,7 +12,7 @@
 // No record starts with 0, so the zeros that a crash can leave at a file's end aren't read as
 // strokes.
 
-part torn, proofs/damage, proofs/record
+part torn, proofs/damage, proofs/record, proofs/torn
 
 import crc
 import leb128
@@ -197,8 +197,10 @@ pub fn read_record(stream: [u8], start: Size, headers: HeaderCoder, max_samples:
 
   // With checks, a cut is told from damage, whatever the headers and the limit are.
   claim if framing is :checked(previous) and start <= stream.size {
-    (fails :truncated(_)) == looks_cut(stream[start..])
-      and if is_damaged(stream[start..], previous) { fails :damaged(_) }
+    (fails :truncated(_)) == counts_as_cut(stream[start..], previous)
+      and if is_damaged(stream[start..], previous) and not looks_torn(stream[start..], previous) {
+        fails :damaged(_)
+      }
   }
 
   claim if fails :truncated(offset) { offset == start }

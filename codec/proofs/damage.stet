@@ -10,9 +10,17 @@ pub spec fn looks_cut(bytes: [u8]) -> Bool {
   is_guarded(bytes) and leb128.first(body) > 0 and stated_size(bytes) > bytes.size
 }
 
+pub spec fn starts_sound(bytes: [u8], previous: u32) -> Bool {
+  is_sound(bytes, stated_size(bytes), previous)
+}
+
 // Whether these bytes start with neither a sound record nor one that's cut short.
 pub spec fn is_damaged(bytes: [u8], previous: u32) -> Bool {
-  not looks_cut(bytes) and not is_sound(bytes, stated_size(bytes), previous)
+  not looks_cut(bytes) and not starts_sound(bytes, previous)
+}
+
+pub spec fn counts_as_cut(bytes: [u8], previous: u32) -> Bool {
+  looks_cut(bytes) or looks_torn(bytes, previous)
 }
 
 pub spec fn flipped(bytes: [u8], at: Int, bit: Int) -> [u8] {
@@ -35,6 +43,7 @@ pub proof fn cut_record_looks_cut(record: [u8], previous: u32, size: Int) {
 pub proof fn flip_damages_record(bytes: [u8], size: Int, previous: u32, at: Int, bit: Int) {
   require 0 <= at < size <= bytes.size, 0 <= bit < 8, is_record(bytes[..size], :checked(previous))
   claim is_damaged(flipped(bytes, at, bit), previous)
+  claim has_one_flip(flipped(bytes, at, bit), previous)
 
   spec after = flipped(bytes, at, bit)
   spec width = leb128.end(bytes[guard_size..], 0)
@@ -42,11 +51,11 @@ pub proof fn flip_damages_record(bytes: [u8], size: Int, previous: u32, at: Int,
   spec check_at = size - check_size
   starts_with_record(bytes, size, previous)
 
+  prove flipped(after, at, bit) == bytes
+  prove mends(after, previous, at, bit)
+
   // The guard catches a flip in itself or in the prefix.
-  flip_changes_remainder(bytes[at], bit)
-  if guard_size <= at <= width {
-    prove after[guard_size..][..width] == prefix.with_item_at(at - guard_size, after[at])
-  }
+  if at <= width { guard_shows_flip(bytes, at, bit) }
 
   // Any later flip leaves the check where it was, and that catches it.
   if at > width {
@@ -87,7 +96,10 @@ pub spec fn may_reach(stream: [u8], offset: Int) -> Bool {
 
 // Whether a reader may say that the stream is cut short at this offset.
 pub spec fn may_be_cut(stream: [u8], offset: Int) -> Bool {
-  may_reach(stream, offset) and if has_checks(stream) { looks_cut(stream[offset..]) }
+  may_reach(stream, offset)
+    and if framing_after(stream[..offset]) is :checked(previous) {
+      counts_as_cut(stream[offset..], previous)
+    }
 }
 
 pub proof fn reaches_past_record(stream: [u8], start: Int, end: Int) {
@@ -111,7 +123,8 @@ proof fn stops_at_flip(stream: [u8], starts: [Size], index: Int, at: Int, bit: I
   spec after = flipped(stream, at, bit)
   spec stop = sound_end(after, starts[index])
 
-  claim starts[index] <= stop <= at and not looks_cut(after[stop..])
+  claim starts[index] <= stop <= at
+  claim framing_after(after[..stop]) is :checked(check) and not counts_as_cut(after[stop..], check)
 
   spec start = starts[index]
   spec end = start_at(starts, stream.size, index + 1)
