@@ -11,7 +11,6 @@ fn is_torn(bytes: [u8], previous: u32) -> Bool {
   claim result == looks_torn(bytes, previous)
 
   written = bytes[..(bytes.find_last_where(byte => byte != 0) else -1) + 1]
-  prove written == without_end_zeros(bytes)
   _ = read_checked(written, 0, previous) catch failure {
     // A whole record can end in zeros too, and a flip in it mustn't be passed off as a cut.
     return failure is :truncated(_) and not is_one_flip_off(bytes, previous)
@@ -32,16 +31,11 @@ fn is_one_flip_off(bytes: [u8], previous: u32) -> Bool {
   }
 
   for at in 0..min(bytes.size, guard_size + max_width) {
-    invariant every earlier in 0..at {
-      every bit in 0..8 { not mends(bytes, previous, earlier, bit) }
-    }
-
     for bit in 0..8 {
       invariant every lower in 0..bit { not mends(bytes, previous, at, lower) }
 
       var head = copy bytes.first_items(guard_size + max_width)
       head[at] ^= u8(1) << bit
-      prove head + bytes[head.size..] == flipped(bytes, at, bit)
       proof flip_mends_size(bytes, previous, at, bit)
       if mismatch_of(head, bytes, previous) is some((0, _)) { return true }
     }
@@ -71,7 +65,6 @@ fn mismatch_of(head: [u8], bytes: [u8], previous: u32) -> (u32, Size)? {
   (at, payload_size) = read_size(head, 0) catch _ { return none }
   if payload_size > bytes.size - at - check_size { return none }
   check_at = at + Int(payload_size)
-  proof check_in_two_parts(previous, whole[..check_at], at)
   check = crc.crc32c(crc.crc32c(previous, head[..at]), bytes[at..check_at])
   (check ^ bytes.load_le32(check_at), check_at + check_size - at)
 }
@@ -84,8 +77,8 @@ fn comes_from_one_flip(mismatch: u32, size: Size) -> Bool {
 
   var effect = u32(1) << 31
   for distance in 0..8 * size {
+    // This is what ties the loop to `mismatch_after_flip`.
     invariant effect == effect_of(distance)
-    invariant every nearer in 0..distance { effect_of(nearer) != mismatch }
 
     if effect == mismatch { return true }
     effect = (effect >> 1) ^ (polynomial * (effect & 1))

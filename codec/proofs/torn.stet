@@ -67,10 +67,8 @@ proof fn register_after_flip(register: u32, data: [u8], at: Int, bit: Int, count
     if count > at {
       effect_in_check(31 - bit)
       prove crc.Crc.register_after(register, polynomial, flipped(data, at, bit), count - 1)
-            ^ u32(flipped(data, at, bit)[count - 1])
-          == fed ^ effect_of(distance) by {
-        cases count - 1 == at
-      }
+          ^ u32(flipped(data, at, bit)[count - 1])
+        == fed ^ effect_of(distance)
 
       crc.shift_bits_xor(fed, effect_of(distance), polynomial, 8)
       crc.shift_bits_add(0x8000_0000, polynomial, distance, 8)
@@ -88,9 +86,7 @@ proof fn effect_in_check(distance: Int) {
 
 proof fn flip_in_word(word: [u8], at: Int, bit: Int) {
   require word.size == 4, 0 <= at < 4, 0 <= bit < 8
-  claim flipped(word, at, bit).load_le32(0) == word.load_le32(0) ^ (u32(1) << (8 * at + bit)) by {
-    cases at
-  }
+  claim flipped(word, at, bit).load_le32(0) == word.load_le32(0) ^ (u32(1) << (8 * at + bit))
 }
 
 proof fn mismatch_after_flip(bytes: [u8], size: Int, previous: u32, at: Int, bit: Int) {
@@ -104,10 +100,8 @@ proof fn mismatch_after_flip(bytes: [u8], size: Int, previous: u32, at: Int, bit
     prove after[..check_at] == flipped(bytes[..check_at], at, bit)
     register_after_flip(~previous, bytes[..check_at], at, bit, check_at)
   } else {
-    prove after[..check_at] == bytes[..check_at]
     effect_in_check(8 * (size - at) - 1 - bit)
     flip_in_word(bytes[check_at..size], at - check_at, bit)
-    prove after[check_at..size] == flipped(bytes[check_at..size], at - check_at, bit)
     prove after.load_le32(check_at)
       == bytes.load_le32(check_at) ^ effect_of(8 * (size - at) - 1 - bit)
   }
@@ -124,7 +118,6 @@ proof fn same_extent(bytes: [u8], other: [u8]) {
   spec prefix = bytes[guard_size..][..leb128.end(bytes[guard_size..], 0)]
   same_prefix(prefix, bytes[guard_size..])
   same_prefix(prefix, other[guard_size..])
-  prove other[guard_size..][..prefix.size] == prefix
 }
 
 proof fn guard_shows_flip(bytes: [u8], at: Int, bit: Int) {
@@ -158,11 +151,7 @@ proof fn flip_mends_check(bytes: [u8], previous: u32, at: Int, bit: Int) {
     guard_shows_flip(bytes, at, bit)
   } else {
     same_extent(bytes, after)
-    if at < size {
-      mismatch_after_flip(bytes, size, previous, at, bit)
-    } else {
-      prove after[..size - check_size] == bytes[..size - check_size]
-    }
+    if at < size { mismatch_after_flip(bytes, size, previous, at, bit) }
   }
 }
 
@@ -202,7 +191,6 @@ proof fn flip_mends_size(bytes: [u8], previous: u32, at: Int, bit: Int) {
   claim mends(bytes, previous, at, bit)
     == (has_extent(after) and mismatch_in(after, stated_size(after), previous) == 0)
 
-  sound_is_no_mismatch(after, previous)
   if has_extent(after) and at > leb128.end(after[guard_size..], 0) { same_extent(after, bytes) }
 }
 
@@ -215,22 +203,11 @@ proof fn one_flip_in_size(bytes: [u8], previous: u32) {
   }
 }
 
-proof fn check_in_two_parts(previous: u32, bytes: [u8], at: Int) {
-  require 0 <= at <= bytes.size
-  claim crc.crc32c_of(crc.crc32c_of(previous, bytes[..at]), bytes[at..])
-    == crc.crc32c_of(previous, bytes)
-
-  crc.register_after_prefix(~previous, polynomial, bytes, at, at)
-  crc.register_after_split(~previous, polynomial, bytes, at, bytes.size - at)
-}
-
 // With zeros in place of all but its first bytes, a record looks cut once they're taken off.
 pub proof fn torn_record_looks_cut(record: [u8], previous: u32, size: Int, torn: [u8]) {
   require is_record(record, :checked(previous)), 0 <= size < record.size
   require record[..size].is_prefix_of(torn), every at in size..torn.size { torn[at] == 0 }
   claim looks_cut(without_end_zeros(torn))
 
-  spec written = without_end_zeros(torn)
-  prove written == record[..written.size]
-  cut_record_looks_cut(record, previous, written.size)
+  cut_record_looks_cut(record, previous, without_end_zeros(torn).size)
 }
