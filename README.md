@@ -95,20 +95,33 @@ A drawing's version is its fourth byte, and there's no version 3. **In versions 
 has a check,** which takes five bytes. A Reader returns every stroke before a damaged one, and
 nothing of that one. It then fails at that stroke's start, and `decode` and `History.open` fail with
 the same error.
-- A file that's cut inside a stroke is `:truncated`.
+- A file that's cut inside a stroke is `:truncated`, and so is a save that ends in zeros.
 - One flipped bit is always `:damaged`, or `:unknown_format` in the first four bytes.
 - Any other accident gets past a check about once in four billion times. Each check covers the one
   before it, so it also catches a stroke that's repeated, left out, or left over from before an
   undo. It doesn't stop anyone from forging a stream.
 
+**A save that ends in zeros is reported as cut short.** A power cut can leave a file at its full
+length, with zeros for what wasn't yet written. So a stroke whose size or check doesn't pass is
+`:truncated` if only zeros are left from its start, or if it would be without the zeros at the file's
+end. Open the bytes before the offset, and add the lost strokes again.
+
+The exception is a stroke that one flipped bit would mend. That may really be a flip, so it's
+`:damaged`, though the bytes before it still open. It happens when the zeros wipe out just one set
+bit of a stroke, which was 1 in 1,500 of the torn saves that were tried. It also happens by chance,
+to a stroke of n bytes about n times in 500 million, or 1 in 400 for one that's an hour long.
+
 **Some accidents can be mistaken for a cut,** so keep a copy of a `:truncated` file before you drop
 its end. These rates are for drawings of five to seven strokes. Most are lower in a large drawing,
-where a wrong size is less likely to reach past the end.
+where a wrong size is less likely to reach past the end. One drawing in 256 ends in a zero, and there
+almost any accident inside the last stroke, other than one flip, is called a cut.
 
 | Accident | Called a cut |
 |-|-|
-| A flipped bit, zeros, or whole strokes that are repeated, left out or swapped | Never |
-| A run of random bytes, anywhere | 1 in 4,500 |
+| A flipped bit, or whole strokes that are swapped | Never |
+| A run of zeros that stops before the end | 1 in 3,300 |
+| A whole stroke that's repeated or left out | 1 in 1,600 |
+| A run of random bytes, anywhere | 1 in 1,400 |
 | Random bytes in place of a stroke | 1 in 400, and at worst 1 in 256 |
 | One random byte in a stroke's size | 1 in 220, and at worst 1 in 64 |
 | A run of bytes that's written twice | 1 in 150 |
@@ -123,6 +136,7 @@ short.
 A drawing that was saved in version 1 opens and replays, and stays in version 1 as you draw and
 undo. It has no checks, so damage can give wrong samples, and a Reader may return some before it
 fails. A damaged size in the middle of the file can be reported as `:truncated`, so keep the rest.
+Zeros at the end aren't taken for a cut.
 
 Damage is mostly noticed because it throws later strokes off. In drawings of five hatched lines, a
 flipped bit in the first four goes unnoticed about once in 400 times, but **in the last stroke it's
@@ -215,6 +229,12 @@ and those that it would have added without borrowing.
 - For a whole drawing, **that a Reader returns just the strokes before that record, and that this is
   the error you get, is only tested.**
 
+**In versions 2 and 4, zeros count as a cut just by the rule above.** Cut a record anywhere, and put
+any number of zeros after it. Reading it fails as `:truncated` at its start, unless what's left
+passes its check, or is one flipped bit from passing. `decode`, `History.open` and a Reader only
+report a cut at a record that runs past the file's end, or by that rule. **That a whole drawing then keeps its earlier
+strokes, gives that error and can be saved again is only tested.**
+
 **A new drawing is in version 4.** With a check, a payload's record takes exactly five bytes more
 than in version 1. Adding and undoing never change a drawing's version.
 
@@ -266,6 +286,7 @@ and put the scales in the header.
 
 To read, skimmer.stet finds the sections, and cursor.stet takes several at once through
 unpacker.stet. stream.stet does that for a History, and reader.stet and tape.stet for a Reader.
+torn.stet tells a save that ends in zeros from damage.
 
 To follow the proofs, start with `Place` in range_coder.stet, and then course.stet, which says
 what's coded for each step. For the checks, read codec/proofs/damage.stet. The lemmas are in
