@@ -103,8 +103,8 @@ the same error.
 
 **A save that ends in zeros is reported as cut short.** A power cut can leave a file at its full
 length, with zeros for what wasn't yet written. So a stroke whose size or check doesn't pass is
-`:truncated` if only zeros are left from its start, or if it would be without the zeros at the file's
-end. Open the bytes before the offset, and add the lost strokes again.
+`:truncated` if only zeros are left from its start, or if the file would be cut short there once the
+zeros at its end were taken off. Open the bytes before the offset, and add the lost strokes again.
 
 The exception is a stroke that one flipped bit would mend. That may really be a flip, so it's
 `:damaged`, though the bytes before it still open. It happens when the zeros wipe out just one set
@@ -113,8 +113,8 @@ to a stroke of n bytes about n times in 500 million, or 1 in 400 for one that's 
 
 **Some accidents can be mistaken for a cut,** so keep a copy of a `:truncated` file before you drop
 its end. These rates are for drawings of five to seven strokes. Most are lower in a large drawing,
-where a wrong size is less likely to reach past the end. One drawing in 256 ends in a zero, and there
-almost any accident inside the last stroke, other than one flip, is called a cut.
+where a wrong size is less likely to reach past the end. One drawing in 256 ends in a zero, and
+there almost any accident inside the last stroke, other than one flip, is called a cut.
 
 | Accident | Called a cut |
 |-|-|
@@ -232,8 +232,8 @@ and those that it would have added without borrowing.
 **In versions 2 and 4, zeros count as a cut just by the rule above.** Cut a record anywhere, and put
 any number of zeros after it. Reading it fails as `:truncated` at its start, unless what's left
 passes its check, or is one flipped bit from passing. `decode`, `History.open` and a Reader only
-report a cut at a record that runs past the file's end, or by that rule. **That a whole drawing then keeps its earlier
-strokes, gives that error and can be saved again is only tested.**
+report a cut at a record that runs past the file's end, or by that rule. **That a whole drawing then
+keeps its earlier strokes, gives that error and can be saved again is only tested.**
 
 **A new drawing is in version 4.** With a check, a payload's record takes exactly five bytes more
 than in version 1. Adding and undoing never change a drawing's version.
