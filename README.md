@@ -190,59 +190,58 @@ fiftieth stroke. These times are from a shared Xeon server, whose speed drifts b
 - The benchmark peaks at 37 MB, with a stream of 6.6 MB.
 
 ## What's proved
-The claims that make several calls are in proved.stet. Running out of memory is left out of all of
-these. They hold for every version unless they name some, and with any steps and stretches.
+These hold for every version unless they name some, and with any steps and stretches. The claims
+that make several calls are in proved.stet.
 
-**A stroke comes back exactly.** Any stroke that's packed into a record is unpacked to the very same
-samples, whatever surrounds the record, if the reader's coder is in the state that the packer's was.
-Both coders are then in the same state for the next stroke. That covers the range coder, the errors,
-the headers, borrowing, steps, stretches that are right or wrong, and the vector code on both sides.
-Separately, strokes that are unpacked side by side don't disturb each other, and a Tape returns the
-strokes that it was given. The proof stops at the code that finds a stream's sections and hands out
-their records, so **that a whole drawing comes back from `decode`, a Reader or `get` is only
-tested.**
+**Reading is mostly proved a stroke at a time.** The code that goes through a drawing and hands out
+its strokes is proved not to crash or hang, but not to return the right ones. So **these are only
+tested:**
+- That a whole drawing opens, and comes back from `decode`, a Reader or `get`.
+- That after a flip, a cut or zeros, you get just the earlier strokes, and then that stroke's error.
+- That adding the lost strokes again gives the file that should have been saved.
+
+**A stroke comes back exactly.** Any stroke that's packed is unpacked to the very same samples,
+provided that the reader has learned the same from earlier strokes as the packer had. Both then
+learn the same from this one. That includes borrowing, and stretches that are right or wrong.
+
+**Adding a stroke changes none of the bytes before it.**
+
+**A stroke borrows only when that makes it smaller.** One earlier stroke is tried at most, and it's
+used whenever it saves a byte. The sizes that `add` reports are the true ones: the bytes that it
+added, and those that it would have added without borrowing.
+
+**Undo leaves exactly the bytes that were there before the stroke was added.**
+- Add up to eight strokes, each of under 32,768 samples, and undo them. Each comes back exactly, and
+  the next stroke gets the bytes and the cost that it would have had without them. That's only
+  tested for a longer stroke, one from further back, or one that was in the file when you opened it.
+- If a saved drawing opens, it has as many strokes as when it was saved, and each undo leaves the
+  bytes that it would have left then.
 
 **A stretch is reported just when it doesn't fit,** by the formula above, and is refused just when
 it's out of range. One that doesn't fit leaves the stream and the stroke's cost as they'd be without
 it. In version 1 or 2, so does every stretch. That later strokes are packed the same too is only
 tested.
 
-**Borrowing never costs more.** A stroke borrows just when the one source that's tried makes it
-smaller than it is alone. The sizes that `add` reports are the true ones: the bytes that it added,
-and those that it would have added without borrowing.
+**In versions 2 and 4, one flipped bit is never missed or called a cut.** Flip any one bit of a
+saved drawing. `decode`, `History.open` and a Reader all fail, and not as `:truncated`, whatever
+`max_samples` is. Reading the stroke that has the flip fails as `:damaged` at its start.
 
-**Undo leaves no trace.**
-- Undo leaves exactly the bytes that were there before the stroke was added.
-- If you add up to eight strokes, each of under 32,768 samples, undo returns each one exactly. The
-  next stroke then gets the bytes and the cost that it would have had without them. For a longer
-  stroke, one from further back or one in a stream that was opened, those two things are only tested.
-- If a history's bytes open, they have as many strokes as it does, and each undo leaves the same
-  bytes. That they do open is only tested.
+**In versions 2 and 4, a stroke that's cut short is reported as `:truncated` at its start.**
+- So is one that's followed by any number of zeros after the cut, unless it then passes its check,
+  or is one flipped bit from passing.
+- Nothing is called a cut unless a stroke seems to run past the end of the file, or into the zeros
+  at its end. Damage can look like that too, as the table of accidents above shows.
 
-**Adding a stroke changes none of the bytes before it.**
+**A new drawing is in version 4,** and adding and undoing never change a drawing's version. A check
+adds exactly five bytes to a stroke.
 
-**In versions 2 and 4, a flipped bit is never missed or called a cut.**
-- Flip any one bit of a History's bytes. `decode` and `History.open` both fail, and not as
-  `:truncated`, whatever `max_samples` is. Nor does a Reader end cleanly, or report a cut.
-- Reading the record with the flip fails as `:damaged` at its start, whatever its size and the limit
-  are. Reading one that's cut anywhere fails as `:truncated` at its start.
-- For a whole drawing, **that a Reader returns just the strokes before that record, and that this is
-  the error you get, is only tested.**
+**No stream makes its reader panic or loop forever.** That goes for `decode`, `History.open` and a
+Reader, whatever the bytes are, and for adding any stroke with any stretches. `undo` and `get`
+always end, and can only panic at the two checks below. `stet add` still counts seven loops that may
+not terminate, since it doesn't use these claims.
 
-**In versions 2 and 4, zeros count as a cut just by the rule above.** Cut a record anywhere, and put
-any number of zeros after it. Reading it fails as `:truncated` at its start, unless what's left
-passes its check, or is one flipped bit from passing. `decode`, `History.open` and a Reader only
-report a cut at a record that runs past the file's end, or by that rule. **That a whole drawing then
-keeps its earlier strokes, gives that error and can be saved again is only tested.**
-
-**A new drawing is in version 4.** With a check, a payload's record takes exactly five bytes more
-than in version 1. Adding and undoing never change a drawing's version.
-
-**No stream crashes or hangs its reader.** `decode`, `History.open` and a Reader never panic and
-always end, whatever the bytes are, and the same goes for adding any stroke with any stretches. That
-says nothing of how long they take. `undo` and `get` always end, and can only panic at the two
-checks below. `stet add` still counts seven loops that may not terminate, since it doesn't use these
-claims.
+**Nothing is proved about time or memory.** A small file can hold enough samples to use up your
+memory, so pass `max_samples` if you don't trust it. That limit is only tested.
 
 ## What's checked at run time
 When `undo` or `get` goes back to the stream, it panics if a stroke that the History holds can't be
