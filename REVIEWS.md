@@ -22,8 +22,8 @@ hex and count from 0, and "the drawing" is the three strokes in the ticket on ze
 
 1. **Damage early in a file can be called a cut.** A program that then carries on from the offset
    drops every later stroke. Set byte 5 of the drawing to 52, or byte 3 to 01, and it's cut short at
-   4. In a drawing of 3,000 strokes, 16 random bytes from byte 4 did the same in 12 of 20,000 tries.
-      Is README.md's advice to keep a copy enough, or should such a file be told from a real cut?
+   byte 4. In a drawing of 3,000 strokes, 16 random bytes from there did the same in 12 of 20,000
+   tries. Is README.md's advice to keep a copy enough, or should such a file be told from a cut?
 2. **In version 1, a torn save can replay as a different drawing.** Set the last 10 of the drawing's
    50 bytes to zero. There's no error, and the third stroke starts at x = 100 and time 535, for 200
    and 1,000. A drawing that's opened stays in version 1, so that goes on until it's copied.
