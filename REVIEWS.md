@@ -44,3 +44,60 @@ hex and count from 0, and "the drawing" is the three strokes in the ticket on ze
      dots, 28%. These were drawn at 240 Hz.
    - In the tablet's own units, a wrong stretch from 44,704 to 45,000 for x, y and pressure costs
      9%, and 13% in the sketch. README.md says 7%, which is about the worst seen for one number.
+
+## 2027-01-08, at b7e7b43
+**Two bugs were found.** The first stops a user from shipping. Neither loses a sample.
+
+### Bugs
+**1. A project that adds the package can't be released.**
+- Input: run `stet new . tool` in an empty folder, and delete the sample files in src/ and test/.
+  Save README.md's first example as src/main.stet. Run
+  `stet add PATH/TO/THIS/FOLDER local/penstroke`, and then `stet release`.
+- Right answer: a release. SPEC.md asks for "a package that other programs import", and these are
+  README.md's own command and example.
+- What happened: after about four minutes, "The release wasn't built", and "7 claims aren't proved".
+  All seven are the package's. In its codec/, they're at block.stet:77, errors.stet:199 and 396,
+  reader.stet:93, proofs/record.stet:13 and 21, and proofs/damage.stet:108.
+- `stet prove` in that project fails too, and so does `stet release --fresh`, which uses no cache.
+  A web page that adds, undoes and opens fails with seven as well. A program that only calls
+  `History.new` and `add` fails with three.
+- These all pass, so they don't show the bug: `stet add`, `stet build` and `stet prove deps` in that
+  project, `stet release` of the package, and a release of the same example from inside this folder.
+
+**2. A few whole steps aren't found.** This only costs size. The input was built for the purpose,
+and a real clock is unlikely to give it.
+- Input: add one stroke to a new drawing, with samples i = 0 to 199, where x = i,
+  time = 858,993,459 × (5i + (i² mod 7)), and the rest are 0.
+- Right answer: about 94 bytes, which is what it takes with 858,993,457 or 1,000,000,000 as the
+  step. README.md says that a number that only moves by multiples of a step is packed in those
+  steps, and NOTES.md says that they may be of any size.
+- What happened: it took 845 bytes, just as in version 2, which has no steps. A step of
+  4,294,967,297 was missed too, in a simulated drawing that then took 43 bits a sample, for 17.
+
+### What else was tried
+None of these gave a wrong sample, a wrong error or a panic.
+- Four million forged strokes in versions 1, 2 and 4, with their checks made good. 228,000 of them
+  opened, and those drawings were drawn on, undone to the start, and read by `get`.
+- `max_samples` at, just under and just over a stroke's end, in a drawing of 33,000 strokes, with
+  and without a flip or a cut nearby.
+- Sixteen copies of one History, undone, redrawn and read on several threads. Also a drawing added
+  to a copy of itself, and a stream's bytes as the samples of a stroke.
+- Wasm and JavaScript, through `stet run`. On 9,000 extreme strokes, they wrote the same bytes as
+  the native build. arm64 still hasn't been tried.
+- The time of a lift, for ruled lines, repeating patterns, noise, and clocks that wrap or glitch. No
+  stroke of 480 samples took 4 ms. Undoing all 50,000 strokes of an opened drawing took 10 s.
+- Sizes in version 4 against version 2, for 167 kinds of clock and line, and with stretches that
+  pan and zoom. The demo and the benchmarks gave README.md's bits a sample.
+
+### For the owner to decide
+The six gaps in the last review still stand. These are new.
+
+1. **`stet run --wasm` can't build README.md's first example,** even inside this folder. It says
+   "Run%where… it has no code. This is a bug in Stet", so that's one to report. With `--release` it
+   ran another program that uses the package, and `stet build` and `stet test` work for Wasm.
+2. **A stretch that's right can cost more than giving none,** if it changes at every short stroke.
+   With a new zoom at each five-sample stroke, a drawing took 126% more than in the tablet's own
+   units, and 33% more without the stretches. With a zoom every fiftieth stroke, it was 3% and 29%.
+3. **Copying an old drawing into a new one can also enlarge it.** A thousand rectangles of five
+   samples each took 15,548 bytes in version 2, and 17,204 in version 4. Hand-drawn strokes in the
+   tablet's own units never grew by more than 2%.
