@@ -40,6 +40,32 @@ END
 
 release "every call worked" <"$package/tests/programs/every_call.stet"
 
+# A release only proves the claims that its program's calls need, so each call is also tried alone.
+while read -r call; do
+  release done <<END
+import penstroke
+
+fn main() {
+  $call
+  Console.print("done")
+}
+END
+done <<'END'
+_ = penstroke.History.new().bytes
+_ = penstroke.History.new().stroke_count()
+_ = penstroke.History.new().get(0)
+var history = penstroke.History.new(); history.add([])
+var history = penstroke.History.new(); history.add_stretched([], penstroke.Stretches {})
+var history = penstroke.History.new(); history.undo()
+_ = penstroke.History.open(['P', 'E', 'N', 4])
+_ = penstroke.decode(['P', 'E', 'N', 4])
+_ = penstroke.Reader.new(['P', 'E', 'N', 4]).list()
+_ = penstroke.Stretch.new(1, 3, 0, :down)
+END
+
+# A program with claims of its own needs more of the package's.
+release done <"$package/tests/programs/relying.stet"
+
 start_project web
 
 cat >site/src/app.stet <<'END'
