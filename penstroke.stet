@@ -125,6 +125,8 @@ internal spec fn History.has_grown(
   offers: Offers,
   cost: Cost,
 ) -> Bool {
+  require stroke.size <= Size.max_items()
+
   count = before.starts.size
   (if cost.borrowed_from is none {
     cost.size == cost.size_alone

@@ -1,7 +1,7 @@
 // What's coded for a stroke, said one step at a time. It's only for claims: the packer, which works
 // a block at a time, and the Unpacker are each proved to follow it.
 
-import ./errors { ErrorCoder, Level, is_expected, level_of }
+import ./errors { ErrorCoder, Level, level_of }
 import ./guide { Guide }
 import ./model { Forecast, Model }
 import ./point { Point, is_repeat, sample_of, step_between }
@@ -76,7 +76,6 @@ pub spec fn Course.prediction(self, at: Int) -> Prediction {
   opaque
 
   require @has_step(at)
-  claim every size in result.expected_error { is_expected(size) }
 
   @pen(at).predictor.predict(@pen(at).bands[@band(at)], @guide.step(at))
 }

@@ -28,6 +28,9 @@ const distribution_count = first_noisy_level + 4
 
 pub spec fn is_expected(size: F32) -> Bool { min_expected <= size <= max_expected }
 
+// A proof's numbers have no limit, so it needs this of any that it passes to code.
+pub spec fn is_int(number: Int) -> Bool { Int.min_value() <= number <= Int.max_value() }
+
 type Symbol = Int where 0 <= it < symbol_count
 pub type Level = Int where 0 <= it < 130
 
@@ -56,6 +59,7 @@ pub fn ErrorCoder.new() -> ErrorCoder { ErrorCoder { distributions: untrained } 
 pub spec fn ErrorCoder.written(self, place: Place, error: Int, level: Level) -> Place {
   opaque
 
+  require is_int(error)
   claim result.lies_in(place)
 
   after_symbol = @distributions[distribution_index(level)].written(place, symbol_of(error, level))
@@ -74,6 +78,8 @@ spec fn with_excess(place: Place, high: u64) -> Place {
 pub spec fn ErrorCoder.taught(self, error: Int, level: Level) -> ErrorCoder {
   opaque
 
+  require is_int(error)
+
   @taught_symbol(distribution_index(level), symbol_of(error, level))
 }
 
@@ -86,6 +92,8 @@ spec fn ErrorCoder.taught_symbol(self, index: DistributionIndex, symbol: Symbol)
 }
 
 spec fn symbol_of(error: Int, level: Level) -> Symbol {
+  require is_int(error)
+
   Int(min(leb128.zigzag(error) >> raw_bits(level), escape))
 }
 
@@ -196,7 +204,10 @@ pub type SmallErrors {
 pub spec fn SmallErrors.describes(self, at: Int, error: Int, level: Level) -> Bool {
   opaque
 
-  claim if result { -(1 << 20) < error < 1 << 20 }
+  require is_int(error)
+  claim if result { -(1 << 20) < error < 1 << 20 } by {
+    small_code_is_small(error, raw_bits(level))
+  }
 
   0 <= at < lanes_in_block
     and @indexes[at] == distribution_index(level)
@@ -255,6 +266,11 @@ pub inline fn SmallErrors.set_pair(
   }
 
   for k in 0..lanes_in_pair {
+    // Without this, the proof below is too long a search for a project that adds the package.
+    invariant every done in 0..k {
+      if (large >> done) & 1 == 0 { highs[done] < escape and widths[done] < chunk_bits }
+    }
+
     large |= if (highs[k] >= escape) | (widths[k] == chunk_bits) { u16(1) << k } else { 0 }
   }
 
@@ -359,6 +375,8 @@ pub spec fn IncomingErrors.has_symbol(self, channel: Int) -> Bool {
 
 // Whether it has all of this error but the raw bits.
 pub spec fn IncomingErrors.awaits(self, channel: Int, error: Int) -> Bool {
+  require is_int(error)
+
   @has_symbol(channel)
     and if @large[channel] == 0 {
       @codes[channel] == leb128.zigzag(error) >> @widths[channel]
@@ -368,7 +386,7 @@ pub spec fn IncomingErrors.awaits(self, channel: Int, error: Int) -> Bool {
 }
 
 pub spec fn IncomingErrors.with_noise(self, place: Place, channel: Int, error: Int) -> Place {
-  require 0 <= channel < channel_count
+  require 0 <= channel < channel_count, is_int(error)
 
   place.with_bits(leb128.zigzag(error), @widths[channel])
 }

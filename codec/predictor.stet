@@ -130,11 +130,16 @@ pub type Predictor {
 }
   claim every ratio in @surprise { 0.0 <= ratio <= 9.0 }
 
-pub data Prediction {
-  step: Lanes = zeros,
-  guide_step: Lanes = zeros,
-  expected_error: Lanes = zeros,
+// Its claim can't be a `proved require` of `advance`. In a program that never packs or unpacks,
+// only claims call that, and a release then refuses to rely on it.
+pub type Prediction {
+  pub step: Lanes = zeros,
+  pub guide_step: Lanes = zeros,
+  pub readonly expected_error: Lanes = [min_expected; lane_count],
 }
+  claim every size in @expected_error { is_expected(size) }
+
+pub fn Prediction.new() -> Prediction { Prediction {} }
 
 // A prediction beyond an Int's range is just a poor one, so the nearest Int will do.
 pub inline fn rounded(step: F32) -> Int { step.round_half_even().to_int_clamped() }
@@ -158,7 +163,6 @@ inline fn Predictor.input(self, input: Int) -> Lanes {
 }
 
 pub inline fn Predictor.predict(self, band: Band, guide_step: Lanes) -> Prediction {
-  claim every size in result.expected_error { is_expected(size) }
   claim identical(result.guide_step, guide_step)
 
   coasting = @gait.coasting(guide_step)
@@ -189,7 +193,6 @@ inline fn expected_size(usual: F32, surprise: F32) -> F32 {
 
 // Learns from the step that the pen really took, and moves on to the next.
 pub inline fn Predictor.advance(edit self, edit band: Band, prediction: Prediction, step: Lanes) {
-  proved require every size in prediction.expected_error { is_expected(size) }
   claim @gait.follows(old @gait, step, prediction.guide_step)
 
   var error = zeros, limit = zeros

@@ -120,6 +120,8 @@ pub spec fn payload_of(record: [u8], framing: Framing) -> [u8] {
 pub spec fn is_framed(stream: [u8], starts: [Size], end: Int) -> Bool {
   opaque
 
+  require stream.size <= Size.max_items()
+
   has_signature(stream)
     and end <= stream.size
     and start_at(starts, end, 0) == signature.size

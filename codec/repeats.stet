@@ -1,6 +1,7 @@
 // Codes which samples repeat the one before them in all but their time. The predictor never sees
 // those, since it would take one for a dead stop and a sudden start.
 
+import ./errors { is_int }
 import ./flag { Flag }
 import ./range_coder { Decoder, Encoder, Interval, Invalid, Place, Words }
 import ./series { Series }
@@ -33,8 +34,7 @@ pub spec fn Repeats.taught_flag(self, is_repeat: Bool) -> Repeats {
 pub spec fn Repeats.wait_written(self, place: Place, wait: Int) -> Place {
   opaque
 
-  require Int.min_value() <= wait <= Int.max_value()
-
+  require is_int(wait)
   claim result.lies_in(place)
 
   @wait_changes.written(place, wait -% @wait)
@@ -42,6 +42,8 @@ pub spec fn Repeats.wait_written(self, place: Place, wait: Int) -> Place {
 
 pub spec fn Repeats.taught_wait(self, wait: Int) -> Repeats {
   opaque
+
+  require is_int(wait)
 
   Repeats { ..self, wait, wait_changes: @wait_changes.taught(wait -% @wait) }
 }

@@ -63,8 +63,9 @@ pub spec fn Section.packs_as(
 ) -> Bool {
   opaque
 
+  if not @allows(stroke, loan) { return false }
   suggested = @recent.suggest(stroke)
-  if not @allows(stroke, suggested) or not @allows(stroke, loan) { return false }
+  if not @allows(stroke, suggested) { return false }
   is_smaller = @written(stroke, units, suggested).size() < @size_alone(stroke, units)
   loan == (if is_smaller { suggested } else { none })
     and @written(stroke, units, loan).ends(payload)

@@ -1,7 +1,7 @@
 // Codes a kind of number that only comes now and then, such as the gap between two strokes.
 
 import leb128
-import ./errors { ErrorCoder, Level, level_of, max_expected }
+import ./errors { ErrorCoder, Level, is_int, level_of, max_expected }
 import ./range_coder { Decoder, Encoder, Invalid, Place }
 
 type Width = Int where 0 <= it <= 8 * 64
@@ -15,6 +15,7 @@ pub fn Series.new() -> Series { Series { coder: ErrorCoder.new(), usual_width: 8
 pub spec fn Series.written(self, place: Place, number: Int) -> Place {
   opaque
 
+  require is_int(number)
   claim result.lies_in(place)
 
   @coder.written(place, number, @level())
@@ -22,6 +23,8 @@ pub spec fn Series.written(self, place: Place, number: Int) -> Place {
 
 pub spec fn Series.taught(self, number: Int) -> Series {
   opaque
+
+  require is_int(number)
 
   var series = self
   series.learn(number)

@@ -6,7 +6,7 @@ part proofs/unpacker
 import cpu/simd512
 import ./block { is_pen }
 import ./course { Course }
-import ./errors { IncomingErrors, is_expected, min_expected }
+import ./errors { IncomingErrors }
 import ./guide { Guide }
 import ./model { Forecast, Model }
 import ./point {
@@ -23,7 +23,7 @@ pub const side_by_side = 4
 // Between calls, it has either finished its stroke or predicted a step that isn't a repeat.
 pub type Unpacker {
   predictor: Predictor = Predictor.new(0),
-  prediction: Prediction = Prediction { expected_error: [min_expected; lane_count] },
+  prediction: Prediction = Prediction.new(),
   errors: IncomingErrors = IncomingErrors.new(),
   latest: Point = [0; lane_count],
   step: Lanes = [0.0; lane_count],
@@ -35,7 +35,6 @@ pub type Unpacker {
   size: Size = 0,
 }
   claim @points.size <= @size and @guide.covers(@size - 1)
-  claim every size in @prediction.expected_error { is_expected(size) }
 
 // What a packer wrote, and the place where the stroke's samples began.
 pub spec data Script { course: Course, start: Place }

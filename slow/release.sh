@@ -51,6 +51,7 @@ fn main() {
 }
 END
 done <<'END'
+_ = penstroke.Sample { x: 0, y: 0, pressure: 0, time: 0 }
 _ = penstroke.History.new().bytes
 _ = penstroke.History.new().stroke_count()
 _ = penstroke.History.new().get(0)
@@ -59,6 +60,7 @@ var history = penstroke.History.new(); history.add_stretched([], penstroke.Stret
 var history = penstroke.History.new(); history.undo()
 _ = penstroke.History.open(['P', 'E', 'N', 4])
 _ = penstroke.decode(['P', 'E', 'N', 4])
+_ = penstroke.Reader.new(['P', 'E', 'N', 4])
 _ = penstroke.Reader.new(['P', 'E', 'N', 4]).list()
 _ = penstroke.Stretch.new(1, 3, 0, :down)
 END

@@ -77,6 +77,7 @@ proof fn flip_changes_remainder(byte: u8, bit: Int) {
 pub spec fn sound_end(stream: [u8], start: Int) -> Int {
   opaque
 
+  require stream.size <= Size.max_items()
   decreases stream.size - start
 
   if start < 0 or start >= stream.size { return start }
@@ -87,6 +88,8 @@ pub spec fn sound_end(stream: [u8], start: Int) -> Int {
 
 // Whether a reader may get to this offset. With checks, it only passes sound records.
 pub spec fn may_reach(stream: [u8], offset: Int) -> Bool {
+  require stream.size <= Size.max_items()
+
   has_signature(stream)
     and signature.size <= offset <= stream.size
     and if has_checks(stream) {
@@ -96,6 +99,8 @@ pub spec fn may_reach(stream: [u8], offset: Int) -> Bool {
 
 // Whether a reader may say that the stream is cut short at this offset.
 pub spec fn may_be_cut(stream: [u8], offset: Int) -> Bool {
+  require stream.size <= Size.max_items()
+
   may_reach(stream, offset)
     and if framing_after(stream[..offset]) is :checked(previous) {
       counts_as_cut(stream[offset..], previous)
@@ -103,6 +108,7 @@ pub spec fn may_be_cut(stream: [u8], offset: Int) -> Bool {
 }
 
 pub proof fn reaches_past_record(stream: [u8], start: Int, end: Int) {
+  require stream.size <= Size.max_items()
   require may_reach(stream, start), start < end <= stream.size
   require is_record(stream[start..end], framing_after(stream[..start]))
   claim may_reach(stream, end)
@@ -114,6 +120,7 @@ pub proof fn reaches_past_record(stream: [u8], start: Int, end: Int) {
 
 // With a flip at `at`, a reader that gets to one of the records before it will stop at that one.
 proof fn stops_at_flip(stream: [u8], starts: [Size], index: Int, at: Int, bit: Int) {
+  require stream.size <= Size.max_items()
   require is_framed(stream, starts, stream.size), has_checks(stream)
   require 0 <= index < starts.size,
     signature.size <= starts[index] <= at < stream.size,
@@ -140,6 +147,7 @@ proof fn stops_at_flip(stream: [u8], starts: [Size], index: Int, at: Int, bit: I
 
 // With any one bit flipped, a stream that has checks is neither whole nor cut short.
 pub proof fn flip_damages_stream(stream: [u8], starts: [Size], at: Int, bit: Int) {
+  require stream.size <= Size.max_items()
   require is_framed(stream, starts, stream.size), has_checks(stream)
   require 0 <= at < stream.size, 0 <= bit < 8
 

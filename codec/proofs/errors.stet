@@ -2,7 +2,7 @@ part of errors
 
 // An error's code can be put together again from its high part and its raw bits.
 spec fn splits_and_joins(error: Int, width: Int) -> Bool {
-  require 0 <= width < 64
+  require is_int(error), 0 <= width < 64
 
   code = leb128.zigzag(error)
   leb128.from_zigzag(code) == error
@@ -12,8 +12,15 @@ spec fn splits_and_joins(error: Int, width: Int) -> Bool {
 }
 
 proof fn code_splits(error: Int, width: Int) {
-  require Int.min_value() <= error <= Int.max_value(), 0 <= width < 64
+  require is_int(error), 0 <= width < 64
   claim splits_and_joins(error, width)
+}
+
+proof fn small_code_is_small(error: Int, width: Int) {
+  require is_int(error), 0 <= width < chunk_bits, leb128.zigzag(error) >> width < escape
+  claim -(1 << 20) < error < 1 << 20
+
+  prove leb128.zigzag(error) < 1 << 20 by { cases width }
 }
 
 spec fn has_top_bit(number: u64) -> Bool {
@@ -38,7 +45,7 @@ proof fn only_written_symbol_is_next(
   level: Level,
   symbol: Symbol,
 ) {
-  require Int.min_value() <= error <= Int.max_value()
+  require is_int(error)
 
   spec distribution = coder.distributions[distribution_index(level)]
   spec written = symbol_of(error, level)

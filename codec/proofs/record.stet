@@ -7,6 +7,7 @@ pub proof fn framed_with_one_more(
   stream: [u8],
   end: Int,
 ) {
+  require before.size <= Size.max_items(), stream.size <= Size.max_items()
   require is_framed(before, starts, start), start <= before.size, start <= end <= stream.size
   require stream[..start] == before[..start]
   require is_record(stream[start..end], framing_after(before[..start]))
@@ -14,6 +15,7 @@ pub proof fn framed_with_one_more(
 }
 
 pub proof fn framed_with_one_fewer(stream: [u8], starts: [Size]) {
+  require stream.size <= Size.max_items()
   require is_framed(stream, starts, stream.size), starts.size > 0
 
   spec last = starts[starts.size - 1]
@@ -23,6 +25,7 @@ pub proof fn framed_with_one_fewer(stream: [u8], starts: [Size]) {
 
 // A stream's bytes say where its records start.
 pub proof fn framed_one_way(stream: [u8], a: [Size], b: [Size]) {
+  require stream.size <= Size.max_items()
   require is_framed(stream, a, stream.size), is_framed(stream, b, stream.size)
   claim a == b
 
