@@ -24,9 +24,11 @@ release() {
 start_project tool
 rm src/main.tests src/rules.stet test/run.sh
 
-sed -n '/^```stet/,/^```$/p' "$package/README.md" | sed '1d; /^```$/,$d' | release "0: 1000, 2000
+lines="0: 1000, 2000
 4: 1014, 2003"
+sed -n '/^```stet/,/^```$/p' "$package/README.md" | sed '1d; /^```$/,$d' | release "$lines"
 stet release --fresh
+test "$(stet run --wasm)" = "$lines"
 
 release 17 <<'END'
 import penstroke { History, Sample }
