@@ -1,4 +1,5 @@
-// Makes a stretch, and uses every call in README.md's table. slow/release.sh releases this.
+// Makes a stretch, and uses every call in README.md's table. test/running.sh runs this, and
+// slow/release.sh releases it.
 
 import penstroke { History, Reader, Sample, Stretch, Stretches, decode }
 
