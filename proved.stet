@@ -173,7 +173,7 @@ pub fn a_stroke_comes_back(
   }
 
   prove before.wrote(points, units, packed.loan, packed.payload) and stream[start..end] == written
-  prove before.headers.written(Place {}, header).holds(packed.payload)
+  prove before.headers.written(Place.new(), header).holds(packed.payload)
 
   var unpacking = copy before, unpackers = [Unpacker.new()]
   record = read_record(stream, start, unpacking.headers, stroke.size)

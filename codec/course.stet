@@ -12,8 +12,19 @@ import ./sample { Lanes, Step, channel_count, lanes_of, time_channel }
 
 // A stroke that isn't empty, and all that its coding depends on. Its step `at` leads from the point
 // at that index to the next, and the state `at` is the one just before that step.
-pub spec data Course { model: Model, stroke: List<Point>, forecast: Forecast, guide: Guide }
-  where 1 <= stroke.size <= 1 << 48 and guide.covers(stroke.size - 1)
+pub spec type Course {
+  pub readonly model: Model,
+  pub readonly stroke: List<Point>,
+  pub readonly forecast: Forecast,
+  pub readonly guide: Guide,
+}
+  claim 1 <= @stroke.size <= 1 << 48 and @guide.covers(@stroke.size - 1)
+
+pub spec fn Course.new(model: Model, stroke: [Point], forecast: Forecast, guide: Guide) -> Course {
+  require 1 <= stroke.size <= 1 << 48, guide.covers(stroke.size - 1)
+
+  Course { model, stroke, forecast, guide }
+}
 
 pub spec fn Course.has_step(self, at: Int) -> Bool { 0 <= at < @stroke.size - 1 }
 
@@ -200,8 +211,17 @@ pub spec fn Course.with_steps(self, place: Place, at: Int) -> Place {
 pub spec fn Course.written(self, place: Place) -> Place { @with_steps(place, @stroke.size - 1) }
 
 // The steps of a course that one block holds.
-pub spec data Run { course: Course, start: Int, count: Int }
-  where 0 <= start and 0 <= count and start + count < course.stroke.size
+pub spec type Run { pub readonly course: Course, pub readonly start: Int, pub readonly count: Int }
+  claim 0 <= @start and 0 <= @count and @start + @count < @course.stroke.size
+
+pub spec fn Course.run(self, start: Int, count: Int) -> Run {
+  opaque
+
+  require 0 <= start, 0 <= count, start + count < @stroke.size
+  claim identical(result.course, self) and result.start == start and result.count == count
+
+  Run { course: self, start, count }
+}
 
 pub spec fn Run.points(self) -> [Point] { @course.stroke[@start..@start + @count + 1] }
 

@@ -38,7 +38,7 @@ pub spec fn Model.written(
   claim result.lies_in(place)
 
   if not can_follow(stroke, guide) { return place }
-  Course { model: self, stroke, forecast, guide }.written(place)
+  Course.new(self, stroke, forecast, guide).written(place)
 }
 
 pub spec fn can_follow(stroke: [Point], guide: Guide) -> Bool {
@@ -56,7 +56,7 @@ pub spec fn Model.is_taught(
   opaque
 
   if not can_follow(stroke, guide) { return identical(self, before) }
-  Course { model: before, stroke, forecast, guide }.teaches(self)
+  Course.new(before, stroke, forecast, guide).teaches(self)
 }
 
 pub proof fn Model.teaches_one_thing(
@@ -119,7 +119,7 @@ simd fn Model.follow(
   claim @is_taught(old self, stroke, forecast, guide)
 
   first = stroke.first() else return
-  spec course = Course { model: self, stroke, forecast, guide }
+  spec course = Course.new(self, stroke, forecast, guide)
   spec place = encoder.place()
 
   for channel, change in forecast.start.step_to(sample_of(first)) {
@@ -134,7 +134,7 @@ simd fn Model.follow(
     invariant is_pen(predictor, @habits, course, start)
 
     points = stroke[start..].first_items(block_size + 1)
-    run: ProofOnly<Run> = proof_only(Run { course, start, count: points.size - 1 })
+    run: ProofOnly<Run> = proof_only(course.run(start, points.size - 1))
     block.fill(edit predictor, edit @habits, points, guide, start, run)
     if is_written {
       @put_block(edit encoder, block.value, points, run, proof_only(place))

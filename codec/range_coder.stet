@@ -28,8 +28,13 @@ pub data Invalid {}
 // The interval with all of its digits, after the window has moved along `at` bytes. Each writer
 // claims that it takes an Encoder from a place to `place.with_…(value)`. Its reader claims that if
 // the input lies in that place, it returns the value and takes a Decoder there too.
-pub spec data Place { low: Int = 0, range: Int = full_range, at: Int = 0 }
-  where min_range <= range <= full_range and at >= 0
+//
+// `stet run --wasm` can't compile a `where` on a spec type, so this and the others have claims.
+pub spec type Place { pub readonly low: Int, pub readonly range: Int, pub readonly at: Int }
+  claim min_range <= @range <= full_range and @at >= 0
+
+// The place before anything is written.
+pub spec fn Place.new() -> Place { Place { low: 0, range: full_range, at: 0 } }
 
 // Whether the input's fraction lies in the interval.
 pub spec fn Place.holds(self, input: [u8]) -> Bool {
@@ -144,7 +149,7 @@ pub data Encoder { words: Words = Words {}, interval: Interval = Interval {} }
 pub spec fn Encoder.place(self) -> Place { @interval.place(@words) }
 
 pub fn Encoder.new(expected_words: Size = 0) -> Encoder {
-  claim result.place() == Place {} and result.place().is_fraction()
+  claim result.place() == Place.new() and result.place().is_fraction()
 
   Encoder { words: Words { items: List.filled(expected_words, 0) } }
 }
@@ -278,7 +283,7 @@ pub spec fn Decoder.place(self) -> Place {
 pub spec fn Decoder.has_begun(self) -> Bool { @range < full_range }
 
 pub fn Decoder.new(input: [u8]) -> Decoder {
-  claim result.input == input and result.place() == Place {}
+  claim result.input == input and result.place() == Place.new()
 
   Decoder {
     input,

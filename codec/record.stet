@@ -183,7 +183,7 @@ pub fn read_record(stream: [u8], start: Size, headers: HeaderCoder, max_samples:
   claim every end in start..stream.size + 1 {
     if is_record(stream[start..end], framing) {
       not fails :truncated(_) and every header: Header {
-        after = headers.written(Place {}, header)
+        after = headers.written(Place.new(), header)
         is_valid = headers.allows(header)
           and header.size <= max_samples
           and has_units(stream.first_items(start)) == (header.units is not none)

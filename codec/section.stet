@@ -38,9 +38,13 @@ pub spec fn Section.written(self, stroke: [Point], units: Units?, loan: Loan?) -
 
   require @allows(stroke, loan)
   claim result.is_fraction()
-  claim result.lies_in(@headers.written(Place {}, Header { size: Size(stroke.size), loan, units }))
+  claim result.lies_in(@headers.written(Place.new(), Header {
+    size: Size(stroke.size),
+    loan,
+    units,
+  }))
 
-  start = @headers.written(Place {}, Header { size: Size(stroke.size), loan, units })
+  start = @headers.written(Place.new(), Header { size: Size(stroke.size), loan, units })
   terms = loan else return @alone.value.written(start, stroke, @forecast, Guide.still())
   (forecast, guide) = @terms_of(terms, Size(stroke.size)) else return start
   (@borrowing else @alone).value.written(start, stroke, forecast, guide)
@@ -243,7 +247,7 @@ pub fn Section.start_unpacking(edit self, edit unpacker: Unpacker, header: Heade
   claim every stroke: List<Point> {
     is_written = stroke.size == header.size
       and (old self).wrote(stroke, header.units, header.loan, decoder.input)
-      and decoder.place() == (old @headers).written(Place {}, header)
+      and decoder.place() == (old @headers).written(Place.new(), header)
     if (old unpacker).is_idle() and is_written {
       succeeds
         and @has_lent_model(old self, header.loan)

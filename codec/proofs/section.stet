@@ -47,7 +47,7 @@ pub proof fn Section.teaches_one_thing(self, a: Section, b: Section, stroke: Kep
 spec fn Section.script(self, stroke: [Point], units: Units?, loan: Loan?) -> Script? {
   require @allows(stroke, loan)
 
-  start = @headers.written(Place {}, Header { size: Size(stroke.size), loan, units })
+  start = @headers.written(Place.new(), Header { size: Size(stroke.size), loan, units })
   (forecast, guide) = if loan is some(terms) {
     try @terms_of(terms, Size(stroke.size))
   } else {
@@ -56,7 +56,7 @@ spec fn Section.script(self, stroke: [Point], units: Units?, loan: Loan?) -> Scr
 
   model = if loan is none { @alone } else { @borrowing else @alone }
   if not can_follow(stroke, guide) { return none }
-  Script { course: Course { model: model.value, stroke, forecast, guide }, start }
+  Script { course: Course.new(model.value, stroke, forecast, guide), start }
 }
 
 // Whether it's as it was, apart from its models.
