@@ -1,5 +1,6 @@
 // Checks the sizes of whole drawings whose numbers are scaled. test/scaled.sh builds and runs this.
 
+import crc
 import penstroke { Added, History, Reader, Sample, Stretches, decode }
 import ../../demo/artist { Artist, Tablet, coarse_tablet, noisy_tablet }
 import ../../demo/sketch { sketch, stepped, window_stretches, windowed, zoomed }
@@ -9,6 +10,7 @@ type Drawing { bytes: List<u8>, lifts: List<Added> }
 fn main() {
   check_the_sketch()
   check_the_windowed_sketch()
+  check_wide_steps()
   check_scaling("the sketch", sketch())
   check_scaling("the coarse tablet", day_on(coarse_tablet))
   for (name, tablet) in [("the fine tablet", Tablet {}), ("the noisy tablet", noisy_tablet)] {
@@ -64,6 +66,16 @@ fn check_the_windowed_sketch() {
       lift.misfits == if at % 50 == 49 { [:pressure] } else { [] },
       "just the strays are reported",
     )
+  }
+}
+
+fn check_wide_steps() {
+  own = drawn(sketch()).bytes
+  ensure(own.size == 87_669 and crc.crc32(0, own) == 0x7457_e607, "the sketch keeps its bytes")
+  for step in [4_294_967_295, 4_294_967_297] {
+    slowed =
+      sketch().map(stroke => stroke.map(sample => Sample { ..sample, time: step * sample.time }))
+    ensure(drawn(slowed).bytes.size <= 88_000, "a time step of {step} is found")
   }
 }
 
