@@ -28,7 +28,7 @@ const moves_in_turn = 64
 pub fn units_for(stroke: [Point], offers: Offers, latest: Scales, start: Sample) -> Units {
   claim result.fits(stroke)
 
-  stepless = stepless_lanes(stroke)
+  steps = whole_steps(stroke)
 
   // Time goes first, since its step is the likeliest to need the one stray.
   var units = Units { scales: latest }
@@ -39,7 +39,7 @@ pub fn units_for(stroke: [Point], offers: Offers, latest: Scales, start: Sample)
 
     invariant if units.stray is some(odd) { odd.channel >= channel }
 
-    step = if stepless[channel] != 0 { 1 } else { whole_step(stroke, channel) }
+    step = steps[channel]
     if step <= 1 and latest[channel] == unscaled and offers[channel] is none { continue }
     gauge = Gauge {
       latest: latest[channel],
@@ -110,10 +110,38 @@ fn has_all(scale: Scale, stroke: [Point], channel: Channel) -> Bool {
   stroke.all(point => scale.has(value_in(point, channel)))
 }
 
+// Whether each of a channel's moves is a multiple of this step.
+spec fn moves_by(stroke: [Point], channel: Channel, step: Int) -> Bool {
+  require step >= 1
+
+  every at in 1..stroke.size {
+    (value_in(stroke[at], channel) - value_in(stroke[at - 1], channel)) % step == 0
+  }
+}
+
+fn whole_steps(stroke: [Point]) -> [Int; channel_count] {
+  claim every step in result { step >= 0 }
+
+  stepless = stepless_lanes(stroke)
+  var steps = [1; channel_count]
+  for channel in 0..channel_count {
+    if stepless[channel] == 0 { steps[channel] = whole_step(stroke, channel) }
+  }
+
+  steps
+}
+
 // Marks the channels in which two moves in a row differ by 1, so that there's no step to find. A
 // tablet's own numbers nearly always show that, and it's much quicker than a common divisor. It
 // works in 32 bits, so a change of pace that's within 1 of a multiple of 2^32 can hide a step.
 simd fn stepless_lanes(stroke: [Point]) -> Row {
+  // No step is ever ruled out that the stroke has.
+  claim every channel in 0..channel_count {
+    every step: Int {
+      if step > 1 and moves_by(stroke, channel, step) { result[channel] == 0 }
+    }
+  }
+
   var marks: Row = [0; lane_count], latest_move: Row = [0; lane_count]
   for at in 1..stroke.size {
     move = short_step(stroke[at - 1], stroke[at])

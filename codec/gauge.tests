@@ -1,4 +1,4 @@
-import ./point { points_of }
+import ./point { point_of, points_of }
 import ./sample { origin, time_channel }
 import ./stretch { no_offers }
 import ./units { counts_of, values_of }
@@ -37,9 +37,51 @@ test "a step is found whatever its size, and wherever its values lie" {
   expect chosen(times(20, step, first)) == Scale.through(first, step)
 }
 
+type Count = Int where 0 <= it < 8
+
+// The step is a few parts of a power of two, or of a number beside one, since that's where
+// arithmetic of any width goes wrong.
+test "the step that's found is the largest that every move is a multiple of" (
+  counts: List<Count>,
+  channel: Channel,
+  parts: Count,
+) {
+  least = if channel == time_channel { Int.min_value() } else { i32.min_value() }
+  for bits in 1..=64 {
+    for nudge in -1..=1 {
+      step = ((i128(1) << bits) + nudge) / (parts + 1)
+      stroke = counts.map(count => point_with(channel, least + step * (count % (parts + 2))))
+      expect whole_steps(stroke)[channel] == (Int.of(plain_step(stroke, channel)) else 1)
+    }
+  }
+}
+
+fn point_with(channel: Channel, value: i128) -> Point {
+  var point =
+    point_of(Sample { ..origin, time: if channel == time_channel { Int.wrap(value) } else { 0 } })
+  if channel != time_channel { point[channel] = i32.wrap(value) }
+  point
+}
+
+fn plain_step(stroke: [Point], channel: Channel) -> i128 {
+  var step = i128(0)
+  for point in stroke {
+    var rest = (i128(value_in(point, channel)) - value_in(stroke[0], channel)).abs()
+    while rest != 0 { (step, rest) = (rest, step % rest) }
+  }
+
+  step
+}
+
 test "a step is found across the whole of a time's range" {
   ends = times(9, 1000, -9_000_000_000_000_000_000) + times(9, 1000, 9_000_000_000_000_000_000)
   expect chosen(ends) == Scale.through(0, 1000)
+}
+
+test "a step is found when every move is too long for an Int" {
+  step = 3_000_000_000_000_000_000
+  samples = List.filled_by(20, at => Sample { ..origin, time: step * [-2, 2, -2, 3][at % 4] })
+  expect chosen(samples) == Scale.through(0, step)
 }
 
 test "a stroke that's too short to show a step is left as it is" {
