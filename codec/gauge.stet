@@ -1,7 +1,7 @@
 // Finds a stroke's whole steps, and chooses its units. As with hatching, the choice can be changed
 // without changing the format.
 
-import ./point { Point, Row, short_step, value_in }
+import ./point { Point, Row, is_leap, max_short, short_step, value_in }
 import ./sample { Channel, Sample, channel_count, lane_count }
 import ./scale { Scale, unscaled }
 import ./stretch { Offers }
@@ -75,7 +75,8 @@ fn Gauge.best_scale(self, stroke: [Point], channel: Channel) -> Scale {
   if @latest.from == 1 { candidates.push(Scale.through(first, @latest.to)) }
   if @step > 1 {
     // A clock that ticks evenly only shows its true step in the gap between two strokes.
-    candidates.push(Scale.through(first, @step.gcd(distance(first, @anchor))))
+    gap = Int.of(distance(first, @anchor)) else 0
+    candidates.push(Scale.through(first, @step.gcd(gap)))
     candidates.push(Scale.through(first, @step))
   }
 
@@ -133,7 +134,7 @@ fn whole_steps(stroke: [Point]) -> [Int; channel_count] {
 
 // Marks the channels in which two moves in a row differ by 1, so that there's no step to find. A
 // tablet's own numbers nearly always show that, and it's much quicker than a common divisor. It
-// works in 32 bits, so a change of pace that's within 1 of a multiple of 2^32 can hide a step.
+// works in 32 bits, so it gives up on a stroke that has a leap.
 simd fn stepless_lanes(stroke: [Point]) -> Row {
   // No step is ever ruled out that the stroke has.
   claim every channel in 0..channel_count {
@@ -144,8 +145,32 @@ simd fn stepless_lanes(stroke: [Point]) -> Row {
 
   var marks: Row = [0; lane_count], latest_move: Row = [0; lane_count]
   for at in 1..stroke.size {
+    invariant every channel in 0..channel_count {
+      -max_short <= latest_move[channel] <= max_short and every step: Int {
+        if step > 1 and moves_by(stroke, channel, step) {
+          marks[channel] == 0 and latest_move[channel] % step == 0
+        }
+      }
+    }
+
+    if is_leap(stroke[at - 1], stroke[at]) { return [0; lane_count] }
     move = short_step(stroke[at - 1], stroke[at])
     change = short_step(latest_move, move)
+    prove every channel in 0..channel_count {
+      move[channel] == value_in(stroke[at], channel) - value_in(stroke[at - 1], channel)
+        and change[channel] == move[channel] - latest_move[channel]
+    }
+
+    prove every channel in 0..channel_count {
+      every step: Int {
+        if step > 1 and moves_by(stroke, channel, step) {
+          move[channel] % step == 0 and change[channel] != 1 and change[channel] != -1
+        }
+      }
+    } by {
+      multiples_lie_apart(move[channel], latest_move[channel], step)
+    }
+
     for k in 0..lane_count {
       marks[k] |= if (change[k] == 1) | (change[k] == -1) { 1 } else { 0 }
     }
@@ -156,26 +181,28 @@ simd fn stepless_lanes(stroke: [Point]) -> Row {
   marks
 }
 
+proof fn multiples_lie_apart(a: Int, b: Int, step: Int) {
+  require step > 1
+  claim if a % step == 0 and b % step == 0 { a - b != 1 and a - b != -1 }
+}
+
 // The largest number that every move is a multiple of, or 0 if the channel never moves.
 fn whole_step(stroke: [Point], channel: Channel) -> Int {
   claim result >= 0
 
-  var step = 0
+  var step = u64(0)
   for at in 1..stroke.size {
     move = distance(value_in(stroke[at - 1], channel), value_in(stroke[at], channel))
     if move != 0 and move != step { step = move.gcd(step) }
     if step == 1 { break }
   }
 
-  step
+  // No scale can hold a larger one.
+  Int.of(step) else 1
 }
 
-// Two times that are too far apart for an Int show nothing about a step, so they count as 0.
-inline fn distance(a: Int, b: Int) -> Int {
-  claim result >= 0
-
-  max(a, b).checked_sub(min(a, b)) else 0
-}
+// Two times can be too far apart for an Int.
+inline fn distance(a: Int, b: Int) -> u64 { u64.wrap(max(a, b) -% min(a, b)) }
 
 // About how many of a channel's moves can't be predicted. Those are what a scale makes cheaper.
 fn turns_in(stroke: [Point], channel: Channel) -> Size {
