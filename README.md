@@ -60,8 +60,17 @@ for field in added.misfits { Log.line("the stretch for {field} doesn't fit") }
   an i32.
 - A stretch that doesn't fit every value is ignored, for that number and that stroke. You get back
   the numbers that you drew either way, and a reader needs to be told nothing.
-- Correct a stretch that's reported. A wrong one that fits just some strokes can cost 7%.
-- A stroke of one or two samples seldom shows a step, so it relies on a longer one before it.
+
+**Steps and stretches don't always pay.** Each of these figures is from one drawing in
+tests/programs/scaled.stet, and yours may cost more.
+- A wrong stretch that fits just some strokes cost 13%. So correct one that's reported.
+- A stretch that's right can cost more than giving none, if it changes at every stroke and the
+  strokes are short. With five samples each, it took 36,952 bytes, against 17,482 without.
+- A step is kept for one stray value in a stroke, but a second loses that number's step for the
+  stroke. Two late times in every tenth stroke cost 12%.
+- Copying an old drawing into a new one can enlarge it. A thousand rectangles grew by 9%.
+
+A stroke of one or two samples seldom shows a step, so it relies on a longer one before it.
 
 These sizes are against the same strokes in the tablet's own units, in version 2. test/scaled.sh
 prints them. demo/sketch.stet has the sketch and the scalings, and the coarse tablet is the second
@@ -78,8 +87,8 @@ one in the benchmark below.
 The benchmark's other two tablets take under 0.01% more in their own units.
 
 This needs version 4, which a new drawing is in. A drawing in version 1 or 2 stays in it, so it has
-no steps, and a stretch is only checked. **Copying an old drawing into a new one can shrink it,** as
-it does the sketch in whole steps, from 290,716 bytes to 87,810:
+no steps, and a stretch is only checked. **Copying an old drawing into a new one can also shrink
+it,** as it does the sketch in whole steps, from 290,716 bytes to 87,810:
 
 ```stet
 var history = History.new()

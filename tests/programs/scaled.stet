@@ -1,7 +1,7 @@
 // Checks the sizes of whole drawings whose numbers are scaled. test/scaled.sh builds and runs this.
 
 import crc
-import penstroke { Added, History, Reader, Sample, Stretches, decode }
+import penstroke { Added, History, Reader, Sample, Stretch, Stretches, decode }
 import ../../demo/artist { Artist, Tablet, coarse_tablet, noisy_tablet }
 import ../../demo/sketch { sketch, stepped, window_stretches, windowed, zoomed }
 
@@ -11,6 +11,10 @@ fn main() {
   check_the_sketch()
   check_the_windowed_sketch()
   check_wide_steps()
+  check_a_wrong_stretch()
+  check_changing_stretches()
+  check_second_strays()
+  check_rectangles()
   check_scaling("the sketch", sketch())
   check_scaling("the coarse tablet", day_on(coarse_tablet))
   for (name, tablet) in [("the fine tablet", Tablet {}), ("the noisy tablet", noisy_tablet)] {
@@ -77,6 +81,59 @@ fn check_wide_steps() {
       sketch().map(stroke => stroke.map(sample => Sample { ..sample, time: step * sample.time }))
     ensure(drawn(slowed).bytes.size <= 88_000, "a time step of {step} is found")
   }
+}
+
+// README.md quotes the sizes in these four.
+fn check_a_wrong_stretch() {
+  wrong = Stretch.new(44_704, 45_000, 0, :down)
+  misled = drawn(sketch(), Stretches { x: wrong, y: wrong, pressure: wrong })
+  ensure(misled.bytes.size == 99_377, "a wrong stretch costs 13%")
+}
+
+fn check_changing_stretches() {
+  var given = History.new(), strokes = List<List<Sample>>()
+  for k, whole in sketch() {
+    to = 491_520 + 100 * k
+    stroke = whole[20..25].map(sample => Sample {
+      ..sample,
+      x: i32((sample.x * to).floor_div(44_704) - 300),
+      y: i32((sample.y * to).floor_div(44_704) - 300),
+    })
+
+    stretch = Stretch.new(44_704, to, -300, :down)
+    added = given.add_stretched(stroke, Stretches { x: stretch, y: stretch })
+    ensure(added.misfits.is_empty(), "the stretches fit")
+    strokes.push(stroke)
+  }
+
+  check_reading(given, strokes)
+  ensure(given.bytes.size == 36_952 and drawn(strokes).bytes.size == 17_482, "they double the size")
+}
+
+fn check_second_strays() {
+  var strokes = sketch().map(stroke => stepped(stroke))
+  before = drawn(strokes).bytes.size
+  for k in 9..strokes.size by 10 {
+    for at in [3, 7] { strokes[k][at].time += 137_000 }
+  }
+
+  ensure(before == 87_810 and drawn(strokes).bytes.size == 98_200, "second strays cost 12%")
+}
+
+fn check_rectangles() {
+  strokes = List.filled_by(1000, k => {
+    (a, b) = (k.pow(2) % 4999, k.pow(3) % 3001)
+    (c, d) = (a + 10 + 37 * k % 890, b + 10 + k.pow(2) % 887)
+    (xs, ys) = ([a, c, c, a, a], [b, b, d, d, b])
+    List.filled_by(5, i => Sample {
+      x: i32(xs[i]),
+      y: i32(ys[i]),
+      pressure: 500,
+      time: 1000 * k + i,
+    })
+  })
+
+  ensure(size_before(strokes) == 14_894 and drawn(strokes).bytes.size == 16_228, "they grow by 9%")
 }
 
 // Adds 1 to one number of one sample in every fiftieth stroke.
