@@ -1,11 +1,5 @@
 # Notes
 
-## Open question
-Should a stroke that's one flipped bit from passing its check ever be called cut short? The ticket on
-saves that end in zeros says so, if the stroke ends in a zero and only zeros follow it. Rule 10 says
-never. The very same bytes can come from either accident, so rule 10 is kept, and such a stroke is
-damaged. That includes a save whose zeros wiped out just one set bit of a stroke.
-
 ## Rules that must always hold
 1. Every sample that I drew comes back exactly and in order, even repeated points and pauses.
 2. A stroke borrows from an earlier one only when that takes fewer bits than packing it alone.
@@ -26,6 +20,7 @@ damaged. That includes a save whose zeros wiped out just one set bit of a stroke
     gives nothing of the next.
 14. After such a save, the bytes before the offset open, and adding the lost strokes again as I
     first did gives the file that should have been saved.
+15. In version 2 or 4, a stroke that one flipped bit would mend is damaged, whatever zeros follow it.
 
 ## Other rules
 - A later version may write different bytes, so long as every earlier stream still opens.
@@ -37,7 +32,7 @@ damaged. That includes a save whose zeros wiped out just one set bit of a stroke
 - Undo can be repeated back to the first stroke. With no strokes, it returns none.
 - A stream that's cut exactly between two strokes reads as a shorter drawing, with no error.
 - In version 2 or 4, a stroke that doesn't pass is cut short if only zeros are left from its start,
-  or if it would be cut short without the zeros at the file's end. But see the open question.
+  or if it would be cut short without the zeros at the file's end. But rule 15 comes first.
 - An empty file, or one that's cut inside its first four bytes, is of an unknown format.
 - Whole steps are found in each stroke, and may be of any size. A step or a stretch that's in use
   carries on to later strokes that it fits, until the coder starts afresh or a better one comes.

@@ -94,6 +94,17 @@ test "zeros that wipe out just one bit are the same as a flip, and so are damage
   expect flips > 0
 }
 
+test "a stroke that one flipped bit would mend is damaged, whatever zeros follow it" {
+  whole: List<u8> = [
+    0x50, 0x45, 0x4e, 0x04, 0xe8, 0x08, 0x02, 0xe6, 0x15, 0xce, 0x28, 0xfa, 0x3f, 0x78, 0x44, 0xa9,
+    0x02,
+  ]
+
+  expect history_of([dot(38)]).bytes == whole
+  expect replay(zeroed(whole, 16, 17) + zeros(each(0, 100))) == ([], :damaged(4))
+  expect replay(zeroed(whole, 15, 17)) == ([], :truncated(4))
+}
+
 test "a limit only counts the strokes before the zeros" {
   bytes = zeroed(drawing, 55, 65)
   expect replay(bytes, max_samples: 16) == (three_lines()[..2], :truncated(48))
