@@ -100,6 +100,7 @@ simd fn Block.measure(
   simd512.enable()
   var gait = predictor.gait
   for at, guide_step in guide_steps {
+    // So each step gets the band that the course gives it.
     invariant gait.is_like(run.course.gait(run.start + at))
     invariant every done in 0..at { @has_row(run, done) }
 
@@ -136,6 +137,7 @@ simd fn Block.predict(
   simd512.enable()
   var at = 0
   while at < guide_steps.size {
+    // The predictor and its habits keep pace with the course.
     invariant 0 <= at <= run.count and is_pen(predictor, habits, run.course, run.start + at)
     invariant every done in 0..at { @has_prediction(run, done) }
 
@@ -155,6 +157,7 @@ simd fn Block.predict(
         run.course.pen(run.start + at).bands,
       )
 
+      // The course's next pen comes from the same two calls.
       proof { unfold run.course.pen(run.start + at + 1) }
       prediction = predictor.predict(band, guide_steps[at])
       prove identical(prediction, run.course.prediction(run.start + at))

@@ -743,6 +743,8 @@ fn untrained_distribution(level: DistributionIndex) -> Distribution {
   var starts = [i16(0); symbol_count], left = certain - symbol_count
   for k in 0..symbol_count {
     invariant 0 <= left <= certain - symbol_count and starts[0] == 0
+
+    // So the next start is beyond the last.
     invariant if k == 0 {
       left == certain - symbol_count
     } else {

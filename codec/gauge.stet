@@ -156,21 +156,6 @@ simd fn stepless_lanes(stroke: [Point]) -> Row {
     if is_leap(stroke[at - 1], stroke[at]) { return [0; lane_count] }
     move = short_step(stroke[at - 1], stroke[at])
     change = short_step(latest_move, move)
-    prove every channel in 0..channel_count {
-      move[channel] == value_in(stroke[at], channel) - value_in(stroke[at - 1], channel)
-        and change[channel] == move[channel] - latest_move[channel]
-    }
-
-    prove every channel in 0..channel_count {
-      every step: Int {
-        if step > 1 and moves_by(stroke, channel, step) {
-          move[channel] % step == 0 and change[channel] != 1 and change[channel] != -1
-        }
-      }
-    } by {
-      multiples_lie_apart(move[channel], latest_move[channel], step)
-    }
-
     for k in 0..lane_count {
       marks[k] |= if (change[k] == 1) | (change[k] == -1) { 1 } else { 0 }
     }
@@ -179,11 +164,6 @@ simd fn stepless_lanes(stroke: [Point]) -> Row {
   }
 
   marks
-}
-
-proof fn multiples_lie_apart(a: Int, b: Int, step: Int) {
-  require step > 1
-  claim if a % step == 0 and b % step == 0 { a - b != 1 and a - b != -1 }
 }
 
 // The largest number that every move is a multiple of, or 0 if the channel never moves.

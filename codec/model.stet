@@ -131,6 +131,8 @@ simd fn Model.follow(
   var predictor = Predictor.new(forecast.interval), start: Size = 0
   while start < stroke.size - 1 {
     invariant start < stroke.size and course.has_starts(self) and course.has_tables(self, start)
+
+    // Each block starts with the pen where the course has it.
     invariant is_pen(predictor, @habits, course, start)
 
     points = stroke[start..].first_items(block_size + 1)

@@ -365,6 +365,8 @@ pub inline fn Decoder.get_bits(edit self, count: BitCount) -> u64 fails Invalid 
   while done < count {
     invariant 0 <= done < count + chunk_bits
     invariant @input == old @input and bits == low_bits(bits, min(done, count))
+
+    // Reading any chunk begins the decoder.
     invariant if done > 0 or (old self).has_begun() { @has_begun() }
     invariant every written: u64 {
       after = (old self).place().with_bits(written, count)
@@ -434,6 +436,7 @@ fn read_padded(input: [u8], start: Int, size: Int) -> Int {
 
   var number = 0
   for at in start..start + size {
+    // The number has just the bytes that were read, so it can't overflow.
     invariant 0 <= number < scale(at - start)
 
     number = number * 256 + Int(input.get(at) else 0)

@@ -54,6 +54,8 @@ pub fn Skimmer.next_span(edit self, edit starts: List<Size>) -> Span? {
     invariant span.strokes <= span.end - span.start
       and (span.strokes > 0 or span.end == span.start and span.samples == 0)
     invariant span.samples + @samples_left == old @samples_left
+
+    // It only moves past records that pass.
     invariant may_reach(@stream, @offset)
 
     Record { header, end, .. } = read_record(

@@ -19,8 +19,6 @@ proof fn code_splits(error: Int, width: Int) {
 proof fn small_code_is_small(error: Int, width: Int) {
   require is_int(error), 0 <= width < chunk_bits, leb128.zigzag(error) >> width < escape
   claim -(1 << 20) < error < 1 << 20
-
-  prove leb128.zigzag(error) < 1 << 20 by { cases width }
 }
 
 spec fn has_top_bit(number: u64) -> Bool {

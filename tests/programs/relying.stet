@@ -26,7 +26,11 @@ fn draw(edit history: History, stroke: [Sample], stretches: Stretches) {
 
   cost = history.add(stroke)
   added = history.add_stretched(stroke, stretches)
+
+  // This is here to rely on the claims about costs.
   prove cost.size <= cost.size_alone and added.cost.size <= added.cost.size_alone
+
+  // And this, on the one about misfits.
   prove if stretches.x is none { not added.misfits.has(:x) }
 }
 
@@ -67,6 +71,8 @@ fn whole_part(bytes: [u8]) -> [u8] {
   {
     _ = History.open(bytes)
     _ = decode(bytes)
+
+    // This is here to rely on the claim about a stream that reads to its end.
     prove bytes.size >= 4
 
     var reader = Reader.new(bytes)
