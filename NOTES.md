@@ -1,5 +1,10 @@
 # Notes
 
+## Open question
+Should a step that's larger than the largest Int be worth a new version of the format? Rule 17 asks
+for any size, but version 4 can't hold one. Only a stroke that has just two different times, at
+least 2^63 apart, has such a step. It's packed without it, and still comes back exactly.
+
 ## Rules that must always hold
 1. Every sample that I drew comes back exactly and in order, even repeated points and pauses.
 2. A stroke borrows from an earlier one only when that takes fewer bits than packing it alone.
@@ -20,7 +25,11 @@
     gives nothing of the next.
 14. After such a save, the bytes before the offset open, and adding the lost strokes again as I
     first did gives the file that should have been saved.
-15. In version 2 or 4, a stroke that one flipped bit would mend is damaged, whatever zeros follow it.
+15. In version 2 or 4, a stroke that one flipped bit would mend is damaged, whatever zeros follow
+    it.
+16. A program that adds the package as README.md says can be released, whichever of its calls it
+    uses.
+17. A whole step is found whatever its size, in any of the six numbers. But see the open question.
 
 ## Other rules
 - A later version may write different bytes, so long as every earlier stream still opens.
@@ -34,8 +43,8 @@
 - In version 2 or 4, a stroke that doesn't pass is cut short if only zeros are left from its start,
   or if it would be cut short without the zeros at the file's end. But rule 15 comes first.
 - An empty file, or one that's cut inside its first four bytes, is of an unknown format.
-- Whole steps are found in each stroke, and may be of any size. A step or a stretch that's in use
-  carries on to later strokes that it fits, until the coder starts afresh or a better one comes.
+- Whole steps are found in each stroke. A step or a stretch that's in use carries on to later
+  strokes that it fits, until the coder starts afresh or a better one comes.
 - A stretch that fits is never reported, even if it's passed over because it wouldn't pay.
 - A step or a stretch that's in use is kept for a stroke with one value that's off it, where that
   pays. A second stray value makes that number go without, for that stroke.

@@ -3,8 +3,9 @@ A lossless coder for tablet strokes, as a Stet package. It predicts each sample 
 and curvature, or from a similar recent stroke when the artist is hatching, and codes the errors
 according to pen speed. A sample takes about a byte and a half.
 
-Add it to your project with `stet add PATH/TO/THIS/FOLDER local/penstroke`. **Expect to wait about
-three minutes for it.**
+Add it to your project with `stet add PATH/TO/THIS/FOLDER local/penstroke`. **Expect to wait two or
+three minutes for it, and two to four for your first release,** since each proves the package's
+claims. On four fast cores, they took about 90 and 105 seconds. Later releases reuse the proofs.
 
 ```stet
 import local/penstroke { History, Reader, Sample }
@@ -43,7 +44,7 @@ A time can be any Int, and the other fields any i32.
 ## Scaled numbers
 **Whole steps are found for you.** If a number only moves by multiples of some step all through a
 stroke, such as a millisecond clock in nanoseconds, it's packed in those steps. The values needn't
-be multiples of the step, and it may change between strokes.
+be multiples of the step, and it may change between strokes. Any positive Int can be one.
 
 **If the scale isn't whole, give a stretch.** It says that each value is
 offset + round(k × to / from), for some whole k. Any number but time can have one.
@@ -278,8 +279,11 @@ unpacked, or if one borrows from a stroke that isn't there. Only a bug should ca
   that.
 - That the memory of a History or a Reader stays near the figures above.
 - That hatching is recognized, and that packing is small.
-- That steps are found, and that they and stretches are used where they pay. The proofs would still
-  pass if none ever was.
+- That steps of every size are found, and that they and stretches are used where they pay. The
+  proofs would still pass if none ever was.
+- That a program that adds the package can be released. slow/release.sh tries each call alone, all
+  of them together, a program with claims of its own, and a web page.
+- That `stet run` can run each call natively, as JavaScript and as Wasm.
 
 ## Where things are
 In codec/, record.stet and header.stet frame the strokes, and section.stet packs each one both ways
@@ -300,3 +304,8 @@ To follow the proofs, start with `Place` in range_coder.stet, and then course.st
 what's coded for each step. For the checks, read codec/proofs/damage.stet. The lemmas are in
 codec/proofs/, and `stet doc FILE --code` prints a file without its proofs. The scripts in test/
 build the programs in tests/programs/.
+
+**After changing a claim or a proof, run slow/release.sh,** which takes five to ten minutes. A
+project that adds the package proves its claims again, and can fail where this folder passes. It
+doesn't get proofs/found/, so no proof may need the longer search. Nor does it infer that a spec
+function's number or list fits the code that it's passed to, so say that with a `require`.
