@@ -44,7 +44,9 @@ A time can be any Int, and the other fields any i32.
 ## Scaled numbers
 **Whole steps are found for you.** If a number only moves by multiples of some step all through a
 stroke, such as a millisecond clock in nanoseconds, it's packed in those steps. The values needn't
-be multiples of the step, and it may change between strokes. Any positive Int can be one.
+be multiples of the step, and it may change between strokes. A step can be as large as the
+largest Int, and a larger one isn't used. Only a stroke with just two different times, at least 2^63
+apart, has such a step, and it still comes back exactly.
 
 **If the scale isn't whole, give a stretch.** It says that each value is
 offset + round(k × to / from), for some whole k. Any number but time can have one.
