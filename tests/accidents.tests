@@ -65,3 +65,10 @@ test "a file that's really cut keeps its whole strokes, and says so" {
     }
   }
 }
+
+test "a drawing that's in one file twice is damaged where the second begins" {
+  whole = history_in(4, three_lines()).bytes
+  (found, failure) = replay(whole + whole)
+  expect found == three_lines()
+  expect failure?.text() == "the stream is damaged, in or before the stroke at byte 65"
+}

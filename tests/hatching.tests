@@ -1,6 +1,6 @@
 import penstroke { Cost, History, Sample, decode }
 import ../demo/artist { Artist }
-import ./helpers { arc }
+import ./helpers { arc, line }
 
 // Checks that the strokes come back, and returns what each one cost.
 fn costs_of(strokes: [List<Sample>]) -> List<Cost> {
@@ -51,4 +51,12 @@ test "a stroke can borrow from sixteen strokes back, and no further" {
   (dots, source) = each((15, some(0)), (16, none))
   strokes = [arc(40)] + List.filled(dots, arc(1)) + [arc(40, 300)]
   expect costs_of(strokes)[dots + 1].borrowed_from == source
+}
+
+test "of two sources that are equally near, the later is borrowed from" {
+  expect costs_of(List.filled(3, line(0))) == [
+    Cost { size: 25, size_alone: 25, borrowed_from: none },
+    Cost { size: 17, size_alone: 19, borrowed_from: 0 },
+    Cost { size: 14, size_alone: 16, borrowed_from: 1 },
+  ]
 }

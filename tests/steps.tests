@@ -73,6 +73,19 @@ test "a wide step is found in a position" {
   expect bytes.size <= 95 and decode(bytes) == [stroke]
 }
 
+test "a step can be the largest Int, and a larger one isn't used" {
+  (later, size) = each((-1, 70), (0, 1778))
+  stroke = List.filled_by(200, i => Sample {
+    x: i32(i),
+    y: 0,
+    pressure: 0,
+    time: if i * i % 7 <= 1 { Int.min_value() } else { later },
+  })
+
+  bytes = history_of([stroke]).bytes
+  expect bytes.size == size and decode(bytes) == [stroke]
+}
+
 // The wide clock's first five samples, packed without their step.
 const stepless: List<u8> = [
   0x50, 0x45, 0x4e, 0x04, 0xf3, 0x32, 0x0b, 0x6c, 0xb0, 0x00, 0x00, 0x00, 0x16, 0x24, 0xa4, 0x4c,

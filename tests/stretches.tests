@@ -42,6 +42,24 @@ test "a stretch that's out of range is refused" {
   expect Stretch.new(from, to, offset, each(Rounding.all)) fails InvalidStretch { .. }
 }
 
+test "a refusal says what a stretch needs" {
+  _ = Stretch.new(6, 5, 0, :down) catch failure {
+    expect failure.text()
+      == "a stretch needs 1 <= from <= to <= 16777216 and a 32-bit offset, but this is from 6 to 5 with offset 0"
+    return
+  }
+
+  panic("the stretch was made")
+}
+
+test "misfits are in the order of a sample's fields" {
+  even = Stretch.new(1, 2, 0, :down)
+  stretches = Stretches { x: even, y: even, pressure: even, tilt_x: even, tilt_y: even }
+  ones = Sample { x: 1, y: 1, pressure: 1, tilt_x: 1, tilt_y: 1, time: 0 }
+  expect misfits_of([ones], stretches) == [:x, :y, :pressure, :tilt_x, :tilt_y]
+  expect misfits_of([Sample { ..ones, x: 2, y: 2, pressure: 2, tilt_x: 2 }], stretches) == [:tilt_y]
+}
+
 test "a stretch reaches the ends of every range" {
   stroke = [
     Sample { x: i32.min_value(), y: 0, pressure: 0, time: Int.min_value() },

@@ -1,6 +1,7 @@
 import penstroke { History, Sample, decode }
 import ../demo/artist { Artist }
-import ./helpers { arc, history_in, history_of }
+import ../demo/sketch { sketch, window_stretches, windowed }
+import ./helpers { arc, history_in, history_of, line, stretched_history, three_lines }
 
 type ArcSize = Int where 0 <= it <= 12
 type Action = draw(List<Sample>) | draw_arc(ArcSize) | undo | reopen
@@ -55,4 +56,26 @@ test "a run of undos of any length leaves no trace" {
   for stroke in reverse strokes.last_items(depth) { expect history.undo() == stroke }
   for stroke in strokes[27..] { history.add(stroke) }
   expect history.bytes == history_of(copy strokes[..30 - depth] + copy strokes[27..]).bytes
+}
+
+test "a copy of a history has its own undos" {
+  var original = history_of(three_lines()), other = copy original
+  other.undo()
+  expect other.bytes.size == 48 and original.bytes.size == 65
+  expect original.undo() == line(2) and original.bytes == other.bytes
+}
+
+test "redoing a stroke only gives the same bytes if it has its stretches again" {
+  (strokes, stretches) = (sketch(3).map(windowed), window_stretches())
+  var history = stretched_history(strokes, stretches)
+  first_bytes = history.bytes
+  expect first_bytes.size == 310 and decode(first_bytes) == strokes
+
+  for _ in 0..3 { history.undo() }
+  for stroke in strokes { history.add_stretched(stroke, stretches) }
+  expect history.bytes == first_bytes
+
+  for _ in 0..3 { history.undo() }
+  for stroke in strokes { history.add(stroke) }
+  expect history.bytes.size == 554 and decode(history.bytes) == strokes
 }

@@ -1,5 +1,5 @@
 import penstroke { History, Reader, Sample, Stretch, Stretches, decode }
-import ./helpers { history_in, history_of, three_lines }
+import ./helpers { history_in, history_of, replay, three_lines }
 
 // The three lines, as they were saved in version 1.
 const saved: List<u8> = [
@@ -84,4 +84,9 @@ test "in version 2, a stroke takes at most five bytes more than in version 1" (
     expect now.size <= before.size + 5 and now.borrowed_from == before.borrowed_from
     expect now.size_alone - now.size == before.size_alone - before.size
   }
+}
+
+test "there's no version 3" {
+  expect replay([0x50, 0x45, 0x4e, 0x03]).1?.text()
+    == "this isn't a version 1, 2 or 4 stream of pen strokes"
 }
