@@ -2,10 +2,10 @@
 // checksum is of what the package said of version 1 when it read one stroke after another.
 
 import crc
-import penstroke { History, ReadError, Reader }
+import penstroke { History }
 import random
 import ../demo/artist { Artist }
-import ../tests/programs/damage { damage }
+import ../tests/helpers { garble, read_and_open, whole_size }
 
 fn main() {
   var artist = Artist.new(3), rng = random.new(4), report = ""
@@ -19,7 +19,7 @@ fn main() {
 
   for _ in 0..120 {
     var bytes = copy history.bytes
-    damage(edit bytes[4 + rng.below(bytes.size - 4)..], edit rng)
+    garble(edit bytes[4 + rng.below(bytes.size - 4)..], edit rng)
     if rng.chance(0.2) { bytes.truncate(4 + rng.below(bytes.size)) }
     report.add(outcome(bytes, rng.below(50_000)))
   }
@@ -28,18 +28,7 @@ fn main() {
 }
 
 fn outcome(bytes: [u8], max_samples: Size) -> Text {
-  var reader = Reader.new(bytes, max_samples), total = 0, reading: ReadError? = none
-  loop {
-    stroke = reader.next() catch failure {
-      reading = failure
-      break
-    }
-
-    total += (stroke else break).sum(sample => Int(sample.x))
-  }
-
-  var opening: ReadError? = none
-  _ = History.open(bytes, max_samples) catch failure { opening = failure }
-  if opening != reading { panic("open and a Reader disagree") }
-  "{total} up to {reader.offset}, and then {reading.map(failure => failure.text()) else "the end"}\n"
+  (found, failure) = read_and_open(bytes, max_samples)
+  total = found.sum(stroke => stroke.sum(sample => Int(sample.x)))
+  "{total} up to {whole_size(bytes, failure)}, and then {failure?.text() else "the end"}\n"
 }

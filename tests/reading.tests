@@ -1,6 +1,6 @@
 import penstroke { History, Reader, Sample, decode }
 import ../demo/artist { Artist }
-import ./helpers { arc, history_in, history_of, line, replay, three_lines }
+import ./helpers { arc, failure_of, history_in, history_of, line, replay, three_lines }
 
 test "every sample comes back exactly" (strokes: List<List<Sample>>) {
   expect decode(history_in(each(1, 2, 4), strokes).bytes) == strokes
@@ -31,11 +31,6 @@ test "a stream that's cut anywhere keeps the strokes before the cut" {
       expect failure_of(bytes[..cut]) == :truncated(ends[count])
     }
   }
-}
-
-fn failure_of(bytes: [u8]) -> penstroke.ReadError? {
-  _ = decode(bytes) catch failure { return failure }
-  none
 }
 
 test "zeros at the end of a file aren't read as strokes" {

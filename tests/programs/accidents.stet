@@ -4,9 +4,10 @@
 //
 //   accidents DRAWINGS
 
-import penstroke { History, ReadError, Reader, Sample }
+import penstroke { History, ReadError, Sample }
 import random { Rng }
 import ../../demo/artist { Artist }
+import ../helpers { read_all }
 
 // How many of each, in a thousand, may be called a cut though the file doesn't end in a zero. One
 // that does has just one right answer. README.md gives the rates for both together.
@@ -51,7 +52,7 @@ fn try_on(drawings: Int, version: u8, accident: Accident) {
     drawing = Drawing.of(version, sketch(seed, edit rng))
     for _ in 0..tries_per_drawing {
       bytes = drawing.after(accident, edit rng)
-      (found, failure) = read(bytes)
+      (found, failure) = read_all(bytes)
       if not drawing.allows(bytes, found, failure) { fail Misread { seed, accident } }
       if failure is not some(:truncated(_)) { continue }
       if bytes.last() == 0 { cuts_at_zeros += 1 } else { cuts += 1 }
@@ -151,16 +152,5 @@ fn Drawing.looks_torn(self, bytes: [u8], index: Size) -> Bool {
 
   var written = copy bytes
   while written.last() == 0 { written.pop() }
-  written.size <= start or read(written).1 == :truncated(start)
-}
-
-fn read(bytes: [u8]) -> (List<List<Sample>>, ReadError?) {
-  var found = List<List<Sample>>()
-  {
-    for stroke in Reader.new(bytes) { found.push(stroke) }
-  } catch failure {
-    return (found, failure)
-  }
-
-  (found, none)
+  written.size <= start or read_all(written).1 == :truncated(start)
 }

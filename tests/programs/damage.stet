@@ -1,9 +1,10 @@
 // Damages a stream in many ways. Reading it mustn't panic, or spoil a stroke before the damage.
 // test/damage.sh builds and runs this.
 
-import penstroke { History, Reader, Sample }
+import penstroke { History, Sample }
 import random
 import ../../demo/artist { Artist }
+import ../helpers { garble, read_all }
 
 const rounds = 100_000
 
@@ -33,10 +34,10 @@ fn try_on(take history: History) {
   for _ in 0..rounds {
     var bytes = copy history.bytes
     start = rng.below(bytes.size)
-    damage(edit bytes[start..], edit rng)
+    garble(edit bytes[start..], edit rng)
 
-    var found = List<List<Sample>>()
-    read_into(edit found, bytes) catch _ { refused += 1 }
+    (found, failure) = read_all(bytes)
+    refused += Int(failure is not none)
     intact = ends.count(end => end <= start)
     if found.first_items(intact) != strokes[..intact] {
       panic("damage at {start} reached backward")
@@ -49,18 +50,4 @@ fn try_on(take history: History) {
 
   Console.print("{refused} of {rounds} damaged streams were refused")
   if refused < rounds * 95 / 100 { panic("too much damage went unnoticed") }
-}
-
-pub fn damage(edit bytes: [u8], edit rng: random.Rng) {
-  run = min(1 + rng.below(40), bytes.size)
-  match rng.below(4) {
-    0 => bytes[..run].fill(0)
-    1 => bytes[..run].fill(0xff)
-    2 => bytes[..run].copy_from(rng.bytes(run))
-    else => bytes[0] ^= u8(1) << rng.below(8)
-  }
-}
-
-fn read_into(edit strokes: List<List<Sample>>, bytes: [u8]) {
-  for stroke in Reader.new(bytes) { strokes.push(stroke) }
 }

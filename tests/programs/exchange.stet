@@ -9,7 +9,7 @@ import penstroke { History, Sample, decode }
 import random
 import ../../demo/artist { Artist, Tablet }
 import ../../demo/sketch { sketch, window_stretches, windowed, zoomed }
-import ./full_size { noise }
+import ../helpers { noise }
 
 fn main() {
   [job] = Env.args() else panic("say write or read")

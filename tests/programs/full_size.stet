@@ -2,10 +2,11 @@
 // test/full_size.sh builds and runs this.
 
 import crc
-import penstroke { History, ReadError, Sample, decode }
+import penstroke { History, Sample, decode }
 import random
 import ../../demo/artist { Artist }
 import ../../demo/sketch { window_stretches, windowed }
+import ../helpers { ensure, failure_of, noise }
 
 fn main() {
   first = History.open(['P', 'E', 'N', 1])
@@ -182,32 +183,7 @@ fn check_a_damaged_version(blank: History) {
   }
 }
 
-fn failure_of(bytes: [u8]) -> ReadError? {
-  _ = decode(bytes) catch failure { return failure }
-  none
-}
-
-// A stroke in which each channel is random, with its own width.
-pub fn noise(edit rng: random.Rng) -> List<Sample> {
-  shifts = List.filled_by(6, _ => rng.below(64))
-  List.filled_by(rng.below(200), _ => {
-    fields = shifts.map(shift => Int.wrap(rng.next()) >> shift)
-    Sample {
-      x: i32.wrap(fields[0]),
-      y: i32.wrap(fields[1]),
-      pressure: i32.wrap(fields[2]),
-      tilt_x: i32.wrap(fields[3]),
-      tilt_y: i32.wrap(fields[4]),
-      time: fields[5],
-    }
-  })
-}
-
 // The checksums are of what the package first wrote in each version.
 fn ensure_unchanged(bytes: [u8], checksum: u32) {
   ensure(crc.crc32(0, bytes) == checksum, "the stream is what it always was")
-}
-
-fn ensure(holds: Bool, rule: Str) {
-  if not holds { panic("it isn't so that {rule}") }
 }

@@ -4,6 +4,7 @@ import crc
 import penstroke { Added, History, Reader, Sample, Stretch, Stretches, decode }
 import ../../demo/artist { Artist, Tablet, coarse_tablet, noisy_tablet }
 import ../../demo/sketch { sketch, stepped, window_stretches, windowed, zoomed }
+import ../helpers { ensure }
 
 type Drawing { bytes: List<u8>, lifts: List<Added> }
 
@@ -213,7 +214,3 @@ fn check_reading(history: History, strokes: [List<Sample>]) {
 }
 
 fn Drawing.loans(self) -> Int { @lifts.count(lift => lift.cost.borrowed_from is not none) }
-
-fn ensure(holds: Bool, rule: Str) {
-  if not holds { panic("it isn't so that {rule}") }
-}

@@ -4,18 +4,16 @@
 //
 //   sessions COUNT
 
-import penstroke { History, ReadError, Reader, Sample, Stretches, decode }
+import penstroke { History, Sample, Stretches, decode }
 import random { Rng }
 import ../../demo/artist { Artist }
 import ../../demo/sketch { stepped, window_stretches, windowed }
-import ./full_size { noise }
-import ./damage { damage }
+import ../helpers { ensure, garble, noise, read_and_open, whole_size }
 
 // These lie around the sizes at which a stroke fills a section, or is too long for the trail.
 const long_sizes = [16_368, 32_735, 32_736, 32_751, 32_752, 32_767, 32_768, 32_769, 32_770]
 
 type Session {
-  seed: Int,
   rng: Rng,
   artist: Artist,
   blank: History,
@@ -27,9 +25,9 @@ type Session {
 fn main() {
   [count] = Env.args() else panic("say how many sessions to try")
   for seed in 0..(count.to_int() else panic("{count} isn't a count")) {
+    Log.line("session {seed}")
     blank = History.open(['P', 'E', 'N', u8(1 << (seed % 3))])
     var session = Session {
-      seed,
       rng: random.new(seed),
       artist: Artist.new(seed),
       blank,
@@ -51,10 +49,10 @@ fn Session.act(edit self) {
     0 => @history = History.open(@history.bytes)
     1 => {
       index = @rng.below(@strokes.size + 1)
-      @ensure(@history.get(index) == @strokes.get(index), "get returns the stroke")
+      ensure(@history.get(index) == @strokes.get(index), "get returns the stroke")
     }
     2 | 3 => for _ in 0..=@rng.below(1 << @rng.below(7)) {
-      @ensure(@history.undo() == @strokes.pop(), "undo returns the stroke")
+      ensure(@history.undo() == @strokes.pop(), "undo returns the stroke")
     }
     else => for stroke in @next_strokes() {
       @history.add_stretched(stroke, @stretches)
@@ -107,12 +105,12 @@ fn Session.check_whole(self) -> List<Int> {
     ends.push(tidy.bytes.size)
   }
 
-  @ensure(@history.bytes == tidy.bytes, "undoing and opening leave no trace")
+  ensure(@history.bytes == tidy.bytes, "undoing and opening leave no trace")
   samples = Size(@strokes.sum(stroke => stroke.size))
-  @ensure(@read(tidy.bytes, samples) == (@strokes, none), "the drawing comes back")
+  ensure(read_and_open(tidy.bytes, samples) == (@strokes, none), "the drawing comes back")
   if @strokes.find_last_where(stroke => stroke.size > 0) is some(last) {
-    (found, failure) = @read(tidy.bytes, samples - 1)
-    @ensure(found == @strokes[..last] and failure == :too_many_samples(ends[last]), "limits hold")
+    (found, failure) = read_and_open(tidy.bytes, samples - 1)
+    ensure(found == @strokes[..last] and failure == :too_many_samples(ends[last]), "limits hold")
   }
 
   ends
@@ -121,9 +119,9 @@ fn Session.check_whole(self) -> List<Int> {
 fn Session.check_cut(edit self, ends: [Int]) {
   cut = @rng.between(ends[0], @history.bytes.size)
   whole = ends[1..].count(end => end <= cut)
-  (found, failure) = @read(@history.bytes[..cut])
-  @ensure(found == @strokes[..whole], "a cut keeps the whole strokes")
-  @ensure(
+  (found, failure) = read_and_open(@history.bytes[..cut])
+  ensure(found == @strokes[..whole], "a cut keeps the whole strokes")
+  ensure(
     if cut == ends[whole] { failure is none } else { failure == :truncated(ends[whole]) },
     "a cut inside a stroke is reported",
   )
@@ -134,39 +132,17 @@ fn Session.check_damaged(edit self) {
   if @strokes.is_empty() { return }
   var bytes = copy @history.bytes
   start = max(bytes.size - 1 - @rng.below(1 << @rng.below(22)), 4)
-  damage(edit bytes[start..], edit @rng)
-  (found, failure) = @read(bytes)
-  if failure is some(:damaged(offset) | :truncated(offset)) { bytes.truncate(offset) }
+  garble(edit bytes[start..], edit @rng)
+  (found, failure) = read_and_open(bytes)
+  bytes.truncate(whole_size(bytes, failure))
 
   var history = History.open(bytes)
   kept = max(found.size - @rng.below(3), 0)
   for stroke in reverse found[kept..] {
-    @ensure(history.undo() == stroke, "undo returns what was read from a damaged stream")
+    ensure(history.undo() == stroke, "undo returns what was read from a damaged stream")
   }
 
   later = @artist.passage()
   for stroke in later { history.add(stroke) }
-  @ensure(decode(history.bytes) == copy found[..kept] + later, "damage spoils no later stroke")
-}
-
-// Returns the strokes that a Reader finds, and why it stopped short.
-fn Session.read(
-  self,
-  bytes: [u8],
-  max_samples: Size = Size.largest(),
-) -> (List<List<Sample>>, ReadError?) {
-  var found = List<List<Sample>>(), reading: ReadError? = none, opening: ReadError? = none
-  {
-    for stroke in Reader.new(bytes, max_samples) { found.push(stroke) }
-  } catch failure {
-    reading = failure
-  }
-
-  _ = History.open(bytes, max_samples) catch failure { opening = failure }
-  @ensure(opening == reading, "open and a Reader agree")
-  (found, reading)
-}
-
-fn Session.ensure(self, holds: Bool, rule: Str) {
-  if not holds { panic("in session {@seed}, it isn't so that {rule}") }
+  ensure(decode(history.bytes) == copy found[..kept] + later, "damage spoils no later stroke")
 }
