@@ -1,3 +1,5 @@
+import ../tests/helpers { flips_of }
+
 // A stream with one record, whose CRC carries on from `previous`.
 fn stream_of(previous: u32, payload: [u8]) -> List<u8> {
   var stream = copy signature[..]
@@ -13,28 +15,16 @@ fn passes(bytes: [u8], previous: u32) -> Bool {
   true
 }
 
-fn some_flip_passes(take bytes: List<u8>, previous: u32) -> Bool {
-  for at in 0..bytes.size {
-    for bit in 0..8 {
-      bytes[at] ^= u8(1) << bit
-      if passes(bytes, previous) { return true }
-      bytes[at] ^= u8(1) << bit
-    }
-  }
-
-  false
+fn some_flip_passes(bytes: [u8], previous: u32) -> Bool {
+  flips_of(bytes, 0, bytes.size).any(((_, mended)) => passes(mended, previous))
 }
 
 test "every flip is found, in the guard, the prefix, the payload or the check" {
   payload = List.filled_by(each(0, 1, 9, 127), at => u8.wrap(37 * at))
   record = stream_of(5, payload)[record_start..]
   later = List.filled(each(0, 9), u8(0))
-  for at in 0..record.size {
-    for bit in 0..8 {
-      var bytes = concat([record, later])
-      bytes[at] ^= u8(1) << bit
-      expect is_one_flip_off(bytes, 5)
-    }
+  for (_, bytes) in flips_of(concat([record, later]), 0, record.size) {
+    expect is_one_flip_off(bytes, 5)
   }
 }
 

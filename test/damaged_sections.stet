@@ -2,14 +2,13 @@
 // checksum is of what the package said of version 1 when it read one stroke after another.
 
 import crc
-import penstroke { History }
 import random
 import ../demo/artist { Artist }
-import ../tests/helpers { garble, read_and_open, whole_size }
+import ../tests/helpers { blank_in, garble, read_and_open, whole_size }
 
 fn main() {
   var artist = Artist.new(3), rng = random.new(4), report = ""
-  var history = History.open(['P', 'E', 'N', 1])
+  var history = blank_in(1)
   for _ in 0..40 {
     for stroke in artist.hatching(8) { history.add(artist.falter(stroke)) }
 

@@ -2,30 +2,22 @@
 // that goes unnoticed. Most is only noticed when it throws a later stroke off, and the last stroke
 // has none.
 
-import penstroke { History, Sample, decode }
+import penstroke { Sample, decode }
 import ../demo/artist { Artist }
+import ../tests/helpers { Drawing, flips_of }
 
 type Tally { flips: Int = 0, unnoticed: Int = 0 }
 
 fn main() {
   var earlier = Tally {}, last = Tally {}
   for seed in 0..10 {
-    var artist = Artist.new(seed), history = History.open(['P', 'E', 'N', 1]), ends = List<Int>()
-    strokes = artist.hatching(5)
-    for stroke in strokes {
-      history.add(stroke)
-      ends.push(history.bytes.size)
-    }
-
-    for at in 4..history.bytes.size {
-      intact = ends.count(end => end <= at)
+    var artist = Artist.new(seed)
+    drawing = Drawing.new(1, artist.hatching(5))
+    for (at, bytes) in flips_of(drawing.bytes, 4, drawing.bytes.size) {
+      intact = drawing.strokes_before(at)
       edit tally = if intact == 4 { last } else { earlier }
-      for bit in 0..8 {
-        var bytes = copy history.bytes
-        bytes[at] ^= u8(1) << bit
-        tally.flips += 1
-        tally.unnoticed += Int(is_unnoticed(bytes, strokes, intact))
-      }
+      tally.flips += 1
+      tally.unnoticed += Int(is_unnoticed(bytes, drawing.strokes, intact))
     }
   }
 

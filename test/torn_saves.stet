@@ -1,20 +1,18 @@
 // A crash can leave a file at its full length, with zeros in place of its last bytes. This checks
 // what README.md says about that in version 1.
 
-import penstroke { History, decode }
+import penstroke { decode }
 import ../demo/artist { Artist }
+import ../tests/helpers { Drawing }
 
 fn main() {
   var tears = 0, unnoticed = 0
   for seed in 0..40 {
-    var artist = Artist.new(seed), history = History.open(['P', 'E', 'N', 1])
-    strokes = artist.hatching(5)
-    for stroke in strokes[..4] { history.add(stroke) }
-    start = history.bytes.size
-    history.add(strokes[4])
-
-    for at in start..history.bytes.size {
-      var bytes = copy history.bytes
+    var artist = Artist.new(seed)
+    Drawing { strokes, bytes: whole, bounds, .. } = Drawing.new(1, artist.hatching(5))
+    start = bounds[4]
+    for at in start..whole.size {
+      var bytes = copy whole
       bytes[at..].fill(0)
       tears += 1
       found = decode(bytes) catch failure {

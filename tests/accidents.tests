@@ -1,12 +1,12 @@
 // What can happen to the file of a drawing that has checks, and what its reader is then told.
 
 import penstroke { History, ReadError, Sample }
-import ./helpers { arc, bounds_in, history_in, replay, three_lines }
+import ./helpers { Drawing, arc, flips_of, history_in, replay, three_lines }
 
 test "a stroke that's written twice, or left out, is damaged" {
   version: u8 = each(2, 4)
   strokes = three_lines()
-  (whole, bounds) = (history_in(version, strokes).bytes, bounds_in(version, strokes))
+  Drawing { bytes: whole, bounds, .. } = Drawing.new(version, strokes)
   last = whole[bounds[2]..]
   expect replay(concat([whole, last])) == (strokes, :damaged(whole.size))
   expect replay(concat([whole[..bounds[1]], last])) == (strokes[..1], :damaged(bounds[1]))
@@ -26,19 +26,14 @@ test "each flipped bit is damage at its own stroke" {
 
   // An empty stroke has the shortest record.
   strokes: List<List<Sample>> = each(three_lines(), [[], [], arc(1), []])
-  (whole, bounds) = (history_in(version, strokes).bytes, bounds_in(version, strokes))
-  for at in 0..whole.size {
-    for bit in 0..8 {
-      var bytes = copy whole
-      bytes[at] ^= u8(1) << bit
-      outcome = replay(bytes, max_samples: strokes.sum(stroke => stroke.size))
-      expect outcome
-        == if bounds.find_last_where(start => start <= at) is some(index) {
-          (copy strokes[..index], some(:damaged(bounds[index])))
-        } else {
-          ([], some(:unknown_format))
-        }
-    }
+  Drawing { bytes: whole, bounds, .. } = Drawing.new(version, strokes)
+  for (at, bytes) in flips_of(whole, 0, whole.size) {
+    expect replay(bytes, max_samples: strokes.sum(stroke => stroke.size))
+      == if bounds.find_last_where(start => start <= at) is some(index) {
+        (copy strokes[..index], some(:damaged(bounds[index])))
+      } else {
+        ([], some(:unknown_format))
+      }
   }
 }
 
@@ -54,7 +49,7 @@ test "a stray byte after the last stroke is mostly taken for the start of anothe
 test "a file that's really cut keeps its whole strokes, and says so" {
   version: u8 = each(2, 4)
   strokes = three_lines()
-  (whole, bounds) = (history_in(version, strokes).bytes, bounds_in(version, strokes))
+  Drawing { bytes: whole, bounds, .. } = Drawing.new(version, strokes)
   for index in 0..=3 {
     expect replay(whole[..bounds[index]]) == (strokes[..index], none)
   }

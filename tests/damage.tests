@@ -1,7 +1,7 @@
 import penstroke { History, Sample, decode }
 import ../codec/record { put_record }
 import ../demo/sketch { window_stretches, windowed }
-import ./helpers { arc, history_in, stretched_history }
+import ./helpers { Drawing, arc, flips_of, history_in }
 
 // A pen that barely moves, so that a little damage can stop it altogether.
 fn creeping(size: Size) -> List<Sample> {
@@ -28,27 +28,18 @@ test "damage that goes unnoticed in version 1 doesn't spoil what's drawn after i
   set_time_limit(120s)
 
   whole = history_in(1, [creeping(each(2..10))]).bytes
-  for at in 4..whole.size {
-    for bit in 0..8 {
-      var bytes = copy whole
-      bytes[at] ^= u8(1) << bit
-      carry_on_from(bytes)
-    }
-  }
+  for (_, bytes) in flips_of(whole, 4, whole.size) { carry_on_from(bytes) }
 }
 
 test "a forged stroke in version 4 doesn't spoil what's drawn after it" {
   set_time_limit(120s)
 
   // Each flip is given a sound check, so it can reach the units.
-  whole = stretched_history([windowed(arc(5))], window_stretches()).bytes
+  whole = Drawing.new(4, [windowed(arc(5))], window_stretches()).bytes
   payload = whole[6..whole.size - 4]
-  for at in 0..payload.size {
-    for bit in 0..8 {
-      var forged = copy payload, bytes = copy whole[..4]
-      forged[at] ^= u8(1) << bit
-      put_record(edit bytes, forged)
-      carry_on_from(bytes)
-    }
+  for (_, forged) in flips_of(payload, 0, payload.size) {
+    var bytes = copy whole[..4]
+    put_record(edit bytes, forged)
+    carry_on_from(bytes)
   }
 }

@@ -1,6 +1,6 @@
 // What the tests and the programs in programs/ share.
 
-import penstroke { History, ReadError, Reader, Sample, Stretches, decode }
+import penstroke { Added, History, ReadError, Reader, Sample, Stretches, decode }
 import random { Rng }
 
 // A program has no `expect`, so it uses this.
@@ -8,22 +8,45 @@ pub fn ensure(holds: Bool, rule: Str) {
   if not holds { panic("it isn't so that {rule}") }
 }
 
-pub fn history_of(strokes: [List<Sample>]) -> History {
-  var history = History.new()
-  for stroke in strokes { history.add(stroke) }
-  history
-}
-
-pub fn stretched_history(strokes: [List<Sample>], stretches: Stretches) -> History {
-  var history = History.new()
-  for stroke in strokes { history.add_stretched(stroke, stretches) }
-  history
+// A drawing with no strokes. A new one is in version 4, so an older one has to be opened.
+pub fn blank_in(version: u8) -> History {
+  if version == 4 { return History.new() }
+  History.open(['P', 'E', 'N', version]) catch _ { panic("there's no version {version}") }
 }
 
 pub fn history_in(version: u8, strokes: [List<Sample>]) -> History {
-  var history = History.open(['P', 'E', 'N', version])
+  var history = blank_in(version)
   for stroke in strokes { history.add(stroke) }
   history
+}
+
+pub fn history_of(strokes: [List<Sample>]) -> History { history_in(4, strokes) }
+
+// A saved drawing, and what's known from drawing it.
+pub data Drawing {
+  strokes: List<List<Sample>>,
+  bytes: List<u8>,
+  bounds: List<Size>,  // Where each stroke starts, and where the last one ends.
+  lifts: List<Added>,
+}
+
+pub fn Drawing.new(
+  version: u8,
+  take strokes: List<List<Sample>>,
+  stretches: Stretches = Stretches {},
+) -> Drawing {
+  var history = blank_in(version), bounds: List<Size> = [history.bytes.size], lifts = List<Added>()
+  for stroke in strokes {
+    lifts.push(history.add_stretched(stroke, stretches))
+    bounds.push(history.bytes.size)
+  }
+
+  Drawing { strokes, bytes: history.bytes, bounds, lifts }
+}
+
+// How many strokes end at or before this offset.
+pub fn Drawing.strokes_before(self, offset: Int) -> Size {
+  @bounds[1..].count(end => end <= offset)
 }
 
 // A short parabola.
@@ -62,11 +85,6 @@ pub fn noise(edit rng: Rng) -> List<Sample> {
       time: fields[5],
     }
   })
-}
-
-// Where each stroke starts in a drawing, and where the last one ends.
-pub fn bounds_in(version: u8, strokes: [List<Sample>]) -> List<Size> {
-  List.filled_by(strokes.size + 1, count => history_in(version, strokes[..count]).bytes.size)
 }
 
 // The strokes that were read, and why the reading stopped short.
@@ -118,6 +136,16 @@ pub fn whole_size(bytes: [u8], failure: ReadError?) -> Size {
     :truncated(offset) | :damaged(offset) | :too_many_samples(offset) => offset
     :unknown_format => 0
   }
+}
+
+pub fn with_flip(take bytes: List<u8>, at: Size, bit: Int) -> List<u8> {
+  bytes[at] ^= u8(1) << bit
+  bytes
+}
+
+// Each way to flip one bit in from..to, with the offset of the byte that it's in.
+pub fn flips_of(bytes: [u8], from: Size, to: Size) -> List<(Size, List<u8>)> {
+  List.filled_by(8 * (to - from), k => (from + k / 8, with_flip(bytes, from + k / 8, k % 8)))
 }
 
 // Overwrites the first few bytes with zeros, ones or noise, or flips a bit in the first.

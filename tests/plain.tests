@@ -7,7 +7,7 @@ import penstroke { Cost, Sample, Stretches, decode }
 import random
 import ../demo/artist { Artist, Tablet }
 import ../demo/sketch { sketch, stepped, window_stretches, windowed }
-import ./helpers { arc, history_in, stretched_history }
+import ./helpers { Drawing, arc, blank_in }
 
 test "the plain coder agrees on any strokes" (strokes: List<List<Sample>>) { compare(strokes) }
 
@@ -38,7 +38,7 @@ test "the plain coder agrees on steps, stretches, zooms, pans and strays" {
   for edit sample in strokes[8] { sample.time += 7 }
   compare(strokes, window_stretches())
 
-  units = plain_decode(stretched_history(strokes, window_stretches()).bytes).1
+  units = plain_decode(Drawing.new(4, strokes, window_stretches()).bytes).1
   expect units[1].scales[0] == [1, 16, 5] and units[3].scales[0] == [1, 3, 2]
   expect units[5].scales[2] == [1023, 65_535, 511] and units[8].scales[5] == [1, 1_000_000, 123_463]
   expect units[6].stray == [5, 9, strokes[6][9].time]
@@ -62,7 +62,7 @@ test "the plain coder agrees on steps and errors of every width" (
 
 fn compare(strokes: [List<Sample>], stretches: Stretches = Stretches {}) {
   for version in [u8(1), 2, 4] {
-    var history = history_in(version, []), costs = List<Cost>()
+    var history = blank_in(version), costs = List<Cost>()
     for stroke in strokes { costs.push(history.add_stretched(stroke, stretches).cost) }
     (found, units) = plain_decode(history.bytes)
     expect found == strokes

@@ -1,6 +1,8 @@
 import penstroke { History, Reader, Sample, decode }
 import ../demo/artist { Artist }
-import ./helpers { arc, failure_of, history_in, history_of, line, replay, three_lines }
+import ./helpers {
+  Drawing, arc, blank_in, failure_of, history_in, history_of, line, replay, three_lines,
+}
 
 test "every sample comes back exactly" (strokes: List<List<Sample>>) {
   expect decode(history_in(each(1, 2, 4), strokes).bytes) == strokes
@@ -22,8 +24,7 @@ test "dots and empty strokes keep their places" {
 test "a stream that's cut anywhere keeps the strokes before the cut" {
   strokes = [arc(9), arc(1, 70), arc(14, 500)]
   version: u8 = each(1, 2, 4)
-  ends = List.filled_by(4, count => history_in(version, strokes[..count]).bytes.size)
-  bytes = history_in(version, strokes).bytes
+  Drawing { bytes, bounds: ends, .. } = Drawing.new(version, strokes)
   for cut in 0..ends[0] { expect decode(bytes[..cut]) fails :unknown_format }
   for count in 0..3 {
     expect decode(bytes[..ends[count]]) == strokes[..count]
@@ -41,7 +42,7 @@ test "zeros at the end of a file aren't read as strokes" {
 }
 
 test "another version, or an impossible record size, is refused" {
-  header = history_in(each(1, 2, 4), []).bytes
+  header = blank_in(each(1, 2, 4)).bytes
   expect decode(['P', 'E', 'N', each(0, 3, 5)]) fails :unknown_format
   expect decode(header + List.filled(12, u8(0xff))) fails :damaged(4)
 }

@@ -1,7 +1,7 @@
 import penstroke { Field, History, InvalidStretch, Rounding, Sample, Stretch, Stretches, decode }
 import ../codec/stretch { without }
 import ../demo/sketch { sketch, window_stretches, windowed }
-import ./helpers { history_in, replay, stretched_history }
+import ./helpers { Drawing, blank_in, flips_of, replay }
 
 // Checks that the stroke comes back, and returns the stretches that didn't fit it.
 fn misfits_of(stroke: [Sample], stretches: Stretches) -> List<Field> {
@@ -96,7 +96,7 @@ test "a value fits just when it has the stretch's form" (stretch: Stretch, value
 test "any strokes come back with any stretches, and misfits change nothing" (
   lifts: List<(List<Sample>, Stretches)>,
 ) {
-  var history = history_in(each(2, 4), []), tidy = copy history
+  var history = blank_in(each(2, 4)), tidy = copy history
   for (stroke, stretches) in lifts {
     added = history.add_stretched(stroke, stretches)
     var fitting = stretches
@@ -116,34 +116,28 @@ test "even a slight stretch is used" {
     y: i32(value_of(stretch, sample.y)),
   }))
 
-  expect stretched_history(strokes, Stretches { y: stretch }).bytes.size
-    < stretched_history(strokes, Stretches {}).bytes.size - 12
+  expect Drawing.new(4, strokes, Stretches { y: stretch }).bytes.size
+    < Drawing.new(4, strokes, Stretches {}).bytes.size - 12
 }
 
 test "a stretch that fits doesn't hide a larger step" {
   stroke = tilting(List.filled_by(20, at => i32(100 * at * at)))
   loose = Stretches { tilt_x: Stretch.new(each(1, 3), each(3, 4), 0, :down) }
-  expect stretched_history([stroke], loose).bytes == stretched_history([stroke], Stretches {}).bytes
+  expect Drawing.new(4, [stroke], loose).bytes == Drawing.new(4, [stroke], Stretches {}).bytes
 }
 
 test "a stretched drawing tells a flipped bit from a cut" {
   set_time_limit(120s)
 
   strokes = sketch(3).map(windowed)
-  bounds =
-    List.filled_by(4, count => stretched_history(strokes[..count], window_stretches()).bytes.size)
-  whole = stretched_history(strokes, window_stretches()).bytes
-  for at in 0..whole.size {
-    for bit in 0..8 {
-      var bytes = copy whole
-      bytes[at] ^= u8(1) << bit
-      expect replay(bytes)
-        == if bounds.find_last_where(start => start <= at) is some(index) {
-          (copy strokes[..index], some(:damaged(bounds[index])))
-        } else {
-          ([], some(:unknown_format))
-        }
-    }
+  Drawing { bytes: whole, bounds, .. } = Drawing.new(4, strokes, window_stretches())
+  for (at, bytes) in flips_of(whole, 0, whole.size) {
+    expect replay(bytes)
+      == if bounds.find_last_where(start => start <= at) is some(index) {
+        (copy strokes[..index], some(:damaged(bounds[index])))
+      } else {
+        ([], some(:unknown_format))
+      }
   }
 
   for cut in bounds[2] + 1..bounds[3] {

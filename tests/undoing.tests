@@ -1,14 +1,14 @@
 import penstroke { History, Sample, decode }
 import ../demo/artist { Artist }
 import ../demo/sketch { sketch, window_stretches, windowed }
-import ./helpers { arc, history_in, history_of, line, stretched_history, three_lines }
+import ./helpers { arc, blank_in, history_in, history_of, line, three_lines }
 
 type ArcSize = Int where 0 <= it <= 12
 type Action = draw(List<Sample>) | draw_arc(ArcSize) | undo | reopen
 
 test "a history is always what drawing just its strokes would give" (actions: List<Action>) {
   version: u8 = each(1, 2, 4)
-  var history = history_in(version, []), strokes = List<List<Sample>>()
+  var history = blank_in(version), strokes = List<List<Sample>>()
   for action in actions {
     match action {
       :draw(stroke) => {
@@ -67,7 +67,8 @@ test "a copy of a history has its own undos" {
 
 test "redoing a stroke only gives the same bytes if it has its stretches again" {
   (strokes, stretches) = (sketch(3).map(windowed), window_stretches())
-  var history = stretched_history(strokes, stretches)
+  var history = History.new()
+  for stroke in strokes { history.add_stretched(stroke, stretches) }
   first_bytes = history.bytes
   expect first_bytes.size == 310 and decode(first_bytes) == strokes
 

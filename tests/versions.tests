@@ -1,5 +1,5 @@
 import penstroke { History, Reader, Sample, Stretch, Stretches, decode }
-import ./helpers { history_in, history_of, replay, three_lines }
+import ./helpers { blank_in, history_of, replay, three_lines }
 
 // The three lines, as they were saved in version 1.
 const saved: List<u8> = [
@@ -78,7 +78,7 @@ test "an old drawing can be copied into a new one" {
 test "in version 2, a stroke takes at most five bytes more than in version 1" (
   strokes: List<List<Sample>>,
 ) {
-  var first = history_in(1, []), second = history_in(2, [])
+  var first = blank_in(1), second = blank_in(2)
   for stroke in strokes {
     (before, now) = (first.add(stroke), second.add(stroke))
     expect now.size <= before.size + 5 and now.borrowed_from == before.borrowed_from

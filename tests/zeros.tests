@@ -1,7 +1,7 @@
 // A power cut can leave a file at its full length, with zeros for what wasn't yet written.
 
 import penstroke { History, ReadError, Sample }
-import ./helpers { history_in, history_of, replay, three_lines }
+import ./helpers { flips_of, history_in, history_of, replay, three_lines }
 
 // The three lines in version 4. In version 2 they start at the same places.
 const drawing: List<u8> = [
@@ -70,12 +70,8 @@ test "a stroke whose check ends in a zero is whole" {
 
 test "a flip in a stroke whose check ends in a zero is still damage" {
   later = zeros(each(0, 5))
-  for at in 4..dotted.size {
-    for bit in 0..8 {
-      var bytes = dotted + later
-      bytes[at] ^= u8(1) << bit
-      expect replay(bytes) == ([], :damaged(4))
-    }
+  for (_, bytes) in flips_of(dotted + later, 4, dotted.size) {
+    expect replay(bytes) == ([], :damaged(4))
   }
 }
 

@@ -1,21 +1,19 @@
 // Damages a stream in many ways. Reading it mustn't panic, or spoil a stroke before the damage.
 // test/damage.sh builds and runs this.
 
-import penstroke { History, Sample }
+import penstroke { Sample }
 import random
 import ../../demo/artist { Artist }
-import ../helpers { garble, read_all }
+import ../helpers { Drawing, garble, read_all }
 
 const rounds = 100_000
 
 fn main() {
-  try_on(History.open(['P', 'E', 'N', 1]))
-  try_on(History.open(['P', 'E', 'N', 2]))
-  try_on(History.new())
+  for version in [u8(1), 2, 4] { try_on(version) }
 }
 
-fn try_on(take history: History) {
-  var artist = Artist.new(1), rng = random.new(2), ends = List<Int>()
+fn try_on(version: u8) {
+  var artist = Artist.new(1), rng = random.new(2)
   var strokes = artist.hatching(6)
   strokes[2].insert(9, strokes[2][9])
   strokes[3][5] = Sample {
@@ -25,25 +23,21 @@ fn try_on(take history: History) {
     time: Int.max_value(),
   }
 
-  for stroke in strokes {
-    history.add(stroke)
-    ends.push(history.bytes.size)
-  }
-
+  drawing = Drawing.new(version, strokes)
   var refused = 0
   for _ in 0..rounds {
-    var bytes = copy history.bytes
+    var bytes = copy drawing.bytes
     start = rng.below(bytes.size)
     garble(edit bytes[start..], edit rng)
 
     (found, failure) = read_all(bytes)
     refused += Int(failure is not none)
-    intact = ends.count(end => end <= start)
+    intact = drawing.strokes_before(start)
     if found.first_items(intact) != strokes[..intact] {
       panic("damage at {start} reached backward")
     }
 
-    if history.bytes[3] != 1 and bytes != history.bytes and found.size == strokes.size {
+    if version != 1 and bytes != drawing.bytes and found.size == strokes.size {
       panic("damage at {start} got past its check")
     }
   }

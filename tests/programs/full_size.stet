@@ -6,27 +6,27 @@ import penstroke { History, Sample, decode }
 import random
 import ../../demo/artist { Artist }
 import ../../demo/sketch { window_stretches, windowed }
-import ../helpers { ensure, failure_of, noise }
+import ../helpers { Drawing, blank_in, ensure, failure_of, flips_of, noise, with_flip }
 
 fn main() {
-  first = History.open(['P', 'E', 'N', 1])
+  first = blank_in(1)
   check_a_day_of_drawing(first, 0x7b966f92)
   check_an_hour_long_stroke(first, 0xf50a2ea2)
   check_noise_of_every_width(first, 0x1bc930cb)
 
-  second = History.open(['P', 'E', 'N', 2])
+  second = blank_in(2)
   check_a_day_of_drawing(second, 0x8c9c14d5)
   check_an_hour_long_stroke(second, 0xf66c2af8)
   check_noise_of_every_width(second, 0x027930f8)
   check_sizes_of_every_width(second)
   check_a_damaged_version(second)
-  check_zeros_over_many_sections(second)
+  check_zeros_over_many_sections(version: 2)
 
   check_a_day_of_drawing(History.new(), 0xe344fecf)
   check_an_hour_long_stroke(History.new(), 0xfce261bf)
   check_noise_of_every_width(History.new(), 0xd5d42238)
   check_a_damaged_version(History.new())
-  check_zeros_over_many_sections(History.new())
+  check_zeros_over_many_sections(version: 4)
   check_flips_before_a_zero()
   check_a_long_scaled_stroke(0x4187aef9)
 }
@@ -115,39 +115,32 @@ fn check_sizes_of_every_width(blank: History) {
   for size in [10, 1000, 10_000, 600_000] {
     stroke =
       List.filled_by(size, time => Sample { x: i32.wrap(rng.next()), y: 0, pressure: 0, time })
-    var history = copy blank, first = History.open(['P', 'E', 'N', 1])
+    var history = copy blank, first = blank_in(1)
     ensure(history.add(stroke).size == first.add(stroke).size + 5, "a check takes five bytes")
     for at in 4..12 {
       ensure(failure_of(history.bytes[..at + 1]) == :truncated(4), "a cut is called one")
       var torn = copy history.bytes
       torn[at..].fill(0)
       ensure(failure_of(torn) == :truncated(4), "a save that ends in zeros is called a cut")
-      for bit in 0..8 {
-        var bytes = copy history.bytes
-        bytes[at] ^= u8(1) << bit
+      for (_, bytes) in flips_of(history.bytes, at, at + 1) {
         ensure(failure_of(bytes) == :damaged(4), "a flip is called damage")
       }
     }
   }
 }
 
-fn check_zeros_over_many_sections(blank: History) {
-  var artist = Artist.new(7), rng = random.new(8), history = copy blank, starts = List<Size>()
-  strokes = artist.drawing(5000)
-  for stroke in strokes {
-    starts.push(history.bytes.size)
-    history.add(stroke)
-  }
-
+fn check_zeros_over_many_sections(version: u8) {
+  var artist = Artist.new(7), rng = random.new(8)
+  Drawing { strokes, bytes: whole, bounds, .. } = Drawing.new(version, artist.drawing(5000))
   for _ in 0..10 {
     kept = rng.below(strokes.size)
-    var bytes = copy history.bytes[..starts[kept] + rng.below(6)]
-    bytes.grow_to(history.bytes.size + 10_000_000, 0)
-    ensure(failure_of(bytes) == :truncated(starts[kept]), "millions of zeros are called a cut")
+    var bytes = copy whole[..bounds[kept] + rng.below(6)]
+    bytes.grow_to(whole.size + 10_000_000, 0)
+    ensure(failure_of(bytes) == :truncated(bounds[kept]), "millions of zeros are called a cut")
 
-    var reopened = History.open(bytes[..starts[kept]])
+    var reopened = History.open(bytes[..bounds[kept]])
     for stroke in strokes[kept..] { reopened.add(stroke) }
-    ensure(reopened.bytes == history.bytes, "the save can be made again")
+    ensure(reopened.bytes == whole, "the save can be made again")
   }
 }
 
@@ -163,8 +156,7 @@ fn check_flips_before_a_zero() {
   }
 
   for _ in 0..200 {
-    var bytes = copy history.bytes
-    bytes[rng.between(4, bytes.size - 1)] ^= u8(1) << rng.below(8)
+    bytes = with_flip(history.bytes, rng.between(4, history.bytes.size - 1), rng.below(8))
     ensure(failure_of(bytes) == :damaged(4), "a flip before a zero is called damage")
   }
 }

@@ -1,12 +1,10 @@
 // Checks the sizes of whole drawings whose numbers are scaled. test/scaled.sh builds and runs this.
 
 import crc
-import penstroke { Added, History, Reader, Sample, Stretch, Stretches, decode }
+import penstroke { History, Reader, Sample, Stretch, Stretches, decode }
 import ../../demo/artist { Artist, Tablet, coarse_tablet, noisy_tablet }
 import ../../demo/sketch { sketch, stepped, window_stretches, windowed, zoomed }
-import ../helpers { ensure }
-
-type Drawing { bytes: List<u8>, lifts: List<Added> }
+import ../helpers { Drawing, ensure, history_in }
 
 fn main() {
   check_the_sketch()
@@ -20,7 +18,7 @@ fn main() {
   check_scaling("the coarse tablet", day_on(coarse_tablet))
   for (name, tablet) in [("the fine tablet", Tablet {}), ("the noisy tablet", noisy_tablet)] {
     strokes = day_on(tablet)
-    check_size(name, drawn(strokes), size_before(strokes), max_percent: 1)
+    check_size(name, drawn(strokes), size_in_version_2(strokes), max_percent: 1)
   }
 }
 
@@ -31,23 +29,29 @@ fn check_the_sketch() {
     own[21][2] == Sample { x: 849, y: 635, pressure: 116, tilt_x: 30, time: 21_015 },
     "it's the sketch",
   )
-  ensure(size_before(own) == 87_633 and size_before(steps) == 290_716, "version 2 keeps its sizes")
-  ensure(drawn(steps).loans() >= 750, "stepped hatching borrows")
+  ensure(
+    size_in_version_2(own) == 87_633 and size_in_version_2(steps) == 290_716,
+    "version 2 keeps its sizes",
+  )
+  ensure(loans_in(drawn(steps)) >= 750, "stepped hatching borrows")
 
   misled = drawn(own, window_stretches())
   ensure(misled.lifts.all(lift => lift.misfits == [:x, :y, :pressure]), "misfits are reported")
   ensure(misled.bytes == drawn(own).bytes, "misfits change nothing")
-  ensure(misled.loans() >= 750, "the tablet's own hatching borrows")
+  ensure(loans_in(misled) >= 750, "the tablet's own hatching borrows")
 }
 
 fn check_the_windowed_sketch() {
   (strokes, stretches) = (sketch().map(windowed), window_stretches())
   sample = Sample { x: 9034, y: 6681, pressure: 7431, tilt_x: 3000, time: 21_015_123_456 }
-  ensure(strokes[21][2] == sample and size_before(strokes) == 241_698, "it's the windowed sketch")
+  ensure(
+    strokes[21][2] == sample and size_in_version_2(strokes) == 241_698,
+    "it's the windowed sketch",
+  )
 
   whole = drawn(strokes, stretches)
   ensure(whole.lifts.all(lift => lift.misfits.is_empty()), "the stretches fit")
-  ensure(whole.loans() >= 750, "stretched hatching borrows")
+  ensure(loans_in(whole) >= 750, "stretched hatching borrows")
 
   var history = History.open(whole.bytes)
   for _ in 0..600 { history.undo() }
@@ -107,7 +111,7 @@ fn check_changing_stretches() {
     strokes.push(stroke)
   }
 
-  check_reading(given, strokes)
+  check_reading(given.bytes, strokes)
   ensure(given.bytes.size == 36_952 and drawn(strokes).bytes.size == 17_482, "they double the size")
 }
 
@@ -134,7 +138,10 @@ fn check_rectangles() {
     })
   })
 
-  ensure(size_before(strokes) == 14_894 and drawn(strokes).bytes.size == 16_228, "they grow by 9%")
+  ensure(
+    size_in_version_2(strokes) == 14_894 and drawn(strokes).bytes.size == 16_228,
+    "they grow by 9%",
+  )
 }
 
 // Adds 1 to one number of one sample in every fiftieth stroke.
@@ -157,26 +164,26 @@ fn with_strays(sound: [List<Sample>], channel: Int) -> List<List<Sample>> {
 
 fn check_scaling(name: Str, own: [List<Sample>]) {
   (steps, stretched) = (own.map(stroke => stepped(stroke)), own.map(windowed))
-  before = size_before(own)
-  check_size(name, drawn(own), before, max_percent: 1)
-  check_size("{name}, stepped", drawn(steps), before, max_percent: 3)
-  check_size("{name}, windowed", drawn(stretched, window_stretches()), before, max_percent: 3)
-  check_size("{name}, zoomed", drawn(zoomed(own)), before, max_percent: 10)
+  baseline = size_in_version_2(own)
+  check_size(name, drawn(own), baseline, max_percent: 1)
+  check_size("{name}, stepped", drawn(steps), baseline, max_percent: 3)
+  check_size("{name}, windowed", drawn(stretched, window_stretches()), baseline, max_percent: 3)
+  check_size("{name}, zoomed", drawn(zoomed(own)), baseline, max_percent: 10)
 
   // These have stretches in their first three channels, and whole steps in the others.
   for channel in 0..6 {
     strayed = drawn(with_strays(stretched, channel), window_stretches())
-    check_size("{name}, with strays in channel {channel}", strayed, before, max_percent: 10)
+    check_size("{name}, with strays in channel {channel}", strayed, baseline, max_percent: 10)
   }
 }
 
-fn check_size(name: Str, drawing: Drawing, before: Int, max_percent: Int) {
+fn check_size(name: Str, drawing: Drawing, baseline: Int, max_percent: Int) {
   size = drawing.bytes.size
-  extra = (100.0 * F64(size - before) / F64(before)).to_fixed(2)
+  extra = (100.0 * F64(size - baseline) / F64(baseline)).to_fixed(2)
   Console.print(
-    "{name}: {size} bytes, which is {extra}% over {before}, and {drawing.loans()} borrow"
+    "{name}: {size} bytes, which is {extra}% over {baseline}, and {loans_in(drawing)} borrow"
   )
-  ensure(100 * size <= (100 + max_percent) * before, "{name} takes at most {max_percent}% more")
+  ensure(100 * size <= (100 + max_percent) * baseline, "{name} takes at most {max_percent}% more")
 }
 
 fn day_on(tablet: Tablet) -> List<List<Sample>> {
@@ -184,26 +191,22 @@ fn day_on(tablet: Tablet) -> List<List<Sample>> {
   artist.drawing(50_000)
 }
 
-// The strokes' size in version 2.
-fn size_before(strokes: [List<Sample>]) -> Int {
-  var history = History.open(['P', 'E', 'N', 2])
-  for stroke in strokes { history.add(stroke) }
-  history.bytes.size
-}
+// Version 2 has no steps or stretches, so it shows what they cost or save.
+fn size_in_version_2(strokes: [List<Sample>]) -> Int { history_in(2, strokes).bytes.size }
 
+// A new drawing of these strokes, once it's checked.
 fn drawn(strokes: [List<Sample>], stretches: Stretches = Stretches {}) -> Drawing {
-  var history = History.new(), lifts = List<Added>()
-  for stroke in strokes { lifts.push(history.add_stretched(stroke, stretches)) }
-  ensure(history.bytes.size == 4 + lifts.sum(lift => lift.cost.size), "the sizes add up")
-  check_reading(history, strokes)
-  Drawing { bytes: history.bytes, lifts }
+  drawing = Drawing.new(4, strokes, stretches)
+  ensure(drawing.bytes.size == 4 + drawing.lifts.sum(lift => lift.cost.size), "the sizes add up")
+  check_reading(drawing.bytes, strokes)
+  drawing
 }
 
 // `get` and deep undos are slow, so they're only tried on some of the strokes.
-fn check_reading(history: History, strokes: [List<Sample>]) {
-  ensure(decode(history.bytes) == strokes, "the drawing decodes")
-  ensure(Reader.new(history.bytes).list() == strokes, "the drawing replays")
-  var opened = History.open(history.bytes)
+fn check_reading(bytes: [u8], strokes: [List<Sample>]) {
+  ensure(decode(bytes) == strokes, "the drawing decodes")
+  ensure(Reader.new(bytes).list() == strokes, "the drawing replays")
+  var opened = History.open(bytes)
   for at in 0..strokes.size by max(strokes.size / 50, 1) {
     ensure(opened.get(at) == strokes[at], "get returns the stroke")
   }
@@ -213,4 +216,6 @@ fn check_reading(history: History, strokes: [List<Sample>]) {
   }
 }
 
-fn Drawing.loans(self) -> Int { @lifts.count(lift => lift.cost.borrowed_from is not none) }
+fn loans_in(drawing: Drawing) -> Int {
+  drawing.lifts.count(lift => lift.cost.borrowed_from is not none)
+}

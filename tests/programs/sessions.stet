@@ -8,7 +8,7 @@ import penstroke { History, Sample, Stretches, decode }
 import random { Rng }
 import ../../demo/artist { Artist }
 import ../../demo/sketch { stepped, window_stretches, windowed }
-import ../helpers { ensure, garble, noise, read_and_open, whole_size }
+import ../helpers { Drawing, blank_in, ensure, garble, noise, read_and_open, whole_size }
 
 // These lie around the sizes at which a stroke fills a section, or is too long for the trail.
 const long_sizes = [16_368, 32_735, 32_736, 32_751, 32_752, 32_767, 32_768, 32_769, 32_770]
@@ -16,7 +16,6 @@ const long_sizes = [16_368, 32_735, 32_736, 32_751, 32_752, 32_767, 32_768, 32_7
 type Session {
   rng: Rng,
   artist: Artist,
-  blank: History,
   history: History,
   stretches: Stretches,  // These are given with every stroke, whether or not they fit.
   strokes: List<List<Sample>> = [],
@@ -26,19 +25,19 @@ fn main() {
   [count] = Env.args() else panic("say how many sessions to try")
   for seed in 0..(count.to_int() else panic("{count} isn't a count")) {
     Log.line("session {seed}")
-    blank = History.open(['P', 'E', 'N', u8(1 << (seed % 3))])
+    version = u8(1 << (seed % 3))
     var session = Session {
       rng: random.new(seed),
       artist: Artist.new(seed),
-      blank,
-      history: blank,
+      history: blank_in(version),
       stretches: if seed % 2 == 0 { window_stretches() } else { Stretches {} },
     }
 
     for _ in 0..150 { session.act() }
-    ends = session.check_whole()
+    tidy = Drawing.new(version, session.strokes, session.stretches)
+    session.check_whole(tidy)
     for _ in 0..3 {
-      session.check_cut(ends)
+      session.check_cut(tidy)
       session.check_damaged()
     }
   }
@@ -97,32 +96,31 @@ fn Session.scaled(edit self, stroke: [Sample], way: Int) -> List<Sample> {
   samples
 }
 
-// Returns the stream's size after each number of strokes.
-fn Session.check_whole(self) -> List<Int> {
-  var tidy = copy @blank, ends: List<Int> = [tidy.bytes.size]
-  for stroke in @strokes {
-    tidy.add_stretched(stroke, @stretches)
-    ends.push(tidy.bytes.size)
-  }
-
+// The tidy drawing has just the strokes that are left, drawn in one go.
+fn Session.check_whole(self, tidy: Drawing) {
   ensure(@history.bytes == tidy.bytes, "undoing and opening leave no trace")
   samples = Size(@strokes.sum(stroke => stroke.size))
   ensure(read_and_open(tidy.bytes, samples) == (@strokes, none), "the drawing comes back")
   if @strokes.find_last_where(stroke => stroke.size > 0) is some(last) {
     (found, failure) = read_and_open(tidy.bytes, samples - 1)
-    ensure(found == @strokes[..last] and failure == :too_many_samples(ends[last]), "limits hold")
+    ensure(
+      found == @strokes[..last] and failure == :too_many_samples(tidy.bounds[last]),
+      "limits hold",
+    )
   }
-
-  ends
 }
 
-fn Session.check_cut(edit self, ends: [Int]) {
-  cut = @rng.between(ends[0], @history.bytes.size)
-  whole = ends[1..].count(end => end <= cut)
+fn Session.check_cut(edit self, tidy: Drawing) {
+  cut = @rng.between(tidy.bounds[0], @history.bytes.size)
+  whole = tidy.strokes_before(cut)
   (found, failure) = read_and_open(@history.bytes[..cut])
   ensure(found == @strokes[..whole], "a cut keeps the whole strokes")
   ensure(
-    if cut == ends[whole] { failure is none } else { failure == :truncated(ends[whole]) },
+    if cut == tidy.bounds[whole] {
+      failure is none
+    } else {
+      failure == :truncated(tidy.bounds[whole])
+    },
     "a cut inside a stroke is reported",
   )
 }
