@@ -1,3 +1,5 @@
+// Which strokes borrow, from which, and what that saves.
+
 import penstroke { Cost, History, Sample, decode }
 import ../demo/artist { Artist }
 import ./helpers { arc, line }

@@ -1,3 +1,5 @@
+// Repeated samples, pauses and times that run backward.
+
 import penstroke { Sample, decode }
 import ../demo/artist { Artist }
 import ./helpers { history_of }

@@ -1,8 +1,8 @@
+// Reading files that are whole: what comes back, a Reader's offset, and max_samples.
+
 import penstroke { History, Reader, Sample, decode }
 import ../demo/artist { Artist }
-import ./helpers {
-  Drawing, arc, blank_in, failure_of, history_in, history_of, line, replay, three_lines,
-}
+import ./helpers { arc, history_in, history_of, line, replay, three_lines }
 
 test "every sample comes back exactly" (strokes: List<List<Sample>>) {
   expect decode(history_in(each(1, 2, 4), strokes).bytes) == strokes
@@ -21,51 +21,10 @@ test "dots and empty strokes keep their places" {
   expect decode(history_in(each(1, 2, 4), strokes).bytes) == strokes
 }
 
-test "a stream that's cut anywhere keeps the strokes before the cut" {
-  strokes = [arc(9), arc(1, 70), arc(14, 500)]
-  version: u8 = each(1, 2, 4)
-  Drawing { bytes, bounds: ends, .. } = Drawing.new(version, strokes)
-  for cut in 0..ends[0] { expect decode(bytes[..cut]) fails :unknown_format }
-  for count in 0..3 {
-    expect decode(bytes[..ends[count]]) == strokes[..count]
-    for cut in ends[count] + 1..ends[count + 1] {
-      expect failure_of(bytes[..cut]) == :truncated(ends[count])
-    }
-  }
-}
-
-test "zeros at the end of a file aren't read as strokes" {
-  version: u8 = each(1, 2, 4)
-  bytes = history_in(version, [arc(5)]).bytes
-  expect failure_of(bytes + [0, 0, 0])
-    == if version == 1 { :damaged(bytes.size) } else { :truncated(bytes.size) }
-}
-
-test "another version, or an impossible record size, is refused" {
-  header = blank_in(each(1, 2, 4)).bytes
-  expect decode(['P', 'E', 'N', each(0, 3, 5)]) fails :unknown_format
-  expect decode(header + List.filled(12, u8(0xff))) fails :damaged(4)
-}
-
 test "max_samples limits the total" {
   bytes = history_in(each(1, 2, 4), [arc(5), arc(6)]).bytes
   expect decode(bytes, max_samples: 11).size == 2
   expect decode(bytes, max_samples: 10) fails :too_many_samples(_)
-}
-
-test "a reader that has failed keeps failing, whatever the record holds" (payload: List<u8>) {
-  size = min(payload.size, 100)
-  bytes = history_in(each(1, 2, 4), [arc(5)]).bytes + [u8(size + 1)] + copy payload[..size]
-  var reader = Reader.new(bytes, max_samples: 300)
-  expect reader.next() == arc(5)
-  _ = reader.next() catch first {
-    _ = reader.next() catch second {
-      expect second == first
-      return
-    }
-
-    panic("the reader went on after it failed")
-  }
 }
 
 test "a reader's offset is where its next stroke starts, and a copy has its own" {

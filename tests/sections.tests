@@ -1,3 +1,5 @@
+// Drawings that are long enough for the coder to start afresh.
+
 import penstroke { History, Reader, Sample, decode }
 import ../demo/artist { Artist }
 import ./helpers { arc, history_in, history_of }

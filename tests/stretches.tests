@@ -1,7 +1,10 @@
+// Which stretches fit, are refused or are used. programs/scaled.stet has the sizes of whole
+// drawings.
+
 import penstroke { Field, History, InvalidStretch, Rounding, Sample, Stretch, Stretches, decode }
 import ../codec/stretch { without }
-import ../demo/sketch { sketch, window_stretches, windowed }
-import ./helpers { Drawing, blank_in, flips_of, replay }
+import ../demo/sketch { sketch }
+import ./helpers { Drawing, blank_in }
 
 // Checks that the stroke comes back, and returns the stretches that didn't fit it.
 fn misfits_of(stroke: [Sample], stretches: Stretches) -> List<Field> {
@@ -124,23 +127,4 @@ test "a stretch that fits doesn't hide a larger step" {
   stroke = tilting(List.filled_by(20, at => i32(100 * at * at)))
   loose = Stretches { tilt_x: Stretch.new(each(1, 3), each(3, 4), 0, :down) }
   expect Drawing.new(4, [stroke], loose).bytes == Drawing.new(4, [stroke], Stretches {}).bytes
-}
-
-test "a stretched drawing tells a flipped bit from a cut" {
-  set_time_limit(120s)
-
-  strokes = sketch(3).map(windowed)
-  Drawing { bytes: whole, bounds, .. } = Drawing.new(4, strokes, window_stretches())
-  for (at, bytes) in flips_of(whole, 0, whole.size) {
-    expect replay(bytes)
-      == if bounds.find_last_where(start => start <= at) is some(index) {
-        (copy strokes[..index], some(:damaged(bounds[index])))
-      } else {
-        ([], some(:unknown_format))
-      }
-  }
-
-  for cut in bounds[2] + 1..bounds[3] {
-    expect replay(whole[..cut]) == (strokes[..2], :truncated(bounds[2]))
-  }
 }

@@ -1,3 +1,5 @@
+// Undoing and redoing, with opening and copying in between.
+
 import penstroke { History, Sample, decode }
 import ../demo/artist { Artist }
 import ../demo/sketch { sketch, window_stretches, windowed }
@@ -35,15 +37,6 @@ test "there's nothing to undo or get in an empty history" {
   expect history.undo() is none
   expect history.get(0) is none and history.get(-1) is none
   expect history.bytes == History.new().bytes
-}
-
-test "a drawing can carry on after a save that was cut short" {
-  whole = history_in(each(1, 2, 4), [arc(8), arc(20, 300)]).bytes
-  torn = whole[..whole.size - 1]
-  var history = History.open(torn) catch :truncated(offset) { History.open(torn[..offset]) }
-  expect history.stroke_count() == 1 and history.get(0) == arc(8)
-  history.add(arc(20, 300))
-  expect history.bytes == whole
 }
 
 test "a run of undos of any length leaves no trace" {

@@ -1,3 +1,5 @@
+// Drawings that were saved in each version of the format.
+
 import penstroke { History, Reader, Sample, Stretch, Stretches, decode }
 import ./helpers { blank_in, history_of, replay, three_lines }
 

@@ -1,7 +1,7 @@
 // A power cut can leave a file at its full length, with zeros for what wasn't yet written.
 
 import penstroke { History, ReadError, Sample }
-import ./helpers { flips_of, history_in, history_of, replay, three_lines }
+import ./helpers { arc, failure_of, flips_of, history_in, history_of, replay, three_lines }
 
 // The three lines in version 4. In version 2 they start at the same places.
 const drawing: List<u8> = [
@@ -109,4 +109,11 @@ test "a limit only counts the strokes before the zeros" {
 
 test "in version 1, zeros at the end are damage" {
   expect replay(history_in(1, three_lines()).bytes + zeros(8)) == (three_lines(), :damaged(50))
+}
+
+test "zeros at the end of a file aren't read as strokes" {
+  version: u8 = each(1, 2, 4)
+  bytes = history_in(version, [arc(5)]).bytes
+  expect failure_of(bytes + [0, 0, 0])
+    == if version == 1 { :damaged(bytes.size) } else { :truncated(bytes.size) }
 }

@@ -1,4 +1,4 @@
-// Numbers that move in whole steps. tests/programs/scaled.stet has the sizes of whole drawings.
+// Numbers that move in whole steps. programs/scaled.stet has the sizes of whole drawings.
 
 import penstroke { History, Sample, decode }
 import ../demo/sketch { sketch, stepped }
