@@ -75,7 +75,7 @@ tests/programs/scaled.stet, and yours may cost more.
 
 A stroke of one or two samples seldom shows a step, so it relies on a longer one before it.
 
-These sizes are against the same strokes in the tablet's own units, in version 2. test/scaled.sh
+These sizes are against the same strokes in the tablet's own units, in version 2. That program
 prints them. demo/sketch.stet has the sketch and the scalings, and the coarse tablet is the second
 one in the benchmark below.
 
@@ -266,7 +266,7 @@ unpacked, or if one borrows from a stroke that isn't there. Only a bug should ca
 - That no version's format changes. A plain encoder and decoder, in tests/plain.tests, pin the bytes
   and the costs. The proofs would still pass if the packer and the reader changed together.
 - That accidents other than one flip are caught by a check, and how often they're called a cut.
-  test/accidents.sh tries over 800,000 in each of versions 2 and 4, and none has given a wrong
+  test/damaged_files.sh tries over 800,000 in each of versions 2 and 4, and none has given a wrong
   sample. Nor did eight million more in version 2.
 - That every processor writes the same bytes, and reads what another wrote. That's tried on x86-64
   with no vectors, AVX2 and AVX-512, and on Wasm and JavaScript, as far as the machine can run them.
@@ -304,8 +304,8 @@ torn.stet tells a save that ends in zeros from damage.
 
 To follow the proofs, start with `Place` in range_coder.stet, and then course.stet, which says
 what's coded for each step. For the checks, read codec/proofs/damage.stet. The lemmas are in
-codec/proofs/, and `stet doc FILE --code` prints a file without its proofs. The scripts in test/
-build the programs in tests/programs/.
+codec/proofs/, and `stet doc FILE --code` prints a file without its proofs. tests/README.md says
+which test checks what.
 
 **After changing a claim or a proof, run slow/release.sh,** which takes five to ten minutes. A
 project that adds the package proves its claims again, and can fail where this folder passes. It

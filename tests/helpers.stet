@@ -138,9 +138,10 @@ pub fn whole_size(bytes: [u8], failure: ReadError?) -> Size {
   }
 }
 
-pub fn with_flip(take bytes: List<u8>, at: Size, bit: Int) -> List<u8> {
-  bytes[at] ^= u8(1) << bit
-  bytes
+pub fn with_flip(bytes: [u8], at: Size, bit: Int) -> List<u8> {
+  var flipped = copy bytes
+  flipped[at] ^= u8(1) << bit
+  flipped
 }
 
 // Each way to flip one bit in from..to, with the offset of the byte that it's in.

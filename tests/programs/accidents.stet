@@ -1,6 +1,5 @@
 // Puts drawings that have checks through every kind of accident. Whatever it was, a Reader has to
-// return the strokes before the first byte that changed, and stop at the next. test/accidents.sh
-// builds and runs this.
+// return the strokes before the first byte that changed, and stop at the next.
 //
 //   accidents DRAWINGS
 

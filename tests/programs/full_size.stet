@@ -1,5 +1,4 @@
 // Checks the rules on drawings and strokes that are too large for an ordinary test.
-// test/full_size.sh builds and runs this.
 
 import crc
 import penstroke { History, Sample, decode }

@@ -1,4 +1,4 @@
-// Runs the package under limits on memory. test/memory.sh builds and runs this.
+// Runs the package under limits on memory.
 
 import penstroke { History, Reader, Sample, Stretches }
 import tasks

@@ -1,4 +1,4 @@
-// Checks the sizes of whole drawings whose numbers are scaled. test/scaled.sh builds and runs this.
+// Checks the sizes of whole drawings whose numbers are scaled.
 
 import crc
 import penstroke { History, Reader, Sample, Stretch, Stretches, decode }

@@ -1,6 +1,6 @@
 // Checks what the proofs leave out, against a plain list of strokes: whole drawings, deep undos,
 // and streams that are cut or damaged. Its sessions cross many sections, and take each version in
-// turn. test/sessions.sh builds and runs this.
+// turn.
 //
 //   sessions COUNT
 

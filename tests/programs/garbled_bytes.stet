@@ -1,5 +1,4 @@
-// Damages a stream in many ways. Reading it mustn't panic, or spoil a stroke before the damage.
-// test/damage.sh builds and runs this.
+// Garbles a stream in many ways. Reading it mustn't panic, or spoil a stroke before the damage.
 
 import penstroke { Sample }
 import random

@@ -3,8 +3,8 @@
 
 import crc
 import random
-import ../demo/artist { Artist }
-import ../tests/helpers { blank_in, garble, read_and_open, whole_size }
+import ../../demo/artist { Artist }
+import ../helpers { blank_in, garble, read_and_open, whole_size }
 
 fn main() {
   var artist = Artist.new(3), rng = random.new(4), report = ""
