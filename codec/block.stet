@@ -5,13 +5,11 @@ part proofs/block
 
 import cpu/simd512
 import ./course { Course, Run }
-import ./errors { SmallErrors, block_size, is_expected, level_of, min_expected }
+import ./errors { SmallErrors, is_expected, level_of, min_expected }
 import ./guide { Guide }
 import ./point { Point, Row, float_step, is_leap, is_repeat, max_short, short_step }
 import ./predictor { BandIndex, Habits, Predictor, band_count, like_gaits_agree, rounded_short }
-import ./sample { Lanes, channel_count, lane_count, lanes_of, zeros }
-
-const lanes_in_block = block_size * lane_count
+import ./sample { Lanes, block_size, channel_count, lane_count, lanes_in_block, lanes_of, zeros }
 
 // This is in place of a band, for a step that the predictor doesn't see.
 const repeat = band_count

@@ -7,10 +7,11 @@
 part proofs/errors
 
 import leb128
+import ./number { get_number, is_int, put_number, with_number }
 import ./range_coder {
   BitCount, Decoder, Encoder, Interval, Invalid, Place, Words, certain, chunk_bits, low_bits,
 }
-import ./sample { Lanes, Step, channel_count, lane_count }
+import ./sample { Lanes, Step, block_size, channel_count, lane_count, lanes_in_block }
 
 const symbol_count = 16
 
@@ -27,9 +28,6 @@ const first_noisy_level = 12
 const distribution_count = first_noisy_level + 4
 
 pub spec fn is_expected(size: F32) -> Bool { min_expected <= size <= max_expected }
-
-// A proof's numbers have no limit, so it needs this of any that it passes to code.
-pub spec fn is_int(number: Int) -> Bool { Int.min_value() <= number <= Int.max_value() }
 
 type Symbol = Int where 0 <= it < symbol_count
 pub type Level = Int where 0 <= it < 130
@@ -180,8 +178,6 @@ inline fn get_high(edit decoder: Decoder, symbol: Symbol, width: BitCount) -> u6
   high
 }
 
-pub const block_size = 64
-const lanes_in_block = block_size * lane_count
 const lanes_in_pair = 2 * lane_count
 const no_bits = [u32(0); lanes_in_pair]
 
@@ -576,61 +572,6 @@ inline fn small_index(level: u32) -> u32 {
   claim if level < 130 { result == distribution_index(Int(level)) }
 
   min(level, distribution_count - 2 + (level & 1))
-}
-
-spec fn with_unary(place: Place, count: Int) -> Place {
-  claim result.lies_in(place)
-
-  if count <= 0 { place.with_bits(0, 1) } else { with_unary(place.with_bits(1, 1), count - 1) }
-}
-
-pub spec fn with_number(place: Place, number: u64) -> Place {
-  opaque
-
-  claim result.lies_in(place)
-
-  with_unary(place, number.bit_width()).with_bits(number, max(number.bit_width() - 1, 0))
-}
-
-// Writes a number of unknown size, as its width in unary and then the bits below its top one.
-pub fn put_number(edit encoder: Encoder, number: u64) {
-  claim encoder.place() == with_number((old encoder).place(), number)
-
-  width = number.bit_width()
-  for done in 0..width {
-    invariant with_unary(encoder.place(), width - done) == with_unary((old encoder).place(), width)
-
-    encoder.put_bits(1, 1)
-  }
-
-  encoder.put_bits(0, 1)
-  if width > 0 { encoder.put_bits(number, width - 1) }
-}
-
-pub fn get_number(edit decoder: Decoder) -> u64 fails Invalid {
-  claim decoder.input == old decoder.input
-  claim if succeeds { decoder.has_begun() }
-  claim every number: u64 {
-    after = with_number((old decoder).place(), number)
-    if after.holds(decoder.input) { succeeds and result == number and decoder.place() == after }
-  }
-
-  prove every number: u64 { has_top_bit(number) }
-
-  if decoder.get_bits(1) == 0 { return 0 }
-  for top in 0..64 {
-    invariant every number: u64 {
-      if with_number((old decoder).place(), number).holds(decoder.input) {
-        top < number.bit_width()
-          and with_unary(decoder.place(), number.bit_width() - top - 1)
-            == with_unary((old decoder).place(), number.bit_width())
-      }
-    }
-
-    if decoder.get_bits(1) == 0 { return (u64(1) << top) | decoder.get_bits(top) }
-  }
-
-  fail Invalid {}
 }
 
 // A float's exponent and the top bit of its fraction are its logarithm in half octaves.

@@ -5,9 +5,8 @@
 // As in the predictor, the arithmetic here is part of the format.
 
 import cpu/simd512
-import ./errors { block_size }
 import ./point { Point, float_step, is_repeat }
-import ./sample { Lanes, lane_count, zeros }
+import ./sample { Lanes, block_size, lane_count, zeros }
 
 // A shorter stroke has no shape to speak of.
 pub const min_guided_size = 4

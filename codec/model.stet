@@ -2,13 +2,15 @@
 
 import ./block { Block, is_pen }
 import ./course { Course, Run }
-import ./errors { ErrorCoder, block_size }
+import ./errors { ErrorCoder }
 import ./guide { Guide }
 import ./point { Point, is_repeat, sample_of, step_between }
 import ./predictor { Habits, Predictor, rounded }
 import ./range_coder { Encoder, Place }
 import ./repeats { Repeats }
-import ./sample { Sample, channel_count, lane_count, origin, pressure_channel, time_channel }
+import ./sample {
+  Sample, block_size, channel_count, lane_count, origin, pressure_channel, time_channel,
+}
 import ./series { Series }
 
 // What's expected of a stroke before any of it has been read.

@@ -1,8 +1,8 @@
 // Codes which samples repeat the one before them in all but their time. The predictor never sees
 // those, since it would take one for a dead stop and a sudden start.
 
-import ./errors { is_int }
 import ./flag { Flag }
+import ./number { is_int }
 import ./range_coder { Decoder, Encoder, Interval, Invalid, Place, Words }
 import ./series { Series }
 

@@ -17,6 +17,10 @@ pub const lane_count = 8
 pub type Lanes = [F32; lane_count]
 pub const zeros: Lanes = [0.0; lane_count]
 
+// The packer works on this many steps at a time.
+pub const block_size = 64
+pub const lanes_in_block = block_size * lane_count
+
 pub const origin = Sample { x: 0, y: 0, pressure: 0, time: 0 }
 
 internal type Channel = Int where 0 <= it < channel_count

@@ -4,7 +4,7 @@
 //
 // A whole step is a scale from 1. A stretch's offset and rounding both go into the phase.
 
-import ./errors { get_number, put_number, with_number }
+import ./number { get_number, put_number, with_number }
 import ./range_coder { BitCount, Decoder, Encoder, Invalid, Place, low_bits }
 
 pub const max_stretch = 1 << 24

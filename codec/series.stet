@@ -1,7 +1,8 @@
 // Codes a kind of number that only comes now and then, such as the gap between two strokes.
 
 import leb128
-import ./errors { ErrorCoder, Level, is_int, level_of, max_expected }
+import ./errors { ErrorCoder, Level, level_of, max_expected }
+import ./number { is_int }
 import ./range_coder { Decoder, Encoder, Invalid, Place }
 
 type Width = Int where 0 <= it <= 8 * 64

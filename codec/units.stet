@@ -1,8 +1,8 @@
 // In version 4, a stroke has units, which are a scale for each channel. The rest of the codec only
 // sees its counts, so a scaled stroke is predicted, borrowed from and held like the tablet's own.
 
-import ./errors { get_number, put_number, with_number }
 import ./flag { Flag }
+import ./number { get_number, put_number, with_number }
 import ./point { Point, is_point, point_of, sample_of, samples_of, value_in }
 import ./range_coder { Decoder, Encoder, Invalid, Place }
 import ./sample { Channel, Sample, channel_count }

@@ -21,11 +21,6 @@ proof fn small_code_is_small(error: Int, width: Int) {
   claim -(1 << 20) < error < 1 << 20
 }
 
-spec fn has_top_bit(number: u64) -> Bool {
-  top = number.bit_width() - 1
-  if top < 0 { number == 0 } else { (u64(1) << top) | low_bits(number, top) == number }
-}
-
 proof fn narrow_zigzag(error: i32) {
   claim u32.wrap((error <<% 1) ^ (error >> 31)) == leb128.zigzag(error) by bits
 }
