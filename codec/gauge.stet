@@ -1,5 +1,8 @@
-// Finds a stroke's whole steps, and chooses its units. As with hatching, the choice can be changed
+// Finds a stroke's divisors, and chooses its units. As with hatching, the choice can be changed
 // without changing the format.
+//
+// A divisor is a number that each of a channel's moves is a multiple of. README.md calls it a whole
+// step, but in the codec a step is always the move from one sample to the next.
 
 import ./point { Point, Row, is_leap, max_short, short_step, value_in }
 import ./sample { Channel, Sample, channel_count, lane_count }
@@ -10,9 +13,9 @@ import ./units { Scales, Stray, Units, covers }
 // Savings and costs are rough, and in 256ths of a bit.
 const bit = 256
 
-// A new step has to save this much in one stroke. That's less than it takes to write, since later
-// strokes use it for nothing, but a step that's only a coincidence seldom gets there.
-const step_cost = 12 * bit
+// A new divisor has to save this much in one stroke. That's less than it takes to write, since
+// later strokes use it for nothing, but a divisor that's only a coincidence seldom gets there.
+const divisor_cost = 12 * bit
 
 // A stretch that the caller gave is no coincidence.
 const stretch_cost = 2 * bit
@@ -28,9 +31,9 @@ const moves_in_turn = 64
 pub fn units_for(stroke: [Point], offers: Offers, latest: Scales, start: Sample) -> Units {
   claim result.fits(stroke)
 
-  steps = whole_steps(stroke)
+  divisors = divisors_of(stroke)
 
-  // Time goes first, since its step is the likeliest to need the one stray.
+  // Time goes first, since its divisor is the likeliest to need the one stray.
   var units = Units { scales: latest }
   for channel in reverse 0..channel_count {
     invariant every done in channel..channel_count {
@@ -39,13 +42,13 @@ pub fn units_for(stroke: [Point], offers: Offers, latest: Scales, start: Sample)
 
     invariant if units.stray is some(odd) { odd.channel >= channel }
 
-    step = steps[channel]
-    if step <= 1 and latest[channel] == unscaled and offers[channel] is none { continue }
+    divisor = divisors[channel]
+    if divisor <= 1 and latest[channel] == unscaled and offers[channel] is none { continue }
     gauge = Gauge {
       latest: latest[channel],
       offer: offers[channel],
       anchor: latest[channel].value_of(start.value(channel)),
-      step,
+      divisor,
       turns: turns_in(stroke, channel),
     }
 
@@ -63,7 +66,7 @@ pub fn units_for(stroke: [Point], offers: Offers, latest: Scales, start: Sample)
 }
 
 // What's known of one channel of a stroke. The anchor is the value that its first is coded against.
-type Gauge { latest: Scale, offer: Scale?, anchor: Int, step: Int where it >= 0, turns: Size }
+type Gauge { latest: Scale, offer: Scale?, anchor: Int, divisor: Int where it >= 0, turns: Size }
 
 // Returns the scale that fits and saves the most, or the first of those that tie.
 fn Gauge.best_scale(self, stroke: [Point], channel: Channel) -> Scale {
@@ -73,11 +76,11 @@ fn Gauge.best_scale(self, stroke: [Point], channel: Channel) -> Scale {
   var candidates: List<Scale> = [@latest]
   if @offer is some(scale) { candidates.push(scale) }
   if @latest.from == 1 { candidates.push(Scale.through(first, @latest.to)) }
-  if @step > 1 {
-    // A clock that ticks evenly only shows its true step in the gap between two strokes.
+  if @divisor > 1 {
+    // A clock that ticks evenly only shows its true divisor in the gap between two strokes.
     gap = Int.of(distance(first, @anchor)) else 0
-    candidates.push(Scale.through(first, @step.gcd(gap)))
-    candidates.push(Scale.through(first, @step))
+    candidates.push(Scale.through(first, @divisor.gcd(gap)))
+    candidates.push(Scale.through(first, @divisor))
   }
 
   var best = unscaled
@@ -90,7 +93,14 @@ fn Gauge.best_scale(self, stroke: [Point], channel: Channel) -> Scale {
 
 // A new phase has no cost here, since it takes about as many bits as it saves on the first sample.
 fn Gauge.saving(self, scale: Scale) -> i128 {
-  cost = if scale.is_like(@latest) { 0 } else if @offer == scale { stretch_cost } else { step_cost }
+  cost = if scale.is_like(@latest) {
+    0
+  } else if @offer == scale {
+    stretch_cost
+  } else {
+    divisor_cost
+  }
+
   i128(@turns + Int(scale.has(@anchor))) * bits_saved(scale) - cost
 }
 
@@ -111,44 +121,44 @@ fn has_all(scale: Scale, stroke: [Point], channel: Channel) -> Bool {
   stroke.all(point => scale.has(value_in(point, channel)))
 }
 
-// Whether each of a channel's moves is a multiple of this step.
-spec fn moves_by(stroke: [Point], channel: Channel, step: Int) -> Bool {
-  require step >= 1
+// Whether each of a channel's moves is a multiple of this divisor.
+spec fn moves_by(stroke: [Point], channel: Channel, divisor: Int) -> Bool {
+  require divisor >= 1
 
   every at in 1..stroke.size {
-    (value_in(stroke[at], channel) - value_in(stroke[at - 1], channel)) % step == 0
+    (value_in(stroke[at], channel) - value_in(stroke[at - 1], channel)) % divisor == 0
   }
 }
 
-fn whole_steps(stroke: [Point]) -> [Int; channel_count] {
-  claim every step in result { step >= 0 }
+fn divisors_of(stroke: [Point]) -> [Int; channel_count] {
+  claim every divisor in result { divisor >= 0 }
 
-  stepless = stepless_lanes(stroke)
-  var steps = [1; channel_count]
+  ruled_out = lanes_without_divisor(stroke)
+  var divisors = [1; channel_count]
   for channel in 0..channel_count {
-    if stepless[channel] == 0 { steps[channel] = whole_step(stroke, channel) }
+    if ruled_out[channel] == 0 { divisors[channel] = divisor_of(stroke, channel) }
   }
 
-  steps
+  divisors
 }
 
-// Marks the channels in which two moves in a row differ by 1, so that there's no step to find. A
-// tablet's own numbers nearly always show that, and it's much quicker than a common divisor. It
-// works in 32 bits, so it gives up on a stroke that has a leap.
-simd fn stepless_lanes(stroke: [Point]) -> Row {
-  // No step is ever ruled out that the stroke has.
+// Marks the channels in which two moves in a row differ by 1, so that there's no divisor to find. A
+// tablet's own numbers nearly always show that, and it's much quicker than a gcd. It works in 32
+// bits, so it gives up on a stroke that has a leap.
+simd fn lanes_without_divisor(stroke: [Point]) -> Row {
+  // No divisor is ever ruled out that the stroke has.
   claim every channel in 0..channel_count {
-    every step: Int {
-      if step > 1 and moves_by(stroke, channel, step) { result[channel] == 0 }
+    every divisor: Int {
+      if divisor > 1 and moves_by(stroke, channel, divisor) { result[channel] == 0 }
     }
   }
 
   var marks: Row = [0; lane_count], latest_move: Row = [0; lane_count]
   for at in 1..stroke.size {
     invariant every channel in 0..channel_count {
-      -max_short <= latest_move[channel] <= max_short and every step: Int {
-        if step > 1 and moves_by(stroke, channel, step) {
-          marks[channel] == 0 and latest_move[channel] % step == 0
+      -max_short <= latest_move[channel] <= max_short and every divisor: Int {
+        if divisor > 1 and moves_by(stroke, channel, divisor) {
+          marks[channel] == 0 and latest_move[channel] % divisor == 0
         }
       }
     }
@@ -167,18 +177,18 @@ simd fn stepless_lanes(stroke: [Point]) -> Row {
 }
 
 // The largest number that every move is a multiple of, or 0 if the channel never moves.
-fn whole_step(stroke: [Point], channel: Channel) -> Int {
+fn divisor_of(stroke: [Point], channel: Channel) -> Int {
   claim result >= 0
 
-  var step = u64(0)
+  var divisor = u64(0)
   for at in 1..stroke.size {
     move = distance(value_in(stroke[at - 1], channel), value_in(stroke[at], channel))
-    if move != 0 and move != step { step = move.gcd(step) }
-    if step == 1 { break }
+    if move != 0 and move != divisor { divisor = move.gcd(divisor) }
+    if divisor == 1 { break }
   }
 
   // No scale can hold a larger one.
-  Int.of(step) else 1
+  Int.of(divisor) else 1
 }
 
 // Two times can be too far apart for an Int.

@@ -15,7 +15,7 @@ const window_bytes = window_bits / 8
 const full_range = 1 << window_bits
 const min_range = 1 << (window_bits - 32)
 
-// The most raw bits that are coded in one step.
+// The most raw bits that are coded at once.
 pub const chunk_bits = 16
 
 pub type Share = Int where 0 <= it <= certain

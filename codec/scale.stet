@@ -2,7 +2,7 @@
 //
 //   value = (count × to + phase) / from, rounded down
 //
-// A whole step is a scale from 1. A stretch's offset and rounding both go into the phase.
+// A divisor's scale is from 1. A stretch's offset and rounding both go into the phase.
 
 import ./number { get_number, put_number, with_number }
 import ./range_coder { BitCount, Decoder, Encoder, Invalid, Place, low_bits }
@@ -14,11 +14,11 @@ pub data Scale { from: Int, to: Int, phase: Int }
 
 pub const unscaled = Scale { from: 1, to: 1, phase: 0 }
 
-// The scale of the values that lie a whole number of steps from this one.
-pub fn Scale.through(value: Int, step: Int) -> Scale {
-  require step >= 1
+// The scale of the values that lie a multiple of the divisor from this one.
+pub fn Scale.through(value: Int, divisor: Int) -> Scale {
+  require divisor >= 1
 
-  Scale { from: 1, to: step, phase: value.floor_mod(step) }
+  Scale { from: 1, to: divisor, phase: value.floor_mod(divisor) }
 }
 
 // The product wraps, since near the least time it's only the phase that brings it back in range.

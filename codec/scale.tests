@@ -1,16 +1,16 @@
-type Step = Int where it >= 1
+type Divisor = Int where it >= 1
 
-test "a whole step has just the values that lie a multiple of it apart" (
+test "a divisor's scale has just the values that lie a multiple of it apart" (
   value: Int,
-  step: Step,
+  divisor: Divisor,
   other: Int,
 ) {
-  scale = Scale.through(value, step)
+  scale = Scale.through(value, divisor)
   expect scale.has(value)
-  expect scale.has(other) == ((i128(other) - value) % step == 0)
+  expect scale.has(other) == ((i128(other) - value) % divisor == 0)
 }
 
-test "a whole step reaches both ends of a time's range" {
+test "a divisor's scale reaches both ends of a time's range" {
   value = each(Int.min_value(), Int.max_value())
   expect Scale.through(value, each(1, 3, 1_000_000_000, Int.max_value())).has(value)
 }

@@ -1,4 +1,4 @@
-// What a caller can say about numbers that were scaled by something other than a whole step.
+// What a caller can say about numbers that were scaled by something other than a whole number.
 
 part proofs/stretch
 

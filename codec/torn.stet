@@ -70,8 +70,8 @@ fn mismatch_of(head: [u8], bytes: [u8], previous: u32) -> (u32, Size)? {
 }
 
 // Whether a flip in a record's last `size` bytes gives this mismatch. That only depends on how far
-// from the end it is: the last bit gives itself, and each earlier one is a step further through the
-// CRC.
+// from the end it is: the last bit gives itself, and each earlier one is one shift further through
+// the CRC.
 fn comes_from_one_flip(mismatch: u32, size: Size) -> Bool {
   claim result == any distance in 0..8 * size { effect_of(distance) == mismatch }
 

@@ -21,7 +21,7 @@ test "any units read back, and take no bytes the second time" (first: Units, sec
   }
 }
 
-test "values that lie whole steps apart come back from small counts" {
+test "values that share a divisor come back from small counts" {
   samples = List.filled_by(4, at => Sample {
     x: i32(16 * at + 5),
     y: i32(5 - 16 * at),

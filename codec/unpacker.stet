@@ -266,7 +266,7 @@ inline fn find_next_moves(edit unpackers: [Unpacker]) -> Bool fails Invalid {
   is_any_done
 }
 
-// A loop would spend a good part of these short steps on finding each unpacker.
+// A loop would spend a good part of these short jobs on finding each unpacker.
 inline fn each_of<E>(edit unpackers: [Unpacker], work: fn(edit Unpacker) fails E) fails E {
   work(edit unpackers[0])
   if unpackers.size > 1 { work(edit unpackers[1]) }
