@@ -49,10 +49,10 @@ pub type History {
   claim @bytes_growth.follows(@bytes) and @starts_growth.follows(@starts)
 
 pub fn History.new() -> History {
-  claim result.bytes == record.signature
+  claim result.bytes == record.signature_v4
 
   History {
-    bytes: copy record.signature[..],
+    bytes: copy record.signature_v4[..],
     starts: [],
     section_starts: [],
     trail: Trail.new(Section.new()),
@@ -219,7 +219,7 @@ fn History.revisit(self, first: Size, last: Size) -> (List<Sample>, Trail) {
   require first <= last < @starts.size
 
   sections_before = @section_starts.partition_point(start => start <= @starts[last])
-  section_start = @section_starts[..sections_before].last() else record.signature.size
+  section_start = @section_starts[..sections_before].last() else record.signature_size
   end = @starts.get(last + 1) else @bytes.size
   stream.revisit(@bytes, section_start, max(@starts[first], section_start), end) catch _ {
     panic("a History only holds strokes that it can read")

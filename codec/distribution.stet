@@ -31,10 +31,10 @@ inline fn Distribution.guess(self, decoder: Decoder) -> Int {
   claim 0 <= result < escape
 
   (range, half_offset) = decoder.glance()
-  (scale, point) = (u16.wrap(range), i16.wrap(half_offset))
+  (top_bits, point) = (u16.wrap(range), i16.wrap(half_offset))
   var beyond = u32(0)
   for k in 0..symbol_count {
-    start = i16.wrap((u32(u16.wrap(@starts[k])) * u32(scale)) >> 16)
+    start = i16.wrap((u32(u16.wrap(@starts[k])) * u32(top_bits)) >> 16)
     beyond |= if start > point { u32(1) << k } else { 0 }
   }
 

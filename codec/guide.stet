@@ -1,4 +1,4 @@
-// An earlier stroke's motion, stretched to a new stroke's number of samples. The predictor then
+// An earlier stroke's motion, resampled to a new stroke's number of samples. The predictor then
 // follows only the difference between the two. Position and pressure are guided. Tilt and time
 // aren't, since their steps are mostly rounding, which doesn't repeat from line to line.
 //
@@ -30,7 +30,7 @@ pub simd fn Guide.new(source: [Point], size: Size, is_smoothed: Bool) -> Guide {
   simd512.enable()
   var motion = motion_of(source)
   if is_smoothed { smooth(edit motion) }
-  Guide { steps: stretched(motion, size - 1) }
+  Guide { steps: resampled(motion, size - 1) }
 }
 
 // Whether it has this many steps.
@@ -52,7 +52,7 @@ pub fn Guide.steps_from(self, start: Size, count: Size) -> [Lanes] {
   if @steps.is_empty() { stillness[..count] } else { @steps[start..start + count] }
 }
 
-inline fn stretched(motion: [Lanes], count: Size) -> List<Lanes> {
+inline fn resampled(motion: [Lanes], count: Size) -> List<Lanes> {
   require motion.size >= 2
 
   // A slower stroke covers the same ground in more steps, so each of them is shorter.

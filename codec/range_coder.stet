@@ -62,14 +62,14 @@ pub proof fn Place.ends_once(self, a: [u8], b: [u8]) {
 
   zeros_follow(a, @at + window_bytes)
   zeros_follow(b, @at + window_bytes)
-  spec unit = scale(@at + window_bytes - a.size)
+  spec unit = power_of_256(@at + window_bytes - a.size)
   prove -unit < (leading(a, a.size) - leading(b, a.size)) * unit < unit
   leading_is_unique(a, b, a.size)
 }
 
 // Whether the interval lies between 0 and 1, as every one that comes from a new Encoder does.
 pub spec fn Place.is_fraction(self) -> Bool {
-  0 <= @low and @low + @range <= scale(@at) * full_range
+  0 <= @low and @low + @range <= power_of_256(@at) * full_range
 }
 
 // Writing only narrows an interval, so what's written later can't spoil what was written before.
@@ -305,8 +305,8 @@ pub inline fn Decoder.peek(self) -> Int fails Invalid {
   Int(point)
 }
 
-// Returns the top 16 bits of the range, and half the offset at the same scale. They give nearly the
-// same point as `peek`, with no division.
+// Returns the top 16 bits of the range, and half the offset with the same shift. They give nearly
+// the same point as `peek`, with no division.
 pub inline fn Decoder.glance(self) -> (Int, Int) {
   below = @range.bit_width() - 16
   (@range >> below, (@offset >> below) >> 1)
@@ -424,20 +424,20 @@ inline fn Decoder.narrow(edit self, offset: Int, range: Int) {
   if @window_start > @input.size { @offset = @range }
 }
 
-// Both numbers are scaled up by bits that they have to spare. `/` tests whether 32 bits are enough,
-// and otherwise that would be a branch that can't be predicted.
+// Both numbers are shifted up by bits that they have to spare. `/` tests whether 32 bits are
+// enough, and otherwise that would be a branch that can't be predicted.
 inline fn quotient(number: Int, divisor: Int) -> u64 { 256 * u64(number) / (256 * u64(divisor)) }
 
 // Reads a big-endian number. The format says that zeros follow the end of the input.
 fn read_padded(input: [u8], start: Int, size: Int) -> Int {
   require 0 <= start <= 1 << 60, 0 <= size <= window_bytes
-  claim 0 <= result < scale(size)
-  claim leading(input, start + size) == leading(input, start) * scale(size) + result
+  claim 0 <= result < power_of_256(size)
+  claim leading(input, start + size) == leading(input, start) * power_of_256(size) + result
 
   var number = 0
   for at in start..start + size {
     // The number has just the bytes that were read, so it can't overflow.
-    invariant 0 <= number < scale(at - start)
+    invariant 0 <= number < power_of_256(at - start)
 
     number = number * 256 + Int(input.get(at) else 0)
   }

@@ -5,7 +5,7 @@ import parallel
 import system
 import ./cursor { Cursor, in_groups, unpack }
 import ./header { section_work }
-import ./record { ReadError, may_be_cut, may_reach, signature }
+import ./record { ReadError, may_be_cut, may_reach, signature_size }
 import ./sample { Sample }
 import ./skimmer { Skimmer, Span }
 import ./tape { Squeezed, Tape, room_for }
@@ -19,16 +19,16 @@ const sections_in_batch = 8 * side_by_side
 const units_in_section = 512
 
 // A section's tape, and where its group's part of the reader's steps begins.
-type Recorded { tape: Tape, steps_start: Size }
+type Queued { tape: Tape, steps_start: Size }
 
 pub type Reader {
   stream: [u8],
   pub readonly offset: Size,  // Where the next stroke starts.
   skimmer: Skimmer,
-  tapes: Deque<Recorded> = Deque(),
+  tapes: Deque<Queued> = Deque(),
   steps: List<Squeezed> = [],
 }
-  claim every recorded in @tapes { recorded.steps_start + recorded.tape.room_end <= @steps.size }
+  claim every queued in @tapes { queued.steps_start + queued.tape.room_end <= @steps.size }
 
 // The stream that it reads.
 pub spec fn Reader.source(self) -> [u8] { @skimmer.stream }
@@ -39,7 +39,7 @@ pub spec fn Reader.bytes_ahead(self) -> Int { @skimmer.stream.size - @skimmer.of
 pub spec fn Reader.strokes_ready(self) -> Int {
   claim result >= 0
 
-  @tapes.items().sum(recorded => recorded.tape.left())
+  @tapes.items().sum(queued => queued.tape.left())
 }
 
 // A byte can hold a thousand samples, so limit their total if the stream isn't trusted.
@@ -49,7 +49,7 @@ pub fn Reader.new(stream: [u8], max_samples: Size = system.default_decode_limit)
   claim never fails :truncated(_)
   claim never panics
 
-  Reader { stream, offset: signature.size, skimmer: Skimmer.new(stream, max_samples) }
+  Reader { stream, offset: signature_size, skimmer: Skimmer.new(stream, max_samples) }
 }
 
 pub Reader is Iterator {
@@ -106,16 +106,16 @@ fn Reader.read_ahead(edit self) {
     @steps = List<Squeezed>.filled(needed + needed / 32, [0, 0])
   }
 
-  recorded = parallel.map_parts(
+  filled = parallel.map_parts(
     edit @steps,
     bounds,
-    (at, edit steps) => record(stream, groups[at], edit steps),
+    (at, edit steps) => tapes_of(stream, groups[at], edit steps),
   )
-  prove every at, tapes in recorded { have_room(tapes, bounds[at + 1] - bounds[at]) }
-  for at, tapes in take recorded {
+  prove every at, tapes in filled { have_room(tapes, bounds[at + 1] - bounds[at]) }
+  for at, tapes in take filled {
     invariant at == 0 or not @tapes.is_empty()
 
-    for tape in take tapes { @tapes.push_back(Recorded { tape, steps_start: bounds[at] }) }
+    for tape in take tapes { @tapes.push_back(Queued { tape, steps_start: bounds[at] }) }
   }
 }
 
@@ -156,7 +156,7 @@ fn Reader.next_batch(edit self) -> List<Span> {
     or @bytes_ahead() == (old self).bytes_ahead() and result.is_empty()
 
   // The first batch is small, for a caller who only wants a glimpse.
-  limit = if @offset == signature.size { 1 } else { sections_in_batch }
+  limit = if @offset == signature_size { 1 } else { sections_in_batch }
 
   // A section may end with a stroke of any length, so the samples are limited too.
   var spans = List<Span>(), samples = 0, new_units = 0, starts = List<Size>()
@@ -171,7 +171,7 @@ fn Reader.next_batch(edit self) -> List<Span> {
 }
 
 // Damage in one section stops those beside it, so then each is done again by itself.
-fn record(stream: [u8], spans: [Span], edit steps: [Squeezed]) -> List<Tape> {
+fn tapes_of(stream: [u8], spans: [Span], edit steps: [Squeezed]) -> List<Tape> {
   proved require spans.size <= side_by_side, room_in(spans) <= steps.size
   claim have_room(result, steps.size) and result.size == spans.size
 

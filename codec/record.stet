@@ -19,25 +19,28 @@ import leb128
 import ./header { Header, HeaderCoder, TooLong }
 import ./range_coder { Decoder, Invalid, Place }
 
+pub const signature_size = 4
+
 // Any two signatures are at least two bits apart, which is why there's no version 3.
-pub const signature: [u8; 4] = ['P', 'E', 'N', 4]
-const second_signature: [u8; 4] = ['P', 'E', 'N', 2]
-const first_signature: [u8; 4] = ['P', 'E', 'N', 1]
+pub const signature_v4: [u8; signature_size] = ['P', 'E', 'N', 4]
+const signature_v2: [u8; signature_size] = ['P', 'E', 'N', 2]
+const signature_v1: [u8; signature_size] = ['P', 'E', 'N', 1]
+
 const guard_size = 1
 const max_width = 7  // Of a prefix that has a guard.
 const check_size = 4
 
 pub fn has_signature(stream: [u8]) -> Bool {
-  has_checks(stream) or stream.starts_with(first_signature)
+  has_checks(stream) or stream.starts_with(signature_v1)
 }
 
 // Whether a stream is in version 2 or 4.
 pub fn has_checks(stream: [u8]) -> Bool {
-  stream.starts_with(signature) or stream.starts_with(second_signature)
+  stream.starts_with(signature_v4) or stream.starts_with(signature_v2)
 }
 
 // Whether a stream is in version 4, where each stroke has units.
-pub fn has_units(stream: [u8]) -> Bool { stream.starts_with(signature) }
+pub fn has_units(stream: [u8]) -> Bool { stream.starts_with(signature_v4) }
 
 // An offset is where the stroke that couldn't be read starts. The bytes before it are a whole
 // stream.
@@ -124,7 +127,7 @@ pub spec fn is_framed(stream: [u8], starts: [Size], end: Int) -> Bool {
 
   has_signature(stream)
     and end <= stream.size
-    and start_at(starts, end, 0) == signature.size
+    and start_at(starts, end, 0) == signature_size
     and every at, start in starts {
       next = start_at(starts, end, at + 1)
       start < next <= end and is_record(stream[start..next], framing_after(stream[..start]))

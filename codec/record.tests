@@ -2,7 +2,7 @@ import ../tests/helpers { flips_of }
 
 // A stream with one record, whose CRC carries on from `previous`.
 fn stream_of(previous: u32, payload: [u8]) -> List<u8> {
-  var stream = copy signature[..]
+  var stream = copy signature_v4[..]
   stream.put_le32(previous)
   put_record(edit stream, payload)
   stream

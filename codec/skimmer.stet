@@ -3,7 +3,7 @@
 import ./header { HeaderCoder }
 import ./record {
   ReadError, Record, framed_with_one_more, has_signature, is_framed, may_be_cut, may_reach,
-  reaches_past_record, read_record, signature,
+  reaches_past_record, read_record, signature_size,
 }
 
 // Where a section's records lie, and how much is in them.
@@ -11,7 +11,7 @@ pub data Span { start: Size, end: Size, strokes: Size = 0, samples: Size = 0, ne
 
 pub type Skimmer {
   pub readonly stream: [u8],
-  pub readonly offset: Size = signature.size,
+  pub readonly offset: Size = signature_size,
   headers: HeaderCoder = HeaderCoder.new(),
   pub readonly samples_left: Size,
 

@@ -1,4 +1,4 @@
-// What a History needs from its stream: to check all of it, and to go back to any stroke.
+// What a History needs from its stream: to scan all of it, and to go back to any stroke.
 
 import parallel
 import ./cursor { Cursor, in_groups, unpack }
@@ -16,7 +16,7 @@ pub data Contents { starts: List<Size>, section_starts: List<Size>, section: Sec
 // Where a stroke starts that can't be unpacked.
 data Damage { offset: Size }
 
-// Unpacks every stroke, to check it.
+// Unpacks every stroke, to be sure that each can be.
 pub fn scan(stream: [u8], max_samples: Size) -> Contents fails ReadError {
   claim if succeeds { is_framed(stream, result.starts, stream.size) }
   claim if succeeds { may_reach(stream, stream.size) }
@@ -30,7 +30,7 @@ pub fn scan(stream: [u8], max_samples: Size) -> Contents fails ReadError {
     spans.push(skimmer.next_span(edit starts) else break)
   }
 
-  var endings = parallel.map(in_groups(spans), group => check(stream, group)) catch damage {
+  var endings = parallel.map(in_groups(spans), group => unpack_group(stream, group)) catch damage {
     fail :damaged(damage.offset)
   }
 
@@ -40,7 +40,7 @@ pub fn scan(stream: [u8], max_samples: Size) -> Contents fails ReadError {
 }
 
 // Returns the section at the stream's end, if these spans reach it.
-fn check(stream: [u8], spans: [Span]) -> Box<Section>? fails Damage {
+fn unpack_group(stream: [u8], spans: [Span]) -> Box<Section>? fails Damage {
   require spans.size <= side_by_side
 
   var cursors = spans.map(span => Cursor { offset: span.start, end: span.end })

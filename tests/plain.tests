@@ -365,7 +365,7 @@ fn Model.read(
     }
 
     guide = List.filled_by(6, c => if c < motion.size {
-      stretched(motion[c], size - 1, at - 1)
+      resampled(motion[c], size - 1, at - 1)
     } else {
       F32(0)
     })
@@ -415,7 +415,7 @@ fn motion_of(source: [Row], is_smoothed: Bool) -> List<List<F32>> {
   })
 }
 
-fn stretched(steps: [F32], count: Int, index: Int) -> F32 {
+fn resampled(steps: [F32], count: Int, index: Int) -> F32 {
   position = F32(index) * (F32(steps.size - 1) / F32(count - 1))
   at = position.to_int_clamped(0, steps.size - 2)
   F32(steps.size) / F32(count) * (steps[at] + (position - F32(at)) * (steps[at + 1] - steps[at]))

@@ -91,9 +91,9 @@ pub spec fn may_reach(stream: [u8], offset: Int) -> Bool {
   require stream.size <= Size.max_items()
 
   has_signature(stream)
-    and signature.size <= offset <= stream.size
+    and signature_size <= offset <= stream.size
     and if has_checks(stream) {
-      sound_end(stream, offset) == sound_end(stream, signature.size)
+      sound_end(stream, offset) == sound_end(stream, signature_size)
     }
 }
 
@@ -123,7 +123,7 @@ proof fn stops_at_flip(stream: [u8], starts: [Size], index: Int, at: Int, bit: I
   require stream.size <= Size.max_items()
   require is_framed(stream, starts, stream.size), has_checks(stream)
   require 0 <= index < starts.size,
-    signature.size <= starts[index] <= at < stream.size,
+    signature_size <= starts[index] <= at < stream.size,
     0 <= bit < 8
   decreases starts.size - index
 
@@ -157,5 +157,5 @@ pub proof fn flip_damages_stream(stream: [u8], starts: [Size], at: Int, bit: Int
   claim every offset in 0..after.size + 1 { not may_be_cut(after, offset) }
 
   // The signatures are two bits apart, so a flip in one never gives another.
-  if at >= signature.size { stops_at_flip(stream, starts, 0, at, bit) }
+  if at >= signature_size { stops_at_flip(stream, starts, 0, at, bit) }
 }

@@ -1,10 +1,10 @@
 part of range_coder
 
 // What a number is multiplied by when this many bytes are put after it.
-spec fn scale(bytes: Int) -> Int {
+spec fn power_of_256(bytes: Int) -> Int {
   claim result >= 1
 
-  if bytes <= 0 { 1 } else { 256 * scale(bytes - 1) }
+  if bytes <= 0 { 1 } else { 256 * power_of_256(bytes - 1) }
 }
 
 // The number that the input's first bytes make, with zeros past its end.
@@ -70,7 +70,7 @@ proof fn carries_add_up(words: [Int], top: Int, output: [u8], k: Int) {
 
   spec sum = words_value(words[..k]) * (1 << 32) + carried(words, top, k)
 
-  claim if sum < scale(4 * k + 4) { leading(output, 4 * k + 4) == sum }
+  claim if sum < power_of_256(4 * k + 4) { leading(output, 4 * k + 4) == sum }
 
   if k > 0 { carries_add_up(words, top, output, k - 1) }
 }
@@ -102,7 +102,7 @@ proof fn output_is_rounded_low(encoder: Encoder, output: [u8]) {
   prove every at in 4 * count + tail..4 * count + 4 { output[at] == 0 } by { cases tail }
   same_leading(kept, output, 4 * count + window_bytes)
   prove leading(output, 4 * count + window_bytes) == leading(output, 4 * count + 4) * min_range
-  prove scale(4 * count + 4) == scale(4 * count) * (1 << 32)
+  prove power_of_256(4 * count + 4) == power_of_256(4 * count) * (1 << 32)
 }
 
 // How many of the window's bytes it takes to make a fraction in the interval.
@@ -122,7 +122,7 @@ spec fn misses(low: Int, range: Int, unit: Int) -> Bool {
 
 proof fn zeros_follow(input: [u8], count: Int) {
   require count >= input.size
-  claim leading(input, count) == leading(input, input.size) * scale(count - input.size)
+  claim leading(input, count) == leading(input, input.size) * power_of_256(count - input.size)
 }
 
 proof fn leading_is_unique(a: [u8], b: [u8], count: Int) {
