@@ -22,7 +22,6 @@ const units_in_section = 512
 type Queued { tape: Tape, steps_start: Size }
 
 pub type Reader {
-  stream: [u8],
   pub readonly offset: Size,  // Where the next stroke starts.
   skimmer: Skimmer,
   tapes: Deque<Queued> = Deque(),
@@ -49,7 +48,7 @@ pub fn Reader.new(stream: [u8], max_samples: Size = system.default_decode_limit)
   claim never fails :truncated(_)
   claim never panics
 
-  Reader { stream, offset: signature_size, skimmer: Skimmer.new(stream, max_samples) }
+  Reader { offset: signature_size, skimmer: Skimmer.new(stream, max_samples) }
 }
 
 pub Reader is Iterator {
@@ -96,7 +95,7 @@ fn Reader.read_ahead(edit self) {
   claim @bytes_ahead() < (old self).bytes_ahead()
     or @bytes_ahead() == (old self).bytes_ahead() and @tapes.is_empty()
 
-  (stream, groups) = (@stream, in_groups(@next_batch()))
+  (stream, groups) = (@skimmer.stream, in_groups(@next_batch()))
   bounds = bounds_of(groups)
 
   // Batches differ a little, and this leaves room for a later one.
