@@ -35,6 +35,34 @@ fn group_bounds(size: Size, count: Size, at: Size) -> (Size, Size) {
   (Int(i128(size) * at / count), Int(i128(size) * (at + 1) / count))
 }
 
+// Where a stroke starts that can't be unpacked.
+pub data Damage { offset: Size }
+
+// Unpacks whole sections side by side, and returns a cursor at the end of each. It reports each
+// stroke once, as `unpack` does, including all of those before the first that's damaged.
+pub fn unpack_spans(stream: [u8], spans: [Span], found: fn(Size, Kept, Size)) -> List<Cursor>
+    fails Damage {
+  require spans.size <= side_by_side
+
+  var cursors = spans.map(cursor_over)
+  unpack(stream, edit cursors, found) catch _ {
+    // Damage in one section stops those beside it, so each is done again by itself.
+    for index, span in spans {
+      reported = cursors[index].offset
+      cursors[index] = cursor_over(span)
+      unpack(stream, edit cursors[index..index + 1], (_, stroke, end) => {
+        if end > reported { found(index, stroke, end) }
+      }) catch _ {
+        fail Damage { offset: cursors[index].offset }
+      }
+    }
+  }
+
+  cursors
+}
+
+fn cursor_over(span: Span) -> Cursor { Cursor { offset: span.start, end: span.end } }
+
 // Which cursor an unpacker is working for, and the record that it's on, if any.
 type Job { cursor: Size, record: (Header, Size)? = none }
 

@@ -3,7 +3,7 @@
 
 import parallel
 import system
-import ./cursor { Cursor, in_groups, unpack }
+import ./cursor { in_groups, unpack_spans }
 import ./header { section_work }
 import ./record { ReadError, may_be_cut, may_reach, signature_size }
 import ./sample { Sample }
@@ -169,7 +169,8 @@ fn Reader.next_batch(edit self) -> List<Span> {
   spans
 }
 
-// Damage in one section stops those beside it, so then each is done again by itself.
+// Returns a tape for each section. The first that's damaged stops short there, and `next` never
+// gets past it.
 fn tapes_of(stream: [u8], spans: [Span], edit steps: [Squeezed]) -> List<Tape> {
   proved require spans.size <= side_by_side, room_in(spans) <= steps.size
   claim have_room(result, steps.size) and result.size == spans.size
@@ -184,25 +185,11 @@ fn tapes_of(stream: [u8], spans: [Span], edit steps: [Squeezed]) -> List<Tape> {
     room_start += room_for(span)
   }
 
-  fill(edit tapes, edit steps, stream) catch _ {
-    for at in 0..tapes.size {
-      tapes[at].erase()
-      fill(edit tapes[at..at + 1], edit steps, stream) catch _ {}
-    }
-  }
-
-  tapes
-}
-
-fn fill(edit tapes: [Tape], edit steps: [Squeezed], stream: [u8]) {
-  require tapes.size <= side_by_side
-  proved require have_room(tapes, steps.size)
-  claim have_room(tapes, steps.size)
-
-  var cursors = tapes.map(tape => Cursor { offset: tape.span.start, end: tape.span.end })
-  unpack(stream, edit cursors, (index, stroke, end) => {
+  _ = unpack_spans(stream, spans, (index, stroke, end) => {
     invariant have_room(tapes, steps.size)
 
     tapes[index].push(edit steps, stroke, end)
-  })
+  }) catch _ {}
+
+  tapes
 }

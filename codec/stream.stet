@@ -1,7 +1,7 @@
 // What a History needs from its stream: to scan all of it, and to go back to any stroke.
 
 import parallel
-import ./cursor { Cursor, in_groups, unpack }
+import ./cursor { Cursor, Damage, in_groups, unpack, unpack_spans }
 import ./record { ReadError, is_framed, may_be_cut, may_reach }
 import ./sample { Sample }
 import ./section { Section }
@@ -12,9 +12,6 @@ import ./unpacker { side_by_side }
 
 // Where each record and each section starts, and the section as the last stroke left it.
 pub data Contents { starts: List<Size>, section_starts: List<Size>, section: Section }
-
-// Where a stroke starts that can't be unpacked.
-data Damage { offset: Size }
 
 // Unpacks every stroke, to be sure that each can be.
 pub fn scan(stream: [u8], max_samples: Size) -> Contents fails ReadError {
@@ -43,23 +40,9 @@ pub fn scan(stream: [u8], max_samples: Size) -> Contents fails ReadError {
 fn unpack_group(stream: [u8], spans: [Span]) -> Box<Section>? fails Damage {
   require spans.size <= side_by_side
 
-  var cursors = spans.map(span => Cursor { offset: span.start, end: span.end })
-  unpack(stream, edit cursors, (_, _, _) => {}) catch _ {
-    // Damage in one section stops those beside it, so each is done again by itself.
-    cursors = spans.map(span => unpack_alone(stream, span))
-  }
-
+  var cursors = unpack_spans(stream, spans, (_, _, _) => {})
   last = try cursors.pop()
   if last.end == stream.size { Box.of(last.section) } else { none }
-}
-
-fn unpack_alone(stream: [u8], span: Span) -> Cursor fails Damage {
-  var cursors = [Cursor { offset: span.start, end: span.end }]
-  unpack(stream, edit cursors, (_, _, _) => {}) catch _ {
-    fail Damage { offset: cursors[0].offset }
-  }
-
-  cursors[0]
 }
 
 // Unpacks the records in start..end, which lie in the section that begins at `section_start`.

@@ -84,13 +84,6 @@ pub fn Tape.new(span: Span, room_start: Size) -> Tape {
   tape
 }
 
-pub fn Tape.erase(edit self) {
-  claim @room_end == old @room_end
-
-  @entries.clear()
-  (@next_entry, @steps_end) = (0, @room_start)
-}
-
 // `end` is where the stroke's record ends.
 pub simd fn Tape.push(edit self, edit steps: [Squeezed], stroke: Kept, end: Size) {
   proved require @room_end <= steps.size
