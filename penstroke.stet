@@ -165,7 +165,7 @@ fn History.pack(edit self, stroke: [Sample], offers: Offers) -> Cost {
   Cost {
     size,
     size_alone: record.record_size(packed.size_alone, framing),
-    borrowed_from: packed.loan.map(loan => latest - loan.age),
+    borrowed_from: packed.header.loan.map(loan => latest - loan.age),
   }
 }
 

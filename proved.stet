@@ -3,7 +3,7 @@
 
 import ./codec/block { Block }
 import ./codec/hatching { kept_one_way }
-import ./codec/header { Header, HeaderCoder }
+import ./codec/header { HeaderCoder }
 import ./codec/model { Model }
 import ./codec/point { points_of }
 import ./codec/range_coder { Place }
@@ -167,25 +167,18 @@ pub fn a_stroke_comes_back(
   spec written = stream[start..]
   stream.extend(later)
 
-  spec header = Header { size: stroke.size, loan: packed.loan, units }
-  proof {
-    unfold before.packs_as(points, units, packed.loan, packed.payload)
-  }
+  spec header = packed.header
+  proof { unfold before.packs_as(points, header, packed.payload) }
 
-  prove before.wrote(points, units, packed.loan, packed.payload) and stream[start..end] == written
+  prove before.wrote(points, header, packed.payload) and stream[start..end] == written
   prove before.headers.written(Place.new(), header).holds(packed.payload)
 
   var unpacking = copy before, unpackers = [Unpacker.new()]
   record = read_record(stream, start, unpacking.headers, stroke.size)
   unpacking.start_unpacking(edit unpackers[0], record.header, record.decoder)
   advance(edit unpackers)
-  prove before.is_read_by(unpackers[0], points, units, packed.loan)
-  kept = unpacking.finish_unpacking(
-    edit unpackers[0],
-    edit block,
-    record.header.units,
-    record.header.loan,
-  )
+  prove before.is_read_by(unpackers[0], points, header)
+  kept = unpacking.finish_unpacking(edit unpackers[0], edit block, record.header)
   samples = values_of(kept.points, kept.units)
 
   proof if packed.kept is some(packed_kept) {

@@ -110,16 +110,8 @@ pub fn unpack(stream: [u8], edit cursors: [Cursor], found: fn(Size, Kept, Size))
       if not unpackers[slot].is_done() { continue }
       edit cursor = cursors[jobs[slot].cursor]
       if jobs[slot].record is some((header, end)) {
-        found(
-          jobs[slot].cursor,
-          cursor.section.finish_unpacking(
-            edit unpackers[slot],
-            edit block,
-            header.units,
-            header.loan,
-          ),
-          end,
-        )
+        stroke = cursor.section.finish_unpacking(edit unpackers[slot], edit block, header)
+        found(jobs[slot].cursor, stroke, end)
         cursor.offset = end
       }
 

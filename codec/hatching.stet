@@ -2,18 +2,10 @@
 // makes a suggestion, so it can be changed without changing the format.
 
 import ./guide { can_guide }
+import ./header { Age, Header, Loan, remembered_strokes }
 import ./point { Point }
 import ./sample { x_channel, y_channel }
 import ./units { Units }
-
-pub const age_bits = 4
-pub const remembered_strokes = 1 << age_bits
-
-// The latest stroke has the age 0.
-pub type Age = Int where 0 <= it < remembered_strokes
-
-// Which stroke's motion is borrowed, and how.
-pub data Loan { age: Age, is_smoothed: Bool }
 
 // How far the pen has come in x and y, after each eighth of a stroke's samples.
 const outline_points = 8
@@ -31,15 +23,19 @@ pub type KeptStroke {
 
 pub type Kept = Frozen<KeptStroke>
 
-pub fn keep(take points: List<Point>, loan: Loan?, units: Units?) -> Kept {
-  claim result.points == points and result.loan == loan and result.units == units
+pub fn keep(take points: List<Point>, header: Header) -> Kept {
+  claim result.points == points and result.loan == header.loan and result.units == header.units
 
   outline = outline_of(points)
-  Frozen.of(KeptStroke { points, loan, units, outline })
+  Frozen.of(KeptStroke { points, loan: header.loan, units: header.units, outline })
+}
+
+pub inline fn KeptStroke.header(self) -> Header {
+  Header { size: @points.size, loan: @loan, units: @units }
 }
 
 pub proof fn kept_one_way(a: Kept, b: Kept) {
-  require a.points == b.points, a.loan == b.loan, a.units == b.units
+  require a.points == b.points, a.header() == b.header()
   claim identical(a, b)
 }
 

@@ -9,7 +9,6 @@
 // stream's sections can be found without unpacking any samples.
 
 import ./guide { can_guide }
-import ./hatching { Age, Loan, age_bits, remembered_strokes }
 import ./range_coder { Decoder, Encoder, Invalid, Place }
 import ./series { Series }
 import ./units { UnitCoder, Units }
@@ -22,6 +21,15 @@ pub fn work_of(stroke_size: Size) -> Int { 16 + stroke_size }
 // After this many strokes without borrowing, what was learned from borrowing is dropped. It only
 // learns when it wins, so it could otherwise be stuck with bad habits that keep it from winning.
 pub const patience = 16
+
+const age_bits = 4
+pub const remembered_strokes = 1 << age_bits
+
+// The latest stroke has the age 0.
+pub type Age = Int where 0 <= it < remembered_strokes
+
+// Which stroke's motion is borrowed, and how.
+pub data Loan { age: Age, is_smoothed: Bool }
 
 pub data Header { size: Size, loan: Loan?, units: Units? = none }
 

@@ -10,8 +10,8 @@ import ./block { Block }
 import ./course { Course }
 import ./gauge
 import ./guide { Guide }
-import ./hatching { Kept, Loan, RecentStrokes, keep, remembered_strokes }
-import ./header { Header, HeaderCoder, section_work }
+import ./hatching { Kept, RecentStrokes, keep }
+import ./header { Header, HeaderCoder, Loan, remembered_strokes, section_work }
 import ./model { Forecast, Model, can_follow }
 import ./point { Point, is_point, sample_of }
 import ./range_coder { Decoder, Encoder, Invalid, Place }
@@ -32,21 +32,20 @@ pub type Section {
   claim every age in 0..remembered_strokes { @recent.size_of(age) == @headers.size_of(age) }
   claim @borrowing is not none or not @headers.has_borrowed_lately()
 
-// The place once a stroke is written, with or without a loan.
-pub spec fn Section.written(self, stroke: [Point], units: Units?, loan: Loan?) -> Place {
+// The place once a stroke is written with this header.
+pub spec fn Section.written(self, stroke: [Point], header: Header) -> Place {
   opaque
 
-  require @allows(stroke, loan)
+  require @allows(stroke, header)
   claim result.is_fraction()
-  claim result.lies_in(@headers.written(Place.new(), Header {
-    size: Size(stroke.size),
-    loan,
-    units,
-  }))
+  claim result.lies_in(@headers.written(Place.new(), header))
 
-  start = @headers.written(Place.new(), Header { size: Size(stroke.size), loan, units })
-  terms = loan else return @alone.value.written(start, stroke, @forecast, Guide.still())
-  (forecast, guide) = @terms_of(terms, Size(stroke.size)) else return start
+  start = @headers.written(Place.new(), header)
+  if header.loan is none {
+    return @alone.value.written(start, stroke, @forecast, Guide.still())
+  }
+
+  (forecast, guide) = @terms_of(header) else return start
   (@borrowing else @alone).value.written(start, stroke, forecast, guide)
 }
 
@@ -54,42 +53,37 @@ pub spec fn Section.written(self, stroke: [Point], units: Units?, loan: Loan?) -
 pub spec fn Section.size_alone(self, stroke: [Point], units: Units?) -> Int {
   require stroke.size <= 1 << 48
 
-  @written(stroke, units, none).size()
+  @written(stroke, Header { size: Size(stroke.size), loan: none, units }).size()
 }
 
-// Whether this is how a stroke is packed. It borrows just when the suggested loan is smaller.
-pub spec fn Section.packs_as(
-  self,
-  stroke: [Point],
-  units: Units?,
-  loan: Loan?,
-  payload: [u8],
-) -> Bool {
+// Whether this is how a stroke is packed in the header's units. It borrows just when the suggested
+// loan is smaller.
+pub spec fn Section.packs_as(self, stroke: [Point], header: Header, payload: [u8]) -> Bool {
   opaque
 
-  if not @allows(stroke, loan) { return false }
-  suggested = @recent.suggest(stroke)
+  if not @allows(stroke, header) { return false }
+  suggested = Header { ..header, loan: @recent.suggest(stroke) }
   if not @allows(stroke, suggested) { return false }
-  is_smaller = @written(stroke, units, suggested).size() < @size_alone(stroke, units)
-  loan == (if is_smaller { suggested } else { none })
-    and @written(stroke, units, loan).ends(payload)
-    and payload.size == @written(stroke, units, loan).size()
+  is_smaller = @written(stroke, suggested).size() < @size_alone(stroke, header.units)
+  header.loan == (if is_smaller { suggested.loan } else { none })
+    and @written(stroke, header).ends(payload)
+    and payload.size == @written(stroke, header).size()
 }
 
-pub spec fn Section.allows(self, stroke: [Point], loan: Loan?) -> Bool {
-  stroke.size <= 1 << 48 and @headers.allows(Header { size: Size(stroke.size), loan })
+// Whether a stroke can come next with this header.
+pub spec fn Section.allows(self, stroke: [Point], header: Header) -> Bool {
+  stroke.size <= 1 << 48 and stroke.size == header.size and @headers.allows(header)
 }
 
 // Whether this is what a section becomes by learning from a stroke.
 pub spec fn Section.is_taught(self, before: Section, stroke: Kept) -> Bool {
   opaque
 
-  claim if result { before.allows(stroke.points, stroke.loan) }
+  claim if result { before.allows(stroke.points, stroke.header()) }
 
-  (points, loan) = (stroke.points, stroke.loan)
-  if not before.allows(points, loan) { return false }
-  headers =
-    before.headers.taught(Header { size: points.size, loan, units: stroke.units }) else return false
+  (points, header) = (stroke.points, stroke.header())
+  if not before.allows(points, header) { return false }
+  headers = before.headers.taught(header) else return false
   if headers.starts_section() { return identical(self, Section.new()) }
 
   identical(@headers, headers)
@@ -97,14 +91,14 @@ pub spec fn Section.is_taught(self, before: Section, stroke: Kept) -> Bool {
     and @forecast == forecast_after(before.forecast, points)
     and @alone.value.is_taught(before.alone.value, points, before.forecast, Guide.still())
     and if headers.has_borrowed_lately() {
-      @has_borrowed(before, points, loan)
+      @has_borrowed(before, points, header)
     } else {
       @borrowing is none
     }
 }
 
 // A stroke isn't kept if it's long enough to fill a section.
-pub data Packed { payload: List<u8>, size_alone: Size, loan: Loan?, kept: Kept? }
+pub data Packed { header: Header, payload: List<u8>, size_alone: Size, kept: Kept? }
 
 pub fn Section.new() -> Section { Section {} }
 
@@ -133,64 +127,65 @@ pub fn Section.pack(
   units: Units? = none,
 ) -> Packed {
   claim result.size_alone == (old self).size_alone(old stroke, units)
-  claim if result.loan is none {
+  claim if result.header.loan is none {
     result.payload.size == result.size_alone
   } else {
     result.payload.size < result.size_alone
   }
 
-  claim (old self).packs_as(old stroke, units, result.loan, result.payload)
+  claim result.header.units == units
+    and (old self).packs_as(old stroke, result.header, result.payload)
   claim if result.kept is some(kept) {
     (old stroke).size < section_work
       and kept.points == old stroke
-      and kept.units == units
-      and kept.loan == result.loan
+      and kept.header() == result.header
       and @is_taught(old self, kept)
   } else {
     (old stroke).size >= section_work and identical(self, Section.new())
   }
 
-  loan = @recent.suggest(stroke)
-  if loan is not none and @borrowing is some(model) { spare.value = model.value }
+  header = Header { size: stroke.size, loan: none, units }
+  suggested = Header { ..header, loan: @recent.suggest(stroke) }
+  if suggested.loan is not none and @borrowing is some(model) { spare.value = model.value }
 
   // This goes first, since its model may start as a copy of the other one.
-  borrowing: Encoder? = if loan is some(terms) {
-    @put_borrowing(edit block, stroke, units, terms)
+  borrowing: Encoder? = if suggested.loan is not none {
+    @put_borrowing(edit block, stroke, suggested)
   } else {
     none
   }
 
-  alone = @put_alone(edit block, stroke, units)
+  alone = @put_alone(edit block, stroke, header)
   size_alone = alone.size()
   if borrowing is some(trial) {
     if trial.size() < size_alone {
       return Packed {
+        header: suggested,
         payload: trial.finish(),
         size_alone,
-        loan,
-        kept: @move_past_new(stroke, units, loan, proof_only(old self)),
+        kept: @move_past_new(stroke, suggested, proof_only(old self)),
       }
     }
 
-    if @headers.has_borrowed_lately() { swap(edit @model_for(loan), edit spare) }
+    if @headers.has_borrowed_lately() { swap(edit @model_for(suggested.loan), edit spare) }
   }
 
   Packed {
+    header,
     payload: alone.finish(),
     size_alone,
-    loan: none,
-    kept: @move_past_new(stroke, units, none, proof_only(old self)),
+    kept: @move_past_new(stroke, header, proof_only(old self)),
   }
 }
 
 // Learns from a stroke just as it did when the stroke was packed.
 pub fn Section.relearn(edit self, edit block: Box<Block>, stroke: Kept) {
-  proved require @allows(stroke.points, stroke.loan)
+  proved require @allows(stroke.points, stroke.header())
   claim @is_taught(old self, stroke)
 
-  if stroke.loan is some(loan) {
-    (forecast, guide) = @take_loan(loan, stroke.points.size)
-    @model_for(loan).learn_samples(edit block, stroke.points, forecast, guide)
+  if stroke.loan is not none {
+    (forecast, guide) = @take_loan(stroke.header())
+    @model_for(stroke.loan).learn_samples(edit block, stroke.points, forecast, guide)
   }
 
   @alone.learn_samples(edit block, stroke.points, @forecast, Guide.still())
@@ -198,29 +193,17 @@ pub fn Section.relearn(edit self, edit block: Box<Block>, stroke: Kept) {
 }
 
 // Whether this is the payload of a stroke that was packed with this section.
-pub spec fn Section.wrote(
-  self,
-  stroke: [Point],
-  units: Units?,
-  loan: Loan?,
-  payload: [u8],
-) -> Bool {
-  @allows(stroke, loan)
-    and @written(stroke, units, loan).ends(payload)
+pub spec fn Section.wrote(self, stroke: [Point], header: Header, payload: [u8]) -> Bool {
+  @allows(stroke, header)
+    and @written(stroke, header).ends(payload)
     and payload.size <= 1 << 48
     and every point in stroke { is_point(point) }
 }
 
-pub spec fn Section.is_read_by(
-  self,
-  unpacker: Unpacker,
-  stroke: [Point],
-  units: Units?,
-  loan: Loan?,
-) -> Bool {
-  if not @allows(stroke, loan) { return false }
+pub spec fn Section.is_read_by(self, unpacker: Unpacker, stroke: [Point], header: Header) -> Bool {
+  if not @allows(stroke, header) { return false }
   if stroke.is_empty() { return unpacker.has_nothing(@alone.value) }
-  @script(stroke, units, loan) is some(script) and unpacker.follows(script)
+  @script(stroke, header) is some(script) and unpacker.follows(script)
 }
 
 // Whether it's as it was, apart from the model that an Unpacker has.
@@ -245,63 +228,60 @@ pub fn Section.start_unpacking(edit self, edit unpacker: Unpacker, header: Heade
   proved require @headers.allows(header), unpacker.is_free()
   claim if succeeds { @has_model_for(header.loan) }
   claim every stroke: List<Point> {
-    is_written = stroke.size == header.size
-      and (old self).wrote(stroke, header.units, header.loan, decoder.input)
+    is_written = (old self).wrote(stroke, header, decoder.input)
       and decoder.place() == (old @headers).written(Place.new(), header)
     if (old unpacker).is_idle() and is_written {
       succeeds
         and @has_lent_model(old self, header.loan)
-        and (old self).is_read_by(unpacker, stroke, header.units, header.loan)
+        and (old self).is_read_by(unpacker, stroke, header)
     }
   }
 
   prove every stroke: List<Point> {
-    if stroke.size == header.size
-        and @wrote(stroke, header.units, header.loan, decoder.input)
-        and @script(stroke, header.units, header.loan) is some(script) {
+    if @wrote(stroke, header, decoder.input) and @script(stroke, header) is some(script) {
       script.wrote(decoder.input) and script.course.stroke == stroke
     }
   }
 
-  loan = header.loan
-    else return unpacker.start(edit @alone, decoder, header.size, @forecast, Guide.still())
-  (forecast, guide) = @take_loan(loan, header.size)
-  unpacker.start(edit @model_for(loan), decoder, header.size, forecast, guide)
+  if header.loan is none {
+    return unpacker.start(edit @alone, decoder, header.size, @forecast, Guide.still())
+  }
+
+  (forecast, guide) = @take_loan(header)
+  unpacker.start(edit @model_for(header.loan), decoder, header.size, forecast, guide)
 }
 
 pub fn Section.finish_unpacking(
   edit self,
   edit unpacker: Unpacker,
   edit block: Box<Block>,
-  units: Units?,
-  loan: Loan?,
+  header: Header,
 ) -> Kept fails Invalid {
-  proved require unpacker.is_done(), @has_model_for(loan)
+  proved require unpacker.is_done(), @has_model_for(header.loan)
   claim if succeeds { unpacker.is_free() }
   claim every before: Section {
     every points: List<Point> {
-      if (old self).has_lent_model(before, loan)
-          and before.is_read_by(old unpacker, points, units, loan) {
+      if (old self).has_lent_model(before, header.loan)
+          and before.is_read_by(old unpacker, points, header) {
         succeeds
           and result.points == points
-          and result.units == units
-          and result.loan == loan
+          and result.header() == header
           and @is_taught(before, result)
           and unpacker.is_idle()
       }
     }
   }
 
-  stroke = keep(unpacker.finish(edit @model_for(loan)), loan, units)
-  if loan is not none {
+  stroke = keep(unpacker.finish(edit @model_for(header.loan)), header)
+  if header.loan is not none {
     @alone.learn_samples(edit block, stroke.points, @forecast, Guide.still())
   }
 
   prove every before: Section {
     every points: List<Point> {
-      if (old self).has_lent_model(before, loan)
-          and before.is_read_by(old unpacker, points, units, loan) {
-        stroke.points == points and @has_taught_models(before, points, loan)
+      if (old self).has_lent_model(before, header.loan)
+          and before.is_read_by(old unpacker, points, header) {
+        stroke.points == points and @has_taught_models(before, points, header)
       }
     }
   }
@@ -316,13 +296,19 @@ fn Section.model_for(self, loan: Loan?) -> edit Box<Model> {
   if loan is none { @alone } else { @borrowing else never }
 }
 
-fn Section.put_alone(edit self, edit block: Box<Block>, stroke: [Point], units: Units?) -> Encoder {
-  claim result.place() == (old self).written(stroke, units, none)
+fn Section.put_alone(
+  edit self,
+  edit block: Box<Block>,
+  stroke: [Point],
+  header: Header,
+) -> Encoder {
+  proved require header.loan is none, @allows(stroke, header)
+  claim result.place() == (old self).written(stroke, header)
   claim @keeps_place(old self) and identical(@borrowing, old @borrowing)
   claim @alone.value.is_taught((old @alone).value, stroke, @forecast, Guide.still())
 
   var encoder = Encoder.new(stroke.size + 8)
-  @headers.write(edit encoder, Header { size: stroke.size, loan: none, units })
+  @headers.write(edit encoder, header)
   @alone.put_samples(edit encoder, edit block, stroke, @forecast, Guide.still())
   encoder
 }
@@ -331,40 +317,40 @@ fn Section.put_borrowing(
   edit self,
   edit block: Box<Block>,
   stroke: [Point],
-  units: Units?,
-  loan: Loan,
+  header: Header,
 ) -> Encoder {
-  proved require @allows(stroke, loan)
-  claim result.place() == (old self).written(stroke, units, loan)
+  proved require header.loan is not none, @allows(stroke, header)
+  claim result.place() == (old self).written(stroke, header)
   claim @keeps_place(old self)
     and identical(@alone, old @alone)
-    and @has_borrowed(old self, stroke, loan)
+    and @has_borrowed(old self, stroke, header)
 
-  (forecast, guide) = @take_loan(loan, stroke.size)
+  (forecast, guide) = @take_loan(header)
   var encoder = Encoder.new(stroke.size + 8)
-  @headers.write(edit encoder, Header { size: stroke.size, loan, units })
-  @model_for(loan).put_samples(edit encoder, edit block, stroke, forecast, guide)
+  @headers.write(edit encoder, header)
+  @model_for(header.loan).put_samples(edit encoder, edit block, stroke, forecast, guide)
   encoder
 }
 
-// Readies the borrowing model, and returns what it needs for a stroke of this size.
-fn Section.take_loan(edit self, loan: Loan, size: Size) -> (Forecast, Guide) {
-  proved require @headers.allows(Header { size, loan })
-  claim identical((old self).terms_of(loan, size), some(result)) and result.1.covers(size - 1)
+// Readies the borrowing model, and returns what it needs for the header's stroke.
+fn Section.take_loan(edit self, header: Header) -> (Forecast, Guide) {
+  proved require header.loan is not none, @headers.allows(header)
+  claim identical((old self).terms_of(header), some(result)) and result.1.covers(header.size - 1)
   claim @keeps_place(old self) and identical(@alone, old @alone)
   claim identical(@borrowing, some(old @borrowing else old @alone))
 
-  terms = @terms_of(loan, size) else never
+  terms = @terms_of(header) else never
   if @borrowing is none { @borrowing = @alone }
   terms
 }
 
-// It's never none, but claims can only use the result of a call like this if it's optional.
-fn Section.terms_of(self, loan: Loan, size: Size) -> (Forecast, Guide)? {
-  proved require @headers.allows(Header { size, loan })
+// What a stroke gets from the one that it borrows from, or none if it doesn't borrow.
+fn Section.terms_of(self, header: Header) -> (Forecast, Guide)? {
+  proved require @headers.allows(header)
 
+  loan = try header.loan
   source = @recent.get(loan.age)
-  (forecast_from(@forecast, source[0]), Guide.new(source, size, loan.is_smoothed))
+  (forecast_from(@forecast, source[0]), Guide.new(source, header.size, loan.is_smoothed))
 }
 
 // A stroke is expected to start where the one that it's like did, and when the latest stroke ended.
@@ -386,16 +372,14 @@ fn forecast_after(forecast: Forecast, stroke: [Point]) -> Forecast {
 fn Section.move_past_new(
   edit self,
   take stroke: List<Point>,
-  units: Units?,
-  loan: Loan?,
+  header: Header,
   before: ProofOnly<Section>,
 ) -> Kept? {
-  proved require @has_taught_models(before, stroke, loan)
+  proved require @has_taught_models(before, stroke, header)
   claim if result is some(kept) {
     stroke.size < section_work
       and kept.points == stroke
-      and kept.units == units
-      and kept.loan == loan
+      and kept.header() == header
       and @is_taught(before, kept)
   } else {
     stroke.size >= section_work and identical(self, Section.new())
@@ -406,7 +390,7 @@ fn Section.move_past_new(
     return none
   }
 
-  kept = keep(stroke, loan, units)
+  kept = keep(stroke, header)
   @move_past(kept)
   kept
 }
@@ -414,10 +398,10 @@ fn Section.move_past_new(
 fn Section.move_past(edit self, kept: Kept) {
   proved require kept.loan is none or @borrowing is not none
   claim every before: Section {
-    if (old self).has_taught_models(before, kept.points, kept.loan) { @is_taught(before, kept) }
+    if (old self).has_taught_models(before, kept.points, kept.header()) { @is_taught(before, kept) }
   }
 
-  @headers.learn(Header { size: kept.points.size, loan: kept.loan, units: kept.units })
+  @headers.learn(kept.header())
   if @headers.starts_section() {
     self = Section.new()
     return

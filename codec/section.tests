@@ -26,7 +26,7 @@ test "a stroke's size alone is what it would be if no stroke ever borrowed" {
   for size in [30, 30, 9, 30, 31, 30] {
     stroke = line(size).map(sample => Sample { ..sample, y: sample.x % 3 * 900 })
     packed = section.pack(edit block, edit spare, points_of(stroke))
-    loans += Int(packed.loan is not none)
+    loans += Int(packed.header.loan is not none)
     solitary.recent = RecentStrokes.new()
     expect solitary.pack(edit block, edit spare, points_of(stroke)).payload.size
       == packed.size_alone

@@ -1,4 +1,5 @@
 import ./hatching { keep }
+import ./header { Header }
 import ./point { points_of }
 
 // Checks that the strokes come back, and returns how many of them were kept whole.
@@ -6,7 +7,7 @@ fn round_trip(strokes: [List<Sample>]) -> Int {
   var tape = Tape.new(Span { start: 0, end: 0, samples: 50 }, 0)
   var steps = List<Squeezed>.filled(50, [0, 0])
   for end, stroke in strokes {
-    tape.push(edit steps, keep(points_of(stroke), none, none), end)
+    tape.push(edit steps, keep(points_of(stroke), Header { size: stroke.size, loan: none }), end)
   }
 
   kept_whole = tape.entries.count(entry => entry.whole is not none)

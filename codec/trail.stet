@@ -3,7 +3,7 @@
 
 import ./block { Block }
 import ./hatching { Kept }
-import ./header { Header, section_work, work_of }
+import ./header { section_work, work_of }
 import ./model { Model }
 import ./point { points_of }
 import ./sample { Sample }
@@ -122,8 +122,9 @@ pub fn Trail.pack(edit self, stroke: [Sample], offers: Offers?) -> Packed {
   spec counts = counts_of(points_of(stroke), chosen)
 
   claim result.size_alone == (old @coder).size_alone(counts, chosen)
-  claim (old @coder).packs_as(counts, chosen, result.loan, result.payload)
-  claim if result.loan is none {
+  claim result.header.units == chosen
+    and (old @coder).packs_as(counts, result.header, result.payload)
+  claim if result.header.loan is none {
     result.payload.size == result.size_alone
   } else {
     result.payload.size < result.size_alone
@@ -151,7 +152,7 @@ pub fn Trail.pack(edit self, stroke: [Sample], offers: Offers?) -> Packed {
 // Takes in a stroke that was unpacked, as if it had just been packed.
 pub fn Trail.retrace(edit self, stroke: Kept) {
   @make_room()
-  if not @section.headers.allows(Header { size: stroke.points.size, loan: stroke.loan }) {
+  if not @section.headers.allows(stroke.header()) {
     panic("a stroke is retraced from the section that it was unpacked with")
   }
 

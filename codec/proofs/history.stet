@@ -1,6 +1,6 @@
 part of penstroke
 
-import ../hatching { Loan }
+import ../header { Header }
 import ../units { counts_of, stand_for }
 
 // Whether a stroke's record follows these bytes, and its cost is the true one. The size alone is
@@ -27,10 +27,11 @@ spec fn History.has_added(
       size == coder.size_alone(points, units)
         and cost.size_alone == record.record_size(size, framing)
     }
-    and any loan: Loan? {
-      coder.packs_as(points, units, loan, payload)
-        and if loan is some(terms) {
-          cost.borrowed_from is some(source) and source == index - 1 - terms.age
+    and any header: Header {
+      header.units == units
+        and coder.packs_as(points, header, payload)
+        and if header.loan is some(loan) {
+          cost.borrowed_from is some(source) and source == index - 1 - loan.age
         } else {
           cost.borrowed_from is none
         }
@@ -74,25 +75,17 @@ internal proof fn History.adds_one_way(
   spec framing = record.framing_after(before.bytes)
   spec payload = record.payload_of(@bytes[before.bytes.size..], framing)
   spec other_payload = record.payload_of(other.bytes[before.bytes.size..], framing)
-  prove every loan: Loan? {
-    every other_loan: Loan? {
-      if coder.packs_as(counts_of(points_of(stroke), units), units, loan, payload)
-          and coder.packs_as(
-            counts_of(points_of(stroke), units),
-            units,
-            other_loan,
-            other_payload,
-          ) {
-        loan == other_loan and payload == other_payload
+  spec counts = counts_of(points_of(stroke), units)
+  prove every header: Header {
+    every other_header: Header {
+      if header.units == other_header.units
+          and coder.packs_as(counts, header, payload)
+          and coder.packs_as(counts, other_header, other_payload) {
+        header == other_header and payload == other_payload
       }
     }
   } by {
-    coder.packs_one_way(
-      counts_of(points_of(stroke), units),
-      units,
-      (loan, payload),
-      (other_loan, other_payload),
-    )
+    coder.packs_one_way(counts, (header, payload), (other_header, other_payload))
   }
 }
 
