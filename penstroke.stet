@@ -198,11 +198,15 @@ pub fn History.undo(edit self) -> ignorable List<Sample>? {
   stroke
 }
 
+// Going back to the stream unpacks up to a whole section, so one trip serves this many undos. With
+// more, each trip would have more strokes to learn from again.
+const undos_per_trip = 16
+
 // Unpacks the latest stroke, and lays a trail through those just before it for the next undos.
 fn History.lay_new_trail(edit self) -> List<Sample> {
   require not @starts.is_empty()
 
-  (stroke, trail) = @revisit(max(@starts.size - 16, 0), @starts.size - 1)
+  (stroke, trail) = @revisit(max(@starts.size - undos_per_trip, 0), @starts.size - 1)
   @trail = trail
   stroke
 }

@@ -18,10 +18,10 @@ pub spec type Course {
   pub readonly forecast: Forecast,
   pub readonly guide: Guide,
 }
-  claim 1 <= @stroke.size <= 1 << 48 and @guide.covers(@stroke.size - 1)
+  claim 1 <= @stroke.size <= Size.max_items() and @guide.covers(@stroke.size - 1)
 
 pub spec fn Course.new(model: Model, stroke: [Point], forecast: Forecast, guide: Guide) -> Course {
-  require 1 <= stroke.size <= 1 << 48, guide.covers(stroke.size - 1)
+  require 1 <= stroke.size <= Size.max_items(), guide.covers(stroke.size - 1)
 
   Course { model, stroke, forecast, guide }
 }
@@ -227,7 +227,7 @@ pub spec fn Run.points(self) -> [Point] { @course.stroke[@start..@start + @count
 
 // An input that holds a whole stroke holds each part of it.
 pub proof fn Course.holds_steps(self, place: Place, input: [u8], at: Int) {
-  require 0 <= at < @stroke.size, @written(place).holds(input), input.size <= 1 << 48
+  require 0 <= at < @stroke.size, @written(place).holds(input), input.size <= Size.max_items()
   decreases @stroke.size - at
   claim @with_steps(place, at).holds(input)
 
@@ -236,7 +236,7 @@ pub proof fn Course.holds_steps(self, place: Place, input: [u8], at: Int) {
 
 pub proof fn Course.holds_errors(self, place: Place, input: [u8], at: Int, channels: Int) {
   require @has_step(at), not @is_repeat(at), 0 <= channels <= channel_count
-  require @written(place).holds(input), input.size <= 1 << 48
+  require @written(place).holds(input), input.size <= Size.max_items()
   decreases channel_count - channels
   claim @with_errors(@with_steps(place, at), at, channels).holds(input)
 
@@ -248,7 +248,9 @@ pub proof fn Course.holds_errors(self, place: Place, input: [u8], at: Int, chann
 }
 
 pub proof fn Course.holds_jump(self, place: Place, input: [u8], channels: Int) {
-  require 0 <= channels <= channel_count, @written(place).holds(input), input.size <= 1 << 48
+  require 0 <= channels <= channel_count,
+    @written(place).holds(input),
+    input.size <= Size.max_items()
   decreases channel_count - channels
   claim @with_jump(place, channels).holds(input)
 

@@ -27,7 +27,9 @@ const distribution_count = first_noisy_level + 4
 
 pub spec fn is_expected(size: F32) -> Bool { min_expected <= size <= max_expected }
 
-pub type Level = Int where 0 <= it < 130
+// There are just under 65 octaves from `min_expected` to `max_expected`, with two levels in each.
+const level_count = 130
+pub type Level = Int where 0 <= it < level_count
 
 type DistributionIndex = Int where 0 <= it < distribution_count
 
@@ -181,13 +183,13 @@ inline fn small_level(expected: F32) -> u32 {
 }
 
 inline fn small_width(level: u32) -> u32 {
-  claim if level < 130 { result == min(raw_bits(Int(level)), chunk_bits) }
+  claim if level < level_count { result == min(raw_bits(Int(level)), chunk_bits) }
 
   min((max(level, first_noisy_level - 2) - (first_noisy_level - 2)) >> 1, chunk_bits)
 }
 
 inline fn small_index(level: u32) -> u32 {
-  claim if level < 130 { result == distribution_index(Int(level)) }
+  claim if level < level_count { result == distribution_index(Int(level)) }
 
   min(level, distribution_count - 2 + (level & 1))
 }

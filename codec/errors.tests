@@ -19,14 +19,14 @@ fn round_trip(errors: [(Int, Level)]) -> Int {
 }
 
 expect level_of(min_expected) == 0 and level_of(2.0) == first_noisy_level
-expect level_of(max_expected) == 129
+expect level_of(max_expected) == level_count - 1 and level_count == 130
 
 test "any error reads back, whatever size was expected" (errors: List<(Int, Level)>) {
   _ = round_trip(errors)
 }
 
 test "the largest errors read back at every level" {
-  for level in 0..130 {
+  for level in 0..level_count {
     _ = round_trip([(Int.min_value(), level), (Int.max_value(), level)])
   }
 }

@@ -16,7 +16,11 @@ import ./units { UnitCoder, Units }
 // A section ends once it takes this much work to decode.
 pub const section_work = 1 << 15
 
-pub fn work_of(stroke_size: Size) -> Int { 16 + stroke_size }
+// Work is counted in samples. A stroke counts as this many more, so that even empty ones fill a
+// section.
+const stroke_work = 16
+
+pub fn work_of(stroke_size: Size) -> Int { stroke_work + stroke_size }
 
 // After this many strokes without borrowing, what was learned from borrowing is dropped. It only
 // learns when it wins, so it could otherwise be stuck with bad habits that keep it from winning.
@@ -47,7 +51,7 @@ pub type HeaderCoder {
   pub readonly units: UnitCoder = UnitCoder.new(),
 }
   where 0 <= strokes_since_loan <= stroke_count
-    and 16 * stroke_count <= work
+    and stroke_work * stroke_count <= work
     and work < section_work
 
 pub fn HeaderCoder.new() -> HeaderCoder { HeaderCoder {} }

@@ -16,7 +16,7 @@ pub type IncomingErrors {
   large: Step = [0; channel_count],
   pub readonly has_large: Bool = false,
 }
-  claim every level in @levels { level < 130 }
+  claim every level in @levels { level < level_count }
   claim @has_large or @large == [0; channel_count]
   claim every code in @codes { code < 1 << 20 }
 

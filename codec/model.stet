@@ -44,7 +44,7 @@ pub spec fn Model.written(
 }
 
 pub spec fn can_follow(stroke: [Point], guide: Guide) -> Bool {
-  1 <= stroke.size <= 1 << 48 and guide.covers(stroke.size - 1)
+  1 <= stroke.size <= Size.max_items() and guide.covers(stroke.size - 1)
 }
 
 // Whether this is what a model becomes by learning from a stroke.

@@ -51,7 +51,7 @@ pub spec fn Section.written(self, stroke: [Point], header: Header) -> Place {
 
 // The size of a stroke's payload, if it's packed alone.
 pub spec fn Section.size_alone(self, stroke: [Point], units: Units?) -> Int {
-  require stroke.size <= 1 << 48
+  require stroke.size <= Size.max_items()
 
   @written(stroke, Header { size: Size(stroke.size), loan: none, units }).size()
 }
@@ -72,7 +72,7 @@ pub spec fn Section.packs_as(self, stroke: [Point], header: Header, payload: [u8
 
 // Whether a stroke can come next with this header.
 pub spec fn Section.allows(self, stroke: [Point], header: Header) -> Bool {
-  stroke.size <= 1 << 48 and stroke.size == header.size and @headers.allows(header)
+  stroke.size <= Size.max_items() and stroke.size == header.size and @headers.allows(header)
 }
 
 // Whether this is what a section becomes by learning from a stroke.
@@ -196,7 +196,7 @@ pub fn Section.relearn(edit self, edit block: Box<Block>, stroke: Kept) {
 pub spec fn Section.wrote(self, stroke: [Point], header: Header, payload: [u8]) -> Bool {
   @allows(stroke, header)
     and @written(stroke, header).ends(payload)
-    and payload.size <= 1 << 48
+    and payload.size <= Size.max_items()
     and every point in stroke { is_point(point) }
 }
 

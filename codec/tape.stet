@@ -76,7 +76,7 @@ pub fn room_for(span: Span) -> Size {
 }
 
 pub fn Tape.new(span: Span, room_start: Size) -> Tape {
-  require room_start <= 1 << 48
+  require room_start <= Size.max_items()
   claim result.room_end == room_start + room_for(span)
 
   var tape = Tape { span, room_start, steps_end: room_start, room_end: room_start + room_for(span) }

@@ -16,7 +16,7 @@ spec fn History.has_added(
 ) -> Bool {
   opaque
 
-  if @bytes.size != before.size + cost.size or cost.size < 0 or stroke.size > 1 << 48 {
+  if @bytes.size != before.size + cost.size or cost.size < 0 or stroke.size > Size.max_items() {
     return false
   }
 

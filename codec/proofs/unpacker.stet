@@ -5,7 +5,7 @@ part of unpacker
 spec type Stage = between | flagged(Bool) | moving | errors(Int) | noise(Int) | stepped
 
 pub spec fn Script.wrote(self, input: [u8]) -> Bool {
-  input.size <= 1 << 48
+  input.size <= Size.max_items()
     and @course.written(@start).ends(input)
     and every point in @course.stroke { is_point(point) }
 }
