@@ -62,8 +62,8 @@ pub spec fn Course.band(self, at: Int) -> BandIndex {
 // All that a prediction depends on.
 pub data Pen { predictor: Predictor, bands: [Band; band_count] }
 
-// It's never none, but a proof only knows about a call like this once the packer has made its own.
-fn Pen.moved(self, index: BandIndex, step: Lanes, guide_step: Lanes) -> Pen? {
+// What it becomes by taking a step. It's for claims, which can't call a function that edits.
+fn Pen.moved(self, index: BandIndex, step: Lanes, guide_step: Lanes) -> Pen {
   var predictor = @predictor, bands = @bands, band = @bands[index]
   predictor.advance(edit band, @predictor.predict(@bands[index], guide_step), step)
   bands[index] = band
@@ -80,7 +80,7 @@ pub spec fn Course.pen(self, at: Int) -> Pen {
   }
 
   if @is_repeat(at - 1) { return @pen(at - 1) }
-  @pen(at - 1).moved(@band(at - 1), lanes_of(@step(at - 1)), @guide.step(at - 1)) else @pen(at - 1)
+  @pen(at - 1).moved(@band(at - 1), lanes_of(@step(at - 1)), @guide.step(at - 1))
 }
 
 pub spec fn Course.prediction(self, at: Int) -> Prediction {

@@ -56,8 +56,8 @@ pub fn RecentStrokes.push(edit self, take stroke: Kept) {
   @newest_first.push_front(stroke)
 }
 
-// This is for claims, and is never none.
-pub fn RecentStrokes.pushed(self, stroke: Kept) -> RecentStrokes? {
+// What it becomes by `push`. It's for claims, which can't call a function that edits.
+pub fn RecentStrokes.pushed(self, stroke: Kept) -> RecentStrokes {
   var strokes = copy self
   strokes.push(stroke)
   strokes

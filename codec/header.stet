@@ -91,8 +91,8 @@ spec fn HeaderCoder.with_size(self, place: Place, header: Header) -> Place {
   )
 }
 
-// This is for claims, and is never none.
-pub fn HeaderCoder.taught(self, header: Header) -> HeaderCoder? {
+// What it becomes by `learn`. It's for claims, which can't call a function that edits.
+pub fn HeaderCoder.taught(self, header: Header) -> HeaderCoder {
   var coder = copy self
   coder.learn(header)
   coder

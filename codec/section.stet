@@ -83,11 +83,11 @@ pub spec fn Section.is_taught(self, before: Section, stroke: Kept) -> Bool {
 
   (points, header) = (stroke.points, stroke.header())
   if not before.allows(points, header) { return false }
-  headers = before.headers.taught(header) else return false
+  headers = before.headers.taught(header)
   if headers.starts_section() { return identical(self, Section.new()) }
 
   identical(@headers, headers)
-    and identical(before.recent.pushed(stroke), some(@recent))
+    and identical(before.recent.pushed(stroke), @recent)
     and @forecast == forecast_after(before.forecast, points)
     and @alone.value.is_taught(before.alone.value, points, before.forecast, Guide.still())
     and if headers.has_borrowed_lately() {

@@ -28,7 +28,7 @@ pub proof fn Section.teaches_one_thing(self, a: Section, b: Section, stroke: Kep
   claim identical(a, b)
 
   spec points = stroke.points
-  if @headers.taught(stroke.header()) is some(headers) and not headers.starts_section() {
+  if not @headers.taught(stroke.header()).starts_section() {
     @alone.value.teaches_one_thing(a.alone.value, b.alone.value, points, @forecast, Guide.still())
     if @terms_of(stroke.header()) is some((forecast, guide)) {
       if a.borrowing is some(in_a) and b.borrowing is some(in_b) {
