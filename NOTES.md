@@ -29,8 +29,9 @@
   at least four samples, and neither may have more than twice the other's.
 - No stroke borrows from one that came before the coder last started afresh.
 - An empty stroke is kept like any other, and time may stand still or run backward.
-- Undo can be repeated back to the first stroke. With no strokes, it returns none.
 - A stream that's cut exactly between two strokes reads as a shorter drawing, with no error.
+- In version 2 or 4, a stroke that doesn't pass is cut short if only zeros are left from its start,
+  or if it would be cut short without the zeros at the file's end. But rule 10 comes first.
 - An empty file, or one that's cut inside its first four bytes, is of an unknown format.
 - A step or a stretch that's in use carries on to later strokes that it fits, until the coder starts
   afresh or a better one comes.

@@ -24,8 +24,7 @@ release() {
 start_project tool
 rm src/main.tests src/rules.stet test/run.sh
 
-lines="0: 1000, 2000
-4: 1014, 2003"
+lines=$(sed -n '/^```text/,/^```$/p' "$package/README.md" | sed '1d; /^```$/,$d')
 sed -n '/^```stet/,/^```$/p' "$package/README.md" | sed '1d; /^```$/,$d' | release "$lines"
 stet release --fresh
 test "$(stet run --wasm)" = "$lines"

@@ -11,10 +11,11 @@ mkdir -p tmp
 folder=$(mktemp -d tmp/running_XXXXXX)
 trap 'rm -rf "$folder"' EXIT
 
-sed -n '/^```stet/,/^```$/p' README.md | sed '1d; /^```$/,$d; s|local/||' >"$folder/example.stet"
-test "$(stet run --wasm "$folder/example.stet")" = "0: 1000, 2000
-4: 1014, 2003"
+example=$(sed -n '/^```stet/,/^```$/p' README.md | sed '1d; /^```$/,$d')
+printed=$(sed -n '/^```text/,/^```$/p' README.md | sed '1d; /^```$/,$d')
+printf '%s\n' "$example" | sed 's|local/||' >"$folder/example.stet"
 
 for target in "" --js --wasm; do
+  test "$(stet run $target "$folder/example.stet")" = "$printed"
   test "$(stet run $target tests/programs/every_call.stet)" = "every call worked"
 done

@@ -1,4 +1,4 @@
-// Makes a stretch, and uses every call in README.md's table. test/running.sh runs this, and
+// Makes a stretch, and uses every call in README.md. test/running.sh runs this, and
 // slow/release.sh releases it.
 
 import penstroke { History, Reader, Sample, Stretch, Stretches, decode }
