@@ -139,6 +139,8 @@ pub fn whole_size(bytes: [u8], failure: ReadError?) -> Size {
 }
 
 pub fn with_flip(bytes: [u8], at: Size, bit: Int) -> List<u8> {
+  require at < bytes.size, 0 <= bit < 8
+
   var flipped = copy bytes
   flipped[at] ^= u8(1) << bit
   flipped
@@ -146,6 +148,8 @@ pub fn with_flip(bytes: [u8], at: Size, bit: Int) -> List<u8> {
 
 // Each way to flip one bit in from..to, with the offset of the byte that it's in.
 pub fn flips_of(bytes: [u8], from: Size, to: Size) -> List<(Size, List<u8>)> {
+  require from <= to <= bytes.size
+
   List.filled_by(8 * (to - from), k => (from + k / 8, with_flip(bytes, from + k / 8, k % 8)))
 }
 
