@@ -29,10 +29,10 @@ The programs in programs/ do what needs an optimized build, another target or an
 | test/large_drawings.sh | full_size | The largest drawings and strokes keep their bytes. |
 | | memory | A History and a Reader stay within their memory. |
 | | scaled | Scaled drawings have the sizes in README.md. |
-| | sessions | Long random sessions agree with a plain list of strokes. |
+| test/sessions.sh | sessions | Long random sessions agree with a plain list of strokes. |
 | test/lifts.sh | lifts | No lift of the pen takes 4 ms. |
 | test/processors.sh | exchange | Every processor writes the same bytes. |
 | test/running.sh | every_call | `stet run` can run each call, and README.md's example. |
 | slow/release.sh | every_call, relying | A project that adds the package can be released. |
 
-The first two scripts use programs/run.sh, which can also run one program by itself.
+The first three scripts use programs/run.sh, which can also run one program by itself.
